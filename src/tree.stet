@@ -1,0 +1,75 @@
+// Categories, territories and teams each form a tree, and this module does set arithmetic on one.
+//
+// A node is always more than its listed children: "/drinks" except "/drinks/beer" has every other
+// drink, even one that nobody has named yet. So no answer here changes when the catalog grows.
+import json { Json }
+import ./names { is_slug }
+
+pub const root: Node = "/"
+
+// A node is named by its path from the root, as in "/drinks/alcoholic/beer".
+pub type Node = Text
+  where it.starts_with("/") and is_spelled_right(it), "must be a path such as /drinks/beer"
+
+fn is_spelled_right(path: Str) -> Bool {
+  steps = path.strip_prefix("/") else return false
+  path.size <= 200 and (steps.is_empty() or steps.split('/').all(step => is_slug(step)))
+}
+
+// Whether `node` is `ancestor` or anything below it.
+pub fn lies_in(node: Node, ancestor: Node) -> Bool {
+  ancestor == "/"
+    or (node.starts_with(ancestor) and (node.size == ancestor.size or node[ancestor.size] == '/'))
+}
+
+// A node and all that's below it, apart from some exceptions. It always has its own top node, so
+// it's never empty.
+pub data Branch { within: Node, except: List<Node> = [] }
+  where except.all(node => lies_in(node, within) and not lies_in(within, node)),
+    "must only have exceptions that are below `within`"
+
+pub Branch is Json
+
+pub spec fn Branch.has(self, node: Node) -> Bool {
+  lies_in(node, @within) and every exception in @except { not lies_in(node, exception) }
+}
+
+// Returns what's in both, or none if nothing is.
+pub fn Branch.overlap(self, other: Branch) -> Branch? {
+  claim every node: Node {
+    (result is some(both) and both.has(node)) == (@has(node) and other.has(node))
+  }
+
+  if lies_in(@within, other.within) { return pruned(@within, @except + other.except) }
+  if lies_in(other.within, @within) { return pruned(other.within, @except + other.except) }
+  none
+}
+
+// Returns branches that together have what's in this one and not in `other`.
+pub fn Branch.without(self, other: Branch) -> List<Branch> {
+  claim every node: Node {
+    (any part in result { part.has(node) }) == (@has(node) and not other.has(node))
+  }
+
+  var parts = other.except.filter_map(exception => @overlap(Branch { within: exception }))
+  if pruned(@within, @except + [other.within]) is some(outside) { parts.insert(0, outside) }
+  parts
+}
+
+// Returns what's left of `within` once `cuts` are taken out, listing only the cuts that matter.
+fn pruned(within: Node, cuts: [Node]) -> Branch? {
+  claim every node: Node {
+    (result is some(left) and left.has(node))
+      == (lies_in(node, within) and every cut in cuts { not lies_in(node, cut) })
+  }
+
+  if cuts.any(cut => lies_in(within, cut)) { return none }
+  var except = List<Node>()
+  for cut in cuts {
+    if not lies_in(cut, within) or except.any(wider => lies_in(cut, wider)) { continue }
+    except.retain(kept => not lies_in(kept, cut))
+    except.push(cut)
+  }
+
+  Branch { within, except }
+}
