@@ -1,0 +1,151 @@
+// What a sponsor's rights reach, and the exact overlap and difference of two such reaches.
+import json { Json }
+import ./tree { Branch, Node }
+
+// A Brazilian season is a calendar year.
+pub type Season = Int where 1900 <= it <= 2999
+
+pub data Seasons { first: Season, last: Season } where first <= last, "can't end before they begin"
+
+// Every combination of these categories, territories, teams and seasons.
+pub data Scope { category: Branch, territory: Branch, team: Branch, seasons: Seasons }
+pub Scope is Json
+
+// One such combination. Claims use it to say what scopes mean.
+pub data Spot { category: Node, territory: Node, team: Node, season: Season }
+
+pub spec fn Seasons.has(self, season: Int) -> Bool { @first <= season <= @last }
+
+pub spec fn Scope.has(self, spot: Spot) -> Bool {
+  @category.has(spot.category)
+    and @territory.has(spot.territory)
+    and @team.has(spot.team)
+    and @seasons.has(spot.season)
+}
+
+pub spec fn reaches(scopes: [Scope], spot: Spot) -> Bool {
+  any scope in scopes { scope.has(spot) }
+}
+
+// Returns what both `left` and `right` reach.
+pub fn overlap(left: [Scope], right: [Scope]) -> List<Scope> {
+  claim every spot: Spot {
+    reaches(result, spot) == (reaches(left, spot) and reaches(right, spot))
+  }
+
+  left.flat_map(one => right.filter_map(other => one.overlap(other)))
+}
+
+// Returns what `scopes` reach and `cuts` don't.
+pub fn without(scopes: [Scope], cuts: [Scope]) -> List<Scope> {
+  claim every spot: Spot {
+    reaches(result, spot) == (reaches(scopes, spot) and not reaches(cuts, spot))
+  }
+
+  var left = copy scopes
+  for cut in cuts { left = left.flat_map(scope => scope.without(cut)) }
+  left
+}
+
+// Whether there's anything that both reach.
+pub fn meet(left: [Scope], right: [Scope]) -> Bool {
+  claim result == any spot: Spot { reaches(left, spot) and reaches(right, spot) }
+
+  both = overlap(left, right)
+  prove if both.first() is some(part) { reaches(both, part.corner()) }
+  not both.is_empty()
+}
+
+// Whether `outer` reaches all that `inner` does.
+pub fn covers(outer: [Scope], inner: [Scope]) -> Bool {
+  claim result == every spot: Spot {
+    if reaches(inner, spot) { reaches(outer, spot) }
+  }
+
+  uncovered = without(inner, outer)
+  prove if uncovered.first() is some(part) { reaches(uncovered, part.corner()) }
+  uncovered.is_empty()
+}
+
+// No scope is empty, since it has this spot.
+spec fn Scope.corner(self) -> Spot {
+  claim @has(result)
+
+  Spot {
+    category: @category.within,
+    territory: @territory.within,
+    team: @team.within,
+    season: @seasons.first,
+  }
+}
+
+fn Scope.overlap(self, other: Scope) -> Scope? {
+  claim every spot: Spot {
+    (result is some(both) and both.has(spot)) == (@has(spot) and other.has(spot))
+  }
+
+  Scope {
+    seasons: try @seasons.overlap(other.seasons),
+    category: try @category.overlap(other.category),
+    territory: try @territory.overlap(other.territory),
+    team: try @team.overlap(other.team),
+  }
+}
+
+// Takes off the other seasons first, then the other categories, territories and teams, so that no
+// two parts overlap.
+fn Scope.without(self, cut: Scope) -> List<Scope> {
+  claim every spot: Spot { reaches(result, spot) == (@has(spot) and not cut.has(spot)) }
+
+  both = @overlap(cut) else return [self]
+  in_seasons = Scope { ..self, seasons: both.seasons }
+  in_category = Scope { ..in_seasons, category: both.category }
+  in_territory = Scope { ..in_category, territory: both.territory }
+  other_seasons = @seasons.without(cut.seasons).map(seasons => Scope { ..self, seasons })
+  other_categories =
+    @category.without(cut.category).map(category => Scope { ..in_seasons, category })
+  other_territories =
+    @territory.without(cut.territory).map(territory => Scope { ..in_category, territory })
+  other_teams = @team.without(cut.team).map(team => Scope { ..in_territory, team })
+  prove every spot: Spot {
+    reaches(other_seasons, spot) == (@has(spot) and not cut.seasons.has(spot.season))
+  }
+
+  prove every spot: Spot {
+    reaches(other_categories, spot)
+      == (in_seasons.has(spot) and not cut.category.has(spot.category))
+  }
+
+  prove every spot: Spot {
+    reaches(other_territories, spot)
+      == (in_category.has(spot) and not cut.territory.has(spot.territory))
+  }
+
+  prove every spot: Spot {
+    reaches(other_teams, spot) == (in_territory.has(spot) and not cut.team.has(spot.team))
+  }
+
+  other_seasons + other_categories + other_territories + other_teams
+}
+
+fn Seasons.overlap(self, other: Seasons) -> Seasons? {
+  (first, last) = (max(@first, other.first), min(@last, other.last))
+  if first <= last { Seasons { first, last } } else { none }
+}
+
+fn Seasons.without(self, cut: Seasons) -> List<Seasons> {
+  claim every season: Season {
+    (any part in result { part.has(season) }) == (@has(season) and not cut.has(season))
+  }
+
+  var parts = List<Seasons>()
+  if @first < cut.first {
+    parts.push(Seasons { first: @first, last: min(@last, cut.first - 1) })
+  }
+
+  if cut.last < @last {
+    parts.push(Seasons { first: max(@first, cut.last + 1), last: @last })
+  }
+
+  parts
+}
