@@ -1,17 +1,32 @@
 // The companies that sponsor the club, or would like to.
 import error
 import json { Json }
-import server/http { Created, Reply, Request, Response, Staff }
+import server/http { Created, Reply, Request, Response, SignedIn }
 import server/verbs { Verbs }
+import ./access
 import ./names { Name, SponsorId }
 import ./state { database, Sponsor }
 
-pub fn add_routes(edit router: http.Router<Text>) { router.write("POST /sponsors", add) }
+pub fn add_routes(edit router: http.Router<Text>) {
+  router.read("GET /sponsors", list)
+  router.write("POST /sponsors", add)
+}
 
 data SponsorEntry is Json { id: SponsorId, name: Name }
 
-fn add(caller: Staff<Text>, request: Request, new: SponsorEntry) -> Response {
+data Sponsors is Json { sponsors: List<SponsorEntry> }
+
+fn list(caller: SignedIn<Text>, request: Request) -> Sponsors {
+  database.read(request, state => {
+    _ = access.employee(state, caller, :see_sponsors)
+    rows = state.sponsors.all().to_list()
+    Sponsors { sponsors: rows.map(((id, sponsor)) => SponsorEntry { id, name: sponsor.name }) }
+  })
+}
+
+fn add(caller: SignedIn<Text>, request: Request, new: SponsorEntry) -> Response {
   database.write(request, caller, (state, _) => {
+    _ = access.employee(state, caller, :add_sponsor)
     if state.sponsors.has(new.id) {
       fail error.conflict("Another sponsor has that id.", code: "taken")
     }

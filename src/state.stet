@@ -1,21 +1,36 @@
 // The stored data, and the rules that every change to it has to follow.
+import error
 import server/saved_state { Tx }
 import server/store
-import ./names { Name }
+import ./names { Name, SponsorId }
 
 pub data Sponsor { name: Name }
 
-pub type State { pub sponsors: store.Table<Text, Sponsor> = store.Table() }
+pub type Role = admin | sales | lawyer | board | sponsor
+
+// `sponsor` is the company that they speak for.
+pub data Person { name: Text, role: Role, sponsor: SponsorId? = none }
+  where (role is :sponsor) == (sponsor is not none)
+
+pub type State {
+  pub people: store.Table<Text, Person> = store.Table(),  // by account id
+  pub sponsors: store.Table<Text, Sponsor> = store.Table(),
+}
+
 pub State is store.Tables
 
 pub const database = saved_state.Database<State>.new()
+
+pub fn State.check_sponsor(self, id: Str) {
+  error.check(@sponsors.has(id), "There's no such sponsor.", code: "unknown_sponsor")
+}
 
 pub State is saved_state.Stored {
   keeps_members = true
 
   fn rules(before: State, after: State, edit tx: Tx) {
     // A new table won't compile until it's listed here.
-    State { sponsors } = after
+    State { people: _, sponsors } = after
 
     sponsors_stay = sponsors.all_changes(before.sponsors, (id, _, _) => sponsors.has(id))
     tx.guard_rule("a sponsor is never removed", sponsors_stay)

@@ -1,0 +1,30 @@
+// Who may do what. Handlers don't test the caller themselves.
+import error
+import server/http { SignedIn }
+import ./state { Role, State }
+
+pub type Action = see_sponsors | add_sponsor
+
+table may(role: Role, action: Action) -> Bool {
+  :sponsor | _             => false
+  _        | :see_sponsors => true
+  :board   | :add_sponsor  => false
+  _        | :add_sponsor  => true
+}
+
+// Someone at the club, who was found to be allowed what they asked for.
+pub check Employee { pub readonly name: Text, pub readonly role: Role }
+
+pub fn employee(state: State, caller: SignedIn<Text>, action: Action) -> Employee {
+  claim if succeeds {
+    state.people.row(caller.id) is some(person) and person.role is not :sponsor
+  }
+
+  person = state.people.get(caller.id) else fail not_allowed()
+  if not may(person.role, action) { fail not_allowed() }
+  Employee { name: person.name, role: person.role }
+}
+
+fn not_allowed() -> error.Error {
+  error.forbidden("Your role can't do that.", code: "not_allowed")
+}
