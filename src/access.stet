@@ -3,13 +3,13 @@ import error
 import server/http { SignedIn }
 import ./state { Role, State }
 
-pub type Action = see_sponsors | add_sponsor
+pub type Action = see_sponsors | add_sponsor | add_to_catalog
 
-table may(role: Role, action: Action) -> Bool {
-  :sponsor | _             => false
-  _        | :see_sponsors => true
-  :board   | :add_sponsor  => false
-  _        | :add_sponsor  => true
+table may(action: Action, role: Role) -> Bool {
+  :see_sponsors   | :admin or :sales or :lawyer or :board => true
+  :add_sponsor    | :admin or :sales or :lawyer           => true
+  :add_to_catalog | :lawyer                               => true
+  _               | _                                     => false
 }
 
 // Someone at the club, who was found to be allowed what they asked for.
@@ -21,7 +21,7 @@ pub fn employee(state: State, caller: SignedIn<Text>, action: Action) -> Employe
   }
 
   person = state.people.get(caller.id) else fail not_allowed()
-  if not may(person.role, action) { fail not_allowed() }
+  if not may(action, person.role) { fail not_allowed() }
   Employee { name: person.name, role: person.role }
 }
 

@@ -8,11 +8,13 @@ import server/http
 import server/members
 import server/saved_state
 import ./accounts
+import ./catalog
 import ./sponsors
 import ./state { database }
 
 fn add_routes(edit router: http.Router<Text>) {
   accounts.add_routes(edit router)
+  catalog.add_routes(edit router)
   sponsors.add_routes(edit router)
   router.health("/healthz", () => true)
 }

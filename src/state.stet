@@ -3,6 +3,7 @@ import error
 import server/saved_state { Tx }
 import server/store
 import ./names { Name, SponsorId }
+import ./tree { Node }
 
 pub data Sponsor { name: Name }
 
@@ -15,6 +16,7 @@ pub data Person { name: Text, role: Role, sponsor: SponsorId? = none }
 pub type State {
   pub people: store.Table<Text, Person> = store.Table(),  // by account id
   pub sponsors: store.Table<Text, Sponsor> = store.Table(),
+  pub catalog: store.Table<(Text, Node), Name> = store.Table(),  // by kind and path
 }
 
 pub State is store.Tables
@@ -30,9 +32,12 @@ pub State is saved_state.Stored {
 
   fn rules(before: State, after: State, edit tx: Tx) {
     // A new table won't compile until it's listed here.
-    State { people: _, sponsors } = after
+    State { people: _, sponsors, catalog } = after
 
     sponsors_stay = sponsors.all_changes(before.sponsors, (id, _, _) => sponsors.has(id))
     tx.guard_rule("a sponsor is never removed", sponsors_stay)
+
+    catalog_stays = catalog.all_old_rows(before.catalog, _ => false)
+    tx.guard_rule("the catalog is only added to", catalog_stays)
   }
 }

@@ -1,0 +1,61 @@
+// The categories, territories and teams that deals may name. A misspelled or misplaced name would
+// hide a conflict, so only the lawyer adds to the catalog, and nothing in it is moved or removed.
+import error
+import json { Json }
+import server/http { Created, Reply, Request, Response, SignedIn }
+import server/verbs { Verbs }
+import ./access
+import ./names { Name }
+import ./state { database, State }
+import ./tree { Node }
+
+pub fn add_routes(edit router: http.Router<Text>) {
+  router.read("GET /catalog", list)
+  router.write("POST /catalog", add)
+}
+
+type Kind = category | territory | team
+
+data Entry is Json { kind: Kind, path: Node, name: Name }
+data Catalog is Json { entries: List<Entry> }
+
+fn list(_: SignedIn<Text>, request: Request) -> Catalog {
+  database.read(request, state => {
+    entries = Kind.all.flat_map(kind => {
+      state.catalog.all()
+        .under(kind.name)
+        .to_list()
+        .map((((_, path), name)) => Entry { kind, path, name })
+    })
+
+    Catalog { entries }
+  })
+}
+
+fn add(caller: SignedIn<Text>, request: Request, new: Entry) -> Response {
+  database.write(request, caller, (state, _) => {
+    _ = access.employee(state, caller, :add_to_catalog)
+    if is_listed(state, new.kind, new.path) {
+      fail error.conflict("That path is already there.", code: "taken")
+    }
+
+    (parent, _) = new.path.cut_last('/')
+    if not parent.is_empty() { check_listed(state, new.kind, parent) }
+    state.catalog.insert((new.kind.name, new.path), new.name)
+    Created(new).respond()
+  })
+}
+
+fn is_listed(state: State, kind: Kind, path: Str) -> Bool {
+  path == tree.root or state.catalog.has((kind.name, path))
+}
+
+fn check_listed(state: State, kind: Kind, path: Str) {
+  if not is_listed(state, kind, path) {
+    // The message is logged too, and a path has nothing private in it.
+    fail error.bad_request(
+      error.any_text("The catalog has no {kind} {path}."),
+      code: "not_in_catalog",
+    )
+  }
+}
