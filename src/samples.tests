@@ -1,5 +1,7 @@
-// Short ways to write scopes in tests.
+// Short ways to write terms in tests.
+import ./names { SponsorId }
 import ./scope { Scope, Season, Seasons }
+import ./terms { Contract, Item, Price, Stamp }
 import ./tree { Branch, Node }
 
 // Reads "/drinks -/drinks/beer" as drinks except beer.
@@ -22,3 +24,13 @@ pub fn scope_of(
     seasons: Seasons { first, last },
   }
 }
+
+pub fn item_of(scope: Scope, price: Price = 1000, exclusive: Bool = true) -> Item {
+  Item { scopes: [scope], exclusive, price }
+}
+
+pub fn contract_of(sponsor: SponsorId, items: List<Item>) -> Contract {
+  Contract { id: "with {sponsor}", sponsor, items }
+}
+
+pub fn stamp_of(by: Str) -> Stamp { Stamp { by, at: Moment.epoch() } }

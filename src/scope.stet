@@ -51,9 +51,7 @@ pub fn without(scopes: [Scope], cuts: [Scope]) -> List<Scope> {
 pub fn meet(left: [Scope], right: [Scope]) -> Bool {
   claim result == any spot: Spot { reaches(left, spot) and reaches(right, spot) }
 
-  both = overlap(left, right)
-  prove if both.first() is some(part) { reaches(both, part.corner()) }
-  not both.is_empty()
+  not is_nothing(overlap(left, right))
 }
 
 // Whether `outer` reaches all that `inner` does.
@@ -62,9 +60,14 @@ pub fn covers(outer: [Scope], inner: [Scope]) -> Bool {
     if reaches(inner, spot) { reaches(outer, spot) }
   }
 
-  uncovered = without(inner, outer)
-  prove if uncovered.first() is some(part) { reaches(uncovered, part.corner()) }
-  uncovered.is_empty()
+  is_nothing(without(inner, outer))
+}
+
+pub fn is_nothing(scopes: [Scope]) -> Bool {
+  claim result == every spot: Spot { not reaches(scopes, spot) }
+
+  prove if scopes.first() is some(first) { reaches(scopes, first.corner()) }
+  scopes.is_empty()
 }
 
 // No scope is empty, since it has this spot.

@@ -1,0 +1,165 @@
+// Where a deal runs into the rights of signed contracts, and what's left of it if it stays out.
+import json { Json }
+import ./names { SponsorId }
+import ./scope { Scope, Spot, reaches }
+import ./terms { Contract, Item, Stamp }
+
+// A sponsor's consent to one deal, within these scopes.
+pub data Waiver is Json { sponsor: SponsorId, scopes: List<Scope>, given: Stamp }
+
+// What a deal's conflicts depend on, besides the contracts.
+pub data Bid { sponsor: SponsorId, items: List<Item>, waivers: List<Waiver> = [] }
+
+// `item` is a position in the deal, and `unwaived` is the part of the overlap that still blocks it.
+pub data Conflict is Json {
+  item: Int,
+  contract: Text,
+  sponsor: SponsorId,
+  overlap: List<Scope>,
+  unwaived: List<Scope>,
+}
+
+// Two sponsors may only share a spot if neither has it exclusively.
+pub spec fn Bid.clashes(self, item: Item, contract: Contract, spot: Spot) -> Bool {
+  contract.sponsor != @sponsor and reaches(item.scopes, spot) and any held in contract.items {
+    (held.exclusive or item.exclusive) and reaches(held.scopes, spot)
+  }
+}
+
+pub spec fn Bid.is_waived(self, holder: Str, spot: Spot) -> Bool {
+  any waiver in @waivers { waiver.sponsor == holder and reaches(waiver.scopes, spot) }
+}
+
+pub spec fn Bid.is_blocked(self, item: Item, contracts: [Contract], spot: Spot) -> Bool {
+  any contract in contracts {
+    @clashes(item, contract, spot) and not @is_waived(contract.sponsor, spot)
+  }
+}
+
+// Returns a conflict for each item and contract that overlap, even if it has been waived.
+pub fn Bid.conflicts(self, contracts: [Contract]) -> List<Conflict> {
+  claim every conflict in result {
+    any position, item in @items {
+      any contract in contracts { @is_described_by(conflict, position, item, contract) }
+    }
+  }
+
+  claim every position, item in @items {
+    every contract in contracts {
+      every spot: Spot {
+        if @clashes(item, contract, spot) {
+          any conflict in result { @is_described_by(conflict, position, item, contract) }
+        }
+      }
+    }
+  }
+
+  var found = List<Conflict>()
+  for position, item in @items {
+    for contract in contracts {
+      if @conflict(position, item, contract) is some(conflict) { found.push(conflict) }
+    }
+  }
+
+  found
+}
+
+pub spec fn Bid.is_described_by(
+  self,
+  conflict: Conflict,
+  position: Int,
+  item: Item,
+  contract: Contract,
+) -> Bool {
+  opaque
+  conflict.item == position
+    and conflict.contract == contract.id
+    and conflict.sponsor == contract.sponsor
+    and not conflict.overlap.is_empty()
+    and every spot: Spot {
+      reaches(conflict.overlap, spot) == @clashes(item, contract, spot)
+        and reaches(conflict.unwaived, spot)
+          == (@clashes(item, contract, spot) and not @is_waived(contract.sponsor, spot))
+    }
+}
+
+fn Bid.conflict(self, position: Int, item: Item, contract: Contract) -> Conflict? {
+  claim if result is some(conflict) {
+    @is_described_by(conflict, position, item, contract)
+  } else {
+    every spot: Spot { not @clashes(item, contract, spot) }
+  }
+
+  overlap = @overlap(item, contract)
+  if scope.is_nothing(overlap) { return none }
+  Conflict {
+    item: position,
+    contract: contract.id,
+    sponsor: contract.sponsor,
+    overlap,
+    unwaived: @unwaived(contract.sponsor, overlap),
+  }
+}
+
+// Whether every overlap has been waived in full, by the sponsor whose right it is.
+pub fn Bid.is_clear(self, contracts: [Contract]) -> Bool {
+  claim result == every item in @items {
+    every spot: Spot { not @is_blocked(item, contracts, spot) }
+  }
+
+  @items.all(item => scope.is_nothing(@blocked(item, contracts)))
+}
+
+// Returns the items without what blocks them. Their prices stay, for the salesperson to rethink.
+pub fn Bid.proposal(self, contracts: [Contract]) -> List<Item> {
+  claim every item in result {
+    every spot: Spot { not @is_blocked(item, contracts, spot) }
+  }
+
+  claim every spot: Spot {
+    (any item in result { reaches(item.scopes, spot) }) == any item in @items {
+      reaches(item.scopes, spot) and not @is_blocked(item, contracts, spot)
+    }
+  }
+
+  @items.map(item => @trimmed(item, contracts)).filter(item => not item.scopes.is_empty())
+}
+
+fn Bid.trimmed(self, item: Item, contracts: [Contract]) -> Item {
+  claim result.exclusive == item.exclusive
+  claim every spot: Spot {
+    reaches(result.scopes, spot)
+      == (reaches(item.scopes, spot) and not @is_blocked(item, contracts, spot))
+  }
+
+  Item { ..item, scopes: scope.without(item.scopes, @blocked(item, contracts)) }
+}
+
+fn Bid.blocked(self, item: Item, contracts: [Contract]) -> List<Scope> {
+  claim every spot: Spot { reaches(result, spot) == @is_blocked(item, contracts, spot) }
+
+  contracts.flat_map(contract => @unwaived(contract.sponsor, @overlap(item, contract)))
+}
+
+fn Bid.overlap(self, item: Item, contract: Contract) -> List<Scope> {
+  claim every spot: Spot { reaches(result, spot) == @clashes(item, contract, spot) }
+
+  if contract.sponsor == @sponsor { return [] }
+  contract.items.flat_map(held => {
+    if held.exclusive or item.exclusive { scope.overlap(item.scopes, held.scopes) } else { [] }
+  })
+}
+
+// Returns the part of `overlap` that `holder` hasn't waived.
+pub fn Bid.unwaived(self, holder: Str, overlap: [Scope]) -> List<Scope> {
+  claim every spot: Spot {
+    reaches(result, spot) == (reaches(overlap, spot) and not @is_waived(holder, spot))
+  }
+
+  var left = copy overlap
+  for waiver in @waivers {
+    if waiver.sponsor == holder { left = scope.without(left, waiver.scopes) }
+  }
+
+  left
+}
