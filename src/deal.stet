@@ -1,0 +1,136 @@
+// A deal's life, from a draft to a signed contract. Only this module can change one.
+import json { Json }
+import server/store
+import ./conflicts { Bid }
+import ./names { SponsorId }
+import ./scope { Spot }
+import ./terms { Contract, Item, Stamp }
+
+pub table Stage | is_open: Bool {
+  draft         | true
+  submitted     | true
+  signed        | false
+  rejected      | false
+  withdrawn     | false
+}
+
+// What an open deal is waiting for, in order.
+pub type Step = submission | waivers | lawyer | board | signature
+
+pub type Refusal = closed | stale_version | waiting_for(Step)
+
+pub data Approvals is Json { lawyer: Stamp? = none, board: Stamp? = none }
+
+// `version` goes up whenever the items change, so that people can say which terms they saw.
+pub type Deal {
+  pub readonly bid: Bid,
+  pub readonly entered: Stamp,
+  pub readonly stage: Stage = :draft,
+  pub readonly version: Int = 1,
+  pub readonly approvals: Approvals = Approvals {},
+  pub readonly closed: Stamp? = none,
+}
+  claim @stage.is_open == (@closed is none)
+  claim if @approvals.board is not none { @approvals.lawyer is not none }
+  claim if @stage is :signed { @approvals.board is not none }
+
+  // An approval is for the very terms that were shown, and a closed deal is final.
+  claim every method {
+    if @bid.items != old @bid.items { @approvals == Approvals {} and @version > old @version }
+  }
+  claim every method { @bid.sponsor == old @bid.sponsor }
+  claim every method {
+    if not (old @stage).is_open { self == old self }
+  }
+
+pub Deal is store.Row
+
+pub fn Deal.new(sponsor: SponsorId, items: [Item], entered: Stamp) -> Deal {
+  Deal { bid: Bid { sponsor, items: copy items }, entered }
+}
+
+// Returns none once the deal is closed.
+pub fn Deal.next_step(self, contracts: [Contract]) -> Step? {
+  if not @stage.is_open { return none }
+  if @stage is :draft { return :submission }
+  if not @bid.is_clear(contracts) { return :waivers }
+  if @approvals.lawyer is none { return :lawyer }
+  if @approvals.board is none { return :board }
+  :signature
+}
+
+pub fn Deal.revise(edit self, version: Int, items: [Item]) {
+  @check_open()
+  @check_version(version)
+  @replace_items(items)
+}
+
+// Until this, no sponsor hears of the deal.
+pub fn Deal.submit(edit self, contracts: [Contract]) {
+  @check_step(:submission, contracts)
+  @stage = :submitted
+}
+
+pub fn Deal.approve_as_lawyer(edit self, version: Int, contracts: [Contract], stamp: Stamp) {
+  @check_version(version)
+  @check_step(:lawyer, contracts)
+  @approvals.lawyer = stamp
+}
+
+pub fn Deal.approve_as_board(edit self, version: Int, contracts: [Contract], stamp: Stamp) {
+  @check_version(version)
+  @check_step(:board, contracts)
+  @approvals.board = stamp
+}
+
+// Looks at the contracts again, since more may have been signed after the approvals.
+pub fn Deal.sign(edit self, contracts: [Contract], stamp: Stamp) {
+  claim succeeds == ((old self).next_step(contracts) == :signature)
+  claim if succeeds {
+    @stage is :signed and every item in @bid.items {
+      every spot: Spot { not @bid.is_blocked(item, contracts, spot) }
+    }
+  }
+
+  @check_step(:signature, contracts)
+  @close(:signed, stamp)
+}
+
+pub fn Deal.reject(edit self, version: Int, stamp: Stamp) {
+  @check_open()
+  @check_version(version)
+  @close(:rejected, stamp)
+}
+
+pub fn Deal.withdraw(edit self, stamp: Stamp) {
+  @check_open()
+  @close(:withdrawn, stamp)
+}
+
+fn Deal.check_open(self) {
+  if not @stage.is_open { fail Refusal.closed }
+}
+
+fn Deal.check_version(self, version: Int) {
+  if version != @version { fail Refusal.stale_version }
+}
+
+fn Deal.check_step(self, wanted: Step, contracts: [Contract]) {
+  step = @next_step(contracts) else fail Refusal.closed
+  if step != wanted { fail Refusal.waiting_for(step) }
+}
+
+fn Deal.replace_items(edit self, items: [Item]) {
+  require @stage.is_open
+
+  @version += 1
+  @bid.items = copy items
+  @approvals = Approvals {}
+}
+
+fn Deal.close(edit self, stage: Stage, stamp: Stamp) {
+  require @stage.is_open, not stage.is_open, stage is not :signed or @approvals.board is not none
+
+  @stage = stage
+  @closed = stamp
+}

@@ -1,0 +1,48 @@
+import ./samples { contract_of, item_of, scope_of, stamp_of }
+
+fn beer() -> List<Item> { [item_of(scope_of("/drinks/beer"))] }
+
+fn submitted() -> Deal {
+  var deal = Deal("brewer", beer(), stamp_of("sara"))
+  deal.submit([])
+  deal
+}
+
+fn approved() -> Deal {
+  var deal = submitted()
+  deal.approve_as_lawyer(1, [], stamp_of("lia"))
+  deal.approve_as_board(1, [], stamp_of("beto"))
+  deal
+}
+
+test "the lawyer approves, then the board, and then it's signed" {
+  var deal = Deal("brewer", beer(), stamp_of("sara"))
+  expect deal.approve_as_lawyer(1, [], stamp_of("lia")) fails :waiting_for(:submission)
+  deal.submit([])
+  expect deal.approve_as_board(1, [], stamp_of("beto")) fails :waiting_for(:lawyer)
+  deal.approve_as_lawyer(1, [], stamp_of("lia"))
+  expect deal.sign([], stamp_of("sara")) fails :waiting_for(:board)
+  deal.approve_as_board(1, [], stamp_of("beto"))
+  deal.sign([], stamp_of("sara"))
+  expect deal.stage == :signed
+  expect deal.revise(1, beer()) fails :closed
+  expect deal.withdraw(stamp_of("sara")) fails :closed
+  expect deal.reject(1, stamp_of("beto")) fails :closed
+}
+
+test "new terms need new approvals, from people who have seen them" {
+  var deal = approved()
+  deal.revise(1, [item_of(scope_of("/drinks"))])
+  expect deal.sign([], stamp_of("sara")) fails :waiting_for(:lawyer)
+  expect deal.approve_as_lawyer(1, [], stamp_of("lia")) fails :stale_version
+  expect deal.revise(1, beer()) fails :stale_version
+  deal.approve_as_lawyer(2, [], stamp_of("lia"))
+  expect deal.approve_as_board(1, [], stamp_of("beto")) fails :stale_version
+}
+
+test "a conflict stops an approval, and stops a signature even after the approvals" {
+  rival = contract_of("rival", beer())
+  var waiting = submitted(), ready = approved()
+  expect waiting.approve_as_lawyer(1, [rival], stamp_of("lia")) fails :waiting_for(:waivers)
+  expect ready.sign([rival], stamp_of("sara")) fails :waiting_for(:waivers)
+}
