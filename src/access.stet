@@ -2,13 +2,16 @@
 import error
 import server/http { SignedIn }
 import ./state { Role, State }
+import ./terms { Stamp }
 
-pub type Action = see_sponsors | add_sponsor | add_to_catalog
+pub type Action = see_sponsors | add_sponsor | add_to_catalog | see_deals | sell
 
 table may(action: Action, role: Role) -> Bool {
   :see_sponsors   | :admin or :sales or :lawyer or :board => true
   :add_sponsor    | :admin or :sales or :lawyer           => true
   :add_to_catalog | :lawyer                               => true
+  :see_deals      | :sales or :lawyer or :board           => true
+  :sell           | :sales                                => true
   _               | _                                     => false
 }
 
@@ -24,6 +27,8 @@ pub fn employee(state: State, caller: SignedIn<Text>, action: Action) -> Employe
   if not may(action, person.role) { fail not_allowed() }
   Employee { name: person.name, role: person.role }
 }
+
+pub fn Employee.stamp(self, now: Moment) -> Stamp { Stamp { by: @name, at: now } }
 
 fn not_allowed() -> error.Error {
   error.forbidden("Your role can't do that.", code: "not_allowed")

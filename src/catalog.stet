@@ -6,8 +6,9 @@ import server/http { Created, Reply, Request, Response, SignedIn }
 import server/verbs { Verbs }
 import ./access
 import ./names { Name }
+import ./scope { Scope }
 import ./state { database, State }
-import ./tree { Node }
+import ./tree { Branch, Node }
 
 pub fn add_routes(edit router: http.Router<Text>) {
   router.read("GET /catalog", list)
@@ -44,6 +45,20 @@ fn add(caller: SignedIn<Text>, request: Request, new: Entry) -> Response {
     state.catalog.insert((new.kind.name, new.path), new.name)
     Created(new).respond()
   })
+}
+
+// Fails with 400 unless all that the scopes name is in the catalog.
+pub fn check_scopes(state: State, scopes: [Scope]) {
+  for scope in scopes {
+    check_branch(state, :category, scope.category)
+    check_branch(state, :territory, scope.territory)
+    check_branch(state, :team, scope.team)
+  }
+}
+
+fn check_branch(state: State, kind: Kind, branch: Branch) {
+  check_listed(state, kind, branch.within)
+  for exception in branch.except { check_listed(state, kind, exception) }
 }
 
 fn is_listed(state: State, kind: Kind, path: Str) -> Bool {

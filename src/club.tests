@@ -2,6 +2,7 @@
 import json
 import server/scenarios { Reply, TestClient, anonymous, as_user }
 import ./main
+import ./terms { Item }
 
 pub fn with_server(scene: fn()) {
   scenarios.run(main.main, settings: ["ADMIN_NAME=admin", "ADMIN_PASSWORD=admin password"], scene)
@@ -31,4 +32,44 @@ pub fn new_sponsor(admin: TestClient, id: Str) -> TestClient {
   invitation = json.object().put("name", id).put("role", "sponsor").put("sponsor", id)
   _ = accept(admin.post("/people", invitation.finish()), id)
   logged_in(id)
+}
+
+pub data Club { admin: TestClient, sales: TestClient, lawyer: TestClient, board: TestClient }
+
+// Sets up the club's people and a small catalog.
+pub fn open_club() -> Club {
+  admin = logged_in("admin")
+  lawyer = new_employee(admin, "lia", "lawyer")
+  for (kind, paths) in [
+    ("category", "/banks /drinks /drinks/beer /drinks/water"),
+    ("territory", "/br /br/sp"),
+    ("team", "/men /women"),
+  ] {
+    for path in paths.words() {
+      entry = json.object().put("kind", kind).put("path", path).put("name", path)
+      _ = lawyer.post("/catalog", entry.finish())
+    }
+  }
+
+  Club {
+    admin,
+    sales: new_employee(admin, "sara", "sales"),
+    lawyer,
+    board: new_employee(admin, "beto", "board"),
+  }
+}
+
+pub fn deal_json(sponsor: Str, items: List<Item>) -> Text {
+  json.object().put("sponsor", sponsor).put("items", items).finish()
+}
+
+// Returns the new deal's path.
+pub fn Club.enter(self, sponsor: Str, items: List<Item>) -> Text {
+  "/deals/{@sales.post("/deals", deal_json(sponsor, items)).text_at("id")}"
+}
+
+pub fn Club.version(self, deal: Str) -> Int { @sales.get(deal).int_at("version") }
+
+pub fn Club.revise(self, deal: Str, items: List<Item>) -> Reply {
+  @sales.put(deal, json.object().put("version", @version(deal)).put("items", items).finish())
 }

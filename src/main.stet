@@ -9,12 +9,14 @@ import server/members
 import server/saved_state
 import ./accounts
 import ./catalog
+import ./deals
 import ./sponsors
 import ./state { database }
 
 fn add_routes(edit router: http.Router<Text>) {
   accounts.add_routes(edit router)
   catalog.add_routes(edit router)
+  deals.add_routes(edit router)
   sponsors.add_routes(edit router)
   router.health("/healthz", () => true)
 }
@@ -27,7 +29,7 @@ fn main() {
   system.private_file_modes()  // so that this machine's other users can't read what it saves
   host = settings.host("HOST") else "127.0.0.1"
   port = settings.port("PORT") else 8080
-  http_config = http.Config { max_body: 65_536, staff_role: 1, logged_params: ["id"] }
+  http_config = http.Config { max_body: 262_144, staff_role: 1, logged_params: ["id"] }
 
   // Check the settings first, since opening the data may upgrade it, and that can't be undone.
   http_config.validate(host)

@@ -2,6 +2,7 @@
 import error
 import server/saved_state { Tx }
 import server/store
+import ./book { Book }
 import ./names { Name, SponsorId }
 import ./tree { Node }
 
@@ -17,6 +18,7 @@ pub type State {
   pub people: store.Table<Text, Person> = store.Table(),  // by account id
   pub sponsors: store.Table<Text, Sponsor> = store.Table(),
   pub catalog: store.Table<(Text, Node), Name> = store.Table(),  // by kind and path
+  pub book: Book = Book(),
 }
 
 pub State is store.Tables
@@ -32,7 +34,7 @@ pub State is saved_state.Stored {
 
   fn rules(before: State, after: State, edit tx: Tx) {
     // A new table won't compile until it's listed here.
-    State { people: _, sponsors, catalog } = after
+    State { people: _, sponsors, catalog, book: _ } = after
 
     sponsors_stay = sponsors.all_changes(before.sponsors, (id, _, _) => sponsors.has(id))
     tx.guard_rule("a sponsor is never removed", sponsors_stay)

@@ -1,0 +1,131 @@
+// The routes by which the club's own people work on deals.
+import error
+import json { Json }
+import server/http { Created, Reply, Request, Response, SignedIn }
+import server/verbs { Verbs }
+import ./access { Action, Employee }
+import ./catalog
+import ./conflicts { Conflict }
+import ./deal { Approvals, Deal, Refusal, Stage, Step }
+import ./names { SponsorId }
+import ./scope
+import ./state { database, State }
+import ./terms { Contract, Item, Reais, Stamp }
+
+pub fn add_routes(edit router: http.Router<Text>) {
+  router.read("GET /deals", list)
+  router.read("GET /deals/:id", show)
+  router.write("POST /deals", enter)
+  router.write("PUT /deals/:id", revise)
+  router.write("POST /deals/:id/withdraw", withdraw)
+}
+
+data Clearance { waiting_for: Step, conflicts: List<Conflict>, proposal: List<Item> }
+
+// Only an open deal has a clearance.
+data DealView is Json {
+  id: Text,
+  sponsor: SponsorId,
+  stage: Stage,
+  version: Int,
+  items: List<Item>,
+  entered: Stamp,
+  approvals: Approvals,
+  closed: Stamp?,
+  clearance: Clearance?,
+}
+
+fn view(state: State, employee: Employee, id: Str) -> DealView {
+  (deal, contracts) = (state.book.get(employee, id), state.book.contracts(employee))
+  DealView {
+    id,
+    sponsor: deal.bid.sponsor,
+    stage: deal.stage,
+    version: deal.version,
+    items: deal.bid.items,
+    entered: deal.entered,
+    approvals: deal.approvals,
+    closed: deal.closed,
+    clearance: deal.next_step(contracts).map(step => Clearance {
+      waiting_for: step,
+      conflicts: deal.bid.conflicts(contracts),
+      proposal: deal.bid.proposal(contracts),
+    }),
+  }
+}
+
+fn show(caller: SignedIn<Text>, request: Request, id: Str) -> DealView {
+  database.read(request, state => view(state, access.employee(state, caller, :see_deals), id))
+}
+
+type PageSize = Int where 1 <= it <= 200
+data Wanted is http.Query { stage: Stage?, from: Text = "", limit: PageSize = 50 }
+data Summary { id: Text, sponsor: SponsorId, stage: Stage, price: Reais }
+data Summaries is Json { deals: List<Summary>, next: Text? }
+
+fn list(caller: SignedIn<Text>, request: Request, wanted: Wanted) -> Summaries {
+  database.read(request, state => {
+    employee = access.employee(state, caller, :see_deals)
+    page = state.book.page(employee, wanted.stage, wanted.from, wanted.limit)
+    deals = page.items.map(((id, deal)) => {
+      price = deal.bid.items.sum(item => item.price)
+      Summary { id, sponsor: deal.bid.sponsor, stage: deal.stage, price }
+    })
+
+    Summaries { deals, next: page.next }
+  })
+}
+
+type Items = List<Item> where 1 <= it.size <= 50, "must have 1 to 50 items"
+
+const max_scopes = 500
+
+fn check_items(state: State, items: [Item]) {
+  scopes = items.flat_map(item => copy item.scopes)
+  error.check(
+    scopes.size <= max_scopes,
+    "A deal has at most {max_scopes} scopes.",
+    code: "too_many_scopes",
+  )
+  catalog.check_scopes(state, scopes)
+  for position, item in items {
+    error.check(not item.scopes.is_empty(), "Item {position} has no scopes.", code: "empty_item")
+
+    // Otherwise one right would have two prices.
+    if items[..position].find_where(earlier => scope.meet(earlier.scopes, item.scopes))
+        is some(other) {
+      fail error.bad_request("Items {other} and {position} overlap.", code: "items_overlap")
+    }
+  }
+}
+
+data NewDeal is Json { sponsor: SponsorId, items: Items }
+
+fn enter(caller: SignedIn<Text>, request: Request, new: NewDeal) -> Response {
+  database.write(request, caller, (state, tx) => {
+    employee = access.employee(state, caller, :sell)
+    state.check_sponsor(new.sponsor)
+    check_items(state, new.items)
+    id = state.book.add(employee, edit tx, Deal(new.sponsor, new.items, employee.stamp(tx.now)))
+    Created(view(state, employee, id)).respond()
+  })
+}
+
+data Revision is Json { version: Int, items: Items }
+
+fn revise(caller: SignedIn<Text>, request: Request, id: Str, revision: Revision) -> Response {
+  database.write(request, caller, (state, _) => {
+    employee = access.employee(state, caller, :sell)
+    check_items(state, revision.items)
+    state.book.change(employee, id, (deal, _) => deal.revise(revision.version, revision.items))
+    http.json_of(200, view(state, employee, id))
+  })
+}
+
+fn withdraw(caller: SignedIn<Text>, request: Request, id: Str) -> Response {
+  database.write(request, caller, (state, tx) => {
+    employee = access.employee(state, caller, :sell)
+    state.book.change(employee, id, (deal, _) => deal.withdraw(employee.stamp(tx.now)))
+    http.json_of(200, view(state, employee, id))
+  })
+}

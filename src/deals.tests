@@ -1,0 +1,72 @@
+import server/scenarios { kill, start }
+import ./club { deal_json, new_sponsor, open_club, with_server }
+import ./samples { item_of, scope_of }
+
+test "a deal is entered, revised and withdrawn, and survives a crash" with scenarios {
+  with_server(() => {
+    club = open_club()
+    _ = new_sponsor(club.admin, "brewer")
+    deal = club.enter("brewer", [item_of(scope_of("/drinks"))])
+    items: List<Item> = [
+      item_of(scope_of("/drinks/beer"), 700.50),
+      item_of(scope_of("/banks"), 200),
+    ]
+    expect club.revise(deal, items).int_at("version") == 2
+    kill()
+    start([])
+    expect club.board.get(deal).json_at("items") == json.encode(items)
+    expect club.board.get("/deals?stage=draft").json_at("deals.0.price") == "900.50"
+
+    expect club.sales.post("{deal}/withdraw", "").text_at("closed.by") == "sara"
+    expect club.revise(deal, items).text_at("error") == "closed"
+    expect club.board.get("/deals?stage=draft").int_at("deals.size") == 0
+  })
+}
+
+test "deals are listed in pages, newest first" with scenarios {
+  with_server(() => {
+    club = open_club()
+    _ = new_sponsor(club.admin, "brewer")
+    for price in [terms.Price(1), 2, 3] {
+      _ = club.enter("brewer", [item_of(scope_of("/drinks"), price)])
+    }
+
+    first = club.sales.get("/deals?limit=2")
+    expect first.json_at("deals.0.price") == "3.00"
+    expect club.sales.get("/deals?from={first.text_at("next")}").json_at("deals.0.price") == "1.00"
+  })
+}
+
+test "a deal that doesn't make sense is refused" with scenarios {
+  with_server(() => {
+    club = open_club()
+    _ = new_sponsor(club.admin, "brewer")
+    drinks = item_of(scope_of("/drinks"))
+    for (sent, code) in [
+      (deal_json("nobody", [drinks]), "unknown_sponsor"),
+      (deal_json("brewer", [item_of(scope_of("/beer"))]), "not_in_catalog"),
+      (deal_json("brewer", [item_of(scope_of("/drinks -/drinks/bear"))]), "not_in_catalog"),
+      (deal_json("brewer", [item_of(scope_of("/drinks", territory: "/men"))]), "not_in_catalog"),
+      (deal_json("brewer", [item_of(scope_of("/drinks", team: "/br"))]), "not_in_catalog"),
+      (deal_json("brewer", [drinks, item_of(scope_of("/drinks/beer"))]), "items_overlap"),
+      (deal_json("brewer", [Item { ..drinks, scopes: [] }]), "empty_item"),
+      (
+        deal_json("brewer", [Item { ..drinks, scopes: List.filled(501, scope_of("/")) }]),
+        "too_many_scopes",
+      ),
+    ] {
+      expect club.sales.post("/deals", sent).text_at("error") == code
+    }
+
+    good = deal_json("brewer", [drinks])
+    for sent in [
+      deal_json("brewer", []),
+      good.replace("2029", "2026"),
+      good.replace("1000.00", "-1"),
+      good.replace("1000.00", "0.001"),
+      good.replace(`"exclusive":true,`, ""),
+    ] {
+      expect club.sales.post("/deals", sent).status() == 400
+    }
+  })
+}
