@@ -4,7 +4,7 @@ import server/http { SignedIn }
 import ./state { Role, State }
 import ./terms { Stamp }
 
-pub type Action = see_sponsors | add_sponsor | add_to_catalog | see_deals | sell
+pub type Action = see_sponsors | add_sponsor | add_to_catalog | see_deals | sell | decide
 
 table may(action: Action, role: Role) -> Bool {
   :see_sponsors   | :admin or :sales or :lawyer or :board => true
@@ -12,6 +12,7 @@ table may(action: Action, role: Role) -> Bool {
   :add_to_catalog | :lawyer                               => true
   :see_deals      | :sales or :lawyer or :board           => true
   :sell           | :sales                                => true
+  :decide         | :lawyer or :board                     => true
   _               | _                                     => false
 }
 

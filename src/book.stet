@@ -4,7 +4,8 @@ import error
 import server/saved_state { Tx }
 import server/store
 import ./access { Employee }
-import ./deal { Deal, Refusal, Stage }
+import ./deal { Approvals, Deal, Refusal, Stage }
+import ./state { Person }
 import ./terms { Contract }
 
 data DealIndexes { stage: store.Index<Text> }
@@ -56,6 +57,35 @@ pub fn Book.change(
   var deal = error.found(@deals.get(id))
   action(edit deal, @signed_contracts()) catch refusal { fail explained(refusal) }
   @deals.put(id, deal)
+}
+
+// Checks a change that `author` made, whichever route or job it came from.
+pub fn Book.guard_rules(self, before: Book, author: Person?, edit tx: Tx) {
+  are_final = @deals.all_changes(before.deals, (_, was, now) => {
+    now is not none and (was?.stage.is_open else true)
+  })
+
+  tx.guard_rule("no deal is removed, and a closed one never changes", are_final)
+
+  are_cleared = @deals.all_changes(before.deals, (_, was, now) => {
+    if now is some(deal) and deal.stage is :signed {
+      was is some(ready)
+        and ready.bid == deal.bid
+        and ready.next_step(before.signed_contracts()) == :signature
+    } else {
+      true
+    }
+  })
+
+  tx.guard_rule("a deal is signed only when nothing else is waited for", are_cleared)
+
+  are_authorized = @deals.all_changes(before.deals, (_, was, now) => {
+    (had, has) = (was?.approvals else Approvals {}, now?.approvals else Approvals {})
+    (has.lawyer is none or has.lawyer == had.lawyer or author?.role == :lawyer)
+      and (has.board is none or has.board == had.board or author?.role == :board)
+  })
+
+  tx.guard_rule("only the lawyer and the board give their approvals", are_authorized)
 }
 
 fn Book.signed_contracts(self) -> List<Contract> {

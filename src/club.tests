@@ -73,3 +73,27 @@ pub fn Club.version(self, deal: Str) -> Int { @sales.get(deal).int_at("version")
 pub fn Club.revise(self, deal: Str, items: List<Item>) -> Reply {
   @sales.put(deal, json.object().put("version", @version(deal)).put("items", items).finish())
 }
+
+pub fn Club.approve(self, approver: TestClient, deal: Str) -> Reply {
+  approver.post("{deal}/approve", json.object().put("version", @version(deal)).finish())
+}
+
+pub fn Club.submit(self, sponsor: Str, items: List<Item>) -> Text {
+  deal = @enter(sponsor, items)
+  expect @sales.post("{deal}/submit", "").status() == 200
+  deal
+}
+
+pub fn Club.approve_fully(self, deal: Str) {
+  expect @approve(@lawyer, deal).status() == 200
+  expect @approve(@board, deal).status() == 200
+}
+
+pub fn Club.sign(self, deal: Str) {
+  @approve_fully(deal)
+  expect @sales.post("{deal}/sign", "").text_at("stage") == "signed"
+}
+
+pub fn Club.waiting_for(self, deal: Str) -> Text {
+  @sales.get(deal).text_at("clearance.waiting_for")
+}

@@ -9,7 +9,7 @@ import ./conflicts { Conflict }
 import ./deal { Approvals, Deal, Refusal, Stage, Step }
 import ./names { SponsorId }
 import ./scope
-import ./state { database, State }
+import ./state { database, Role, State }
 import ./terms { Contract, Item, Reais, Stamp }
 
 pub fn add_routes(edit router: http.Router<Text>) {
@@ -17,6 +17,10 @@ pub fn add_routes(edit router: http.Router<Text>) {
   router.read("GET /deals/:id", show)
   router.write("POST /deals", enter)
   router.write("PUT /deals/:id", revise)
+  router.write("POST /deals/:id/submit", submit)
+  router.write("POST /deals/:id/approve", approve)
+  router.write("POST /deals/:id/reject", reject)
+  router.write("POST /deals/:id/sign", sign)
   router.write("POST /deals/:id/withdraw", withdraw)
 }
 
@@ -122,10 +126,48 @@ fn revise(caller: SignedIn<Text>, request: Request, id: Str, revision: Revision)
   })
 }
 
+fn submit(caller: SignedIn<Text>, request: Request, id: Str) -> Response {
+  act(caller, request, id, :sell, (deal, contracts, _, _) => deal.submit(contracts))
+}
+
+data Decision is Json { version: Int }
+
+fn approve(caller: SignedIn<Text>, request: Request, id: Str, decision: Decision) -> Response {
+  act(caller, request, id, :decide, (deal, contracts, role, stamp) => {
+    if role is :lawyer {
+      deal.approve_as_lawyer(decision.version, contracts, stamp)
+    } else {
+      deal.approve_as_board(decision.version, contracts, stamp)
+    }
+  })
+}
+
+fn reject(caller: SignedIn<Text>, request: Request, id: Str, decision: Decision) -> Response {
+  act(caller, request, id, :decide, (deal, _, _, stamp) => deal.reject(decision.version, stamp))
+}
+
+fn sign(caller: SignedIn<Text>, request: Request, id: Str) -> Response {
+  act(caller, request, id, :sell, (deal, contracts, _, stamp) => deal.sign(contracts, stamp))
+}
+
 fn withdraw(caller: SignedIn<Text>, request: Request, id: Str) -> Response {
+  act(caller, request, id, :sell, (deal, _, _, stamp) => deal.withdraw(stamp))
+}
+
+// Takes one step on a deal, and responds with the deal as it then is.
+fn act(
+  caller: SignedIn<Text>,
+  request: Request,
+  id: Str,
+  action: Action,
+  step: pure fn(edit Deal, [Contract], Role, Stamp) fails Refusal,
+) -> Response {
   database.write(request, caller, (state, tx) => {
-    employee = access.employee(state, caller, :sell)
-    state.book.change(employee, id, (deal, _) => deal.withdraw(employee.stamp(tx.now)))
+    employee = access.employee(state, caller, action)
+    state.book.change(employee, id, (deal, contracts) => {
+      step(edit deal, contracts, employee.role, employee.stamp(tx.now))
+    })
+
     http.json_of(200, view(state, employee, id))
   })
 }

@@ -1,3 +1,4 @@
+import tasks
 import server/scenarios { kill, start }
 import ./club { deal_json, new_sponsor, open_club, with_server }
 import ./samples { item_of, scope_of }
@@ -68,5 +69,62 @@ test "a deal that doesn't make sense is refused" with scenarios {
     ] {
       expect club.sales.post("/deals", sent).status() == 400
     }
+  })
+}
+
+test "a new deal is shown its overlap with a contract, and the proposal can be signed"
+    with scenarios {
+  with_server(() => {
+    club = open_club()
+    for id in ["brewer", "cola"] { _ = new_sponsor(club.admin, id) }
+    beer = scope_of("/drinks/beer", "/br")
+    club.sign(club.submit("brewer", [item_of(beer)]))
+
+    entered = club.sales.post("/deals", deal_json("cola", [item_of(scope_of("/drinks"))]))
+    expect entered.text_at("clearance.conflicts.0.sponsor") == "brewer"
+    expect entered.json_at("clearance.conflicts.0.overlap") == json.encode([beer])
+
+    deal = "/deals/{entered.text_at("id")}"
+    _ = club.sales.post("{deal}/submit", "")
+    expect club.approve(club.lawyer, deal).text_at("error") == "waiting_for_waivers"
+    proposal = json.decode<List<Item>>(entered.json_at("clearance.proposal"))
+    expect club.revise(deal, proposal).int_at("clearance.conflicts.size") == 0
+    club.sign(deal)
+  })
+}
+
+test "each step is for one role, and a rejection is final" with scenarios {
+  with_server(() => {
+    club = open_club()
+    brewer = new_sponsor(club.admin, "brewer")
+    deal = club.submit("brewer", [item_of(scope_of("/drinks"))])
+    for other in [club.sales, club.admin, brewer] {
+      expect club.approve(other, deal).status() == 403
+      expect other.post("{deal}/reject", `{"version":1}`).status() == 403
+    }
+
+    expect club.approve(club.board, deal).text_at("error") == "waiting_for_lawyer"
+    expect club.approve(club.lawyer, deal).text_at("approvals.lawyer.by") == "lia"
+    expect club.approve(club.lawyer, deal).text_at("error") == "waiting_for_board"
+    expect club.board.post("{deal}/reject", `{"version":1}`).text_at("stage") == "rejected"
+    expect club.sales.post("{deal}/sign", "").text_at("error") == "closed"
+  })
+}
+
+test "of two approved deals for the same right, only one can be signed" with scenarios {
+  with_server(() => {
+    club = open_club()
+    deals = ["brewer", "rival"].map(id => {
+      _ = new_sponsor(club.admin, id)
+      deal = club.submit(id, [item_of(scope_of("/drinks/beer"))])
+      club.approve_fully(deal)
+      deal
+    })
+
+    statuses = simulate(only: [], () => {
+      tasks.map_index(2, i => club.sales.post("{deals[i]}/sign", "").status())
+    })
+
+    expect statuses.sorted() == [200, 409]
   })
 }

@@ -34,12 +34,14 @@ pub State is saved_state.Stored {
 
   fn rules(before: State, after: State, edit tx: Tx) {
     // A new table won't compile until it's listed here.
-    State { people: _, sponsors, catalog, book: _ } = after
+    State { people: _, sponsors, catalog, book } = after
 
     sponsors_stay = sponsors.all_changes(before.sponsors, (id, _, _) => sponsors.has(id))
     tx.guard_rule("a sponsor is never removed", sponsors_stay)
 
     catalog_stays = catalog.all_old_rows(before.catalog, _ => false)
     tx.guard_rule("the catalog is only added to", catalog_stays)
+
+    book.guard_rules(before.book, before.people.get(tx.user_id), edit tx)
   }
 }
