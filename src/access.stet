@@ -1,6 +1,7 @@
 // Who may do what. Handlers don't test the caller themselves.
 import error
 import server/http { SignedIn }
+import ./names { SponsorId }
 import ./state { Role, State }
 import ./terms { Stamp }
 
@@ -30,6 +31,18 @@ pub fn employee(state: State, caller: SignedIn<Text>, action: Action) -> Employe
 }
 
 pub fn Employee.stamp(self, now: Moment) -> Stamp { Stamp { by: @name, at: now } }
+
+// Someone who speaks for a sponsor.
+pub check Delegate { pub readonly name: Text, pub readonly sponsor: SponsorId }
+
+pub fn delegate(state: State, caller: SignedIn<Text>) -> Delegate {
+  claim if succeeds { state.people.row(caller.id)?.sponsor == result.sponsor }
+
+  person = state.people.get(caller.id) else fail not_allowed()
+  Delegate { name: person.name, sponsor: person.sponsor else fail not_allowed() }
+}
+
+pub fn Delegate.stamp(self, now: Moment) -> Stamp { Stamp { by: @name, at: now } }
 
 fn not_allowed() -> error.Error {
   error.forbidden("Your role can't do that.", code: "not_allowed")

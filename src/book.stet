@@ -1,10 +1,12 @@
 // All of the club's deals. The table is private, so the only ways to a deal are the methods here,
 // and each of them asks for someone whom access.stet has let in.
 import error
+import json { Json }
 import server/saved_state { Tx }
 import server/store
-import ./access { Employee }
+import ./access { Delegate, Employee }
 import ./deal { Approvals, Deal, Refusal, Stage }
+import ./scope { Scope }
 import ./state { Person }
 import ./terms { Contract }
 
@@ -18,6 +20,8 @@ pub type Book { deals: store.Table<Text, Deal, store.InMemory, DealIndexes> = st
 pub Book is store.Tables
 
 pub fn Book.new() -> Book { Book {} }
+
+// ## For the club
 
 pub fn Book.get(self, _: Employee, id: Str) -> Deal { error.found(@deals.get(id)) }
 
@@ -59,6 +63,42 @@ pub fn Book.change(
   @deals.put(id, deal)
 }
 
+// ## For a sponsor
+
+// All that a sponsor learns of a deal that runs into its rights.
+pub data WaiverRequest is Json { id: Text, overlap: List<Scope> }
+
+pub fn Book.waiver_requests(self, delegate: Delegate) -> List<WaiverRequest> {
+  contracts = @signed_contracts().filter(contract => contract.sponsor == delegate.sponsor)
+  @in_stage(:submitted)
+    .map(((id, deal)) => WaiverRequest {
+      id,
+      overlap: deal.waiver_needed(delegate.sponsor, contracts),
+    })
+    .filter(request => not request.overlap.is_empty())
+}
+
+// Returns what's still asked of the sponsor. A deal that asks nothing of it gets 404.
+pub fn Book.waive(
+  edit self,
+  delegate: Delegate,
+  id: Str,
+  scopes: [Scope],
+  now: Moment,
+) -> WaiverRequest {
+  var deal = error.found(@deals.get(id))
+  contracts = @signed_contracts()
+  if deal.waiver_needed(delegate.sponsor, contracts).is_empty() { fail error.not_found() }
+  deal.waive(delegate.sponsor, scopes, contracts, delegate.stamp(now)) catch refusal {
+    fail explained(refusal)
+  }
+
+  @deals.put(id, deal)
+  WaiverRequest { id, overlap: deal.waiver_needed(delegate.sponsor, contracts) }
+}
+
+// ## Rules and helpers
+
 // Checks a change that `author` made, whichever route or job it came from.
 pub fn Book.guard_rules(self, before: Book, author: Person?, edit tx: Tx) {
   are_final = @deals.all_changes(before.deals, (_, was, now) => {
@@ -86,12 +126,24 @@ pub fn Book.guard_rules(self, before: Book, author: Person?, edit tx: Tx) {
   })
 
   tx.guard_rule("only the lawyer and the board give their approvals", are_authorized)
+
+  are_own_waivers = @deals.all_changes(before.deals, (_, was, now) => {
+    (had, has) = (was?.bid.waivers else [], now?.bid.waivers else [])
+    has.first_items(had.size) == had
+      and has[had.size..].all(waiver => waiver.sponsor == author?.sponsor)
+  })
+
+  tx.guard_rule("only a sponsor's own people waive its rights", are_own_waivers)
 }
 
 fn Book.signed_contracts(self) -> List<Contract> {
-  @deals.all_with_key(it => it.stage, Stage.signed.name).to_list().map(((id, deal)) => {
+  @in_stage(:signed).map(((id, deal)) => {
     Contract { id, sponsor: deal.bid.sponsor, items: deal.bid.items }
   })
+}
+
+fn Book.in_stage(self, stage: Stage) -> List<(Text, Deal)> {
+  @deals.all_with_key(it => it.stage, stage.name).to_list()
 }
 
 fn explained(refusal: Refusal) -> error.Error {
@@ -99,6 +151,9 @@ fn explained(refusal: Refusal) -> error.Error {
     :closed => error.conflict("The deal is closed.", code: "closed")
     :stale_version =>
       error.conflict("The deal has changed since that version.", code: "stale_version")
+    :nothing_to_waive => error.conflict("Those scopes miss the overlap.", code: "nothing_to_waive")
+    :too_many_waivers =>
+      error.conflict("The deal has too many of your waivers.", code: "too_many_waivers")
     :waiting_for(step) =>
       error.conflict("The deal is waiting for: {step}.", code: "waiting_for_{step}")
   }

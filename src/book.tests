@@ -1,6 +1,6 @@
 // The routes never break the book's rules, so these tests break each one on purpose.
 import server/saved_state
-import ./samples { item_of, scope_of, stamp_of }
+import ./samples { contract_of, item_of, scope_of, stamp_of }
 import ./state { Role }
 
 fn beer_deal(sponsor: Text) -> Deal {
@@ -51,4 +51,14 @@ test "only the lawyer and the board give their approvals" {
   half_approved.approve_as_lawyer(1, [], stamp_of("lia"))
   expect is_allowed(role, [beer_deal("brewer")], [half_approved]) == (role == :lawyer)
   expect is_allowed(role, [half_approved], [approved(beer_deal("brewer"))]) == (role == :board)
+}
+
+test "only a sponsor's own people waive its rights" {
+  var waived = beer_deal("brewer"), tx = saved_state.fake_tx("someone", Moment.epoch())
+  waived.waive("rival", [scope_of("/")], [contract_of("rival", waived.bid.items)], stamp_of("rui"))
+  expect not is_allowed(:lawyer, [beer_deal("brewer")], [waived])
+
+  author = Person { name: "rui", role: :sponsor, sponsor: each("rival", "brewer") }
+  book_of([waived]).guard_rules(book_of([beer_deal("brewer")]), author, edit tx)
+  expect (tx.broken_rule is none) == (author.sponsor == "rival")
 }

@@ -41,14 +41,21 @@ fn add(caller: SignedIn<Text>, request: Request, new: Entry) -> Response {
     }
 
     (parent, _) = new.path.cut_last('/')
-    if not parent.is_empty() { check_listed(state, new.kind, parent) }
+    if not parent.is_empty() { check_listed(state, new.kind, Node(parent)) }
     state.catalog.insert((new.kind.name, new.path), new.name)
     Created(new).respond()
   })
 }
 
-// Fails with 400 unless all that the scopes name is in the catalog.
+const max_scopes = 500
+
+// Checks all the scopes of one request, and fails with 400 if one names what isn't in the catalog.
 pub fn check_scopes(state: State, scopes: [Scope]) {
+  error.check(
+    scopes.size <= max_scopes,
+    "Send at most {max_scopes} scopes.",
+    code: "too_many_scopes",
+  )
   for scope in scopes {
     check_branch(state, :category, scope.category)
     check_branch(state, :territory, scope.territory)
@@ -61,11 +68,11 @@ fn check_branch(state: State, kind: Kind, branch: Branch) {
   for exception in branch.except { check_listed(state, kind, exception) }
 }
 
-fn is_listed(state: State, kind: Kind, path: Str) -> Bool {
+fn is_listed(state: State, kind: Kind, path: Node) -> Bool {
   path == tree.root or state.catalog.has((kind.name, path))
 }
 
-fn check_listed(state: State, kind: Kind, path: Str) {
+fn check_listed(state: State, kind: Kind, path: Node) {
   if not is_listed(state, kind, path) {
     // The message is logged too, and a path has nothing private in it.
     fail error.bad_request(

@@ -2,6 +2,7 @@
 import json
 import server/scenarios { Reply, TestClient, anonymous, as_user }
 import ./main
+import ./scope { Scope }
 import ./terms { Item }
 
 pub fn with_server(scene: fn()) {
@@ -96,4 +97,9 @@ pub fn Club.sign(self, deal: Str) {
 
 pub fn Club.waiting_for(self, deal: Str) -> Text {
   @sales.get(deal).text_at("clearance.waiting_for")
+}
+
+pub fn send_waiver(sponsor: TestClient, deal: Str, scopes: List<Scope>) -> Reply {
+  path = deal.replace("/deals/", "/waiver-requests/")
+  sponsor.post("{path}/waive", json.object().put("scopes", scopes).finish())
 }

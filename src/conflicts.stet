@@ -125,6 +125,20 @@ pub fn Bid.proposal(self, contracts: [Contract]) -> List<Item> {
   @items.map(item => @trimmed(item, contracts)).filter(item => not item.scopes.is_empty())
 }
 
+// Returns what `holder` still has to waive. It's all within that sponsor's own rights.
+pub fn Bid.waiver_needed(self, holder: Str, contracts: [Contract]) -> List<Scope> {
+  claim every spot: Spot {
+    reaches(result, spot)
+      == (not @is_waived(holder, spot) and any contract in contracts {
+        contract.sponsor == holder and any item in @items { @clashes(item, contract, spot) }
+      })
+  }
+
+  @unwaived(holder, contracts.flat_map(contract => {
+    if contract.sponsor == holder { @items.flat_map(item => @overlap(item, contract)) } else { [] }
+  }))
+}
+
 fn Bid.trimmed(self, item: Item, contracts: [Contract]) -> Item {
   claim result.exclusive == item.exclusive
   claim every spot: Spot {
@@ -151,7 +165,7 @@ fn Bid.overlap(self, item: Item, contract: Contract) -> List<Scope> {
 }
 
 // Returns the part of `overlap` that `holder` hasn't waived.
-pub fn Bid.unwaived(self, holder: Str, overlap: [Scope]) -> List<Scope> {
+fn Bid.unwaived(self, holder: Str, overlap: [Scope]) -> List<Scope> {
   claim every spot: Spot {
     reaches(result, spot) == (reaches(overlap, spot) and not @is_waived(holder, spot))
   }

@@ -1,9 +1,9 @@
 // A deal's life, from a draft to a signed contract. Only this module can change one.
 import json { Json }
 import server/store
-import ./conflicts { Bid }
+import ./conflicts { Bid, Waiver }
 import ./names { SponsorId }
-import ./scope { Spot }
+import ./scope { Scope, Spot, reaches }
 import ./terms { Contract, Item, Stamp }
 
 pub table Stage | is_open: Bool {
@@ -17,7 +17,9 @@ pub table Stage | is_open: Bool {
 // What an open deal is waiting for, in order.
 pub type Step = submission | waivers | lawyer | board | signature
 
-pub type Refusal = closed | stale_version | waiting_for(Step)
+pub type Refusal = closed | stale_version | waiting_for(Step) | nothing_to_waive | too_many_waivers
+
+const max_waivers_per_sponsor = 100
 
 pub data Approvals is Json { lawyer: Stamp? = none, board: Stamp? = none }
 
@@ -69,6 +71,38 @@ pub fn Deal.revise(edit self, version: Int, items: [Item]) {
 pub fn Deal.submit(edit self, contracts: [Contract]) {
   @check_step(:submission, contracts)
   @stage = :submitted
+}
+
+// Returns what `holder` is being asked to waive.
+pub fn Deal.waiver_needed(self, holder: Str, contracts: [Contract]) -> List<Scope> {
+  if @stage is :submitted { @bid.waiver_needed(holder, contracts) } else { [] }
+}
+
+// Keeps only what's being asked for now, so that a loosely worded waiver doesn't also cover a wider
+// deal later.
+pub fn Deal.waive(
+  edit self,
+  holder: SponsorId,
+  offered: [Scope],
+  contracts: [Contract],
+  stamp: Stamp,
+) {
+  claim every sponsor: Text {
+    every spot: Spot {
+      if @bid.is_waived(sponsor, spot) and not (old @bid).is_waived(sponsor, spot) {
+        sponsor == holder and reaches(offered, spot)
+      }
+    }
+  }
+
+  @check_open()
+  scopes = scope.overlap(@waiver_needed(holder, contracts), offered)
+  if scopes.is_empty() { fail Refusal.nothing_to_waive }
+  if @bid.waivers.count(waiver => waiver.sponsor == holder) >= max_waivers_per_sponsor {
+    fail Refusal.too_many_waivers
+  }
+
+  @bid.waivers.push(Waiver { sponsor: holder, scopes, given: stamp })
 }
 
 pub fn Deal.approve_as_lawyer(edit self, version: Int, contracts: [Contract], stamp: Stamp) {

@@ -46,3 +46,24 @@ test "a conflict stops an approval, and stops a signature even after the approva
   expect waiting.approve_as_lawyer(1, [rival], stamp_of("lia")) fails :waiting_for(:waivers)
   expect ready.sign([rival], stamp_of("sara")) fails :waiting_for(:waivers)
 }
+
+test "a sponsor can't store waivers without end" {
+  long: List<Item> = [item_of(scope_of("/drinks", first: 2000, last: 2200))]
+  var deal = Deal("brewer", long, stamp_of("sara"))
+  deal.submit([])
+  for season in 2000..2100 {
+    deal.waive(
+      "rival",
+      [scope_of("/", first: season, last: season)],
+      [contract_of("rival", long)],
+      stamp_of("rui"),
+    )
+  }
+
+  expect deal.waive(
+    "rival",
+    long[0].scopes,
+    [contract_of("rival", long)],
+    stamp_of("rui"),
+  ) fails :too_many_waivers
+}

@@ -5,7 +5,7 @@ import server/http { Created, Reply, Request, Response, SignedIn }
 import server/verbs { Verbs }
 import ./access { Action, Employee }
 import ./catalog
-import ./conflicts { Conflict }
+import ./conflicts { Conflict, Waiver }
 import ./deal { Approvals, Deal, Refusal, Stage, Step }
 import ./names { SponsorId }
 import ./scope
@@ -34,6 +34,7 @@ data DealView is Json {
   version: Int,
   items: List<Item>,
   entered: Stamp,
+  waivers: List<Waiver>,
   approvals: Approvals,
   closed: Stamp?,
   clearance: Clearance?,
@@ -48,6 +49,7 @@ fn view(state: State, employee: Employee, id: Str) -> DealView {
     version: deal.version,
     items: deal.bid.items,
     entered: deal.entered,
+    waivers: deal.bid.waivers,
     approvals: deal.approvals,
     closed: deal.closed,
     clearance: deal.next_step(contracts).map(step => Clearance {
@@ -82,16 +84,8 @@ fn list(caller: SignedIn<Text>, request: Request, wanted: Wanted) -> Summaries {
 
 type Items = List<Item> where 1 <= it.size <= 50, "must have 1 to 50 items"
 
-const max_scopes = 500
-
 fn check_items(state: State, items: [Item]) {
-  scopes = items.flat_map(item => copy item.scopes)
-  error.check(
-    scopes.size <= max_scopes,
-    "A deal has at most {max_scopes} scopes.",
-    code: "too_many_scopes",
-  )
-  catalog.check_scopes(state, scopes)
+  catalog.check_scopes(state, items.flat_map(item => copy item.scopes))
   for position, item in items {
     error.check(not item.scopes.is_empty(), "Item {position} has no scopes.", code: "empty_item")
 

@@ -10,6 +10,7 @@ import server/saved_state
 import ./accounts
 import ./catalog
 import ./deals
+import ./portal
 import ./sponsors
 import ./state { database }
 
@@ -17,6 +18,7 @@ fn add_routes(edit router: http.Router<Text>) {
   accounts.add_routes(edit router)
   catalog.add_routes(edit router)
   deals.add_routes(edit router)
+  portal.add_routes(edit router)
   sponsors.add_routes(edit router)
   router.health("/healthz", () => true)
 }

@@ -1,0 +1,74 @@
+import json
+import server/scenarios { TestClient }
+import ./club { Club, new_sponsor, open_club, send_waiver, with_server }
+import ./samples { item_of, scope_of }
+
+// Runs a scene in which the brewer holds beer in Brazil. It gets the club, the brewer and cola.
+fn with_brewer(scene: fn(Club, TestClient, TestClient)) {
+  with_server(() => {
+    club = open_club()
+    (brewer, cola) = (new_sponsor(club.admin, "brewer"), new_sponsor(club.admin, "cola"))
+    club.sign(club.submit("brewer", [item_of(scope_of("/drinks/beer", "/br"))]))
+    scene(club, brewer, cola)
+  })
+}
+
+test "a deal goes ahead only once the whole overlap is waived" with scenarios {
+  with_brewer((club, brewer, _) => {
+    deal = club.submit("cola", [item_of(scope_of("/drinks"))])
+    expect brewer.get("/waiver-requests").json_at("requests.0.overlap")
+      == json.encode([scope_of("/drinks/beer", "/br")])
+
+    expect send_waiver(brewer, deal, [scope_of("/banks")]).text_at("error") == "nothing_to_waive"
+    rest = send_waiver(brewer, deal, [scope_of("/", "/br -/br/sp")]).json_at("overlap")
+    expect rest == json.encode([scope_of("/drinks/beer", "/br/sp")])
+    expect club.approve(club.lawyer, deal).text_at("error") == "waiting_for_waivers"
+
+    expect send_waiver(brewer, deal, [scope_of("/drinks/beer", "/br/sp")]).int_at("overlap.size")
+      == 0
+    expect brewer.get("/waiver-requests").int_at("requests.size") == 0
+    club.sign(deal)
+  })
+}
+
+test "a waiver covers neither a wider version nor another deal" with scenarios {
+  with_brewer((club, brewer, _) => {
+    deal = club.submit("cola", [item_of(scope_of("/drinks", team: "/women"))])
+    other = club.submit("cola", [item_of(scope_of("/drinks", team: "/women"))])
+    _ = send_waiver(brewer, deal, [scope_of("/")])
+    expect club.waiting_for(deal) == "lawyer" and club.waiting_for(other) == "waivers"
+
+    expect club.revise(deal, [item_of(scope_of("/drinks"))])
+        .json_at("clearance.conflicts.0.unwaived")
+      == json.encode([scope_of("/drinks/beer", "/br", "/ -/women")])
+  })
+}
+
+test "after a waiver both sponsors hold the right, so a third needs both" with scenarios {
+  with_brewer((club, brewer, cola) => {
+    shared_deal = club.submit("cola", [item_of(scope_of("/drinks"))])
+    _ = send_waiver(brewer, shared_deal, [scope_of("/")])
+    club.sign(shared_deal)
+
+    _ = new_sponsor(club.admin, "third")
+    deal = club.submit("third", [item_of(scope_of("/drinks/beer", "/br"))])
+    _ = send_waiver(cola, deal, [scope_of("/")])
+    expect club.waiting_for(deal) == "waivers"
+    _ = send_waiver(brewer, deal, [scope_of("/")])
+    club.sign(deal)
+  })
+}
+
+test "nobody else can waive, and a draft isn't shown" with scenarios {
+  with_brewer((club, brewer, cola) => {
+    deal = club.enter("cola", [item_of(scope_of("/drinks"))])
+    expect brewer.get("/waiver-requests").int_at("requests.size") == 0
+    expect send_waiver(brewer, deal, [scope_of("/")]).status() == 404
+
+    _ = club.sales.post("{deal}/submit", "")
+    expect send_waiver(club.lawyer, deal, [scope_of("/")]).status() == 403
+    expect send_waiver(cola, deal, [scope_of("/")]).body
+      == send_waiver(cola, "/deals/none", [scope_of("/")]).body
+    expect club.waiting_for(deal) == "waivers"
+  })
+}
