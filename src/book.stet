@@ -137,9 +137,7 @@ pub fn Book.guard_rules(self, before: Book, author: Person?, edit tx: Tx) {
 }
 
 fn Book.signed_contracts(self) -> List<Contract> {
-  @in_stage(:signed).map(((id, deal)) => {
-    Contract { id, sponsor: deal.bid.sponsor, items: deal.bid.items }
-  })
+  @in_stage(:signed).map(((id, deal)) => { deal.contract(id) })
 }
 
 fn Book.in_stage(self, stage: Stage) -> List<(Text, Deal)> {

@@ -51,6 +51,13 @@ pub fn Deal.new(sponsor: SponsorId, items: [Item], entered: Stamp) -> Deal {
   Deal { bid: Bid { sponsor, items: copy items }, entered }
 }
 
+pub fn Deal.contract(self, id: Str) -> Contract {
+  require @stage is :signed
+
+  signed = @closed else panic("a signed deal is closed")
+  Contract { id, sponsor: @bid.sponsor, items: @bid.items, signed_at: signed.at }
+}
+
 // Returns none once the deal is closed.
 pub fn Deal.next_step(self, contracts: [Contract]) -> Step? {
   if not @stage.is_open { return none }

@@ -1,7 +1,7 @@
 // Short ways to write terms in tests.
 import ./names { SponsorId }
 import ./scope { Scope, Season, Seasons }
-import ./terms { Contract, Item, Price, Stamp }
+import ./terms { Contract, Item, Price, Priority, RightToMatch, Stamp }
 import ./tree { Branch, Node }
 
 // Reads "/drinks -/drinks/beer" as drinks except beer.
@@ -29,8 +29,16 @@ pub fn item_of(scope: Scope, price: Price = 1000, exclusive: Bool = true) -> Ite
   Item { scopes: [scope], exclusive, price }
 }
 
+// Returns an item for 2026 that brings a right to match within `scope`.
+pub fn matchable(scope: Scope, priority: Priority) -> Item {
+  Item {
+    ..item_of(Scope { ..scope, seasons: Seasons { first: 2026, last: 2026 } }, exclusive: false),
+    right_to_match: RightToMatch { scopes: [scope], priority, days_to_answer: 10 },
+  }
+}
+
 pub fn contract_of(sponsor: SponsorId, items: List<Item>) -> Contract {
-  Contract { id: "with {sponsor}", sponsor, items }
+  Contract { id: "with {sponsor}", sponsor, items, signed_at: Moment.epoch() }
 }
 
 pub fn stamp_of(by: Str) -> Stamp { Stamp { by, at: Moment.epoch() } }

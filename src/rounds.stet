@@ -1,0 +1,177 @@
+// The round in which sponsors with a right to match answer an offer, one at a time.
+//
+// A round stores only who has passed and the open turn. Who is still to be asked is worked out
+// afresh from the contracts, so a right that's signed in the middle of a round counts too.
+import json { Json }
+import ./conflicts { Bid }
+import ./names { SponsorId }
+import ./scope { Scope, Spot, reaches }
+import ./terms { Contract, Item, RightToMatch }
+
+// A right to match, and who has held it since when.
+pub data Right { sponsor: SponsorId, terms: RightToMatch, since: Moment }
+
+// A sponsor didn't match this item. `by` is none if its time ran out.
+pub data Pass is Json { sponsor: SponsorId, item: Item, by: Text?, at: Moment }
+
+// A turn's terms never change. Other terms make a turn with another id.
+pub data Turn is Json { id: Text, sponsor: SponsorId, items: List<Item>, deadline: Moment }
+
+pub data Round is Json { passes: List<Pass> = [], turn: Turn? = none }
+
+// The items that a right's holder has yet to be asked about.
+pub data Due { right: Right, items: List<Item> }
+
+// An item that lies only partly within a right. Its two parts need a price each.
+pub data Split is Json { item: Int, sponsor: SponsorId, inside: List<Scope>, outside: List<Scope> }
+
+pub fn rights_in(contracts: [Contract]) -> List<Right> {
+  claim every right: Right {
+    result.has(right) == any contract in contracts {
+      right.sponsor == contract.sponsor
+        and right.since == contract.signed_at
+        and any item in contract.items { item.right_to_match == right.terms }
+    }
+  }
+
+  contracts.flat_map(contract => contract.items.filter_map(item => {
+    Right { sponsor: contract.sponsor, terms: try item.right_to_match, since: contract.signed_at }
+  }))
+}
+
+// The lower number goes first, and then the older contract.
+fn Right.rank(self) -> (Int, Int) { (@terms.priority, @since.ms()) }
+
+pub spec fn Right.is_ahead_of(self, other: Right) -> Bool {
+  @terms.priority < other.terms.priority
+    or (@terms.priority == other.terms.priority and @since.ms() < other.since.ms())
+}
+
+pub spec fn Right.takes_in(self, item: Item) -> Bool {
+  every spot: Spot {
+    if reaches(item.scopes, spot) { reaches(@terms.scopes, spot) }
+  }
+}
+
+// Whether the holder of `right` has yet to be asked about `item`. It needn't be if the buyer's own
+// right comes first, since the buyer would be the one to match.
+pub spec fn Round.owes(self, right: Right, item: Item, buyer: Str, rights: [Right]) -> Bool {
+  opaque
+  right.sponsor != buyer
+    and (any spot: Spot {
+      reaches(right.terms.scopes, spot) and reaches(item.scopes, spot)
+    })
+    and not (any own in rights {
+      own.sponsor == buyer and own.is_ahead_of(right) and own.takes_in(item)
+    })
+    and not any pass in @passes {
+      pass.sponsor == right.sponsor
+        and pass.item.price <= item.price
+        and pass.item.scopes == item.scopes
+        and pass.item.exclusive == item.exclusive
+        and pass.item.right_to_match == item.right_to_match
+    }
+}
+
+fn Round.must_ask(self, right: Right, item: Item, buyer: Str, rights: [Right]) -> Bool {
+  claim result == @owes(right, item, buyer, rights)
+
+  if right.sponsor == buyer or not scope.meet(right.terms.scopes, item.scopes) { return false }
+  if @passes.any(pass => pass.sponsor == right.sponsor and item.is_no_better_than(pass.item)) {
+    return false
+  }
+
+  not rights.any(own => {
+    own.sponsor == buyer
+      and own.rank() < right.rank()
+      and scope.covers(own.terms.scopes, item.scopes)
+  })
+}
+
+// Returns who is still to be asked, in order. The round is over when that's nobody.
+pub fn Round.queue(self, bid: Bid, rights: [Right]) -> List<Due> {
+  claim every due in result {
+    rights.has(due.right) and not due.items.is_empty() and every item in due.items {
+      bid.items.has(item) and @owes(due.right, item, bid.sponsor, rights)
+    }
+  }
+
+  claim every right in rights {
+    every item in bid.items {
+      if @owes(right, item, bid.sponsor, rights) {
+        any due in result { due.right == right and due.items.has(item) }
+      }
+    }
+  }
+
+  claim every due in result { not due.right.is_ahead_of(result[0].right) }
+
+  rights
+    .map(right => Due {
+      right,
+      items: bid.items.filter(item => @must_ask(right, item, bid.sponsor, rights)),
+    })
+    .filter(due => not due.items.is_empty())
+    .sorted_by(due => due.right.rank())
+}
+
+// Whether the holder may be shown all of these items.
+pub fn Due.is_within_right(self) -> Bool {
+  claim result == every item in @items { @right.takes_in(item) }
+
+  @items.all(item => scope.covers(@right.terms.scopes, item.scopes))
+}
+
+pub fn Round.splits(self, bid: Bid, rights: [Right]) -> List<Split> {
+  var splits = List<Split>()
+  for position, item in bid.items {
+    for right in rights {
+      if not @must_ask(right, item, bid.sponsor, rights) { continue }
+      outside = scope.without(item.scopes, right.terms.scopes)
+      if outside.is_empty() { continue }
+      inside = scope.overlap(item.scopes, right.terms.scopes)
+      splits.push(Split { item: position, sponsor: right.sponsor, inside, outside })
+    }
+  }
+
+  splits
+}
+
+// Returns the turn that should be open, which is the present one if that's still right. Nobody is
+// asked while an item needs a split, since splitting it starts the round again.
+pub fn Round.next_turn(self, bid: Bid, rights: [Right], now: Moment, new_id: Str) -> Turn? {
+  claim if result is some(turn) { @is_fair(turn, bid, rights) }
+  claim (result is not none)
+    == ((any right in rights {
+      any item in bid.items { @owes(right, item, bid.sponsor, rights) }
+    })
+      and every right in rights {
+        every item in bid.items {
+          if @owes(right, item, bid.sponsor, rights) { right.takes_in(item) }
+        }
+      })
+
+  queue = @queue(bid, rights)
+  if not queue.all(due => due.is_within_right()) { return none }
+  Due { right, items } = try queue.first()
+  if @turn is some(open) and open.sponsor == right.sponsor and open.items == items { return open }
+  Turn {
+    id: new_id,
+    sponsor: right.sponsor,
+    items,
+    deadline: now + 24h * right.terms.days_to_answer,
+  }
+}
+
+// A turn is fair if it shows only what its sponsor may match, and nobody ahead is still waiting.
+pub spec fn Round.is_fair(self, turn: Turn, bid: Bid, rights: [Right]) -> Bool {
+  any right in rights {
+    right.sponsor == turn.sponsor
+      and (every item in turn.items { bid.items.has(item) and right.takes_in(item) })
+      and every other in rights {
+        every item in bid.items {
+          if @owes(other, item, bid.sponsor, rights) { not other.is_ahead_of(right) }
+        }
+      }
+  }
+}
