@@ -6,14 +6,27 @@ import server/saved_state { Tx }
 import server/store
 import ./access { Delegate, Employee }
 import ./deal { Approvals, Deal, Refusal, Stage }
+import ./rounds
 import ./scope { Scope }
 import ./state { Person }
-import ./terms { Contract }
+import ./terms { Contract, Item }
 
-data DealIndexes { stage: store.Index<Text> }
+data DealIndexes {
+  stage: store.Index<Text>,
+  turn_id: store.Index<Text>,
+  turn_sponsor: store.Index<Text>,
+  deadline: store.Due,
+}
 
 DealIndexes is store.Indexes<Text, Deal> {
-  fn add_keys(edit self, _id: Text, deal: Deal) { @stage.add(deal.stage.name) }
+  fn add_keys(edit self, _id: Text, deal: Deal) {
+    @stage.add(deal.stage.name)
+    if deal.round.turn is some(turn) {
+      @turn_id.add_unique(turn.id)
+      @turn_sponsor.add(turn.sponsor)
+      @deadline.add(turn.deadline)
+    }
+  }
 }
 
 pub type Book { deals: store.Table<Text, Deal, store.InMemory, DealIndexes> = store.Table() }
@@ -55,15 +68,39 @@ pub fn Book.add(edit self, _: Employee, edit tx: Tx, take deal: Deal) -> Text {
 pub fn Book.change(
   edit self,
   _: Employee,
+  edit tx: Tx,
   id: Str,
   action: fn(edit Deal, [Contract]) fails Refusal,
 ) {
   var deal = error.found(@deals.get(id))
   action(edit deal, @signed_contracts()) catch refusal { fail explained(refusal) }
-  @deals.put(id, deal)
+  @save(edit tx, id, deal)
 }
 
 // ## For a sponsor
+
+// All that a sponsor learns of a deal that it may match. The id is the turn's.
+pub data Offer is Json { id: Text, items: List<Item>, deadline: Moment }
+
+pub fn Book.offers(self, delegate: Delegate) -> List<Offer> {
+  @deals.all_with_key(it => it.turn_sponsor, delegate.sponsor).values().map(deal => {
+    turn = deal.round.turn else panic("only a deal with a turn is in this index")
+    Offer { id: turn.id, items: turn.items, deadline: turn.deadline }
+  })
+}
+
+pub fn Book.decline(edit self, delegate: Delegate, edit tx: Tx, turn_id: Str) {
+  var (id, deal) = @with_turn(delegate, turn_id)
+  deal.decline(delegate.stamp(tx.now)) catch refusal { fail explained(refusal) }
+  @save(edit tx, id, deal)
+}
+
+// Another sponsor's turn gets 404, as does one that's over.
+fn Book.with_turn(self, delegate: Delegate, turn_id: Str) -> (Text, Deal) {
+  (id, deal) = error.found(@deals.find(it => it.turn_id, turn_id))
+  if deal.round.turn?.sponsor != delegate.sponsor { fail error.not_found() }
+  (id, deal)
+}
 
 // All that a sponsor learns of a deal that runs into its rights.
 pub data WaiverRequest is Json { id: Text, overlap: List<Scope> }
@@ -95,6 +132,16 @@ pub fn Book.waive(
 
   @deals.put(id, deal)
   WaiverRequest { id, overlap: deal.waiver_needed(delegate.sponsor, contracts) }
+}
+
+// ## For the clock
+
+pub fn Book.deadlines(self) -> store.Times<Text> { @deals.times(it => it.deadline) }
+
+pub fn Book.lapse(edit self, edit tx: Tx, id: Str) {
+  var deal = @deals.get(id) else panic("a deal that's due is there")
+  deal.lapse(tx.now)
+  @save(edit tx, id, deal)
 }
 
 // ## Rules and helpers
@@ -134,6 +181,40 @@ pub fn Book.guard_rules(self, before: Book, author: Person?, edit tx: Tx) {
   })
 
   tx.guard_rule("only a sponsor's own people waive its rights", are_own_waivers)
+
+  are_own_passes = @deals.all_changes(before.deals, (_, was, now) => {
+    (some(earlier), some(deal)) = (was, now) else return true
+    deal.round.passes.all(pass => {
+      earlier.round.passes.has(pass)
+        or (earlier.round.turn is some(turn)
+          and turn.sponsor == pass.sponsor
+          and turn.items.has(pass.item)
+          and (author?.sponsor == turn.sponsor or tx.now >= turn.deadline))
+    })
+  })
+
+  tx.guard_rule("a sponsor passes only by its own answer, or by its deadline", are_own_passes)
+}
+
+// Saves a deal with its round moved on. A new contract may bring rights to match, so signing one
+// moves on every other round too.
+fn Book.save(edit self, edit tx: Tx, id: Str, take deal: Deal) {
+  brings_rights =
+    deal.stage is :signed and deal.bid.items.any(item => item.right_to_match is not none)
+  @deals.put(id, deal)
+  rights = rounds.rights_in(@signed_contracts())
+  ids: List<Text> = if brings_rights {
+    @deals.all_with_key(it => it.stage, Stage.submitted.name).keys()
+  } else {
+    [id]
+  }
+
+  for each_id in ids {
+    var moved = @deals.get(each_id) else panic("it has just been seen")
+    turn_before = moved.round.turn
+    moved.advance(rights, tx.now, tx.new_id())
+    if moved.round.turn != turn_before { @deals.put(each_id, moved) }
+  }
 }
 
 fn Book.signed_contracts(self) -> List<Contract> {
@@ -152,6 +233,7 @@ fn explained(refusal: Refusal) -> error.Error {
     :nothing_to_waive => error.conflict("Those scopes miss the overlap.", code: "nothing_to_waive")
     :too_many_waivers =>
       error.conflict("The deal has too many of your waivers.", code: "too_many_waivers")
+    :too_late => error.conflict("The time to answer has run out.", code: "too_late")
     :waiting_for(step) =>
       error.conflict("The deal is waiting for: {step}.", code: "waiting_for_{step}")
   }

@@ -1,6 +1,6 @@
 // The routes never break the book's rules, so these tests break each one on purpose.
 import server/saved_state
-import ./samples { contract_of, item_of, scope_of, stamp_of }
+import ./samples { contract_of, item_of, matchable, scope_of, stamp_of }
 import ./state { Role }
 
 fn beer_deal(sponsor: Text) -> Deal {
@@ -61,4 +61,16 @@ test "only a sponsor's own people waive its rights" {
   author = Person { name: "rui", role: :sponsor, sponsor: each("rival", "brewer") }
   book_of([waived]).guard_rules(book_of([beer_deal("brewer")]), author, edit tx)
   expect (tx.broken_rule is none) == (author.sponsor == "rival")
+}
+
+test "a sponsor passes only by its own answer, or by its deadline" {
+  var asked = beer_deal("brewer")
+  asked.advance(
+    rounds.rights_in([contract_of("rival", [matchable(scope_of("/"), 1)])]),
+    Moment.epoch(),
+    "turn",
+  )
+  var declined = copy asked
+  declined.decline(stamp_of("sara"))
+  expect not is_allowed(:sales, [asked], [declined])
 }

@@ -2,8 +2,9 @@
 import json
 import server/scenarios { Reply, TestClient, anonymous, as_user }
 import ./main
+import ./samples { matchable }
 import ./scope { Scope }
-import ./terms { Item }
+import ./terms { Item, Priority }
 
 pub fn with_server(scene: fn()) {
   scenarios.run(main.main, settings: ["ADMIN_NAME=admin", "ADMIN_PASSWORD=admin password"], scene)
@@ -102,4 +103,22 @@ pub fn Club.waiting_for(self, deal: Str) -> Text {
 pub fn send_waiver(sponsor: TestClient, deal: Str, scopes: List<Scope>) -> Reply {
   path = deal.replace("/deals/", "/waiver-requests/")
   sponsor.post("{path}/waive", json.object().put("scopes", scopes).finish())
+}
+
+// Adds a sponsor whose contract lets it match within `scope`.
+pub fn Club.new_matcher(self, id: Str, scope: Scope, priority: Priority) -> TestClient {
+  sponsor = new_sponsor(@admin, id)
+  @sign(@submit(id, [matchable(scope, priority)]))
+  sponsor
+}
+
+pub fn has_turn(sponsor: TestClient) -> Bool { sponsor.get("/offers").int_at("offers.size") > 0 }
+
+// Returns the path of the sponsor's open turn.
+pub fn turn_of(sponsor: TestClient) -> Text {
+  "/offers/{sponsor.get("/offers").text_at("offers.0.id")}"
+}
+
+pub fn answer(sponsor: TestClient, verb: Str) -> Reply {
+  sponsor.post("{turn_of(sponsor)}/{verb}", "")
 }

@@ -3,6 +3,7 @@ import json { Json }
 import server/store
 import ./conflicts { Bid, Waiver }
 import ./names { SponsorId }
+import ./rounds { Pass, Right, Round, Turn }
 import ./scope { Scope, Spot, reaches }
 import ./terms { Contract, Item, Stamp }
 
@@ -15,9 +16,15 @@ pub table Stage | is_open: Bool {
 }
 
 // What an open deal is waiting for, in order.
-pub type Step = submission | waivers | lawyer | board | signature
+pub type Step = submission | split | match_round | waivers | lawyer | board | signature
 
-pub type Refusal = closed | stale_version | waiting_for(Step) | nothing_to_waive | too_many_waivers
+pub type Refusal =
+  | closed
+  | stale_version
+  | waiting_for(Step)
+  | nothing_to_waive
+  | too_many_waivers
+  | too_late
 
 const max_waivers_per_sponsor = 100
 
@@ -29,10 +36,12 @@ pub type Deal {
   pub readonly entered: Stamp,
   pub readonly stage: Stage = :draft,
   pub readonly version: Int = 1,
+  pub readonly round: Round = Round {},
   pub readonly approvals: Approvals = Approvals {},
   pub readonly closed: Stamp? = none,
 }
   claim @stage.is_open == (@closed is none)
+  claim if @round.turn is not none { @stage is :submitted }
   claim if @approvals.board is not none { @approvals.lawyer is not none }
   claim if @stage is :signed { @approvals.board is not none }
 
@@ -62,22 +71,65 @@ pub fn Deal.contract(self, id: Str) -> Contract {
 pub fn Deal.next_step(self, contracts: [Contract]) -> Step? {
   if not @stage.is_open { return none }
   if @stage is :draft { return :submission }
+  queue = @round.queue(@bid, rounds.rights_in(contracts))
+  if not queue.all(due => due.is_within_right()) { return :split }
+  if not queue.is_empty() { return :match_round }
   if not @bid.is_clear(contracts) { return :waivers }
   if @approvals.lawyer is none { return :lawyer }
   if @approvals.board is none { return :board }
   :signature
 }
 
+// Any change but a rise in price starts the round again. That includes a lower price for an item
+// that a sponsor can't see, or a discount could be hidden there.
 pub fn Deal.revise(edit self, version: Int, items: [Item]) {
+  claim if succeeds {
+    @bid.items == items and every position, item in items {
+      if (old @bid.items).get(position) is some(was) and item.price < was.price {
+        @round.passes.is_empty()
+      }
+    }
+  }
+
+  claim if succeeds
+      and items.sum(item => item.price.units) < (old @bid.items).sum(item => item.price.units) {
+    @round.passes.is_empty()
+  }
+
   @check_open()
   @check_version(version)
+  if not is_only_dearer(items, @bid.items) { @round.passes.clear() }
   @replace_items(items)
+}
+
+fn is_only_dearer(items: [Item], earlier: [Item]) -> Bool {
+  items.size == earlier.size
+    and every position, item in items { item.is_no_better_than(earlier[position]) }
 }
 
 // Until this, no sponsor hears of the deal.
 pub fn Deal.submit(edit self, contracts: [Contract]) {
   @check_step(:submission, contracts)
   @stage = :submitted
+}
+
+// Opens the turn that's due, if any. Call it whenever the deal or the rights have changed.
+pub fn Deal.advance(edit self, rights: [Right], now: Moment, new_id: Str) {
+  claim if @round.turn is some(turn) { (old @round).is_fair(turn, @bid, rights) }
+
+  if @stage is :submitted { @round.turn = @round.next_turn(@bid, rights, now, new_id) }
+}
+
+pub fn Deal.decline(edit self, stamp: Stamp) {
+  turn = @open_turn(stamp.at)
+  @pass(turn, stamp.by, stamp.at)
+}
+
+// Silence counts as declining.
+pub fn Deal.lapse(edit self, now: Moment) {
+  claim if (old @round.turn) is some(turn) and now < turn.deadline { self == old self }
+
+  if @round.turn is some(turn) and now >= turn.deadline { @pass(turn, none, turn.deadline) }
 }
 
 // Returns what `holder` is being asked to waive.
@@ -133,6 +185,14 @@ pub fn Deal.sign(edit self, contracts: [Contract], stamp: Stamp) {
     }
   }
 
+  claim if succeeds {
+    every right in rounds.rights_in(contracts) {
+      every item in @bid.items {
+        not (old @round).owes(right, item, @bid.sponsor, rounds.rights_in(contracts))
+      }
+    }
+  }
+
   @check_step(:signature, contracts)
   @close(:signed, stamp)
 }
@@ -161,6 +221,22 @@ fn Deal.check_step(self, wanted: Step, contracts: [Contract]) {
   if step != wanted { fail Refusal.waiting_for(step) }
 }
 
+fn Deal.open_turn(self, now: Moment) -> Turn {
+  turn = @round.turn else fail Refusal.too_late
+  if now >= turn.deadline { fail Refusal.too_late }
+  turn
+}
+
+fn Deal.pass(edit self, turn: Turn, by: Text?, at: Moment) {
+  require @stage.is_open
+
+  for item in turn.items {
+    @round.passes.push(Pass { sponsor: turn.sponsor, item, by, at })
+  }
+
+  @round.turn = none
+}
+
 fn Deal.replace_items(edit self, items: [Item]) {
   require @stage.is_open
 
@@ -172,6 +248,7 @@ fn Deal.replace_items(edit self, items: [Item]) {
 fn Deal.close(edit self, stage: Stage, stamp: Stamp) {
   require @stage.is_open, not stage.is_open, stage is not :signed or @approvals.board is not none
 
+  @round.turn = none
   @stage = stage
   @closed = stamp
 }

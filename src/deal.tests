@@ -1,4 +1,4 @@
-import ./samples { contract_of, item_of, scope_of, stamp_of }
+import ./samples { contract_of, item_of, matchable, scope_of, stamp_of }
 
 fn beer() -> List<Item> { [item_of(scope_of("/drinks/beer"))] }
 
@@ -66,4 +66,15 @@ test "a sponsor can't store waivers without end" {
     [contract_of("rival", long)],
     stamp_of("rui"),
   ) fails :too_many_waivers
+}
+
+test "a turn can be answered until its deadline, and lapses only then" {
+  rights = rounds.rights_in([contract_of("rival", [matchable(scope_of("/drinks"), 1)])])
+  var deal = submitted()
+  deal.advance(rights, Moment.epoch(), "turn")
+  deadline = Moment.epoch() + 240h
+  deal.lapse(deadline - 1ms)
+  expect deal.decline(Stamp { by: "rui", at: deadline }) fails :too_late
+  deal.decline(Stamp { by: "rui", at: deadline - 1ms })
+  expect deal.round.passes[0].by == "rui"
 }

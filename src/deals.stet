@@ -8,6 +8,7 @@ import ./catalog
 import ./conflicts { Conflict, Waiver }
 import ./deal { Approvals, Deal, Refusal, Stage, Step }
 import ./names { SponsorId }
+import ./rounds { Round, Split }
 import ./scope
 import ./state { database, Role, State }
 import ./terms { Contract, Item, Reais, Stamp }
@@ -24,7 +25,13 @@ pub fn add_routes(edit router: http.Router<Text>) {
   router.write("POST /deals/:id/withdraw", withdraw)
 }
 
-data Clearance { waiting_for: Step, conflicts: List<Conflict>, proposal: List<Item> }
+data Clearance {
+  waiting_for: Step,
+  conflicts: List<Conflict>,
+  proposal: List<Item>,
+  to_be_asked: List<SponsorId>,
+  splits: List<Split>,
+}
 
 // Only an open deal has a clearance.
 data DealView is Json {
@@ -34,6 +41,7 @@ data DealView is Json {
   version: Int,
   items: List<Item>,
   entered: Stamp,
+  round: Round,
   waivers: List<Waiver>,
   approvals: Approvals,
   closed: Stamp?,
@@ -49,14 +57,22 @@ fn view(state: State, employee: Employee, id: Str) -> DealView {
     version: deal.version,
     items: deal.bid.items,
     entered: deal.entered,
+    round: deal.round,
     waivers: deal.bid.waivers,
     approvals: deal.approvals,
     closed: deal.closed,
-    clearance: deal.next_step(contracts).map(step => Clearance {
-      waiting_for: step,
-      conflicts: deal.bid.conflicts(contracts),
-      proposal: deal.bid.proposal(contracts),
-    }),
+    clearance: clearance(deal, contracts),
+  }
+}
+
+fn clearance(deal: Deal, contracts: [Contract]) -> Clearance? {
+  rights = rounds.rights_in(contracts)
+  Clearance {
+    waiting_for: try deal.next_step(contracts),
+    conflicts: deal.bid.conflicts(contracts),
+    proposal: deal.bid.proposal(contracts),
+    to_be_asked: deal.round.queue(deal.bid, rights).map(due => copy due.right.sponsor),
+    splits: deal.round.splits(deal.bid, rights),
   }
 }
 
@@ -85,9 +101,13 @@ fn list(caller: SignedIn<Text>, request: Request, wanted: Wanted) -> Summaries {
 type Items = List<Item> where 1 <= it.size <= 50, "must have 1 to 50 items"
 
 fn check_items(state: State, items: [Item]) {
-  catalog.check_scopes(state, items.flat_map(item => copy item.scopes))
+  catalog.check_scopes(
+    state,
+    items.flat_map(item => item.scopes + (item.right_to_match?.scopes else [])),
+  )
   for position, item in items {
-    error.check(not item.scopes.is_empty(), "Item {position} has no scopes.", code: "empty_item")
+    is_empty = item.scopes.is_empty() or item.right_to_match?.scopes.size == 0
+    error.check(not is_empty, "Item {position} has an empty list of scopes.", code: "empty_item")
 
     // Otherwise one right would have two prices.
     if items[..position].find_where(earlier => scope.meet(earlier.scopes, item.scopes))
@@ -112,10 +132,15 @@ fn enter(caller: SignedIn<Text>, request: Request, new: NewDeal) -> Response {
 data Revision is Json { version: Int, items: Items }
 
 fn revise(caller: SignedIn<Text>, request: Request, id: Str, revision: Revision) -> Response {
-  database.write(request, caller, (state, _) => {
+  database.write(request, caller, (state, tx) => {
     employee = access.employee(state, caller, :sell)
     check_items(state, revision.items)
-    state.book.change(employee, id, (deal, _) => deal.revise(revision.version, revision.items))
+    state.book.change(
+      employee,
+      edit tx,
+      id,
+      (deal, _) => deal.revise(revision.version, revision.items),
+    )
     http.json_of(200, view(state, employee, id))
   })
 }
@@ -158,8 +183,9 @@ fn act(
 ) -> Response {
   database.write(request, caller, (state, tx) => {
     employee = access.employee(state, caller, action)
-    state.book.change(employee, id, (deal, contracts) => {
-      step(edit deal, contracts, employee.role, employee.stamp(tx.now))
+    stamp = employee.stamp(tx.now)
+    state.book.change(employee, edit tx, id, (deal, contracts) => {
+      step(edit deal, contracts, employee.role, stamp)
     })
 
     http.json_of(200, view(state, employee, id))

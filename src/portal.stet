@@ -1,16 +1,41 @@
 // The routes by which a sponsor sees what's asked of it, and answers.
 import json { Json }
 import server/http { Request, Response, SignedIn }
+import server/jobs
 import server/verbs { Verbs }
 import ./access
-import ./book { WaiverRequest }
+import ./book { Offer, WaiverRequest }
 import ./catalog
 import ./scope { Scope }
 import ./state { database }
 
 pub fn add_routes(edit router: http.Router<Text>) {
+  router.read("GET /offers", list_offers)
+  router.write("POST /offers/:id/decline", decline)
   router.read("GET /waiver-requests", list_waiver_requests)
   router.write("POST /waiver-requests/:id/waive", waive)
+  router.background(() => {
+    jobs.when_due(
+      database,
+      state => state.book.deadlines(),
+      (state, tx, id) => state.book.lapse(edit tx, id),
+    )
+  })
+}
+
+data Offers is Json { offers: List<Offer> }
+
+fn list_offers(caller: SignedIn<Text>, request: Request) -> Offers {
+  database.read(request, state => Offers {
+    offers: state.book.offers(access.delegate(state, caller)),
+  })
+}
+
+fn decline(caller: SignedIn<Text>, request: Request, id: Str) -> Response {
+  database.write(request, caller, (state, tx) => {
+    state.book.decline(access.delegate(state, caller), edit tx, id)
+    http.empty(204)
+  })
 }
 
 data WaiverRequests is Json { requests: List<WaiverRequest> }

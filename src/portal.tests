@@ -1,0 +1,132 @@
+import json
+import server/scenarios { TestClient, becomes_true, day, kill, move_clock, start, wait }
+import ./club { Club, answer, has_turn, new_sponsor, open_club, send_waiver, turn_of, with_server }
+import ./samples { item_of, matchable, scope_of }
+import ./terms { Item, Price }
+
+// Runs a scene in which the brewer may match beer first, and cola may then match any drink.
+fn with_matchers(scene: fn(Club, TestClient, TestClient)) {
+  with_server(() => {
+    club = open_club()
+    _ = new_sponsor(club.admin, "bidder")
+    cola = club.new_matcher("cola", scope_of("/drinks"), 2)
+    scene(club, club.new_matcher("brewer", scope_of("/drinks/beer"), 1), cola)
+  })
+}
+
+fn beer(price: Price = 1000) -> Item { item_of(scope_of("/drinks/beer"), price) }
+fn water(price: Price = 300) -> Item { item_of(scope_of("/drinks/water"), price) }
+fn banks(price: Price = 5000) -> Item { item_of(scope_of("/banks"), price) }
+
+fn shown_to(sponsor: TestClient) -> List<Item> {
+  json.decode<List<Item>>(sponsor.get("/offers").json_at("offers.0.items"))
+}
+
+test "sponsors are asked in priority order, each about what it may match" with scenarios {
+  with_matchers((club, brewer, cola) => {
+    deal = club.enter("bidder", [beer(), water(), banks()])
+    expect club.sales.get(deal).json_at("clearance.to_be_asked") == `["brewer","cola"]`
+    expect not has_turn(brewer)
+
+    _ = club.sales.post("{deal}/submit", "")
+    expect shown_to(brewer) == [beer()] and not has_turn(cola)
+    expect cola.post("{turn_of(brewer)}/decline", "").status() == 404
+    expect club.sales.post("{turn_of(brewer)}/decline", "").status() == 403
+
+    expect answer(brewer, "decline").status() == 204
+    expect shown_to(cola) == [beer(), water()] and not has_turn(brewer)
+    expect club.approve(club.lawyer, deal).text_at("error") == "waiting_for_match_round"
+    _ = answer(cola, "decline")
+    club.sign(deal)
+  })
+}
+
+test "a lower price gives new turns, even after the approvals, and a higher one doesn't"
+    with scenarios {
+  with_matchers((club, brewer, cola) => {
+    deal = club.submit("bidder", [beer(1000), banks(5000)])
+    for sponsor in [brewer, cola] { _ = answer(sponsor, "decline") }
+    expect club.revise(deal, [beer(1500), banks(5000)]).text_at("clearance.waiting_for") == "lawyer"
+
+    for lowered in [[beer(1499.99), banks(5000)], [beer(1499.99), banks(4000)]] {
+      club.approve_fully(deal)
+      _ = club.revise(deal, lowered)
+      expect club.sales.post("{deal}/sign", "").text_at("error") == "waiting_for_match_round"
+      for sponsor in [brewer, cola] {
+        expect shown_to(sponsor) == [beer(1499.99)]
+        _ = answer(sponsor, "decline")
+      }
+    }
+
+    club.sign(deal)
+  })
+}
+
+test "an answer to terms that have since changed doesn't count" with scenarios {
+  with_matchers((club, brewer, _) => {
+    deal = club.submit("bidder", [beer(1000)])
+    seen = turn_of(brewer)
+    _ = club.revise(deal, [beer(10)])
+    expect brewer.post("{seen}/decline", "").status() == 404
+    expect shown_to(brewer) == [beer(10)]
+    _ = club.sales.post("{deal}/withdraw", "")
+    expect not has_turn(brewer)
+  })
+}
+
+test "silence passes the turn on, even across a restart" with scenarios {
+  with_matchers((club, brewer, cola) => {
+    deal = club.submit("bidder", [beer()])
+    move_clock(day * 10 - 1m)
+    wait(10s)
+    expect has_turn(brewer)
+
+    kill()
+    move_clock(day * 12)
+    start([])
+    expect becomes_true(10s, () => has_turn(cola))
+    expect club.sales.get(deal).text_at("round.passes.0.sponsor") == "brewer"
+
+    // Cola's ten days began when it was asked.
+    move_clock(day * 7)
+    wait(10s)
+    expect has_turn(cola) and not has_turn(brewer)
+  })
+}
+
+test "an item that's partly matchable is shown to nobody until it's split" with scenarios {
+  with_matchers((club, brewer, cola) => {
+    deal = club.submit("bidder", [item_of(scope_of("/drinks"))])
+    expect club.waiting_for(deal) == "split" and not has_turn(brewer) and not has_turn(cola)
+
+    parts = ["inside", "outside"].map(part => {
+      scopes = json.decode<List<Scope>>(club.sales.get(deal).json_at("clearance.splits.0.{part}"))
+      Item { scopes, exclusive: true, price: 500 }
+    })
+
+    _ = club.revise(deal, parts)
+    expect shown_to(brewer) == [beer(500)]
+  })
+}
+
+test "a right that's signed after a deal was approved still gets its turn" with scenarios {
+  with_matchers((club, _, _) => {
+    deal = club.submit("bidder", [banks()])
+    club.approve_fully(deal)
+    bank = club.new_matcher("bank", scope_of("/banks"), 1)
+    expect club.sales.post("{deal}/sign", "").text_at("error") == "waiting_for_match_round"
+    _ = answer(bank, "decline")
+    expect club.sales.post("{deal}/sign", "").status() == 200
+  })
+}
+
+test "declining to match doesn't give up an exclusive right" with scenarios {
+  with_matchers((club, brewer, cola) => {
+    club.sign(club.submit("brewer", [beer()]))
+    deal = club.submit("bidder", [beer()])
+    for sponsor in [brewer, cola] { _ = answer(sponsor, "decline") }
+    expect club.waiting_for(deal) == "waivers"
+    _ = send_waiver(brewer, deal, beer().scopes)
+    club.sign(deal)
+  })
+}
