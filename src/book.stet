@@ -95,6 +95,17 @@ pub fn Book.decline(edit self, delegate: Delegate, edit tx: Tx, turn_id: Str) {
   @save(edit tx, id, deal)
 }
 
+pub fn Book.match_offer(edit self, delegate: Delegate, edit tx: Tx, turn_id: Str) {
+  var (id, deal) = @with_turn(delegate, turn_id)
+  matched_id = tx.new_id()
+  matched = deal.take_by_match(matched_id, delegate.stamp(tx.now)) catch refusal {
+    fail explained(refusal)
+  }
+
+  @save(edit tx, id, deal)
+  @save(edit tx, matched_id, matched)
+}
+
 // Another sponsor's turn gets 404, as does one that's over.
 fn Book.with_turn(self, delegate: Delegate, turn_id: Str) -> (Text, Deal) {
   (id, deal) = error.found(@deals.find(it => it.turn_id, turn_id))

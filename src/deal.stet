@@ -11,6 +11,7 @@ pub table Stage | is_open: Bool {
   draft         | true
   submitted     | true
   signed        | false
+  matched       | false
   rejected      | false
   withdrawn     | false
 }
@@ -30,13 +31,15 @@ const max_waivers_per_sponsor = 100
 
 pub data Approvals is Json { lawyer: Stamp? = none, board: Stamp? = none }
 
-// `version` goes up whenever the items change, so that people can say which terms they saw.
+// - `version` goes up whenever the items change, so that people can say which terms they saw.
+// - `matched_deals` has the ids of the deals that sponsors made by matching parts of this one.
 pub type Deal {
   pub readonly bid: Bid,
   pub readonly entered: Stamp,
   pub readonly stage: Stage = :draft,
   pub readonly version: Int = 1,
   pub readonly round: Round = Round {},
+  pub readonly matched_deals: List<Text> = [],
   pub readonly approvals: Approvals = Approvals {},
   pub readonly closed: Stamp? = none,
 }
@@ -123,6 +126,36 @@ pub fn Deal.advance(edit self, rights: [Right], now: Moment, new_id: Str) {
 pub fn Deal.decline(edit self, stamp: Stamp) {
   turn = @open_turn(stamp.at)
   @pass(turn, stamp.by, stamp.at)
+}
+
+// Moves the open turn's items to a new deal with the sponsor whose turn it is, and returns that.
+// Waivers and approvals stay behind, since they were given for another buyer.
+pub fn Deal.take_by_match(edit self, new_id: Str, stamp: Stamp) -> Deal {
+  claim if succeeds {
+    (old @round.turn) is some(turn)
+      and stamp.at < turn.deadline
+      and result.bid == Bid { sponsor: turn.sponsor, items: turn.items }
+      and result.approvals == Approvals {}
+      and (@stage is :matched or every item in turn.items { not @bid.items.has(item) })
+  }
+
+  turn = @open_turn(stamp.at)
+  matched = Deal {
+    bid: Bid { sponsor: turn.sponsor, items: turn.items },
+    entered: stamp,
+    stage: :submitted,
+    round: Round {
+      passes: @round.passes.filter(
+        pass => turn.items.any(item => item.is_no_better_than(pass.item))
+      ),
+    },
+  }
+
+  @round.turn = none
+  @matched_deals.push(new_id)
+  left = @bid.items.filter(item => not turn.items.has(item))
+  if left.is_empty() { @close(:matched, stamp) } else { @replace_items(left) }
+  matched
 }
 
 // Silence counts as declining.

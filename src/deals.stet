@@ -42,6 +42,7 @@ data DealView is Json {
   items: List<Item>,
   entered: Stamp,
   round: Round,
+  matched_deals: List<Text>,
   waivers: List<Waiver>,
   approvals: Approvals,
   closed: Stamp?,
@@ -58,6 +59,7 @@ fn view(state: State, employee: Employee, id: Str) -> DealView {
     items: deal.bid.items,
     entered: deal.entered,
     round: deal.round,
+    matched_deals: deal.matched_deals,
     waivers: deal.bid.waivers,
     approvals: deal.approvals,
     closed: deal.closed,

@@ -11,6 +11,7 @@ import ./state { database }
 
 pub fn add_routes(edit router: http.Router<Text>) {
   router.read("GET /offers", list_offers)
+  router.write("POST /offers/:id/match", match_offer)
   router.write("POST /offers/:id/decline", decline)
   router.read("GET /waiver-requests", list_waiver_requests)
   router.write("POST /waiver-requests/:id/waive", waive)
@@ -28,6 +29,13 @@ data Offers is Json { offers: List<Offer> }
 fn list_offers(caller: SignedIn<Text>, request: Request) -> Offers {
   database.read(request, state => Offers {
     offers: state.book.offers(access.delegate(state, caller)),
+  })
+}
+
+fn match_offer(caller: SignedIn<Text>, request: Request, id: Str) -> Response {
+  database.write(request, caller, (state, tx) => {
+    state.book.match_offer(access.delegate(state, caller), edit tx, id)
+    http.empty(204)
   })
 }
 

@@ -1,4 +1,5 @@
 import json
+import tasks
 import server/scenarios { TestClient, becomes_true, day, kill, move_clock, start, wait }
 import ./club { Club, answer, has_turn, new_sponsor, open_club, send_waiver, turn_of, with_server }
 import ./samples { item_of, matchable, scope_of }
@@ -128,5 +129,95 @@ test "declining to match doesn't give up an exclusive right" with scenarios {
     expect club.waiting_for(deal) == "waivers"
     _ = send_waiver(brewer, deal, beer().scopes)
     club.sign(deal)
+  })
+}
+
+fn matched_deal(club: Club, deal: Str, position: Int = 0) -> Text {
+  "/deals/{club.sales.get(deal).text_at("matched_deals.{position}")}"
+}
+
+test "the first sponsor to match takes the deal, and those behind it aren't asked" with scenarios {
+  with_matchers((club, brewer, cola) => {
+    deal = club.submit("bidder", [beer()])
+    expect answer(brewer, "match").status() == 204
+    expect club.sales.get(deal).text_at("stage") == "matched" and not has_turn(cola)
+
+    survivor = matched_deal(club, deal)
+    expect club.sales.get(survivor).text_at("sponsor") == "brewer"
+    expect club.sales.get(survivor).json_at("items") == json.encode([beer()])
+    club.sign(survivor)
+  })
+}
+
+test "each sponsor takes what it matched, and the bidder keeps the rest" with scenarios {
+  with_matchers((club, brewer, cola) => {
+    deal = club.submit("bidder", [beer(), water(), banks()])
+    _ = answer(brewer, "match")
+    expect shown_to(cola) == [water()]
+    _ = answer(cola, "match")
+    expect club.sales.get(deal).json_at("items") == json.encode([banks()])
+    for survivor in [deal, matched_deal(club, deal, 0), matched_deal(club, deal, 1)] {
+      club.sign(survivor)
+    }
+  })
+}
+
+test "lowering the price for a sponsor that matched gives the one ahead a new turn" with scenarios {
+  with_matchers((club, brewer, cola) => {
+    deal = club.submit("bidder", [beer()])
+    _ = answer(brewer, "decline")
+    _ = answer(cola, "match")
+    survivor = matched_deal(club, deal)
+    expect club.waiting_for(survivor) == "lawyer"
+    _ = club.revise(survivor, [beer(900)])
+    expect shown_to(brewer) == [beer(900)]
+  })
+}
+
+test "a waiver for the bidder isn't one for the sponsor that matches" with scenarios {
+  with_matchers((club, brewer, cola) => {
+    club.sign(club.submit("brewer", [beer()]))
+    deal = club.submit("bidder", [beer()])
+    _ = send_waiver(brewer, deal, beer().scopes)
+    _ = answer(brewer, "decline")
+    _ = answer(cola, "match")
+    expect club.waiting_for(matched_deal(club, deal)) == "waivers"
+  })
+}
+
+test "when a match, a decline and a price cut come together, no stale answer counts"
+    with scenarios {
+  with_matchers((club, brewer, _) => {
+    deal = club.submit("bidder", [beer(1000)])
+    (turn, cut) =
+      (turn_of(brewer), json.object().put("version", 1).put("items", [beer(10)]).finish())
+    (matched, declined, revised) = simulate(
+      only: [],
+      () => tasks.all(
+        () => brewer.post("{turn}/match", "").status(),
+        () => brewer.post("{turn}/decline", "").status(),
+        () => club.sales.put(deal, cut).status(),
+      ),
+    )
+
+    if matched == 204 {
+      expect (declined, revised) == (404, 409)
+      expect club.sales.get(matched_deal(club, deal)).json_at("items") == json.encode([beer(1000)])
+    } else {
+      expect (matched, revised) == (404, 200) and shown_to(brewer) == [beer(10)]
+    }
+  })
+}
+
+test "whatever fails, a match makes one deal and takes its items from the bidder" with scenarios {
+  with_matchers((club, brewer, _) => {
+    deal = club.submit("bidder", [beer(), banks()])
+    (retrying, path) = (brewer.with_header("idempotency-key", "k"), "{turn_of(brewer)}/match")
+    first_try = simulate(() => retrying.post(path, ""))
+    if first_try.end is :status(204) { expect not has_turn(brewer) }
+
+    expect retrying.post(path, "").status() == 204
+    expect club.sales.get("/deals?stage=submitted").int_at("deals.size") == 2
+    expect club.sales.get(deal).json_at("items") == json.encode([banks()])
   })
 }
