@@ -5,16 +5,24 @@ import ./names { SponsorId }
 import ./state { Role, State }
 import ./terms { Stamp }
 
-pub type Action = see_sponsors | add_sponsor | add_to_catalog | see_deals | sell | decide
+pub type Action =
+  | see_sponsors
+  | add_sponsor
+  | add_to_catalog
+  | see_deals
+  | sell
+  | decide
+  | record_contract
 
 table may(action: Action, role: Role) -> Bool {
-  :see_sponsors   | :admin or :sales or :lawyer or :board => true
-  :add_sponsor    | :admin or :sales or :lawyer           => true
-  :add_to_catalog | :lawyer                               => true
-  :see_deals      | :sales or :lawyer or :board           => true
-  :sell           | :sales                                => true
-  :decide         | :lawyer or :board                     => true
-  _               | _                                     => false
+  :see_sponsors    | :admin or :sales or :lawyer or :board => true
+  :add_sponsor     | :admin or :sales or :lawyer           => true
+  :add_to_catalog  | :lawyer                               => true
+  :record_contract | :lawyer                               => true
+  :see_deals       | :sales or :lawyer or :board           => true
+  :sell            | :sales                                => true
+  :decide          | :lawyer or :board                     => true
+  _                | _                                     => false
 }
 
 // Someone at the club, who was found to be allowed what they asked for.

@@ -245,6 +245,8 @@ fn explained(refusal: Refusal) -> error.Error {
     :too_many_waivers =>
       error.conflict("The deal has too many of your waivers.", code: "too_many_waivers")
     :too_late => error.conflict("The time to answer has run out.", code: "too_late")
+    :signed_on_paper =>
+      error.conflict("Withdraw this contract, and record it again.", code: "signed_on_paper")
     :waiting_for(step) =>
       error.conflict("The deal is waiting for: {step}.", code: "waiting_for_{step}")
   }

@@ -1,5 +1,6 @@
 // A deal's life, from a draft to a signed contract. Only this module can change one.
 import json { Json }
+import time
 import server/store
 import ./conflicts { Bid, Waiver }
 import ./names { SponsorId }
@@ -26,16 +27,19 @@ pub type Refusal =
   | nothing_to_waive
   | too_many_waivers
   | too_late
+  | signed_on_paper
 
 const max_waivers_per_sponsor = 100
 
 pub data Approvals is Json { lawyer: Stamp? = none, board: Stamp? = none }
 
 // - `version` goes up whenever the items change, so that people can say which terms they saw.
+// - `signed_on` marks a contract that was signed on paper before it was entered. It has no round.
 // - `matched_deals` has the ids of the deals that sponsors made by matching parts of this one.
 pub type Deal {
   pub readonly bid: Bid,
   pub readonly entered: Stamp,
+  pub readonly signed_on: time.Date? = none,
   pub readonly stage: Stage = :draft,
   pub readonly version: Int = 1,
   pub readonly round: Round = Round {},
@@ -44,7 +48,7 @@ pub type Deal {
   pub readonly closed: Stamp? = none,
 }
   claim @stage.is_open == (@closed is none)
-  claim if @round.turn is not none { @stage is :submitted }
+  claim if @round.turn is not none { @stage is :submitted and @signed_on is none }
   claim if @approvals.board is not none { @approvals.lawyer is not none }
   claim if @stage is :signed { @approvals.board is not none }
 
@@ -52,7 +56,9 @@ pub type Deal {
   claim every method {
     if @bid.items != old @bid.items { @approvals == Approvals {} and @version > old @version }
   }
-  claim every method { @bid.sponsor == old @bid.sponsor }
+  claim every method {
+    @bid.sponsor == old @bid.sponsor and @signed_on == old @signed_on
+  }
   claim every method {
     if not (old @stage).is_open { self == old self }
   }
@@ -63,18 +69,34 @@ pub fn Deal.new(sponsor: SponsorId, items: [Item], entered: Stamp) -> Deal {
   Deal { bid: Bid { sponsor, items: copy items }, entered }
 }
 
+// It needs waivers, approvals and a signature as any deal does, which here confirm the record.
+pub fn Deal.on_paper(
+  sponsor: SponsorId,
+  items: [Item],
+  signed_on: time.Date,
+  entered: Stamp,
+) -> Deal {
+  Deal { ..Deal(sponsor, items, entered), signed_on, stage: :submitted }
+}
+
 pub fn Deal.contract(self, id: Str) -> Contract {
   require @stage is :signed
 
   signed = @closed else panic("a signed deal is closed")
-  Contract { id, sponsor: @bid.sponsor, items: @bid.items, signed_at: signed.at }
+  signed_at = @signed_on.map(date => date.start_of_day()) else signed.at
+  Contract { id, sponsor: @bid.sponsor, items: @bid.items, signed_at }
+}
+
+// Returns the rights to match that this deal is subject to.
+pub fn Deal.rights_among(self, contracts: [Contract]) -> List<Right> {
+  if @signed_on is none { rounds.rights_in(contracts) } else { [] }
 }
 
 // Returns none once the deal is closed.
 pub fn Deal.next_step(self, contracts: [Contract]) -> Step? {
   if not @stage.is_open { return none }
   if @stage is :draft { return :submission }
-  queue = @round.queue(@bid, rounds.rights_in(contracts))
+  queue = @round.queue(@bid, @rights_among(contracts))
   if not queue.all(due => due.is_within_right()) { return :split }
   if not queue.is_empty() { return :match_round }
   if not @bid.is_clear(contracts) { return :waivers }
@@ -101,6 +123,9 @@ pub fn Deal.revise(edit self, version: Int, items: [Item]) {
 
   @check_open()
   @check_version(version)
+
+  // Otherwise any terms could be put in, and skip the round.
+  if @signed_on is not none { fail Refusal.signed_on_paper }
   if not is_only_dearer(items, @bid.items) { @round.passes.clear() }
   @replace_items(items)
 }
@@ -120,7 +145,9 @@ pub fn Deal.submit(edit self, contracts: [Contract]) {
 pub fn Deal.advance(edit self, rights: [Right], now: Moment, new_id: Str) {
   claim if @round.turn is some(turn) { (old @round).is_fair(turn, @bid, rights) }
 
-  if @stage is :submitted { @round.turn = @round.next_turn(@bid, rights, now, new_id) }
+  if @stage is :submitted and @signed_on is none {
+    @round.turn = @round.next_turn(@bid, rights, now, new_id)
+  }
 }
 
 pub fn Deal.decline(edit self, stamp: Stamp) {
@@ -218,7 +245,7 @@ pub fn Deal.sign(edit self, contracts: [Contract], stamp: Stamp) {
     }
   }
 
-  claim if succeeds {
+  claim if succeeds and @signed_on is none {
     every right in rounds.rights_in(contracts) {
       every item in @bid.items {
         not (old @round).owes(right, item, @bid.sponsor, rounds.rights_in(contracts))

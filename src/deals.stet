@@ -1,6 +1,7 @@
 // The routes by which the club's own people work on deals.
 import error
 import json { Json }
+import time
 import server/http { Created, Reply, Request, Response, SignedIn }
 import server/verbs { Verbs }
 import ./access { Action, Employee }
@@ -17,6 +18,7 @@ pub fn add_routes(edit router: http.Router<Text>) {
   router.read("GET /deals", list)
   router.read("GET /deals/:id", show)
   router.write("POST /deals", enter)
+  router.write("POST /existing-contracts", record_contract)
   router.write("PUT /deals/:id", revise)
   router.write("POST /deals/:id/submit", submit)
   router.write("POST /deals/:id/approve", approve)
@@ -41,6 +43,7 @@ data DealView is Json {
   version: Int,
   items: List<Item>,
   entered: Stamp,
+  signed_on: time.Date?,
   round: Round,
   matched_deals: List<Text>,
   waivers: List<Waiver>,
@@ -58,6 +61,7 @@ fn view(state: State, employee: Employee, id: Str) -> DealView {
     version: deal.version,
     items: deal.bid.items,
     entered: deal.entered,
+    signed_on: deal.signed_on,
     round: deal.round,
     matched_deals: deal.matched_deals,
     waivers: deal.bid.waivers,
@@ -68,7 +72,7 @@ fn view(state: State, employee: Employee, id: Str) -> DealView {
 }
 
 fn clearance(deal: Deal, contracts: [Contract]) -> Clearance? {
-  rights = rounds.rights_in(contracts)
+  rights = deal.rights_among(contracts)
   Clearance {
     waiting_for: try deal.next_step(contracts),
     conflicts: deal.bid.conflicts(contracts),
@@ -127,6 +131,24 @@ fn enter(caller: SignedIn<Text>, request: Request, new: NewDeal) -> Response {
     state.check_sponsor(new.sponsor)
     check_items(state, new.items)
     id = state.book.add(employee, edit tx, Deal(new.sponsor, new.items, employee.stamp(tx.now)))
+    Created(view(state, employee, id)).respond()
+  })
+}
+
+data ExistingContract is Json { sponsor: SponsorId, items: Items, signed_on: time.Date }
+
+fn record_contract(caller: SignedIn<Text>, request: Request, new: ExistingContract) -> Response {
+  database.write(request, caller, (state, tx) => {
+    employee = access.employee(state, caller, :record_contract)
+    error.check(
+      new.signed_on <= time.date(tx.now),
+      "That date is still to come.",
+      code: "future_date",
+    )
+    state.check_sponsor(new.sponsor)
+    check_items(state, new.items)
+    deal = Deal.on_paper(new.sponsor, new.items, new.signed_on, employee.stamp(tx.now))
+    id = state.book.add(employee, edit tx, deal)
     Created(view(state, employee, id)).respond()
   })
 }

@@ -1,6 +1,6 @@
 import json
 import tasks
-import server/scenarios { TestClient, becomes_true, day, kill, move_clock, start, wait }
+import server/scenarios { Reply, TestClient, becomes_true, day, kill, move_clock, start, wait }
 import ./club { Club, answer, has_turn, new_sponsor, open_club, send_waiver, turn_of, with_server }
 import ./samples { item_of, matchable, scope_of }
 import ./terms { Item, Price }
@@ -219,5 +219,40 @@ test "whatever fails, a match makes one deal and takes its items from the bidder
     expect retrying.post(path, "").status() == 204
     expect club.sales.get("/deals?stage=submitted").int_at("deals.size") == 2
     expect club.sales.get(deal).json_at("items") == json.encode([banks()])
+  })
+}
+
+fn record(author: TestClient, sponsor: Str, item: Item, signed_on: Str) -> Reply {
+  contract = json.object().put("sponsor", sponsor).put("items", [item]).put("signed_on", signed_on)
+  author.post("/existing-contracts", contract.finish())
+}
+
+test "a contract from before the service has no round, and ranks by its own date" with scenarios {
+  with_matchers((club, brewer, _) => {
+    veteran = new_sponsor(club.admin, "veteran")
+    item = Item {
+      ..beer(),
+      exclusive: false,
+      right_to_match: matchable(scope_of("/drinks"), 1).right_to_match,
+    }
+
+    expect record(club.sales, "veteran", item, "2020-01-15").status() == 403
+    expect record(club.lawyer, "veteran", item, "2027-03-02").text_at("error") == "future_date"
+
+    contract = "/deals/{record(club.lawyer, "veteran", item, "2020-01-15").text_at("id")}"
+    expect club.revise(contract, [water()]).text_at("error") == "signed_on_paper"
+    expect club.sales.post("{contract}/sign", "").text_at("error") == "waiting_for_lawyer"
+    club.sign(contract)
+
+    _ = club.submit("bidder", [beer()])
+    expect has_turn(veteran) and not has_turn(brewer)
+  })
+}
+
+test "a contract from before the service can't be recorded over an exclusive right" with scenarios {
+  with_matchers((club, _, _) => {
+    club.sign(club.submit("brewer", [beer()]))
+    expect record(club.lawyer, "bidder", beer(), "2020-01-15").text_at("clearance.waiting_for")
+      == "waivers"
   })
 }
