@@ -83,6 +83,14 @@ pub fn Book.change(
 pub data Offer is Json { id: Text, items: List<Item>, deadline: Moment }
 
 pub fn Book.offers(self, delegate: Delegate) -> List<Offer> {
+  claim every offer in result {
+    any id: Text {
+      @deals.row(id)?.round.turn is some(turn)
+        and turn.sponsor == delegate.sponsor
+        and turn.items == offer.items
+    }
+  }
+
   @deals.all_with_key(it => it.turn_sponsor, delegate.sponsor).values().map(deal => {
     turn = deal.round.turn else panic("only a deal with a turn is in this index")
     Offer { id: turn.id, items: turn.items, deadline: turn.deadline }
@@ -229,7 +237,16 @@ fn Book.save(edit self, edit tx: Tx, id: Str, take deal: Deal) {
 }
 
 fn Book.signed_contracts(self) -> List<Contract> {
-  @in_stage(:signed).map(((id, deal)) => { deal.contract(id) })
+  // Every check of a deal rests on this list being complete.
+  claim every id: Text {
+    if @deals.row(id) is some(deal) and deal.stage is :signed {
+      any contract in result {
+        contract.sponsor == deal.bid.sponsor and contract.items == deal.bid.items
+      }
+    }
+  }
+
+  @in_stage(:signed).map(((id, deal)) => deal.contract(id))
 }
 
 fn Book.in_stage(self, stage: Stage) -> List<(Text, Deal)> {
