@@ -96,9 +96,7 @@ pub fn Club.sign(self, deal: Str) {
   expect @sales.post("{deal}/sign", "").text_at("stage") == "signed"
 }
 
-pub fn Club.waiting_for(self, deal: Str) -> Text {
-  @sales.get(deal).text_at("clearance.waiting_for")
-}
+pub fn Club.waiting_for(self, deal: Str) -> Text { @sales.get(deal).text_at("waiting_for") }
 
 pub fn send_waiver(sponsor: TestClient, deal: Str, scopes: List<Scope>) -> Reply {
   path = deal.replace("/deals/", "/waiver-requests/")

@@ -28,18 +28,18 @@ pub fn add_routes(edit router: http.Router<Text>) {
 }
 
 data Clearance {
-  waiting_for: Step,
   conflicts: List<Conflict>,
   proposal: List<Item>,
   to_be_asked: List<SponsorId>,
   splits: List<Split>,
 }
 
-// Only an open deal has a clearance.
+// A closed deal has no `waiting_for` or `clearance`.
 data DealView is Json {
   id: Text,
   sponsor: SponsorId,
   stage: Stage,
+  waiting_for: Step?,
   version: Int,
   items: List<Item>,
   entered: Stamp,
@@ -49,15 +49,16 @@ data DealView is Json {
   waivers: List<Waiver>,
   approvals: Approvals,
   closed: Stamp?,
-  clearance: Clearance?,
+  clearance: Clearance? = none,
 }
 
 fn view(state: State, employee: Employee, id: Str) -> DealView {
-  (deal, contracts) = (state.book.get(employee, id), state.book.contracts(employee))
+  deal = state.book.get(employee, id)
   DealView {
     id,
     sponsor: deal.bid.sponsor,
     stage: deal.stage,
+    waiting_for: deal.next_step(state.book.contracts(employee)),
     version: deal.version,
     items: deal.bid.items,
     entered: deal.entered,
@@ -67,23 +68,29 @@ fn view(state: State, employee: Employee, id: Str) -> DealView {
     waivers: deal.bid.waivers,
     approvals: deal.approvals,
     closed: deal.closed,
-    clearance: clearance(deal, contracts),
   }
 }
 
-fn clearance(deal: Deal, contracts: [Contract]) -> Clearance? {
+// A clearance can be large and slow, so the steps that leave a deal's terms alone don't send one.
+fn view_with_clearance(state: State, employee: Employee, id: Str) -> DealView {
+  (deal, contracts) = (state.book.get(employee, id), state.book.contracts(employee))
+  if not deal.stage.is_open { return view(state, employee, id) }
   rights = deal.rights_among(contracts)
-  Clearance {
-    waiting_for: try deal.next_step(contracts),
+  clearance = Clearance {
     conflicts: deal.bid.conflicts(contracts),
     proposal: deal.bid.proposal(contracts),
     to_be_asked: deal.round.queue(deal.bid, rights).map(due => copy due.right.sponsor),
     splits: deal.round.splits(deal.bid, rights),
   }
+
+  DealView { ..view(state, employee, id), clearance }
 }
 
 fn show(caller: SignedIn<Text>, request: Request, id: Str) -> DealView {
-  database.read(request, state => view(state, access.employee(state, caller, :see_deals), id))
+  database.read(
+    request,
+    state => view_with_clearance(state, access.employee(state, caller, :see_deals), id),
+  )
 }
 
 type PageSize = Int where 1 <= it <= 200
@@ -131,7 +138,7 @@ fn enter(caller: SignedIn<Text>, request: Request, new: NewDeal) -> Response {
     state.check_sponsor(new.sponsor)
     check_items(state, new.items)
     id = state.book.add(employee, edit tx, Deal(new.sponsor, new.items, employee.stamp(tx.now)))
-    Created(view(state, employee, id)).respond()
+    Created(view_with_clearance(state, employee, id)).respond()
   })
 }
 
@@ -149,7 +156,7 @@ fn record_contract(caller: SignedIn<Text>, request: Request, new: ExistingContra
     check_items(state, new.items)
     deal = Deal.on_paper(new.sponsor, new.items, new.signed_on, employee.stamp(tx.now))
     id = state.book.add(employee, edit tx, deal)
-    Created(view(state, employee, id)).respond()
+    Created(view_with_clearance(state, employee, id)).respond()
   })
 }
 
@@ -165,7 +172,7 @@ fn revise(caller: SignedIn<Text>, request: Request, id: Str, revision: Revision)
       id,
       (deal, _) => deal.revise(revision.version, revision.items),
     )
-    http.json_of(200, view(state, employee, id))
+    http.json_of(200, view_with_clearance(state, employee, id))
   })
 }
 

@@ -47,7 +47,7 @@ test "a lower price gives new turns, even after the approvals, and a higher one 
   with_matchers((club, brewer, cola) => {
     deal = club.submit("bidder", [beer(1000), banks(5000)])
     for sponsor in [brewer, cola] { _ = answer(sponsor, "decline") }
-    expect club.revise(deal, [beer(1500), banks(5000)]).text_at("clearance.waiting_for") == "lawyer"
+    expect club.revise(deal, [beer(1500), banks(5000)]).text_at("waiting_for") == "lawyer"
 
     for lowered in [[beer(1499.99), banks(5000)], [beer(1499.99), banks(4000)]] {
       club.approve_fully(deal)
@@ -252,7 +252,6 @@ test "a contract from before the service has no round, and ranks by its own date
 test "a contract from before the service can't be recorded over an exclusive right" with scenarios {
   with_matchers((club, _, _) => {
     club.sign(club.submit("brewer", [beer()]))
-    expect record(club.lawyer, "bidder", beer(), "2020-01-15").text_at("clearance.waiting_for")
-      == "waivers"
+    expect record(club.lawyer, "bidder", beer(), "2020-01-15").text_at("waiting_for") == "waivers"
   })
 }

@@ -43,7 +43,25 @@ pub fn without(scopes: [Scope], cuts: [Scope]) -> List<Scope> {
   }
 
   var left = copy scopes
-  for cut in cuts { left = left.flat_map(scope => scope.without(cut)) }
+  for cut in cuts { left = without_one(left, cut) }
+  left
+}
+
+// Most scopes miss a given cut, so those are moved and not copied.
+fn without_one(take scopes: List<Scope>, cut: Scope) -> List<Scope> {
+  claim every spot: Spot {
+    reaches(result, spot) == (reaches(old scopes, spot) and not cut.has(spot))
+  }
+
+  var left = List<Scope>()
+  for at, scope in take scopes {
+    invariant every spot: Spot {
+      reaches(left, spot) == (reaches((old scopes)[..at], spot) and not cut.has(spot))
+    }
+
+    if scope.meets(cut) { left.append(scope.without(cut)) } else { left.push(scope) }
+  }
+
   left
 }
 
@@ -80,6 +98,15 @@ spec fn Scope.corner(self) -> Spot {
     team: @team.within,
     season: @seasons.first,
   }
+}
+
+fn Scope.meets(self, other: Scope) -> Bool {
+  claim result == (@overlap(other) is not none)
+
+  @seasons.overlap(other.seasons) is not none
+    and @territory.meets(other.territory)
+    and @team.meets(other.team)
+    and @category.meets(other.category)
 }
 
 fn Scope.overlap(self, other: Scope) -> Scope? {

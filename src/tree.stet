@@ -34,14 +34,25 @@ pub spec fn Branch.has(self, node: Node) -> Bool {
   lies_in(node, @within) and every exception in @except { not lies_in(node, exception) }
 }
 
+// Whether anything is in both. It's quicker than finding out what.
+pub fn Branch.meets(self, other: Branch) -> Bool {
+  claim result == (@overlap(other) is not none)
+
+  @has_top_of(other) or other.has_top_of(self)
+}
+
+fn Branch.has_top_of(self, other: Branch) -> Bool {
+  lies_in(other.within, @within) and not @except.any(exception => lies_in(other.within, exception))
+}
+
 // Returns what's in both, or none if nothing is.
 pub fn Branch.overlap(self, other: Branch) -> Branch? {
   claim every node: Node {
     (result is some(both) and both.has(node)) == (@has(node) and other.has(node))
   }
 
-  if lies_in(@within, other.within) { return pruned(@within, @except + other.except) }
-  if lies_in(other.within, @within) { return pruned(other.within, @except + other.except) }
+  if lies_in(@within, other.within) { return @excepting(other.except) }
+  if lies_in(other.within, @within) { return other.excepting(@except) }
   none
 }
 
@@ -52,24 +63,24 @@ pub fn Branch.without(self, other: Branch) -> List<Branch> {
   }
 
   var parts = other.except.filter_map(exception => @overlap(Branch { within: exception }))
-  if pruned(@within, @except + [other.within]) is some(outside) { parts.insert(0, outside) }
+  if @excepting([other.within]) is some(outside) { parts.insert(0, outside) }
   parts
 }
 
-// Returns what's left of `within` once `cuts` are taken out, listing only the cuts that matter.
-fn pruned(within: Node, cuts: [Node]) -> Branch? {
+// Returns what's left once `cuts` are taken out, adding only the exceptions that matter.
+fn Branch.excepting(self, cuts: [Node]) -> Branch? {
   claim every node: Node {
     (result is some(left) and left.has(node))
-      == (lies_in(node, within) and every cut in cuts { not lies_in(node, cut) })
+      == (@has(node) and every cut in cuts { not lies_in(node, cut) })
   }
 
-  if cuts.any(cut => lies_in(within, cut)) { return none }
-  var except = List<Node>()
+  if cuts.any(cut => lies_in(@within, cut)) { return none }
+  var except = copy @except
   for cut in cuts {
-    if not lies_in(cut, within) or except.any(wider => lies_in(cut, wider)) { continue }
+    if not lies_in(cut, @within) or except.any(wider => lies_in(cut, wider)) { continue }
     except.retain(kept => not lies_in(kept, cut))
     except.push(cut)
   }
 
-  Branch { within, except }
+  Branch { within: @within, except }
 }
