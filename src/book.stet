@@ -1,5 +1,5 @@
 // All of the club's deals. The table is private, so the only ways to a deal are the methods here,
-// and each of them asks for someone whom access.stet has let in.
+// and each that shows one asks for someone whom access.stet has let in.
 import error
 import json { Json }
 import server/saved_state { Tx }

@@ -103,6 +103,10 @@ test "each step is for one role, and a rejection is final" with scenarios {
       expect other.post("{deal}/reject", `{"version":1}`).status() == 403
     }
 
+    for other in [club.lawyer, club.board, club.admin, brewer] {
+      expect other.post("{deal}/sign", "").status() == 403
+    }
+
     expect club.approve(club.board, deal).text_at("error") == "waiting_for_lawyer"
     expect club.approve(club.lawyer, deal).text_at("approvals.lawyer.by") == "lia"
     expect club.approve(club.lawyer, deal).text_at("error") == "waiting_for_board"
