@@ -3,21 +3,57 @@
 ## Open questions about the spec
 - **What may a sponsor match when its right covers only part of an offer?** Only that part. A deal is
   a list of priced items, and the round waits until the salesperson has split any item that lies
-  partly inside a right. The service doesn't guess what a part is worth.
+  partly inside a right. The service doesn't guess what a part is worth, or judge whether the parts
+  are priced fairly.
 - **Does declining to match give up an exclusive right?** No. The deal still needs that sponsor's
   waiver.
 - **Can an exclusive deal be signed over a right that isn't exclusive?** Only with the holder's
   waiver, since the club couldn't otherwise keep its new promise.
 - **What does a sponsor see when it's asked to waive?** The part of its own rights that the deal
-  overlaps, without the buyer or the price.
+  overlaps, without the buyer or the price. A sponsor that's asked to match isn't told the buyer either.
+- **When does a right to match end?** It covers any offer for the seasons that it names, whenever
+  that's made, even after the last season that its holder sponsors.
+- **How does a sponsor learn that it's its turn?** It has to look, or be told by the club, since the
+  service sends no mail. Its time runs even if it has no account yet.
+- **How do contracts from before the service get in?** The lawyer records them, and they skip the
+  round. Only the lawyer's and the board's approvals vouch that such a contract is really old.
 
 ## Rules that must always hold
 1. Nobody is signed over my exclusive right unless I have waived the whole overlap.
 2. The overlaps that I'm shown are exact, and the version that's proposed to me avoids them and gives
    up nothing else.
-3. Nothing that I have a right to match is signed before I've had my turn, and nobody behind me in
-   priority goes first.
+3. Nothing that I have a right to match is signed before I've had my turn, unless it goes to a sponsor
+   ahead of me, and nobody behind me in priority goes first.
 4. If the price is lowered after I decline, I get a new turn.
-5. As a sponsor, I see only the terms that I'm entitled to match.
+5. As a sponsor, I see only the terms that I'm entitled to match, and where a deal runs into my
+   own rights.
 6. Nothing is signed unless the lawyer and then the board approved those very terms, and what's signed
    never changes.
+
+## Other rules
+- A category, territory or team is more than its listed children, so it includes those added later.
+  The catalog is only added to, parents first.
+- A season is a calendar year.
+- Only signed deals hold rights. Of two open deals for the same right, the first to be signed wins.
+- A sponsor never conflicts with itself.
+- The proposal keeps each item's price and right to match, and drops an item that has nothing left.
+- No sponsor hears of a draft.
+- Priority 1 is asked first, and a tie goes to the older contract.
+- A right to match that an item grants is one of its terms, so a sponsor that may match it sees that too.
+- A sponsor matches or declines all the items of its turn. Silence until the deadline declines them.
+- A match moves those items to a new deal for that sponsor, listed in `matched_deals`. The bidder keeps
+  the rest, and a deal with nothing left is closed as `matched`. Waivers and approvals don't move.
+- Any revision but a rise in price starts the round again, even for items that a sponsor can't see.
+- A turn whose items change gets a new id and a new deadline, and an answer to the old one gets 404.
+- A right that's signed while a deal is open applies to it, even after its approvals.
+- A waiver is for one deal, and for the overlap as it was when it was given. It outlasts revisions and
+  can't be taken back. The holder keeps its right, so a later deal needs waivers from both sponsors.
+- The lawyer or the board may reject an open deal at any time, and that's final.
+- An existing contract can't be revised. Withdraw it and record it again.
+- One approval from anyone in the role counts for the lawyer, or for the board.
+- Each account has one role for good, and the admin sees no deals. An invitation lasts a week, and
+  whoever holds its code can use it, including the admin. For a forgotten password, remove the person
+  and invite them again.
+- A request may have 256 KiB, 50 items and 500 scopes, so a proposal with more scopes has to be
+  simplified by hand. A sponsor may give one deal 100 waivers. A write whose overlaps take over about a
+  second to work out gets 422, and saves nothing.
