@@ -39,6 +39,8 @@ fn set_up_sponsor(name: Str) -> Customer {
   _ = answer(sponsor, "decline")
   _ = send_waiver(sponsor, declined, [scope_of("/{name}", last: 2027)])
   _ = club.revise(declined, [item_of(own, 900)])
+  rejected = club.enter("bidder", [item_of(own)])
+  _ = club.board.post("{rejected}/reject", `{"version":1}`)
   contract =
     json.object().put("sponsor", name).put("items", [item_of(own)]).put("signed_on", "2020-01-01")
   _ = club.lawyer.post("/existing-contracts", contract.finish())
@@ -64,9 +66,15 @@ test "each route keeps sponsors apart" with scenarios {
   ])
 }
 
+// A search sends requests only as a customer's `people`, so here the club's people are among them.
+fn set_up_everyone(name: Str) -> Customer {
+  customer = set_up_sponsor(name)
+  Customer { people: customer.staff + customer.people }
+}
+
 test "no sequence of requests breaks a rule" (seed: request_search.Seed) with scenarios {
   set_time_limit(5m)
-  request_search.run(with_club, seed, set_up_sponsor)
+  request_search.run(with_club, seed, set_up_everyone, except: ["POST /login"], requests: 250)
 }
 
 test "a sponsor can't tell who is bidding, or for what else, or what a waiver is worth"
