@@ -18,8 +18,39 @@ fn is_spelled_right(path: Str) -> Bool {
 
 // Whether `node` is `ancestor` or anything below it.
 pub fn lies_in(node: Node, ancestor: Node) -> Bool {
+  // Whole steps have to match, so "/drinks" isn't in "/drink".
+  claim result == (ancestor == root or ancestor.parts('/').is_prefix_of(node.parts('/'))) by {
+    steps_of_prefix(ancestor, node)
+  }
+
   ancestor == "/"
     or (node.starts_with(ancestor) and (node.size == ancestor.size or node[ancestor.size] == '/'))
+}
+
+proof fn steps_of_prefix(start: [u8], path: [u8]) {
+  claim start.parts('/').is_prefix_of(path.parts('/'))
+    == (start.is_prefix_of(path) and (path.size == start.size or path[start.size] == '/'))
+
+  if start.is_prefix_of(path) and path.size > start.size and path[start.size] == '/' {
+    prove path == start + ['/'] + path[start.size + 1..]
+    parts_join(start, '/', path[start.size + 1..])
+  }
+
+  if start.parts('/').is_prefix_of(path.parts('/')) {
+    rest = path.parts('/')[start.parts('/').size..]
+    prove path.parts('/') == start.parts('/') + rest
+    parts_rejoin(start, start.parts('/'), ['/'])
+    parts_rejoin(path, path.parts('/'), ['/'])
+    prove if not rest.is_empty() { path == start + ['/'] + rest.join(['/']) }
+  }
+}
+
+// The nodes form a tree: no two lie in each other, and those above any node form one chain.
+pub proof fn nodes_form_a_tree(a: Node, b: Node, c: Node) {
+  claim lies_in(a, a) and lies_in(a, root)
+  claim if lies_in(a, b) and lies_in(b, a) { a == b }
+  claim if lies_in(a, b) and lies_in(b, c) { lies_in(a, c) }
+  claim if lies_in(a, b) and lies_in(a, c) { lies_in(b, c) or lies_in(c, b) }
 }
 
 // A node and all that's below it, apart from some exceptions. It always has its own top node, so
