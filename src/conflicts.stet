@@ -122,7 +122,31 @@ pub fn Bid.proposal(self, contracts: [Contract]) -> List<Item> {
     }
   }
 
+  // Each item that has anything left is there, on its own terms, and nothing else is.
+  claim result.size <= @items.size and every kept in result {
+    not kept.scopes.is_empty() and any item in @items { @is_left_of(kept, item, contracts) }
+  }
+
+  claim every item in @items {
+    every spot: Spot {
+      if reaches(item.scopes, spot) and not @is_blocked(item, contracts, spot) {
+        any kept in result { @is_left_of(kept, item, contracts) }
+      }
+    }
+  }
+
   @items.map(item => @trimmed(item, contracts)).filter(item => not item.scopes.is_empty())
+}
+
+// Whether `kept` is `item` without what blocks it, and on the same terms.
+pub spec fn Bid.is_left_of(self, kept: Item, item: Item, contracts: [Contract]) -> Bool {
+  kept.price == item.price
+    and kept.exclusive == item.exclusive
+    and kept.right_to_match == item.right_to_match
+    and every spot: Spot {
+      reaches(kept.scopes, spot)
+        == (reaches(item.scopes, spot) and not @is_blocked(item, contracts, spot))
+    }
 }
 
 // Returns what `holder` still has to waive. It's all within that sponsor's own rights.
@@ -140,11 +164,7 @@ pub fn Bid.waiver_needed(self, holder: Str, contracts: [Contract]) -> List<Scope
 }
 
 fn Bid.trimmed(self, item: Item, contracts: [Contract]) -> Item {
-  claim result.exclusive == item.exclusive
-  claim every spot: Spot {
-    reaches(result.scopes, spot)
-      == (reaches(item.scopes, spot) and not @is_blocked(item, contracts, spot))
-  }
+  claim @is_left_of(result, item, contracts)
 
   Item { ..item, scopes: scope.without(item.scopes, @blocked(item, contracts)) }
 }

@@ -122,19 +122,56 @@ pub fn Due.is_within_right(self) -> Bool {
   @items.all(item => scope.covers(@right.terms.scopes, item.scopes))
 }
 
+// Returns a split for each item and right that hold up the round, and no others.
 pub fn Round.splits(self, bid: Bid, rights: [Right]) -> List<Split> {
+  claim every split in result {
+    any position, item in bid.items {
+      any right in rights {
+        @owes(right, item, bid.sponsor, rights) and split.divides(position, item, right)
+      }
+    }
+  }
+
+  claim every position, item in bid.items {
+    every right in rights {
+      if @owes(right, item, bid.sponsor, rights) and not right.takes_in(item) {
+        any split in result { split.divides(position, item, right) }
+      }
+    }
+  }
+
   var splits = List<Split>()
   for position, item in bid.items {
     for right in rights {
       if not @must_ask(right, item, bid.sponsor, rights) { continue }
-      outside = scope.without(item.scopes, right.terms.scopes)
-      if outside.is_empty() { continue }
-      inside = scope.overlap(item.scopes, right.terms.scopes)
-      splits.push(Split { item: position, sponsor: right.sponsor, inside, outside })
+      if split_at(position, item, right) is some(split) { splits.push(split) }
     }
   }
 
   splits
+}
+
+// Whether it cuts the item exactly at the edge of the right, with something left outside.
+pub spec fn Split.divides(self, position: Int, item: Item, right: Right) -> Bool {
+  opaque
+  @item == position and @sponsor == right.sponsor and not @outside.is_empty() and every spot: Spot {
+    reaches(@inside, spot) == (reaches(item.scopes, spot) and reaches(right.terms.scopes, spot))
+      and reaches(@outside, spot)
+        == (reaches(item.scopes, spot) and not reaches(right.terms.scopes, spot))
+  }
+}
+
+fn split_at(position: Int, item: Item, right: Right) -> Split? {
+  claim if result is some(split) {
+    split.divides(position, item, right)
+  } else {
+    right.takes_in(item)
+  }
+
+  outside = scope.without(item.scopes, right.terms.scopes)
+  if scope.is_nothing(outside) { return none }
+  inside = scope.overlap(item.scopes, right.terms.scopes)
+  Split { item: position, sponsor: right.sponsor, inside, outside }
 }
 
 // Returns the turn that should be open, which is the present one if that's still right. Nobody is
