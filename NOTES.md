@@ -38,7 +38,7 @@
 - A sponsor never conflicts with itself.
 - The proposal keeps each item's price and right to match, and drops an item that has nothing left.
 - No sponsor hears of a draft.
-- Priority 1 is asked first, and a tie goes to the older contract.
+- Priority 1 is asked first. A tie goes to the older contract, and then to the one entered first.
 - A right to match that an item grants is one of its terms, so a sponsor that may match it sees that too.
 - A sponsor matches or declines all the items of its turn. Silence until the deadline declines them.
 - A match moves those items to a new deal for that sponsor, listed in `matched_deals`. The bidder keeps

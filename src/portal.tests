@@ -255,3 +255,24 @@ test "a contract from before the service can't be recorded over an exclusive rig
     expect record(club.lawyer, "bidder", beer(), "2020-01-15").text_at("waiting_for") == "waivers"
   })
 }
+
+test "of two rights with the same priority and date, the one that was entered first wins"
+    with scenarios {
+  with_server(() => {
+    club = open_club()
+    _ = new_sponsor(club.admin, "bidder")
+    sponsors = ["zeta", "alpha"].map(id => {
+      sponsor = new_sponsor(club.admin, id)
+      recorded = record(club.lawyer, id, matchable(scope_of("/drinks"), 1), "2020-01-15")
+      club.sign("/deals/{recorded.text_at("id")}")
+      sponsor
+    })
+
+    deal = club.submit("bidder", [beer()])
+    expect answer(sponsors[0], "match").status() == 204
+
+    // Otherwise each could take the deal from the other, without end.
+    expect not has_turn(sponsors[1])
+    club.sign(matched_deal(club, deal))
+  })
+}

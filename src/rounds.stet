@@ -8,8 +8,8 @@ import ./names { SponsorId }
 import ./scope { Scope, Spot, reaches }
 import ./terms { Contract, Item, RightToMatch }
 
-// A right to match, and who has held it since when.
-pub data Right { sponsor: SponsorId, terms: RightToMatch, since: Moment }
+// A right to match, and who has held it since when, by which contract.
+pub data Right { sponsor: SponsorId, terms: RightToMatch, since: Moment, contract: Text }
 
 // A sponsor didn't match this item. `by` is none if its time ran out.
 pub data Pass is Json { sponsor: SponsorId, item: Item, by: Text?, at: Moment }
@@ -30,21 +30,32 @@ pub fn rights_in(contracts: [Contract]) -> List<Right> {
     result.has(right) == any contract in contracts {
       right.sponsor == contract.sponsor
         and right.since == contract.signed_at
+        and right.contract == contract.id
         and any item in contract.items { item.right_to_match == right.terms }
     }
   }
 
   contracts.flat_map(contract => contract.items.filter_map(item => {
-    Right { sponsor: contract.sponsor, terms: try item.right_to_match, since: contract.signed_at }
+    terms = try item.right_to_match
+    Right { sponsor: contract.sponsor, terms, since: contract.signed_at, contract: contract.id }
   }))
 }
 
-// The lower number goes first, and then the older contract.
-fn Right.rank(self) -> (Int, Int) { (@terms.priority, @since.ms()) }
+// The lower number goes first, then the older contract, and then the one that was entered first,
+// since ids sort in that order.
+fn Right.rank(self) -> (Int, Int, Text) { (@terms.priority, @since.ms(), @contract) }
 
 pub spec fn Right.is_ahead_of(self, other: Right) -> Bool {
   @terms.priority < other.terms.priority
     or (@terms.priority == other.terms.priority and @since.ms() < other.since.ms())
+    or (@terms.priority == other.terms.priority
+      and @since.ms() == other.since.ms()
+      and @contract < other.contract)
+}
+
+// If two sponsors were level, each could match a deal away from the other, without end.
+pub proof fn no_two_contracts_are_level(one: Right, other: Right) {
+  claim if one.contract != other.contract { one.is_ahead_of(other) != other.is_ahead_of(one) }
 }
 
 pub spec fn Right.takes_in(self, item: Item) -> Bool {

@@ -3,7 +3,7 @@ import ./terms { Priority }
 
 fn right_of(sponsor: SponsorId, category: Str, priority: Priority, since: Duration = 0s) -> Right {
   terms = RightToMatch { scopes: [scope_of(category)], priority, days_to_answer: 10 }
-  Right { sponsor, terms, since: Moment.epoch() + since }
+  Right { sponsor, terms, since: Moment.epoch() + since, contract: "with {sponsor}" }
 }
 
 fn beer(price: terms.Price = 1000) -> Item { item_of(scope_of("/drinks/beer"), price) }
