@@ -143,10 +143,20 @@ pub fn Deal.submit(edit self, contracts: [Contract]) {
 
 // Opens the turn that's due, if any. Call it whenever the deal or the rights have changed.
 pub fn Deal.advance(edit self, rights: [Right], now: Moment, new_id: Str) {
-  claim if @round.turn is some(turn) { (old @round).is_fair(turn, @bid, rights) }
+  claim @is_up_to_date(rights)
+  claim self == Deal { ..old self, round: Round { ..old @round, turn: @round.turn } }
 
   if @stage is :submitted and @signed_on is none {
     @round.turn = @round.next_turn(@bid, rights, now, new_id)
+  }
+}
+
+// Whether the turn that should be open is open, and no other.
+pub spec fn Deal.is_up_to_date(self, rights: [Right]) -> Bool {
+  if @stage is :submitted and @signed_on is none {
+    @round.calls_for(@round.turn, @bid, rights)
+  } else {
+    @round.turn is none
   }
 }
 

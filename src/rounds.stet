@@ -115,7 +115,15 @@ pub fn Round.queue(self, bid: Bid, rights: [Right]) -> List<Due> {
     }
   }
 
-  claim every due in result { not due.right.is_ahead_of(result[0].right) }
+  claim every due in result {
+    every item in bid.items {
+      if @owes(due.right, item, bid.sponsor, rights) { due.items.has(item) }
+    }
+  }
+
+  claim every i in 0..result.size {
+    every j in i..result.size { not result[j].right.is_ahead_of(result[i].right) }
+  }
 
   rights
     .map(right => Due {
@@ -188,16 +196,19 @@ fn split_at(position: Int, item: Item, right: Right) -> Split? {
 // Returns the turn that should be open, which is the present one if that's still right. Nobody is
 // asked while an item needs a split, since splitting it starts the round again.
 pub fn Round.next_turn(self, bid: Bid, rights: [Right], now: Moment, new_id: Str) -> Turn? {
-  claim if result is some(turn) { @is_fair(turn, bid, rights) }
-  claim (result is not none)
-    == ((any right in rights {
-      any item in bid.items { @owes(right, item, bid.sponsor, rights) }
-    })
-      and every right in rights {
-        every item in bid.items {
-          if @owes(right, item, bid.sponsor, rights) { right.takes_in(item) }
-        }
-      })
+  claim @calls_for(result, bid, rights)
+
+  // A sponsor's time neither starts again nor runs short, and new terms get a new id.
+  claim if result is some(turn) {
+    if @turn is some(open) and open.sponsor == turn.sponsor and open.items == turn.items {
+      turn == open
+    } else {
+      turn.id == new_id and any right in rights {
+        @is_turn_of(right, turn, bid, rights)
+          and turn.deadline == now + 24h * right.terms.days_to_answer
+      }
+    }
+  }
 
   queue = @queue(bid, rights)
   if not queue.all(due => due.is_within_right()) { return none }
@@ -211,15 +222,43 @@ pub fn Round.next_turn(self, bid: Bid, rights: [Right], now: Moment, new_id: Str
   }
 }
 
-// A turn is fair if it shows only what its sponsor may match, and nobody ahead is still waiting.
-pub spec fn Round.is_fair(self, turn: Turn, bid: Bid, rights: [Right]) -> Bool {
-  any right in rights {
-    right.sponsor == turn.sponsor
-      and (every item in turn.items { bid.items.has(item) and right.takes_in(item) })
-      and every other in rights {
-        every item in bid.items {
-          if @owes(other, item, bid.sponsor, rights) { not other.is_ahead_of(right) }
-        }
-      }
+// Whether `turn` is the one that should be open. None should be if nobody is left to ask, or if an
+// item needs a split.
+pub spec fn Round.calls_for(self, turn: Turn?, bid: Bid, rights: [Right]) -> Bool {
+  if turn is some(open) {
+    not @needs_split(bid, rights) and any right in rights { @is_turn_of(right, open, bid, rights) }
+  } else {
+    @is_over(bid, rights) or @needs_split(bid, rights)
   }
+}
+
+pub spec fn Round.is_over(self, bid: Bid, rights: [Right]) -> Bool {
+  every right in rights {
+    every item in bid.items { not @owes(right, item, bid.sponsor, rights) }
+  }
+}
+
+pub spec fn Round.needs_split(self, bid: Bid, rights: [Right]) -> Bool {
+  any right in rights {
+    any item in bid.items {
+      @owes(right, item, bid.sponsor, rights) and not right.takes_in(item)
+    }
+  }
+}
+
+// A fair turn shows just what its sponsor may still match, and nobody ahead is still waiting.
+pub spec fn Round.is_turn_of(self, right: Right, turn: Turn, bid: Bid, rights: [Right]) -> Bool {
+  right.sponsor == turn.sponsor
+    and not turn.items.is_empty()
+    and (every item in turn.items {
+      bid.items.has(item) and right.takes_in(item) and @owes(right, item, bid.sponsor, rights)
+    })
+    and (every item in bid.items {
+      if @owes(right, item, bid.sponsor, rights) { turn.items.has(item) }
+    })
+    and every other in rights {
+      every item in bid.items {
+        if @owes(other, item, bid.sponsor, rights) { not other.is_ahead_of(right) }
+      }
+    }
 }
