@@ -160,7 +160,23 @@ pub spec fn Deal.is_up_to_date(self, rights: [Right]) -> Bool {
   }
 }
 
+pub spec fn Deal.can_be_answered(self, now: Moment) -> Bool {
+  @round.turn is some(turn) and now < turn.deadline
+}
+
+// Whether it's `earlier` with a pass for each item of the open turn, and that turn closed.
+pub spec fn Deal.has_passed_on(self, earlier: Deal, by: Text?, at: Moment) -> Bool {
+  earlier.round.turn is some(turn)
+    and @round.turn is none
+    and @round.passes
+      == earlier.round.passes + turn.items.map(item => Pass { sponsor: turn.sponsor, item, by, at })
+    and self == Deal { ..earlier, round: @round }
+}
+
 pub fn Deal.decline(edit self, stamp: Stamp) {
+  claim succeeds == (old self).can_be_answered(stamp.at)
+  claim if succeeds { @has_passed_on(old self, stamp.by, stamp.at) } else { self == old self }
+
   turn = @open_turn(stamp.at)
   @pass(turn, stamp.by, stamp.at)
 }
@@ -168,13 +184,27 @@ pub fn Deal.decline(edit self, stamp: Stamp) {
 // Moves the open turn's items to a new deal with the sponsor whose turn it is, and returns that.
 // Waivers and approvals stay behind, since they were given for another buyer.
 pub fn Deal.take_by_match(edit self, new_id: Str, stamp: Stamp) -> Deal {
-  claim if succeeds {
-    (old @round.turn) is some(turn)
-      and stamp.at < turn.deadline
-      and result.bid == Bid { sponsor: turn.sponsor, items: turn.items }
+  claim succeeds == (old self).can_be_answered(stamp.at)
+  claim if succeeds and (old @round.turn) is some(turn) {
+    result.bid == Bid { sponsor: turn.sponsor, items: turn.items }
+      and result.stage is :submitted
+      and result.signed_on is none
       and result.approvals == Approvals {}
-      and (@stage is :matched or every item in turn.items { not @bid.items.has(item) })
+      and (old @round).hands_on(result.round, turn.items)
   }
+
+  // The bidder keeps all its other items, and their passes and waivers.
+  claim if succeeds and (old @round.turn) is some(turn) {
+    if every item in old @bid.items { turn.items.has(item) } {
+      @stage is :matched
+    } else {
+      @stage is :submitted
+        and @bid.items == (old @bid.items).filter(item => not turn.items.has(item))
+    }
+  }
+
+  claim @round.passes == old @round.passes and @bid.waivers == old @bid.waivers
+  claim if succeeds { @matched_deals == old @matched_deals + [new_id] } else { self == old self }
 
   turn = @open_turn(stamp.at)
   matched = Deal {
@@ -197,7 +227,11 @@ pub fn Deal.take_by_match(edit self, new_id: Str, stamp: Stamp) -> Deal {
 
 // Silence counts as declining.
 pub fn Deal.lapse(edit self, now: Moment) {
-  claim if (old @round.turn) is some(turn) and now < turn.deadline { self == old self }
+  claim if (old @round.turn) is some(turn) and now >= turn.deadline {
+    @has_passed_on(old self, none, turn.deadline)
+  } else {
+    self == old self
+  }
 
   if @round.turn is some(turn) and now >= turn.deadline { @pass(turn, none, turn.deadline) }
 }

@@ -75,13 +75,15 @@ pub spec fn Round.owes(self, right: Right, item: Item, buyer: Str, rights: [Righ
     and not (any own in rights {
       own.sponsor == buyer and own.is_ahead_of(right) and own.takes_in(item)
     })
-    and not any pass in @passes {
-      pass.sponsor == right.sponsor
-        and pass.item.price <= item.price
-        and pass.item.scopes == item.scopes
-        and pass.item.exclusive == item.exclusive
-        and pass.item.right_to_match == item.right_to_match
-    }
+    and not any pass in @passes { pass.sponsor == right.sponsor and pass.answers(item) }
+}
+
+// Whether the sponsor passed on these very terms, at this price or less.
+pub spec fn Pass.answers(self, item: Item) -> Bool {
+  @item.price <= item.price
+    and @item.scopes == item.scopes
+    and @item.exclusive == item.exclusive
+    and @item.right_to_match == item.right_to_match
 }
 
 fn Round.must_ask(self, right: Right, item: Item, buyer: Str, rights: [Right]) -> Bool {
@@ -261,4 +263,28 @@ pub spec fn Round.is_turn_of(self, right: Right, turn: Turn, bid: Bid, rights: [
         if @owes(other, item, bid.sponsor, rights) { not other.is_ahead_of(right) }
       }
     }
+}
+
+// Whether `heir` has just those passes of this round that were given for `items`.
+pub spec fn Round.hands_on(self, heir: Round, items: [Item]) -> Bool {
+  every pass: Pass {
+    heir.passes.has(pass) == (@passes.has(pass) and any item in items { pass.answers(item) })
+  }
+}
+
+// What a sponsor has matched can't be matched away from it, except by the bidder, whose own right
+// may be ahead for a part of an item.
+pub proof fn a_match_is_final(round: Round, heir: Round, turn: Turn, bid: Bid, rights: [Right]) {
+  require round.calls_for(turn, bid, rights), round.hands_on(heir, turn.items)
+  require every one in rights {
+    every other in rights {
+      if one.contract == other.contract { one.sponsor == other.sponsor }
+    }
+  }
+
+  claim every right in rights {
+    every item in turn.items {
+      if heir.owes(right, item, turn.sponsor, rights) { right.sponsor == bid.sponsor }
+    }
+  }
 }
