@@ -236,8 +236,19 @@ pub fn Deal.lapse(edit self, now: Moment) {
   if @round.turn is some(turn) and now >= turn.deadline { @pass(turn, none, turn.deadline) }
 }
 
+// Whether the deal runs into a right of `holder` at this spot, which it has yet to waive.
+pub spec fn Deal.asks_waiver(self, holder: Str, contracts: [Contract], spot: Spot) -> Bool {
+  @stage is :submitted and not @bid.is_waived(holder, spot) and any contract in contracts {
+    contract.sponsor == holder and any item in @bid.items { @bid.clashes(item, contract, spot) }
+  }
+}
+
 // Returns what `holder` is being asked to waive.
 pub fn Deal.waiver_needed(self, holder: Str, contracts: [Contract]) -> List<Scope> {
+  claim every spot: Spot {
+    reaches(result, spot) == @asks_waiver(holder, contracts, spot)
+  }
+
   if @stage is :submitted { @bid.waiver_needed(holder, contracts) } else { [] }
 }
 
@@ -252,15 +263,25 @@ pub fn Deal.waive(
 ) {
   claim every sponsor: Text {
     every spot: Spot {
-      if @bid.is_waived(sponsor, spot) and not (old @bid).is_waived(sponsor, spot) {
-        sponsor == holder and reaches(offered, spot)
-      }
+      @bid.is_waived(sponsor, spot)
+        == ((old @bid).is_waived(sponsor, spot)
+          or (succeeds
+            and sponsor == holder
+            and reaches(offered, spot)
+            and (old self).asks_waiver(holder, contracts, spot)))
     }
   }
 
+  claim succeeds
+    == ((old @bid.waivers).count(waiver => waiver.sponsor == holder) < 100 and any spot: Spot {
+      reaches(offered, spot) and (old self).asks_waiver(holder, contracts, spot)
+    })
+
+  claim self == Deal { ..old self, bid: Bid { ..old @bid, waivers: @bid.waivers } }
+
   @check_open()
   scopes = scope.overlap(@waiver_needed(holder, contracts), offered)
-  if scopes.is_empty() { fail Refusal.nothing_to_waive }
+  if scope.is_nothing(scopes) { fail Refusal.nothing_to_waive }
   if @bid.waivers.count(waiver => waiver.sponsor == holder) >= max_waivers_per_sponsor {
     fail Refusal.too_many_waivers
   }
