@@ -79,8 +79,22 @@ pub fn Deal.on_paper(
   Deal { ..Deal(sponsor, items, entered), signed_on, stage: :submitted }
 }
 
+// Whether `contract` is what this deal became, with the date that it ranks by.
+pub spec fn Deal.became(self, id: Str, contract: Contract) -> Bool {
+  @stage is :signed
+    and contract.id == id
+    and contract.sponsor == @bid.sponsor
+    and contract.items == @bid.items
+    and if @signed_on is some(date) {
+      contract.signed_at == date.start_of_day()
+    } else {
+      contract.signed_at == @closed?.at
+    }
+}
+
 pub fn Deal.contract(self, id: Str) -> Contract {
   require @stage is :signed
+  claim @became(id, result)
 
   signed = @closed else panic("a signed deal is closed")
   signed_at = @signed_on.map(date => date.start_of_day()) else signed.at
@@ -92,8 +106,24 @@ pub fn Deal.rights_among(self, contracts: [Contract]) -> List<Right> {
   if @signed_on is none { rounds.rights_in(contracts) } else { [] }
 }
 
+// Whether no sponsor stands in the deal's way, by a right to match or by an overlap.
+pub spec fn Deal.is_cleared(self, contracts: [Contract]) -> Bool {
+  @stage is :submitted
+    and (@signed_on is not none or @round.is_over(@bid, rounds.rights_in(contracts)))
+    and every item in @bid.items {
+      every spot: Spot { not @bid.is_blocked(item, contracts, spot) }
+    }
+}
+
 // Returns none once the deal is closed.
 pub fn Deal.next_step(self, contracts: [Contract]) -> Step? {
+  claim (result is none) == not @stage.is_open
+  claim (result == :submission) == (@stage is :draft)
+  claim (result == :lawyer) == (@is_cleared(contracts) and @approvals.lawyer is none)
+  claim (result == :board)
+    == (@is_cleared(contracts) and @approvals.lawyer is not none and @approvals.board is none)
+  claim (result == :signature) == (@is_cleared(contracts) and @approvals.board is not none)
+
   if not @stage.is_open { return none }
   if @stage is :draft { return :submission }
   queue = @round.queue(@bid, @rights_among(contracts))
@@ -121,6 +151,8 @@ pub fn Deal.revise(edit self, version: Int, items: [Item]) {
     @round.passes.is_empty()
   }
 
+  claim succeeds == (old @stage.is_open and version == old @version and @signed_on is none)
+
   @check_open()
   @check_version(version)
 
@@ -137,6 +169,9 @@ fn is_only_dearer(items: [Item], earlier: [Item]) -> Bool {
 
 // Until this, no sponsor hears of the deal.
 pub fn Deal.submit(edit self, contracts: [Contract]) {
+  claim succeeds == (old @stage is :draft)
+  claim if succeeds { @stage is :submitted }
+
   @check_step(:submission, contracts)
   @stage = :submitted
 }
@@ -290,12 +325,22 @@ pub fn Deal.waive(
 }
 
 pub fn Deal.approve_as_lawyer(edit self, version: Int, contracts: [Contract], stamp: Stamp) {
+  claim succeeds == (version == @version and (old self).next_step(contracts) == :lawyer)
+  claim if succeeds {
+    self == Deal { ..old self, approvals: Approvals { lawyer: stamp } }
+  }
+
   @check_version(version)
   @check_step(:lawyer, contracts)
   @approvals.lawyer = stamp
 }
 
 pub fn Deal.approve_as_board(edit self, version: Int, contracts: [Contract], stamp: Stamp) {
+  claim succeeds == (version == @version and (old self).next_step(contracts) == :board)
+  claim if succeeds {
+    self == Deal { ..old self, approvals: Approvals { ..old @approvals, board: stamp } }
+  }
+
   @check_version(version)
   @check_step(:board, contracts)
   @approvals.board = stamp
@@ -316,6 +361,10 @@ pub fn Deal.sign(edit self, contracts: [Contract], stamp: Stamp) {
         not (old @round).owes(right, item, @bid.sponsor, rounds.rights_in(contracts))
       }
     }
+  }
+
+  claim if succeeds {
+    self == Deal { ..old self, stage: :signed, closed: stamp, round: @round }
   }
 
   @check_step(:signature, contracts)
