@@ -7,7 +7,7 @@ import server/store
 import ./access { Delegate, Employee }
 import ./deal { Approvals, Deal, Refusal, Stage }
 import ./rounds
-import ./scope { Scope }
+import ./scope { Scope, Spot, reaches }
 import ./state { Person }
 import ./terms { Contract, Item }
 
@@ -84,10 +84,13 @@ pub data Offer is Json { id: Text, items: List<Item>, deadline: Moment }
 
 pub fn Book.offers(self, delegate: Delegate) -> List<Offer> {
   claim every offer in result {
-    any id: Text {
-      @deals.row(id)?.round.turn is some(turn)
-        and turn.sponsor == delegate.sponsor
-        and turn.items == offer.items
+    any id: Text { @shows_turn(offer, id, delegate.sponsor) }
+  }
+
+  // Silence declines, so a turn that isn't shown is a turn lost.
+  claim every id: Text {
+    if @deals.row(id)?.round.turn?.sponsor == delegate.sponsor {
+      any offer in result { @shows_turn(offer, id, delegate.sponsor) }
     }
   }
 
@@ -97,13 +100,34 @@ pub fn Book.offers(self, delegate: Delegate) -> List<Offer> {
   })
 }
 
+// Whether deal `id` has an open turn for `sponsor`, and `offer` is that turn.
+spec fn Book.shows_turn(self, offer: Offer, id: Str, sponsor: Str) -> Bool {
+  @deals.row(id)?.round.turn is some(turn)
+    and turn.sponsor == sponsor
+    and (offer.id, offer.items, offer.deadline) == (turn.id, turn.items, turn.deadline)
+}
+
+// Whether `sponsor` has an open turn with this id, and time left to answer it.
+spec fn Book.awaits(self, sponsor: Str, turn_id: Str, now: Moment) -> Bool {
+  any id: Text {
+    @deals.row(id)?.round.turn is some(turn)
+      and turn.id == turn_id
+      and turn.sponsor == sponsor
+      and now < turn.deadline
+  }
+}
+
 pub fn Book.decline(edit self, delegate: Delegate, edit tx: Tx, turn_id: Str) {
+  claim succeeds == (old self).awaits(delegate.sponsor, turn_id, old tx.now)
+
   var (id, deal) = @with_turn(delegate, turn_id)
   deal.decline(delegate.stamp(tx.now)) catch refusal { fail explained(refusal) }
   @save(edit tx, id, deal)
 }
 
 pub fn Book.match_offer(edit self, delegate: Delegate, edit tx: Tx, turn_id: Str) {
+  claim succeeds == (old self).awaits(delegate.sponsor, turn_id, old tx.now)
+
   var (id, deal) = @with_turn(delegate, turn_id)
   matched_id = tx.new_id()
   matched = deal.take_by_match(matched_id, delegate.stamp(tx.now)) catch refusal {
@@ -125,13 +149,49 @@ fn Book.with_turn(self, delegate: Delegate, turn_id: Str) -> (Text, Deal) {
 pub data WaiverRequest is Json { id: Text, overlap: List<Scope> }
 
 pub fn Book.waiver_requests(self, delegate: Delegate) -> List<WaiverRequest> {
+  claim every request in result {
+    not request.overlap.is_empty() and @shows_overlap(request, delegate.sponsor)
+  }
+
+  claim every id: Text {
+    every spot: Spot {
+      if @asks_waiver(id, delegate.sponsor, spot) {
+        any request in result { request.id == id }
+      }
+    }
+  }
+
   contracts = @signed_contracts().filter(contract => contract.sponsor == delegate.sponsor)
-  @in_stage(:submitted)
-    .map(((id, deal)) => WaiverRequest {
-      id,
-      overlap: deal.waiver_needed(delegate.sponsor, contracts),
-    })
-    .filter(request => not request.overlap.is_empty())
+  requests = @in_stage(:submitted).map(((id, deal)) => {
+    WaiverRequest { id, overlap: deal.waiver_needed(delegate.sponsor, contracts) }
+  })
+
+  prove every request in requests { @shows_overlap(request, delegate.sponsor) }
+  prove every id: Text {
+    if @deals.row(id)?.stage == :submitted {
+      any request in requests { request.id == id }
+    }
+  }
+
+  requests.filter(request => not request.overlap.is_empty())
+}
+
+// Whether deal `id` runs into a signed right of `holder` at this spot, which it has yet to waive.
+spec fn Book.asks_waiver(self, id: Str, holder: Str, spot: Spot) -> Bool {
+  @deals.row(id) is some(deal)
+    and deal.stage is :submitted
+    and not deal.bid.is_waived(holder, spot)
+    and any contract: Contract {
+      @has_contract(contract)
+        and contract.sponsor == holder
+        and any item in deal.bid.items { deal.bid.clashes(item, contract, spot) }
+    }
+}
+
+spec fn Book.shows_overlap(self, request: WaiverRequest, holder: Str) -> Bool {
+  every spot: Spot {
+    reaches(request.overlap, spot) == @asks_waiver(request.id, holder, spot)
+  }
 }
 
 // Returns what's still asked of the sponsor. A deal that asks nothing of it gets 404.
@@ -142,6 +202,9 @@ pub fn Book.waive(
   scopes: [Scope],
   now: Moment,
 ) -> WaiverRequest {
+  claim if not (any spot: Spot { (old self).asks_waiver(id, delegate.sponsor, spot) }) { fails }
+  claim if succeeds { result.id == id and @shows_overlap(result, delegate.sponsor) }
+
   var deal = error.found(@deals.get(id))
   contracts = @signed_contracts()
   if deal.waiver_needed(delegate.sponsor, contracts).is_empty() { fail error.not_found() }
@@ -236,13 +299,16 @@ fn Book.save(edit self, edit tx: Tx, id: Str, take deal: Deal) {
   }
 }
 
+spec fn Book.has_contract(self, contract: Contract) -> Bool {
+  @deals.row(contract.id) is some(deal) and deal.became(contract.id, contract)
+}
+
 fn Book.signed_contracts(self) -> List<Contract> {
-  // Every check of a deal rests on this list being complete.
+  // Every check of a deal rests on this list being exact.
+  claim every contract: Contract { result.has(contract) == @has_contract(contract) }
   claim every id: Text {
-    if @deals.row(id) is some(deal) and deal.stage is :signed {
-      any contract in result {
-        contract.sponsor == deal.bid.sponsor and contract.items == deal.bid.items
-      }
+    if @deals.row(id)?.stage == :signed {
+      any contract in result { contract.id == id }
     }
   }
 
