@@ -1,6 +1,7 @@
 // Who may do what. Handlers don't test the caller themselves.
 import error
 import server/http { SignedIn }
+import server/saved_state { Tx }
 import ./names { SponsorId }
 import ./state { Role, State }
 import ./terms { Stamp }
@@ -29,11 +30,21 @@ table may(action: Action, role: Role) -> Bool {
 pub check Employee { pub readonly name: Text, pub readonly role: Role }
 
 pub fn employee(state: State, caller: SignedIn<Text>, action: Action) -> Employee {
+  find_employee(state, caller.id, action)
+}
+
+// Use this in a change, so that a proof knows who made it.
+pub fn acting_employee(state: State, tx: Tx, action: Action) -> Employee {
+  find_employee(state, tx.user_id, action)
+}
+
+fn find_employee(state: State, user_id: Str, action: Action) -> Employee {
+  claim succeeds == (state.people.row(user_id) is some(person) and may(action, person.role))
   claim if succeeds {
-    state.people.row(caller.id) is some(person) and person.role is not :sponsor
+    state.people.row(user_id)?.role == result.role and result.role is not :sponsor
   }
 
-  person = state.people.get(caller.id) else fail not_allowed()
+  person = state.people.get(user_id) else fail not_allowed()
   if not may(action, person.role) { fail not_allowed() }
   Employee { name: person.name, role: person.role }
 }
@@ -44,9 +55,17 @@ pub fn Employee.stamp(self, now: Moment) -> Stamp { Stamp { by: @name, at: now }
 pub check Delegate { pub readonly name: Text, pub readonly sponsor: SponsorId }
 
 pub fn delegate(state: State, caller: SignedIn<Text>) -> Delegate {
-  claim if succeeds { state.people.row(caller.id)?.sponsor == result.sponsor }
+  find_delegate(state, caller.id)
+}
 
-  person = state.people.get(caller.id) else fail not_allowed()
+// Use this in a change, so that a proof knows who made it.
+pub fn acting_delegate(state: State, tx: Tx) -> Delegate { find_delegate(state, tx.user_id) }
+
+fn find_delegate(state: State, user_id: Str) -> Delegate {
+  claim succeeds == (state.people.row(user_id)?.role == :sponsor)
+  claim if succeeds { state.people.row(user_id)?.sponsor == result.sponsor }
+
+  person = state.people.get(user_id) else fail not_allowed()
   Delegate { name: person.name, sponsor: person.sponsor else fail not_allowed() }
 }
 

@@ -1,5 +1,7 @@
 // All of the club's deals. The table is private, so the only ways to a deal are the methods here,
 // and each that shows one asks for someone whom access.stet has let in.
+part book_rules
+
 import error
 import json { Json }
 import server/saved_state { Tx }
@@ -134,8 +136,9 @@ pub fn Book.match_offer(edit self, delegate: Delegate, edit tx: Tx, turn_id: Str
     fail explained(refusal)
   }
 
-  @save(edit tx, id, deal)
-  @save(edit tx, matched_id, matched)
+  @deals.insert(matched_id, matched)
+  @deals.put(id, deal)
+  @advance(edit tx, [id, matched_id])
 }
 
 // Another sponsor's turn gets 404, as does one that's over.
@@ -226,57 +229,7 @@ pub fn Book.lapse(edit self, edit tx: Tx, id: Str) {
   @save(edit tx, id, deal)
 }
 
-// ## Rules and helpers
-
-// Checks a change that `author` made, whichever route or job it came from.
-pub fn Book.guard_rules(self, before: Book, author: Person?, edit tx: Tx) {
-  are_final = @deals.all_changes(before.deals, (_, was, now) => {
-    now is not none and (was?.stage.is_open else true)
-  })
-
-  tx.guard_rule("no deal is removed, and a closed one never changes", are_final)
-
-  are_cleared = @deals.all_changes(before.deals, (_, was, now) => {
-    if now is some(deal) and deal.stage is :signed {
-      was is some(ready)
-        and ready.bid == deal.bid
-        and ready.next_step(before.signed_contracts()) == :signature
-    } else {
-      true
-    }
-  })
-
-  tx.guard_rule("a deal is signed only when nothing else is waited for", are_cleared)
-
-  are_authorized = @deals.all_changes(before.deals, (_, was, now) => {
-    (had, has) = (was?.approvals else Approvals {}, now?.approvals else Approvals {})
-    (has.lawyer is none or has.lawyer == had.lawyer or author?.role == :lawyer)
-      and (has.board is none or has.board == had.board or author?.role == :board)
-  })
-
-  tx.guard_rule("only the lawyer and the board give their approvals", are_authorized)
-
-  are_own_waivers = @deals.all_changes(before.deals, (_, was, now) => {
-    (had, has) = (was?.bid.waivers else [], now?.bid.waivers else [])
-    has.first_items(had.size) == had
-      and has[had.size..].all(waiver => waiver.sponsor == author?.sponsor)
-  })
-
-  tx.guard_rule("only a sponsor's own people waive its rights", are_own_waivers)
-
-  are_own_passes = @deals.all_changes(before.deals, (_, was, now) => {
-    (some(earlier), some(deal)) = (was, now) else return true
-    deal.round.passes.all(pass => {
-      earlier.round.passes.has(pass)
-        or (earlier.round.turn is some(turn)
-          and turn.sponsor == pass.sponsor
-          and turn.items.has(pass.item)
-          and (author?.sponsor == turn.sponsor or tx.now >= turn.deadline))
-    })
-  })
-
-  tx.guard_rule("a sponsor passes only by its own answer, or by its deadline", are_own_passes)
-}
+// ## Helpers
 
 // Saves a deal with its round moved on. A new contract may bring rights to match, so signing one
 // moves on every other round too.
@@ -284,18 +237,23 @@ fn Book.save(edit self, edit tx: Tx, id: Str, take deal: Deal) {
   brings_rights =
     deal.stage is :signed and deal.bid.items.any(item => item.right_to_match is not none)
   @deals.put(id, deal)
-  rights = rounds.rights_in(@signed_contracts())
   ids: List<Text> = if brings_rights {
     @deals.all_with_key(it => it.stage, Stage.submitted.name).keys()
   } else {
     [id]
   }
 
-  for each_id in ids {
-    var moved = @deals.get(each_id) else panic("it has just been seen")
-    turn_before = moved.round.turn
-    moved.advance(rights, tx.now, tx.new_id())
-    if moved.round.turn != turn_before { @deals.put(each_id, moved) }
+  @advance(edit tx, ids)
+}
+
+// Opens the turn that's due in each of these deals.
+fn Book.advance(edit self, edit tx: Tx, ids: [Text]) {
+  rights = rounds.rights_in(@signed_contracts())
+  for id in ids {
+    var deal = @deals.get(id) else panic("it has just been seen")
+    turn_before = deal.round.turn
+    deal.advance(rights, tx.now, tx.new_id())
+    if deal.round.turn != turn_before { @deals.put(id, deal) }
   }
 }
 

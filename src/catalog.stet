@@ -34,8 +34,8 @@ fn list(_: SignedIn<Text>, request: Request) -> Catalog {
 }
 
 fn add(caller: SignedIn<Text>, request: Request, new: Entry) -> Response {
-  database.write(request, caller, (state, _) => {
-    _ = access.employee(state, caller, :add_to_catalog)
+  database.write(request, caller, (state, tx) => {
+    _ = access.acting_employee(state, tx, :add_to_catalog)
     if is_listed(state, new.kind, new.path) {
       fail error.conflict("That path is already there.", code: "taken")
     }

@@ -134,7 +134,7 @@ data NewDeal is Json { sponsor: SponsorId, items: Items }
 
 fn enter(caller: SignedIn<Text>, request: Request, new: NewDeal) -> Response {
   database.write(request, caller, (state, tx) => {
-    employee = access.employee(state, caller, :sell)
+    employee = access.acting_employee(state, tx, :sell)
     state.check_sponsor(new.sponsor)
     check_items(state, new.items)
     id = state.book.add(employee, edit tx, Deal(new.sponsor, new.items, employee.stamp(tx.now)))
@@ -146,7 +146,7 @@ data ExistingContract is Json { sponsor: SponsorId, items: Items, signed_on: tim
 
 fn record_contract(caller: SignedIn<Text>, request: Request, new: ExistingContract) -> Response {
   database.write(request, caller, (state, tx) => {
-    employee = access.employee(state, caller, :record_contract)
+    employee = access.acting_employee(state, tx, :record_contract)
     error.check(
       new.signed_on <= time.date(tx.now),
       "That date is still to come.",
@@ -164,7 +164,7 @@ data Revision is Json { version: Int, items: Items }
 
 fn revise(caller: SignedIn<Text>, request: Request, id: Str, revision: Revision) -> Response {
   database.write(request, caller, (state, tx) => {
-    employee = access.employee(state, caller, :sell)
+    employee = access.acting_employee(state, tx, :sell)
     check_items(state, revision.items)
     state.book.change(
       employee,
@@ -184,10 +184,10 @@ data Decision is Json { version: Int }
 
 fn approve(caller: SignedIn<Text>, request: Request, id: Str, decision: Decision) -> Response {
   act(caller, request, id, :decide, (deal, contracts, role, stamp) => {
-    if role is :lawyer {
-      deal.approve_as_lawyer(decision.version, contracts, stamp)
-    } else {
-      deal.approve_as_board(decision.version, contracts, stamp)
+    match role {
+      :lawyer => deal.approve_as_lawyer(decision.version, contracts, stamp)
+      :board => deal.approve_as_board(decision.version, contracts, stamp)
+      else => panic("only the lawyer and the board may decide")
     }
   })
 }
@@ -213,7 +213,7 @@ fn act(
   step: pure fn(edit Deal, [Contract], Role, Stamp) fails Refusal,
 ) -> Response {
   database.write(request, caller, (state, tx) => {
-    employee = access.employee(state, caller, action)
+    employee = access.acting_employee(state, tx, action)
     stamp = employee.stamp(tx.now)
     state.book.change(employee, edit tx, id, (deal, contracts) => {
       step(edit deal, contracts, employee.role, stamp)

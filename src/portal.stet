@@ -34,14 +34,14 @@ fn list_offers(caller: SignedIn<Text>, request: Request) -> Offers {
 
 fn match_offer(caller: SignedIn<Text>, request: Request, id: Str) -> Response {
   database.write(request, caller, (state, tx) => {
-    state.book.match_offer(access.delegate(state, caller), edit tx, id)
+    state.book.match_offer(access.acting_delegate(state, tx), edit tx, id)
     http.empty(204)
   })
 }
 
 fn decline(caller: SignedIn<Text>, request: Request, id: Str) -> Response {
   database.write(request, caller, (state, tx) => {
-    state.book.decline(access.delegate(state, caller), edit tx, id)
+    state.book.decline(access.acting_delegate(state, tx), edit tx, id)
     http.empty(204)
   })
 }
@@ -59,7 +59,7 @@ data NewWaiver is Json { scopes: List<Scope> }
 
 fn waive(caller: SignedIn<Text>, request: Request, id: Str, new: NewWaiver) -> Response {
   database.write(request, caller, (state, tx) => {
-    delegate = access.delegate(state, caller)
+    delegate = access.acting_delegate(state, tx)
     catalog.check_scopes(state, new.scopes)
     http.json_of(200, state.book.waive(delegate, id, new.scopes, tx.now))
   })

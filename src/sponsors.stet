@@ -25,8 +25,8 @@ fn list(caller: SignedIn<Text>, request: Request) -> Sponsors {
 }
 
 fn add(caller: SignedIn<Text>, request: Request, new: SponsorEntry) -> Response {
-  database.write(request, caller, (state, _) => {
-    _ = access.employee(state, caller, :add_sponsor)
+  database.write(request, caller, (state, tx) => {
+    _ = access.acting_employee(state, tx, :add_sponsor)
     if state.sponsors.has(new.id) {
       fail error.conflict("Another sponsor has that id.", code: "taken")
     }

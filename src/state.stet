@@ -37,10 +37,12 @@ pub State is saved_state.Stored {
     State { people: _, sponsors, catalog, book } = after
 
     sponsors_stay = sponsors.all_changes(before.sponsors, (id, _, _) => sponsors.has(id))
-    tx.guard_rule("a sponsor is never removed", sponsors_stay)
+    kept_sponsors = tx.keeps_rule("a sponsor is never removed", sponsors_stay)
+    proved require kept_sponsors
 
     catalog_stays = catalog.all_old_rows(before.catalog, _ => false)
-    tx.guard_rule("the catalog is only added to", catalog_stays)
+    kept_catalog = tx.keeps_rule("the catalog is only added to", catalog_stays)
+    proved require kept_catalog
 
     book.guard_rules(before.book, before.people.get(tx.user_id), edit tx)
   }
