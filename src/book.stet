@@ -248,6 +248,14 @@ fn Book.save(edit self, edit tx: Tx, id: Str, take deal: Deal) {
 
 // Opens the turn that's due in each of these deals.
 fn Book.advance(edit self, edit tx: Tx, ids: [Text]) {
+  claim every id: Text {
+    if (old @deals).row(id) is some(was) {
+      @deals.row(id) is some(deal) and deal.differs_only_in_turn(was)
+    } else {
+      @deals.row(id) is none
+    }
+  }
+
   rights = rounds.rights_in(@signed_contracts())
   for id in ids {
     var deal = @deals.get(id) else panic("it has just been seen")

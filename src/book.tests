@@ -1,7 +1,9 @@
 // The routes never break the book's rules, so these tests break each one on purpose.
 import server/saved_state
 import ./samples { contract_of, item_of, matchable, scope_of, stamp_of }
+import ./names { SponsorId }
 import ./state { Role }
+import ./terms { Price }
 
 fn beer_deal(sponsor: Text) -> Deal {
   var deal = Deal(sponsor, [item_of(scope_of("/drinks/beer"))], stamp_of("sara"))
@@ -27,11 +29,17 @@ fn book_of(deals: [Deal]) -> Book {
   book
 }
 
-fn is_allowed(role: Role, before: [Deal], after: [Deal]) -> Bool {
-  var tx = saved_state.fake_tx("someone", Moment.epoch())
-  book_of(after).guard_rules(book_of(before), Person { name: "someone", role }, edit tx)
-  tx.broken_rule is none
+fn broken_rule(author: Person?, before: [Deal], after: [Deal], now: Duration = 0s) -> Text? {
+  var tx = saved_state.fake_tx("someone", Moment.epoch() + now)
+  book_of(after).guard_rules(book_of(before), author, edit tx)
+  tx.broken_rule.map(rule => "{rule}")
 }
+
+fn is_allowed(role: Role, before: [Deal], after: [Deal]) -> Bool {
+  broken_rule(Person { name: "someone", role }, before, after) is none
+}
+
+fn speaker_for(sponsor: SponsorId) -> Person { Person { name: "someone", role: :sponsor, sponsor } }
 
 test "no deal is removed, and a closed one never changes" {
   expect not is_allowed(:sales, [beer_deal("brewer")], [])
@@ -73,4 +81,44 @@ test "a sponsor passes only by its own answer, or by its deadline" {
   var declined = copy asked
   declined.decline(stamp_of("sara"))
   expect not is_allowed(:sales, [asked], [declined])
+}
+
+// "first" and then "second" may match drinks.
+fn advanced(take deal: Deal) -> Deal {
+  contracts = [
+    contract_of("first", [matchable(scope_of("/drinks"), 1)]),
+    contract_of("second", [matchable(scope_of("/drinks"), 2)]),
+  ]
+
+  deal.advance(rounds.rights_in(contracts), Moment.epoch(), "turn")
+  deal
+}
+
+// Returns a deal for beer and banks, in which "first" has declined and it's the turn of "second".
+fn declined(beer_price: Price = 1000, banks_price: Price = 1000) -> Deal {
+  items = [item_of(scope_of("/drinks/beer"), beer_price), item_of(scope_of("/banks"), banks_price)]
+  var deal = Deal("brewer", items, stamp_of("sara"))
+  deal.submit([])
+  deal = advanced(deal)
+  deal.decline(stamp_of("rui"))
+  advanced(deal)
+}
+
+test "a new deal has passes only if it's a match, and then only those that were given" {
+  var left = declined(), other = declined(beer_price: 1)
+  (matched, cheap) =
+    (left.take_by_match("1", stamp_of("rui")), other.take_by_match("1", stamp_of("rui")))
+  expect broken_rule(speaker_for("second"), [declined()], [left, matched]) is none
+
+  rule = "a sponsor passes only by its own answer, or by its deadline"
+  expect broken_rule(speaker_for("first"), [declined()], [left, matched]) == rule
+  expect broken_rule(speaker_for("second"), [declined()], [declined(), matched]) == rule
+  expect broken_rule(speaker_for("second"), [declined()], [left, cheap]) == rule
+  expect broken_rule(speaker_for("second"), [], [matched]) == rule
+}
+
+test "no pass outlasts a lower price, even for another item" {
+  expect is_allowed(:sales, [declined()], [declined(banks_price: 1000.01)])
+  expect broken_rule(none, [declined()], [declined(banks_price: 999.99)])
+    == "no pass outlasts a lower price"
 }

@@ -42,8 +42,12 @@ pub inline fn Book.guard_rules(self, before: Book, author: Person?, edit tx: Tx)
   kept_waivers = tx.keeps_rule("only a sponsor's own people waive its rights", are_own_waivers)
   proved require kept_waivers
 
-  are_own_passes = @deals.all_changes(before.deals, (_, was, now) => {
-    (some(earlier), some(deal)) = (was, now) else return true
+  are_own_passes = @deals.all_changes(before.deals, (id, was, now) => {
+    deal = now else return true
+    earlier = was
+      else return deal.round.passes.is_empty()
+        or (author?.sponsor == deal.bid.sponsor and @is_match(id, deal, before))
+
     deal.round.passes.all(pass => {
       earlier.round.passes.has(pass)
         or (earlier.round.turn is some(turn)
@@ -56,4 +60,40 @@ pub inline fn Book.guard_rules(self, before: Book, author: Person?, edit tx: Tx)
   kept_passes =
     tx.keeps_rule("a sponsor passes only by its own answer, or by its deadline", are_own_passes)
   proved require kept_passes
+
+  are_asked_again = @deals.all_changes(before.deals, (_, was, now) => {
+    (some(earlier), some(deal)) = (was, now) else return true
+    deal.round.passes.is_empty() or is_no_cheaper(deal, earlier)
+  })
+
+  kept_asked = tx.keeps_rule("no pass outlasts a lower price", are_asked_again)
+  proved require kept_asked
+}
+
+// Whether this new deal was made by matching a turn, with no passes but those of that round.
+fn Book.is_match(self, id: Str, deal: Deal, before: Book) -> Bool {
+  claim result == any source_id: Text {
+    before.deals.row(source_id) is some(source)
+      and is_taken_from(deal, source)
+      and @deals.row(source_id)?.matched_deals.last() == id
+  }
+
+  sources = before.deals.all_with_key(it => it.turn_sponsor, deal.bid.sponsor).to_list()
+  sources.any(((source_id, source)) => {
+    is_taken_from(deal, source) and @deals.get(source_id)?.matched_deals.last() == id
+  })
+}
+
+fn is_taken_from(deal: Deal, source: Deal) -> Bool {
+  source.round.turn is some(turn)
+    and turn.sponsor == deal.bid.sponsor
+    and turn.items == deal.bid.items
+    and deal.round.passes.all(pass => source.round.passes.has(pass))
+}
+
+// A match lowers the bidder's total, but it leaves each other item as it was.
+fn is_no_cheaper(deal: Deal, earlier: Deal) -> Bool {
+  (items, were) = (deal.bid.items, earlier.bid.items)
+  if deal.matched_deals != earlier.matched_deals { return items.all(item => were.has(item)) }
+  items.size == were.size and every position, item in items { item.price >= were[position].price }
 }

@@ -179,11 +179,18 @@ pub fn Deal.submit(edit self, contracts: [Contract]) {
 // Opens the turn that's due, if any. Call it whenever the deal or the rights have changed.
 pub fn Deal.advance(edit self, rights: [Right], now: Moment, new_id: Str) {
   claim @is_up_to_date(rights)
-  claim self == Deal { ..old self, round: Round { ..old @round, turn: @round.turn } }
+  claim @differs_only_in_turn(old self)
 
   if @stage is :submitted and @signed_on is none {
     @round.turn = @round.next_turn(@bid, rights, now, new_id)
   }
+}
+
+pub spec fn Deal.differs_only_in_turn(self, earlier: Deal) -> Bool {
+  @round.passes == earlier.round.passes
+    and (@bid, @stage, @version) == (earlier.bid, earlier.stage, earlier.version)
+    and (@entered, @signed_on, @closed) == (earlier.entered, earlier.signed_on, earlier.closed)
+    and (@matched_deals, @approvals) == (earlier.matched_deals, earlier.approvals)
 }
 
 // Whether the turn that should be open is open, and no other.
