@@ -136,6 +136,7 @@ pub fn Book.match_offer(edit self, delegate: Delegate, edit tx: Tx, turn_id: Str
     fail explained(refusal)
   }
 
+  prove deal.signed_on is none and matched.signed_on is none
   @deals.insert(matched_id, matched)
   @deals.put(id, deal)
   @advance(edit tx, [id, matched_id])
@@ -143,6 +144,10 @@ pub fn Book.match_offer(edit self, delegate: Delegate, edit tx: Tx, turn_id: Str
 
 // Another sponsor's turn gets 404, as does one that's over.
 fn Book.with_turn(self, delegate: Delegate, turn_id: Str) -> (Text, Deal) {
+  claim if succeeds {
+    @deals.row(result.0) == result.1 and result.1.signed_on is none
+  }
+
   (id, deal) = error.found(@deals.find(it => it.turn_id, turn_id))
   if deal.round.turn?.sponsor != delegate.sponsor { fail error.not_found() }
   (id, deal)

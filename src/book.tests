@@ -1,4 +1,5 @@
 // The routes never break the book's rules, so these tests break each one on purpose.
+import time
 import server/saved_state
 import ./samples { contract_of, item_of, matchable, scope_of, stamp_of }
 import ./names { SponsorId }
@@ -53,6 +54,35 @@ test "a deal isn't signed over a contract, or in place of the one that was appro
   expect not is_allowed(:sales, [ours], [signed(theirs)])
 }
 
+test "two deals for the same right aren't signed in one change" {
+  (ours, theirs) = (approved(beer_deal("brewer")), approved(beer_deal("rival")))
+  expect broken_rule(none, [ours, theirs], [signed(ours), signed(theirs)])
+    == "deals are signed one at a time"
+}
+
+fn recorded(category: Str) -> Deal {
+  items = [item_of(scope_of(category))]
+  Deal.on_paper("brewer", items, time.date(Moment.epoch()), stamp_of("lia"))
+}
+
+test "only the lawyer records a contract, and no other terms can be slipped into it" {
+  role = each(Role.sales, Role.lawyer, Role.board)
+  expect is_allowed(role, [], [recorded("/drinks/beer")]) == (role == :lawyer)
+  for was in [beer_deal("brewer"), recorded("/banks")] {
+    expect broken_rule(Person { name: "someone", role }, [was], [recorded("/drinks/beer")])
+      == "only the lawyer records a contract, and it stays so"
+  }
+}
+
+test "approvals don't carry over to another buyer or to other terms" {
+  var wider = Deal("brewer", [item_of(scope_of("/drinks"))], stamp_of("sara"))
+  wider.submit([])
+  for swapped in [approved(beer_deal("rival")), approved(wider)] {
+    expect broken_rule(none, [approved(beer_deal("brewer"))], [swapped])
+      == "a deal keeps its buyer, and new terms need approval"
+  }
+}
+
 test "only the lawyer and the board give their approvals" {
   role = each(Role.sales, Role.lawyer, Role.board)
   var half_approved = beer_deal("brewer")
@@ -99,6 +129,10 @@ fn declined(beer_price: Price = 1000, banks_price: Price = 1000) -> Deal {
   items = [item_of(scope_of("/drinks/beer"), beer_price), item_of(scope_of("/banks"), banks_price)]
   var deal = Deal("brewer", items, stamp_of("sara"))
   deal.submit([])
+  declined_by_first(deal)
+}
+
+fn declined_by_first(take deal: Deal) -> Deal {
   deal = advanced(deal)
   deal.decline(stamp_of("rui"))
   advanced(deal)
@@ -118,7 +152,12 @@ test "a new deal has passes only if it's a match, and then only those that were 
 }
 
 test "no pass outlasts a lower price, even for another item" {
-  expect is_allowed(:sales, [declined()], [declined(banks_price: 1000.01)])
-  expect broken_rule(none, [declined()], [declined(banks_price: 999.99)])
+  var dearer = declined(), cheaper = declined()
+  dearer.revise(1, declined(banks_price: 1000.01).bid.items)
+  expect not dearer.round.passes.is_empty() and is_allowed(:sales, [declined()], [dearer])
+
+  cheaper.revise(1, declined(banks_price: 999.99).bid.items)
+  expect is_allowed(:sales, [declined()], [cheaper])
+  expect broken_rule(none, [declined()], [declined_by_first(cheaper)])
     == "no pass outlasts a lower price"
 }

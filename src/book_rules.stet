@@ -23,6 +23,32 @@ pub inline fn Book.guard_rules(self, before: Book, author: Person?, edit tx: Tx)
   kept_cleared = tx.keeps_rule("a deal is signed only when nothing else is waited for", are_cleared)
   proved require kept_cleared
 
+  // The rule above looks at the earlier contracts, so it would miss two that clash with each other.
+  signatures = @deals.total_change(before.deals, deal => if deal.stage is :signed { 1 } else { 0 })
+  kept_single = tx.keeps_rule("deals are signed one at a time", signatures <= 1)
+  proved require kept_single
+
+  // The date makes a deal skip the round.
+  are_recorded = @deals.all_changes(before.deals, (_, was, now) => {
+    deal = now else return true
+    earlier = was else return deal.signed_on is none or author?.role == :lawyer
+    deal.signed_on == earlier.signed_on
+      and (deal.signed_on is none or deal.bid.items == earlier.bid.items)
+  })
+
+  kept_recorded = tx.keeps_rule("only the lawyer records a contract, and it stays so", are_recorded)
+  proved require kept_recorded
+
+  are_as_approved = @deals.all_changes(before.deals, (_, was, now) => {
+    (some(earlier), some(deal)) = (was, now) else return true
+    deal.bid.sponsor == earlier.bid.sponsor
+      and (deal.bid.items == earlier.bid.items
+        or (deal.approvals == Approvals {} and deal.version > earlier.version))
+  })
+
+  kept_terms = tx.keeps_rule("a deal keeps its buyer, and new terms need approval", are_as_approved)
+  proved require kept_terms
+
   are_authorized = @deals.all_changes(before.deals, (_, was, now) => {
     (had, has) = (was?.approvals else Approvals {}, now?.approvals else Approvals {})
     (has.lawyer is none or has.lawyer == had.lawyer or author?.role == :lawyer)
