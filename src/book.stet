@@ -1,6 +1,6 @@
 // All of the club's deals. The table is private, so the only ways to a deal are the methods here,
 // and each that shows one asks for someone whom access.stet has let in.
-part book_rules
+part book_rules, book_invariants
 
 import error
 import json { Json }
@@ -8,7 +8,7 @@ import server/saved_state { Tx }
 import server/store
 import ./access { Delegate, Employee }
 import ./deal { Approvals, Deal, Refusal, Stage }
-import ./rounds
+import ./rounds { Right }
 import ./scope { Scope, Spot, reaches }
 import ./state { Person }
 import ./terms { Contract, Item }
@@ -64,6 +64,7 @@ pub fn Book.page(
 pub fn Book.add(edit self, _: Employee, edit tx: Tx, take deal: Deal) -> Text {
   id = tx.new_id()
   @deals.insert(id, deal)
+  proof rounds_stay_up_to_date(old self, self)
   id
 }
 
@@ -139,6 +140,8 @@ pub fn Book.match_offer(edit self, delegate: Delegate, edit tx: Tx, turn_id: Str
   prove deal.signed_on is none and matched.signed_on is none
   @deals.insert(matched_id, matched)
   @deals.put(id, deal)
+  prove @has_rights_of(old self)
+  proof rounds_stay_up_to_date(old self, self)
   @advance(edit tx, [id, matched_id])
 }
 
@@ -221,6 +224,8 @@ pub fn Book.waive(
   }
 
   @deals.put(id, deal)
+  prove @has_rights_of(old self)
+  proof rounds_stay_up_to_date(old self, self)
   WaiverRequest { id, overlap: deal.waiver_needed(delegate.sponsor, contracts) }
 }
 
@@ -239,9 +244,15 @@ pub fn Book.lapse(edit self, edit tx: Tx, id: Str) {
 // Saves a deal with its round moved on. A new contract may bring rights to match, so signing one
 // moves on every other round too.
 fn Book.save(edit self, edit tx: Tx, id: Str, take deal: Deal) {
+  claim if (old self).are_rounds_up_to_date()
+      and ((old @deals).row(id)?.stage != :signed or (old @deals).row(id) == old deal) {
+    @are_rounds_up_to_date()
+  }
+
   brings_rights =
     deal.stage is :signed and deal.bid.items.any(item => item.right_to_match is not none)
   @deals.put(id, deal)
+  proof rounds_stay_up_to_date(old self, self)
   ids: List<Text> = if brings_rights {
     @deals.all_with_key(it => it.stage, Stage.submitted.name).keys()
   } else {
@@ -261,13 +272,35 @@ fn Book.advance(edit self, edit tx: Tx, ids: [Text]) {
     }
   }
 
-  rights = rounds.rights_in(@signed_contracts())
-  for id in ids {
+  claim every id: Text {
+    if ids.has(id) or (old self).is_up_to_date(id) { @is_up_to_date(id) }
+  }
+
+  rights = @rights()
+  for done, id in ids {
+    invariant every other: Text {
+      if ids[..done].has(other) {
+        if @deals.row(other) is some(moved) { moved.is_up_to_date(rights) }
+      } else {
+        @deals.row(other) == (old @deals).row(other)
+      }
+    }
+
     var deal = @deals.get(id) else panic("it has just been seen")
     turn_before = deal.round.turn
     deal.advance(rights, tx.now, tx.new_id())
     if deal.round.turn != turn_before { @deals.put(id, deal) }
   }
+
+  prove @has_rights_of(old self)
+  prove @are_the_rights(rights)
+  proof rounds_stay_up_to_date(old self, self)
+}
+
+fn Book.rights(self) -> List<Right> {
+  claim @are_the_rights(result)
+
+  rounds.rights_in(@signed_contracts())
 }
 
 spec fn Book.has_contract(self, contract: Contract) -> Bool {

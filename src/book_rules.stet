@@ -94,6 +94,10 @@ pub inline fn Book.guard_rules(self, before: Book, author: Person?, edit tx: Tx)
 
   kept_asked = tx.keeps_rule("no pass outlasts a lower price", are_asked_again)
   proved require kept_asked
+
+  if not tx.skips_proof {
+    proved require if before.are_rounds_up_to_date() { @are_rounds_up_to_date() }
+  }
 }
 
 // Whether this new deal was made by matching a turn, with no passes but those of that round.

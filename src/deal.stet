@@ -85,11 +85,19 @@ pub spec fn Deal.became(self, id: Str, contract: Contract) -> Bool {
     and contract.id == id
     and contract.sponsor == @bid.sponsor
     and contract.items == @bid.items
-    and if @signed_on is some(date) {
-      contract.signed_at == date.start_of_day()
-    } else {
-      contract.signed_at == @closed?.at
-    }
+    and @ranks_from(contract.signed_at)
+}
+
+// Whether `right` is a right to match that this deal gave when it was signed.
+pub spec fn Deal.grants(self, right: Right) -> Bool {
+  @stage is :signed
+    and right.sponsor == @bid.sponsor
+    and @ranks_from(right.since)
+    and any item in @bid.items { item.right_to_match == right.terms }
+}
+
+spec fn Deal.ranks_from(self, moment: Moment) -> Bool {
+  if @signed_on is some(date) { moment == date.start_of_day() } else { moment == @closed?.at }
 }
 
 pub fn Deal.contract(self, id: Str) -> Contract {
