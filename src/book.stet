@@ -8,7 +8,7 @@ import server/saved_state { Tx }
 import server/store
 import ./access { Delegate, Employee }
 import ./deal { Approvals, Deal, Refusal, Stage }
-import ./rounds { Right }
+import ./rounds { Right, Turn }
 import ./scope { Scope, Spot, reaches }
 import ./state { Person }
 import ./terms { Contract, Item }
@@ -276,8 +276,16 @@ fn Book.advance(edit self, edit tx: Tx, ids: [Text]) {
     if ids.has(id) or (old self).is_up_to_date(id) { @is_up_to_date(id) }
   }
 
+  claim @gives_full_time(old self, old tx.now)
+
   rights = @rights()
   for done, id in ids {
+    invariant every other: Text {
+      if @turn_of(other) is some(turn) and @turn_of(other) != (old self).turn_of(other) {
+        any right in rights { right.gives_time_for(turn, tx.now) }
+      }
+    }
+
     invariant every other: Text {
       if ids[..done].has(other) {
         if @deals.row(other) is some(moved) { moved.is_up_to_date(rights) }

@@ -19,6 +19,17 @@ spec fn Book.is_up_to_date(self, id: Str) -> Bool {
   }
 }
 
+// Each turn that has opened since `before` has the days that its sponsor's contract promises.
+spec fn Book.gives_full_time(self, before: Book, now: Moment) -> Bool {
+  every id: Text {
+    if @turn_of(id) is some(turn) and @turn_of(id) != before.turn_of(id) {
+      any right: Right { @has_right(right) and right.gives_time_for(turn, now) }
+    }
+  }
+}
+
+spec fn Book.turn_of(self, id: Str) -> Turn? { @deals.row(id)?.round.turn }
+
 spec fn Book.are_the_rights(self, rights: [Right]) -> Bool {
   every right: Right { rights.has(right) == @has_right(right) }
 }

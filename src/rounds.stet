@@ -64,6 +64,13 @@ pub spec fn Right.takes_in(self, item: Item) -> Bool {
   }
 }
 
+// Whether a turn that opens `now` is under this right, and has all the days that it promises.
+pub spec fn Right.gives_time_for(self, turn: Turn, now: Moment) -> Bool {
+  turn.sponsor == @sponsor
+    and (every item in turn.items { @takes_in(item) })
+    and turn.deadline == now + 24h * @terms.days_to_answer
+}
+
 // Whether the holder of `right` has yet to be asked about `item`. It needn't be if the buyer's own
 // right comes first, since the buyer would be the one to match.
 pub spec fn Round.owes(self, right: Right, item: Item, buyer: Str, rights: [Right]) -> Bool {
@@ -206,8 +213,7 @@ pub fn Round.next_turn(self, bid: Bid, rights: [Right], now: Moment, new_id: Str
       turn == open
     } else {
       turn.id == new_id and any right in rights {
-        @is_turn_of(right, turn, bid, rights)
-          and turn.deadline == now + 24h * right.terms.days_to_answer
+        @is_turn_of(right, turn, bid, rights) and right.gives_time_for(turn, now)
       }
     }
   }
