@@ -7,6 +7,7 @@ import json { Json }
 import server/saved_state { Tx }
 import server/store
 import ./access { Delegate, Employee }
+import ./conflicts { Bid }
 import ./deal { Approvals, Deal, Refusal, Stage }
 import ./rounds { Right, Turn }
 import ./scope { Scope, Spot, reaches }
@@ -76,7 +77,9 @@ pub fn Book.change(
   action: fn(edit Deal, [Contract]) fails Refusal,
 ) {
   var deal = error.found(@deals.get(id))
-  action(edit deal, @signed_contracts()) catch refusal { fail explained(refusal) }
+  contracts = @signed_contracts()
+  action(edit deal, contracts) catch refusal { fail explained(refusal) }
+  proof a_clear_bid_can_coexist(self, deal.bid, contracts)
   @save(edit tx, id, deal)
 }
 

@@ -2,7 +2,60 @@
 // every change prove that it stays true. None of this runs.
 part of book
 
-pub proof fn a_new_book_is_valid() { claim Book {}.are_rounds_up_to_date() }
+pub proof fn a_new_book_is_valid() {
+  claim Book {}.keeps_exclusive_rights() and Book {}.are_rounds_up_to_date()
+}
+
+// The club has never sold an exclusive right twice, unless one of the two sponsors agreed.
+spec fn Book.keeps_exclusive_rights(self) -> Bool {
+  every one_id: Text {
+    every other_id: Text {
+      if @signed_bid(one_id) is some(one) and @signed_bid(other_id) is some(other) {
+        one.sponsor == other.sponsor or can_coexist(one, other)
+      }
+    }
+  }
+}
+
+spec fn Book.signed_bid(self, id: Str) -> Bid? {
+  if @deals.row(id) is some(deal) and deal.stage is :signed { deal.bid } else { none }
+}
+
+// This doesn't call `Bid.clashes`, so that a slip there wouldn't change it too.
+spec fn can_coexist(one: Bid, other: Bid) -> Bool {
+  opaque
+  every ours in one.items {
+    every theirs in other.items {
+      every spot: Spot {
+        if (ours.exclusive or theirs.exclusive)
+            and reaches(ours.scopes, spot)
+            and reaches(theirs.scopes, spot) {
+          one.is_waived(other.sponsor, spot) or other.is_waived(one.sponsor, spot)
+        }
+      }
+    }
+  }
+}
+
+proof fn a_clear_bid_can_coexist(book: Book, bid: Bid, contracts: [Contract]) {
+  require every id: Text {
+    if book.signed_bid(id) is some(other) {
+      any contract in contracts {
+        (contract.sponsor, contract.items) == (other.sponsor, other.items)
+      }
+    }
+  }
+
+  claim if every item in bid.items {
+    every spot: Spot { not bid.is_blocked(item, contracts, spot) }
+  } {
+    every id: Text {
+      if book.signed_bid(id) is some(other) and other.sponsor != bid.sponsor {
+        can_coexist(bid, other) and can_coexist(other, bid)
+      }
+    }
+  }
+}
 
 // Each deal has the turn that the signed rights call for. So no sponsor is skipped, asked out of
 // order, shown what it can't match, or left waiting for a turn that never opens.
