@@ -1,6 +1,6 @@
 // All of the club's deals. The table is private, so the only ways to a deal are the methods here,
 // and each that shows one asks for someone whom access.stet has let in.
-part book_rules, book_invariants
+part book_rules, book_invariants, book_privacy
 
 import error
 import json { Json }
@@ -110,7 +110,7 @@ pub fn Book.offers(self, delegate: Delegate) -> List<Offer> {
 spec fn Book.shows_turn(self, offer: Offer, id: Str, sponsor: Str) -> Bool {
   @deals.row(id)?.round.turn is some(turn)
     and turn.sponsor == sponsor
-    and (offer.id, offer.items, offer.deadline) == (turn.id, turn.items, turn.deadline)
+    and offer == Offer { id: turn.id, items: turn.items, deadline: turn.deadline }
 }
 
 // Whether `sponsor` has an open turn with this id, and time left to answer it.
@@ -203,7 +203,7 @@ spec fn Book.asks_waiver(self, id: Str, holder: Str, spot: Spot) -> Bool {
 }
 
 spec fn Book.shows_overlap(self, request: WaiverRequest, holder: Str) -> Bool {
-  every spot: Spot {
+  request == WaiverRequest { id: request.id, overlap: request.overlap } and every spot: Spot {
     reaches(request.overlap, spot) == @asks_waiver(request.id, holder, spot)
   }
 }
@@ -221,7 +221,12 @@ pub fn Book.waive(
 
   var deal = error.found(@deals.get(id))
   contracts = @signed_contracts()
-  if deal.waiver_needed(delegate.sponsor, contracts).is_empty() { fail error.not_found() }
+  needed = deal.waiver_needed(delegate.sponsor, contracts)
+  prove every spot: Spot {
+    reaches(needed, spot) == @asks_waiver(id, delegate.sponsor, spot)
+  }
+
+  if scope.is_nothing(needed) { fail error.not_found() }
   deal.waive(delegate.sponsor, scopes, contracts, delegate.stamp(now)) catch refusal {
     fail explained(refusal)
   }

@@ -1,0 +1,57 @@
+// Proves that a refusal tells a sponsor nothing about the deals that it may not see. Nothing calls
+// this code. The claims on `offers`, `waiver_requests` and `waive` cover the replies that succeed.
+part of book
+
+pub type Answer = decline | match_offer
+
+// A turn that's another sponsor's is refused just as one that never existed.
+pub fn hides_other_turns(
+  edit book: Book,
+  edit tx: Tx,
+  delegate: Delegate,
+  answer: Answer,
+  turn_id: Str,
+) -> ProofOnly<Bool> fails nothing {
+  claim result
+
+  spec is_own = any id: Text {
+    book.turn_of(id) is some(turn) and turn.id == turn_id and turn.sponsor == delegate.sponsor
+  }
+
+  refusal = refusal_of(() => match answer {
+    :decline => book.decline(delegate, edit tx, turn_id)
+    :match_offer => book.match_offer(delegate, edit tx, turn_id)
+  })
+
+  not_found = error.not_found()
+  proof_only(is_own or identical(refusal, some(not_found)))
+}
+
+// A deal that asks nothing of the sponsor, as a draft doesn't, is refused just as one that never
+// existed. Any other refusal is one of two fixed ones.
+pub fn hides_other_deals(
+  edit book: Book,
+  delegate: Delegate,
+  id: Str,
+  scopes: [Scope],
+  now: Moment,
+) -> ProofOnly<Bool> fails nothing {
+  claim result
+
+  spec is_asked = any spot: Spot { book.asks_waiver(id, delegate.sponsor, spot) }
+  refusal = refusal_of(() => { _ = book.waive(delegate, id, scopes, now) })
+  (not_found, missed, too_many) =
+    (error.not_found(), explained(:nothing_to_waive), explained(:too_many_waivers))
+  proof_only(
+    if is_asked {
+      refusal is none or identical(refusal, some(missed)) or identical(refusal, some(too_many))
+    } else {
+      identical(refusal, some(not_found))
+    }
+  )
+}
+
+fn refusal_of(request: fn() fails error.Error) -> error.Error? {
+  request() catch refusal { return refusal }
+  none
+}
