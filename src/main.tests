@@ -3,12 +3,11 @@ import json
 import server/access_test { Customer }
 import server/request_search
 import server/scenarios { anonymous }
-import server/two_worlds
 import ./club {
-  Club, answer, deal_json, logged_in, new_sponsor, open_club, send_waiver, with_server,
+  Club, answer, deal_json, logged_in, new_employee, new_sponsor, open_club, send_waiver,
+  with_server,
 }
-import ./samples { item_of, scope_of }
-import ./terms { Item }
+import ./samples { item_of, matchable, scope_of }
 
 fn with_club(scene: fn()) {
   with_server(() => {
@@ -27,6 +26,8 @@ fn set_up_sponsor(name: Str) -> Customer {
     board: logged_in("beto"),
   }
 
+  invitation = json.object().put("name", "{name}-sales").put("role", "sales")
+  _ = club.admin.post("/people", invitation.finish())
   entry = json.object().put("kind", "category").put("path", "/{name}").put("name", name)
   _ = club.lawyer.post("/catalog", entry.finish())
   own = scope_of("/{name}")
@@ -40,7 +41,9 @@ fn set_up_sponsor(name: Str) -> Customer {
   _ = send_waiver(sponsor, declined, [scope_of("/{name}", last: 2027)])
   _ = club.revise(declined, [item_of(own, 900)])
   rejected = club.enter("bidder", [item_of(own)])
-  _ = club.board.post("{rejected}/reject", `{"version":1}`)
+  _ = club.revise(rejected, [matchable(own, 2)])
+  _ = club.board.post("{rejected}/reject", `{"version":2}`)
+  _ = club.sales.post("{club.enter("bidder", [item_of(own)])}/withdraw", "")
   contract =
     json.object().put("sponsor", name).put("items", [item_of(own)]).put("signed_on", "2020-01-01")
   _ = club.lawyer.post("/existing-contracts", contract.finish())
@@ -49,18 +52,29 @@ fn set_up_sponsor(name: Str) -> Customer {
     people: [sponsor],
     staff: [club.sales, club.lawyer, club.board, club.admin],
     staff_only: ["/deals/*", "/existing-contracts", "/sponsors", "/people/*", "POST /catalog"],
-    refused: [
-      (club.admin, "/deals/*"),
-      (club.admin, "POST /existing-contracts"),
-      (club.board, "POST PUT /deals/* except /deals/:id/approve /deals/:id/reject"),
-      (club.lawyer, "POST PUT /deals/* except /deals/:id/approve /deals/:id/reject"),
-    ],
+    refused: [(club.admin, "/deals/*"), (club.admin, "POST /existing-contracts")],
   }
+}
+
+// The access test tries a request that only works once, such as a signature, only as people whom
+// the set-up has finished with. So this adds a lawyer and a board member who do nothing in it.
+fn set_up_with_bystanders(name: Str) -> Customer {
+  admin = logged_in("admin")
+  bystanders = ["lawyer", "board"].map(role => new_employee(admin, "{name}-{role}", role))
+  var customer = set_up_sponsor(name)
+  for bystander in bystanders {
+    customer.staff.push(bystander)
+    customer.refused.push(
+      (bystander, "POST PUT /deals/* except /deals/:id/approve /deals/:id/reject")
+    )
+  }
+
+  customer
 }
 
 test "each route keeps sponsors apart" with scenarios {
   set_time_limit(5m)
-  access_test.run(with_club, set_up_sponsor, [
+  access_test.run(with_club, set_up_with_bystanders, [
     :shared_reply("GET /catalog"),
     :shared_input("POST /join", "code"),
   ])
@@ -75,33 +89,4 @@ fn set_up_everyone(name: Str) -> Customer {
 test "no sequence of requests breaks a rule" (seed: request_search.Seed) with scenarios {
   set_time_limit(5m)
   request_search.run(with_club, seed, set_up_everyone, except: ["POST /login"], requests: 250)
-}
-
-test "a sponsor can't tell who is bidding, or for what else, or what a waiver is worth"
-    with scenarios {
-  set_time_limit(5m)
-  two_worlds.run(with_server, worlds => {
-    club = open_club()
-    for id in ["bidder", "other"] { _ = new_sponsor(club.admin, id) }
-    brewer = club.new_matcher("brewer", scope_of("/drinks/beer"), 1)
-    cola = club.new_matcher("cola", scope_of("/drinks/beer"), 2)
-    club.sign(club.submit("cola", [item_of(scope_of("/drinks/water"))]))
-
-    (beer, water) = (item_of(scope_of("/drinks/beer")), item_of(scope_of("/drinks/water"), 300))
-    more: List<Item> = [beer, Item { ..water, price: 400 }, item_of(scope_of("/banks"))]
-    entered = worlds.secretly_either(
-      owner: club.sales,
-      outsiders: [brewer, cola, anonymous()],
-      () => club.sales.post("/deals", deal_json("bidder", [beer, water])),
-      () => club.sales.post("/deals", deal_json("other", more)),
-    )
-
-    deal = "/deals/{entered.text_at("id")}"
-    _ = club.sales.post("{deal}/submit", "")
-    expect brewer.get("/offers").int_at("offers.size") == 1
-    expect cola.get("/waiver-requests").int_at("requests.size") == 1
-    expect send_waiver(brewer, deal, [scope_of("/")]).status() == 404
-    expect send_waiver(cola, deal, [scope_of("/banks")]).status() == 409
-    expect send_waiver(cola, deal, [scope_of("/", last: 2027)]).status() == 200
-  })
 }

@@ -1,0 +1,107 @@
+// Each test plays a scene with and without a secret, and compares all that outsiders are sent.
+import json
+import server/scenarios { TestClient, anonymous }
+import server/two_worlds
+import ./club { Club, answer, deal_json, new_sponsor, open_club, send_waiver, with_server }
+import ./samples { item_of, scope_of }
+import ./terms { Item }
+
+// `two_worlds` can't make up these requests, since their inputs have to agree.
+fn try_the_clubs_writes(club: Club, deal: Str, outsiders: [TestClient]) {
+  items: List<Item> = [item_of(scope_of("/drinks"))]
+  revision = json.object().put("version", 1).put("items", items).finish()
+  contract = json.object()
+    .put("sponsor", "bidder")
+    .put("items", items)
+    .put("signed_on", "2020-01-01")
+    .finish()
+  person = club.admin.get("/people").text_at("people.1.id")
+  for outsider in outsiders {
+    replies = [
+      outsider.put(deal, revision),
+      outsider.post("{deal}/withdraw", ""),
+      outsider.post("/existing-contracts", contract),
+      outsider.delete("/people/{person}"),
+    ]
+
+    expect replies.all(reply => reply.status() is 401 | 403)
+  }
+}
+
+test "a sponsor can't tell who is bidding, or for what else, or what a waiver is worth"
+    with scenarios {
+  set_time_limit(5m)
+  two_worlds.run(with_server, worlds => {
+    club = open_club()
+    for id in ["bidder", "other"] { _ = new_sponsor(club.admin, id) }
+    brewer = club.new_matcher("brewer", scope_of("/drinks/beer"), 1)
+    cola = club.new_matcher("cola", scope_of("/drinks/beer"), 2)
+    club.sign(club.submit("cola", [item_of(scope_of("/drinks/water"))]))
+
+    (beer, water) = (item_of(scope_of("/drinks/beer")), item_of(scope_of("/drinks/water"), 300))
+    more: List<Item> = [beer, Item { ..water, price: 400 }, item_of(scope_of("/banks"))]
+    entered = worlds.secretly_either(
+      owner: club.sales,
+      outsiders: [brewer, cola, anonymous()],
+      () => club.sales.post("/deals", deal_json("bidder", [beer, water])),
+      () => club.sales.post("/deals", deal_json("other", more)),
+    )
+
+    deal = "/deals/{entered.text_at("id")}"
+    _ = club.sales.post("{deal}/submit", "")
+    expect brewer.get("/offers").int_at("offers.size") == 1
+    expect cola.get("/waiver-requests").int_at("requests.size") == 1
+    expect send_waiver(brewer, deal, [scope_of("/")]).status() == 404
+    expect send_waiver(cola, deal, [scope_of("/banks")]).status() == 409
+    expect send_waiver(cola, deal, [scope_of("/", last: 2027)]).status() == 200
+    try_the_clubs_writes(club, deal, [brewer, cola, anonymous()])
+  })
+}
+
+test "no sponsor can tell that there's a draft for its rights" with scenarios {
+  set_time_limit(5m)
+  two_worlds.run(with_server, worlds => {
+    club = open_club()
+    bidder = new_sponsor(club.admin, "bidder")
+    brewer = club.new_matcher("brewer", scope_of("/drinks"), 1)
+    beer = item_of(scope_of("/drinks/beer"))
+    club.sign(club.submit("brewer", [beer]))
+    entered = worlds.secretly(
+      owner: club.sales,
+      outsiders: [brewer, bidder],
+      () => club.sales.post("/deals", deal_json("bidder", [beer])),
+    )
+
+    draft = "/deals/{entered.text_at("id")}"
+    expect send_waiver(brewer, draft, beer.scopes).status() == 404
+
+    // Nor do the ids of a later deal give it away.
+    later = club.submit("bidder", [beer])
+    expect send_waiver(brewer, later, [scope_of("/", last: 2027)]).status() == 200
+    expect send_waiver(bidder, draft, beer.scopes).status() == 404
+    expect brewer.get("/offers").int_at("offers.size") == 1
+    expect brewer.get("/waiver-requests").int_at("requests.size") == 1
+    try_the_clubs_writes(club, draft, [brewer, bidder])
+  })
+}
+
+test "a sponsor can't tell that another has waived" with scenarios {
+  set_time_limit(5m)
+  two_worlds.run(with_server, worlds => {
+    club = open_club()
+    bidder = new_sponsor(club.admin, "bidder")
+    brewer = new_sponsor(club.admin, "brewer")
+    cola = club.new_matcher("cola", scope_of("/drinks/water"), 1)
+    (beer, water) = (item_of(scope_of("/drinks/beer")), item_of(scope_of("/drinks/water")))
+    club.sign(club.submit("brewer", [beer]))
+    club.sign(club.submit("cola", [water]))
+    deal = club.submit("bidder", [beer, water])
+    _ = worlds.secretly(owner: brewer, outsiders: [cola, bidder], () => send_waiver(brewer, deal, [
+      scope_of("/"),
+    ]))
+
+    expect send_waiver(cola, deal, [scope_of("/drinks/beer")]).status() == 409
+    expect send_waiver(cola, deal, [scope_of("/", last: 2027)]).status() == 200
+    try_the_clubs_writes(club, deal, [cola, bidder])
+  })
+}
