@@ -1,0 +1,212 @@
+// Everyone works on one deal at once, and their replies have to fit some order of the requests.
+import concurrency_check { Call, Timing }
+import json
+import tasks
+import server/scenarios { TestClient }
+import ./club { Club, new_sponsor, open_club, send_waiver, with_server }
+import ./samples { item_of, scope_of }
+import ./terms { Item, Price }
+
+// The bidder wants beer. The brewer and then cola may match it, and the brewer has to waive.
+type Matcher = brewer | cola
+type Approver = lawyer | board
+
+type Request =
+  | read
+  | revise(version: Int, price: Price)
+  | approve(Approver, version: Int)
+  | sign
+  | waive
+  | look(Matcher)
+  | answer(Matcher, turn: Text, matches: Bool)
+
+// `state` is what a deal waits for, or else its stage.
+type Outcome =
+  | status(Int)
+  | deal(version: Int, state: Text)
+  | offer(turn: Text, price: Price)
+  | no_offer
+
+// The rules of NOTES.md for that one deal. It calls nothing of the code's.
+data Model {
+  price: Price = 1000,
+  version: Int = 1,
+  passes: Int = 0,
+  is_waived: Bool = false,
+  approvals: Int = 0,
+  closed_as: Text? = none,
+  turn: Text? = none,  // The open turn's id, once its sponsor has seen it.
+  seen_turns: List<Text> = [],
+}
+
+fn Model.state(self) -> Text {
+  if @closed_as is some(stage) { return stage }
+  if @passes < 2 { return "match_round" }
+  if not @is_waived { return "waivers" }
+  match @approvals {
+    0 => "lawyer"
+    1 => "board"
+    else => "signature"
+  }
+}
+
+fn Model.is_turn_of(self, matcher: Matcher) -> Bool {
+  @closed_as is none and @passes == Int(matcher)
+}
+
+// Takes the step, and returns whether the server's outcome was the right one.
+fn Model.fits(edit self, request: Request, outcome: Outcome) -> Bool {
+  match request {
+    :read => outcome == :deal(@version, @state())
+    :look(matcher) => if @is_turn_of(matcher) { @sees(outcome) } else { outcome is :no_offer }
+    :revise(version, price) => outcome == :status(@revise(version, price))
+    :approve(approver, version) => outcome == :status(@approve(approver, version))
+    :sign => outcome == :status(@sign())
+    :waive => outcome == :status(@waive())
+    :answer(matcher, turn, matches) => outcome == :status(@answer(matcher, turn, matches))
+  }
+}
+
+fn Model.sees(edit self, outcome: Outcome) -> Bool {
+  :offer(turn, price) = outcome else return false
+  if @turn is none {
+    if @seen_turns.has(turn) { return false }
+    @seen_turns.push(turn)
+    @turn = turn
+  }
+
+  @turn == turn and price == @price
+}
+
+fn Model.revise(edit self, version: Int, price: Price) -> Int {
+  if @closed_as is not none or version != @version { return 409 }
+  if price < @price { @passes = 0 }
+  if price != @price { @turn = none }
+  (@price, @version, @approvals) = (price, @version + 1, 0)
+  200
+}
+
+fn Model.approve(edit self, approver: Approver, version: Int) -> Int {
+  if version != @version or @state() != approver.name { return 409 }
+  @approvals += 1
+  200
+}
+
+fn Model.sign(edit self) -> Int {
+  if @state() != "signature" { return 409 }
+  @closed_as = "signed"
+  200
+}
+
+fn Model.waive(edit self) -> Int {
+  if @closed_as is not none or @is_waived { return 404 }
+  @is_waived = true
+  200
+}
+
+fn Model.answer(edit self, matcher: Matcher, turn: Str, matches: Bool) -> Int {
+  if not @is_turn_of(matcher) or @turn != turn { return 404 }
+  @turn = none
+  if matches { @closed_as = "matched" } else { @passes += 1 }
+  204
+}
+
+data Scene { club: Club, matchers: [TestClient; 2], deal: Text }
+
+fn beer(price: Price) -> List<Item> { [item_of(scope_of("/drinks/beer"), price)] }
+
+fn set_up() -> Scene {
+  club = open_club()
+  _ = new_sponsor(club.admin, "bidder")
+  brewer = club.new_matcher("brewer", scope_of("/drinks"), 1)
+  club.sign(club.submit("brewer", beer(1)))
+  cola = club.new_matcher("cola", scope_of("/drinks"), 2)
+  Scene { club, matchers: [brewer, cola], deal: club.submit("bidder", beer(1000)) }
+}
+
+fn Scene.send(self, request: Request) -> Outcome {
+  reply = match request {
+    :read => return @read()
+    :look(matcher) => return @look(matcher)
+    :revise(version, price) => @club.sales.put(
+      @deal,
+      json.object().put("version", version).put("items", beer(price)).finish(),
+    )
+    :approve(approver, version) => {
+      client = if approver is :lawyer { @club.lawyer } else { @club.board }
+      client.post("{@deal}/approve", json.object().put("version", version).finish())
+    }
+    :sign => @club.sales.post("{@deal}/sign", "")
+    :waive => send_waiver(@matchers[0], @deal, [scope_of("/")])
+    :answer(matcher, turn, matches) => {
+      verb = if matches { "match" } else { "decline" }
+      @matchers[Int(matcher)].post("/offers/{turn}/{verb}", "")
+    }
+  }
+
+  :status(reply.status())
+}
+
+fn Scene.read(self) -> Outcome {
+  reply = @club.sales.get(@deal)
+  is_open = reply.text_at("stage") == "submitted"
+  :deal(reply.int_at("version"), reply.text_at(if is_open { "waiting_for" } else { "stage" }))
+}
+
+fn Scene.look(self, matcher: Matcher) -> Outcome {
+  reply = @matchers[Int(matcher)].get("/offers")
+  if reply.int_at("offers.size") == 0 { return :no_offer }
+  :offer(
+    reply.text_at("offers.0.id"),
+    json.decode<List<Item>>(reply.json_at("offers.0.items"))[0].price,
+  )
+}
+
+// Each caller looks, and then acts on what it saw. Most of its rolls move the deal on, so that many
+// runs get as far as a signature.
+type Roll = Int where 0 <= it < 8
+const callers = 4
+const moves = 6
+
+fn next_request(seen: Outcome, matcher: Matcher, roll: Roll) -> Request? {
+  match seen {
+    :offer(turn, _) => :answer(matcher, turn, roll == 7)
+    :no_offer => if matcher is :brewer and roll < 4 { :waive } else { none }
+    :deal(version, _) if roll == 7 => :revise(version, if version % 2 == 0 { 1000 } else { 900 })
+    :deal(version, _) if roll == 6 => :revise(version, 1000)
+    :deal(version, "lawyer") => :approve(:lawyer, version)
+    :deal(version, "board") => :approve(:board, version)
+    else => :sign
+  }
+}
+
+// The first two callers are the sponsors, and the rest are the club.
+fn Scene.play(self, caller: Int, rolls: [Roll]) -> List<Call<Request, Outcome>> {
+  (pace, matcher) = (Timing { gaps: [0s, 1ms, 3ms] }, Matcher.all[caller % 2])
+  var calls = List<Call<Request, Outcome>>()
+  for roll in rolls {
+    first: Request = if caller < 2 { :look(matcher) } else { :read }
+    look = concurrency_check.call(first, pace, request => @send(request))
+    next = next_request(look.result else panic("nobody gives up"), matcher, roll)
+    calls.push(look)
+    calls.push(concurrency_check.call(next else continue, pace, request => @send(request)))
+  }
+
+  calls
+}
+
+test "whoever acts at the same time, the replies fit the rules in some order" (
+  rolls: [[Roll; moves]; callers],
+) with scenarios {
+  set_time_limit(5m)
+  with_server(() => {
+    scene = set_up()
+    calls =
+      concurrency_check.merge(tasks.map_index(callers, caller => scene.play(caller, rolls[caller])))
+    violation = concurrency_check.find_violation(Model {}, calls, (model, call) => {
+      model.fits(call.request, call.result else panic("nobody gives up"))
+    })
+
+    expect violation.map(call => (call.request, call.result)) is none
+  })
+}
