@@ -1,6 +1,6 @@
 // Helpers for the tests that run the real server on a simulated network, disk and clock.
 import json
-import server/scenarios { Reply, TestClient, anonymous, as_user }
+import server/scenarios { Reply, TestClient, anonymous, as_user, wait }
 import ./main
 import ./samples { matchable }
 import ./scope { Scope }
@@ -119,4 +119,13 @@ pub fn turn_of(sponsor: TestClient) -> Text {
 
 pub fn answer(sponsor: TestClient, verb: Str) -> Reply {
   sponsor.post("{turn_of(sponsor)}/{verb}", "")
+}
+
+// A simulation of a whole server tries only a dozen or so orders. So a race also tries each of
+// these delays before each of its requests, and gets that many orders for every combination.
+pub fn each_delay() -> Duration { each(0s, 300us, 2ms) }
+
+pub fn after<T>(delay: Duration, request: fn() -> T) -> T {
+  wait(delay)
+  request()
 }

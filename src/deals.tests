@@ -1,6 +1,6 @@
 import tasks
 import server/scenarios { kill, start }
-import ./club { deal_json, new_sponsor, open_club, with_server }
+import ./club { after, deal_json, each_delay, new_sponsor, open_club, with_server }
 import ./samples { item_of, scope_of }
 
 test "a deal is entered, revised and withdrawn, and survives a crash" with scenarios {
@@ -125,8 +125,12 @@ test "of two approved deals for the same right, only one can be signed" with sce
       deal
     })
 
+    delays = [each_delay(), each_delay()]
     statuses = simulate(only: [], () => {
-      tasks.map_index(2, i => club.sales.post("{deals[i]}/sign", "").status())
+      tasks.map_index(
+        2,
+        i => after(delays[i], () => club.sales.post("{deals[i]}/sign", "").status()),
+      )
     })
 
     expect statuses.sorted() == [200, 409]

@@ -1,7 +1,10 @@
 import json
 import tasks
 import server/scenarios { Reply, TestClient, becomes_true, day, kill, move_clock, start, wait }
-import ./club { Club, answer, has_turn, new_sponsor, open_club, send_waiver, turn_of, with_server }
+import ./club {
+  Club, after, answer, each_delay, has_turn, new_sponsor, open_club, send_waiver, turn_of,
+  with_server,
+}
 import ./samples { item_of, matchable, scope_of }
 import ./terms { Item, Price }
 
@@ -191,12 +194,13 @@ test "when a match, a decline and a price cut come together, no stale answer cou
     deal = club.submit("bidder", [beer(1000)])
     (turn, cut) =
       (turn_of(brewer), json.object().put("version", 1).put("items", [beer(10)]).finish())
+    delays = [each_delay(), each_delay(), each_delay()]
     (matched, declined, revised) = simulate(
       only: [],
       () => tasks.all(
-        () => brewer.post("{turn}/match", "").status(),
-        () => brewer.post("{turn}/decline", "").status(),
-        () => club.sales.put(deal, cut).status(),
+        () => after(delays[0], () => brewer.post("{turn}/match", "").status()),
+        () => after(delays[1], () => brewer.post("{turn}/decline", "").status()),
+        () => after(delays[2], () => club.sales.put(deal, cut).status()),
       ),
     )
 
@@ -205,6 +209,53 @@ test "when a match, a decline and a price cut come together, no stale answer cou
       expect club.sales.get(matched_deal(club, deal)).json_at("items") == json.encode([beer(1000)])
     } else {
       expect (matched, revised) == (404, 200) and shown_to(brewer) == [beer(10)]
+    }
+  })
+}
+
+test "a match at the deadline either takes the deal or passes it on, and never both"
+    with scenarios {
+  with_matchers((club, brewer, cola) => {
+    deal = club.submit("bidder", [beer()])
+    turn = turn_of(brewer)
+    move_clock(day * 10 - 5s)
+    deadline = json.decode<Moment>(brewer.get("/offers").json_at("offers.0.deadline"))
+    wait(deadline - Clock.now() - 2ms)
+    delay = each_delay() + each(0s, 1ms, 3s)
+    status = simulate(only: [], () => after(delay, () => brewer.post("{turn}/match", "").status()))
+    wait(10s)
+
+    seen = club.sales.get(deal)
+    outcome = (seen.text_at("stage"), seen.int_at("round.passes.size"), has_turn(cola))
+    if status == 204 {
+      expect delay < 2ms and outcome == ("matched", 0, false)
+    } else {
+      expect status is 404 | 409 and outcome == ("submitted", 1, true)
+    }
+  })
+}
+
+test "a deal that's signed along with a right to match it goes first, or waits for its turn"
+    with scenarios {
+  with_matchers((club, _, _) => {
+    bank = new_sponsor(club.admin, "bank")
+    deals = [
+      club.submit("bank", [matchable(scope_of("/banks"), 1)]),
+      club.submit("bidder", [banks()]),
+    ]
+    for deal in deals { club.approve_fully(deal) }
+    delays = [each_delay(), each_delay()]
+    replies = simulate(only: [], () => {
+      tasks.map_index(2, i => after(delays[i], () => club.sales.post("{deals[i]}/sign", "")))
+    })
+
+    expect replies[0].status() == 200
+    if replies[1].status() == 200 {
+      signed_at = replies.map(reply => json.decode<Moment>(reply.json_at("closed.at")))
+      expect signed_at[1] <= signed_at[0] and not has_turn(bank)
+    } else {
+      expect replies[1].text_at("error") == "waiting_for_match_round"
+        and shown_to(bank) == [banks()]
     }
   })
 }
