@@ -72,6 +72,35 @@ test "a deal that doesn't make sense is refused" with scenarios {
   })
 }
 
+fn with_right(item: Item, scopes: List<scope.Scope>) -> Item {
+  Item { ..item, right_to_match: terms.RightToMatch { scopes, priority: 1, days_to_answer: 10 } }
+}
+
+// A misspelled name would hide a conflict, or leave a right to match that never applies.
+test "a revision, an existing contract and a right to match are checked as a new deal is"
+    with scenarios {
+  with_server(() => {
+    club = open_club()
+    _ = new_sponsor(club.admin, "brewer")
+    drinks = item_of(scope_of("/drinks"))
+    deal = club.enter("brewer", [drinks])
+    cases: List<(List<Item>, Text)> = [
+      ([item_of(scope_of("/beer"))], "not_in_catalog"),
+      ([drinks, item_of(scope_of("/drinks/beer"))], "items_overlap"),
+      ([with_right(drinks, [scope_of("/beer")])], "not_in_catalog"),
+      ([with_right(drinks, [])], "empty_item"),
+    ]
+
+    for (items, code) in cases {
+      expect club.sales.post("/deals", deal_json("brewer", items)).text_at("error") == code
+      expect club.revise(deal, items).text_at("error") == code
+      contract =
+        json.object().put("sponsor", "brewer").put("items", items).put("signed_on", "2020-01-15")
+      expect club.lawyer.post("/existing-contracts", contract.finish()).text_at("error") == code
+    }
+  })
+}
+
 test "a new deal is shown its overlap with a contract, and the proposal can be signed"
     with scenarios {
   with_server(() => {
