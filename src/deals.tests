@@ -144,6 +144,28 @@ test "each step is for one role, and a rejection is final" with scenarios {
   })
 }
 
+test "nobody approves, rejects or revises terms that have changed since they read them"
+    with scenarios {
+  with_server(() => {
+    club = open_club()
+    _ = new_sponsor(club.admin, "brewer")
+    deal = club.submit("brewer", [item_of(scope_of("/drinks/beer"))])
+    items: List<Item> = [item_of(scope_of("/drinks"))]
+    _ = club.revise(deal, items)
+
+    for approver in [club.lawyer, club.board] {
+      for verb in ["approve", "reject"] {
+        expect approver.post("{deal}/{verb}", `{"version":1}`).text_at("error") == "stale_version"
+      }
+
+      expect approver.post("{deal}/approve", `{"version":2}`).status() == 200
+    }
+
+    stale = json.object().put("version", 1).put("items", items).finish()
+    expect club.sales.put(deal, stale).text_at("error") == "stale_version"
+  })
+}
+
 test "of two approved deals for the same right, only one can be signed" with scenarios {
   with_server(() => {
     club = open_club()

@@ -291,6 +291,8 @@ test "a contract from before the service has no round, and ranks by its own date
     expect record(club.lawyer, "veteran", item, "2027-03-02").text_at("error") == "future_date"
 
     contract = "/deals/{record(club.lawyer, "veteran", item, "2020-01-15").text_at("id")}"
+    expect club.sales.get(contract).text_at("signed_on") == "2020-01-15"
+    expect club.sales.get(contract).json_at("clearance.to_be_asked") == "[]"
     expect club.revise(contract, [water()]).text_at("error") == "signed_on_paper"
     expect club.sales.post("{contract}/sign", "").text_at("error") == "waiting_for_lawyer"
     club.sign(contract)

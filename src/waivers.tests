@@ -20,6 +20,8 @@ test "a deal goes ahead only once the whole overlap is waived" with scenarios {
       == json.encode([scope_of("/drinks/beer", "/br")])
 
     expect send_waiver(brewer, deal, [scope_of("/banks")]).text_at("error") == "nothing_to_waive"
+    misspelled = scope_of("/drinks", "/ -/br/pp")
+    expect send_waiver(brewer, deal, [misspelled]).text_at("error") == "not_in_catalog"
     rest = send_waiver(brewer, deal, [scope_of("/", "/br -/br/sp")]).json_at("overlap")
     expect rest == json.encode([scope_of("/drinks/beer", "/br/sp")])
     expect club.approve(club.lawyer, deal).text_at("error") == "waiting_for_waivers"
