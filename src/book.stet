@@ -252,6 +252,7 @@ pub fn Book.lapse(edit self, edit tx: Tx, id: Str) {
 // Saves a deal with its round moved on. A new contract may bring rights to match, so signing one
 // moves on every other round too.
 fn Book.save(edit self, edit tx: Tx, id: Str, take deal: Deal) {
+  claim @deals.row(id) is some(saved) and saved.differs_only_in_turn(old deal)
   claim if (old self).are_rounds_up_to_date()
       and ((old @deals).row(id)?.stage != :signed or (old @deals).row(id) == old deal) {
     @are_rounds_up_to_date()
@@ -315,6 +316,13 @@ fn Book.advance(edit self, edit tx: Tx, ids: [Text]) {
 
 fn Book.rights(self) -> List<Right> {
   claim @are_the_rights(result)
+
+  // `rounds.a_match_is_final` needs this.
+  claim every one in result {
+    every other in result {
+      if one.contract == other.contract { one.sponsor == other.sponsor }
+    }
+  }
 
   rounds.rights_in(@signed_contracts())
 }

@@ -95,6 +95,7 @@ pub inline fn Book.guard_rules(self, before: Book, author: Person?, edit tx: Tx)
   kept_asked = tx.keeps_rule("no pass outlasts a lower price", are_asked_again)
   proved require kept_asked
 
+  // These are about all the deals at once, so they're only proved (book_invariants.stet).
   if not tx.skips_proof {
     proved require if before.keeps_exclusive_rights() { @keeps_exclusive_rights() }
     proved require if before.are_rounds_up_to_date() { @are_rounds_up_to_date() }

@@ -33,6 +33,8 @@ proof fn steps_of_prefix(start: [u8], path: [u8]) {
 
   if start.is_prefix_of(path) and path.size > start.size and path[start.size] == '/' {
     prove path == start + ['/'] + path[start.size + 1..]
+
+    // Splitting at that slash gives the steps of `start`, and then the rest.
     parts_join(start, '/', path[start.size + 1..])
   }
 
@@ -41,7 +43,6 @@ proof fn steps_of_prefix(start: [u8], path: [u8]) {
     prove path.parts('/') == start.parts('/') + rest
     parts_rejoin(start, start.parts('/'), ['/'])
     parts_rejoin(path, path.parts('/'), ['/'])
-    prove if not rest.is_empty() { path == start + ['/'] + rest.join(['/']) }
   }
 }
 
