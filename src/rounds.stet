@@ -43,7 +43,7 @@ pub fn rights_in(contracts: [Contract]) -> List<Right> {
 
 // The lower number goes first, then the older contract, and then the one that was entered first,
 // since ids sort in that order.
-fn Right.rank(self) -> (Int, Int, Text) { (@terms.priority, @since.ms(), @contract) }
+fn Right.rank(self) -> (Int, Int, Str) { (@terms.priority, @since.ms(), @contract[..]) }
 
 pub spec fn Right.is_ahead_of(self, other: Right) -> Bool {
   @terms.priority < other.terms.priority
