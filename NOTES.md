@@ -11,6 +11,11 @@
   waiver, since the club couldn't otherwise keep its new promise.
 - **What does a sponsor see when it's asked to waive?** The part of its own rights that the deal
   overlaps, without the buyer or the price. A sponsor that's asked to match isn't told the buyer either.
+- **May a sponsor know when a deal was first drafted?** It can tell, once it's asked to waive, since a
+  request has the deal's id, which begins with that time. The way that the overlap is divided into
+  scopes can also show how the deal is divided there. Neither is treated as a term.
+- **Who wins if two rights have the same priority and date?** The contract that was entered first, so
+  record existing contracts of one day in the order that they were signed.
 - **When does a right to match end?** It covers any offer for the seasons that it names, whenever
   that's made, even after the last season that its holder sponsors.
 - **How does a sponsor learn that it's its turn?** It has to look, or be told by the club, since the
@@ -39,6 +44,7 @@
 - The proposal keeps each item's price and right to match, and drops an item that has nothing left.
 - No sponsor hears of a draft.
 - Priority 1 is asked first. A tie goes to the older contract, and then to the one entered first.
+- A sponsor isn't asked about an item that the buyer's own right takes in whole, if that right is ahead.
 - A right to match that an item grants is one of its terms, so a sponsor that may match it sees that too.
 - A sponsor matches or declines all the items of its turn. Silence until the deadline declines them.
 - A match moves those items to a new deal for that sponsor, listed in `matched_deals`. The bidder keeps

@@ -92,25 +92,46 @@ An open deal's `waiting_for` is `submission`, `split`, `match_round`, `waivers`,
 and the `splits` that it needs where an item lies only partly within a right to match.
 
 ## What's proved, and what isn't
-**Proved,** for the functions that decide these things:
-- The conflicts are exactly the overlaps. The proposal has no unwaived overlap, and keeps all else
-  that the deal reached.
-- Signing is refused while any part of an overlap isn't waived by the sponsor that holds it. No
-  signed contract is left out of the list that deals are checked against.
-- Signing is refused until each sponsor with a right to match has passed on those terms, at that price
-  or less. The exceptions are a sponsor behind the buyer's own right, and an existing contract.
-- Lowering an item's price, or the total, clears every pass.
-- A turn that's opened has only items wholly within its sponsor's right, and nobody ahead is still
-  waiting. A sponsor's offers come only from its own turns, and what it's asked to waive is within its
-  own rights.
-- A signed deal has both approvals, the board's never comes first, and new items clear both. No step
-  changes a closed deal.
+**Proved of the saved deals,** for every route and job, including any that's added later:
+- No two signed deals of different sponsors share anything that either has exclusively, unless one of
+  the sponsors waived it.
+- A deal is signed only with both approvals, with every overlap waived by its holder, and once each
+  sponsor with a right to match has passed on those terms, at that price or less. The exceptions are a
+  sponsor behind the buyer's own right, and an existing contract, which only the lawyer can record.
+- Each submitted deal has the turn that's due, unless an item needs a split. That turn has just the
+  items that its sponsor may still match, all wholly within its right, and nobody ahead is still
+  waiting. It opens with all the days that the right gives.
+- No pass outlasts a lower price for any item of its deal, so those sponsors are asked again.
+- Approvals come from the lawyer and then the board, and new items clear both. A waiver comes from the
+  sponsor itself, and so does a pass, or else from its deadline. A new deal has passes only if it's a
+  match, and then only those that were given.
+- A deal keeps its buyer, a closed one never changes, and none is removed.
 
-**Checked on every write,** whichever route makes it: a deal is signed only when it waits for nothing
-else, among all the contracts; approvals come from the lawyer and the board; and waivers and passes
-come from the sponsor itself, or a pass from its deadline.
+The first and the third are proved by starting from an empty store, and nothing checks them as the
+server runs. So they say nothing of deals that an earlier version saved. The rest are also checked on
+every write.
 
-**Only tested:** which paths lie below which, on which all the proofs rest; that a cleared deal can
-be signed; that rounds move on after each change and deadline; the suggested splits; the dates that
-break ties; who may call each route, and that no reply shows a sponsor more; and races, crashes and
-disk faults.
+**Proved of the functions that decide:**
+- One path lies below another just when it begins with the same whole steps, and paths form a tree.
+- The conflicts are exactly the overlaps. The proposal is each item less what's blocked, with its
+  price, exclusivity and right to match. The splits cut each item that needs one at the right's edge.
+- Deals are checked against exactly the signed contracts, each with the date that it ranks by. No two
+  contracts are level in priority.
+- A match gives the sponsor the turn's items and their passes, and leaves the bidder all the rest. No
+  other sponsor is then left to be asked about those items, except perhaps the bidder.
+- A waiver covers just what was both offered and asked for at the time.
+- A sponsor is shown all of its own open turns and no others, and exactly the overlaps with its own
+  rights that it has yet to waive. If it answers another's turn, or waives a deal that asks nothing of
+  it, it gets the same refusal as for one that never existed.
+- An answer in time is accepted, and so is a waiver of something that's asked for, up to the limit of
+  100. A deal with nothing in its way can be approved and signed.
+
+**Where the proofs stop.** They take the store's word for its tables and indexes, and the library's for
+who is signed in. They cover calls that return, so a request may still run out of CPU time. They say
+what a list of scopes reaches, and not how it's divided or ordered, or what its id gives away (NOTES.md).
+
+**Only tested:** that each handler passes on what it was sent, such as the version that an approver
+read, and sends back what those functions return; who may call each route; that no whole reply shows a
+sponsor more; the checks on a request's items and names; whether a deal is said to wait for a split, the
+round or waivers; that the job runs at each deadline; that ids sort in the order of entry; and races,
+crashes and disk faults.
