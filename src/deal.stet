@@ -159,6 +159,13 @@ pub fn Deal.revise(edit self, version: Int, items: [Item]) {
     @round.passes.is_empty()
   }
 
+  // Passes are kept only if each item is still there, and none is cheaper.
+  claim if succeeds and not @round.passes.is_empty() {
+    items.size == (old @bid.items).size
+      and every position, item in items { item.price >= (old @bid.items)[position].price }
+  }
+
+  claim @matched_deals == old @matched_deals
   claim succeeds == (old @stage.is_open and version == old @version and @signed_on is none)
 
   @check_open()
