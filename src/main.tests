@@ -88,5 +88,5 @@ fn set_up_everyone(name: Str) -> Customer {
 
 test "no sequence of requests breaks a rule" (seed: request_search.Seed) with scenarios {
   set_time_limit(5m)
-  request_search.run(with_club, seed, set_up_everyone, except: ["POST /login"], requests: 250)
+  request_search.run(with_club, seed, set_up_everyone, except: ["POST /login"], requests: 1500)
 }
