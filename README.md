@@ -108,8 +108,8 @@ and the `splits` that it needs where an item lies only partly within a right to 
 - A deal keeps its buyer, a closed one never changes, and none is removed.
 
 The first and the third are proved by starting from an empty store, and nothing checks them as the
-server runs. So they say nothing of deals that an earlier version saved. The rest are also checked on
-every write.
+server runs. So they say nothing of deals that an earlier version saved. The rest, apart from the
+order of the approvals, are also checked on every write.
 
 **Proved of the functions that decide:**
 - One path lies below another just when it begins with the same whole steps, and paths form a tree.
