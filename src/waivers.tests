@@ -74,3 +74,19 @@ test "nobody else can waive, and a draft isn't shown" with scenarios {
     expect club.waiting_for(deal) == "waivers"
   })
 }
+
+test "a waiver doesn't cover an exclusive right that its sponsor buys afterward" with scenarios {
+  with_brewer((club, brewer, _) => {
+    water = scope_of("/drinks/water")
+    club.sign(club.submit("brewer", [item_of(water, exclusive: false)]))
+    deal = club.submit("cola", [item_of(water)])
+    _ = send_waiver(brewer, deal, [water])
+    club.approve_fully(deal)
+
+    club.sign(club.submit("brewer", [item_of(water, 9000)]))
+    expect club.sales.post("{deal}/sign", "").status() == 409
+    expect brewer.get("/waiver-requests").json_at("requests.0.overlap") == json.encode([water])
+    _ = send_waiver(brewer, deal, [water])
+    expect club.sales.post("{deal}/sign", "").status() == 200
+  })
+}
