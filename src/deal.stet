@@ -332,6 +332,17 @@ pub fn Deal.waive(
     }
   }
 
+  // Nobody gives up a right that they don't have yet.
+  claim every later: Contract {
+    if not contracts.any(contract => contract.id == later.id) {
+      every item in @bid.items {
+        every spot: Spot {
+          @bid.is_blocked(item, [later], spot) == (old @bid).is_blocked(item, [later], spot)
+        }
+      }
+    }
+  }
+
   claim succeeds
     == ((old @bid.waivers).count(waiver => waiver.sponsor == holder) < 100 and any spot: Spot {
       reaches(offered, spot) and (old self).asks_waiver(holder, contracts, spot)
