@@ -52,8 +52,10 @@
 - Any revision but a rise in price starts the round again, even for items that a sponsor can't see.
 - A turn whose items change gets a new id and a new deadline, and an answer to the old one gets 404.
 - A right that's signed while a deal is open applies to it, even after its approvals.
-- A waiver is for one deal, and for the overlap as it was when it was given. It outlasts revisions and
-  can't be taken back. The holder keeps its right, so a later deal needs waivers from both sponsors.
+- A waiver is for one deal, for the overlap as it was when it was given, and for the contracts that its
+  sponsor then held. If that sponsor signs another, even a renewal, it's asked again. A waiver outlasts
+  revisions and can't be taken back. The holder keeps its right, so a later deal needs waivers from both
+  sponsors.
 - The lawyer or the board may reject an open deal at any time, and that's final.
 - An existing contract can't be revised. Withdraw it and record it again.
 - One approval from anyone in the role counts for the lawyer, or for the board.

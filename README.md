@@ -119,7 +119,8 @@ order of the approvals, are also checked on every write.
   contracts are level in priority.
 - A match gives the sponsor the turn's items and their passes, and leaves the bidder all the rest. No
   other sponsor is then left to be asked about those items, except perhaps the bidder.
-- A waiver covers just what was both offered and asked for at the time.
+- A waiver covers just what was both offered and asked for at the time, and no contract that its sponsor
+  signs later.
 - A sponsor is shown all of its own open turns and no others, and exactly the overlaps with its own
   rights that it has yet to waive. If it answers another's turn, or waives a deal that asks nothing of
   it, it gets the same refusal as for one that never existed.

@@ -79,7 +79,7 @@ pub fn Book.change(
   var deal = error.found(@deals.get(id))
   contracts = @signed_contracts()
   action(edit deal, contracts) catch refusal { fail explained(refusal) }
-  proof a_clear_bid_can_coexist(self, deal.bid, contracts)
+  proof a_clear_bid_can_coexist(self, id, deal.bid, contracts)
   @save(edit tx, id, deal)
 }
 
@@ -192,14 +192,9 @@ pub fn Book.waiver_requests(self, delegate: Delegate) -> List<WaiverRequest> {
 
 // Whether deal `id` runs into a signed right of `holder` at this spot, which it has yet to waive.
 spec fn Book.asks_waiver(self, id: Str, holder: Str, spot: Spot) -> Bool {
-  @deals.row(id) is some(deal)
-    and deal.stage is :submitted
-    and not deal.bid.is_waived(holder, spot)
-    and any contract: Contract {
-      @has_contract(contract)
-        and contract.sponsor == holder
-        and any item in deal.bid.items { deal.bid.clashes(item, contract, spot) }
-    }
+  @deals.row(id) is some(deal) and deal.stage is :submitted and any contract: Contract {
+    @has_contract(contract) and contract.sponsor == holder and deal.bid.needs_waiver(contract, spot)
+  }
 }
 
 spec fn Book.shows_overlap(self, request: WaiverRequest, holder: Str) -> Bool {
@@ -234,6 +229,7 @@ pub fn Book.waive(
   @deals.put(id, deal)
   prove @has_rights_of(old self)
   proof rounds_stay_up_to_date(old self, self)
+  prove every contract: Contract { contracts.has(contract) == @has_contract(contract) }
   WaiverRequest { id, overlap: deal.waiver_needed(delegate.sponsor, contracts) }
 }
 

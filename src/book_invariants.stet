@@ -11,7 +11,7 @@ spec fn Book.keeps_exclusive_rights(self) -> Bool {
   every one_id: Text {
     every other_id: Text {
       if @signed_bid(one_id) is some(one) and @signed_bid(other_id) is some(other) {
-        one.sponsor == other.sponsor or can_coexist(one, other)
+        one.sponsor == other.sponsor or can_coexist(one_id, one, other_id, other)
       }
     }
   }
@@ -22,7 +22,7 @@ spec fn Book.signed_bid(self, id: Str) -> Bid? {
 }
 
 // This doesn't call `Bid.clashes`, so that a slip there wouldn't change it too.
-spec fn can_coexist(one: Bid, other: Bid) -> Bool {
+spec fn can_coexist(one_id: Text, one: Bid, other_id: Text, other: Bid) -> Bool {
   opaque
   every ours in one.items {
     every theirs in other.items {
@@ -30,18 +30,28 @@ spec fn can_coexist(one: Bid, other: Bid) -> Bool {
         if (ours.exclusive or theirs.exclusive)
             and reaches(ours.scopes, spot)
             and reaches(theirs.scopes, spot) {
-          one.is_waived(other.sponsor, spot) or other.is_waived(one.sponsor, spot)
+          has_consent(one, other.sponsor, other_id, spot)
+            or has_consent(other, one.sponsor, one_id, spot)
         }
       }
     }
   }
 }
 
-proof fn a_clear_bid_can_coexist(book: Book, bid: Bid, contracts: [Contract]) {
+// Whether `holder` let `bid` have this spot, knowing that it held the contract `id`.
+spec fn has_consent(bid: Bid, holder: Str, id: Text, spot: Spot) -> Bool {
+  any waiver in bid.waivers {
+    waiver.sponsor == holder
+      and reaches(waiver.scopes, spot)
+      and if waiver.contracts is some(ids) { ids.has(id) }
+  }
+}
+
+proof fn a_clear_bid_can_coexist(book: Book, bid_id: Text, bid: Bid, contracts: [Contract]) {
   require every id: Text {
     if book.signed_bid(id) is some(other) {
       any contract in contracts {
-        (contract.sponsor, contract.items) == (other.sponsor, other.items)
+        (contract.id, contract.sponsor, contract.items) == (id, other.sponsor, other.items)
       }
     }
   }
@@ -51,7 +61,7 @@ proof fn a_clear_bid_can_coexist(book: Book, bid: Bid, contracts: [Contract]) {
   } {
     every id: Text {
       if book.signed_bid(id) is some(other) and other.sponsor != bid.sponsor {
-        can_coexist(bid, other) and can_coexist(other, bid)
+        can_coexist(bid_id, bid, id, other) and can_coexist(id, other, bid_id, bid)
       }
     }
   }

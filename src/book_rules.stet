@@ -61,8 +61,9 @@ pub inline fn Book.guard_rules(self, before: Book, author: Person?, edit tx: Tx)
 
   are_own_waivers = @deals.all_changes(before.deals, (_, was, now) => {
     (had, has) = (was?.bid.waivers else [], now?.bid.waivers else [])
-    has.first_items(had.size) == had
-      and has[had.size..].all(waiver => waiver.sponsor == author?.sponsor)
+    has.first_items(had.size) == had and has[had.size..].all(waiver => {
+      waiver.sponsor == author?.sponsor and waiver.contracts is not none
+    })
   })
 
   kept_waivers = tx.keeps_rule("only a sponsor's own people waive its rights", are_own_waivers)

@@ -4,8 +4,19 @@ import ./names { SponsorId }
 import ./scope { Scope, Spot, reaches }
 import ./terms { Contract, Item, Stamp }
 
-// A sponsor's consent to one deal, within these scopes.
-pub data Waiver is Json { sponsor: SponsorId, scopes: List<Scope>, given: Stamp }
+// A sponsor's consent to one deal, within these scopes, as the holder of these contracts.
+pub data Waiver is Json {
+  sponsor: SponsorId,
+  scopes: List<Scope>,
+  given: Stamp,
+  contracts: List<Text>? = none,
+}
+
+// A waiver that an earlier version saved names no contracts, so its date decides.
+pub fn Waiver.is_for(self, contract: Contract) -> Bool {
+  @sponsor == contract.sponsor
+    and if @contracts is some(ids) { ids.has(contract.id) } else { contract.signed_at <= @given.at }
+}
 
 // What a deal's conflicts depend on, besides the contracts.
 pub data Bid { sponsor: SponsorId, items: List<Item>, waivers: List<Waiver> = [] }
@@ -26,13 +37,13 @@ pub spec fn Bid.clashes(self, item: Item, contract: Contract, spot: Spot) -> Boo
   }
 }
 
-pub spec fn Bid.is_waived(self, holder: Str, spot: Spot) -> Bool {
-  any waiver in @waivers { waiver.sponsor == holder and reaches(waiver.scopes, spot) }
+pub spec fn Bid.is_waived(self, contract: Contract, spot: Spot) -> Bool {
+  any waiver in @waivers { waiver.is_for(contract) and reaches(waiver.scopes, spot) }
 }
 
 pub spec fn Bid.is_blocked(self, item: Item, contracts: [Contract], spot: Spot) -> Bool {
   any contract in contracts {
-    @clashes(item, contract, spot) and not @is_waived(contract.sponsor, spot)
+    @clashes(item, contract, spot) and not @is_waived(contract, spot)
   }
 }
 
@@ -79,7 +90,7 @@ pub spec fn Bid.is_described_by(
     and every spot: Spot {
       reaches(conflict.overlap, spot) == @clashes(item, contract, spot)
         and reaches(conflict.unwaived, spot)
-          == (@clashes(item, contract, spot) and not @is_waived(contract.sponsor, spot))
+          == (@clashes(item, contract, spot) and not @is_waived(contract, spot))
     }
 }
 
@@ -97,7 +108,7 @@ fn Bid.conflict(self, position: Int, item: Item, contract: Contract) -> Conflict
     contract: contract.id,
     sponsor: contract.sponsor,
     overlap,
-    unwaived: @unwaived(contract.sponsor, overlap),
+    unwaived: @unwaived(contract, overlap),
   }
 }
 
@@ -153,14 +164,17 @@ pub spec fn Bid.is_left_of(self, kept: Item, item: Item, contracts: [Contract]) 
 pub fn Bid.waiver_needed(self, holder: Str, contracts: [Contract]) -> List<Scope> {
   claim every spot: Spot {
     reaches(result, spot)
-      == (not @is_waived(holder, spot) and any contract in contracts {
-        contract.sponsor == holder and any item in @items { @clashes(item, contract, spot) }
-      })
+      == any contract in contracts { contract.sponsor == holder and @needs_waiver(contract, spot) }
   }
 
-  @unwaived(holder, contracts.flat_map(contract => {
-    if contract.sponsor == holder { @items.flat_map(item => @overlap(item, contract)) } else { [] }
-  }))
+  contracts.flat_map(contract => {
+    if contract.sponsor != holder { return [] }
+    @unwaived(contract, @items.flat_map(item => @overlap(item, contract)))
+  })
+}
+
+pub spec fn Bid.needs_waiver(self, contract: Contract, spot: Spot) -> Bool {
+  not @is_waived(contract, spot) and any item in @items { @clashes(item, contract, spot) }
 }
 
 fn Bid.trimmed(self, item: Item, contracts: [Contract]) -> Item {
@@ -172,7 +186,7 @@ fn Bid.trimmed(self, item: Item, contracts: [Contract]) -> Item {
 fn Bid.blocked(self, item: Item, contracts: [Contract]) -> List<Scope> {
   claim every spot: Spot { reaches(result, spot) == @is_blocked(item, contracts, spot) }
 
-  contracts.flat_map(contract => @unwaived(contract.sponsor, @overlap(item, contract)))
+  contracts.flat_map(contract => @unwaived(contract, @overlap(item, contract)))
 }
 
 fn Bid.overlap(self, item: Item, contract: Contract) -> List<Scope> {
@@ -184,15 +198,15 @@ fn Bid.overlap(self, item: Item, contract: Contract) -> List<Scope> {
   })
 }
 
-// Returns the part of `overlap` that `holder` hasn't waived.
-fn Bid.unwaived(self, holder: Str, overlap: [Scope]) -> List<Scope> {
+// Returns the part of `overlap` that hasn't been waived for `contract`.
+fn Bid.unwaived(self, contract: Contract, overlap: [Scope]) -> List<Scope> {
   claim every spot: Spot {
-    reaches(result, spot) == (reaches(overlap, spot) and not @is_waived(holder, spot))
+    reaches(result, spot) == (reaches(overlap, spot) and not @is_waived(contract, spot))
   }
 
   var left = copy overlap
   for waiver in @waivers {
-    if waiver.sponsor == holder { left = scope.without(left, waiver.scopes) }
+    if waiver.is_for(contract) { left = scope.without(left, waiver.scopes) }
   }
 
   left

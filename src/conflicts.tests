@@ -9,7 +9,7 @@ fn drinks_bid(waivers: List<Waiver> = []) -> Bid {
 }
 
 fn waiver_of(sponsor: SponsorId, waived: Scope) -> Waiver {
-  Waiver { sponsor, scopes: [waived], given: stamp_of(sponsor) }
+  Waiver { sponsor, scopes: [waived], given: stamp_of(sponsor), contracts: ["with {sponsor}"] }
 }
 
 test "a conflict names the item, the contract and the exact overlap" {
@@ -52,4 +52,10 @@ test "waivers add up, and count only for the sponsor that gave them" {
   expect drinks_bid([first_year, waiver_of("brewer", scope_of("/", first: 2028))])
     .is_clear([brewer()])
   expect not drinks_bid([waiver_of("airline", scope_of("/"))]).is_clear([brewer()])
+}
+
+test "a waiver that names no contracts counts for those that were signed by then" {
+  waiver = Waiver { ..waiver_of("brewer", scope_of("/")), contracts: none }
+  later = Contract { ..brewer(), id: "renewal", signed_at: waiver.given.at + 1ms }
+  expect drinks_bid([waiver]).is_clear([brewer()]) and not drinks_bid([waiver]).is_clear([later])
 }

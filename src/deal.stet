@@ -298,8 +298,8 @@ pub fn Deal.lapse(edit self, now: Moment) {
 
 // Whether the deal runs into a right of `holder` at this spot, which it has yet to waive.
 pub spec fn Deal.asks_waiver(self, holder: Str, contracts: [Contract], spot: Spot) -> Bool {
-  @stage is :submitted and not @bid.is_waived(holder, spot) and any contract in contracts {
-    contract.sponsor == holder and any item in @bid.items { @bid.clashes(item, contract, spot) }
+  @stage is :submitted and any contract in contracts {
+    contract.sponsor == holder and @bid.needs_waiver(contract, spot)
   }
 }
 
@@ -313,7 +313,7 @@ pub fn Deal.waiver_needed(self, holder: Str, contracts: [Contract]) -> List<Scop
 }
 
 // Keeps only what's being asked for now, so that a loosely worded waiver doesn't also cover a wider
-// deal later.
+// deal later, or a right that its sponsor buys later.
 pub fn Deal.waive(
   edit self,
   holder: SponsorId,
@@ -321,12 +321,12 @@ pub fn Deal.waive(
   contracts: [Contract],
   stamp: Stamp,
 ) {
-  claim every sponsor: Text {
+  claim every contract in contracts {
     every spot: Spot {
-      @bid.is_waived(sponsor, spot)
-        == ((old @bid).is_waived(sponsor, spot)
+      @bid.is_waived(contract, spot)
+        == ((old @bid).is_waived(contract, spot)
           or (succeeds
-            and sponsor == holder
+            and contract.sponsor == holder
             and reaches(offered, spot)
             and (old self).asks_waiver(holder, contracts, spot)))
     }
@@ -357,7 +357,9 @@ pub fn Deal.waive(
     fail Refusal.too_many_waivers
   }
 
-  @bid.waivers.push(Waiver { sponsor: holder, scopes, given: stamp })
+  held = contracts.filter(contract => contract.sponsor == holder).map(contract => copy contract.id)
+  prove every id in held { contracts.any(contract => contract.id == id) }
+  @bid.waivers.push(Waiver { sponsor: holder, scopes, given: stamp, contracts: held })
 }
 
 pub fn Deal.approve_as_lawyer(edit self, version: Int, contracts: [Contract], stamp: Stamp) {
