@@ -329,3 +329,26 @@ test "of two rights with the same priority and date, the one that was entered fi
     club.sign(matched_deal(club, deal))
   })
 }
+
+test "no deal is signed over an existing contract that's recorded but not yet confirmed"
+    with scenarios {
+  with_server(() => {
+    club = open_club()
+    for id in ["bidder", "veteran"] { _ = new_sponsor(club.admin, id) }
+    (deal, unrelated) = (club.submit("bidder", [beer()]), club.submit("bidder", [banks()]))
+    club.approve_fully(deal)
+    held = each(beer(), matchable(scope_of("/drinks"), 1))
+    contract = "/deals/{record(club.lawyer, "veteran", held, "2020-01-15").text_at("id")}"
+    club.approve_fully(contract)
+
+    expect club.sales.post("{deal}/sign", "").status() == 409
+    club.sign(unrelated)
+    if each(true, false) {
+      expect club.sales.post("{contract}/sign", "").status() == 200
+      expect club.waiting_for(deal) == if held.exclusive { "waivers" } else { "match_round" }
+    } else {
+      _ = club.lawyer.post("{contract}/reject", `{"version":1}`)
+      expect club.sales.post("{deal}/sign", "").status() == 200
+    }
+  })
+}
