@@ -339,6 +339,28 @@ fn Book.signed_contracts(self) -> List<Contract> {
   @in_stage(:signed).map(((id, deal)) => deal.contract(id))
 }
 
+// Returns the ids of the existing contracts that are recorded but not yet confirmed, and that
+// `deal` runs into. Their holders can't be asked yet, but their rights may well be real.
+fn Book.unconfirmed_in_way_of(self, deal: Deal) -> List<Text> {
+  claim every id: Text {
+    result.has(id)
+      == (deal.signed_on is none
+        and @deals.row(id) is some(record)
+        and record.unconfirmed_contract(id) is some(contract)
+        and deal.runs_into(contract))
+  }
+
+  if deal.signed_on is not none { return [] }
+  unconfirmed = @in_stage(:submitted).filter_map(((id, record)) => record.unconfirmed_contract(id))
+  prove every id: Text {
+    if @deals.row(id) is some(record) and record.unconfirmed_contract(id) is some(contract) {
+      contract.id == id and unconfirmed.has(contract)
+    }
+  }
+
+  unconfirmed.filter(contract => deal.runs_into(contract)).map(contract => copy contract.id)
+}
+
 fn Book.in_stage(self, stage: Stage) -> List<(Text, Deal)> {
   @deals.all_with_key(it => it.stage, stage.name).to_list()
 }

@@ -28,6 +28,14 @@ pub inline fn Book.guard_rules(self, before: Book, author: Person?, edit tx: Tx)
   kept_single = tx.keeps_rule("deals are signed one at a time", signatures <= 1)
   proved require kept_single
 
+  heed_records = @deals.all_changes(before.deals, (_, _, now) => {
+    deal = now else return true
+    deal.stage is not :signed or before.unconfirmed_in_way_of(deal).is_empty()
+  })
+
+  kept_heed = tx.keeps_rule("no deal is signed over a contract that's on record", heed_records)
+  proved require kept_heed
+
   // The date makes a deal skip the round.
   are_recorded = @deals.all_changes(before.deals, (_, was, now) => {
     deal = now else return true

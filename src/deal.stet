@@ -109,6 +109,23 @@ pub fn Deal.contract(self, id: Str) -> Contract {
   Contract { id, sponsor: @bid.sponsor, items: @bid.items, signed_at }
 }
 
+// Returns the contract that this records, if it has yet to be confirmed or thrown out.
+pub fn Deal.unconfirmed_contract(self, id: Str) -> Contract? {
+  if @stage is not :submitted { return none }
+  signed_at = (try @signed_on).start_of_day()
+  Contract { id, sponsor: @bid.sponsor, items: @bid.items, signed_at }
+}
+
+// Whether the holder of `contract` would have to waive this deal, or be given a turn.
+pub fn Deal.runs_into(self, contract: Contract) -> Bool {
+  claim result
+    == (not @round.is_over(@bid, rounds.rights_in([contract])) or any item in @bid.items {
+      any spot: Spot { @bid.is_blocked(item, [contract], spot) }
+    })
+
+  not @bid.is_clear([contract]) or not @round.queue(@bid, rounds.rights_in([contract])).is_empty()
+}
+
 // Returns the rights to match that this deal is subject to.
 pub fn Deal.rights_among(self, contracts: [Contract]) -> List<Right> {
   if @signed_on is none { rounds.rights_in(contracts) } else { [] }
