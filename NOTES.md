@@ -40,6 +40,8 @@
   The catalog is only added to, parents first.
 - A season is a calendar year.
 - Only signed deals hold rights. Of two open deals for the same right, the first to be signed wins.
+- A new deal can't be signed while it runs into an existing contract that's recorded but still open.
+  That contract has to be signed, rejected or withdrawn first.
 - A sponsor never conflicts with itself.
 - The proposal keeps each item's price and right to match, and drops an item that has nothing left.
 - No sponsor hears of a draft.

@@ -89,7 +89,9 @@ Paths come from the catalog, and `/` is everything. For an exception to an excep
 An open deal's `waiting_for` is `submission`, `split`, `match_round`, `waivers`, `lawyer`, `board` or
 `signature`, and a step out of turn gets 409. Entering, revising or reading one also gives its
 `clearance`: its `conflicts`, a `proposal` that can be sent back as its `items`, who is `to_be_asked`,
-and the `splits` that it needs where an item lies only partly within a right to match.
+the `splits` that it needs where an item lies only partly within a right to match, and any
+`unconfirmed_contracts`. Those are existing contracts in its way that are recorded but still open, and
+signing it gets 409 while there are any.
 
 ## What's proved, and what isn't
 **Proved of the saved deals,** for every route and job, including any that's added later:
@@ -98,6 +100,7 @@ and the `splits` that it needs where an item lies only partly within a right to 
 - A deal is signed only with both approvals, with every overlap waived by its holder, and once each
   sponsor with a right to match has passed on those terms, at that price or less. The exceptions are a
   sponsor behind the buyer's own right, and an existing contract, which only the lawyer can record.
+- No new deal is signed while it runs into an existing contract that's recorded but still open.
 - Each submitted deal has the turn that's due, unless an item needs a split. That turn has just the
   items that its sponsor may still match, all wholly within its right, and nobody ahead is still
   waiting. It opens with all the days that the right gives.
@@ -107,7 +110,7 @@ and the `splits` that it needs where an item lies only partly within a right to 
   match, and then only those that were given.
 - A deal keeps its buyer, a closed one never changes, and none is removed.
 
-The first and the third are proved by starting from an empty store, and nothing checks them as the
+The first and the fourth are proved by starting from an empty store, and nothing checks them as the
 server runs. So they say nothing of deals that an earlier version saved. The rest, apart from the
 order of the approvals, are also checked on every write.
 

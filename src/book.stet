@@ -43,6 +43,10 @@ pub fn Book.get(self, _: Employee, id: Str) -> Deal { error.found(@deals.get(id)
 
 pub fn Book.contracts(self, _: Employee) -> List<Contract> { @signed_contracts() }
 
+pub fn Book.unconfirmed_contracts(self, _: Employee, deal: Deal) -> List<Text> {
+  @unconfirmed_in_way_of(deal)
+}
+
 // Lists the newest deals first.
 pub fn Book.page(
   self,
@@ -79,6 +83,13 @@ pub fn Book.change(
   var deal = error.found(@deals.get(id))
   contracts = @signed_contracts()
   action(edit deal, contracts) catch refusal { fail explained(refusal) }
+  if deal.stage is :signed and not @unconfirmed_in_way_of(deal).is_empty() {
+    fail error.conflict(
+      "An existing contract in its way has to be confirmed or rejected first.",
+      code: "unconfirmed_contract",
+    )
+  }
+
   proof a_clear_bid_can_coexist(self, id, deal.bid, contracts)
   @save(edit tx, id, deal)
 }

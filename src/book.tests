@@ -74,6 +74,13 @@ test "only the lawyer records a contract, and no other terms can be slipped into
   }
 }
 
+test "a deal isn't signed over another sponsor's contract that's on record" {
+  (sponsor, category) = (each("brewer", "rival"), each("/drinks", "/banks"))
+  ready = approved(beer_deal(sponsor))
+  expect is_allowed(:sales, [recorded(category), ready], [recorded(category), signed(ready)])
+    == (sponsor == "brewer" or category == "/banks")
+}
+
 test "approvals don't carry over to another buyer or to other terms" {
   var wider = Deal("brewer", [item_of(scope_of("/drinks"))], stamp_of("sara"))
   wider.submit([])

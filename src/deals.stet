@@ -32,6 +32,7 @@ data Clearance {
   proposal: List<Item>,
   to_be_asked: List<SponsorId>,
   splits: List<Split>,
+  unconfirmed_contracts: List<Text>,
 }
 
 // A closed deal has no `waiting_for` or `clearance`.
@@ -81,6 +82,7 @@ fn view_with_clearance(state: State, employee: Employee, id: Str) -> DealView {
     proposal: deal.bid.proposal(contracts),
     to_be_asked: deal.round.queue(deal.bid, rights).map(due => copy due.right.sponsor),
     splits: deal.round.splits(deal.bid, rights),
+    unconfirmed_contracts: state.book.unconfirmed_contracts(employee, deal),
   }
 
   DealView { ..view(state, employee, id), clearance }

@@ -341,7 +341,8 @@ test "no deal is signed over an existing contract that's recorded but not yet co
     contract = "/deals/{record(club.lawyer, "veteran", held, "2020-01-15").text_at("id")}"
     club.approve_fully(contract)
 
-    expect club.sales.post("{deal}/sign", "").status() == 409
+    expect club.sales.post("{deal}/sign", "").text_at("error") == "unconfirmed_contract"
+    expect "/deals/{club.sales.get(deal).text_at("clearance.unconfirmed_contracts.0")}" == contract
     club.sign(unrelated)
     if each(true, false) {
       expect club.sales.post("{contract}/sign", "").status() == 200
