@@ -98,6 +98,17 @@ test "silence passes the turn on, even across a restart" with scenarios {
   })
 }
 
+test "a price cut just after a deadline gives a new turn, even before the job has run"
+    with scenarios {
+  with_matchers((club, brewer, cola) => {
+    deal = club.submit("bidder", [beer(), banks(5000)])
+    move_clock(day * 10 + 1s)
+    expect club.revise(deal, [beer(), banks(4000)]).status() == 200
+    wait(10s)
+    expect has_turn(brewer) and not has_turn(cola)
+  })
+}
+
 test "an item that's partly matchable is shown to nobody until it's split" with scenarios {
   with_matchers((club, brewer, cola) => {
     deal = club.submit("bidder", [item_of(scope_of("/drinks"))])
