@@ -158,6 +158,14 @@ test "a new deal has passes only if it's a match, and then only those that were 
   expect broken_rule(speaker_for("second"), [], [matched]) == rule
 }
 
+test "a turn that has run out doesn't outlast a lower price" {
+  was = advanced(beer_deal("brewer"))
+  var cheaper = copy was
+  cheaper.revise(1, [item_of(scope_of("/drinks/beer"), 999)])
+  expect broken_rule(none, [was], [cheaper], 240h - 1ms) is none
+  expect broken_rule(none, [was], [cheaper], 240h) == "no pass outlasts a lower price"
+}
+
 test "no pass outlasts a lower price, even for another item" {
   var dearer = declined(), cheaper = declined()
   dearer.revise(1, declined(banks_price: 1000.01).bid.items)

@@ -98,7 +98,10 @@ pub inline fn Book.guard_rules(self, before: Book, author: Person?, edit tx: Tx)
 
   are_asked_again = @deals.all_changes(before.deals, (_, was, now) => {
     (some(earlier), some(deal)) = (was, now) else return true
-    deal.round.passes.is_empty() or is_no_cheaper(deal, earlier)
+
+    // A turn that has run out is a pass too, which the job has yet to save.
+    has_run_out = deal.round.turn is some(turn) and tx.now >= turn.deadline
+    (deal.round.passes.is_empty() and not has_run_out) or is_no_cheaper(deal, earlier)
   })
 
   kept_asked = tx.keeps_rule("no pass outlasts a lower price", are_asked_again)
