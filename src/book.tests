@@ -161,17 +161,17 @@ test "a new deal has passes only if it's a match, and then only those that were 
 test "a turn that has run out doesn't outlast a lower price" {
   was = advanced(beer_deal("brewer"))
   var cheaper = copy was
-  cheaper.revise(1, [item_of(scope_of("/drinks/beer"), 999)])
+  cheaper.revise(1, [item_of(scope_of("/drinks/beer"), 999)], Moment.epoch())
   expect broken_rule(none, [was], [cheaper], 240h - 1ms) is none
   expect broken_rule(none, [was], [cheaper], 240h) == "no pass outlasts a lower price"
 }
 
 test "no pass outlasts a lower price, even for another item" {
   var dearer = declined(), cheaper = declined()
-  dearer.revise(1, declined(banks_price: 1000.01).bid.items)
+  dearer.revise(1, declined(banks_price: 1000.01).bid.items, Moment.epoch())
   expect not dearer.round.passes.is_empty() and is_allowed(:sales, [declined()], [dearer])
 
-  cheaper.revise(1, declined(banks_price: 999.99).bid.items)
+  cheaper.revise(1, declined(banks_price: 999.99).bid.items, Moment.epoch())
   expect is_allowed(:sales, [declined()], [cheaper])
   expect broken_rule(none, [declined()], [declined_by_first(cheaper)])
     == "no pass outlasts a lower price"

@@ -162,7 +162,7 @@ pub fn Deal.next_step(self, contracts: [Contract]) -> Step? {
 
 // Any change but a rise in price starts the round again. That includes a lower price for an item
 // that a sponsor can't see, or a discount could be hidden there.
-pub fn Deal.revise(edit self, version: Int, items: [Item]) {
+pub fn Deal.revise(edit self, version: Int, items: [Item], now: Moment) {
   claim if succeeds {
     @bid.items == items and every position, item in items {
       if (old @bid.items).get(position) is some(was) and item.price < was.price {
@@ -177,7 +177,7 @@ pub fn Deal.revise(edit self, version: Int, items: [Item]) {
   }
 
   // Passes are kept only if each item is still there, and none is cheaper.
-  claim if succeeds and not @round.passes.is_empty() {
+  claim if succeeds and (not @round.passes.is_empty() or @round.has_run_out(now)) {
     items.size == (old @bid.items).size
       and every position, item in items { item.price >= (old @bid.items)[position].price }
   }
@@ -190,7 +190,11 @@ pub fn Deal.revise(edit self, version: Int, items: [Item]) {
 
   // Otherwise any terms could be put in, and skip the round.
   if @signed_on is not none { fail Refusal.signed_on_paper }
-  if not is_only_dearer(items, @bid.items) { @round.passes.clear() }
+  if not is_only_dearer(items, @bid.items) {
+    @round.passes.clear()
+    if @round.has_run_out(now) { @round.turn = none }
+  }
+
   @replace_items(items)
 }
 

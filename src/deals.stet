@@ -168,11 +168,12 @@ fn revise(caller: SignedIn<Text>, request: Request, id: Str, revision: Revision)
   database.write(request, caller, (state, tx) => {
     employee = access.acting_employee(state, tx, :sell)
     check_items(state, revision.items)
+    now = tx.now
     state.book.change(
       employee,
       edit tx,
       id,
-      (deal, _) => deal.revise(revision.version, revision.items),
+      (deal, _) => deal.revise(revision.version, revision.items, now),
     )
     http.json_of(200, view_with_clearance(state, employee, id))
   })

@@ -19,6 +19,9 @@ pub data Turn is Json { id: Text, sponsor: SponsorId, items: List<Item>, deadlin
 
 pub data Round is Json { passes: List<Pass> = [], turn: Turn? = none }
 
+// A turn that has run out is as good as a pass, even before the job has saved that.
+pub fn Round.has_run_out(self, now: Moment) -> Bool { @turn is some(turn) and now >= turn.deadline }
+
 // The items that a right's holder has yet to be asked about.
 pub data Due { right: Right, items: List<Item> }
 
