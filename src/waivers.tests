@@ -2,6 +2,8 @@ import json
 import server/scenarios { TestClient }
 import ./club { Club, new_sponsor, open_club, send_waiver, with_server }
 import ./samples { item_of, scope_of }
+import ./scope
+import ./terms
 
 // Runs a scene in which the brewer holds beer in Brazil. It gets the club, the brewer and cola.
 fn with_brewer(scene: fn(Club, TestClient, TestClient)) {
@@ -88,5 +90,22 @@ test "a waiver doesn't cover an exclusive right that its sponsor buys afterward"
     expect brewer.get("/waiver-requests").json_at("requests.0.overlap") == json.encode([water])
     _ = send_waiver(brewer, deal, [water])
     expect club.sales.post("{deal}/sign", "").status() == 200
+  })
+}
+
+test "a waiver request doesn't show the edges of a rival's right to match" with scenarios {
+  with_brewer((club, brewer, _) => {
+    edge = scope_of("/drinks/beer", "/br/sp", "/women", last: 2028)
+    _ = club.new_matcher("rival", edge, 1)
+    beer = scope_of("/drinks/beer", "/br")
+    deal = club.submit("cola", [item_of(beer)])
+    parts = ["inside", "outside"].map(part => {
+      scopes =
+        json.decode<List<scope.Scope>>(club.sales.get(deal).json_at("clearance.splits.0.{part}"))
+      terms.Item { scopes, exclusive: true, price: 500 }
+    })
+
+    expect club.revise(deal, parts).status() == 200
+    expect brewer.get("/waiver-requests").json_at("requests.0.overlap") == json.encode([beer])
   })
 }
