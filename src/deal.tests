@@ -1,3 +1,4 @@
+import ./drawn { DrawnScope }
 import ./samples { contract_of, item_of, matchable, scope_of, stamp_of }
 
 fn beer() -> List<Item> { [item_of(scope_of("/drinks/beer"))] }
@@ -77,4 +78,26 @@ test "a turn can be answered until its deadline, and lapses only then" {
   expect deal.decline(Stamp { by: "rui", at: deadline }) fails :too_late
   deal.decline(Stamp { by: "rui", at: deadline - 1ms })
   expect deal.round.passes[0].by == "rui"
+}
+
+fn asked_of_rival(items: [List<Scope>], held: [Scope]) -> List<Scope> {
+  var deal = Deal(
+    "brewer",
+    items.map(scopes => Item { scopes, exclusive: true, price: 1 }),
+    stamp_of("sara"),
+  )
+  deal.submit([])
+  deal.waiver_needed("rival", [contract_of("rival", held.map(right => item_of(right)))])
+}
+
+test "deals with the same overlap ask for a waiver in the same words" (
+  wanted: [DrawnScope; 3],
+  edges: [DrawnScope; 2],
+  rights: [DrawnScope; 2],
+) {
+  (whole, edge) = (wanted.map(drawn => drawn.scope()), edges.map(drawn => drawn.scope()))
+  held = each(rights.map(drawn => drawn.scope()), [scope_of("/", first: 2025, last: 2030)])
+  asked = asked_of_rival([whole], held)
+  expect asked_of_rival([scope.without(whole, edge), scope.overlap(edge, whole)], held) == asked
+  expect asked_of_rival([scope.overlap(held, whole.reversed())], held) == asked
 }

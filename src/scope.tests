@@ -1,3 +1,4 @@
+import ./drawn { DrawnScope, is_at_or_below, nodes }
 import ./samples { scope_of }
 
 test "an overlap is narrowed in all four ways" {
@@ -27,36 +28,6 @@ test "several scopes can cover one together" {
 
 test "a category is more than its children" {
   expect not covers([scope_of("/drinks/beer"), scope_of("/drinks/water")], [scope_of("/drinks")])
-}
-
-// Generated scopes are drawn from a tree this small, so that they often overlap.
-const nodes: List<Node> = ["/", "/a", "/a/b", "/a/b/c", "/a/bc", "/d"]
-
-type Pick = Int where 0 <= it < 6
-data DrawnBranch { within: Pick, except: [Pick; 2] }
-data DrawnScope { branches: [DrawnBranch; 3], seasons: [Pick; 2] }
-
-// The model works on a path's steps, and calls nothing of the code's.
-fn is_at_or_below(node: Str, top: Str) -> Bool {
-  steps = node.split('/').filter(step => not step.is_empty())
-  top_steps = top.split('/').filter(step => not step.is_empty())
-  steps.first_items(top_steps.size) == top_steps
-}
-
-fn DrawnBranch.branch(self) -> Branch {
-  within = nodes[@within]
-  except = @except.map(pick => copy nodes[pick])
-  Branch { within, except: except.filter(node => node != within and is_at_or_below(node, within)) }
-}
-
-fn DrawnScope.scope(self) -> Scope {
-  [one, other] = @seasons
-  Scope {
-    category: @branches[0].branch(),
-    territory: @branches[1].branch(),
-    team: @branches[2].branch(),
-    seasons: Seasons { first: 2025 + min(one, other), last: 2025 + max(one, other) },
-  }
 }
 
 fn nodes_of(branch: Branch) -> List<Node> {

@@ -2,8 +2,8 @@ import json
 import server/scenarios { TestClient }
 import ./club { Club, new_sponsor, open_club, send_waiver, with_server }
 import ./samples { item_of, scope_of }
-import ./scope
-import ./terms
+import ./scope { Scope }
+import ./terms { Item }
 
 // Runs a scene in which the brewer holds beer in Brazil. It gets the club, the brewer and cola.
 fn with_brewer(scene: fn(Club, TestClient, TestClient)) {
@@ -101,8 +101,8 @@ test "a waiver request doesn't show the edges of a rival's right to match" with 
     deal = club.submit("cola", [item_of(beer)])
     parts = ["inside", "outside"].map(part => {
       scopes =
-        json.decode<List<scope.Scope>>(club.sales.get(deal).json_at("clearance.splits.0.{part}"))
-      terms.Item { scopes, exclusive: true, price: 500 }
+        json.decode<List<Scope>>(club.sales.get(deal).json_at("clearance.splits.0.{part}"))
+      Item { scopes, exclusive: true, price: 500 }
     })
 
     expect club.revise(deal, parts).status() == 200
