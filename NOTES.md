@@ -12,8 +12,7 @@
 - **What does a sponsor see when it's asked to waive?** The part of its own rights that the deal
   overlaps, without the buyer or the price. A sponsor that's asked to match isn't told the buyer either.
 - **May a sponsor know when a deal was first drafted?** It can tell, once it's asked to waive, since a
-  request has the deal's id, which begins with that time. The way that the overlap is divided into
-  scopes can also show how the deal is divided there. Neither is treated as a term.
+  request has the deal's id, which begins with that time. That isn't treated as a term.
 - **Who wins if two rights have the same priority and date?** The contract that was entered first, so
   record existing contracts of one day in the order that they were signed.
 - **When does a right to match end?** It covers any offer for the seasons that it names, whenever

@@ -132,10 +132,10 @@ order of the approvals, are also checked on every write.
 
 **Where the proofs stop.** They take the store's word for its tables and indexes, and the library's for
 who is signed in. They cover calls that return, so a request may still run out of CPU time. They say
-what a list of scopes reaches, and not how it's divided or ordered, or what its id gives away (NOTES.md).
+what a list of scopes reaches, and not how it's divided or ordered, or what an id gives away (NOTES.md).
 
 **Only tested:** that each handler passes on what it was sent, such as the version that an approver
 read, and sends back what those functions return; who may call each route; that no whole reply shows a
-sponsor more; the checks on a request's items and names; whether a deal is said to wait for a split, the
+sponsor more; that a waiver request's wording depends on the overlap alone; the checks on a request's items and names; whether a deal is said to wait for a split, the
 round or waivers; that the job runs at each deadline; that ids sort in the order of entry; and races,
 crashes and disk faults.

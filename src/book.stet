@@ -227,12 +227,11 @@ pub fn Book.waive(
 
   var deal = error.found(@deals.get(id))
   contracts = @signed_contracts()
-  needed = deal.waiver_needed(delegate.sponsor, contracts)
   prove every spot: Spot {
-    reaches(needed, spot) == @asks_waiver(id, delegate.sponsor, spot)
+    deal.asks_waiver(delegate.sponsor, contracts, spot) == @asks_waiver(id, delegate.sponsor, spot)
   }
 
-  if scope.is_nothing(needed) { fail error.not_found() }
+  if not deal.asks_any_waiver(delegate.sponsor, contracts) { fail error.not_found() }
   deal.waive(delegate.sponsor, scopes, contracts, delegate.stamp(now)) catch refusal {
     fail explained(refusal)
   }

@@ -2,6 +2,7 @@
 import json { Json }
 import time
 import server/store
+import ./canonical
 import ./conflicts { Bid, Waiver }
 import ./names { SponsorId }
 import ./rounds { Pass, Right, Round, Turn }
@@ -324,8 +325,23 @@ pub spec fn Deal.asks_waiver(self, holder: Str, contracts: [Contract], spot: Spo
   }
 }
 
-// Returns what `holder` is being asked to waive.
+pub fn Deal.asks_any_waiver(self, holder: Str, contracts: [Contract]) -> Bool {
+  claim result == any spot: Spot { @asks_waiver(holder, contracts, spot) }
+
+  not scope.is_nothing(@unwaived(holder, contracts))
+}
+
+// Returns what `holder` is being asked to waive, in a form that doesn't show how the deal is
+// divided.
 pub fn Deal.waiver_needed(self, holder: Str, contracts: [Contract]) -> List<Scope> {
+  claim every spot: Spot {
+    reaches(result, spot) == @asks_waiver(holder, contracts, spot)
+  }
+
+  canonical.form(@unwaived(holder, contracts))
+}
+
+fn Deal.unwaived(self, holder: Str, contracts: [Contract]) -> List<Scope> {
   claim every spot: Spot {
     reaches(result, spot) == @asks_waiver(holder, contracts, spot)
   }
@@ -372,7 +388,7 @@ pub fn Deal.waive(
   claim self == Deal { ..old self, bid: Bid { ..old @bid, waivers: @bid.waivers } }
 
   @check_open()
-  scopes = scope.overlap(@waiver_needed(holder, contracts), offered)
+  scopes = scope.overlap(@unwaived(holder, contracts), offered)
   if scope.is_nothing(scopes) { fail Refusal.nothing_to_waive }
   if @bid.waivers.count(waiver => waiver.sponsor == holder) >= max_waivers_per_sponsor {
     fail Refusal.too_many_waivers

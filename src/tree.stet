@@ -83,6 +83,8 @@ pub fn Branch.overlap(self, other: Branch) -> Branch? {
     (result is some(both) and both.has(node)) == (@has(node) and other.has(node))
   }
 
+  // Comparing two long lists of exceptions is slow, and there's often no need.
+  if self == other or (@except.is_empty() and lies_in(other.within, @within)) { return other }
   if lies_in(@within, other.within) { return @excepting(other.except) }
   if lies_in(other.within, @within) { return other.excepting(@except) }
   none
@@ -97,6 +99,30 @@ pub fn Branch.without(self, other: Branch) -> List<Branch> {
   var parts = other.except.filter_map(exception => @overlap(Branch { within: exception }))
   if @excepting([other.within]) is some(outside) { parts.insert(0, outside) }
   parts
+}
+
+// Divides the whole tree at each node that `branches` name, and returns the cells from the top
+// down.
+pub fn cells(branches: [Branch]) -> List<Branch> {
+  claim every node: Node {
+    any cell in result { cell.has(node) }
+  }
+
+  var tops = branches.flat_map(branch => branch.except + [branch.within]).sorted()
+  tops.dedup()
+  var found = List<Branch>(), rest = Branch { within: root }
+  for top in reverse tops {
+    invariant every node: Node {
+      rest.has(node) or any cell in found { cell.has(node) }
+    }
+
+    smaller = rest.excepting([top]) else continue
+    if rest.overlap(Branch { within: top }) is some(cell) { found.push(cell) }
+    rest = smaller
+  }
+
+  found.push(rest)
+  found.reversed()
 }
 
 // Returns what's left once `cuts` are taken out, adding only the exceptions that matter.

@@ -100,8 +100,7 @@ test "a waiver request doesn't show the edges of a rival's right to match" with 
     beer = scope_of("/drinks/beer", "/br")
     deal = club.submit("cola", [item_of(beer)])
     parts = ["inside", "outside"].map(part => {
-      scopes =
-        json.decode<List<Scope>>(club.sales.get(deal).json_at("clearance.splits.0.{part}"))
+      scopes = json.decode<List<Scope>>(club.sales.get(deal).json_at("clearance.splits.0.{part}"))
       Item { scopes, exclusive: true, price: 500 }
     })
 

@@ -1,0 +1,22 @@
+import ./drawn { DrawnScope }
+import ./samples { scope_of }
+
+test "parts are joined, and repeats are dropped" {
+  expect form([
+    scope_of("/drinks/beer", first: 2029),
+    scope_of("/drinks -/drinks/beer -/drinks/beer -/drinks/beer/zero"),
+    scope_of("/drinks/beer", "/br", last: 2028),
+    scope_of("/drinks/beer", "/ -/br", last: 2028),
+  ]) == [scope_of("/drinks")]
+}
+
+test "a category is still more than its children" {
+  children = [scope_of("/drinks/beer"), scope_of("/drinks/water")]
+  expect form(children.reversed()) == children
+}
+
+test "no two scopes of a form overlap, and a form is its own form" (drawn: [DrawnScope; 4]) {
+  parts = form(drawn.map(it => it.scope()))
+  for at, part in parts { expect not scope.meet(parts[..at], [part]) }
+  expect form(parts.reversed()) == parts
+}
