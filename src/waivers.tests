@@ -108,3 +108,16 @@ test "a waiver request doesn't show the edges of a rival's right to match" with 
     expect brewer.get("/waiver-requests").json_at("requests.0.overlap") == json.encode([beer])
   })
 }
+
+test "two short waivers can't blow a deal up" with scenarios {
+  with_brewer((club, brewer, _) => {
+    deal = club.submit("cola", [item_of(scope_of("/drinks"))])
+    repetitive = scope_of("/drinks/beer", "/br" + " -/br/sp".repeat(50))
+    expect send_waiver(brewer, deal, [repetitive]).status() == 200
+    expect send_waiver(brewer, deal, List.filled(50, scope_of("/", team: "/men"))).status() == 200
+
+    seen = club.sales.get(deal)
+    expect seen.int_at("waivers.1.scopes.size") == 1
+    expect seen.int_at("clearance.conflicts.0.unwaived.size") == 1
+  })
+}
