@@ -177,6 +177,10 @@ pub spec fn Bid.needs_waiver(self, contract: Contract, spot: Spot) -> Bool {
   not @is_waived(contract, spot) and any item in @items { @clashes(item, contract, spot) }
 }
 
+pub fn Bid.waived_length(self, holder: Str) -> Int {
+  @waivers.filter(waiver => waiver.sponsor == holder).sum(waiver => scope.length(waiver.scopes))
+}
+
 fn Bid.trimmed(self, item: Item, contracts: [Contract]) -> Item {
   claim @is_left_of(result, item, contracts)
 

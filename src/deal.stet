@@ -385,6 +385,11 @@ pub fn Deal.waive(
       reaches(offered, spot) and (old self).asks_waiver(holder, contracts, spot)
     })
 
+  // Until a sponsor has waived everything, there's a limit to what it can make the club store.
+  claim if succeeds and (any spot: Spot { @asks_waiver(holder, contracts, spot) }) {
+    @bid.waived_length(holder) <= 5000
+  }
+
   claim self == Deal { ..old self, bid: Bid { ..old @bid, waivers: @bid.waivers } }
 
   @check_open()

@@ -27,6 +27,11 @@ pub spec fn reaches(scopes: [Scope], spot: Spot) -> Bool {
   any scope in scopes { scope.has(spot) }
 }
 
+// How much it takes to write these down: one for each scope, and one for each exception.
+pub fn length(scopes: [Scope]) -> Int {
+  scopes.sum(it => 1 + it.category.except.size + it.territory.except.size + it.team.except.size)
+}
+
 // Returns what both `left` and `right` reach.
 pub fn overlap(left: [Scope], right: [Scope]) -> List<Scope> {
   claim every spot: Spot {
