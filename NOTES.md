@@ -64,5 +64,7 @@
   whoever holds its code can use it, including the admin. For a forgotten password, remove the person
   and invite them again.
 - A request may have 256 KiB, 50 items and 500 scopes, so a proposal with more scopes has to be
-  simplified by hand. A sponsor may give one deal 100 waivers. A write whose overlaps take over about a
-  second to work out gets 422, and saves nothing.
+  simplified by hand. A write whose overlaps take over about a second to work out gets 422, and saves
+  nothing.
+- A sponsor may give one deal 100 waivers. One that leaves something to waive is refused if that
+  sponsor's waivers and what's left would take over 5,000 scopes and exceptions to write down.

@@ -232,7 +232,7 @@ pub fn Book.waive(
   }
 
   if not deal.asks_any_waiver(delegate.sponsor, contracts) { fail error.not_found() }
-  deal.waive(delegate.sponsor, scopes, contracts, delegate.stamp(now)) catch refusal {
+  left = deal.waive(delegate.sponsor, scopes, contracts, delegate.stamp(now)) catch refusal {
     fail explained(refusal)
   }
 
@@ -240,7 +240,11 @@ pub fn Book.waive(
   prove @has_rights_of(old self)
   proof rounds_stay_up_to_date(old self, self)
   prove every contract: Contract { contracts.has(contract) == @has_contract(contract) }
-  WaiverRequest { id, overlap: deal.waiver_needed(delegate.sponsor, contracts) }
+  prove every spot: Spot {
+    reaches(left, spot) == @asks_waiver(id, delegate.sponsor, spot)
+  }
+
+  WaiverRequest { id, overlap: left }
 }
 
 // ## For the clock
@@ -383,6 +387,10 @@ fn explained(refusal: Refusal) -> error.Error {
     :nothing_to_waive => error.conflict("Those scopes miss the overlap.", code: "nothing_to_waive")
     :too_many_waivers =>
       error.conflict("The deal has too many of your waivers.", code: "too_many_waivers")
+    :too_detailed => error.conflict(
+      "That divides the overlap too finely. Waive wider parts.",
+      code: "too_detailed",
+    )
     :too_late => error.conflict("The time to answer has run out.", code: "too_late")
     :signed_on_paper =>
       error.conflict("Withdraw this contract, and record it again.", code: "signed_on_paper")

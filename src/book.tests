@@ -100,7 +100,12 @@ test "only the lawyer and the board give their approvals" {
 
 test "only a sponsor's own people waive its rights" {
   var waived = beer_deal("brewer"), tx = saved_state.fake_tx("someone", Moment.epoch())
-  waived.waive("rival", [scope_of("/")], [contract_of("rival", waived.bid.items)], stamp_of("rui"))
+  _ = waived.waive(
+    "rival",
+    [scope_of("/")],
+    [contract_of("rival", waived.bid.items)],
+    stamp_of("rui"),
+  )
   expect not is_allowed(:lawyer, [beer_deal("brewer")], [waived])
 
   author = Person { name: "rui", role: :sponsor, sponsor: each("rival", "brewer") }

@@ -28,7 +28,7 @@ pub fn hides_other_turns(
 }
 
 // A deal that asks nothing of the sponsor, as a draft doesn't, is refused just as one that never
-// existed. Any other refusal is one of two fixed ones.
+// existed. Any other refusal is one of three fixed ones.
 pub fn hides_other_deals(
   edit book: Book,
   delegate: Delegate,
@@ -40,11 +40,14 @@ pub fn hides_other_deals(
 
   spec is_asked = any spot: Spot { book.asks_waiver(id, delegate.sponsor, spot) }
   refusal = refusal_of(() => { _ = book.waive(delegate, id, scopes, now) })
-  (not_found, missed, too_many) =
-    (error.not_found(), explained(:nothing_to_waive), explained(:too_many_waivers))
+  (not_found, missed) = (error.not_found(), explained(:nothing_to_waive))
+  (too_many, too_detailed) = (explained(:too_many_waivers), explained(:too_detailed))
   proof_only(
     if is_asked {
-      refusal is none or identical(refusal, some(missed)) or identical(refusal, some(too_many))
+      refusal is none
+        or identical(refusal, some(missed))
+        or identical(refusal, some(too_many))
+        or identical(refusal, some(too_detailed))
     } else {
       identical(refusal, some(not_found))
     }

@@ -177,6 +177,36 @@ pub spec fn Bid.needs_waiver(self, contract: Contract, spot: Spot) -> Bool {
   not @is_waived(contract, spot) and any item in @items { @clashes(item, contract, spot) }
 }
 
+// Adds a waiver of `scopes`, for those of `contracts` that are `holder`'s.
+pub fn Bid.with_waiver(
+  self,
+  holder: SponsorId,
+  scopes: [Scope],
+  contracts: [Contract],
+  given: Stamp,
+) -> Bid {
+  claim result.sponsor == @sponsor and result.items == @items
+  claim every contract in contracts {
+    every spot: Spot {
+      result.is_waived(contract, spot)
+        == (@is_waived(contract, spot) or (contract.sponsor == holder and reaches(scopes, spot)))
+    }
+  }
+
+  claim every later: Contract {
+    if not contracts.any(contract => contract.id == later.id) {
+      every spot: Spot { result.is_waived(later, spot) == @is_waived(later, spot) }
+    }
+  }
+
+  ids = contracts.filter(contract => contract.sponsor == holder).map(contract => copy contract.id)
+  prove every id in ids { contracts.any(contract => contract.id == id) }
+  Bid {
+    ..self,
+    waivers: @waivers + [Waiver { sponsor: holder, scopes: copy scopes, given, contracts: ids }],
+  }
+}
+
 pub fn Bid.waived_length(self, holder: Str) -> Int {
   @waivers.filter(waiver => waiver.sponsor == holder).sum(waiver => scope.length(waiver.scopes))
 }

@@ -27,10 +27,12 @@ pub type Refusal =
   | waiting_for(Step)
   | nothing_to_waive
   | too_many_waivers
+  | too_detailed
   | too_late
   | signed_on_paper
 
 const max_waivers_per_sponsor = 100
+const max_waived_length = 5000
 
 pub data Approvals is Json { lawyer: Stamp? = none, board: Stamp? = none }
 
@@ -350,14 +352,14 @@ fn Deal.unwaived(self, holder: Str, contracts: [Contract]) -> List<Scope> {
 }
 
 // Keeps only what's being asked for now, so that a loosely worded waiver doesn't also cover a wider
-// deal later, or a right that its sponsor buys later.
+// deal later, or a right that its sponsor buys later. Returns what's still asked for.
 pub fn Deal.waive(
   edit self,
   holder: SponsorId,
   offered: [Scope],
   contracts: [Contract],
   stamp: Stamp,
-) {
+) -> List<Scope> {
   claim every contract in contracts {
     every spot: Spot {
       @bid.is_waived(contract, spot)
@@ -380,10 +382,22 @@ pub fn Deal.waive(
     }
   }
 
-  claim succeeds
-    == ((old @bid.waivers).count(waiver => waiver.sponsor == holder) < 100 and any spot: Spot {
+  // A waiver of all that's asked for is never too detailed.
+  spec is_wanted = (old @bid.waivers).count(waiver => waiver.sponsor == holder) < 100
+    and any spot: Spot {
       reaches(offered, spot) and (old self).asks_waiver(holder, contracts, spot)
-    })
+    }
+
+  spec is_whole = every spot: Spot {
+    if (old self).asks_waiver(holder, contracts, spot) { reaches(offered, spot) }
+  }
+
+  claim if is_wanted { succeeds or (fails :too_detailed and not is_whole) } else { fails }
+  claim if succeeds {
+    every spot: Spot {
+      reaches(result, spot) == @asks_waiver(holder, contracts, spot)
+    }
+  }
 
   // Until a sponsor has waived everything, there's a limit to what it can make the club store.
   claim if succeeds and (any spot: Spot { @asks_waiver(holder, contracts, spot) }) {
@@ -393,15 +407,35 @@ pub fn Deal.waive(
   claim self == Deal { ..old self, bid: Bid { ..old @bid, waivers: @bid.waivers } }
 
   @check_open()
-  scopes = scope.overlap(@unwaived(holder, contracts), offered)
+  scopes = canonical.form(scope.overlap(@unwaived(holder, contracts), offered))
   if scope.is_nothing(scopes) { fail Refusal.nothing_to_waive }
   if @bid.waivers.count(waiver => waiver.sponsor == holder) >= max_waivers_per_sponsor {
     fail Refusal.too_many_waivers
   }
 
-  held = contracts.filter(contract => contract.sponsor == holder).map(contract => copy contract.id)
-  prove every id in held { contracts.any(contract => contract.id == id) }
-  @bid.waivers.push(Waiver { sponsor: holder, scopes, given: stamp, contracts: held })
+  bid = @bid.with_waiver(holder, scopes, contracts, stamp)
+  prove every contract in contracts {
+    every spot: Spot {
+      if contract.sponsor == holder {
+        bid.needs_waiver(contract, spot)
+          == (@bid.needs_waiver(contract, spot) and not reaches(offered, spot))
+      }
+    }
+  }
+
+  left = canonical.form(bid.waiver_needed(holder, contracts))
+  prove every spot: Spot {
+    reaches(left, spot) == (@asks_waiver(holder, contracts, spot) and not reaches(offered, spot))
+  }
+
+  // What's left counts too, since the waiver that finishes will store it.
+  if not scope.is_nothing(left)
+      and bid.waived_length(holder) + scope.length(left) > max_waived_length {
+    fail Refusal.too_detailed
+  }
+
+  @bid = bid
+  left
 }
 
 pub fn Deal.approve_as_lawyer(edit self, version: Int, contracts: [Contract], stamp: Stamp) {

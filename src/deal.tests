@@ -53,7 +53,7 @@ test "a sponsor can't store waivers without end" {
   var deal = Deal("brewer", long, stamp_of("sara"))
   deal.submit([])
   for season in 2000..2100 {
-    deal.waive(
+    _ = deal.waive(
       "rival",
       [scope_of("/", first: season, last: season)],
       [contract_of("rival", long)],
@@ -67,6 +67,25 @@ test "a sponsor can't store waivers without end" {
     [contract_of("rival", long)],
     stamp_of("rui"),
   ) fails :too_many_waivers
+}
+
+// Returns a scope for each of `categories`, with 49 exceptions of its own.
+fn full_of_holes(categories: Int) -> List<Scope> {
+  List.filled_by(categories, n => {
+    scope_of("/c{n}", "/" + List.filled_by(49, k => " -/t{n}-{k}").join(""))
+  })
+}
+
+test "a waiver can't divide the overlap too finely, and what one leaves can be waived" {
+  all: List<Item> = [item_of(scope_of("/"))]
+  contracts = [contract_of("rival", all)]
+  var deal = Deal("brewer", all, stamp_of("sara"))
+  deal.submit([])
+  expect deal.waive("rival", full_of_holes(50), contracts, stamp_of("rui")) fails :too_detailed
+  expect deal.bid.waivers.is_empty()
+
+  expect not deal.waive("rival", full_of_holes(49), contracts, stamp_of("rui")).is_empty()
+  expect deal.waive("rival", all[0].scopes, contracts, stamp_of("rui")).is_empty()
 }
 
 test "a turn can be answered until its deadline, and lapses only then" {

@@ -29,6 +29,8 @@ pub spec fn reaches(scopes: [Scope], spot: Spot) -> Bool {
 
 // How much it takes to write these down: one for each scope, and one for each exception.
 pub fn length(scopes: [Scope]) -> Int {
+  claim result >= 0
+
   scopes.sum(it => 1 + it.category.except.size + it.territory.except.size + it.team.except.size)
 }
 

@@ -7,6 +7,7 @@ import web
 
 data Session is Json { token: Text }
 data Invitation is Json { code: Text }
+data WaiverRequest is Json { overlap: List<json.RawJson> }
 data Conflict { sponsor: Text }
 data Clearance { conflicts: List<Conflict> }
 data Deal is Json { id: Text, stage: Text, waiting_for: Text?, clearance: Clearance? }
@@ -43,8 +44,8 @@ fn log_in(url: Url, name: Str) -> web.Client {
   web.Client { ..guest, auth: web.bearer_from_secret(copy token, url) }
 }
 
-fn hire(url: Url, admin: web.Client, role: Str) -> web.Client {
-  person = json.object().put("name", role).put("role", role).finish()
+fn hire(url: Url, admin: web.Client, role: Str, sponsor: Text? = none) -> web.Client {
+  person = json.object().put("name", role).put("role", role).put("sponsor", sponsor).finish()
   code = send(admin, "/people", person).parse_json<Invitation>().code
   form = json.object().put("code", code).put("password", "{role} password").finish()
   _ = send(web.Client { site: web.site(url) }, "/join", form)
@@ -67,6 +68,15 @@ fn enter(sales: web.Client, sponsor: Str, items: [Text]) -> Deal {
     "/deals",
     "\{\"sponsor\":\"{sponsor}\",\"items\":[{items.join(",")}]}",
   ).parse_json<Deal>()
+}
+
+// Returns what's left to waive.
+fn waive(holder: web.Client, id: Str, scopes: [Text]) -> List<json.RawJson> {
+  send(
+    holder,
+    "/waiver-requests/{id}/waive",
+    "\{\"scopes\":[{scopes.join(",")}]}",
+  ).parse_json<WaiverRequest>().overlap
 }
 
 fn main() {
@@ -102,6 +112,16 @@ fn main() {
     deal = sales.get_json<Deal>("/deals/{id}")
     if deal.waiting_for != "waivers" or deal.clearance?.conflicts.size != contracts {
       panic("a conflict is missing")
+    }
+  }
+
+  // The holder waives with the most scopes that a request takes, and then waives the rest.
+  holder = hire(url, admin, "sponsor", "holder")
+  for id in [widest.id, largest.id] {
+    one_season_each = List.filled_by(contracts, n => scope("/c{n}", 2027 + n % 2, 2027 + n % 2))
+    if waive(holder, id, one_season_each).is_empty()
+        or not waive(holder, id, [scope("/", 1900, 2999)]).is_empty() {
+      panic("the wrong part was waived")
     }
   }
 
