@@ -38,7 +38,8 @@ spec fn can_coexist(one_id: Text, one: Bid, other_id: Text, other: Bid) -> Bool 
   }
 }
 
-// Whether `holder` let `bid` have this spot, knowing that it held the contract `id`.
+// Whether `holder` let `bid` have this spot, knowing that it held the contract `id`. A waiver names
+// no contracts only if an earlier version saved it.
 spec fn has_consent(bid: Bid, holder: Str, id: Text, spot: Spot) -> Bool {
   any waiver in bid.waivers {
     waiver.sponsor == holder

@@ -114,6 +114,11 @@ pub fn Deal.contract(self, id: Str) -> Contract {
 
 // Returns the contract that this records, if it has yet to be confirmed or thrown out.
 pub fn Deal.unconfirmed_contract(self, id: Str) -> Contract? {
+  claim (result is not none) == (@stage is :submitted and @signed_on is not none)
+  claim if result is some(contract) {
+    contract.id == id and contract.sponsor == @bid.sponsor and contract.items == @bid.items
+  }
+
   if @stage is not :submitted { return none }
   signed_at = (try @signed_on).start_of_day()
   Contract { id, sponsor: @bid.sponsor, items: @bid.items, signed_at }
@@ -382,7 +387,6 @@ pub fn Deal.waive(
     }
   }
 
-  // A waiver of all that's asked for is never too detailed.
   spec is_wanted = (old @bid.waivers).count(waiver => waiver.sponsor == holder) < 100
     and any spot: Spot {
       reaches(offered, spot) and (old self).asks_waiver(holder, contracts, spot)
@@ -392,6 +396,7 @@ pub fn Deal.waive(
     if (old self).asks_waiver(holder, contracts, spot) { reaches(offered, spot) }
   }
 
+  // A waiver of all that's asked for is never too detailed.
   claim if is_wanted { succeeds or (fails :too_detailed and not is_whole) } else { fails }
   claim if succeeds {
     every spot: Spot {
