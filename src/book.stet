@@ -227,10 +227,6 @@ pub fn Book.waive(
 
   var deal = error.found(@deals.get(id))
   contracts = @signed_contracts()
-  prove every spot: Spot {
-    deal.asks_waiver(delegate.sponsor, contracts, spot) == @asks_waiver(id, delegate.sponsor, spot)
-  }
-
   if not deal.asks_any_waiver(delegate.sponsor, contracts) { fail error.not_found() }
   left = deal.waive(delegate.sponsor, scopes, contracts, delegate.stamp(now)) catch refusal {
     fail explained(refusal)

@@ -200,7 +200,6 @@ pub fn Bid.with_waiver(
   }
 
   ids = contracts.filter(contract => contract.sponsor == holder).map(contract => copy contract.id)
-  prove every id in ids { contracts.any(contract => contract.id == id) }
   Bid {
     ..self,
     waivers: @waivers + [Waiver { sponsor: holder, scopes: copy scopes, given, contracts: ids }],

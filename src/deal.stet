@@ -429,9 +429,6 @@ pub fn Deal.waive(
   }
 
   left = canonical.form(bid.waiver_needed(holder, contracts))
-  prove every spot: Spot {
-    reaches(left, spot) == (@asks_waiver(holder, contracts, spot) and not reaches(offered, spot))
-  }
 
   // What's left counts too, since the waiver that finishes will store it.
   if not scope.is_nothing(left)

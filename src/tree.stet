@@ -32,6 +32,7 @@ proof fn steps_of_prefix(start: [u8], path: [u8]) {
     == (start.is_prefix_of(path) and (path.size == start.size or path[start.size] == '/'))
 
   if start.is_prefix_of(path) and path.size > start.size and path[start.size] == '/' {
+    // The path is `start`, a slash and the rest.
     prove path == start + ['/'] + path[start.size + 1..]
 
     // Splitting at that slash gives the steps of `start`, and then the rest.
