@@ -128,9 +128,8 @@ order of the approvals, are also checked on every write.
   rights that it has yet to waive. If it answers another's turn, or waives a deal that asks nothing of
   it, it gets the same refusal as for one that never existed.
 - An answer in time is accepted, and so is a waiver of all that's asked for, up to the limit of 100. A
-  waiver of a part may also be refused as too detailed, so that partial waivers never store over 5,000
-  scopes and exceptions for one sponsor and deal. A deal with nothing in its way can be approved and
-  signed.
+  waiver of a part may also be refused as too detailed, a limit that's checked on every call. A deal
+  with nothing in its way can be approved and signed.
 
 **Where the proofs stop.** They take the store's word for its tables and indexes, and the library's for
 who is signed in. They cover calls that return, so a request may still run out of CPU time. They say
@@ -138,7 +137,7 @@ what a list of scopes reaches, and not how it's divided or ordered, or what an i
 
 **Only tested:** that each handler passes on what it was sent, such as the version that an approver
 read, and sends back what those functions return; who may call each route; that no whole reply shows a
-sponsor more; that a waiver request's wording depends on the overlap alone; that a partial waiver of an
-ordinary size is accepted; the checks on a request's items and names; whether a deal is said to wait for a split, the
-round or waivers; that the job runs at each deadline; that ids sort in the order of entry; and races,
-crashes and disk faults.
+sponsor more; that a waiver request's wording depends on the overlap alone; how a waiver's detail is
+counted, and that a partial waiver of an ordinary size is accepted; the checks on a request's items and
+names; whether a deal is said to wait for a split, the round or waivers; that the job runs at each
+deadline; that ids sort in the order of entry; and races, crashes and disk faults.
