@@ -1,48 +1,12 @@
 # Notes
 
 ## Open questions about the spec
-- **May a new contract rank ahead of an older right to match?** Yes, since sales chooses the priority,
-  and no clearance shows it. So a R$1 deal that gives a bidder priority 1 over everything means that
-  nobody at priority 2 or below is asked about that bidder's deals. Only the approvals stand in the
-  way. The alternative is to need the consent of each sponsor that's pushed down.
-- **Does a match bind the club?** No. Sales may raise the price of the matched deal, withdraw it, or sign
-  another deal for the same right first, once that one has had its own round. The alternative is for a
-  match to hold the right until the lawyer or the board rejects it.
-- **How long has a sponsor with two rights to match the same item?** The days of the one that ranks
-  first, and its silence then counts for both. So an old right of 2 days cuts a renewal's 30 short. The
-  alternative is the longer of the two.
-- **May a sponsor see a right to match that an item grants, where that reaches beyond its own?** Yes, as
-  one of the item's terms, and it gets that right if it matches. This can hint at who is bidding. The
-  alternative is to hide that part, and leave it out of the match.
-- **Does a waiver survive the deal's becoming exclusive?** Yes. A sponsor isn't told which kind it's
-  waiving for. The alternative is to tell it, and ask again.
-- **May sales withdraw an existing contract that the lawyer has recorded?** Yes, until it's signed here,
-  and deals that it held up can then be signed. The alternative is to leave that to the lawyer and the
-  board.
-- **Is the admin trusted to act as anyone?** It can use an invitation's code itself, and so approve as
-  the lawyer and the board, or waive and decline as a sponsor. The alternative is to mail the codes.
-- **What may a sponsor match when its right covers only part of an offer?** Only that part. A deal is
-  a list of priced items, and the round waits until the salesperson has split any item that lies
-  partly inside a right. The service doesn't guess what a part is worth, or judge whether the parts
-  are priced fairly.
-- **Does declining to match give up an exclusive right?** No. The deal still needs that sponsor's
-  waiver.
-- **Can an exclusive deal be signed over a right that isn't exclusive?** Only with the holder's
-  waiver, since the club couldn't otherwise keep its new promise.
-- **What does a sponsor see when it's asked to waive?** The part of its own rights that the deal
-  overlaps, without the buyer or the price. A sponsor that's asked to match isn't told the buyer either.
-- **May a sponsor know when a deal was first drafted?** It can tell, once it's asked to waive, since a
-  request has the deal's id, which begins with that time. That isn't treated as a term. The alternative
-  is a random id for each request.
-- **Who wins if two rights have the same priority and date?** The contract that was entered first, so
-  record existing contracts of one day in the order that they were signed.
-- **When does a right to match end?** It covers any offer for the seasons that it names, whenever
-  that's made, even after the last season that its holder sponsors.
-- **How does a sponsor learn that it's its turn?** It has to look, or be told by the club, since the
-  service sends no mail. Its time runs even if it has no account yet, or the service is down. The
-  alternative is to start its time when it first looks.
-- **How do contracts from before the service get in?** The lawyer records them, and they skip the
-  round. Only the lawyer's and the board's approvals vouch that such a contract is really old.
+- **May sales price the parts of a matched item as it likes?** Yes, so long as they add up. So it can
+  offer the sponsor ahead its part for R$0, and leave the one that matched with the rest at the whole
+  price. Only the approvals stand in the way. The alternative is to ask that sponsor to accept the prices.
+- **If a sponsor ahead matches a matched deal, how early is its match?** It counts from when that
+  sponsor answered, so it waits for any match that was made in between. The alternative is for it to
+  take the place of the match that it came from.
 
 ## Rules that must always hold
 1. Nobody is signed over my exclusive right unless I have waived the whole overlap.
@@ -55,35 +19,74 @@
    own rights.
 6. Nothing is signed unless the lawyer and then the board approved those very terms, and what's signed
    never changes.
+7. Sales can't change the terms that I matched, or withdraw them. While my match is open, nobody else is
+   signed over it, except by an earlier match or an existing contract.
+8. No new deal is signed ahead of my right to match unless the lawyer and the board each named my
+   contract.
 
 ## Other rules
 - A category, territory or team is more than its listed children, so it includes those added later.
   The catalog is only added to, parents first.
 - A season is a calendar year.
-- Only signed deals hold rights. Of two open deals for the same right, the first to be signed wins.
-- A new deal can't be signed while it runs into an existing contract that's recorded but still open.
-  That contract has to be signed, rejected or withdrawn first.
+- Only signed deals hold rights. Of two open deals for the same right, the first to be signed wins,
+  unless one is a match or an existing contract.
+- An exclusive deal over a right that isn't exclusive needs the holder's waiver too.
+- The lawyer records the contracts from before the service, and they skip the round. Only the lawyer's
+  and the board's approvals vouch that such a contract is really old.
+- Sales can't revise or withdraw an existing contract (409 `signed_on_paper`). The lawyer or the board
+  rejects a mistaken record, and the lawyer records it again.
+- A new deal can't be signed while it runs into an existing contract that's recorded but still open, or
+  would outrank one. That contract has to be signed or rejected first.
+- A deal that's ready but for such a contract, or for a match ahead of it, waits for `earlier_deals`.
+  With both, signing gets `unconfirmed_contract`.
 - A sponsor never conflicts with itself.
 - The proposal keeps each item's price and right to match, and drops an item that has nothing left.
 - No sponsor hears of a draft.
-- Priority 1 is asked first. A tie goes to the older contract, and then to the one entered first.
+- A right to match covers any offer for the seasons that it names, whenever that's made, even after the
+  last season that its holder sponsors.
+- Priority 1 is asked first. A tie goes to the older contract, and then to the one entered first, so
+  record existing contracts of one day in the order that they were signed.
+- A new deal outranks another sponsor's signed contract where it grants a right to match that overlaps
+  one of that contract's, with a lower priority number. Each approval has to name all such contracts in
+  `ahead_of`. Any other id counts for nothing, then or later. Sponsors see none of this.
+- If a deal comes to outrank a contract that its approvals didn't accept, it needs the lawyer again, and
+  then the board. An approval that an earlier version saved accepted none.
+- A sponsor may match only what its right covers, so the round waits until sales has split any item that
+  lies partly inside a right. The service doesn't guess what a part is worth, or judge its price.
 - A sponsor isn't asked about an item that the buyer's own right takes in whole, if that right is ahead.
+- An offer doesn't name the buyer. It shows the whole right to match that an item grants, even where
+  that reaches beyond the sponsor's own, and the sponsor gets that right if it matches.
+- A turn lasts the longest `days_to_answer` among its sponsor's rights that take in any of its items
+  whole, as they stand when it opens.
+- The service sends no mail, so a sponsor has to look for its turn, or be told by the club. Its time runs
+  even if it has no account yet, or the service is down.
 - A sponsor matches or declines all the items of its turn. Silence until the deadline declines them.
+- Declining doesn't give up an exclusive right. The deal still needs that sponsor's waiver.
 - A match moves those items to a new deal for that sponsor, listed in `matched_deals`. The bidder keeps
   the rest, and a deal with nothing left is closed as `matched`. Waivers and approvals don't move.
+- That new deal shows `matched_from`, and revising or withdrawing it gets 409 `binding_match`. The lawyer
+  or the board may still reject it, and a sponsor ahead may still match it. A match that an earlier
+  version saved has no `matched_from`, and stays an ordinary deal.
+- Whenever a match waits for a split, sales may divide its items. Each part keeps its item's exclusivity
+  and its right to match, as written, and an item's parts cover exactly that item and add up to its price.
+- An open match holds up any deal of another sponsor that overlaps it where either is exclusive, even
+  while it waits for that very sponsor's waiver. It doesn't hold up an earlier match, or an existing
+  contract.
 - Any revision but a rise in price starts the round again, even for items that a sponsor can't see.
 - A turn whose items change gets a new id and a new deadline, and an answer to the old one gets 404.
 - A right that's signed while a deal is open applies to it, even after its approvals.
+- A sponsor that's asked to waive sees the part of its own rights that the deal overlaps, without the
+  buyer or the price. The request has the deal's id, which shows when it was first drafted.
 - A waiver is for one deal, for the overlap as it was when it was given, and for the contracts that its
   sponsor then held. If that sponsor signs another, even a renewal, it's asked again. A waiver outlasts
-  revisions and can't be taken back. The holder keeps its right, so a later deal needs waivers from both
-  sponsors.
+  revisions, even one that makes the deal exclusive, and can't be taken back. The holder keeps its right,
+  so a later deal needs waivers from both sponsors.
 - The lawyer or the board may reject an open deal at any time, and that's final.
-- An existing contract can't be revised. Withdraw it and record it again.
 - One approval from anyone in the role counts for the lawyer, or for the board.
 - Once someone has joined, their role is for good. The admin's own account sees no deals. An invitation
   lasts a week, and a second one for the same name replaces its code and its role. For a forgotten
   password, remove the person and invite them again.
+- The admin is trusted. It can use an invitation's code itself, and so act as anyone.
 - A request may have 256 KiB, 50 items and 500 scopes, so a proposal with more scopes has to be
   simplified by hand. A deal for everything gets two to four for each contract in its way. A write whose
   overlaps take over about a second to work out gets 422, and saves nothing.
