@@ -85,7 +85,7 @@ pub fn Book.change(
   action(edit deal, contracts) catch refusal { fail explained(refusal) }
   if deal.stage is :signed and not @unconfirmed_in_way_of(deal).is_empty() {
     fail error.conflict(
-      "An existing contract in its way has to be confirmed or rejected first.",
+      "An existing contract in its way has to be confirmed, or rejected by the lawyer or the board.",
       code: "unconfirmed_contract",
     )
   }
@@ -388,8 +388,10 @@ fn explained(refusal: Refusal) -> error.Error {
       code: "too_detailed",
     )
     :too_late => error.conflict("The time to answer has run out.", code: "too_late")
-    :signed_on_paper =>
-      error.conflict("Withdraw this contract, and record it again.", code: "signed_on_paper")
+    :signed_on_paper => error.conflict(
+      "This is an existing contract. If the record is mistaken, the lawyer or the board rejects it.",
+      code: "signed_on_paper",
+    )
     :waiting_for(step) =>
       error.conflict("The deal is waiting for: {step}.", code: "waiting_for_{step}")
   }

@@ -74,6 +74,13 @@ test "only the lawyer records a contract, and no other terms can be slipped into
   }
 }
 
+test "only the lawyer or the board drops a record" {
+  role = each(Role.sales, Role.lawyer, Role.board)
+  var rejected = recorded("/banks")
+  rejected.reject(1, stamp_of("someone"))
+  expect is_allowed(role, [recorded("/banks")], [rejected]) == (role != :sales)
+}
+
 test "a deal isn't signed over another sponsor's contract that's on record" {
   (sponsor, category) = (each("brewer", "rival"), each("/drinks", "/banks"))
   ready = approved(beer_deal(sponsor))

@@ -47,6 +47,19 @@ pub inline fn Book.guard_rules(self, before: Book, author: Person?, edit tx: Tx)
   kept_recorded = tx.keeps_rule("only the lawyer records a contract, and it stays so", are_recorded)
   proved require kept_recorded
 
+  are_dropped_fairly = @deals.all_changes(before.deals, (_, _, now) => {
+    deal = now else return true
+    match deal.stage {
+      :withdrawn => deal.signed_on is none
+      :rejected => author?.role == :lawyer or author?.role == :board
+      else => true
+    }
+  })
+
+  kept_dropped =
+    tx.keeps_rule("only the lawyer or the board drops what binds the club", are_dropped_fairly)
+  proved require kept_dropped
+
   are_as_approved = @deals.all_changes(before.deals, (_, was, now) => {
     (some(earlier), some(deal)) = (was, now) else return true
     deal.bid.sponsor == earlier.bid.sponsor

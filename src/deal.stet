@@ -494,7 +494,10 @@ pub fn Deal.reject(edit self, version: Int, stamp: Stamp) {
 }
 
 pub fn Deal.withdraw(edit self, stamp: Stamp) {
+  claim succeeds == (old @stage.is_open and @signed_on is none)
+
   @check_open()
+  if @signed_on is not none { fail Refusal.signed_on_paper }
   @close(:withdrawn, stamp)
 }
 

@@ -364,3 +364,23 @@ test "no deal is signed over an existing contract that's recorded but not yet co
     }
   })
 }
+
+test "sales can't withdraw an existing contract, but the lawyer or the board can reject it"
+    with scenarios {
+  with_server(() => {
+    club = open_club()
+    for id in ["rival", "bank"] { _ = new_sponsor(club.admin, id) }
+    contract = "/deals/{record(club.lawyer, "bank", banks(), "2020-01-15").text_at("id")}"
+    deal = club.submit("rival", [banks()])
+    club.approve_fully(deal)
+
+    refusal = club.sales.post("{contract}/withdraw", "")
+    expect refusal.status() == 409 and refusal.text_at("error") == "signed_on_paper"
+    expect refusal.contains("the lawyer or the board rejects it")
+    expect club.sales.post("{deal}/sign", "").text_at("error") == "unconfirmed_contract"
+
+    decider = if each(true, false) { club.lawyer } else { club.board }
+    expect decider.post("{contract}/reject", `{"version":1}`).status() == 200
+    expect club.sales.post("{deal}/sign", "").text_at("stage") == "signed"
+  })
+}
