@@ -297,7 +297,7 @@ fn Book.advance(edit self, edit tx: Tx, ids: [Text]) {
   for done, id in ids {
     invariant every other: Text {
       if @turn_of(other) is some(turn) and @turn_of(other) != (old self).turn_of(other) {
-        any right in rights { right.gives_time_for(turn, tx.now) }
+        turn.has_full_time(rights, tx.now)
       }
     }
 

@@ -83,11 +83,11 @@ spec fn Book.is_up_to_date(self, id: Str) -> Bool {
   }
 }
 
-// Each turn that has opened since `before` has the days that its sponsor's contract promises.
+// Each turn that has opened since `before` has the longest time that its sponsor's rights promise.
 spec fn Book.gives_full_time(self, before: Book, now: Moment) -> Bool {
   every id: Text {
     if @turn_of(id) is some(turn) and @turn_of(id) != before.turn_of(id) {
-      any right: Right { @has_right(right) and right.gives_time_for(turn, now) }
+      any rights: List<Right> { @are_the_rights(rights) and turn.has_full_time(rights, now) }
     }
   }
 }

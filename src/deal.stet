@@ -225,7 +225,7 @@ pub fn Deal.advance(edit self, rights: [Right], now: Moment, new_id: Str) {
   claim @is_up_to_date(rights)
   claim @differs_only_in_turn(old self)
   claim if @round.turn is some(turn) and @round.turn != old @round.turn {
-    any right in rights { right.gives_time_for(turn, now) }
+    turn.has_full_time(rights, now)
   }
 
   if @stage is :submitted and @signed_on is none {

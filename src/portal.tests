@@ -98,6 +98,25 @@ test "silence passes the turn on, even across a restart" with scenarios {
   })
 }
 
+test "a sponsor with several rights gets the longest time, as they stand when its turn opens"
+    with scenarios {
+  with_server(() => {
+    club = open_club()
+    (brewer, _) = (new_sponsor(club.admin, "brewer"), new_sponsor(club.admin, "rival"))
+    club.sign(club.submit("brewer", [matchable(scope_of("/drinks/beer"), 2, days: 2)]))
+    earlier = club.submit("rival", [beer()])
+    (category, days) = each(("/drinks/beer", 30), ("/drinks/water", 2))
+    club.sign(club.submit("brewer", [matchable(scope_of(category), 3, days: 30)]))
+    later = club.submit("rival", [beer()])
+
+    expect brewer.get("/offers").int_at("offers.size") == 2
+    for (deal, lasts) in [(earlier, day * 2), (later, day * days)] {
+      deadline = json.decode<Moment>(club.sales.get(deal).json_at("round.turn.deadline"))
+      expect lasts - 1m < deadline - Clock.now() <= lasts
+    }
+  })
+}
+
 test "a price cut just after a deadline gives a new turn, even before the job has run"
     with scenarios {
   with_matchers((club, brewer, cola) => {

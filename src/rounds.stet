@@ -6,7 +6,7 @@ import json { Json }
 import ./conflicts { Bid }
 import ./names { SponsorId }
 import ./scope { Scope, Spot, reaches }
-import ./terms { Contract, Item, RightToMatch }
+import ./terms { Contract, Days, Item, RightToMatch }
 
 // A right to match, and who has held it since when, by which contract.
 pub data Right { sponsor: SponsorId, terms: RightToMatch, since: Moment, contract: Text }
@@ -67,11 +67,18 @@ pub spec fn Right.takes_in(self, item: Item) -> Bool {
   }
 }
 
-// Whether a turn that opens `now` is under this right, and has all the days that it promises.
-pub spec fn Right.gives_time_for(self, turn: Turn, now: Moment) -> Bool {
-  turn.sponsor == @sponsor
-    and (every item in turn.items { @takes_in(item) })
-    and turn.deadline == now + 24h * @terms.days_to_answer
+// Whether a turn that opens `now` lasts as long as the longest of the rights that it's under.
+pub spec fn Turn.has_full_time(self, rights: [Right], now: Moment) -> Bool {
+  (any right in rights {
+    @is_under(right) and @deadline == now + 24h * right.terms.days_to_answer
+  })
+    and every right in rights {
+      if @is_under(right) { @deadline >= now + 24h * right.terms.days_to_answer }
+    }
+}
+
+spec fn Turn.is_under(self, right: Right) -> Bool {
+  right.sponsor == @sponsor and any item in @items { right.takes_in(item) }
 }
 
 // Whether the holder of `right` has yet to be asked about `item`. It needn't be if the buyer's own
@@ -215,9 +222,7 @@ pub fn Round.next_turn(self, bid: Bid, rights: [Right], now: Moment, new_id: Str
     if @turn is some(open) and open.sponsor == turn.sponsor and open.items == turn.items {
       turn == open
     } else {
-      turn.id == new_id and any right in rights {
-        @is_turn_of(right, turn, bid, rights) and right.gives_time_for(turn, now)
-      }
+      turn.id == new_id and turn.has_full_time(rights, now)
     }
   }
 
@@ -225,12 +230,23 @@ pub fn Round.next_turn(self, bid: Bid, rights: [Right], now: Moment, new_id: Str
   if not queue.all(due => due.is_within_right()) { return none }
   Due { right, items } = try queue.first()
   if @turn is some(open) and open.sponsor == right.sponsor and open.items == items { return open }
-  Turn {
-    id: new_id,
-    sponsor: right.sponsor,
-    items,
-    deadline: now + 24h * right.terms.days_to_answer,
+  days = longest_days(right, items, rights)
+  Turn { id: new_id, sponsor: right.sponsor, items, deadline: now + 24h * days }
+}
+
+// `first` brought the turn, but any right of its holder's that takes in one of the items may give
+// more time.
+fn longest_days(first: Right, items: [Item], rights: [Right]) -> Days {
+  var days = first.terms.days_to_answer
+  for right in rights {
+    if right.sponsor == first.sponsor
+        and right.terms.days_to_answer > days
+        and items.any(item => scope.covers(right.terms.scopes, item.scopes)) {
+      days = right.terms.days_to_answer
+    }
   }
+
+  days
 }
 
 // Whether `turn` is the one that should be open. None should be if nobody is left to ask, or if an

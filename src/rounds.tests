@@ -70,3 +70,34 @@ test "an open turn keeps its id and deadline until its own terms change" {
   expect round.next_turn(Bid { ..bid, items: [beer(2000)] }, rights, start + 1h, "b")
     == Turn { id: "b", sponsor: "brewer", items: [beer(2000)], deadline: start + 241h }
 }
+
+fn Right.lasting(self, days: Days) -> Right {
+  Right { ..self, terms: RightToMatch { ..@terms, days_to_answer: days } }
+}
+
+test "a turn lasts as long as its sponsor's longest right that takes in one of its items" {
+  (start, first) = (Moment.epoch(), right_of("brewer", "/drinks", 1))
+  items: List<Item> = [beer(), item_of(scope_of("/drinks/water")), item_of(scope_of("/banks"))]
+  bid = Bid { sponsor: "new", items }
+  for (other, days) in [
+    (right_of("brewer", "/drinks/water", 3).lasting(30), 30),
+    (right_of("brewer", "/drinks/water", 3).lasting(2), 10),
+    (right_of("brewer", "/banks", 3).lasting(30), 10),  // That item is for a later turn.
+    (right_of("cola", "/drinks", 3).lasting(30), 10),
+  ] {
+    turn = Round {}.next_turn(bid, each([first, other], [other, first]), start, "a")
+    expect turn?.items == some(copy items[..2]) and turn?.deadline == start + 24h * days
+  }
+}
+
+test "a longer right that takes in only part of an item gives no more time" {
+  // The buyer's own right is ahead of the partial one, which so needs no split.
+  rights = [
+    right_of("brewer", "/drinks", 1),
+    right_of("new", "/drinks", 2),
+    right_of("brewer", "/drinks/beer", 3).lasting(30),
+  ]
+
+  bid = Bid { sponsor: "new", items: [item_of(scope_of("/drinks"))] }
+  expect Round {}.next_turn(bid, rights, Moment.epoch(), "a")?.deadline == Moment.epoch() + 240h
+}

@@ -1,7 +1,7 @@
 // Short ways to write terms in tests.
 import ./names { SponsorId }
 import ./scope { Scope, Season, Seasons }
-import ./terms { Contract, Item, Price, Priority, RightToMatch, Stamp }
+import ./terms { Contract, Days, Item, Price, Priority, RightToMatch, Stamp }
 import ./tree { Branch, Node }
 
 // Reads "/drinks -/drinks/beer" as drinks except beer.
@@ -30,10 +30,10 @@ pub fn item_of(scope: Scope, price: Price = 1000, exclusive: Bool = true) -> Ite
 }
 
 // Returns an item for 2026 that brings a right to match within `scope`.
-pub fn matchable(scope: Scope, priority: Priority) -> Item {
+pub fn matchable(scope: Scope, priority: Priority, days: Days = 10) -> Item {
   Item {
     ..item_of(Scope { ..scope, seasons: Seasons { first: 2026, last: 2026 } }, exclusive: false),
-    right_to_match: RightToMatch { scopes: [scope], priority, days_to_answer: 10 },
+    right_to_match: RightToMatch { scopes: [scope], priority, days_to_answer: days },
   }
 }
 
