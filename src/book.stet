@@ -147,7 +147,7 @@ pub fn Book.match_offer(edit self, delegate: Delegate, edit tx: Tx, turn_id: Str
 
   var (id, deal) = @with_turn(delegate, turn_id)
   matched_id = tx.new_id()
-  matched = deal.take_by_match(matched_id, delegate.stamp(tx.now)) catch refusal {
+  matched = deal.take_by_match(id, matched_id, delegate.stamp(tx.now)) catch refusal {
     fail explained(refusal)
   }
 
@@ -391,6 +391,10 @@ fn explained(refusal: Refusal) -> error.Error {
     :signed_on_paper => error.conflict(
       "This is an existing contract. If the record is mistaken, the lawyer or the board rejects it.",
       code: "signed_on_paper",
+    )
+    :binding_match => error.conflict(
+      "A sponsor matched these terms, so they bind the club unless the lawyer or the board rejects them.",
+      code: "binding_match",
     )
     :waiting_for(step) =>
       error.conflict("The deal is waiting for: {step}.", code: "waiting_for_{step}")

@@ -160,7 +160,7 @@ fn declined_by_first(take deal: Deal) -> Deal {
 test "a new deal has passes only if it's a match, and then only those that were given" {
   var left = declined(), other = declined(beer_price: 1)
   (matched, cheap) =
-    (left.take_by_match("1", stamp_of("rui")), other.take_by_match("1", stamp_of("rui")))
+    (left.take_by_match("0", "1", stamp_of("rui")), other.take_by_match("0", "1", stamp_of("rui")))
   expect broken_rule(speaker_for("second"), [declined()], [left, matched]) is none
 
   rule = "a sponsor passes only by its own answer, or by its deadline"
@@ -187,4 +187,39 @@ test "no pass outlasts a lower price, even for another item" {
   expect is_allowed(:sales, [declined()], [cheaper])
   expect broken_rule(none, [declined()], [declined_by_first(cheaper)])
     == "no pass outlasts a lower price"
+}
+
+// Returns what's left of a deal for beer, and the deal that "first" made by matching it.
+fn after_match(price: Price = 1000, source_id: Str = "0") -> (Deal, Deal) {
+  var source = Deal("brewer", [item_of(scope_of("/drinks/beer"), price)], stamp_of("sara"))
+  source.submit([])
+  source = advanced(source)
+  matched = source.take_by_match(source_id, "1", stamp_of("rui"))
+  (source, matched)
+}
+
+test "a match, and nothing else, names its source for good" {
+  (asked, (left, matched)) = (advanced(beer_deal("brewer")), after_match())
+  expect broken_rule(speaker_for("first"), [asked], [left, matched]) is none
+
+  rule = "a match, and nothing else, names its source for good"
+  for wrong in [beer_deal("first"), after_match(source_id: "7").1] {
+    expect broken_rule(speaker_for("first"), [asked], [left, wrong]) == rule
+  }
+
+  expect broken_rule(none, [asked], [left, matched]) == rule
+  expect broken_rule(none, [matched], [beer_deal("first")]) == rule
+}
+
+test "a match keeps its terms, unless the sponsor whose turn it is takes them" {
+  (rule, matched) = ("a match keeps its terms", after_match().1)
+  var asked = copy matched
+  ahead = contract_of("ahead", [matchable(scope_of("/"), 1)])
+  asked.advance(rounds.rights_in([ahead]), Moment.epoch(), "turn")
+  var taken = copy asked
+  _ = taken.take_by_match("0", "1", stamp_of("ana"))
+
+  expect broken_rule(speaker_for("ahead"), [asked], [taken]) is none
+  expect broken_rule(speaker_for("first"), [asked], [taken]) == rule
+  expect broken_rule(speaker_for("ahead"), [matched], [taken]) == rule
 }

@@ -50,7 +50,7 @@ pub inline fn Book.guard_rules(self, before: Book, author: Person?, edit tx: Tx)
   are_dropped_fairly = @deals.all_changes(before.deals, (_, _, now) => {
     deal = now else return true
     match deal.stage {
-      :withdrawn => deal.signed_on is none
+      :withdrawn => deal.signed_on is none and deal.matched_from is none
       :rejected => author?.role == :lawyer or author?.role == :board
       else => true
     }
@@ -120,6 +120,26 @@ pub inline fn Book.guard_rules(self, before: Book, author: Person?, edit tx: Tx)
   kept_asked = tx.keeps_rule("no pass outlasts a lower price", are_asked_again)
   proved require kept_asked
 
+  are_marked = @deals.all_changes(before.deals, (id, was, now) => {
+    deal = now else return true
+    if was is some(earlier) { return deal.matched_from == earlier.matched_from }
+    if deal.matched_from is none { return author?.sponsor is none }
+    author?.sponsor == deal.bid.sponsor and @is_match(id, deal, before)
+  })
+
+  kept_marked = tx.keeps_rule("a match, and nothing else, names its source for good", are_marked)
+  proved require kept_marked
+
+  are_as_matched = @deals.all_changes(before.deals, (_, was, now) => {
+    (some(earlier), some(deal)) = (was, now) else return true
+    earlier.matched_from is none
+      or (deal.bid.items == earlier.bid.items and deal.stage is not :matched)
+      or is_matched_away(deal, earlier, author)
+  })
+
+  kept_matched = tx.keeps_rule("a match keeps its terms", are_as_matched)
+  proved require kept_matched
+
   // These are about all the deals at once, so they're only proved (book_invariants.stet).
   if not tx.skips_proof {
     proved require if before.keeps_exclusive_rights() { @keeps_exclusive_rights() }
@@ -130,16 +150,15 @@ pub inline fn Book.guard_rules(self, before: Book, author: Person?, edit tx: Tx)
 
 // Whether this new deal was made by matching a turn, with no passes but those of that round.
 fn Book.is_match(self, id: Str, deal: Deal, before: Book) -> Bool {
-  claim result == any source_id: Text {
-    before.deals.row(source_id) is some(source)
+  claim result
+    == (deal.matched_from is some(source_id)
+      and before.deals.row(source_id) is some(source)
       and is_taken_from(deal, source)
-      and @deals.row(source_id)?.matched_deals.last() == id
-  }
+      and @deals.row(source_id)?.matched_deals.last() == id)
 
-  sources = before.deals.all_with_key(it => it.turn_sponsor, deal.bid.sponsor).to_list()
-  sources.any(((source_id, source)) => {
-    is_taken_from(deal, source) and @deals.get(source_id)?.matched_deals.last() == id
-  })
+  source_id = deal.matched_from else return false
+  source = before.deals.get(source_id) else return false
+  is_taken_from(deal, source) and @deals.get(source_id)?.matched_deals.last() == id
 }
 
 fn is_taken_from(deal: Deal, source: Deal) -> Bool {
@@ -147,6 +166,14 @@ fn is_taken_from(deal: Deal, source: Deal) -> Bool {
     and turn.sponsor == deal.bid.sponsor
     and turn.items == deal.bid.items
     and deal.round.passes.all(pass => source.round.passes.has(pass))
+}
+
+// Whether the sponsor whose turn it was has taken that turn's items, and left all the others.
+fn is_matched_away(deal: Deal, earlier: Deal, author: Person?) -> Bool {
+  turn = earlier.round.turn else return false
+  left = earlier.bid.items.filter(item => not turn.items.has(item))
+  author?.sponsor == turn.sponsor
+    and if deal.stage is :matched { left.is_empty() } else { deal.bid.items == left }
 }
 
 // A match lowers the bidder's total, but it leaves each other item as it was.

@@ -121,6 +121,19 @@ pub fn answer(sponsor: TestClient, verb: Str) -> Reply {
   sponsor.post("{turn_of(sponsor)}/{verb}", "")
 }
 
+// Returns the path of a deal that was made by matching `deal`.
+pub fn matched_deal(club: Club, deal: Str, position: Int = 0) -> Text {
+  "/deals/{club.sales.get(deal).text_at("matched_deals.{position}")}"
+}
+
+pub fn id_of(deal: Str) -> Text { deal.trim_prefix("/deals/") }
+
+// Returns the code of a reply that has to be a 409.
+pub fn refusal(reply: Reply) -> Text {
+  expect reply.status() == 409
+  reply.text_at("error")
+}
+
 // A simulation of a whole server tries only a dozen or so orders. So a race also tries each of
 // these delays before each of its requests, and gets that many orders for every combination.
 pub fn each_delay() -> Duration { each(0s, 300us, 2ms) }

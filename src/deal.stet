@@ -30,6 +30,7 @@ pub type Refusal =
   | too_detailed
   | too_late
   | signed_on_paper
+  | binding_match
 
 const max_waivers_per_sponsor = 100
 const max_waived_length = 5000
@@ -38,6 +39,7 @@ pub data Approvals is Json { lawyer: Stamp? = none, board: Stamp? = none }
 
 // - `version` goes up whenever the items change, so that people can say which terms they saw.
 // - `signed_on` marks a contract that was signed on paper before it was entered. It has no round.
+// - `matched_from` marks a deal that a sponsor made by matching that one. It binds the club.
 // - `matched_deals` has the ids of the deals that sponsors made by matching parts of this one.
 pub type Deal {
   pub readonly bid: Bid,
@@ -49,6 +51,7 @@ pub type Deal {
   pub readonly matched_deals: List<Text> = [],
   pub readonly approvals: Approvals = Approvals {},
   pub readonly closed: Stamp? = none,
+  pub readonly matched_from: Text? = none,
 }
   claim @stage.is_open == (@closed is none)
   claim if @round.turn is not none { @stage is :submitted and @signed_on is none }
@@ -60,7 +63,9 @@ pub type Deal {
     if @bid.items != old @bid.items { @approvals == Approvals {} and @version > old @version }
   }
   claim every method {
-    @bid.sponsor == old @bid.sponsor and @signed_on == old @signed_on
+    @bid.sponsor == old @bid.sponsor
+      and @signed_on == old @signed_on
+      and @matched_from == old @matched_from
   }
   claim every method {
     if not (old @stage).is_open { self == old self }
@@ -191,13 +196,18 @@ pub fn Deal.revise(edit self, version: Int, items: [Item], now: Moment) {
   }
 
   claim @matched_deals == old @matched_deals
-  claim succeeds == (old @stage.is_open and version == old @version and @signed_on is none)
+  claim succeeds
+    == (old @stage.is_open
+      and version == old @version
+      and @signed_on is none
+      and @matched_from is none)
 
   @check_open()
   @check_version(version)
 
   // Otherwise any terms could be put in, and skip the round.
   if @signed_on is not none { fail Refusal.signed_on_paper }
+  if @matched_from is not none { fail Refusal.binding_match }
   if not is_only_dearer(items, @bid.items) {
     @round.passes.clear()
     if @round.has_run_out(now) { @round.turn = none }
@@ -237,7 +247,8 @@ pub spec fn Deal.differs_only_in_turn(self, earlier: Deal) -> Bool {
   @round.passes == earlier.round.passes
     and (@bid, @stage, @version) == (earlier.bid, earlier.stage, earlier.version)
     and (@entered, @signed_on, @closed) == (earlier.entered, earlier.signed_on, earlier.closed)
-    and (@matched_deals, @approvals) == (earlier.matched_deals, earlier.approvals)
+    and (@matched_from, @matched_deals) == (earlier.matched_from, earlier.matched_deals)
+    and @approvals == earlier.approvals
 }
 
 // Whether the turn that should be open is open, and no other.
@@ -272,12 +283,13 @@ pub fn Deal.decline(edit self, stamp: Stamp) {
 
 // Moves the open turn's items to a new deal with the sponsor whose turn it is, and returns that.
 // Waivers and approvals stay behind, since they were given for another buyer.
-pub fn Deal.take_by_match(edit self, new_id: Str, stamp: Stamp) -> Deal {
+pub fn Deal.take_by_match(edit self, own_id: Str, new_id: Str, stamp: Stamp) -> Deal {
   claim succeeds == (old self).can_be_answered(stamp.at)
   claim if succeeds and (old @round.turn) is some(turn) {
     result.bid == Bid { sponsor: turn.sponsor, items: turn.items }
       and result.stage is :submitted
       and result.signed_on is none
+      and result.matched_from == own_id
       and result.approvals == Approvals {}
       and (old @round).hands_on(result.round, turn.items)
   }
@@ -299,6 +311,7 @@ pub fn Deal.take_by_match(edit self, new_id: Str, stamp: Stamp) -> Deal {
   matched = Deal {
     bid: Bid { sponsor: turn.sponsor, items: turn.items },
     entered: stamp,
+    matched_from: own_id,
     stage: :submitted,
     round: Round {
       passes: @round.passes.filter(
@@ -494,10 +507,11 @@ pub fn Deal.reject(edit self, version: Int, stamp: Stamp) {
 }
 
 pub fn Deal.withdraw(edit self, stamp: Stamp) {
-  claim succeeds == (old @stage.is_open and @signed_on is none)
+  claim succeeds == (old @stage.is_open and @signed_on is none and @matched_from is none)
 
   @check_open()
   if @signed_on is not none { fail Refusal.signed_on_paper }
+  if @matched_from is not none { fail Refusal.binding_match }
   @close(:withdrawn, stamp)
 }
 

@@ -46,6 +46,7 @@ data DealView is Json {
   entered: Stamp,
   signed_on: time.Date?,
   round: Round,
+  matched_from: Text?,
   matched_deals: List<Text>,
   waivers: List<Waiver>,
   approvals: Approvals,
@@ -65,6 +66,7 @@ fn view(state: State, employee: Employee, id: Str) -> DealView {
     entered: deal.entered,
     signed_on: deal.signed_on,
     round: deal.round,
+    matched_from: deal.matched_from,
     matched_deals: deal.matched_deals,
     waivers: deal.bid.waivers,
     approvals: deal.approvals,

@@ -2,8 +2,8 @@ import json
 import tasks
 import server/scenarios { Reply, TestClient, becomes_true, day, kill, move_clock, start, wait }
 import ./club {
-  Club, after, answer, each_delay, has_turn, new_sponsor, open_club, send_waiver, turn_of,
-  with_server,
+  Club, after, answer, each_delay, has_turn, matched_deal, new_sponsor, open_club, send_waiver,
+  turn_of, with_server,
 }
 import ./samples { item_of, matchable, scope_of }
 import ./terms { Item, Price }
@@ -165,10 +165,6 @@ test "declining to match doesn't give up an exclusive right" with scenarios {
   })
 }
 
-fn matched_deal(club: Club, deal: Str, position: Int = 0) -> Text {
-  "/deals/{club.sales.get(deal).text_at("matched_deals.{position}")}"
-}
-
 test "the first sponsor to match takes the deal, and those behind it aren't asked" with scenarios {
   with_matchers((club, brewer, cola) => {
     deal = club.submit("bidder", [beer()])
@@ -195,15 +191,16 @@ test "each sponsor takes what it matched, and the bidder keeps the rest" with sc
   })
 }
 
-test "lowering the price for a sponsor that matched gives the one ahead a new turn" with scenarios {
+test "the price for a sponsor that matched can't be lowered behind the one ahead" with scenarios {
   with_matchers((club, brewer, cola) => {
     deal = club.submit("bidder", [beer()])
     _ = answer(brewer, "decline")
     _ = answer(cola, "match")
     survivor = matched_deal(club, deal)
     expect club.waiting_for(survivor) == "lawyer"
-    _ = club.revise(survivor, [beer(900)])
-    expect shown_to(brewer) == [beer(900)]
+    expect club.revise(survivor, [beer(900)]).text_at("error") == "binding_match"
+    expect club.sales.get(survivor).json_at("items") == json.encode([beer()])
+      and not has_turn(brewer)
   })
 }
 
