@@ -393,7 +393,7 @@ fn explained(refusal: Refusal) -> error.Error {
       code: "signed_on_paper",
     )
     :binding_match => error.conflict(
-      "A sponsor matched these terms, so they bind the club unless the lawyer or the board rejects them.",
+      "A sponsor matched these terms. Sales may only divide them exactly, while a split is needed.",
       code: "binding_match",
     )
     :waiting_for(step) =>

@@ -173,27 +173,25 @@ test "a new deal has passes only if it's a match, and then only those that were 
 test "a turn that has run out doesn't outlast a lower price" {
   was = advanced(beer_deal("brewer"))
   var cheaper = copy was
-  cheaper.revise(1, [item_of(scope_of("/drinks/beer"), 999)], Moment.epoch())
+  cheaper.revise(1, [item_of(scope_of("/drinks/beer"), 999)], [], Moment.epoch())
   expect broken_rule(none, [was], [cheaper], 240h - 1ms) is none
   expect broken_rule(none, [was], [cheaper], 240h) == "no pass outlasts a lower price"
 }
 
 test "no pass outlasts a lower price, even for another item" {
   var dearer = declined(), cheaper = declined()
-  dearer.revise(1, declined(banks_price: 1000.01).bid.items, Moment.epoch())
+  dearer.revise(1, declined(banks_price: 1000.01).bid.items, [], Moment.epoch())
   expect not dearer.round.passes.is_empty() and is_allowed(:sales, [declined()], [dearer])
 
-  cheaper.revise(1, declined(banks_price: 999.99).bid.items, Moment.epoch())
+  cheaper.revise(1, declined(banks_price: 999.99).bid.items, [], Moment.epoch())
   expect is_allowed(:sales, [declined()], [cheaper])
   expect broken_rule(none, [declined()], [declined_by_first(cheaper)])
     == "no pass outlasts a lower price"
 }
 
 // Returns what's left of a deal for beer, and the deal that "first" made by matching it.
-fn after_match(price: Price = 1000, source_id: Str = "0") -> (Deal, Deal) {
-  var source = Deal("brewer", [item_of(scope_of("/drinks/beer"), price)], stamp_of("sara"))
-  source.submit([])
-  source = advanced(source)
+fn after_match(source_id: Str = "0") -> (Deal, Deal) {
+  var source = advanced(beer_deal("brewer"))
   matched = source.take_by_match(source_id, "1", stamp_of("rui"))
   (source, matched)
 }
@@ -222,4 +220,17 @@ test "a match keeps its terms, unless the sponsor whose turn it is takes them" {
   expect broken_rule(speaker_for("ahead"), [asked], [taken]) is none
   expect broken_rule(speaker_for("first"), [asked], [taken]) == rule
   expect broken_rule(speaker_for("ahead"), [matched], [taken]) == rule
+}
+
+test "a match is divided only while it needs a split" {
+  var holder = Deal("ahead", [matchable(scope_of("/", "/br"), 1)], stamp_of("sara"))
+  holder.submit([])
+  holder = signed(approved(holder))
+
+  matched = after_match().1
+  var divided = copy matched
+  parts = ["/br", "/ -/br"].map(territory => item_of(scope_of("/drinks/beer", territory), 500))
+  divided.revise(1, parts, [holder.contract("0")], Moment.epoch())
+  expect broken_rule(none, [holder, matched], [holder, divided]) is none
+  expect broken_rule(none, [matched], [divided]) == "a match keeps its terms"
 }

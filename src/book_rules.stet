@@ -135,6 +135,9 @@ pub inline fn Book.guard_rules(self, before: Book, author: Person?, edit tx: Tx)
     earlier.matched_from is none
       or (deal.bid.items == earlier.bid.items and deal.stage is not :matched)
       or is_matched_away(deal, earlier, author)
+      or (deal.stage is :submitted
+        and earlier.next_step(before.signed_contracts()) == :split
+        and terms.divides(deal.bid.items, earlier.bid.items))
   })
 
   kept_matched = tx.keeps_rule("a match keeps its terms", are_as_matched)

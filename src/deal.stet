@@ -174,8 +174,9 @@ pub fn Deal.next_step(self, contracts: [Contract]) -> Step? {
 }
 
 // Any change but a rise in price starts the round again. That includes a lower price for an item
-// that a sponsor can't see, or a discount could be hidden there.
-pub fn Deal.revise(edit self, version: Int, items: [Item], now: Moment) {
+// that a sponsor can't see, or a discount could be hidden there. A match can only be divided, and
+// only while its round needs that.
+pub fn Deal.revise(edit self, version: Int, items: [Item], contracts: [Contract], now: Moment) {
   claim if succeeds {
     @bid.items == items and every position, item in items {
       if (old @bid.items).get(position) is some(was) and item.price < was.price {
@@ -196,18 +197,23 @@ pub fn Deal.revise(edit self, version: Int, items: [Item], now: Moment) {
   }
 
   claim @matched_deals == old @matched_deals
+
+  spec may_change = (old @matched_from) is none
+    or ((old self).next_step(contracts) == :split and terms.is_division(items, old @bid.items))
+
   claim succeeds
-    == (old @stage.is_open
-      and version == old @version
-      and @signed_on is none
-      and @matched_from is none)
+    == (old @stage.is_open and version == old @version and @signed_on is none and may_change)
 
   @check_open()
   @check_version(version)
 
   // Otherwise any terms could be put in, and skip the round.
   if @signed_on is not none { fail Refusal.signed_on_paper }
-  if @matched_from is not none { fail Refusal.binding_match }
+  if @matched_from is not none
+      and not (@next_step(contracts) == :split and terms.divides(items, @bid.items)) {
+    fail Refusal.binding_match
+  }
+
   if not is_only_dearer(items, @bid.items) {
     @round.passes.clear()
     if @round.has_run_out(now) { @round.turn = none }

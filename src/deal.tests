@@ -26,17 +26,17 @@ test "the lawyer approves, then the board, and then it's signed" {
   deal.approve_as_board(1, [], stamp_of("beto"))
   deal.sign([], stamp_of("sara"))
   expect deal.stage == :signed
-  expect deal.revise(1, beer(), Moment.epoch()) fails :closed
+  expect deal.revise(1, beer(), [], Moment.epoch()) fails :closed
   expect deal.withdraw(stamp_of("sara")) fails :closed
   expect deal.reject(1, stamp_of("beto")) fails :closed
 }
 
 test "new terms need new approvals, from people who have seen them" {
   var deal = approved()
-  deal.revise(1, [item_of(scope_of("/drinks"))], Moment.epoch())
+  deal.revise(1, [item_of(scope_of("/drinks"))], [], Moment.epoch())
   expect deal.sign([], stamp_of("sara")) fails :waiting_for(:lawyer)
   expect deal.approve_as_lawyer(1, [], stamp_of("lia")) fails :stale_version
-  expect deal.revise(1, beer(), Moment.epoch()) fails :stale_version
+  expect deal.revise(1, beer(), [], Moment.epoch()) fails :stale_version
   deal.approve_as_lawyer(2, [], stamp_of("lia"))
   expect deal.approve_as_board(1, [], stamp_of("beto")) fails :stale_version
 }

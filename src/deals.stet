@@ -175,7 +175,7 @@ fn revise(caller: SignedIn<Text>, request: Request, id: Str, revision: Revision)
       employee,
       edit tx,
       id,
-      (deal, _) => deal.revise(revision.version, revision.items, now),
+      (deal, contracts) => deal.revise(revision.version, revision.items, contracts, now),
     )
     http.json_of(200, view_with_clearance(state, employee, id))
   })

@@ -63,3 +63,30 @@ test "a sponsor ahead may still match a match, and its own then binds" with scen
     club.sign(heir)
   })
 }
+
+test "a match may be divided while it waits for a split, but not repriced" with scenarios {
+  with_server(() => {
+    club = open_club()
+    brewer = club.new_matcher("brewer", scope_of("/drinks/beer"), 1)
+    cola = club.new_matcher("cola", scope_of("/drinks"), 2)
+    bid = club.submit("brewer", [item_of(scope_of("/drinks"), 1000)])
+    _ = answer(cola, "match")
+    matched = matched_deal(club, bid)
+    expect club.waiting_for(matched) == "split"
+
+    rest = item_of(scope_of("/drinks -/drinks/beer"), 400)
+    expect refusal(club.revise(matched, [beer(600), Item { ..rest, price: 500 }]))
+      == "binding_match"
+    expect club.revise(matched, [beer(600), rest]).status() == 200
+    expect brewer.get("/offers").json_at("offers.0.items") == json.encode([beer(600)])
+
+    // No split is needed any more.
+    halves = ["/br", "/ -/br"].map(territory => item_of(scope_of("/drinks/beer", territory), 300))
+    expect refusal(club.revise(matched, halves + [rest])) == "binding_match"
+
+    _ = answer(brewer, "match")
+    expect club.sales.get(matched).json_at("items") == json.encode([rest])
+    expect refusal(club.sales.post("{matched}/withdraw", "")) == "binding_match"
+    for deal in [matched_deal(club, matched), matched] { club.sign(deal) }
+  })
+}

@@ -1,7 +1,7 @@
 // What a deal sells.
 import json { Json }
 import ./names { SponsorId }
-import ./scope { Scope }
+import ./scope { Scope, Spot, reaches }
 
 pub type Reais = Decimal(2)
 pub type Price = Reais where 0 <= it <= 100_000_000_000
@@ -25,6 +25,46 @@ pub Item is Json
 // Whether it's the same as `other`, at that price or a higher one.
 pub fn Item.is_no_better_than(self, other: Item) -> Bool {
   @price >= other.price and self == Item { ..other, price: @price }
+}
+
+// Whether `parts` are just `wholes`, cut up and priced in parts. It relies on the checks that every
+// request's items get: none is empty, and no two overlap.
+pub fn divides(parts: [Item], wholes: [Item]) -> Bool {
+  claim result == is_division(parts, wholes)
+
+  parts.all(part => wholes.any(whole => part.is_part_of(whole))) and wholes.all(whole => {
+    own = parts.filter(part => part.is_part_of(whole))
+    own.sum(part => part.price.units) == whole.price.units
+      and scope.covers(own.flat_map(part => copy part.scopes), whole.scopes)
+  })
+}
+
+fn Item.is_part_of(self, whole: Item) -> Bool {
+  claim result == @lies_in(whole)
+
+  @exclusive == whole.exclusive
+    and @right_to_match == whole.right_to_match
+    and scope.covers(whole.scopes, @scopes)
+}
+
+pub spec fn is_division(parts: [Item], wholes: [Item]) -> Bool {
+  (every part in parts {
+    any whole in wholes { part.lies_in(whole) }
+  })
+    and every whole in wholes {
+      parts.filter(part => part.lies_in(whole)).sum(part => part.price.units) == whole.price.units
+        and every spot: Spot {
+          if reaches(whole.scopes, spot) {
+            any part in parts { part.lies_in(whole) and reaches(part.scopes, spot) }
+          }
+        }
+    }
+}
+
+spec fn Item.lies_in(self, whole: Item) -> Bool {
+  @exclusive == whole.exclusive and @right_to_match == whole.right_to_match and every spot: Spot {
+    if reaches(@scopes, spot) { reaches(whole.scopes, spot) }
+  }
 }
 
 // A deal that has been signed.
