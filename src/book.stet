@@ -8,7 +8,7 @@ import server/saved_state { Tx }
 import server/store
 import ./access { Delegate, Employee }
 import ./conflicts { Bid }
-import ./deal { Approvals, Deal, Refusal, Stage }
+import ./deal { Approvals, Deal, Refusal, Stage, Step }
 import ./rounds { Right, Turn }
 import ./scope { Scope, Spot, reaches }
 import ./state { Person }
@@ -19,11 +19,13 @@ data DealIndexes {
   turn_id: store.Index<Text>,
   turn_sponsor: store.Index<Text>,
   deadline: store.Due,
+  open_match: store.Index<Text>,
 }
 
 DealIndexes is store.Indexes<Text, Deal> {
-  fn add_keys(edit self, _id: Text, deal: Deal) {
+  fn add_keys(edit self, id: Text, deal: Deal) {
     @stage.add(deal.stage.name)
+    if deal.matched_from is not none and deal.stage.is_open { @open_match.add(id) }
     if deal.round.turn is some(turn) {
       @turn_id.add_unique(turn.id)
       @turn_sponsor.add(turn.sponsor)
@@ -45,6 +47,16 @@ pub fn Book.contracts(self, _: Employee) -> List<Contract> { @signed_contracts()
 
 pub fn Book.unconfirmed_contracts(self, _: Employee, deal: Deal) -> List<Text> {
   @unconfirmed_in_way_of(deal)
+}
+
+pub fn Book.matches_ahead(self, _: Employee, id: Str, deal: Deal) -> List<Text> {
+  @matches_ahead_of(id, deal)
+}
+
+// Returns none once the deal is closed.
+pub fn Book.next_step(self, _: Employee, id: Str, deal: Deal) -> Step? {
+  step = try deal.next_step(@signed_contracts())
+  if step is :signature and @is_held_up(id, deal) { :earlier_deals } else { step }
 }
 
 // Lists the newest deals first.
@@ -82,11 +94,22 @@ pub fn Book.change(
 ) {
   var deal = error.found(@deals.get(id))
   contracts = @signed_contracts()
-  action(edit deal, contracts) catch refusal { fail explained(refusal) }
+  action(edit deal, contracts) catch refusal {
+    is_held_up = refusal is :waiting_for(:signature) and @is_held_up(id, deal)
+    fail explained(if is_held_up { :waiting_for(:earlier_deals) } else { refusal })
+  }
+
   if deal.stage is :signed and not @unconfirmed_in_way_of(deal).is_empty() {
     fail error.conflict(
       "An existing contract in its way has to be confirmed, or rejected by the lawyer or the board.",
       code: "unconfirmed_contract",
+    )
+  }
+
+  if deal.stage is :signed and not @matches_ahead_of(id, deal).is_empty() {
+    fail error.conflict(
+      "A match in its way has to be signed, or rejected by the lawyer or the board.",
+      code: "held_by_match",
     )
   }
 
@@ -369,6 +392,30 @@ fn Book.unconfirmed_in_way_of(self, deal: Deal) -> List<Text> {
   }
 
   unconfirmed.filter(contract => deal.runs_into(contract)).map(contract => copy contract.id)
+}
+
+// Returns the ids of the open matches that hold up deal `id`. Ids sort in the order of entry, so of
+// two matches, the earlier has the lower one.
+fn Book.matches_ahead_of(self, id: Str, deal: Deal) -> List<Text> {
+  claim every other_id: Text {
+    result.has(other_id)
+      == (deal.signed_on is none
+        and @deals.row(other_id) is some(other)
+        and other.matched_from is not none
+        and other.stage.is_open
+        and (deal.matched_from is none or other_id < id)
+        and deal.bid.competes_with(other.bid))
+  }
+
+  if deal.signed_on is not none { return [] }
+  @deals.all_by(it => it.open_match).to_list().filter_map(((other_id, other)) => {
+    is_earlier = deal.matched_from is none or other_id < id
+    if is_earlier and deal.bid.competes_with(other.bid) { copy other_id } else { none }
+  })
+}
+
+fn Book.is_held_up(self, id: Str, deal: Deal) -> Bool {
+  not @unconfirmed_in_way_of(deal).is_empty() or not @matches_ahead_of(id, deal).is_empty()
 }
 
 fn Book.in_stage(self, stage: Stage) -> List<(Text, Deal)> {

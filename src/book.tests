@@ -234,3 +234,13 @@ test "a match is divided only while it needs a split" {
   expect broken_rule(none, [holder, matched], [holder, divided]) is none
   expect broken_rule(none, [matched], [divided]) == "a match keeps its terms"
 }
+
+test "a deal isn't signed over a match that's ahead of it" {
+  (matched, ready) = (after_match().1, approved(beer_deal("rival")))
+  expect broken_rule(none, [ready, matched], [signed(ready), matched])
+    == "no deal is signed over a match that's ahead of it"
+
+  for free in [approved(beer_deal("first")), approved(recorded("/drinks"))] {
+    expect broken_rule(none, [matched, free], [matched, signed(free)]) is none
+  }
+}

@@ -36,6 +36,14 @@ pub inline fn Book.guard_rules(self, before: Book, author: Person?, edit tx: Tx)
   kept_heed = tx.keeps_rule("no deal is signed over a contract that's on record", heed_records)
   proved require kept_heed
 
+  heed_matches = @deals.all_changes(before.deals, (id, _, now) => {
+    deal = now else return true
+    deal.stage is not :signed or before.matches_ahead_of(id, deal).is_empty()
+  })
+
+  kept_matches = tx.keeps_rule("no deal is signed over a match that's ahead of it", heed_matches)
+  proved require kept_matches
+
   // The date makes a deal skip the round.
   are_recorded = @deals.all_changes(before.deals, (_, was, now) => {
     deal = now else return true

@@ -98,6 +98,11 @@ pub fn Club.sign(self, deal: Str) {
 
 pub fn Club.waiting_for(self, deal: Str) -> Text { @sales.get(deal).text_at("waiting_for") }
 
+pub fn record(author: TestClient, sponsor: Str, item: Item, signed_on: Str) -> Reply {
+  contract = json.object().put("sponsor", sponsor).put("items", [item]).put("signed_on", signed_on)
+  author.post("/existing-contracts", contract.finish())
+}
+
 pub fn send_waiver(sponsor: TestClient, deal: Str, scopes: List<Scope>) -> Reply {
   path = deal.replace("/deals/", "/waiver-requests/")
   sponsor.post("{path}/waive", json.object().put("scopes", scopes).finish())

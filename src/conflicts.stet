@@ -121,6 +121,22 @@ pub fn Bid.is_clear(self, contracts: [Contract]) -> Bool {
   @items.all(item => scope.is_nothing(@blocked(item, contracts)))
 }
 
+// Whether the two would conflict if either were signed. No waiver counts, since one is only given
+// for a signed contract.
+pub fn Bid.competes_with(self, other: Bid) -> Bool {
+  claim result
+    == (@sponsor != other.sponsor and any ours in @items {
+      any theirs in other.items {
+        (ours.exclusive or theirs.exclusive)
+          and any spot: Spot { reaches(ours.scopes, spot) and reaches(theirs.scopes, spot) }
+      }
+    })
+
+  @sponsor != other.sponsor and @items.any(ours => other.items.any(theirs => {
+    (ours.exclusive or theirs.exclusive) and scope.meet(ours.scopes, theirs.scopes)
+  }))
+}
+
 // Returns the items without what blocks them. Their prices stay, for the salesperson to rethink.
 pub fn Bid.proposal(self, contracts: [Contract]) -> List<Item> {
   claim every item in result {

@@ -59,3 +59,16 @@ test "a waiver that names no contracts counts for those that were signed by then
   later = Contract { ..brewer(), id: "renewal", signed_at: waiver.given.at + 1ms }
   expect drinks_bid([waiver]).is_clear([brewer()]) and not drinks_bid([waiver]).is_clear([later])
 }
+
+test "two bids compete where either is exclusive, whatever has been waived" {
+  (is_ours_exclusive, is_theirs_exclusive) = (each(false, true), each(false, true))
+  (sponsor, category) = (each("brewer", "cola"), each("/drinks/beer", "/banks"))
+  ours = Bid {
+    ..drinks_bid([waiver_of("brewer", scope_of("/"))]),
+    items: [item_of(scope_of("/cars")), item_of(scope_of("/drinks"), exclusive: is_ours_exclusive)],
+  }
+
+  theirs = Bid { sponsor, items: [item_of(scope_of(category), exclusive: is_theirs_exclusive)] }
+  expect ours.competes_with(theirs)
+    == ((is_ours_exclusive or is_theirs_exclusive) and sponsor == "brewer" and category != "/banks")
+}

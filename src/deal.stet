@@ -18,8 +18,16 @@ pub table Stage | is_open: Bool {
   withdrawn     | false
 }
 
-// What an open deal is waiting for, in order.
-pub type Step = submission | split | match_round | waivers | lawyer | board | signature
+// What an open deal is waiting for, in order. Only the book can tell if that's `earlier_deals`.
+pub type Step =
+  | submission
+  | split
+  | match_round
+  | waivers
+  | lawyer
+  | board
+  | earlier_deals
+  | signature
 
 pub type Refusal =
   | closed
@@ -153,7 +161,8 @@ pub spec fn Deal.is_cleared(self, contracts: [Contract]) -> Bool {
     }
 }
 
-// Returns none once the deal is closed.
+// Returns none once the deal is closed. It doesn't look at other open deals, as `Book.next_step`
+// does.
 pub fn Deal.next_step(self, contracts: [Contract]) -> Step? {
   claim (result is none) == not @stage.is_open
   claim (result == :submission) == (@stage is :draft)

@@ -33,6 +33,7 @@ data Clearance {
   to_be_asked: List<SponsorId>,
   splits: List<Split>,
   unconfirmed_contracts: List<Text>,
+  matches_ahead: List<Text>,
 }
 
 // A closed deal has no `waiting_for` or `clearance`.
@@ -60,7 +61,7 @@ fn view(state: State, employee: Employee, id: Str) -> DealView {
     id,
     sponsor: deal.bid.sponsor,
     stage: deal.stage,
-    waiting_for: deal.next_step(state.book.contracts(employee)),
+    waiting_for: state.book.next_step(employee, id, deal),
     version: deal.version,
     items: deal.bid.items,
     entered: deal.entered,
@@ -85,6 +86,7 @@ fn view_with_clearance(state: State, employee: Employee, id: Str) -> DealView {
     to_be_asked: deal.round.queue(deal.bid, rights).map(due => copy due.right.sponsor),
     splits: deal.round.splits(deal.bid, rights),
     unconfirmed_contracts: state.book.unconfirmed_contracts(employee, deal),
+    matches_ahead: state.book.matches_ahead(employee, id, deal),
   }
 
   DealView { ..view(state, employee, id), clearance }

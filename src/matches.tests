@@ -1,7 +1,11 @@
 // A match binds the club.
 import json
+import tasks
 import server/scenarios { TestClient }
-import ./club { Club, answer, id_of, matched_deal, new_sponsor, open_club, refusal, with_server }
+import ./club {
+  Club, after, answer, each_delay, id_of, matched_deal, new_sponsor, open_club, record, refusal,
+  turn_of, with_server,
+}
 import ./samples { item_of, scope_of }
 import ./terms { Item, Price }
 
@@ -88,5 +92,96 @@ test "a match may be divided while it waits for a split, but not repriced" with 
     expect club.sales.get(matched).json_at("items") == json.encode([rest])
     expect refusal(club.sales.post("{matched}/withdraw", "")) == "binding_match"
     for deal in [matched_deal(club, matched), matched] { club.sign(deal) }
+  })
+}
+
+fn matches_ahead(club: Club, deal: Str) -> List<Text> {
+  ids = json.decode<List<Text>>(club.sales.get(deal).json_at("clearance.matches_ahead"))
+  ids.map(id => "/deals/{id}")
+}
+
+test "an open match holds up a second bid for the same right" with scenarios {
+  with_brewer((club, brewer) => {
+    matched = bid_and_match(club, brewer, [beer(1000)])
+    second = club.submit("rival", [beer(2000)])
+    _ = answer(brewer, "decline")
+    expect refusal(club.sales.post("{second}/sign", "")) == "waiting_for_lawyer"
+    club.approve_fully(second)
+
+    expect club.waiting_for(second) == "earlier_deals" and matches_ahead(club, second) == [matched]
+    expect refusal(club.sales.post("{second}/sign", "")) == "held_by_match"
+    expect refusal(club.approve(club.board, second)) == "waiting_for_earlier_deals"
+    club.sign(club.submit("rival", [item_of(scope_of("/drinks/water"))]))
+
+    expect club.board.post("{matched}/reject", `{"version":1}`).status() == 200
+    expect club.waiting_for(second) == "signature"
+    expect club.sales.post("{second}/sign", "").text_at("stage") == "signed"
+  })
+}
+
+test "of two matches, only the earlier holds up the later" with scenarios {
+  with_brewer((club, brewer) => {
+    cola = club.new_matcher("cola", scope_of("/drinks/beer"), 3)
+
+    // It's the order of the matches that counts, and not that of the bids.
+    second = club.enter("rival", [beer(2000)])
+    earlier = bid_and_match(club, brewer, [beer(1000)])
+    _ = club.sales.post("{second}/submit", "")
+    _ = answer(brewer, "decline")
+    _ = answer(cola, "match")
+    later = matched_deal(club, second)
+    expect matches_ahead(club, later) == [earlier] and matches_ahead(club, earlier).is_empty()
+
+    club.approve_fully(later)
+    expect refusal(club.sales.post("{later}/sign", "")) == "held_by_match"
+    club.sign(earlier)
+    expect club.waiting_for(later) == "waivers" and matches_ahead(club, later).is_empty()
+  })
+}
+
+test "a match doesn't hold up an existing contract, which is named first when both are in the way"
+    with scenarios {
+  with_brewer((club, brewer) => {
+    matched = bid_and_match(club, brewer, [beer()])
+    second = club.submit("rival", [beer(2000)])
+    _ = answer(brewer, "decline")
+    _ = new_sponsor(club.admin, "veteran")
+    contract = "/deals/{record(club.lawyer, "veteran", beer(), "2020-01-15").text_at("id")}"
+    for deal in [second, matched] {
+      club.approve_fully(deal)
+      expect club.waiting_for(deal) == "earlier_deals"
+      expect refusal(club.sales.post("{deal}/sign", "")) == "unconfirmed_contract"
+    }
+
+    expect matches_ahead(club, contract).is_empty()
+    club.sign(contract)
+  })
+}
+
+test "when a match and a rival's signature come together, the match holds or comes too late"
+    with scenarios {
+  with_brewer((club, brewer) => {
+    ready = club.submit("rival", [beer(2000)])
+    _ = answer(brewer, "decline")
+    club.approve_fully(ready)
+    bid = club.submit("rival", [beer(1000)])
+    (turn, delays) = (turn_of(brewer), [each_delay(), each_delay()])
+    (answered, signing) = simulate(
+      only: [],
+      () => tasks.all(
+        () => after(delays[0], () => brewer.post("{turn}/match", "")),
+        () => after(delays[1], () => club.sales.post("{ready}/sign", "")),
+      ),
+    )
+
+    expect answered.status() == 204
+    matched = club.sales.get(matched_deal(club, bid))
+    if signing.status() == 200 {
+      signed_at = json.decode<Moment>(signing.json_at("closed.at"))
+      expect signed_at <= json.decode<Moment>(matched.json_at("entered.at"))
+      expect matched.text_at("waiting_for") == "waivers"
+    } else {
+      expect refusal(signing) == "held_by_match" and matched.text_at("waiting_for") == "lawyer"
+    }
   })
 }

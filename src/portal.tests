@@ -1,9 +1,9 @@
 import json
 import tasks
-import server/scenarios { Reply, TestClient, becomes_true, day, kill, move_clock, start, wait }
+import server/scenarios { TestClient, becomes_true, day, kill, move_clock, start, wait }
 import ./club {
-  Club, after, answer, each_delay, has_turn, matched_deal, new_sponsor, open_club, send_waiver,
-  turn_of, with_server,
+  Club, after, answer, each_delay, has_turn, matched_deal, new_sponsor, open_club, record,
+  send_waiver, turn_of, with_server,
 }
 import ./samples { item_of, matchable, scope_of }
 import ./terms { Item, Price }
@@ -300,11 +300,6 @@ test "whatever fails, a match makes one deal and takes its items from the bidder
   })
 }
 
-fn record(author: TestClient, sponsor: Str, item: Item, signed_on: Str) -> Reply {
-  contract = json.object().put("sponsor", sponsor).put("items", [item]).put("signed_on", signed_on)
-  author.post("/existing-contracts", contract.finish())
-}
-
 test "a contract from before the service has no round, and ranks by its own date" with scenarios {
   with_matchers((club, brewer, _) => {
     veteran = new_sponsor(club.admin, "veteran")
@@ -389,6 +384,7 @@ test "sales can't withdraw an existing contract, but the lawyer or the board can
     contract = "/deals/{record(club.lawyer, "bank", banks(), "2020-01-15").text_at("id")}"
     deal = club.submit("rival", [banks()])
     club.approve_fully(deal)
+    expect club.waiting_for(deal) == "earlier_deals"
 
     refusal = club.sales.post("{contract}/withdraw", "")
     expect refusal.status() == 409 and refusal.text_at("error") == "signed_on_paper"
