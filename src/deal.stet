@@ -5,6 +5,7 @@ import server/store
 import ./canonical
 import ./conflicts { Bid, Waiver }
 import ./names { SponsorId }
+import ./ranks { Outranked }
 import ./rounds { Pass, Right, Round, Turn }
 import ./scope { Scope, Spot, reaches }
 import ./terms { Contract, Item, Stamp }
@@ -137,14 +138,28 @@ pub fn Deal.unconfirmed_contract(self, id: Str) -> Contract? {
   Contract { id, sponsor: @bid.sponsor, items: @bid.items, signed_at }
 }
 
-// Whether the holder of `contract` would have to waive this deal, or be given a turn.
+// Whether the holder of `contract` would have to waive this deal or be given a turn, or would be
+// put behind its buyer.
 pub fn Deal.runs_into(self, contract: Contract) -> Bool {
   claim result
-    == (not @round.is_over(@bid, rounds.rights_in([contract])) or any item in @bid.items {
-      any spot: Spot { @bid.is_blocked(item, [contract], spot) }
-    })
+    == (not @round.is_over(@bid, rounds.rights_in([contract]))
+      or @outranks(contract)
+      or any item in @bid.items {
+        any spot: Spot { @bid.is_blocked(item, [contract], spot) }
+      })
 
-  not @bid.is_clear([contract]) or not @round.queue(@bid, rounds.rights_in([contract])).is_empty()
+  not @bid.is_clear([contract])
+    or not @round.queue(@bid, rounds.rights_in([contract])).is_empty()
+    or @outranks(contract)
+}
+
+// An existing contract outranks none, since its place was sold before the service.
+pub fn Deal.outranks(self, contract: Contract) -> Bool {
+  @signed_on is none and ranks.outranks(@bid, contract)
+}
+
+pub fn Deal.outranked(self, contracts: [Contract]) -> List<Outranked> {
+  if @signed_on is none { ranks.outranked(@bid, contracts) } else { [] }
 }
 
 // Returns the rights to match that this deal is subject to.

@@ -9,6 +9,7 @@ import ./catalog
 import ./conflicts { Conflict, Waiver }
 import ./deal { Approvals, Deal, Refusal, Stage, Step }
 import ./names { SponsorId }
+import ./ranks { Outranked }
 import ./rounds { Round, Split }
 import ./scope
 import ./state { database, Role, State }
@@ -32,6 +33,7 @@ data Clearance {
   proposal: List<Item>,
   to_be_asked: List<SponsorId>,
   splits: List<Split>,
+  outranks: List<Outranked>,
   unconfirmed_contracts: List<Text>,
   matches_ahead: List<Text>,
 }
@@ -85,6 +87,7 @@ fn view_with_clearance(state: State, employee: Employee, id: Str) -> DealView {
     proposal: deal.bid.proposal(contracts),
     to_be_asked: deal.round.queue(deal.bid, rights).map(due => copy due.right.sponsor),
     splits: deal.round.splits(deal.bid, rights),
+    outranks: deal.outranked(contracts),
     unconfirmed_contracts: state.book.unconfirmed_contracts(employee, deal),
     matches_ahead: state.book.matches_ahead(employee, id, deal),
   }
