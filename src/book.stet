@@ -443,6 +443,8 @@ fn explained(refusal: Refusal) -> error.Error {
       "A sponsor matched these terms. Sales may only divide them exactly, while a split is needed.",
       code: "binding_match",
     )
+    :outranks =>
+      error.conflict("The deal outranks a contract that ahead_of doesn't name.", code: "outranks")
     :waiting_for(step) =>
       error.conflict("The deal is waiting for: {step}.", code: "waiting_for_{step}")
   }

@@ -244,3 +244,17 @@ test "a deal isn't signed over a match that's ahead of it" {
     expect broken_rule(none, [matched, free], [matched, signed(free)]) is none
   }
 }
+
+test "a deal isn't signed ahead of a contract that its approvals didn't name" {
+  var holder = Deal("holder", [matchable(scope_of("/banks"), 2)], stamp_of("sara"))
+  var buyer = Deal("buyer", [matchable(scope_of("/"), 1)], stamp_of("sara"))
+  holder.submit([])
+  buyer.submit([])
+  (held, unaware) = (signed(approved(holder)), approved(buyer))
+  expect broken_rule(none, [held, unaware], [held, signed(unaware)])
+    == "a deal is signed only when nothing else is waited for"
+
+  buyer.approve_as_lawyer(1, [held.contract("0")], stamp_of("lia"), ["0"])
+  buyer.approve_as_board(1, [held.contract("0")], stamp_of("beto"), ["0"])
+  expect broken_rule(none, [held, buyer], [held, signed(buyer)]) is none
+}

@@ -92,6 +92,38 @@ spec fn Book.gives_full_time(self, before: Book, now: Moment) -> Bool {
   }
 }
 
+// No new deal that was signed since `before` goes ahead of another sponsor's right to match, unless
+// both of its approvals name that right's contract. This doesn't call ranks.stet, so that a slip
+// there wouldn't change it too.
+spec fn Book.puts_behind_knowingly(self, before: Book) -> Bool {
+  every id: Text {
+    if @deals.row(id) is some(deal) and deal.stage is :signed and before.signed_bid(id) is none {
+      every right: Right {
+        if before.has_right(right) { respects(deal, right) }
+      }
+    }
+  }
+}
+
+spec fn respects(deal: Deal, right: Right) -> Bool {
+  opaque
+  every item in deal.bid.items {
+    every spot: Spot {
+      if deal.signed_on is none
+          and deal.bid.sponsor != right.sponsor
+          and item.right_to_match is some(granted)
+          and granted.priority < right.terms.priority
+          and reaches(granted.scopes, spot)
+          and reaches(right.terms.scopes, spot) {
+        deal.approvals.lawyer is some(lawyer)
+          and deal.approvals.board is some(board)
+          and lawyer.ahead_of.has(right.contract)
+          and board.ahead_of.has(right.contract)
+      }
+    }
+  }
+}
+
 spec fn Book.turn_of(self, id: Str) -> Turn? { @deals.row(id)?.round.turn }
 
 spec fn Book.are_the_rights(self, rights: [Right]) -> Bool {

@@ -156,6 +156,7 @@ pub inline fn Book.guard_rules(self, before: Book, author: Person?, edit tx: Tx)
     proved require if before.keeps_exclusive_rights() { @keeps_exclusive_rights() }
     proved require if before.are_rounds_up_to_date() { @are_rounds_up_to_date() }
     proved require @gives_full_time(before, tx.now)
+    proved require @puts_behind_knowingly(before)
   }
 }
 

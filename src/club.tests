@@ -2,6 +2,7 @@
 import json
 import server/scenarios { Reply, TestClient, anonymous, as_user, wait }
 import ./main
+import ./ranks { Outranked }
 import ./samples { matchable }
 import ./scope { Scope }
 import ./terms { Item, Priority }
@@ -80,15 +81,27 @@ pub fn Club.approve(self, approver: TestClient, deal: Str) -> Reply {
   approver.post("{deal}/approve", json.object().put("version", @version(deal)).finish())
 }
 
+pub fn Club.approve_ahead_of(self, approver: TestClient, deal: Str, ids: List<Text>) -> Reply {
+  approval = json.object().put("version", @version(deal)).put("ahead_of", ids)
+  approver.post("{deal}/approve", approval.finish())
+}
+
+pub fn Club.outranked_by(self, deal: Str) -> List<Outranked> {
+  json.try_decode<List<Outranked>>(@sales.get(deal).json_at("clearance.outranks"))
+    else panic("that's no list of entries")
+}
+
 pub fn Club.submit(self, sponsor: Str, items: List<Item>) -> Text {
   deal = @enter(sponsor, items)
   expect @sales.post("{deal}/submit", "").status() == 200
   deal
 }
 
+// Both approvals accept whatever the deal outranks.
 pub fn Club.approve_fully(self, deal: Str) {
-  expect @approve(@lawyer, deal).status() == 200
-  expect @approve(@board, deal).status() == 200
+  ids = @outranked_by(deal).map(entry => copy entry.contract)
+  expect @approve_ahead_of(@lawyer, deal, ids).status() == 200
+  expect @approve_ahead_of(@board, deal, ids).status() == 200
 }
 
 pub fn Club.sign(self, deal: Str) {

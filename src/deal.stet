@@ -40,11 +40,15 @@ pub type Refusal =
   | too_late
   | signed_on_paper
   | binding_match
+  | outranks
 
 const max_waivers_per_sponsor = 100
 const max_waived_length = 5000
 
-pub data Approvals is Json { lawyer: Stamp? = none, board: Stamp? = none }
+// `ahead_of` has the ids of the contracts that the deal outranked, which its approver accepted.
+pub data Approval is Json { by: Text, at: Moment, ahead_of: List<Text> = [] }
+
+pub data Approvals is Json { lawyer: Approval? = none, board: Approval? = none }
 
 // - `version` goes up whenever the items change, so that people can say which terms they saw.
 // - `signed_on` marks a contract that was signed on paper before it was entered. It has no round.
@@ -162,6 +166,19 @@ pub fn Deal.outranked(self, contracts: [Contract]) -> List<Outranked> {
   if @signed_on is none { ranks.outranked(@bid, contracts) } else { [] }
 }
 
+fn Deal.outranked_ids(self, contracts: [Contract]) -> List<Text> {
+  claim every id: Text {
+    result.has(id) == any contract in contracts { contract.id == id and @outranks(contract) }
+  }
+
+  contracts.filter_map(contract => if @outranks(contract) { copy contract.id } else { none })
+}
+
+// Whether `approval` was given, and still accepts every contract that this deal outranks.
+pub spec fn Deal.stands_on(self, approval: Approval?, contracts: [Contract]) -> Bool {
+  approval is some(given) and @is_named_in_full(given.ahead_of, contracts)
+}
+
 // Returns the rights to match that this deal is subject to.
 pub fn Deal.rights_among(self, contracts: [Contract]) -> List<Right> {
   if @signed_on is none { rounds.rights_in(contracts) } else { [] }
@@ -181,10 +198,12 @@ pub spec fn Deal.is_cleared(self, contracts: [Contract]) -> Bool {
 pub fn Deal.next_step(self, contracts: [Contract]) -> Step? {
   claim (result is none) == not @stage.is_open
   claim (result == :submission) == (@stage is :draft)
-  claim (result == :lawyer) == (@is_cleared(contracts) and @approvals.lawyer is none)
-  claim (result == :board)
-    == (@is_cleared(contracts) and @approvals.lawyer is not none and @approvals.board is none)
-  claim (result == :signature) == (@is_cleared(contracts) and @approvals.board is not none)
+
+  spec has_lawyer = @stands_on(@approvals.lawyer, contracts)
+  spec has_board = @stands_on(@approvals.board, contracts)
+  claim (result == :lawyer) == (@is_cleared(contracts) and not has_lawyer)
+  claim (result == :board) == (@is_cleared(contracts) and has_lawyer and not has_board)
+  claim (result == :signature) == (@is_cleared(contracts) and has_lawyer and has_board)
 
   if not @stage.is_open { return none }
   if @stage is :draft { return :submission }
@@ -192,8 +211,11 @@ pub fn Deal.next_step(self, contracts: [Contract]) -> Step? {
   if not queue.all(due => due.is_within_right()) { return :split }
   if not queue.is_empty() { return :match_round }
   if not @bid.is_clear(contracts) { return :waivers }
-  if @approvals.lawyer is none { return :lawyer }
-  if @approvals.board is none { return :board }
+  lawyer = @approvals.lawyer else return :lawyer
+  outranked = @outranked_ids(contracts)
+  if not outranked.all(id => lawyer.ahead_of.has(id)) { return :lawyer }
+  board = @approvals.board else return :board
+  if not outranked.all(id => board.ahead_of.has(id)) { return :board }
   :signature
 }
 
@@ -483,26 +505,74 @@ pub fn Deal.waive(
   left
 }
 
-pub fn Deal.approve_as_lawyer(edit self, version: Int, contracts: [Contract], stamp: Stamp) {
-  claim succeeds == (version == @version and (old self).next_step(contracts) == :lawyer)
+// If the lawyer has to approve again, then so does the board.
+pub fn Deal.approve_as_lawyer(
+  edit self,
+  version: Int,
+  contracts: [Contract],
+  stamp: Stamp,
+  ahead_of: [Text] = [],
+) {
+  claim succeeds
+    == (version == @version
+      and (old self).next_step(contracts) == :lawyer
+      and (old self).is_named_in_full(ahead_of, contracts))
   claim if succeeds {
-    self == Deal { ..old self, approvals: Approvals { lawyer: stamp } }
+    @approvals.lawyer is some(given)
+      and (old self).is_approval(given, stamp, contracts)
+      and self == Deal { ..old self, approvals: Approvals { lawyer: given } }
   }
 
   @check_version(version)
   @check_step(:lawyer, contracts)
-  @approvals.lawyer = stamp
+  @approvals = Approvals { lawyer: @approval(ahead_of, contracts, stamp) }
 }
 
-pub fn Deal.approve_as_board(edit self, version: Int, contracts: [Contract], stamp: Stamp) {
-  claim succeeds == (version == @version and (old self).next_step(contracts) == :board)
+pub fn Deal.approve_as_board(
+  edit self,
+  version: Int,
+  contracts: [Contract],
+  stamp: Stamp,
+  ahead_of: [Text] = [],
+) {
+  claim succeeds
+    == (version == @version
+      and (old self).next_step(contracts) == :board
+      and (old self).is_named_in_full(ahead_of, contracts))
   claim if succeeds {
-    self == Deal { ..old self, approvals: Approvals { ..old @approvals, board: stamp } }
+    @approvals.board is some(given)
+      and (old self).is_approval(given, stamp, contracts)
+      and self == Deal { ..old self, approvals: Approvals { ..old @approvals, board: given } }
   }
 
   @check_version(version)
   @check_step(:board, contracts)
-  @approvals.board = stamp
+  @approvals.board = @approval(ahead_of, contracts, stamp)
+}
+
+// Keeps only the contracts that are outranked now, so that nobody accepts one in advance.
+fn Deal.approval(self, ahead_of: [Text], contracts: [Contract], stamp: Stamp) -> Approval {
+  claim succeeds == @is_named_in_full(ahead_of, contracts)
+  claim if succeeds { @is_approval(result, stamp, contracts) }
+
+  outranked = @outranked_ids(contracts)
+  if not outranked.all(id => ahead_of.has(id)) { fail Refusal.outranks }
+  Approval { by: stamp.by, at: stamp.at, ahead_of: outranked }
+}
+
+// Whether `ids` has every contract that this deal outranks.
+pub spec fn Deal.is_named_in_full(self, ids: [Text], contracts: [Contract]) -> Bool {
+  every contract in contracts {
+    if @outranks(contract) { ids.has(contract.id) }
+  }
+}
+
+// Whether `given` has this stamp, and accepts just the contracts that this deal outranks.
+pub spec fn Deal.is_approval(self, given: Approval, stamp: Stamp, contracts: [Contract]) -> Bool {
+  given.by == stamp.by and given.at == stamp.at and every id: Text {
+    given.ahead_of.has(id)
+      == any contract in contracts { contract.id == id and @outranks(contract) }
+  }
 }
 
 // Looks at the contracts again, since more may have been signed after the approvals.

@@ -190,20 +190,22 @@ fn submit(caller: SignedIn<Text>, request: Request, id: Str) -> Response {
   act(caller, request, id, :sell, (deal, contracts, _, _) => deal.submit(contracts))
 }
 
-data Decision is Json { version: Int }
+data NewApproval is Json { version: Int, ahead_of: List<Text> = [] }
 
-fn approve(caller: SignedIn<Text>, request: Request, id: Str, decision: Decision) -> Response {
+fn approve(caller: SignedIn<Text>, request: Request, id: Str, new: NewApproval) -> Response {
   act(caller, request, id, :decide, (deal, contracts, role, stamp) => {
     match role {
-      :lawyer => deal.approve_as_lawyer(decision.version, contracts, stamp)
-      :board => deal.approve_as_board(decision.version, contracts, stamp)
+      :lawyer => deal.approve_as_lawyer(new.version, contracts, stamp, new.ahead_of)
+      :board => deal.approve_as_board(new.version, contracts, stamp, new.ahead_of)
       else => panic("only the lawyer and the board may decide")
     }
   })
 }
 
-fn reject(caller: SignedIn<Text>, request: Request, id: Str, decision: Decision) -> Response {
-  act(caller, request, id, :decide, (deal, _, _, stamp) => deal.reject(decision.version, stamp))
+data Rejection is Json { version: Int }
+
+fn reject(caller: SignedIn<Text>, request: Request, id: Str, rejection: Rejection) -> Response {
+  act(caller, request, id, :decide, (deal, _, _, stamp) => deal.reject(rejection.version, stamp))
 }
 
 fn sign(caller: SignedIn<Text>, request: Request, id: Str) -> Response {

@@ -1,11 +1,14 @@
 // The club sells a place ahead of an older right to match only knowingly.
 import json
+import tasks
 import server/scenarios
-import ./club { Club, id_of, new_sponsor, open_club, record, refusal, with_server }
+import ./club {
+  Club, after, each_delay, id_of, new_sponsor, open_club, record, refusal, with_server,
+}
 import ./ranks { Outranked }
 import ./samples { item_of, matchable, scope_of }
 import ./terms { Item, Priority }
-import ./scope
+import ./scope { Scope }
 
 // Returns an item for R$1 in `category`, which grants a right to match within `right`.
 fn granting(category: Str, right: Str, priority: Priority) -> Item {
@@ -26,19 +29,15 @@ fn with_brewer(scene: fn(Club, Str)) {
   })
 }
 
-fn outranked_by(club: Club, deal: Str) -> List<Outranked> {
-  json.decode<List<Outranked>>(club.sales.get(deal).json_at("clearance.outranks"))
-}
-
 test "a clearance shows who would be put behind, and where" with scenarios {
   with_brewer((club, contract) => {
     deal = club.enter("rival", [granting("/drinks/water", "/", 1)])
-    overlap: List<scope.Scope> = [scope_of("/drinks/beer")]
-    expect outranked_by(club, deal)
+    overlap: List<Scope> = [scope_of("/drinks/beer")]
+    expect club.outranked_by(deal)
       == [Outranked { item: 0, contract: id_of(contract), sponsor: "brewer", overlap }]
 
     level = club.submit("rival", [granting("/drinks/water", "/", 2)])
-    expect outranked_by(club, level).is_empty()
+    expect club.outranked_by(level).is_empty()
     for approver in [club.lawyer, club.board] {
       expect club.approve(approver, level).status() == 200
     }
@@ -67,7 +66,74 @@ test "no deal is signed ahead of a contract that's recorded but not yet confirme
     id = record(club.lawyer, "bank", granting("/banks", "/banks", 3), "2020-01-15").text_at("id")
 
     expect club.sales.get(deal).json_at("clearance.unconfirmed_contracts") == json.encode([id])
-    expect outranked_by(club, deal).is_empty() and club.waiting_for(deal) == "earlier_deals"
+    expect club.outranked_by(deal).is_empty() and club.waiting_for(deal) == "earlier_deals"
     expect refusal(club.sales.post("{deal}/sign", "")) == "unconfirmed_contract"
+
+    club.sign("/deals/{id}")
+    expect club.waiting_for(deal) == "lawyer"
+  })
+}
+
+test "the lawyer and the board each have to name the contract that's put behind" with scenarios {
+  with_brewer((club, contract) => {
+    (deal, id) = (club.submit("rival", [granting("/drinks/water", "/", 1)]), id_of(contract))
+    for (role, approver) in [("lawyer", club.lawyer), ("board", club.board)] {
+      expect refusal(club.approve(approver, deal)) == "outranks"
+      expect refusal(club.approve_ahead_of(approver, deal, [id_of(deal)])) == "outranks"
+      approved = club.approve_ahead_of(approver, deal, [id, "none", id])
+      expect approved.json_at("approvals.{role}.ahead_of") == json.encode([id])
+    }
+
+    expect club.sales.post("{deal}/sign", "").text_at("stage") == "signed"
+  })
+}
+
+test "a deal that comes to outrank another contract needs both approvals again" with scenarios {
+  with_brewer((club, contract) => {
+    deal = club.submit("rival", [granting("/drinks/water", "/", 1)])
+    loans = club.submit("bank", [granting("/banks", "/banks", 3)])
+    both: List<Text> = [id_of(contract), id_of(loans)]
+    expect club.approve_ahead_of(club.lawyer, deal, both).status() == 200
+    if each(true, false) {
+      expect club.approve_ahead_of(club.board, deal, both).status() == 200
+    }
+
+    club.sign(loans)
+    expect club.waiting_for(deal) == "lawyer"
+    expect refusal(club.sales.post("{deal}/sign", "")) == "waiting_for_lawyer"
+    expect refusal(club.approve_ahead_of(club.board, deal, both)) == "waiting_for_lawyer"
+    for (approver, next) in [(club.lawyer, "board"), (club.board, "signature")] {
+      for one in both {
+        expect refusal(club.approve_ahead_of(approver, deal, [one])) == "outranks"
+      }
+
+      expect club.approve_ahead_of(approver, deal, both).text_at("waiting_for") == next
+    }
+
+    expect club.sales.post("{deal}/sign", "").text_at("stage") == "signed"
+  })
+}
+
+test "a deal that's signed along with one that it outranks goes first, or is approved again"
+    with scenarios {
+  with_brewer((club, _) => {
+    deals = [
+      club.submit("bank", [granting("/banks", "/banks", 3)]),
+      club.submit("rival", [granting("/drinks/water", "/banks", 1)]),
+    ]
+
+    for deal in deals { club.approve_fully(deal) }
+    delays = [each_delay(), each_delay()]
+    replies = simulate(only: [], () => {
+      tasks.map_index(2, i => after(delays[i], () => club.sales.post("{deals[i]}/sign", "")))
+    })
+
+    expect replies[0].status() == 200
+    if replies[1].status() == 200 {
+      signed_at = replies.map(reply => json.decode<Moment>(reply.json_at("closed.at")))
+      expect signed_at[1] <= signed_at[0]
+    } else {
+      expect refusal(replies[1]) == "waiting_for_lawyer"
+    }
   })
 }

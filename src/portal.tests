@@ -249,13 +249,17 @@ test "a match at the deadline either takes the deal or passes it on, and never b
     deadline = json.decode<Moment>(brewer.get("/offers").json_at("offers.0.deadline"))
     wait(deadline - Clock.now() - 2ms)
     delay = each_delay() + each(0s, 1ms, 3s)
-    status = simulate(only: [], () => after(delay, () => brewer.post("{turn}/match", "").status()))
+    (sent_at, status) = simulate(only: [], () => {
+      after(delay, () => (Clock.now(), brewer.post("{turn}/match", "").status()))
+    })
+
     wait(10s)
 
     seen = club.sales.get(deal)
     outcome = (seen.text_at("stage"), seen.int_at("round.passes.size"), has_turn(cola))
     if status == 204 {
-      expect delay < 2ms and outcome == ("matched", 0, false)
+      matched_at = json.decode<Moment>(seen.json_at("closed.at"))
+      expect sent_at < deadline and matched_at < deadline and outcome == ("matched", 0, false)
     } else {
       expect status is 404 | 409 and outcome == ("submitted", 1, true)
     }

@@ -3,7 +3,7 @@ import json
 import server/scenarios { TestClient, anonymous }
 import server/two_worlds
 import ./club { Club, answer, deal_json, new_sponsor, open_club, send_waiver, with_server }
-import ./samples { item_of, scope_of }
+import ./samples { item_of, matchable, scope_of }
 import ./terms { Item }
 
 // `two_worlds` can't make up these requests, since their inputs have to agree.
@@ -103,5 +103,34 @@ test "a sponsor can't tell that another has waived" with scenarios {
     expect send_waiver(cola, deal, [scope_of("/drinks/beer")]).status() == 409
     expect send_waiver(cola, deal, [scope_of("/", last: 2027)]).status() == 200
     try_the_clubs_writes(club, deal, [cola, bidder])
+  })
+}
+
+test "a sponsor can't tell that a deal would put it behind, or that a match holds one up"
+    with scenarios {
+  set_time_limit(5m)
+  two_worlds.run(with_server, worlds => {
+    club = open_club()
+    bidder = new_sponsor(club.admin, "bidder")
+    brewer = club.new_matcher("brewer", scope_of("/drinks/beer"), 2)
+    cola = club.new_matcher("cola", scope_of("/drinks/water"), 2)
+    water = item_of(scope_of("/drinks/water"))
+    _ = club.submit("bidder", [water])
+    _ = answer(cola, "match")
+
+    (ahead, behind) = (matchable(scope_of("/drinks"), 1), matchable(scope_of("/drinks"), 3))
+    beer = item_of(scope_of("/drinks/beer"))
+    entered = worlds.secretly_either(
+      owner: club.sales,
+      outsiders: [brewer, bidder],
+      () => club.sales.post("/deals", deal_json("bidder", [beer, ahead, water])),
+      () => club.sales.post("/deals", deal_json("bidder", [beer, behind])),
+    )
+
+    deal = "/deals/{entered.text_at("id")}"
+    _ = club.sales.post("{deal}/submit", "")
+    expect brewer.get("/offers").int_at("offers.size") == 1
+    expect send_waiver(brewer, deal, [scope_of("/")]).status() == 404
+    try_the_clubs_writes(club, deal, [brewer, bidder])
   })
 }
