@@ -55,6 +55,11 @@ pub fn Book.matches_ahead(self, _: Employee, id: Str, deal: Deal) -> List<Text> 
 
 // Returns none once the deal is closed.
 pub fn Book.next_step(self, _: Employee, id: Str, deal: Deal) -> Step? {
+  claim (result == :signature)
+    == (deal.next_step(@signed_contracts()) == :signature
+      and @unconfirmed_in_way_of(deal).is_empty()
+      and @matches_ahead_of(id, deal).is_empty())
+
   step = try deal.next_step(@signed_contracts())
   if step is :signature and @is_held_up(id, deal) { :earlier_deals } else { step }
 }
@@ -114,6 +119,7 @@ pub fn Book.change(
   }
 
   proof a_clear_bid_can_coexist(self, id, deal.bid, contracts)
+  proof named_contracts_are_respected(self, deal, contracts)
   @save(edit tx, id, deal)
 }
 

@@ -124,6 +124,25 @@ spec fn respects(deal: Deal, right: Right) -> Bool {
   }
 }
 
+proof fn named_contracts_are_respected(book: Book, deal: Deal, contracts: [Contract]) {
+  require every right: Right {
+    if book.has_right(right) {
+      any contract in contracts {
+        contract.id == right.contract
+          and contract.sponsor == right.sponsor
+          and any held in contract.items { held.right_to_match == right.terms }
+      }
+    }
+  }
+
+  claim if deal.stands_on(deal.approvals.lawyer, contracts)
+      and deal.stands_on(deal.approvals.board, contracts) {
+    every right: Right {
+      if book.has_right(right) { respects(deal, right) }
+    }
+  }
+}
+
 spec fn Book.turn_of(self, id: Str) -> Turn? { @deals.row(id)?.round.turn }
 
 spec fn Book.are_the_rights(self, rights: [Right]) -> Bool {

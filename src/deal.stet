@@ -147,7 +147,7 @@ pub fn Deal.unconfirmed_contract(self, id: Str) -> Contract? {
 pub fn Deal.runs_into(self, contract: Contract) -> Bool {
   claim result
     == (not @round.is_over(@bid, rounds.rights_in([contract]))
-      or @outranks(contract)
+      or @goes_ahead_of(contract)
       or any item in @bid.items {
         any spot: Spot { @bid.is_blocked(item, [contract], spot) }
       })
@@ -158,7 +158,15 @@ pub fn Deal.runs_into(self, contract: Contract) -> Bool {
 }
 
 // An existing contract outranks none, since its place was sold before the service.
-pub fn Deal.outranks(self, contract: Contract) -> Bool {
+pub spec fn Deal.goes_ahead_of(self, contract: Contract) -> Bool {
+  @signed_on is none and any item in @bid.items {
+    any spot: Spot { ranks.outranks_at(@bid.sponsor, item, contract, spot) }
+  }
+}
+
+fn Deal.outranks(self, contract: Contract) -> Bool {
+  claim result == @goes_ahead_of(contract)
+
   @signed_on is none and ranks.outranks(@bid, contract)
 }
 
@@ -168,7 +176,7 @@ pub fn Deal.outranked(self, contracts: [Contract]) -> List<Outranked> {
 
 fn Deal.outranked_ids(self, contracts: [Contract]) -> List<Text> {
   claim every id: Text {
-    result.has(id) == any contract in contracts { contract.id == id and @outranks(contract) }
+    result.has(id) == any contract in contracts { contract.id == id and @goes_ahead_of(contract) }
   }
 
   contracts.filter_map(contract => if @outranks(contract) { copy contract.id } else { none })
@@ -563,7 +571,7 @@ fn Deal.approval(self, ahead_of: [Text], contracts: [Contract], stamp: Stamp) ->
 // Whether `ids` has every contract that this deal outranks.
 pub spec fn Deal.is_named_in_full(self, ids: [Text], contracts: [Contract]) -> Bool {
   every contract in contracts {
-    if @outranks(contract) { ids.has(contract.id) }
+    if @goes_ahead_of(contract) { ids.has(contract.id) }
   }
 }
 
@@ -571,7 +579,7 @@ pub spec fn Deal.is_named_in_full(self, ids: [Text], contracts: [Contract]) -> B
 pub spec fn Deal.is_approval(self, given: Approval, stamp: Stamp, contracts: [Contract]) -> Bool {
   given.by == stamp.by and given.at == stamp.at and every id: Text {
     given.ahead_of.has(id)
-      == any contract in contracts { contract.id == id and @outranks(contract) }
+      == any contract in contracts { contract.id == id and @goes_ahead_of(contract) }
   }
 }
 

@@ -204,8 +204,14 @@ fn approve(caller: SignedIn<Text>, request: Request, id: Str, new: NewApproval) 
 
 data Rejection is Json { version: Int }
 
+// This doesn't go through `act`, so that the proof of who may reject can see `:decide`.
 fn reject(caller: SignedIn<Text>, request: Request, id: Str, rejection: Rejection) -> Response {
-  act(caller, request, id, :decide, (deal, _, _, stamp) => deal.reject(rejection.version, stamp))
+  database.write(request, caller, (state, tx) => {
+    employee = access.acting_employee(state, tx, :decide)
+    stamp = employee.stamp(tx.now)
+    state.book.change(employee, edit tx, id, (deal, _) => deal.reject(rejection.version, stamp))
+    http.json_of(200, view(state, employee, id))
+  })
 }
 
 fn sign(caller: SignedIn<Text>, request: Request, id: Str) -> Response {

@@ -114,12 +114,13 @@ test "a sponsor can't tell that a deal would put it behind, or that a match hold
     bidder = new_sponsor(club.admin, "bidder")
     brewer = club.new_matcher("brewer", scope_of("/drinks/beer"), 2)
     cola = club.new_matcher("cola", scope_of("/drinks/water"), 2)
+    beer = item_of(scope_of("/drinks/beer"))
+    club.sign(club.submit("brewer", [beer]))
     water = item_of(scope_of("/drinks/water"))
     _ = club.submit("bidder", [water])
     _ = answer(cola, "match")
 
     (ahead, behind) = (matchable(scope_of("/drinks"), 1), matchable(scope_of("/drinks"), 3))
-    beer = item_of(scope_of("/drinks/beer"))
     entered = worlds.secretly_either(
       owner: club.sales,
       outsiders: [brewer, bidder],
@@ -130,7 +131,8 @@ test "a sponsor can't tell that a deal would put it behind, or that a match hold
     deal = "/deals/{entered.text_at("id")}"
     _ = club.sales.post("{deal}/submit", "")
     expect brewer.get("/offers").int_at("offers.size") == 1
-    expect send_waiver(brewer, deal, [scope_of("/")]).status() == 404
+    expect send_waiver(bidder, deal, [scope_of("/")]).status() == 404
+    expect send_waiver(brewer, deal, [scope_of("/", last: 2027)]).status() == 200
     try_the_clubs_writes(club, deal, [brewer, bidder])
   })
 }

@@ -3,7 +3,7 @@ import json { Json }
 import ./conflicts { Bid }
 import ./names { SponsorId }
 import ./scope { Scope, Spot, reaches }
-import ./terms { Contract, Item, RightToMatch }
+import ./terms { Contract, Item, Priority, RightToMatch }
 
 // `item` is a position in the deal, and `overlap` is where it goes ahead of that contract.
 pub data Outranked is Json { item: Int, contract: Text, sponsor: SponsorId, overlap: List<Scope> }
@@ -93,12 +93,25 @@ fn overlap(buyer: Str, item: Item, contract: Contract) -> List<Scope> {
   granted = item.right_to_match else return []
   if contract.sponsor == buyer { return [] }
 
-  // The parts of a divided item all grant the same right, which should be listed once.
-  var behind = List<RightToMatch>()
-  for held in contract.items {
-    older = held.right_to_match else continue
-    if granted.priority < older.priority { behind.push_unique(older) }
+  rights_behind(granted.priority, contract.items)
+    .flat_map(older => scope.overlap(granted.scopes, older.scopes))
+}
+
+// The parts of a divided item all grant the same right, which this lists once.
+fn rights_behind(priority: Priority, items: [Item]) -> List<RightToMatch> {
+  claim every right in result {
+    priority < right.priority and any item in items { item.right_to_match == right }
   }
 
-  behind.flat_map(older => scope.overlap(granted.scopes, older.scopes))
+  claim every item in items {
+    if item.right_to_match is some(right) and priority < right.priority { result.has(right) }
+  }
+
+  var rights = List<RightToMatch>()
+  for item in items {
+    right = item.right_to_match else continue
+    if priority < right.priority { rights.push_unique(right) }
+  }
+
+  rights
 }

@@ -67,18 +67,18 @@ pub spec fn Right.takes_in(self, item: Item) -> Bool {
   }
 }
 
-// Whether a turn that opens `now` lasts as long as the longest of the rights that it's under.
+// Whether a turn that opens `now` lasts as long as the longest of the rights that bear on it.
 pub spec fn Turn.has_full_time(self, rights: [Right], now: Moment) -> Bool {
   (any right in rights {
-    @is_under(right) and @deadline == now + 24h * right.terms.days_to_answer
+    right.bears_on(@sponsor, @items) and @deadline == now + 24h * right.terms.days_to_answer
   })
     and every right in rights {
-      if @is_under(right) { @deadline >= now + 24h * right.terms.days_to_answer }
+      if right.bears_on(@sponsor, @items) { @deadline >= now + 24h * right.terms.days_to_answer }
     }
 }
 
-spec fn Turn.is_under(self, right: Right) -> Bool {
-  right.sponsor == @sponsor and any item in @items { right.takes_in(item) }
+spec fn Right.bears_on(self, sponsor: Str, items: [Item]) -> Bool {
+  @sponsor == sponsor and any item in items { @takes_in(item) }
 }
 
 // Whether the holder of `right` has yet to be asked about `item`. It needn't be if the buyer's own
@@ -237,6 +237,15 @@ pub fn Round.next_turn(self, bid: Bid, rights: [Right], now: Moment, new_id: Str
 // `first` brought the turn, but any right of its holder's that takes in one of the items may give
 // more time.
 fn longest_days(first: Right, items: [Item], rights: [Right]) -> Days {
+  claim result >= first.terms.days_to_answer
+  claim result == first.terms.days_to_answer or any right in rights {
+    right.bears_on(first.sponsor, items) and result == right.terms.days_to_answer
+  }
+
+  claim every right in rights {
+    if right.bears_on(first.sponsor, items) { result >= right.terms.days_to_answer }
+  }
+
   var days = first.terms.days_to_answer
   for right in rights {
     if right.sponsor == first.sponsor

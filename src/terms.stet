@@ -32,11 +32,26 @@ pub fn Item.is_no_better_than(self, other: Item) -> Bool {
 pub fn divides(parts: [Item], wholes: [Item]) -> Bool {
   claim result == is_division(parts, wholes)
 
-  parts.all(part => wholes.any(whole => part.is_part_of(whole))) and wholes.all(whole => {
-    own = parts.filter(part => part.is_part_of(whole))
-    own.sum(part => part.price.units) == whole.price.units
-      and scope.covers(own.flat_map(part => copy part.scopes), whole.scopes)
-  })
+  parts.all(part => wholes.any(whole => part.is_part_of(whole)))
+    and wholes.all(whole => whole.is_made_up_by(parts))
+}
+
+fn Item.is_made_up_by(self, parts: [Item]) -> Bool {
+  claim result == @is_whole_in(parts)
+
+  own = parts.filter(part => part.is_part_of(self))
+  prove own == parts.filter(part => part.lies_in(self))
+  covered = own.flat_map(part => copy part.scopes)
+  prove every spot: Spot {
+    reaches(covered, spot) == any part in own { reaches(part.scopes, spot) }
+  }
+
+  prove every spot: Spot {
+    reaches(covered, spot)
+      == any part in parts { part.lies_in(self) and reaches(part.scopes, spot) }
+  }
+
+  own.sum(part => part.price.units) == @price.units and scope.covers(covered, @scopes)
 }
 
 fn Item.is_part_of(self, whole: Item) -> Bool {
@@ -50,18 +65,22 @@ fn Item.is_part_of(self, whole: Item) -> Bool {
 pub spec fn is_division(parts: [Item], wholes: [Item]) -> Bool {
   (every part in parts {
     any whole in wholes { part.lies_in(whole) }
-  })
-    and every whole in wholes {
-      parts.filter(part => part.lies_in(whole)).sum(part => part.price.units) == whole.price.units
-        and every spot: Spot {
-          if reaches(whole.scopes, spot) {
-            any part in parts { part.lies_in(whole) and reaches(part.scopes, spot) }
-          }
-        }
+  }) and every whole in wholes { whole.is_whole_in(parts) }
+}
+
+// Whether those of `parts` that lie in this item cover it, and add up to its price.
+spec fn Item.is_whole_in(self, parts: [Item]) -> Bool {
+  opaque
+  parts.filter(part => part.lies_in(self)).sum(part => part.price.units) == @price.units
+    and every spot: Spot {
+      if reaches(@scopes, spot) {
+        any part in parts { part.lies_in(self) and reaches(part.scopes, spot) }
+      }
     }
 }
 
 spec fn Item.lies_in(self, whole: Item) -> Bool {
+  opaque
   @exclusive == whole.exclusive and @right_to_match == whole.right_to_match and every spot: Spot {
     if reaches(@scopes, spot) { reaches(whole.scopes, spot) }
   }
