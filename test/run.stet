@@ -9,7 +9,8 @@ data Session is Json { token: Text }
 data Invitation is Json { code: Text }
 data WaiverRequest is Json { overlap: List<json.RawJson> }
 data Conflict { sponsor: Text }
-data Clearance { conflicts: List<Conflict> }
+data Outranked { contract: Text }
+data Clearance { conflicts: List<Conflict>, outranks: List<Outranked> }
 data Deal is Json { id: Text, stage: Text, waiting_for: Text?, clearance: Clearance? }
 
 const contracts = 500
@@ -33,8 +34,9 @@ fn start() -> exec.Child {
   server
 }
 
+// The largest clearance here takes 37 MB.
 fn send(client: web.Client, path: Url, body: Str = "\{}") -> web.Response {
-  client.post(path, :json(copy body))
+  client.request(path, web.Request { method: "POST", body: :json(copy body), max_body: 64 << 20 })
 }
 
 fn log_in(url: Url, name: Str) -> web.Client {
@@ -62,6 +64,39 @@ fn item(scopes: [Text]) -> Text {
   "\{\"scopes\":[{scopes.join(",")}],\"exclusive\":true,\"price\":100000000000}"
 }
 
+fn item_with_right(own: Str, rights: [Text], priority: Int) -> Text {
+  right = "\{\"scopes\":[{rights.join(",")}],\"priority\":{priority},\"days_to_answer\":365}"
+  "\{\"scopes\":[{own}],\"exclusive\":true,\"price\":1,\"right_to_match\":{right}}"
+}
+
+data Staff { sales: web.Client, lawyer: web.Client, board: web.Client }
+
+// Takes a draft that nobody has to waive or be asked about all the way to its signature.
+fn Staff.sign(self, id: Str, ahead_of: List<Text> = []) {
+  approval = json.object().put("version", 1).put("ahead_of", ahead_of).finish()
+  _ = send(@sales, "/deals/{id}/submit")
+  _ = send(@lawyer, "/deals/{id}/approve", approval)
+  _ = send(@board, "/deals/{id}/approve", approval)
+  _ = send(@sales, "/deals/{id}/sign")
+}
+
+// Each item of the largest deal goes ahead of each of the holder's rights to match.
+fn outrank_everyone(staff: Staff) {
+  var ids = List<Text>()
+  for n in 0..contracts {
+    held = item_with_right(scope("/c{n}", 2000, 2000), [scope("/c{n}", 2040, 2049)], 2)
+    id = enter(staff.sales, "holder", [held]).id
+    staff.sign(id)
+    ids.push(id)
+  }
+
+  rights = List.filled_by(scopes_per_item - 1, k => scope("/", 2040 + k, 2040 + k))
+  items = List.filled_by(max_items, n => item_with_right(scope("/c{n}", 2001, 2001), rights, 1))
+  deal = enter(staff.sales, "bidder", items)
+  if deal.clearance?.outranks.size != max_items * contracts { panic("a contract isn't outranked") }
+  staff.sign(deal.id, ids)
+}
+
 fn enter(sales: web.Client, sponsor: Str, items: [Text]) -> Deal {
   send(
     sales,
@@ -83,20 +118,22 @@ fn main() {
   url = settings.url("URL") else panic("URL isn't set")
   var server = start()
   admin = log_in(url, "admin")
-  (sales, lawyer, board) =
-    (hire(url, admin, "sales"), hire(url, admin, "lawyer"), hire(url, admin, "board"))
+  staff = Staff {
+    sales: hire(url, admin, "sales"),
+    lawyer: hire(url, admin, "lawyer"),
+    board: hire(url, admin, "board"),
+  }
+
+  sales = staff.sales
   for id in ["holder", "bidder"] {
     _ = send(sales, "/sponsors", json.object().put("id", id).put("name", id).finish())
   }
 
   for n in 0..contracts {
     entry = json.object().put("kind", "category").put("path", "/c{n}").put("name", "Category")
-    _ = send(lawyer, "/catalog", entry.finish())
+    _ = send(staff.lawyer, "/catalog", entry.finish())
     id = enter(sales, "holder", [item([scope("/c{n}", 2025 + n % 4, 2028 + n % 3)])]).id
-    _ = send(sales, "/deals/{id}/submit")
-    _ = send(lawyer, "/deals/{id}/approve", `{"version":1}`)
-    _ = send(board, "/deals/{id}/approve", `{"version":1}`)
-    _ = send(sales, "/deals/{id}/sign")
+    staff.sign(id)
   }
 
   widest = enter(sales, "bidder", [item([scope("/", 1900, 2999)])])
@@ -123,7 +160,11 @@ fn main() {
         or not waive(holder, id, [scope("/", 1900, 2999)]).is_empty() {
       panic("the wrong part was waived")
     }
+
+    _ = send(sales, "/deals/{id}/withdraw")
   }
+
+  outrank_everyone(staff)
 
   if exec.stop(server, :term, 10s) is not :exited(0) { panic("the server didn't stop cleanly") }
 }
