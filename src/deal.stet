@@ -206,6 +206,10 @@ pub spec fn Deal.is_cleared(self, contracts: [Contract]) -> Bool {
 pub fn Deal.next_step(self, contracts: [Contract]) -> Step? {
   claim (result is none) == not @stage.is_open
   claim (result == :submission) == (@stage is :draft)
+  claim (result == :split)
+    == (@stage is :submitted
+      and @signed_on is none
+      and @round.needs_split(@bid, rounds.rights_in(contracts)))
 
   spec has_lawyer = @stands_on(@approvals.lawyer, contracts)
   spec has_board = @stands_on(@approvals.board, contracts)
