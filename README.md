@@ -5,7 +5,8 @@ it has already sold, and runs the rounds in which current sponsors may match an 
 
 Sales enters a deal, and is shown its exact overlaps and a version that avoids them. Once it's
 submitted, sponsors with a right to match answer in priority order, and sponsors whose rights it
-overlaps may waive. The lawyer and then the board approve what survives, and sales signs it.
+overlaps may waive. The lawyer and then the board approve what survives, and sales signs it. A match
+binds the club, and a place ahead of an older right to match is sold only if both approvals say so.
 
 ## Running it
 
@@ -82,16 +83,27 @@ Paths come from the catalog, and `/` is everything. For an exception to an excep
 | Sales, lawyer, board | `GET /deals?stage=&from=&limit=`, `GET /deals/:id` | Signed deals are the contracts |
 | Sales | `POST /deals`, `PUT /deals/:id` | `sponsor` and `items`; `version` and `items` |
 | Sales | `POST /deals/:id/submit`, `/sign`, `/withdraw` | |
-| Lawyer, board | `POST /deals/:id/approve`, `/reject` | The `version` that they read |
+| Lawyer, board | `POST /deals/:id/approve`, `/reject` | The `version` that they read. An approval may have `ahead_of`, a list of contract ids |
 | Sponsor | `GET /offers`, `POST /offers/:id/match`, `/decline` | An offer has `items` and a `deadline` |
 | Sponsor | `GET /waiver-requests`, `POST /waiver-requests/:id/waive` | `scopes`, which may be part of the request's `overlap` |
 
-An open deal's `waiting_for` is `submission`, `split`, `match_round`, `waivers`, `lawyer`, `board` or
-`signature`, and a step out of turn gets 409. Entering, revising or reading one also gives its
-`clearance`: its `conflicts`, a `proposal` that can be sent back as its `items`, who is `to_be_asked`,
-the `splits` that it needs where an item lies only partly within a right to match, and any
-`unconfirmed_contracts`. Those are existing contracts in its way that are recorded but still open, and
-signing it gets 409 while there are any.
+An open deal's `waiting_for` is `submission`, `split`, `match_round`, `waivers`, `lawyer`, `board`,
+`earlier_deals` or `signature`, and a step out of turn gets 409. Entering, revising or reading one also
+gives its `clearance`:
+
+| Field | What it has |
+|-|-|
+| `conflicts` | Its overlaps with signed contracts |
+| `proposal` | Its items without those, which can be sent back as its `items` unless it's a match or an existing contract |
+| `to_be_asked` | The sponsors that have yet to be asked to match it |
+| `splits` | How to divide each item that lies only partly within a right to match |
+| `outranks` | An `item`, `contract`, `sponsor` and `overlap` wherever it grants a right to match ahead of another sponsor's. An approval gets 409 `outranks` unless its `ahead_of` names each of these contracts, and `approvals.lawyer.ahead_of` and `approvals.board.ahead_of` then show them |
+| `unconfirmed_contracts` | The recorded, open contracts that it runs into or would outrank. Signing gets 409 `unconfirmed_contract` |
+| `matches_ahead` | The open matches that hold it up. Signing gets 409 `held_by_match` |
+
+A deal that a sponsor made by matching has `matched_from`. Revising or withdrawing it gets 409
+`binding_match`, except that sales may divide its items while it waits for `split`. Revising or
+withdrawing an existing contract gets 409 `signed_on_paper`. The lawyer or the board may reject either.
 
 ## What's proved, and what isn't
 **Proved of the saved deals,** for every route and job, including any that's added later:
@@ -100,10 +112,19 @@ signing it gets 409 while there are any.
 - A deal is signed only with both approvals, with every overlap waived by its holder, and once each
   sponsor with a right to match has passed on those terms, at that price or less. The exceptions are a
   sponsor behind the buyer's own right, and an existing contract, which only the lawyer can record.
-- No new deal is signed while it runs into an existing contract that's recorded but still open.
+- No new deal is signed while it runs into, or would outrank, an existing contract that's recorded but
+  still open.
 - Each submitted deal has the turn that's due, unless an item needs a split. That turn has just the
   items that its sponsor may still match, all wholly within its right, and nobody ahead is still
-  waiting. It opens with all the days that the right gives.
+  waiting. It opens with the longest time among that sponsor's rights that take in any of its items.
+- A new deal that grants a right to match over another sponsor's signed one, with a lower priority
+  number, is signed only if both approvals name that contract.
+- A match names the deal that it came from. Its items change only if the sponsor whose turn it is takes
+  them, or by a division while it waits for a split: each part lies in an item and has its terms, and
+  the parts that lie in an item cover it and add up to its price.
+- While a match is open, no other sponsor's deal that overlaps it, where either is exclusive, is signed,
+  except an existing contract or a match with a lower id.
+- A match or an existing contract is never withdrawn, and only the lawyer or the board rejects a deal.
 - No pass outlasts a lower price for any item of its deal, so those sponsors are asked again.
 - Approvals come from the lawyer and then the board, and new items clear both. A waiver comes from the
   sponsor itself, and so does a pass, or else from its deadline. A new deal has passes only if it's a
@@ -112,12 +133,17 @@ signing it gets 409 while there are any.
 
 The first and the fourth are proved by starting from an empty store, and nothing checks them as the
 server runs. So they say nothing of deals that an earlier version saved. The rest, apart from the
-order of the approvals, are also checked on every write.
+order of the approvals, are also checked on every write. A match that an earlier version saved has no
+`matched_from`, and doesn't count as one.
 
 **Proved of the functions that decide:**
 - One path lies below another just when it begins with the same whole steps, and paths form a tree.
 - The conflicts are exactly the overlaps. The proposal is each item less what's blocked, with its
   price, exclusivity and right to match. The splits cut each item that needs one at the right's edge.
+- What a bid outranks is found exactly. An approval keeps just the contracts that are outranked when it's
+  given, and a deal that comes to outrank another needs the lawyer again, and then the board.
+- The matches ahead of a deal are exactly those that hold it up, and an exact division of a match that
+  waits for a split is accepted.
 - Deals are checked against exactly the signed contracts, each with the date that it ranks by. No two
   contracts are level in priority.
 - A match gives the sponsor the turn's items and their passes, and leaves the bidder all the rest. No
@@ -139,5 +165,7 @@ what a list of scopes reaches, and not how it's divided or ordered, or what an i
 read, and sends back what those functions return; who may call each route; that no whole reply shows a
 sponsor more; that a waiver request's wording depends on the overlap alone; how a waiver's detail is
 counted, and that a partial waiver of an ordinary size is accepted; the checks on a request's items and
-names; whether a deal is said to wait for a split, the round or waivers; that the job runs at each
-deadline; that ids sort in the order of entry; and races, crashes and disk faults.
+names, which keep the parts of a division from being empty or overlapping; whether a deal is said to wait
+for the round, waivers or earlier deals; which 409 a refusal to the club gets; that the job runs at
+each deadline; that ids sort in the order of entry, so that the earlier match has the lower one; and
+races, crashes and disk faults.
