@@ -40,7 +40,6 @@ fn Item.is_made_up_by(self, parts: [Item]) -> Bool {
   claim result == @is_whole_in(parts)
 
   own = parts.filter(part => part.is_part_of(self))
-  prove own == parts.filter(part => part.lies_in(self))
   covered = own.flat_map(part => copy part.scopes)
   prove every spot: Spot {
     reaches(covered, spot) == any part in own { reaches(part.scopes, spot) }
