@@ -1,12 +1,9 @@
 # Notes
 
 ## Open questions about the spec
-- **May sales price the parts of a matched item as it likes?** Yes, so long as they add up. So it can
-  offer the sponsor ahead its part for R$0, and leave the one that matched with the rest at the whole
-  price. Only the approvals stand in the way. The alternative is to ask that sponsor to accept the prices.
-- **If a sponsor ahead matches a matched deal, how early is its match?** It counts from when that
-  sponsor answered, so it waits for any match that was made in between. The alternative is for it to
-  take the place of the match that it came from.
+- **Does a deal belong in a release's `open_deals` if only the right to match that it grants overlaps what's
+  taken?** No: an item overlaps by its own scopes, as it does everywhere else. So the approvers aren't
+  shown a deal whose only gain is that it stops outranking the contract. The alternative is to list it too.
 
 ## Rules that must always hold
 1. Nobody is signed over my exclusive right unless I have waived the whole overlap.
@@ -17,12 +14,16 @@
 4. If the price is lowered after I decline, I get a new turn.
 5. As a sponsor, I see only the terms that I'm entitled to match, and where a deal runs into my
    own rights.
-6. Nothing is signed unless the lawyer and then the board approved those very terms, and what's signed
-   never changes.
+6. Nothing is signed unless the lawyer and then the board approved those very terms, and the items and prices
+   that were signed never change.
 7. Sales can't change the terms that I matched, or withdraw them. While my match is open, nobody else is
    signed over it, except by an earlier match or an existing contract.
 8. No new deal is signed ahead of my right to match unless the lawyer and the board each named my
    contract.
+9. My contract loses a right only by a release that names it, which the lawyer and then the board
+   approved, and which I consented to unless the lawyer entered it for cause.
+10. What I still hold is protected by all of these rules. What I've lost blocks nobody, and shows me no
+    offer.
 
 ## Other rules
 - A category, territory or team is more than its listed children, so it includes those added later.
@@ -65,10 +66,13 @@
 - A match moves those items to a new deal for that sponsor, listed in `matched_deals`. The bidder keeps
   the rest, and a deal with nothing left is closed as `matched`. Waivers and approvals don't move.
 - That new deal shows `matched_from`, and revising or withdrawing it gets 409 `binding_match`. The lawyer
-  or the board may still reject it, and a sponsor ahead may still match it. A match that an earlier
-  version saved has no `matched_from`, and stays an ordinary deal.
+  or the board may still reject it, and a sponsor that's owed a turn may still match it. A match that an
+  earlier version saved has no `matched_from`, and stays an ordinary deal.
+- A match of a matched deal counts from when that sponsor answered, so it waits for any match that was
+  made in between.
 - Whenever a match waits for a split, sales may divide its items. Each part keeps its item's exclusivity
   and its right to match, as written, and an item's parts cover exactly that item and add up to its price.
+  Sales prices the parts as it likes, even at R$0, and only the approvals check those prices.
 - An open match holds up any deal of another sponsor that overlaps it where either is exclusive, even
   while it waits for that very sponsor's waiver. It doesn't hold up an earlier match, or an existing
   contract.
@@ -82,6 +86,24 @@
   revisions, even one that makes the deal exclusive, and can't be taken back. The holder keeps its right,
   so a later deal needs waivers from both sponsors.
 - The lawyer or the board may reject an open deal at any time, and that's final.
+- A release takes rights out of one signed contract for good, once the board has approved it. An open one
+  changes nothing. A contract has one open release at most, and a release can't be edited.
+- An agreed release takes its `scopes` from every item of the contract, and its `match_scopes` from every
+  right to match. An item with no scopes left still has its right to match, and the other way round.
+- A release for cause takes everything from its season on, even a season that's past. Its sponsor can
+  read it, but has no say, and sales can't withdraw it.
+- A sponsor's consent has no deadline, and can't be taken back. Sales may withdraw an agreed release even
+  if the lawyer entered it.
+- A sponsor sees its release from the moment that it's entered, with the reason as it was written, and the
+  names of those who took each step.
+- `open_deals` has drafts and unconfirmed existing contracts too, whether or not anything is exclusive.
+- Conflicts, proposals, waiver requests, splits, turns and `outranks` go by what a contract still holds.
+  Its priority and date stay. A contract that an earlier version saved holds all that it signed.
+- Open deals follow a release at once. A turn that loses its items closes without a pass, and one that's
+  still due with the same items keeps its id and deadline. Passes, waivers and approvals stay.
+- If a buyer loses the right that put it ahead, the sponsors behind are asked about its open deals, even
+  matched or approved ones. Its matches still bind the club, even after a release for cause, so they hold
+  up other deals until they're signed, matched away or rejected.
 - One approval from anyone in the role counts for the lawyer, or for the board.
 - Once someone has joined, their role is for good. The admin's own account sees no deals. An invitation
   lasts a week, and a second one for the same name replaces its code and its role. For a forgotten

@@ -105,6 +105,10 @@ A deal that a sponsor made by matching has `matched_from`. Revising or withdrawi
 `binding_match`, except that sales may divide its items while it waits for `split`. Revising or
 withdrawing an existing contract gets 409 `signed_on_paper`. The lawyer or the board may reject either.
 
+**Only the approvals check the prices of a divided match.** The parts have to add up, but sales may
+price one at R$0 for the sponsor ahead, and leave the sponsor that matched with the rest at the whole
+price. So the lawyer and the board should read each part's price.
+
 ## What's proved, and what isn't
 **Proved of the saved deals,** for every route and job, including any that's added later:
 - No two signed deals of different sponsors share anything that either has exclusively, unless one of
