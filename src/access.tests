@@ -35,6 +35,7 @@ test "each route is for just the roles that README.md names" with scenarios {
       ("POST /deals/none/withdraw", "", "sales"),
       ("POST /deals/none/approve", `{"version":1}`, "lawyer board"),
       ("POST /deals/none/reject", `{"version":1}`, "lawyer board"),
+      ("GET /contracts", "", "sponsor"),
       ("GET /offers", "", "sponsor"),
       ("POST /offers/none/match", "", "sponsor"),
       ("POST /offers/none/decline", "", "sponsor"),

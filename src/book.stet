@@ -9,6 +9,7 @@ import server/store
 import ./access { Delegate, Employee }
 import ./conflicts { Bid }
 import ./deal { Approvals, Deal, Refusal, Stage, Step }
+import ./holdings { Holding }
 import ./rounds { Right, Turn }
 import ./scope { Scope, Spot, reaches }
 import ./state { Person }
@@ -124,6 +125,22 @@ pub fn Book.change(
 }
 
 // ## For a sponsor
+
+// All that a sponsor is shown of its own signed contract.
+pub data OwnContract is Json { id: Text, items: List<Item>, holds: List<Holding> }
+
+pub fn Book.own_contracts(self, delegate: Delegate) -> List<OwnContract> {
+  claim every own in result {
+    @deals.row(own.id) is some(deal)
+      and deal.stage is :signed
+      and deal.bid.sponsor == delegate.sponsor
+      and own.items == deal.bid.items
+  }
+
+  @in_stage(:signed)
+    .filter(((_, deal)) => deal.bid.sponsor == delegate.sponsor)
+    .map(((id, deal)) => OwnContract { id, items: deal.bid.items, holds: deal.holds() })
+}
 
 // All that a sponsor learns of a deal that it may match. The id is the turn's.
 pub data Offer is Json { id: Text, items: List<Item>, deadline: Moment }

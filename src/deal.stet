@@ -4,6 +4,7 @@ import time
 import server/store
 import ./canonical
 import ./conflicts { Bid, Waiver }
+import ./holdings { Holding }
 import ./names { SponsorId }
 import ./ranks { Outranked }
 import ./rounds { Pass, Right, Round, Turn }
@@ -54,6 +55,8 @@ pub data Approvals is Json { lawyer: Approval? = none, board: Approval? = none }
 // - `signed_on` marks a contract that was signed on paper before it was entered. It has no round.
 // - `matched_from` marks a deal that a sponsor made by matching that one. It binds the club.
 // - `matched_deals` has the ids of the deals that sponsors made by matching parts of this one.
+// - `releases` has the ids of those that took rights out of it once it was signed, and `remaining`
+//   has what they left of its items.
 pub type Deal {
   pub readonly bid: Bid,
   pub readonly entered: Stamp,
@@ -65,13 +68,17 @@ pub type Deal {
   pub readonly approvals: Approvals = Approvals {},
   pub readonly closed: Stamp? = none,
   pub readonly matched_from: Text? = none,
+  pub readonly releases: List<Text> = [],
+  pub readonly remaining: List<Item>? = none,
 }
   claim @stage.is_open == (@closed is none)
   claim if @round.turn is not none { @stage is :submitted and @signed_on is none }
   claim if @approvals.board is not none { @approvals.lawyer is not none }
   claim if @stage is :signed { @approvals.board is not none }
+  claim if @stage is not :signed { @releases.is_empty() and @remaining is none }
 
-  // An approval is for the very terms that were shown, and a closed deal is final.
+  // An approval is for the very terms that were shown, and a closed deal is final, apart from
+  // what it still holds.
   claim every method {
     if @bid.items != old @bid.items { @approvals == Approvals {} and @version > old @version }
   }
@@ -81,7 +88,7 @@ pub type Deal {
       and @matched_from == old @matched_from
   }
   claim every method {
-    if not (old @stage).is_open { self == old self }
+    if not (old @stage).is_open { @differs_only_in_holdings(old self) }
   }
 
 pub Deal is store.Row
@@ -100,21 +107,43 @@ pub fn Deal.on_paper(
   Deal { ..Deal(sponsor, items, entered), signed_on, stage: :submitted }
 }
 
+// Returns its items, without what releases have taken.
+pub fn Deal.held_items(self) -> read List<Item> { @remaining else @bid.items }
+
+pub fn Deal.holds(self) -> List<Holding> { @held_items().map(item => holdings.of_item(item)) }
+
+// Takes `cut` out of what this contract holds, for good.
+pub fn Deal.give_up(edit self, cut: Holding, release_id: Str) {
+  require @stage is :signed
+  claim holdings.are_left_of(@held_items(), (old self).held_items(), cut)
+  claim @releases == old @releases + [release_id]
+
+  @remaining = holdings.without(@held_items(), cut)
+  @releases.push(release_id)
+}
+
+pub fn Deal.differs_only_in_holdings(self, earlier: Deal) -> Bool {
+  (@bid, @stage, @version, @round) == (earlier.bid, earlier.stage, earlier.version, earlier.round)
+    and (@entered, @signed_on, @closed) == (earlier.entered, earlier.signed_on, earlier.closed)
+    and (@matched_from, @matched_deals) == (earlier.matched_from, earlier.matched_deals)
+    and @approvals == earlier.approvals
+}
+
 // Whether `contract` is what this deal became, with the date that it ranks by.
 pub spec fn Deal.became(self, id: Str, contract: Contract) -> Bool {
   @stage is :signed
     and contract.id == id
     and contract.sponsor == @bid.sponsor
-    and contract.items == @bid.items
+    and contract.items == @held_items()
     and @ranks_from(contract.signed_at)
 }
 
-// Whether `right` is a right to match that this deal gave when it was signed.
+// Whether `right` is what this signed deal still holds of a right to match.
 pub spec fn Deal.grants(self, right: Right) -> Bool {
   @stage is :signed
     and right.sponsor == @bid.sponsor
     and @ranks_from(right.since)
-    and any item in @bid.items { item.right_to_match == right.terms }
+    and any item in @held_items() { item.right_to_match == right.terms }
 }
 
 spec fn Deal.ranks_from(self, moment: Moment) -> Bool {
@@ -127,7 +156,7 @@ pub fn Deal.contract(self, id: Str) -> Contract {
 
   signed = @closed else panic("a signed deal is closed")
   signed_at = @signed_on.map(date => date.start_of_day()) else signed.at
-  Contract { id, sponsor: @bid.sponsor, items: @bid.items, signed_at }
+  Contract { id, sponsor: @bid.sponsor, items: @held_items(), signed_at }
 }
 
 // Returns the contract that this records, if it has yet to be confirmed or thrown out.
@@ -312,6 +341,7 @@ pub spec fn Deal.differs_only_in_turn(self, earlier: Deal) -> Bool {
     and (@bid, @stage, @version) == (earlier.bid, earlier.stage, earlier.version)
     and (@entered, @signed_on, @closed) == (earlier.entered, earlier.signed_on, earlier.closed)
     and (@matched_from, @matched_deals) == (earlier.matched_from, earlier.matched_deals)
+    and (@releases, @remaining) == (earlier.releases, earlier.remaining)
     and @approvals == earlier.approvals
 }
 

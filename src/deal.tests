@@ -120,3 +120,15 @@ test "deals with the same overlap ask for a waiver in the same words" (
   expect asked_of_rival([scope.without(whole, edge), scope.overlap(edge, whole)], held) == asked
   expect asked_of_rival([scope.overlap(held, whole.reversed())], held) == asked
 }
+
+test "a contract that gives something up keeps its terms as signed, and its date" {
+  var deal = approved()
+  deal.sign([], stamp_of("sara"))
+  whole = deal.contract("c")
+  deal.give_up(Holding { scopes: [scope_of("/", first: 2029)], match_scopes: [] }, "first")
+  deal.give_up(Holding { scopes: [scope_of("/", last: 2027)], match_scopes: [] }, "second")
+
+  left = item_of(scope_of("/drinks/beer", first: 2028, last: 2028))
+  expect deal.contract("c") == Contract { ..whole, items: [left] }
+  expect deal.bid.items == beer() and deal.releases == ["first", "second"]
+}

@@ -8,6 +8,7 @@ import ./access { Action, Employee }
 import ./catalog
 import ./conflicts { Conflict, Waiver }
 import ./deal { Approvals, Deal, Refusal, Stage, Step }
+import ./holdings { Holding }
 import ./names { SponsorId }
 import ./ranks { Outranked }
 import ./rounds { Round, Split }
@@ -38,7 +39,8 @@ data Clearance {
   matches_ahead: List<Text>,
 }
 
-// A closed deal has no `waiting_for` or `clearance`.
+// A closed deal has no `waiting_for` or `clearance`, and only a signed one has `releases` and
+// `holds`.
 data DealView is Json {
   id: Text,
   sponsor: SponsorId,
@@ -54,6 +56,8 @@ data DealView is Json {
   waivers: List<Waiver>,
   approvals: Approvals,
   closed: Stamp?,
+  releases: List<Text>?,
+  holds: List<Holding>?,
   clearance: Clearance? = none,
 }
 
@@ -74,6 +78,8 @@ fn view(state: State, employee: Employee, id: Str) -> DealView {
     waivers: deal.bid.waivers,
     approvals: deal.approvals,
     closed: deal.closed,
+    releases: if deal.stage is :signed { deal.releases } else { none },
+    holds: if deal.stage is :signed { deal.holds() } else { none },
   }
 }
 

@@ -1,15 +1,16 @@
-// The routes by which a sponsor sees what's asked of it, and answers.
+// The routes by which a sponsor sees its contracts and what's asked of it, and answers.
 import json { Json }
 import server/http { Request, Response, SignedIn }
 import server/jobs
 import server/verbs { Verbs }
 import ./access
-import ./book { Offer, WaiverRequest }
+import ./book { Offer, OwnContract, WaiverRequest }
 import ./catalog
 import ./scope { Scope }
 import ./state { database }
 
 pub fn add_routes(edit router: http.Router<Text>) {
+  router.read("GET /contracts", list_contracts)
   router.read("GET /offers", list_offers)
   router.write("POST /offers/:id/match", match_offer)
   router.write("POST /offers/:id/decline", decline)
@@ -21,6 +22,14 @@ pub fn add_routes(edit router: http.Router<Text>) {
       state => state.book.deadlines(),
       (state, tx, id) => state.book.lapse(edit tx, id),
     )
+  })
+}
+
+data Contracts is Json { contracts: List<OwnContract> }
+
+fn list_contracts(caller: SignedIn<Text>, request: Request) -> Contracts {
+  database.read(request, state => {
+    Contracts { contracts: state.book.own_contracts(access.delegate(state, caller)) }
   })
 }
 

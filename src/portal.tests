@@ -2,11 +2,12 @@ import json
 import tasks
 import server/scenarios { TestClient, becomes_true, day, kill, move_clock, start, wait }
 import ./club {
-  Club, after, answer, each_delay, has_turn, matched_deal, new_sponsor, open_club, record,
+  Club, after, answer, each_delay, has_turn, id_of, matched_deal, new_sponsor, open_club, record,
   send_waiver, turn_of, with_server,
 }
 import ./samples { item_of, matchable, scope_of }
 import ./terms { Item, Price }
+import ./holdings { Holding }
 
 // Runs a scene in which the brewer may match beer first, and cola may then match any drink.
 fn with_matchers(scene: fn(Club, TestClient, TestClient)) {
@@ -398,5 +399,28 @@ test "sales can't withdraw an existing contract, but the lawyer or the board can
     decider = if each(true, false) { club.lawyer } else { club.board }
     expect decider.post("{contract}/reject", `{"version":1}`).status() == 200
     expect club.sales.post("{deal}/sign", "").text_at("stage") == "signed"
+  })
+}
+
+test "a sponsor is shown its own signed contracts, which hold all that they signed" with scenarios {
+  with_server(() => {
+    club = open_club()
+    (brewer, rival) = (new_sponsor(club.admin, "brewer"), new_sponsor(club.admin, "rival"))
+    items: List<Item> = [banks(), matchable(scope_of("/drinks"), 1)]
+    contract = club.submit("brewer", items)
+    expect not club.sales.get(contract).contains("holds")
+    club.sign(contract)
+    _ = club.submit("brewer", [beer()])
+
+    holds: List<Holding> = [
+      Holding { scopes: items[0].scopes, match_scopes: [] },
+      Holding { scopes: items[1].scopes, match_scopes: [scope_of("/drinks")] },
+    ]
+
+    own = json.object().put("id", id_of(contract)).put("items", items).put("holds", holds).finish()
+    expect brewer.get("/contracts").json_at("contracts") == "[{own}]"
+    expect rival.get("/contracts").json_at("contracts") == "[]"
+    expect club.sales.get(contract).json_at("holds") == json.encode(holds)
+    expect club.sales.get(contract).json_at("releases") == "[]"
   })
 }

@@ -85,7 +85,7 @@ spec fn Item.lies_in(self, whole: Item) -> Bool {
   }
 }
 
-// A deal that has been signed.
+// A deal that has been signed. Its `items` have just what it still holds, which may be nothing.
 pub data Contract { id: Text, sponsor: SponsorId, items: List<Item>, signed_at: Moment }
 
 // Who did something, and when.
