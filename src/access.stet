@@ -14,6 +14,8 @@ pub type Action =
   | sell
   | decide
   | record_contract
+  | ask_for_release
+  | end_for_cause
 
 table may(action: Action, role: Role) -> Bool {
   :see_sponsors    | :admin or :sales or :lawyer or :board => true
@@ -23,6 +25,8 @@ table may(action: Action, role: Role) -> Bool {
   :see_deals       | :sales or :lawyer or :board           => true
   :sell            | :sales                                => true
   :decide          | :lawyer or :board                     => true
+  :ask_for_release | :sales or :lawyer                     => true
+  :end_for_cause   | :lawyer                               => true
   _                | _                                     => false
 }
 

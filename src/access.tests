@@ -35,6 +35,13 @@ test "each route is for just the roles that README.md names" with scenarios {
       ("POST /deals/none/withdraw", "", "sales"),
       ("POST /deals/none/approve", `{"version":1}`, "lawyer board"),
       ("POST /deals/none/reject", `{"version":1}`, "lawyer board"),
+      ("GET /releases/none", "", "sales lawyer board"),
+      ("POST /releases", `{"contract":"none","reason":"x","kind":"agreed"}`, "sales lawyer"),
+      (
+        "POST /releases",
+        `{"contract":"none","reason":"x","kind":"for_cause","from_season":2027}`,
+        "lawyer",
+      ),
       ("GET /contracts", "", "sponsor"),
       ("GET /offers", "", "sponsor"),
       ("POST /offers/none/match", "", "sponsor"),

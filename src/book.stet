@@ -1,6 +1,6 @@
-// All of the club's deals. The table is private, so the only ways to a deal are the methods here,
-// and each that shows one asks for someone whom access.stet has let in.
-part book_rules, book_invariants, book_privacy
+// All of the club's deals and releases. The tables are private, so the only ways to a row are the
+// methods here, and each that shows one asks for someone whom access.stet has let in.
+part book_releases, book_rules, book_invariants, book_privacy
 
 import error
 import json { Json }
@@ -10,6 +10,7 @@ import ./access { Delegate, Employee }
 import ./conflicts { Bid }
 import ./deal { Approvals, Deal, Refusal, Stage, Step }
 import ./holdings { Holding }
+import ./release as release_life { Reason, Release, Wanted }
 import ./rounds { Right, Turn }
 import ./scope { Scope, Spot, reaches }
 import ./state { Person }
@@ -35,7 +36,11 @@ DealIndexes is store.Indexes<Text, Deal> {
   }
 }
 
-pub type Book { deals: store.Table<Text, Deal, store.InMemory, DealIndexes> = store.Table() }
+pub type Book {
+  deals: store.Table<Text, Deal, store.InMemory, DealIndexes> = store.Table(),
+  releases: store.Table<Text, Release, store.InMemory, ReleaseIndexes> = store.Table(),
+}
+
 pub Book is store.Tables
 
 pub fn Book.new() -> Book { Book {} }

@@ -10,6 +10,22 @@ pub fn of_item(item: Item) -> Holding {
   Holding { scopes: item.scopes, match_scopes: item.right_to_match?.scopes else [] }
 }
 
+// Returns all that any of the items holds. The parts of a divided item all grant the same right,
+// which this lists once.
+pub fn of_all(items: [Item]) -> Holding {
+  claim every spot: Spot {
+    reaches(result.scopes, spot) == (any item in items { reaches(item.scopes, spot) })
+      and reaches(result.match_scopes, spot) == any item in items { may_match(item, spot) }
+  }
+
+  var match_scopes = List<Scope>()
+  for granted in items.flat_map(item => of_item(item).match_scopes) {
+    match_scopes.push_unique(granted)
+  }
+
+  Holding { scopes: items.flat_map(item => copy item.scopes), match_scopes }
+}
+
 // Returns each item without `cut`. An item or a right that has nothing left stays, with no scopes.
 pub fn without(items: [Item], cut: Holding) -> List<Item> {
   claim are_left_of(result, items, cut)

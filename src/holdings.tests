@@ -26,3 +26,9 @@ test "an item that a cut misses stays as it was written" {
   (banks, all) = (item_of(scope_of("/banks")), scope_of("/drinks"))
   expect without([drinks(), banks], Holding { scopes: [all], match_scopes: [all] })[1] == banks
 }
+
+test "a right that several items grant is held once" {
+  banks = Item { ..drinks(), scopes: [scope_of("/banks")] }
+  expect of_all([drinks(), banks])
+    == Holding { scopes: drinks().scopes + banks.scopes, match_scopes: [scope_of("/drinks")] }
+}

@@ -11,6 +11,7 @@ import ./accounts
 import ./catalog
 import ./deals
 import ./portal
+import ./releases
 import ./sponsors
 import ./state { database }
 
@@ -19,6 +20,7 @@ fn add_routes(edit router: http.Router<Text>) {
   catalog.add_routes(edit router)
   deals.add_routes(edit router)
   portal.add_routes(edit router)
+  releases.add_routes(edit router)
   sponsors.add_routes(edit router)
   router.health("/healthz", () => true)
 }

@@ -7,6 +7,7 @@ import ./club {
   Club, answer, deal_json, logged_in, new_employee, new_sponsor, open_club, send_waiver,
   with_server,
 }
+import ./release_scenes { agree }
 import ./samples { item_of, matchable, scope_of }
 
 fn with_club(scene: fn()) {
@@ -32,7 +33,9 @@ fn set_up_sponsor(name: Str) -> Customer {
   _ = club.lawyer.post("/catalog", entry.finish())
   own = scope_of("/{name}")
   sponsor = club.new_matcher(name, own, 1)
-  club.sign(club.submit(name, [item_of(own)]))
+  held = club.submit(name, [item_of(own)])
+  club.sign(held)
+  _ = agree(club.sales, held, [scope_of("/{name}", first: 2029)])
 
   _ = club.submit("bidder", [item_of(own)])
   _ = answer(sponsor, "match")
@@ -51,8 +54,14 @@ fn set_up_sponsor(name: Str) -> Customer {
   Customer {
     people: [sponsor],
     staff: [club.sales, club.lawyer, club.board, club.admin],
-    staff_only: ["/deals/*", "/existing-contracts", "/sponsors", "/people/*", "POST /catalog"],
-    refused: [(club.admin, "/deals/*"), (club.admin, "POST /existing-contracts")],
+    staff_only: [
+      "/deals/*", "/releases/*", "/existing-contracts", "/sponsors", "/people/*", "POST /catalog",
+    ],
+    refused: [
+      (club.admin, "/deals/*"),
+      (club.admin, "/releases/*"),
+      (club.admin, "POST /existing-contracts"),
+    ],
   }
 }
 

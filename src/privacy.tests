@@ -3,6 +3,7 @@ import json
 import server/scenarios { TestClient, anonymous }
 import server/two_worlds
 import ./club { Club, answer, deal_json, new_sponsor, open_club, send_waiver, with_server }
+import ./release_scenes { agree }
 import ./samples { item_of, matchable, scope_of }
 import ./terms { Item }
 
@@ -21,6 +22,7 @@ fn try_the_clubs_writes(club: Club, deal: Str, outsiders: [TestClient]) {
       outsider.put(deal, revision),
       outsider.post("{deal}/withdraw", ""),
       outsider.post("/existing-contracts", contract),
+      agree(outsider, deal, [scope_of("/")]),
       outsider.delete("/people/{person}"),
     ]
 

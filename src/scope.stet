@@ -27,6 +27,14 @@ pub spec fn reaches(scopes: [Scope], spot: Spot) -> Bool {
   any scope in scopes { scope.has(spot) }
 }
 
+// Returns everything, in this season and all later ones.
+pub fn all_from(first: Season) -> List<Scope> {
+  claim every spot: Spot { reaches(result, spot) == (spot.season >= first) }
+
+  all = Branch { within: tree.root }
+  [Scope { category: all, territory: all, team: all, seasons: Seasons { first, last: 2999 } }]
+}
+
 // How much it takes to write these down: one for each scope, and one for each exception.
 pub fn length(scopes: [Scope]) -> Int {
   claim result >= 0

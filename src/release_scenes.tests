@@ -1,0 +1,55 @@
+// Helpers for the scenes that release rights.
+import json
+import server/scenarios { Reply, TestClient }
+import ./club { Club, id_of, new_sponsor, open_club, with_server }
+import ./holdings { Holding }
+import ./samples { item_of, scope_of }
+import ./scope { Scope, Season }
+import ./terms { Days, Item, Priority, RightToMatch }
+
+// `below` is "" for all drinks, or a path below them such as "/beer".
+pub fn drinks(below: Str, first: Season = 2027, last: Season = 2033) -> Scope {
+  scope_of("/drinks{below}", first: first, last: last)
+}
+
+// Returns an item for `own` that grants a right to match within `right`.
+pub fn granting(own: Scope, right: Scope, priority: Priority, days: Days = 10) -> Item {
+  Item {
+    ..item_of(own),
+    right_to_match: RightToMatch { scopes: [right], priority, days_to_answer: days },
+  }
+}
+
+// Runs a scene in which the brewer has drinks in 2027-2030, and may match them until 2033. It gets
+// the brewer and its contract.
+pub fn with_brewer(priority: Priority = 1, scene: fn(Club, TestClient, Str)) {
+  with_server(() => {
+    club = open_club()
+    (brewer, _) = (new_sponsor(club.admin, "brewer"), new_sponsor(club.admin, "rival"))
+    contract = club.submit("brewer", [granting(drinks("", last: 2030), drinks(""), priority)])
+    club.sign(contract)
+    scene(club, brewer, contract)
+  })
+}
+
+pub fn agree(
+  author: TestClient,
+  contract: Str,
+  scopes: List<Scope>,
+  match_scopes: List<Scope> = [],
+) -> Reply {
+  body = json.object().put("contract", id_of(contract)).put("reason", "Sold its springs")
+  author.post(
+    "/releases",
+    body.put("kind", "agreed").put("scopes", scopes).put("match_scopes", match_scopes).finish(),
+  )
+}
+
+pub fn end_for_cause(author: TestClient, contract: Str, from_season: Int) -> Reply {
+  body = json.object().put("contract", id_of(contract)).put("reason", "Stopped paying")
+  author.post("/releases", body.put("kind", "for_cause").put("from_season", from_season).finish())
+}
+
+pub fn taken_by(release: Reply) -> Holding {
+  json.try_decode<Holding>(release.body) else panic("that's no release")
+}

@@ -1,0 +1,69 @@
+// Entering, deciding and seeing a release. What one does to the deals is in released.tests.
+import json
+import server/scenarios { TestClient }
+import ./club { Club, id_of, refusal }
+import ./release_scenes { agree, drinks, end_for_cause, taken_by, with_brewer }
+import ./samples { item_of, scope_of }
+
+test "a release shows just what it takes of what the contract holds" with scenarios {
+  with_brewer((club, _, contract) => {
+    author = if each(true, false) { club.sales } else { club.lawyer }
+    entered = agree(author, contract, [drinks("/water", 2027, 2028), drinks("/water", 2028, 2040)])
+    expect entered.status() == 201
+    expect taken_by(entered) == Holding { scopes: [drinks("/water", 2027, 2030)], match_scopes: [] }
+    expect (entered.text_at("stage"), entered.text_at("waiting_for")) == ("open", "sponsor")
+    expect club.board.get("/releases/{entered.text_at("id")}").body == entered.body
+  })
+}
+
+test "only the lawyer ends a contract for cause, which takes everything from a season on"
+    with scenarios {
+  with_brewer((club, _, contract) => {
+    expect end_for_cause(club.sales, contract, 2028).status() == 403
+    (first, scopes): (Season, List<Scope>) = each((2028, [drinks("", 2028, 2030)]), (2033, []))
+    entered = end_for_cause(club.lawyer, contract, first)
+    expect taken_by(entered) == Holding { scopes, match_scopes: [drinks("", first, 2033)] }
+    expect entered.text_at("waiting_for") == "lawyer" and entered.int_at("from_season") == first
+  })
+}
+
+test "a release needs something to take, from a signed contract that has no open release"
+    with scenarios {
+  with_brewer((club, _, contract) => {
+    for reply in [
+      agree(club.sales, contract, [scope_of("/banks")], [scope_of("/banks")]),
+      agree(club.sales, contract, [drinks("", 2031, 2033)]),
+      agree(club.sales, contract, []),
+      end_for_cause(club.lawyer, contract, 2034),
+    ] {
+      expect refusal(reply) == "nothing_to_release"
+    }
+
+    draft = club.enter("brewer", [item_of(scope_of("/banks"))])
+    expect refusal(agree(club.sales, draft, [scope_of("/")])) == "not_signed"
+    expect agree(club.sales, "/deals/none", [scope_of("/")]).text_at("error") == "unknown_contract"
+    expect agree(club.sales, contract, [], [drinks("/wine")]).text_at("error") == "not_in_catalog"
+
+    expect agree(club.sales, contract, [drinks("/water")]).status() == 201
+    expect refusal(agree(club.sales, contract, [drinks("/beer")])) == "release_open"
+    expect refusal(end_for_cause(club.lawyer, contract, 2027)) == "release_open"
+  })
+}
+
+test "a release has a reason of 1 to 1,000 characters, and just the fields of its kind"
+    with scenarios {
+  with_brewer((club, _, contract) => {
+    scopes = json.encode([drinks("/water")])
+    for (reason, fields, status) in [
+      ("", `"kind":"for_cause","from_season":2027`, 400),
+      ("ã".repeat(1001), `"kind":"for_cause","from_season":2027`, 400),
+      ("Why", `"kind":"for_cause"`, 400),
+      ("Why", "\"kind\":\"for_cause\",\"from_season\":2027,\"match_scopes\":{scopes}", 400),
+      ("Why", "\"kind\":\"agreed\",\"from_season\":2027,\"scopes\":{scopes}", 400),
+      ("ã".repeat(1000), "\"kind\":\"agreed\",\"scopes\":{scopes}", 201),
+    ] {
+      body = "\{\"contract\":\"{id_of(contract)}\",\"reason\":\"{reason}\",{fields}}"
+      expect club.lawyer.post("/releases", body).status() == status
+    }
+  })
+}
