@@ -75,6 +75,17 @@ fn find_delegate(state: State, user_id: Str) -> Delegate {
 
 pub fn Delegate.stamp(self, now: Moment) -> Stamp { Stamp { by: @name, at: now } }
 
+// Whoever reads releases. The club sees them all, and a sponsor sees its own.
+pub type Reader = club(Employee) | sponsor(Delegate)
+
+pub fn reader(state: State, caller: SignedIn<Text>) -> Reader {
+  if state.people.get(caller.id)?.role == :sponsor {
+    :sponsor(delegate(state, caller))
+  } else {
+    :club(employee(state, caller, :see_deals))
+  }
+}
+
 fn not_allowed() -> error.Error {
   error.forbidden("Your role can't do that.", code: "not_allowed")
 }

@@ -35,7 +35,8 @@ test "each route is for just the roles that README.md names" with scenarios {
       ("POST /deals/none/withdraw", "", "sales"),
       ("POST /deals/none/approve", `{"version":1}`, "lawyer board"),
       ("POST /deals/none/reject", `{"version":1}`, "lawyer board"),
-      ("GET /releases/none", "", "sales lawyer board"),
+      ("GET /releases", "", "sales lawyer board sponsor"),
+      ("GET /releases/none", "", "sales lawyer board sponsor"),
       ("POST /releases", `{"contract":"none","reason":"x","kind":"agreed"}`, "sales lawyer"),
       (
         "POST /releases",

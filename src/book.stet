@@ -6,7 +6,7 @@ import error
 import json { Json }
 import server/saved_state { Tx }
 import server/store
-import ./access { Delegate, Employee }
+import ./access { Delegate, Employee, Reader }
 import ./conflicts { Bid }
 import ./deal { Approvals, Deal, Refusal, Stage, Step }
 import ./holdings { Holding }

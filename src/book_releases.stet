@@ -1,18 +1,75 @@
 // The releases, each of which takes rights out of one signed contract.
 part of book
 
-data ReleaseIndexes { open_for: store.Index<Text> }
+data ReleaseIndexes {
+  stage: store.Index<Text>,
+  sponsor: store.Index<Text>,
+  sponsor_and_stage: store.Index<(Text, Text)>,
+  open_for: store.Index<Text>,
+}
 
 ReleaseIndexes is store.Indexes<Text, Release> {
   fn add_keys(edit self, _id: Text, release: Release) {
+    @stage.add(release.stage.name)
+    @sponsor.add(release.entry.sponsor)
+    @sponsor_and_stage.add((release.entry.sponsor, release.stage.name))
+
     // So a contract can't change under an open release, and what that shows stays exact.
     if release.stage is :open { @open_for.add_unique(release.entry.contract) }
   }
 }
 
+// ## For the club or a sponsor
+
+// Another sponsor's release gets 404.
+pub fn Book.release(self, reader: Reader, id: Str) -> Release {
+  claim succeeds
+    == (@releases.row(id) is some(release)
+      and if reader is :sponsor(delegate) { delegate.sponsor == release.entry.sponsor })
+  claim if succeeds { @releases.row(id) == result }
+
+  release = error.found(@releases.get(id))
+  if reader is :sponsor(delegate) and delegate.sponsor != release.entry.sponsor {
+    fail error.not_found()
+  }
+
+  release
+}
+
+// Lists the ids of the releases, newest first.
+pub fn Book.release_page(
+  self,
+  reader: Reader,
+  stage: release_life.Stage?,
+  cursor: Str,
+  limit: Int,
+) -> store.Page<Text> {
+  walk = match (reader, stage) {
+    (:sponsor(delegate), some(wanted)) =>
+      @releases.all_with_key(it => it.sponsor_and_stage, (delegate.sponsor, wanted.name))
+    (:sponsor(delegate), none) => @releases.all_with_key(it => it.sponsor, delegate.sponsor)
+    (:club(_), some(wanted)) => @releases.all_with_key(it => it.stage, wanted.name)
+    (:club(_), none) => return @releases.all().reversed().page(cursor, limit, (id, _) => copy id)
+  }
+
+  walk.reversed().page(cursor, limit, (id, _) => copy id)
+}
+
 // ## For the club
 
-pub fn Book.release(self, _: Employee, id: Str) -> Release { error.found(@releases.get(id)) }
+// Returns the ids of other sponsors' open deals that overlap what `release` takes, in the order of
+// entry.
+pub fn Book.open_deals(self, _: Employee, release: Release) -> List<Text> {
+  claim every id: Text {
+    result.has(id)
+      == (@deals.row(id) is some(deal) and deal.stage.is_open and release.bears_on(deal.bid))
+  }
+
+  (@in_stage(:draft) + @in_stage(:submitted))
+    .filter(((_, deal)) => release.bears_on(deal.bid))
+    .map(((id, _)) => copy id)
+    .sorted()
+}
 
 // Returns the new release's id.
 pub fn Book.add_release(

@@ -108,7 +108,7 @@ fn show(caller: SignedIn<Text>, request: Request, id: Str) -> DealView {
   )
 }
 
-type PageSize = Int where 1 <= it <= 200
+pub type PageSize = Int where 1 <= it <= 200
 data Wanted is http.Query { stage: Stage?, from: Text = "", limit: PageSize = 50 }
 data Summary { id: Text, sponsor: SponsorId, stage: Stage, price: Reais }
 data Summaries is Json { deals: List<Summary>, next: Text? }

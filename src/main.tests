@@ -55,7 +55,8 @@ fn set_up_sponsor(name: Str) -> Customer {
     people: [sponsor],
     staff: [club.sales, club.lawyer, club.board, club.admin],
     staff_only: [
-      "/deals/*", "/releases/*", "/existing-contracts", "/sponsors", "/people/*", "POST /catalog",
+      "/deals/*", "POST /releases", "/existing-contracts", "/sponsors", "/people/*",
+      "POST /catalog",
     ],
     refused: [
       (club.admin, "/deals/*"),

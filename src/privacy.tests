@@ -3,7 +3,7 @@ import json
 import server/scenarios { TestClient, anonymous }
 import server/two_worlds
 import ./club { Club, answer, deal_json, new_sponsor, open_club, send_waiver, with_server }
-import ./release_scenes { agree }
+import ./release_scenes { agree, path_of }
 import ./samples { item_of, matchable, scope_of }
 import ./terms { Item }
 
@@ -136,5 +136,43 @@ test "a sponsor can't tell that a deal would put it behind, or that a match hold
     expect send_waiver(bidder, deal, [scope_of("/")]).status() == 404
     expect send_waiver(brewer, deal, [scope_of("/", last: 2027)]).status() == 200
     try_the_clubs_writes(club, deal, [brewer, bidder])
+  })
+}
+
+test "a sponsor can't tell who would gain by its release, or that another has one" with scenarios {
+  set_time_limit(5m)
+  two_worlds.run(with_server, worlds => {
+    club = open_club()
+    bidder = new_sponsor(club.admin, "bidder")
+    brewer = new_sponsor(club.admin, "brewer")
+    _ = new_sponsor(club.admin, "cola")
+    (beer, water) = (item_of(scope_of("/drinks/beer")), item_of(scope_of("/drinks/water")))
+    contracts = [club.submit("brewer", [beer]), club.submit("cola", [water])]
+    for contract in contracts { club.sign(contract) }
+    own = path_of(agree(club.sales, contracts[0], beer.scopes))
+
+    draft = worlds.secretly(
+      owner: club.sales,
+      outsiders: [brewer, bidder],
+      () => club.sales.post("/deals", deal_json("bidder", [beer])),
+    )
+
+    others = path_of(
+      worlds.secretly(
+        owner: club.sales,
+        outsiders: [brewer, bidder],
+        () => agree(club.sales, contracts[1], water.scopes),
+      )
+    )
+
+    expect brewer.get(own).status() == 200 and brewer.get(others).status() == 404
+    for outsider in [brewer, bidder] {
+      expect send_waiver(outsider, "/deals/{draft.text_at("id")}", beer.scopes).status() == 404
+      for verb in ["match", "decline"] {
+        expect outsider.post("/offers/{draft.text_at("id")}/{verb}", "").status() == 404
+      }
+    }
+
+    try_the_clubs_writes(club, contracts[1], [brewer, bidder])
   })
 }

@@ -2,6 +2,7 @@
 // module can change one.
 import server/store
 import ./canonical
+import ./conflicts { Bid }
 import ./holdings { Holding }
 import ./names { SponsorId }
 import ./scope { Scope, Season, Spot, reaches }
@@ -96,6 +97,22 @@ fn Wanted.part_of(self, held: Holding) -> Holding {
 
 pub fn Release.kind(self) -> Kind {
   if @entry.from_season is none { :agreed } else { :for_cause }
+}
+
+// Whether `bid` is another sponsor's, and has an item that overlaps anything that this takes.
+pub fn Release.bears_on(self, bid: Bid) -> Bool {
+  claim result
+    == (bid.sponsor != @entry.sponsor and any item in bid.items {
+      any spot: Spot {
+        reaches(item.scopes, spot)
+          and (reaches(@entry.takes.scopes, spot) or reaches(@entry.takes.match_scopes, spot))
+      }
+    })
+
+  bid.sponsor != @entry.sponsor and bid.items.any(item => {
+    scope.meet(item.scopes, @entry.takes.scopes)
+      or scope.meet(item.scopes, @entry.takes.match_scopes)
+  })
 }
 
 // Returns none once the release is closed.

@@ -53,3 +53,13 @@ pub fn end_for_cause(author: TestClient, contract: Str, from_season: Int) -> Rep
 pub fn taken_by(release: Reply) -> Holding {
   json.try_decode<Holding>(release.body) else panic("that's no release")
 }
+
+// Adds Cola, whose contract for banks lets it match drinks after the brewer, with 30 days.
+pub fn add_cola(club: Club) -> TestClient {
+  cola = new_sponsor(club.admin, "cola")
+  club.sign(club.submit("cola", [granting(scope_of("/banks"), drinks(""), 2, days: 30)]))
+  cola
+}
+
+// Returns the path of a release that was just entered.
+pub fn path_of(entered: Reply) -> Text { "/releases/{entered.text_at("id")}" }

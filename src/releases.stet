@@ -2,8 +2,9 @@
 import json { Json }
 import server/http { Created, Reply, Request, Response, SignedIn }
 import server/verbs { Verbs }
-import ./access { Action, Employee }
+import ./access { Action, Reader }
 import ./catalog
+import ./deals { PageSize }
 import ./holdings { Holding }
 import ./names { SponsorId }
 import ./release { Kind, Reason, Release, Stage, Step, Wanted }
@@ -12,10 +13,12 @@ import ./state { database, State }
 import ./terms { Stamp }
 
 pub fn add_routes(edit router: http.Router<Text>) {
+  router.read("GET /releases", list)
   router.read("GET /releases/:id", show)
   router.write("POST /releases", enter)
 }
 
+// Only an open release has `waiting_for` and `open_deals`, and only the club is shown the latter.
 data ReleaseView is Json {
   id: Text,
   contract: Text,
@@ -28,9 +31,17 @@ data ReleaseView is Json {
   stage: Stage,
   waiting_for: Step?,
   entered: Stamp,
+  open_deals: List<Text>?,
 }
 
-fn view(id: Str, release: Release) -> ReleaseView {
+fn view(state: State, reader: Reader, id: Str) -> ReleaseView {
+  release = state.book.release(reader, id)
+  open_deals = if reader is :club(employee) and release.stage is :open {
+    some(state.book.open_deals(employee, release))
+  } else {
+    none
+  }
+
   entry = release.entry
   ReleaseView {
     id,
@@ -44,12 +55,22 @@ fn view(id: Str, release: Release) -> ReleaseView {
     stage: release.stage,
     waiting_for: release.next_step(),
     entered: entry.entered,
+    open_deals,
   }
 }
 
 fn show(caller: SignedIn<Text>, request: Request, id: Str) -> ReleaseView {
+  database.read(request, state => view(state, access.reader(state, caller), id))
+}
+
+data Filter is http.Query { stage: Stage?, from: Text = "", limit: PageSize = 50 }
+data Releases is Json { releases: List<ReleaseView>, next: Text? }
+
+fn list(caller: SignedIn<Text>, request: Request, filter: Filter) -> Releases {
   database.read(request, state => {
-    view(id, state.book.release(access.employee(state, caller, :see_deals), id))
+    reader = access.reader(state, caller)
+    page = state.book.release_page(reader, filter.stage, filter.from, filter.limit)
+    Releases { releases: page.items.map(id => view(state, reader, id)), next: page.next }
   })
 }
 
@@ -77,6 +98,6 @@ fn enter(caller: SignedIn<Text>, request: Request, new: NewRelease) -> Response 
     employee = access.acting_employee(state, tx, action)
     catalog.check_scopes(state, new.scopes + new.match_scopes)
     id = state.book.add_release(employee, edit tx, new.contract, wanted, new.reason)
-    Created(view(id, state.book.release(employee, id))).respond()
+    Created(view(state, :club(employee), id)).respond()
   })
 }

@@ -1,8 +1,10 @@
 // Entering, deciding and seeing a release. What one does to the deals is in released.tests.
 import json
 import server/scenarios { TestClient }
-import ./club { Club, id_of, refusal }
-import ./release_scenes { agree, drinks, end_for_cause, taken_by, with_brewer }
+import ./club { Club, id_of, logged_in, record, refusal }
+import ./release_scenes {
+  add_cola, agree, drinks, end_for_cause, granting, path_of, taken_by, with_brewer,
+}
 import ./samples { item_of, scope_of }
 
 test "a release shows just what it takes of what the contract holds" with scenarios {
@@ -64,6 +66,76 @@ test "a release has a reason of 1 to 1,000 characters, and just the fields of it
     ] {
       body = "\{\"contract\":\"{id_of(contract)}\",\"reason\":\"{reason}\",{fields}}"
       expect club.lawyer.post("/releases", body).status() == status
+    }
+  })
+}
+
+test "the club sees who would gain, in the order of entry" with scenarios {
+  with_brewer((club, _, contract) => {
+    water = item_of(drinks("/water", 2028, 2028), exclusive: false)
+    gainers = [
+      club.submit("rival", [item_of(scope_of("/banks")), water]),
+      club.enter("rival", [item_of(drinks("/beer", 2033, 2040))]),
+      "/deals/{record(club.lawyer, "rival", water, "2020-01-15").text_at("id")}",
+    ]
+
+    _ = club.enter("brewer", [water])
+    _ = club.enter("rival", [item_of(drinks("/water", 2031, 2040))])
+    _ = club.enter("rival", [granting(scope_of("/banks"), drinks(""), 1)])
+    _ = club.sales.post("{club.enter("rival", [water])}/withdraw", "")
+
+    entered = agree(club.sales, contract, [drinks("/water", last: 2040)], [drinks("/beer")])
+    ids = json.encode(gainers.map(deal => id_of(deal)))
+    expect entered.json_at("open_deals") == ids
+    expect club.board.get("/releases").json_at("releases.0.open_deals") == ids
+  })
+}
+
+test "a sponsor sees its own release with no trace of who gains, and nothing of another's"
+    with scenarios {
+  with_brewer((club, brewer, contract) => {
+    cola = add_cola(club)
+    draft = club.enter("rival", [item_of(drinks("/water", 2028, 2028))])
+    release = path_of(agree(club.sales, contract, [drinks("/water")]))
+    expect club.lawyer.get(release).json_at("open_deals") == json.encode([id_of(draft)])
+    for seen in [brewer.get(release), brewer.get("/releases"), brewer.get("/releases?stage=open")] {
+      expect seen.contains("Sold its springs")
+      expect ["rival", id_of(draft), "open_deals"].all(trace => not seen.contains(trace))
+    }
+
+    for path in ["/releases", "/releases?stage=open"] {
+      expect cola.get(path).body == `{"releases":[]}`
+    }
+
+    expect cola.get(release).status() == 404
+    expect cola.get(release).body == cola.get("/releases/none").body
+    for (sponsor, count) in [(brewer, 1), (cola, 1), (logged_in("rival"), 0)] {
+      expect sponsor.get("/contracts").int_at("contracts.size") == count
+    }
+  })
+}
+
+test "releases are listed newest first, in pages" with scenarios {
+  with_brewer((club, brewer, _) => {
+    ids = ["brewer", "rival", "brewer"].map(sponsor => {
+      contract = club.submit(sponsor, [item_of(scope_of("/banks"), exclusive: false)])
+      club.sign(contract)
+      end_for_cause(club.lawyer, contract, 2027).text_at("id")
+    })
+
+    for (reader, positions) in [(club.sales, copy [2, 1, 0][..]), (brewer, copy [2, 0][..])] {
+      for filter in ["", "&stage=open"] {
+        var cursor = ""
+        for done, position in positions {
+          page = reader.get("/releases?limit=1&from={cursor}{filter}")
+          expect page.int_at("releases.size") == 1
+            and page.text_at("releases.0.id") == ids[position]
+          expect page.body.contains(`"next"`) == (done + 1 < positions.size)
+          if done + 1 < positions.size { cursor = page.text_at("next") }
+        }
+      }
+
+      expect reader.get("/releases?stage=effective").int_at("releases.size") == 0
     }
   })
 }
