@@ -43,6 +43,10 @@ test "each route is for just the roles that README.md names" with scenarios {
         `{"contract":"none","reason":"x","kind":"for_cause","from_season":2027}`,
         "lawyer",
       ),
+      ("POST /releases/none/consent", "", "sponsor"),
+      ("POST /releases/none/refuse", "", "sponsor"),
+      ("POST /releases/none/reject", "", "lawyer board"),
+      ("POST /releases/none/withdraw", "", "sales"),
       ("GET /contracts", "", "sponsor"),
       ("GET /offers", "", "sponsor"),
       ("POST /offers/none/match", "", "sponsor"),

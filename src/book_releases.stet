@@ -55,6 +55,18 @@ pub fn Book.release_page(
   walk.reversed().page(cursor, limit, (id, _) => copy id)
 }
 
+// Takes one step on a release. Another sponsor's gets 404.
+pub fn Book.change_release(
+  edit self,
+  reader: Reader,
+  id: Str,
+  step: fn(edit Release) fails release_life.Refusal,
+) {
+  var release = @release(reader, id)
+  step(edit release) catch refusal { fail explained_for_release(refusal) }
+  @releases.put(id, release)
+}
+
 // ## For the club
 
 // Returns the ids of other sponsors' open deals that overlap what `release` takes, in the order of
@@ -110,5 +122,12 @@ fn explained_for_release(refusal: release_life.Refusal) -> error.Error {
   match refusal {
     :nothing_to_release =>
       error.conflict("The contract holds none of that.", code: "nothing_to_release")
+    :closed => error.conflict("The release is closed.", code: "closed")
+    :for_cause => error.conflict(
+      "This release is for cause. Only the lawyer or the board may drop it, by rejecting it.",
+      code: "for_cause",
+    )
+    :waiting_for(step) =>
+      error.conflict("The release is waiting for: {step}.", code: "waiting_for_{step}")
   }
 }

@@ -7,8 +7,9 @@ import ./club {
   Club, answer, deal_json, logged_in, new_employee, new_sponsor, open_club, send_waiver,
   with_server,
 }
-import ./release_scenes { agree }
+import ./release_scenes { agree, end_for_cause, path_of }
 import ./samples { item_of, matchable, scope_of }
+import ./scope { Scope }
 
 fn with_club(scene: fn()) {
   with_server(() => {
@@ -35,7 +36,13 @@ fn set_up_sponsor(name: Str) -> Customer {
   sponsor = club.new_matcher(name, own, 1)
   held = club.submit(name, [item_of(own)])
   club.sign(held)
-  _ = agree(club.sales, held, [scope_of("/{name}", first: 2029)])
+  last_season: List<Scope> = [scope_of("/{name}", first: 2029)]
+  _ = sponsor.post("{path_of(agree(club.sales, held, last_season))}/refuse", "")
+  _ = club.board.post("{path_of(end_for_cause(club.lawyer, held, 2029))}/reject", "")
+  consented = path_of(agree(club.sales, held, last_season))
+  _ = sponsor.post("{consented}/consent", "")
+  _ = club.sales.post("{consented}/withdraw", "")
+  _ = agree(club.sales, held, last_season)
 
   _ = club.submit("bidder", [item_of(own)])
   _ = answer(sponsor, "match")
@@ -55,8 +62,8 @@ fn set_up_sponsor(name: Str) -> Customer {
     people: [sponsor],
     staff: [club.sales, club.lawyer, club.board, club.admin],
     staff_only: [
-      "/deals/*", "POST /releases", "/existing-contracts", "/sponsors", "/people/*",
-      "POST /catalog",
+      "/deals/*", "POST /releases", "/releases/:id/reject", "/releases/:id/withdraw",
+      "/existing-contracts", "/sponsors", "/people/*", "POST /catalog",
     ],
     refused: [
       (club.admin, "/deals/*"),

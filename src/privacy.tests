@@ -8,7 +8,12 @@ import ./samples { item_of, matchable, scope_of }
 import ./terms { Item }
 
 // `two_worlds` can't make up these requests, since their inputs have to agree.
-fn try_the_clubs_writes(club: Club, deal: Str, outsiders: [TestClient]) {
+fn try_the_clubs_writes(
+  club: Club,
+  deal: Str,
+  outsiders: [TestClient],
+  release: Str = "/releases/none",
+) {
   items: List<Item> = [item_of(scope_of("/drinks"))]
   revision = json.object().put("version", 1).put("items", items).finish()
   contract = json.object()
@@ -23,10 +28,15 @@ fn try_the_clubs_writes(club: Club, deal: Str, outsiders: [TestClient]) {
       outsider.post("{deal}/withdraw", ""),
       outsider.post("/existing-contracts", contract),
       agree(outsider, deal, [scope_of("/")]),
+      outsider.post("{release}/reject", ""),
+      outsider.post("{release}/withdraw", ""),
       outsider.delete("/people/{person}"),
     ]
 
     expect replies.all(reply => reply.status() is 401 | 403)
+    for step in ["consent", "refuse"] {
+      expect outsider.post("{release}/{step}", "").status() is 401 | 404
+    }
   }
 }
 
@@ -173,6 +183,6 @@ test "a sponsor can't tell who would gain by its release, or that another has on
       }
     }
 
-    try_the_clubs_writes(club, contracts[1], [brewer, bidder])
+    try_the_clubs_writes(club, contracts[1], [brewer, bidder], others)
   })
 }

@@ -15,7 +15,7 @@ pub type Stage = open | effective | refused | rejected | withdrawn
 // What an open release is waiting for, in order.
 pub type Step = sponsor | lawyer | board
 
-pub type Refusal = nothing_to_release
+pub type Refusal = nothing_to_release | closed | waiting_for(Step) | for_cause
 
 pub type Reason = Text where 1 <= it.char_count() <= 1000, "must be 1 to 1,000 characters"
 
@@ -32,7 +32,18 @@ pub data Entry {
   entered: Stamp,
 }
 
-pub type Release { pub readonly entry: Entry, pub readonly stage: Stage = :open }
+// `closed` is the step that ended it, whichever that was.
+pub type Release {
+  pub readonly entry: Entry,
+  pub readonly stage: Stage = :open,
+  pub readonly consent: Stamp? = none,
+  pub readonly closed: Stamp? = none,
+}
+  claim (@stage is :open) == (@closed is none)
+  claim every method { @entry == old @entry }
+  claim every method {
+    if old @stage is not :open { self == old self }
+  }
 
 pub Release is store.Row
 
@@ -118,5 +129,50 @@ pub fn Release.bears_on(self, bid: Bid) -> Bool {
 // Returns none once the release is closed.
 pub fn Release.next_step(self) -> Step? {
   if @stage is not :open { return none }
-  if @kind() is :agreed { :sponsor } else { :lawyer }
+  if @kind() is :agreed and @consent is none { :sponsor } else { :lawyer }
+}
+
+pub fn Release.give_consent(edit self, stamp: Stamp) {
+  claim succeeds == ((old self).next_step() == :sponsor)
+
+  @check_step(:sponsor)
+  @consent = stamp
+}
+
+pub fn Release.refuse(edit self, stamp: Stamp) {
+  claim succeeds == ((old self).next_step() == :sponsor)
+
+  @check_step(:sponsor)
+  @close(:refused, stamp)
+}
+
+pub fn Release.reject(edit self, stamp: Stamp) {
+  claim succeeds == (old @stage is :open)
+
+  @check_open()
+  @close(:rejected, stamp)
+}
+
+pub fn Release.withdraw(edit self, stamp: Stamp) {
+  claim succeeds == (old @stage is :open and @entry.from_season is none)
+
+  @check_open()
+  if @kind() is :for_cause { fail Refusal.for_cause }
+  @close(:withdrawn, stamp)
+}
+
+fn Release.check_open(self) {
+  if @stage is not :open { fail Refusal.closed }
+}
+
+fn Release.check_step(self, wanted: Step) {
+  step = @next_step() else fail Refusal.closed
+  if step != wanted { fail Refusal.waiting_for(step) }
+}
+
+fn Release.close(edit self, stage: Stage, stamp: Stamp) {
+  require @stage is :open, stage is not :open
+
+  @stage = stage
+  @closed = stamp
 }

@@ -7,7 +7,7 @@ import ./catalog
 import ./deals { PageSize }
 import ./holdings { Holding }
 import ./names { SponsorId }
-import ./release { Kind, Reason, Release, Stage, Step, Wanted }
+import ./release { Kind, Reason, Refusal, Release, Stage, Step, Wanted }
 import ./scope { Scope, Season }
 import ./state { database, State }
 import ./terms { Stamp }
@@ -16,6 +16,10 @@ pub fn add_routes(edit router: http.Router<Text>) {
   router.read("GET /releases", list)
   router.read("GET /releases/:id", show)
   router.write("POST /releases", enter)
+  router.write("POST /releases/:id/consent", consent)
+  router.write("POST /releases/:id/refuse", refuse)
+  router.write("POST /releases/:id/reject", reject)
+  router.write("POST /releases/:id/withdraw", withdraw)
 }
 
 // Only an open release has `waiting_for` and `open_deals`, and only the club is shown the latter.
@@ -31,6 +35,8 @@ data ReleaseView is Json {
   stage: Stage,
   waiting_for: Step?,
   entered: Stamp,
+  consent: Stamp?,
+  closed: Stamp?,
   open_deals: List<Text>?,
 }
 
@@ -55,6 +61,8 @@ fn view(state: State, reader: Reader, id: Str) -> ReleaseView {
     stage: release.stage,
     waiting_for: release.next_step(),
     entered: entry.entered,
+    consent: release.consent,
+    closed: release.closed,
     open_deals,
   }
 }
@@ -99,5 +107,52 @@ fn enter(caller: SignedIn<Text>, request: Request, new: NewRelease) -> Response 
     catalog.check_scopes(state, new.scopes + new.match_scopes)
     id = state.book.add_release(employee, edit tx, new.contract, wanted, new.reason)
     Created(view(state, :club(employee), id)).respond()
+  })
+}
+
+fn consent(caller: SignedIn<Text>, request: Request, id: Str) -> Response {
+  answer(caller, request, id, (release, stamp) => release.give_consent(stamp))
+}
+
+fn refuse(caller: SignedIn<Text>, request: Request, id: Str) -> Response {
+  answer(caller, request, id, (release, stamp) => release.refuse(stamp))
+}
+
+fn reject(caller: SignedIn<Text>, request: Request, id: Str) -> Response {
+  act(caller, request, id, :decide, (release, stamp) => release.reject(stamp))
+}
+
+fn withdraw(caller: SignedIn<Text>, request: Request, id: Str) -> Response {
+  act(caller, request, id, :sell, (release, stamp) => release.withdraw(stamp))
+}
+
+// Takes the sponsor's step on a release, and responds with the release as it then is.
+fn answer(
+  caller: SignedIn<Text>,
+  request: Request,
+  id: Str,
+  step: pure fn(edit Release, Stamp) fails Refusal,
+) -> Response {
+  database.write(request, caller, (state, tx) => {
+    delegate = access.acting_delegate(state, tx)
+    (reader, stamp) = (Reader.sponsor(delegate), delegate.stamp(tx.now))
+    state.book.change_release(reader, id, release => step(edit release, stamp))
+    http.json_of(200, view(state, reader, id))
+  })
+}
+
+// The same, for one of the club's steps.
+inline fn act(
+  caller: SignedIn<Text>,
+  request: Request,
+  id: Str,
+  action: Action,
+  step: pure fn(edit Release, Stamp) fails Refusal,
+) -> Response {
+  database.write(request, caller, (state, tx) => {
+    employee = access.acting_employee(state, tx, action)
+    (reader, stamp) = (Reader.club(employee), employee.stamp(tx.now))
+    state.book.change_release(reader, id, release => step(edit release, stamp))
+    http.json_of(200, view(state, reader, id))
   })
 }

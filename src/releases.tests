@@ -1,6 +1,6 @@
 // Entering, deciding and seeing a release. What one does to the deals is in released.tests.
 import json
-import server/scenarios { TestClient }
+import server/scenarios { TestClient, day, move_clock, wait }
 import ./club { Club, id_of, logged_in, record, refusal }
 import ./release_scenes {
   add_cola, agree, drinks, end_for_cause, granting, path_of, taken_by, with_brewer,
@@ -108,7 +108,15 @@ test "a sponsor sees its own release with no trace of who gains, and nothing of 
     }
 
     expect cola.get(release).status() == 404
-    expect cola.get(release).body == cola.get("/releases/none").body
+    unknown = cola.get("/releases/none").body
+    expect cola.get(release).body == unknown
+    for path in [release, "/releases/none"] {
+      for step in ["consent", "refuse"] {
+        reply = cola.post("{path}/{step}", "")
+        expect (reply.status(), reply.body) == (404, unknown)
+      }
+    }
+
     for (sponsor, count) in [(brewer, 1), (cola, 1), (logged_in("rival"), 0)] {
       expect sponsor.get("/contracts").int_at("contracts.size") == count
     }
@@ -137,5 +145,61 @@ test "releases are listed newest first, in pages" with scenarios {
 
       expect reader.get("/releases?stage=effective").int_at("releases.size") == 0
     }
+  })
+}
+
+test "only the sponsor's own answer is consent, and it answers once" with scenarios {
+  with_brewer((club, brewer, contract) => {
+    release = path_of(agree(club.sales, contract, [drinks("/water")]))
+    move_clock(day * 6)
+    wait(10s)
+    expect club.sales.get(release).text_at("waiting_for") == "sponsor"
+
+    consented = brewer.post("{release}/consent", "")
+    expect consented.text_at("waiting_for") == "lawyer" and not consented.contains("open_deals")
+    expect consented.text_at("consent.by") == "brewer"
+    expect Clock.now() - json.decode<Moment>(consented.json_at("consent.at")) < 1s
+    for step in ["consent", "refuse"] {
+      expect refusal(brewer.post("{release}/{step}", "")) == "waiting_for_lawyer"
+    }
+  })
+}
+
+test "a release that's dropped is closed for good, and makes way for another" with scenarios {
+  with_brewer((club, brewer, contract) => {
+    steps = [
+      (brewer, "refuse", "refused", "brewer"),
+      (club.lawyer, "reject", "rejected", "lia"),
+      (club.board, "reject", "rejected", "beto"),
+      (club.sales, "withdraw", "withdrawn", "sara"),
+    ]
+
+    holds = club.sales.get(contract).json_at("holds")
+    for (person, step, stage, name) in steps {
+      release = path_of(agree(club.lawyer, contract, [drinks("/water")]))
+      closed = person.post("{release}/{step}", "")
+      expect (closed.text_at("stage"), closed.text_at("closed.by")) == (stage, name)
+      expect not closed.contains("waiting_for") and not closed.contains("open_deals")
+      expect refusal(brewer.post("{release}/consent", "")) == "closed"
+      for (other, later, _, _) in steps {
+        expect refusal(other.post("{release}/{later}", "")) == "closed"
+      }
+    }
+
+    expect club.sales.get(contract).json_at("holds") == holds
+    expect brewer.get("/releases?stage=rejected").int_at("releases.size") == 2
+  })
+}
+
+test "neither the sponsor nor sales has a say in a release for cause" with scenarios {
+  with_brewer((club, brewer, contract) => {
+    release = path_of(end_for_cause(club.lawyer, contract, 2028))
+    expect brewer.get(release).text_at("reason") == "Stopped paying"
+    for step in ["consent", "refuse"] {
+      expect refusal(brewer.post("{release}/{step}", "")) == "waiting_for_lawyer"
+    }
+
+    expect refusal(club.sales.post("{release}/withdraw", "")) == "for_cause"
+    expect club.board.post("{release}/reject", "").text_at("stage") == "rejected"
   })
 }
