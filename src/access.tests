@@ -45,6 +45,7 @@ test "each route is for just the roles that README.md names" with scenarios {
       ),
       ("POST /releases/none/consent", "", "sponsor"),
       ("POST /releases/none/refuse", "", "sponsor"),
+      ("POST /releases/none/approve", "", "lawyer board"),
       ("POST /releases/none/reject", "", "lawyer board"),
       ("POST /releases/none/withdraw", "", "sales"),
       ("GET /contracts", "", "sponsor"),

@@ -306,20 +306,21 @@ pub fn Book.lapse(edit self, edit tx: Tx, id: Str) {
 
 // ## Helpers
 
-// Saves a deal with its round moved on. A new contract may bring rights to match, so signing one
-// moves on every other round too.
+// Saves a deal with its round moved on. A contract brings rights to match when it's signed, and may
+// lose them by a release, so saving one moves on every other round too.
 fn Book.save(edit self, edit tx: Tx, id: Str, take deal: Deal) {
   claim @deals.row(id) is some(saved) and saved.differs_only_in_turn(old deal)
   claim if (old self).are_rounds_up_to_date()
-      and ((old @deals).row(id)?.stage != :signed or (old @deals).row(id) == old deal) {
+      and if (old @deals).row(id) is some(was) and was.stage is :signed {
+        (old deal).differs_only_in_holdings(was)
+      } {
     @are_rounds_up_to_date()
   }
 
-  brings_rights =
-    deal.stage is :signed and deal.bid.items.any(item => item.right_to_match is not none)
+  has_rights = deal.stage is :signed and deal.bid.items.any(item => item.right_to_match is not none)
   @deals.put(id, deal)
   proof rounds_stay_up_to_date(old self, self)
-  ids: List<Text> = if brings_rights {
+  ids: List<Text> = if has_rights {
     @deals.all_with_key(it => it.stage, Stage.submitted.name).keys()
   } else {
     [id]

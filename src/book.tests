@@ -42,7 +42,7 @@ fn is_allowed(role: Role, before: [Deal], after: [Deal]) -> Bool {
 
 fn speaker_for(sponsor: SponsorId) -> Person { Person { name: "someone", role: :sponsor, sponsor } }
 
-test "no deal is removed, and a closed one never changes" {
+test "no deal is removed, and a closed one keeps its terms" {
   expect not is_allowed(:sales, [beer_deal("brewer")], [])
   expect not is_allowed(:sales, [signed(approved(beer_deal("brewer")))], [beer_deal("brewer")])
 }

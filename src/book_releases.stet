@@ -55,16 +55,23 @@ pub fn Book.release_page(
   walk.reversed().page(cursor, limit, (id, _) => copy id)
 }
 
-// Takes one step on a release. Another sponsor's gets 404.
+// Takes one step on a release, and puts it into effect if that was the last. Another sponsor's
+// gets 404.
 pub fn Book.change_release(
   edit self,
   reader: Reader,
+  edit tx: Tx,
   id: Str,
   step: fn(edit Release) fails release_life.Refusal,
 ) {
   var release = @release(reader, id)
   step(edit release) catch refusal { fail explained_for_release(refusal) }
   @releases.put(id, release)
+  if release.stage is :effective {
+    var contract = @deals.get(release.entry.contract) else panic("no deal is removed")
+    contract.give_up(release.cut(), id)
+    @save(edit tx, release.entry.contract, contract)
+  }
 }
 
 // ## For the club

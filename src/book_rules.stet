@@ -4,14 +4,16 @@ part of book
 // Checks a change that `author` made. Each rule is proved too, so that no request can trip one.
 pub inline fn Book.guard_rules(self, before: Book, author: Person?, edit tx: Tx) {
   are_final = @deals.all_changes(before.deals, (_, was, now) => {
-    now is not none and (was?.stage.is_open else true)
+    deal = now else return false
+    earlier = was else return true
+    earlier.stage.is_open or (earlier.stage is :signed and deal.differs_only_in_holdings(earlier))
   })
 
-  kept_final = tx.keeps_rule("no deal is removed, and a closed one never changes", are_final)
+  kept_final = tx.keeps_rule("no deal is removed, and a closed one keeps its terms", are_final)
   proved require kept_final
 
   are_cleared = @deals.all_changes(before.deals, (_, was, now) => {
-    if now is some(deal) and deal.stage is :signed {
+    if newly_signed(was, now) is some(deal) {
       was is some(ready)
         and ready.bid == deal.bid
         and ready.next_step(before.signed_contracts()) == :signature
@@ -28,17 +30,17 @@ pub inline fn Book.guard_rules(self, before: Book, author: Person?, edit tx: Tx)
   kept_single = tx.keeps_rule("deals are signed one at a time", signatures <= 1)
   proved require kept_single
 
-  heed_records = @deals.all_changes(before.deals, (_, _, now) => {
-    deal = now else return true
-    deal.stage is not :signed or before.unconfirmed_in_way_of(deal).is_empty()
+  heed_records = @deals.all_changes(before.deals, (_, was, now) => {
+    deal = newly_signed(was, now) else return true
+    before.unconfirmed_in_way_of(deal).is_empty()
   })
 
   kept_heed = tx.keeps_rule("no deal is signed over a contract that's on record", heed_records)
   proved require kept_heed
 
-  heed_matches = @deals.all_changes(before.deals, (id, _, now) => {
-    deal = now else return true
-    deal.stage is not :signed or before.matches_ahead_of(id, deal).is_empty()
+  heed_matches = @deals.all_changes(before.deals, (id, was, now) => {
+    deal = newly_signed(was, now) else return true
+    before.matches_ahead_of(id, deal).is_empty()
   })
 
   kept_matches = tx.keeps_rule("no deal is signed over a match that's ahead of it", heed_matches)
@@ -158,6 +160,11 @@ pub inline fn Book.guard_rules(self, before: Book, author: Person?, edit tx: Tx)
     proved require @gives_full_time(before, tx.now)
     proved require @puts_behind_knowingly(before)
   }
+}
+
+// Returns the deal if this change signed it. A release changes one that was signed before.
+fn newly_signed(was: Deal?, now: Deal?) -> Deal? {
+  if now?.stage == :signed and was?.stage != :signed { now } else { none }
 }
 
 // Whether this new deal was made by matching a turn, with no passes but those of that round.

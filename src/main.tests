@@ -7,7 +7,7 @@ import ./club {
   Club, answer, deal_json, logged_in, new_employee, new_sponsor, open_club, send_waiver,
   with_server,
 }
-import ./release_scenes { agree, end_for_cause, path_of }
+import ./release_scenes { agree, end_for_cause, path_of, put_into_effect }
 import ./samples { item_of, matchable, scope_of }
 import ./scope { Scope }
 
@@ -42,7 +42,8 @@ fn set_up_sponsor(name: Str) -> Customer {
   consented = path_of(agree(club.sales, held, last_season))
   _ = sponsor.post("{consented}/consent", "")
   _ = club.sales.post("{consented}/withdraw", "")
-  _ = agree(club.sales, held, last_season)
+  put_into_effect(club, sponsor, agree(club.sales, held, last_season))
+  _ = agree(club.sales, held, [own])
 
   _ = club.submit("bidder", [item_of(own)])
   _ = answer(sponsor, "match")
@@ -62,8 +63,8 @@ fn set_up_sponsor(name: Str) -> Customer {
     people: [sponsor],
     staff: [club.sales, club.lawyer, club.board, club.admin],
     staff_only: [
-      "/deals/*", "POST /releases", "/releases/:id/reject", "/releases/:id/withdraw",
-      "/existing-contracts", "/sponsors", "/people/*", "POST /catalog",
+      "/deals/*", "POST /releases", "/releases/:id/approve", "/releases/:id/reject",
+      "/releases/:id/withdraw", "/existing-contracts", "/sponsors", "/people/*", "POST /catalog",
     ],
     refused: [
       (club.admin, "/deals/*"),

@@ -28,6 +28,7 @@ fn try_the_clubs_writes(
       outsider.post("{deal}/withdraw", ""),
       outsider.post("/existing-contracts", contract),
       agree(outsider, deal, [scope_of("/")]),
+      outsider.post("{release}/approve", ""),
       outsider.post("{release}/reject", ""),
       outsider.post("{release}/withdraw", ""),
       outsider.delete("/people/{person}"),

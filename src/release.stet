@@ -1,5 +1,6 @@
 // A release's life, from its entry until it takes rights out of a contract or is dropped. Only this
 // module can change one.
+import json { Json }
 import server/store
 import ./canonical
 import ./conflicts { Bid }
@@ -32,14 +33,20 @@ pub data Entry {
   entered: Stamp,
 }
 
+pub data Approvals is Json { lawyer: Stamp? = none, board: Stamp? = none }
+
 // `closed` is the step that ended it, whichever that was.
 pub type Release {
   pub readonly entry: Entry,
   pub readonly stage: Stage = :open,
   pub readonly consent: Stamp? = none,
+  pub readonly approvals: Approvals = Approvals {},
   pub readonly closed: Stamp? = none,
 }
   claim (@stage is :open) == (@closed is none)
+  claim if @approvals.lawyer is not none { @consent is not none or @entry.from_season is not none }
+  claim if @approvals.board is not none { @approvals.lawyer is not none }
+  claim (@stage is :effective) == (@approvals.board is not none)
   claim every method { @entry == old @entry }
   claim every method {
     if old @stage is not :open { self == old self }
@@ -110,6 +117,13 @@ pub fn Release.kind(self) -> Kind {
   if @entry.from_season is none { :agreed } else { :for_cause }
 }
 
+// Returns what to take out of the contract. For cause, one wide scope takes just what's shown, and
+// does so quickly however finely the contract is divided.
+pub fn Release.cut(self) -> Holding {
+  first = @entry.from_season else return @entry.takes
+  Holding { scopes: scope.all_from(first), match_scopes: scope.all_from(first) }
+}
+
 // Whether `bid` is another sponsor's, and has an item that overlaps anything that this takes.
 pub fn Release.bears_on(self, bid: Bid) -> Bool {
   claim result
@@ -129,7 +143,8 @@ pub fn Release.bears_on(self, bid: Bid) -> Bool {
 // Returns none once the release is closed.
 pub fn Release.next_step(self) -> Step? {
   if @stage is not :open { return none }
-  if @kind() is :agreed and @consent is none { :sponsor } else { :lawyer }
+  if @kind() is :agreed and @consent is none { return :sponsor }
+  if @approvals.lawyer is none { :lawyer } else { :board }
 }
 
 pub fn Release.give_consent(edit self, stamp: Stamp) {
@@ -143,14 +158,31 @@ pub fn Release.refuse(edit self, stamp: Stamp) {
   claim succeeds == ((old self).next_step() == :sponsor)
 
   @check_step(:sponsor)
-  @close(:refused, stamp)
+  @drop(:refused, stamp)
+}
+
+pub fn Release.approve_as_lawyer(edit self, stamp: Stamp) {
+  claim succeeds == ((old self).next_step() == :lawyer)
+
+  @check_step(:lawyer)
+  @approvals.lawyer = stamp
+}
+
+pub fn Release.approve_as_board(edit self, stamp: Stamp) {
+  claim succeeds == ((old self).next_step() == :board)
+  claim if succeeds { @stage is :effective }
+
+  @check_step(:board)
+  @approvals.board = stamp
+  @stage = :effective
+  @closed = stamp
 }
 
 pub fn Release.reject(edit self, stamp: Stamp) {
   claim succeeds == (old @stage is :open)
 
   @check_open()
-  @close(:rejected, stamp)
+  @drop(:rejected, stamp)
 }
 
 pub fn Release.withdraw(edit self, stamp: Stamp) {
@@ -158,7 +190,7 @@ pub fn Release.withdraw(edit self, stamp: Stamp) {
 
   @check_open()
   if @kind() is :for_cause { fail Refusal.for_cause }
-  @close(:withdrawn, stamp)
+  @drop(:withdrawn, stamp)
 }
 
 fn Release.check_open(self) {
@@ -170,8 +202,8 @@ fn Release.check_step(self, wanted: Step) {
   if step != wanted { fail Refusal.waiting_for(step) }
 }
 
-fn Release.close(edit self, stage: Stage, stamp: Stamp) {
-  require @stage is :open, stage is not :open
+fn Release.drop(edit self, stage: Stage, stamp: Stamp) {
+  require @stage is :open, stage is :refused | :rejected | :withdrawn
 
   @stage = stage
   @closed = stamp

@@ -63,3 +63,19 @@ pub fn add_cola(club: Club) -> TestClient {
 
 // Returns the path of a release that was just entered.
 pub fn path_of(entered: Reply) -> Text { "/releases/{entered.text_at("id")}" }
+
+// Takes a release that was just entered through all of its steps.
+pub fn put_into_effect(club: Club, sponsor: TestClient, entered: Reply) {
+  release = path_of(entered)
+  if entered.text_at("kind") == "agreed" {
+    expect sponsor.post("{release}/consent", "").status() == 200
+  }
+
+  expect club.lawyer.post("{release}/approve", "").status() == 200
+  expect club.board.post("{release}/approve", "").text_at("stage") == "effective"
+}
+
+pub fn holds_of(club: Club, contract: Str) -> List<Holding> {
+  json.try_decode<List<Holding>>(club.sales.get(contract).json_at("holds"))
+    else panic("that's no list of holdings")
+}

@@ -7,9 +7,9 @@ import ./catalog
 import ./deals { PageSize }
 import ./holdings { Holding }
 import ./names { SponsorId }
-import ./release { Kind, Reason, Refusal, Release, Stage, Step, Wanted }
+import ./release { Approvals, Kind, Reason, Refusal, Release, Stage, Step, Wanted }
 import ./scope { Scope, Season }
-import ./state { database, State }
+import ./state { database, Role, State }
 import ./terms { Stamp }
 
 pub fn add_routes(edit router: http.Router<Text>) {
@@ -18,6 +18,7 @@ pub fn add_routes(edit router: http.Router<Text>) {
   router.write("POST /releases", enter)
   router.write("POST /releases/:id/consent", consent)
   router.write("POST /releases/:id/refuse", refuse)
+  router.write("POST /releases/:id/approve", approve)
   router.write("POST /releases/:id/reject", reject)
   router.write("POST /releases/:id/withdraw", withdraw)
 }
@@ -36,6 +37,7 @@ data ReleaseView is Json {
   waiting_for: Step?,
   entered: Stamp,
   consent: Stamp?,
+  approvals: Approvals,
   closed: Stamp?,
   open_deals: List<Text>?,
 }
@@ -62,6 +64,7 @@ fn view(state: State, reader: Reader, id: Str) -> ReleaseView {
     waiting_for: release.next_step(),
     entered: entry.entered,
     consent: release.consent,
+    approvals: release.approvals,
     closed: release.closed,
     open_deals,
   }
@@ -118,12 +121,22 @@ fn refuse(caller: SignedIn<Text>, request: Request, id: Str) -> Response {
   answer(caller, request, id, (release, stamp) => release.refuse(stamp))
 }
 
+fn approve(caller: SignedIn<Text>, request: Request, id: Str) -> Response {
+  act(caller, request, id, :decide, (release, role, stamp) => {
+    match role {
+      :lawyer => release.approve_as_lawyer(stamp)
+      :board => release.approve_as_board(stamp)
+      else => panic("only the lawyer and the board may decide")
+    }
+  })
+}
+
 fn reject(caller: SignedIn<Text>, request: Request, id: Str) -> Response {
-  act(caller, request, id, :decide, (release, stamp) => release.reject(stamp))
+  act(caller, request, id, :decide, (release, _, stamp) => release.reject(stamp))
 }
 
 fn withdraw(caller: SignedIn<Text>, request: Request, id: Str) -> Response {
-  act(caller, request, id, :sell, (release, stamp) => release.withdraw(stamp))
+  act(caller, request, id, :sell, (release, _, stamp) => release.withdraw(stamp))
 }
 
 // Takes the sponsor's step on a release, and responds with the release as it then is.
@@ -136,7 +149,7 @@ fn answer(
   database.write(request, caller, (state, tx) => {
     delegate = access.acting_delegate(state, tx)
     (reader, stamp) = (Reader.sponsor(delegate), delegate.stamp(tx.now))
-    state.book.change_release(reader, id, release => step(edit release, stamp))
+    state.book.change_release(reader, edit tx, id, release => step(edit release, stamp))
     http.json_of(200, view(state, reader, id))
   })
 }
@@ -147,12 +160,17 @@ inline fn act(
   request: Request,
   id: Str,
   action: Action,
-  step: pure fn(edit Release, Stamp) fails Refusal,
+  step: pure fn(edit Release, Role, Stamp) fails Refusal,
 ) -> Response {
   database.write(request, caller, (state, tx) => {
     employee = access.acting_employee(state, tx, action)
     (reader, stamp) = (Reader.club(employee), employee.stamp(tx.now))
-    state.book.change_release(reader, id, release => step(edit release, stamp))
+    state.book.change_release(
+      reader,
+      edit tx,
+      id,
+      release => step(edit release, employee.role, stamp),
+    )
     http.json_of(200, view(state, reader, id))
   })
 }

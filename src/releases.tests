@@ -3,8 +3,10 @@ import json
 import server/scenarios { TestClient, day, move_clock, wait }
 import ./club { Club, id_of, logged_in, record, refusal }
 import ./release_scenes {
-  add_cola, agree, drinks, end_for_cause, granting, path_of, taken_by, with_brewer,
+  add_cola, agree, drinks, end_for_cause, granting, holds_of, path_of, put_into_effect, taken_by,
+  with_brewer,
 }
+import ./terms { Stamp }
 import ./samples { item_of, scope_of }
 
 test "a release shows just what it takes of what the contract holds" with scenarios {
@@ -181,6 +183,7 @@ test "a release that's dropped is closed for good, and makes way for another" wi
       expect (closed.text_at("stage"), closed.text_at("closed.by")) == (stage, name)
       expect not closed.contains("waiting_for") and not closed.contains("open_deals")
       expect refusal(brewer.post("{release}/consent", "")) == "closed"
+      expect refusal(club.lawyer.post("{release}/approve", "")) == "closed"
       for (other, later, _, _) in steps {
         expect refusal(other.post("{release}/{later}", "")) == "closed"
       }
@@ -201,5 +204,43 @@ test "neither the sponsor nor sales has a say in a release for cause" with scena
 
     expect refusal(club.sales.post("{release}/withdraw", "")) == "for_cause"
     expect club.board.post("{release}/reject", "").text_at("stage") == "rejected"
+  })
+}
+
+test "a release that only lacks the board's approval takes nothing if it's dropped" with scenarios {
+  with_brewer((club, brewer, contract) => {
+    holds = holds_of(club, contract)
+    for (person, step) in [(club.board, "reject"), (club.sales, "withdraw")] {
+      release = path_of(agree(club.sales, contract, [drinks("/beer")]))
+      _ = brewer.post("{release}/consent", "")
+      expect club.lawyer.post("{release}/approve", "").text_at("waiting_for") == "board"
+      expect refusal(club.lawyer.post("{release}/approve", "")) == "waiting_for_board"
+      expect person.post("{release}/{step}", "").status() == 200
+      expect refusal(club.board.post("{release}/approve", "")) == "closed"
+    }
+
+    expect holds_of(club, contract) == holds
+      and club.sales.get(contract).json_at("releases") == "[]"
+  })
+}
+
+test "a release that's in effect shows who took each step, and can't be undone" with scenarios {
+  with_brewer((club, brewer, contract) => {
+    entered = agree(club.sales, contract, [drinks("/beer")])
+    put_into_effect(club, brewer, entered)
+    release = path_of(entered)
+    steps = ["entered", "consent", "approvals.lawyer", "approvals.board"]
+    stamps = steps.map(step => json.decode<Stamp>(brewer.get(release).json_at(step)))
+    expect stamps.map(stamp => copy stamp.by) == ["sara", "brewer", "lia", "beto"]
+    expect stamps.map(stamp => stamp.at).is_sorted()
+    for (person, step) in [
+      (club.board, "approve"),
+      (club.board, "reject"),
+      (club.sales, "withdraw"),
+    ] {
+      expect refusal(person.post("{release}/{step}", "")) == "closed"
+    }
+
+    expect refusal(agree(club.sales, contract, [drinks("/beer")])) == "nothing_to_release"
   })
 }
