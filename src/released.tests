@@ -1,12 +1,15 @@
 // What a release does to its contract, and to the deals that are open.
 import json
-import server/scenarios
-import ./club { answer, has_turn, id_of, refusal }
+import server/scenarios { TestClient, day, kill, start, wait }
+import ./club { answer, has_turn, id_of, matched_deal, record, refusal, send_waiver, turn_of }
 import ./holdings { Holding }
-import ./release_scenes { agree, drinks, holds_of, path_of, with_brewer }
+import ./release_scenes {
+  add_cola, agree, drinks, end_for_cause, granting, holds_of, path_of, put_into_effect, taken_by,
+  with_brewer,
+}
 import ./samples { item_of, scope_of }
 import ./terms { Item }
-import ./scope { Season }
+import ./scope { Scope, Season }
 
 fn one_season(below: Str, season: Season) -> List<Item> { [item_of(drinks(below, season, season))] }
 
@@ -37,5 +40,182 @@ test "an agreed release frees a deal once the board has approved it, and no soon
 
     wider = club.sales.get(club.enter("rival", one_season("", 2028)))
     expect wider.json_at("clearance.proposal") == json.encode(one_season("/water", 2028))
+  })
+}
+
+fn days_left(sponsor: TestClient) -> Int {
+  deadline = json.decode<Moment>(sponsor.get("/offers").json_at("offers.0.deadline"))
+  (deadline - Clock.now()).seconds().ceil_div(day.seconds())
+}
+
+test "a sponsor that's ended for cause loses its turn without a pass" with scenarios {
+  with_brewer((club, brewer, contract) => {
+    cola = add_cola(club)
+    deal = club.submit("rival", one_season("/beer", 2028))
+    lost_turn = turn_of(brewer)
+    put_into_effect(club, brewer, end_for_cause(club.lawyer, contract, 2028))
+
+    expect not has_turn(brewer) and brewer.post("{lost_turn}/match", "").status() == 404
+    expect club.sales.get(deal).json_at("round.passes") == "[]" and days_left(cola) == 30
+    _ = answer(cola, "decline")
+    club.sign(deal)
+    expect club.sales.get(deal).json_at("waivers") == "[]"
+
+    earlier = club.sales.get(club.enter("rival", one_season("/beer", 2027)))
+    expect earlier.text_at("clearance.conflicts.0.contract") == id_of(contract)
+  })
+}
+
+test "a smaller right to match may need a split, and leaves a turn that's still due"
+    with scenarios {
+  with_brewer((club, brewer, contract) => {
+    wide = club.submit("rival", one_season("", 2031))
+    narrow = club.submit("rival", one_season("/beer", 2032))
+    turn = club.sales.get(narrow).json_at("round.turn")
+    expect brewer.get("/offers").int_at("offers.size") == 2
+    wait(1h)
+    put_into_effect(club, brewer, agree(club.sales, contract, [], [drinks("/water")]))
+
+    expect club.waiting_for(wide) == "split"
+    for (part, below) in [("inside", " -/drinks/water"), ("outside", "/water")] {
+      expect club.sales.get(wide).json_at("clearance.splits.0.{part}")
+        == json.encode([drinks(below, 2031, 2031)])
+    }
+
+    expect brewer.get("/offers").int_at("offers.size") == 1
+    expect club.sales.get(narrow).json_at("round.turn") == turn
+
+    water = club.sales.get(club.enter("rival", one_season("/water", 2028)))
+    expect water.text_at("clearance.conflicts.0.contract") == id_of(contract)
+    expect water.json_at("clearance.to_be_asked") == "[]"
+  })
+}
+
+test "a turn that loses one of its items opens again with the rest" with scenarios {
+  with_brewer((club, brewer, contract) => {
+    deal = club.submit("rival", one_season("/beer", 2031) + one_season("/water", 2031))
+    lost_turn = turn_of(brewer)
+    put_into_effect(club, brewer, agree(club.sales, contract, [], [drinks("/water")]))
+
+    expect brewer.post("{lost_turn}/match", "").status() == 404
+    expect brewer.get("/offers").json_at("offers.0.items") == json.encode(one_season("/beer", 2031))
+    expect club.sales.get(deal).json_at("round.passes") == "[]"
+  })
+}
+
+test "a right that's gone gives a new turn no more time, and takes none from an open one"
+    with scenarios {
+  with_brewer((club, brewer, _) => {
+    longer = club.submit("brewer", [granting(scope_of("/banks"), drinks(""), 3, days: 30)])
+    club.sign(longer)
+    _ = club.submit("rival", one_season("/beer", 2031))
+    put_into_effect(club, brewer, end_for_cause(club.lawyer, longer, 2027))
+    expect days_left(brewer) == 30
+
+    _ = answer(brewer, "decline")
+    _ = club.submit("rival", one_season("/beer", 2032))
+    expect days_left(brewer) == 10
+  })
+}
+
+test "a match that loses its place ahead goes to those behind, and still binds" with scenarios {
+  with_brewer((club, brewer, contract) => {
+    cola = add_cola(club)
+    deal = club.submit("rival", one_season("/beer", 2031))
+    _ = answer(brewer, "match")
+    matched = matched_deal(club, deal)
+    club.approve_fully(matched)
+    expect club.waiting_for(matched) == "signature" and not has_turn(cola)
+
+    put_into_effect(club, brewer, agree(club.sales, contract, [], [drinks("")]))
+    expect club.waiting_for(matched) == "match_round" and has_turn(cola)
+    expect refusal(club.sales.post("{matched}/sign", "")) == "waiting_for_match_round"
+    expect refusal(club.sales.post("{matched}/withdraw", "")) == "binding_match"
+    if each(true, false) {
+      _ = answer(cola, "decline")
+      expect club.sales.post("{matched}/sign", "").text_at("stage") == "signed"
+    } else {
+      _ = answer(cola, "match")
+      expect not has_turn(brewer)
+      club.sign(matched_deal(club, matched))
+    }
+  })
+}
+
+test "passes, waivers and approvals outlast a release" with scenarios {
+  with_brewer((club, brewer, contract) => {
+    deal = club.submit("rival", one_season("", 2028))
+    _ = answer(brewer, "decline")
+    _ = send_waiver(brewer, deal, [drinks("")])
+    club.approve_fully(deal)
+    before = club.sales.get(deal)
+    put_into_effect(club, brewer, agree(club.sales, contract, [drinks("/beer")], [drinks("/beer")]))
+
+    signed = club.sales.post("{deal}/sign", "")
+    for field in ["round", "waivers", "approvals"] {
+      expect signed.json_at(field) == before.json_at(field)
+    }
+  })
+}
+
+test "a deal outranks only what's left of a right to match" with scenarios {
+  with_brewer(priority: 2, (club, brewer, contract) => {
+    deal = club.submit("rival", [granting(scope_of("/banks"), drinks("", 2031, 2031), 1)])
+    expect club.outranked_by(deal).flat_map(it => copy it.overlap) == [drinks("", 2031, 2031)]
+
+    rest: List<Scope> = [drinks(" -/drinks/beer", 2031, 2031)]
+    put_into_effect(club, brewer, agree(club.sales, contract, [], [drinks("/beer", 1900, 2999)]))
+    expect club.outranked_by(deal).flat_map(it => copy it.overlap) == rest
+
+    second = agree(club.sales, contract, [], [drinks("", 2031, 2031)])
+    expect taken_by(second) == Holding { scopes: [], match_scopes: rest }
+    put_into_effect(club, brewer, second)
+    expect club.outranked_by(deal).is_empty()
+    for approver in [club.lawyer, club.board] {
+      expect club.approve(approver, deal).status() == 200
+    }
+  })
+}
+
+test "ending one contract leaves the sponsor's others, and outlasts a restart" with scenarios {
+  with_brewer((club, brewer, contract) => {
+    renewal = club.submit("brewer", [item_of(drinks("/beer", 2031, 2032))])
+    club.sign(renewal)
+    (signed, entered) = (club.sales.get(contract), end_for_cause(club.lawyer, contract, 2027))
+    put_into_effect(club, brewer, entered)
+    kill()
+    start([])
+
+    ended = club.sales.get(contract)
+    for field in ["stage", "items", "closed"] {
+      expect ended.json_at(field) == signed.json_at(field)
+    }
+
+    expect ended.json_at("releases") == json.encode([entered.text_at("id")])
+    expect holds_of(club, contract) == [Holding { scopes: [], match_scopes: [] }]
+
+    deal = club.sales.get(club.enter("rival", [item_of(drinks(""))]))
+    expect deal.json_at("clearance.to_be_asked") == "[]"
+    expect deal.int_at("clearance.conflicts.size") == 1
+    expect deal.text_at("clearance.conflicts.0.contract") == id_of(renewal)
+    expect deal.json_at("clearance.conflicts.0.overlap")
+      == json.encode([drinks("/beer", 2031, 2032)])
+  })
+}
+
+test "nothing that would stop a signature stops a release" with scenarios {
+  with_brewer((club, brewer, contract) => {
+    cola = add_cola(club)
+    waived = club.submit("rival", one_season("/beer", 2028))
+    _ = answer(brewer, "decline")
+    _ = answer(cola, "decline")
+    _ = send_waiver(brewer, waived, [drinks("")])
+    club.sign(waived)
+    _ = club.submit("cola", one_season("/beer", 2028))
+    _ = answer(brewer, "match")
+    _ = record(club.lawyer, "cola", item_of(drinks("")), "2020-01-15")
+
+    put_into_effect(club, brewer, end_for_cause(club.lawyer, waived, 2027))
+    put_into_effect(club, brewer, end_for_cause(club.lawyer, contract, 2027))
   })
 }
