@@ -258,3 +258,101 @@ test "a deal isn't signed ahead of a contract that its approvals didn't name" {
   buyer.approve_as_board(1, [held.contract("0")], stamp_of("beto"), ["0"])
   expect broken_rule(none, [held, buyer], [held, signed(buyer)]) is none
 }
+
+// Returns a book with the brewer's contract for beer as "0", and with this release as "r".
+fn book_with(release: Release?, is_cut: Bool = false) -> Book {
+  var contract = signed(approved(beer_deal("brewer")))
+  if is_cut {
+    contract.give_up(Holding { scopes: [scope_of("/")], match_scopes: [] }, "r")
+  }
+
+  var book = book_of([contract])
+  if release is some(entered) { book.releases.insert("r", entered) }
+  book
+}
+
+fn rule_broken_by(author: Person, before: Book, after: Book) -> Text? {
+  var tx = saved_state.fake_tx("someone", Moment.epoch())
+  after.guard_rules(before, author, edit tx)
+  tx.broken_rule.map(rule => "{rule}")
+}
+
+fn each_author() -> Person {
+  each(
+    Person { name: "sara", role: :sales },
+    Person { name: "lia", role: :lawyer },
+    Person { name: "beto", role: :board },
+    Person { ..speaker_for("brewer"), name: "bia" },
+    Person { ..speaker_for("rival"), name: "rui" },
+  )
+}
+
+fn for_cause(id: Str = "0", sponsor: SponsorId = "brewer") -> Release {
+  contract = Contract { ..contract_of(sponsor, beer_deal(sponsor).bid.items), id }
+  Release(contract, :for_cause(2027), "Stopped paying", stamp_of("lia"))
+}
+
+// Returns an agreed release that has had the first `steps` of its three.
+fn agreed(steps: Int, id: Str = "0") -> Release {
+  contract = Contract { ..contract_of("brewer", beer_deal("brewer").bid.items), id }
+  wanted = Wanted.agreed(Holding { scopes: [scope_of("/")], match_scopes: [] })
+  var release = Release(contract, wanted, "Sold its brewery", stamp_of("sara"))
+  if steps >= 1 { release.give_consent(stamp_of("bia")) }
+  if steps >= 2 { release.approve_as_lawyer(stamp_of("lia")) }
+  if steps >= 3 { release.approve_as_board(stamp_of("beto")) }
+  release
+}
+
+test "each step of a release is its own author's, and none is skipped" {
+  var refused = agreed(0), rejected = agreed(0), withdrawn = agreed(0)
+  refused.refuse(stamp_of("someone"))
+  rejected.reject(stamp_of("someone"))
+  withdrawn.withdraw(stamp_of("someone"))
+  author = each_author()
+  changes: List<(Release?, Release, Str)> = [
+    (none, agreed(0), "sara lia"),
+    (none, for_cause(), "lia"),
+    (none, for_cause(sponsor: "rival"), ""),
+    (none, for_cause(id: "7"), ""),
+    (none, agreed(1), ""),
+    (agreed(0), agreed(1), "bia"),
+    (agreed(1), agreed(2), "lia"),
+    (agreed(2), agreed(3), "beto"),
+    (agreed(0), agreed(2), ""),
+    (agreed(1), agreed(3), ""),
+    (agreed(0), refused, "bia"),
+    (agreed(0), rejected, "lia beto"),
+    (agreed(0), withdrawn, "sara"),
+    (agreed(0), for_cause(), ""),
+    (refused, agreed(0), ""),
+  ]
+
+  for (was, now, authors) in changes {
+    after = book_with(now, is_cut: now.stage is :effective)
+    expect (rule_broken_by(author, book_with(was), after) is none)
+      == authors.words().has(author.name)
+  }
+
+  expect rule_broken_by(author, book_with(agreed(0)), book_with(none))
+    == "no release is removed, edited or opened again"
+}
+
+test "a contract loses a right only as its own release takes effect, and then it does" {
+  board = Person { name: "beto", role: :board }
+  changes: List<(Release?, Release?)> = [
+    (none, none),
+    (agreed(2), agreed(2)),
+    (agreed(3), agreed(3)),
+    (agreed(2, id: "7"), agreed(3, id: "7")),
+  ]
+
+  for (was, now) in changes {
+    expect rule_broken_by(board, book_with(was), book_with(now, is_cut: true))
+      == "only its own release changes what a contract holds"
+  }
+
+  expect rule_broken_by(board, book_with(agreed(3), is_cut: true), book_with(agreed(3)))
+    == "only its own release changes what a contract holds"
+  expect rule_broken_by(board, book_with(agreed(2)), book_with(agreed(3)))
+    == "a release takes effect with the board's approval"
+}

@@ -1,4 +1,4 @@
-// The rules that every change to the deals follows, whichever route or job made it.
+// The rules that every change to the deals and releases follows, whichever route or job made it.
 part of book
 
 // Checks a change that `author` made. Each rule is proved too, so that no request can trip one.
@@ -153,6 +153,8 @@ pub inline fn Book.guard_rules(self, before: Book, author: Person?, edit tx: Tx)
   kept_matched = tx.keeps_rule("a match keeps its terms", are_as_matched)
   proved require kept_matched
 
+  @guard_releases(before, author, edit tx)
+
   // These are about all the deals at once, so they're only proved (book_invariants.stet).
   if not tx.skips_proof {
     proved require if before.keeps_exclusive_rights() { @keeps_exclusive_rights() }
@@ -160,6 +162,73 @@ pub inline fn Book.guard_rules(self, before: Book, author: Person?, edit tx: Tx)
     proved require @gives_full_time(before, tx.now)
     proved require @puts_behind_knowingly(before)
   }
+}
+
+// One change has one author, so these also put a release's steps in order.
+inline fn Book.guard_releases(self, before: Book, author: Person?, edit tx: Tx) {
+  are_fixed = @releases.all_changes(before.releases, (_, was, now) => {
+    release = now else return false
+    earlier = was else return true
+    earlier.stage is :open and release.entry == earlier.entry
+  })
+
+  kept_fixed = tx.keeps_rule("no release is removed, edited or opened again", are_fixed)
+  proved require kept_fixed
+
+  are_well_entered = @releases.all_changes(before.releases, (_, was, now) => {
+    (none, some(release)) = (was, now) else return true
+    before.deals.get(release.entry.contract) is some(contract)
+      and contract.stage is :signed
+      and contract.bid.sponsor == release.entry.sponsor
+      and (author?.role == :lawyer
+        or (author?.role == :sales and release.entry.from_season is none))
+  })
+
+  kept_entered = tx.keeps_rule(
+    "a release names a contract and its sponsor, and only the lawyer's is for cause",
+    are_well_entered,
+  )
+  proved require kept_entered
+
+  are_own_steps = @releases.all_changes(before.releases, (_, was, now) => {
+    release = now else return true
+    is_sponsor = author?.sponsor == release.entry.sponsor
+    (release.consent == was?.consent or is_sponsor)
+      and (release.approvals.lawyer == was?.approvals.lawyer or author?.role == :lawyer)
+      and match release.stage {
+        :open => true
+        :effective => author?.role == :board
+        :refused => is_sponsor and release.entry.from_season is none
+        :rejected => author?.role == :lawyer or author?.role == :board
+        :withdrawn => author?.role == :sales and release.entry.from_season is none
+      }
+  })
+
+  kept_steps = tx.keeps_rule("each step of a release is taken by whose it is", are_own_steps)
+  proved require kept_steps
+
+  are_released = @deals.all_changes(before.deals, (id, was, now) => {
+    deal = now else return true
+    had = was?.releases else []
+    if deal.releases == had and deal.remaining == was?.remaining { return true }
+    release_id = deal.releases.last() else return false
+    deal.releases == had + [release_id]
+      and before.releases.get(release_id)?.stage == :open
+      and @releases.get(release_id) is some(release)
+      and release.stage is :effective
+      and release.entry.contract == id
+  })
+
+  kept_released = tx.keeps_rule("only its own release changes what a contract holds", are_released)
+  proved require kept_released
+
+  take_effect = @releases.all_changes(before.releases, (id, _, now) => {
+    release = now else return true
+    release.stage is not :effective or @deals.get(release.entry.contract)?.releases.last() == id
+  })
+
+  kept_effect = tx.keeps_rule("a release takes effect with the board's approval", take_effect)
+  proved require kept_effect
 }
 
 // Returns the deal if this change signed it. A release changes one that was signed before.
