@@ -4,10 +4,12 @@ import json
 import tasks
 import server/scenarios { TestClient }
 import ./club { Club, new_sponsor, open_club, send_waiver, with_server }
+import ./release_scenes { end_for_cause, path_of }
 import ./samples { item_of, scope_of }
 import ./terms { Item, Price }
 
-// The bidder wants beer. The brewer and then cola may match it, and the brewer has to waive.
+// The bidder wants beer. The brewer and then cola may match it, and the brewer has to waive. A
+// release of the brewer's right to match waits for the board.
 type Matcher = brewer | cola
 type Approver = lawyer | board
 
@@ -17,6 +19,7 @@ type Request =
   | approve(Approver, version: Int)
   | sign
   | waive
+  | release
   | look(Matcher)
   | answer(Matcher, turn: Text, matches: Bool)
 
@@ -33,15 +36,21 @@ data Model {
   version: Int = 1,
   passes: Int = 0,
   is_waived: Bool = false,
+  is_released: Bool = false,
   approvals: Int = 0,
   closed_as: Text? = none,
   turn: Text? = none,  // The open turn's id, once its sponsor has seen it.
   seen_turns: List<Text> = [],
 }
 
+// How many of the matchers have passed, or no longer have to be asked.
+fn Model.done_with(self) -> Int {
+  if @is_released { max(@passes, 1) } else { @passes }
+}
+
 fn Model.state(self) -> Text {
   if @closed_as is some(stage) { return stage }
-  if @passes < 2 { return "match_round" }
+  if @done_with() < 2 { return "match_round" }
   if not @is_waived { return "waivers" }
   match @approvals {
     0 => "lawyer"
@@ -51,7 +60,7 @@ fn Model.state(self) -> Text {
 }
 
 fn Model.is_turn_of(self, matcher: Matcher) -> Bool {
-  @closed_as is none and @passes == Int(matcher)
+  @closed_as is none and @done_with() == Int(matcher)
 }
 
 // Takes the step, and returns whether the server's outcome was the right one.
@@ -63,6 +72,7 @@ fn Model.fits(edit self, request: Request, outcome: Outcome) -> Bool {
     :approve(approver, version) => outcome == :status(@approve(approver, version))
     :sign => outcome == :status(@sign())
     :waive => outcome == :status(@waive())
+    :release => outcome == :status(@release())
     :answer(matcher, turn, matches) => outcome == :status(@answer(matcher, turn, matches))
   }
 }
@@ -104,14 +114,21 @@ fn Model.waive(edit self) -> Int {
   200
 }
 
+fn Model.release(edit self) -> Int {
+  if @is_released { return 409 }
+  if @is_turn_of(:brewer) { @turn = none }
+  @is_released = true
+  200
+}
+
 fn Model.answer(edit self, matcher: Matcher, turn: Str, matches: Bool) -> Int {
   if not @is_turn_of(matcher) or @turn != turn { return 404 }
   @turn = none
-  if matches { @closed_as = "matched" } else { @passes += 1 }
+  if matches { @closed_as = "matched" } else { @passes = Int(matcher) + 1 }
   204
 }
 
-data Scene { club: Club, matchers: [TestClient; 2], deal: Text }
+data Scene { club: Club, matchers: [TestClient; 2], deal: Text, release: Text }
 
 fn beer(price: Price) -> List<Item> { [item_of(scope_of("/drinks/beer"), price)] }
 
@@ -121,7 +138,10 @@ fn set_up() -> Scene {
   brewer = club.new_matcher("brewer", scope_of("/drinks"), 1)
   club.sign(club.submit("brewer", beer(1)))
   cola = club.new_matcher("cola", scope_of("/drinks"), 2)
-  Scene { club, matchers: [brewer, cola], deal: club.submit("bidder", beer(1000)) }
+  release =
+    path_of(end_for_cause(club.lawyer, brewer.get("/contracts").text_at("contracts.0.id"), 2027))
+  _ = club.lawyer.post("{release}/approve", "")
+  Scene { club, matchers: [brewer, cola], deal: club.submit("bidder", beer(1000)), release }
 }
 
 fn Scene.send(self, request: Request) -> Outcome {
@@ -138,6 +158,7 @@ fn Scene.send(self, request: Request) -> Outcome {
     }
     :sign => @club.sales.post("{@deal}/sign", "")
     :waive => send_waiver(@matchers[0], @deal, [scope_of("/")])
+    :release => @club.board.post("{@release}/approve", "")
     :answer(matcher, turn, matches) => {
       verb = if matches { "match" } else { "decline" }
       @matchers[Int(matcher)].post("/offers/{turn}/{verb}", "")
@@ -174,6 +195,7 @@ fn next_request(seen: Outcome, matcher: Matcher, roll: Roll) -> Request? {
     :no_offer => if matcher is :brewer and roll < 4 { :waive } else { none }
     :deal(version, _) if roll == 7 => :revise(version, if version % 2 == 0 { 1000 } else { 900 })
     :deal(version, _) if roll == 6 => :revise(version, 1000)
+    :deal(_, "match_round" | "waivers") if roll == 5 => :release
     :deal(version, "lawyer") => :approve(:lawyer, version)
     :deal(version, "board") => :approve(:board, version)
     else => :sign

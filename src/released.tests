@@ -1,7 +1,10 @@
 // What a release does to its contract, and to the deals that are open.
 import json
+import tasks
 import server/scenarios { TestClient, day, kill, start, wait }
-import ./club { answer, has_turn, id_of, matched_deal, record, refusal, send_waiver, turn_of }
+import ./club {
+  after, answer, each_delay, has_turn, id_of, matched_deal, record, refusal, send_waiver, turn_of,
+}
 import ./holdings { Holding }
 import ./release_scenes {
   add_cola, agree, drinks, end_for_cause, granting, holds_of, path_of, put_into_effect, taken_by,
@@ -217,5 +220,47 @@ test "nothing that would stop a signature stops a release" with scenarios {
 
     put_into_effect(club, brewer, end_for_cause(club.lawyer, waived, 2027))
     put_into_effect(club, brewer, end_for_cause(club.lawyer, contract, 2027))
+  })
+}
+
+test "a match that's sent with the board's approval goes first, or finds no offer" with scenarios {
+  with_brewer((club, brewer, contract) => {
+    deal = club.submit("rival", one_season("/beer", 2031))
+    (turn, release) = (turn_of(brewer), path_of(end_for_cause(club.lawyer, contract, 2027)))
+    _ = club.lawyer.post("{release}/approve", "")
+    delays = [each_delay(), each_delay()]
+    (matched, approved) = simulate(
+      only: [],
+      () => tasks.all(
+        () => after(delays[0], () => brewer.post("{turn}/match", "")),
+        () => after(delays[1], () => club.board.post("{release}/approve", "")),
+      ),
+    )
+
+    expect approved.status() == 200 and not has_turn(brewer)
+    if matched.status() == 204 {
+      closed_at =
+        [club.sales.get(deal), approved].map(it => json.decode<Moment>(it.json_at("closed.at")))
+      expect closed_at[0] <= closed_at[1]
+    } else {
+      expect matched.status() == 404 and club.waiting_for(deal) == "lawyer"
+    }
+  })
+}
+
+test "whatever fails, a release and its effects are saved together" with scenarios {
+  with_brewer((club, brewer, contract) => {
+    _ = club.submit("rival", one_season("/beer", 2031))
+    release = path_of(end_for_cause(club.lawyer, contract, 2027))
+    _ = club.lawyer.post("{release}/approve", "")
+    retrying = club.board.with_header("idempotency-key", "k")
+    first_try = simulate(() => retrying.post("{release}/approve", ""))
+
+    is_effective = club.sales.get(release).text_at("stage") == "effective"
+    if first_try.end is :status(200) { expect is_effective }
+    expect has_turn(brewer) != is_effective
+    expect holds_of(club, contract)[0].scopes.is_empty() == is_effective
+    expect retrying.post("{release}/approve", "").status() == 200
+    expect club.sales.get(contract).int_at("releases.size") == 1
   })
 }

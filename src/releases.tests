@@ -1,7 +1,8 @@
 // Entering, deciding and seeing a release. What one does to the deals is in released.tests.
 import json
+import tasks
 import server/scenarios { TestClient, day, move_clock, wait }
-import ./club { Club, id_of, logged_in, record, refusal }
+import ./club { Club, after, each_delay, id_of, logged_in, record, refusal }
 import ./release_scenes {
   add_cola, agree, drinks, end_for_cause, granting, holds_of, path_of, put_into_effect, taken_by,
   with_brewer,
@@ -242,5 +243,41 @@ test "a release that's in effect shows who took each step, and can't be undone" 
     }
 
     expect refusal(agree(club.sales, contract, [drinks("/beer")])) == "nothing_to_release"
+  })
+}
+
+test "of two releases that are entered together, one is refused" with scenarios {
+  with_brewer((club, _, contract) => {
+    delays = [each_delay(), each_delay()]
+    (agreed, for_cause) = simulate(
+      only: [],
+      () => tasks.all(
+        () => after(delays[0], () => agree(club.sales, contract, [drinks("/beer")]).status()),
+        () => after(delays[1], () => end_for_cause(club.lawyer, contract, 2027).status()),
+      ),
+    )
+
+    expect (agreed, for_cause) is (201, 409) | (409, 201)
+    expect club.sales.get("/releases").int_at("releases.size") == 1
+  })
+}
+
+test "when the last approval, a rejection and a withdrawal come together, just one counts"
+    with scenarios {
+  with_brewer((club, brewer, contract) => {
+    release = path_of(agree(club.sales, contract, [drinks("")]))
+    _ = brewer.post("{release}/consent", "")
+    _ = club.lawyer.post("{release}/approve", "")
+    steps = [(club.board, "approve"), (club.lawyer, "reject"), (club.sales, "withdraw")]
+    delays = [each_delay(), each_delay(), each_delay()]
+    statuses = simulate(only: [], () => tasks.map_index(3, i => {
+      after(delays[i], () => steps[i].0.post("{release}/{steps[i].1}", "").status())
+    }))
+
+    expect statuses.sorted() == [200, 409, 409]
+    winner = statuses.find(200) else panic("one has just been seen")
+    expect club.sales.get(release).text_at("stage")
+      == ["effective", "rejected", "withdrawn"][winner]
+    expect holds_of(club, contract)[0].scopes.is_empty() == (winner == 0)
   })
 }
