@@ -1,5 +1,5 @@
-// Runs the built server with far more contracts than a club has, and the largest deal that it
-// takes.
+// Runs the built server with far more contracts than a club has, and the largest deal and
+// release that it takes.
 import exec
 import json { Json }
 import settings
@@ -11,7 +11,16 @@ data WaiverRequest is Json { overlap: List<json.RawJson> }
 data Conflict { sponsor: Text }
 data Outranked { contract: Text }
 data Clearance { conflicts: List<Conflict>, outranks: List<Outranked> }
-data Deal is Json { id: Text, stage: Text, waiting_for: Text?, clearance: Clearance? }
+data Holding { scopes: List<json.RawJson>, match_scopes: List<json.RawJson> }
+data Release is Json { id: Text, open_deals: List<Text> }
+
+data Deal is Json {
+  id: Text,
+  stage: Text,
+  waiting_for: Text?,
+  clearance: Clearance?,
+  holds: List<Holding> = [],
+}
 
 const contracts = 500
 const max_items = 50
@@ -47,11 +56,12 @@ fn log_in(url: Url, name: Str) -> web.Client {
 }
 
 fn hire(url: Url, admin: web.Client, role: Str, sponsor: Text? = none) -> web.Client {
-  person = json.object().put("name", role).put("role", role).put("sponsor", sponsor).finish()
+  name = sponsor else role
+  person = json.object().put("name", name).put("role", role).put("sponsor", sponsor).finish()
   code = send(admin, "/people", person).parse_json<Invitation>().code
-  form = json.object().put("code", code).put("password", "{role} password").finish()
+  form = json.object().put("code", code).put("password", "{name} password").finish()
   _ = send(web.Client { site: web.site(url) }, "/join", form)
-  log_in(url, role)
+  log_in(url, name)
 }
 
 fn scope(category: Str, first: Int, last: Int) -> Text {
@@ -80,8 +90,9 @@ fn Staff.sign(self, id: Str, ahead_of: List<Text> = []) {
   _ = send(@sales, "/deals/{id}/sign")
 }
 
-// Each item of the largest deal goes ahead of each of the holder's rights to match.
-fn outrank_everyone(staff: Staff) {
+// Each item of the largest deal goes ahead of each of the holder's rights to match. Returns
+// its id.
+fn outrank_everyone(staff: Staff) -> Text {
   var ids = List<Text>()
   for n in 0..contracts {
     held = item_with_right(scope("/c{n}", 2000, 2000), [scope("/c{n}", 2040, 2049)], 2)
@@ -95,6 +106,39 @@ fn outrank_everyone(staff: Staff) {
   deal = enter(staff.sales, "bidder", items)
   if deal.clearance?.outranks.size != max_items * contracts { panic("a contract isn't outranked") }
   staff.sign(deal.id, ids)
+  deal.id
+}
+
+// Cuts the most scopes that a request takes out of each of the largest contract's rights to match,
+// under an open deal, and then ends that contract.
+fn release_largest(staff: Staff, buyer: web.Client, contract: Str) {
+  deal = enter(staff.sales, "holder", [item([scope("/c0", 2040, 2040)])]).id
+  _ = send(staff.sales, "/deals/{deal}/submit")
+  start = "\{\"contract\":\"{contract}\",\"reason\":\"{"x".repeat(1000)}\""
+  cuts = List.filled_by(contracts, n => scope("/c{n}", 2040 + n % 9, 2040 + n % 9)).join(",")
+  agreed = send(
+    staff.sales,
+    "/releases",
+    "{start},\"kind\":\"agreed\",\"match_scopes\":[{cuts}]}",
+  ).parse_json<Release>()
+  if agreed.open_deals != [deal] { panic("the deal that gains isn't shown") }
+  _ = send(buyer, "/releases/{agreed.id}/consent")
+  staff.approve_release(agreed.id)
+  if staff.sales.get_json<Deal>("/deals/{deal}").waiting_for != "lawyer" {
+    panic("a released right still has a turn")
+  }
+
+  for_cause =
+    send(staff.lawyer, "/releases", "{start},\"kind\":\"for_cause\",\"from_season\":1900}")
+  staff.approve_release(for_cause.parse_json<Release>().id)
+  holds = staff.sales.get_json<Deal>("/deals/{contract}").holds
+  if holds.count(it => it.scopes.is_empty() and it.match_scopes.is_empty()) != max_items {
+    panic("an ended contract still holds something")
+  }
+}
+
+fn Staff.approve_release(self, id: Str) {
+  for approver in [@lawyer, @board] { _ = send(approver, "/releases/{id}/approve") }
 }
 
 fn enter(sales: web.Client, sponsor: Str, items: [Text]) -> Deal {
@@ -164,7 +208,7 @@ fn main() {
     _ = send(sales, "/deals/{id}/withdraw")
   }
 
-  outrank_everyone(staff)
+  release_largest(staff, hire(url, admin, "sponsor", "bidder"), outrank_everyone(staff))
 
   if exec.stop(server, :term, 10s) is not :exited(0) { panic("the server didn't stop cleanly") }
 }
