@@ -126,7 +126,21 @@ pub fn Book.change(
 
   proof a_clear_bid_can_coexist(self, id, deal.bid, contracts)
   proof named_contracts_are_respected(self, deal, contracts)
+  spec ready = deal
   @save(edit tx, id, deal)
+  prove @signed_bid(id) == if ready.stage is :signed { some(held_bid(ready)) } else { none }
+  prove if (old self).keeps_exclusive_rights()
+      and ready.stage is :signed
+      and ready.remaining is none
+      and (every item in ready.bid.items {
+        every spot: Spot { not ready.bid.is_blocked(item, contracts, spot) }
+      }) {
+    @keeps_exclusive_rights()
+  }
+
+  prove every right: Right {
+    if respects(ready, right) { @deals.row(id) is some(saved) and respects(saved, right) }
+  }
 }
 
 // ## For a sponsor
@@ -306,21 +320,26 @@ pub fn Book.lapse(edit self, edit tx: Tx, id: Str) {
 
 // ## Helpers
 
-// Saves a deal with its round moved on. A contract brings rights to match when it's signed, and may
-// lose them by a release, so saving one moves on every other round too.
+// Saves a deal with its round moved on. A new contract may bring rights to match, and a release may
+// take some away, so either moves on every other round too.
 fn Book.save(edit self, edit tx: Tx, id: Str, take deal: Deal) {
   claim @deals.row(id) is some(saved) and saved.differs_only_in_turn(old deal)
+  claim every other: Text {
+    if other != id { @signed_bid(other) == (old self).signed_bid(other) }
+  }
+
   claim if (old self).are_rounds_up_to_date()
-      and if (old @deals).row(id) is some(was) and was.stage is :signed {
-        (old deal).differs_only_in_holdings(was)
-      } {
+      and ((old @deals).row(id)?.stage != :signed
+        or (old @deals).row(id) == old deal
+        or not (old deal).releases.is_empty()) {
     @are_rounds_up_to_date()
   }
 
-  has_rights = deal.stage is :signed and deal.bid.items.any(item => item.right_to_match is not none)
+  changes_rights = not deal.releases.is_empty()
+    or (deal.stage is :signed and deal.bid.items.any(item => item.right_to_match is not none))
   @deals.put(id, deal)
   proof rounds_stay_up_to_date(old self, self)
-  ids: List<Text> = if has_rights {
+  ids: List<Text> = if changes_rights {
     @deals.all_with_key(it => it.stage, Stage.submitted.name).keys()
   } else {
     [id]

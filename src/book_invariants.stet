@@ -8,6 +8,7 @@ pub proof fn a_new_book_is_valid() {
 
 // The club has never sold an exclusive right twice, unless one of the two sponsors agreed.
 spec fn Book.keeps_exclusive_rights(self) -> Bool {
+  opaque
   every one_id: Text {
     every other_id: Text {
       if @signed_bid(one_id) is some(one) and @signed_bid(other_id) is some(other) {
@@ -17,8 +18,13 @@ spec fn Book.keeps_exclusive_rights(self) -> Bool {
   }
 }
 
+// Its items have just what the contract still holds.
 spec fn Book.signed_bid(self, id: Str) -> Bid? {
-  if @deals.row(id) is some(deal) and deal.stage is :signed { deal.bid } else { none }
+  if @deals.row(id) is some(deal) and deal.stage is :signed { held_bid(deal) } else { none }
+}
+
+spec fn held_bid(deal: Deal) -> Bid {
+  if deal.remaining is some(items) { Bid { ..deal.bid, items } } else { deal.bid }
 }
 
 // This doesn't call `Bid.clashes`, so that a slip there wouldn't change it too.
@@ -64,6 +70,56 @@ proof fn a_clear_bid_can_coexist(book: Book, bid_id: Text, bid: Bid, contracts: 
       if book.signed_bid(id) is some(other) and other.sponsor != bid.sponsor {
         can_coexist(bid_id, bid, id, other) and can_coexist(id, other, bid_id, bid)
       }
+    }
+  }
+}
+
+// Taking something out of a contract makes no new overlap.
+proof fn a_smaller_bid_can_coexist(id: Text, was: Bid, left: Bid, cut: Holding) {
+  require (left.sponsor, left.waivers) == (was.sponsor, was.waivers)
+  require holdings.are_left_of(left.items, was.items, cut)
+  claim every other_id: Text {
+    every other: Bid {
+      (if can_coexist(id, was, other_id, other) { can_coexist(id, left, other_id, other) })
+        and if can_coexist(other_id, other, id, was) { can_coexist(other_id, other, id, left) }
+    }
+  }
+}
+
+// Each contract holds all that it did `before`, except for just what a release of it names that
+// has since taken effect. A deal that's newly signed holds all of its items.
+spec fn Book.loses_only_by_release(self, before: Book) -> Bool {
+  every id: Text {
+    if before.signed_bid(id) is some(was) {
+      @signed_bid(id) is some(now)
+        and (now == was or any release_id: Text {
+          @releases.row(release_id) is some(release)
+            and before.releases.row(release_id)?.stage == :open
+            and release.entry.contract == id
+            and is_authorized(release)
+            and holdings.are_left_of(now.items, was.items, release.cut())
+        })
+    } else {
+      @signed_bid(id) is none or @signed_bid(id) == @deals.row(id)?.bid
+    }
+  }
+}
+
+spec fn is_authorized(release: Release) -> Bool {
+  release.approvals.lawyer is not none
+    and release.approvals.board is not none
+    and (release.consent is not none or release.entry.from_season is not none)
+}
+
+// Nothing that a release names is still held once it has taken effect.
+spec fn Book.loses_all_that_is_released(self, before: Book) -> Bool {
+  every id: Text {
+    if @releases.row(id) is some(release)
+        and release.stage is :effective
+        and before.releases.row(id)?.stage != :effective {
+      before.signed_bid(release.entry.contract) is some(was)
+        and @signed_bid(release.entry.contract) is some(now)
+        and holdings.are_left_of(now.items, was.items, release.cut())
     }
   }
 }

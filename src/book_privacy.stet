@@ -1,5 +1,6 @@
-// Proves that a refusal tells a sponsor nothing about the deals that it may not see. Nothing calls
-// this code. The claims on `offers`, `waiver_requests` and `waive` cover the replies that succeed.
+// Proves that a refusal tells a sponsor nothing about the deals and releases that it may not see.
+// Nothing calls this code. The claims on `offers`, `waiver_requests`, `waive` and `release` cover
+// the replies that succeed.
 part of book
 
 pub type Answer = decline | match_offer
@@ -52,6 +53,18 @@ pub fn hides_other_deals(
       identical(refusal, some(not_found))
     }
   )
+}
+
+// Another sponsor's release is refused just as one that never existed. Every route that shows a
+// release, or takes a step on one, begins with this call.
+pub fn hides_other_releases(book: Book, delegate: Delegate, id: Str) -> ProofOnly<Bool>
+    fails nothing {
+  claim result
+
+  spec is_own = book.releases.row(id)?.entry.sponsor == delegate.sponsor
+  refusal = refusal_of(() => { _ = book.release(:sponsor(delegate), id) })
+  not_found = error.not_found()
+  proof_only(is_own or identical(refusal, some(not_found)))
 }
 
 fn refusal_of(request: fn() fails error.Error) -> error.Error? {

@@ -69,7 +69,9 @@ pub fn Book.change_release(
   @releases.put(id, release)
   if release.stage is :effective {
     var contract = @deals.get(release.entry.contract) else panic("no deal is removed")
+    spec was = held_bid(contract)
     contract.give_up(release.cut(), id)
+    proof a_smaller_bid_can_coexist(release.entry.contract, was, held_bid(contract), release.cut())
     @save(edit tx, release.entry.contract, contract)
   }
 }
@@ -84,10 +86,7 @@ pub fn Book.open_deals(self, _: Employee, release: Release) -> List<Text> {
       == (@deals.row(id) is some(deal) and deal.stage.is_open and release.bears_on(deal.bid))
   }
 
-  (@in_stage(:draft) + @in_stage(:submitted))
-    .filter(((_, deal)) => release.bears_on(deal.bid))
-    .map(((id, _)) => copy id)
-    .sorted()
+  (@overlapping(release, :draft) + @overlapping(release, :submitted)).sorted()
 }
 
 // Returns the new release's id.
@@ -124,6 +123,16 @@ pub fn Book.add_release(
 }
 
 // ## Helpers
+
+fn Book.overlapping(self, release: Release, stage: Stage) -> List<Text> {
+  claim every id: Text {
+    result.has(id)
+      == (@deals.row(id) is some(deal) and deal.stage == stage and release.bears_on(deal.bid))
+  }
+
+  @in_stage(stage)
+    .filter_map(((id, deal)) => if release.bears_on(deal.bid) { copy id } else { none })
+}
 
 fn explained_for_release(refusal: release_life.Refusal) -> error.Error {
   match refusal {

@@ -75,7 +75,8 @@ pub type Deal {
   claim if @round.turn is not none { @stage is :submitted and @signed_on is none }
   claim if @approvals.board is not none { @approvals.lawyer is not none }
   claim if @stage is :signed { @approvals.board is not none }
-  claim if @stage is not :signed { @releases.is_empty() and @remaining is none }
+  claim @releases.is_empty() == (@remaining is none)
+  claim if @stage is not :signed { @releases.is_empty() }
 
   // An approval is for the very terms that were shown, and a closed deal is final, apart from
   // what it still holds.
@@ -635,7 +636,7 @@ pub fn Deal.sign(edit self, contracts: [Contract], stamp: Stamp) {
   }
 
   claim if succeeds {
-    self == Deal { ..old self, stage: :signed, closed: stamp, round: @round }
+    self == Deal { ..old self, stage: :signed, closed: stamp, round: @round } and @remaining is none
   }
 
   @check_step(:signature, contracts)

@@ -7,6 +7,9 @@ import ./terms { Item, RightToMatch }
 pub data Holding is Json { scopes: List<Scope>, match_scopes: List<Scope> }
 
 pub fn of_item(item: Item) -> Holding {
+  claim result.scopes == item.scopes
+  claim every spot: Spot { reaches(result.match_scopes, spot) == may_match(item, spot) }
+
   Holding { scopes: item.scopes, match_scopes: item.right_to_match?.scopes else [] }
 }
 
@@ -18,12 +21,23 @@ pub fn of_all(items: [Item]) -> Holding {
       and reaches(result.match_scopes, spot) == any item in items { may_match(item, spot) }
   }
 
-  var match_scopes = List<Scope>()
-  for granted in items.flat_map(item => of_item(item).match_scopes) {
-    match_scopes.push_unique(granted)
+  granted = items.flat_map(item => of_item(item).match_scopes)
+  scopes = items.flat_map(item => copy item.scopes)
+  prove every spot: Spot {
+    reaches(scopes, spot) == any item in items { reaches(item.scopes, spot) }
   }
 
-  Holding { scopes: items.flat_map(item => copy item.scopes), match_scopes }
+  prove every spot: Spot {
+    reaches(granted, spot) == any item in items { may_match(item, spot) }
+  }
+
+  Holding { scopes, match_scopes: distinct(granted) }
+}
+
+fn distinct(scopes: [Scope]) -> List<Scope> {
+  claim every spot: Spot { reaches(result, spot) == reaches(scopes, spot) }
+
+  Set.of(scopes).keys()
 }
 
 // Returns each item without `cut`. An item or a right that has nothing left stays, with no scopes.

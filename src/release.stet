@@ -66,6 +66,13 @@ pub fn Release.new(contract: Contract, wanted: Wanted, reason: Reason, entered: 
     }
   }
 
+  claim if succeeds {
+    result.entry.contract == contract.id and match wanted {
+      :agreed(_) => result.entry.from_season is none
+      :for_cause(first) => result.entry.from_season == first
+    }
+  }
+
   takes = wanted.part_of(holdings.of_all(contract.items))
   if scope.is_nothing(takes.scopes) and scope.is_nothing(takes.match_scopes) {
     fail Refusal.nothing_to_release
@@ -120,6 +127,15 @@ pub fn Release.kind(self) -> Kind {
 // Returns what to take out of the contract. For cause, one wide scope takes just what's shown, and
 // does so quickly however finely the contract is divided.
 pub fn Release.cut(self) -> Holding {
+  claim if @entry.from_season is some(first) {
+    every spot: Spot {
+      reaches(result.scopes, spot) == (spot.season >= first)
+        and reaches(result.match_scopes, spot) == (spot.season >= first)
+    }
+  } else {
+    result == @entry.takes
+  }
+
   first = @entry.from_season else return @entry.takes
   Holding { scopes: scope.all_from(first), match_scopes: scope.all_from(first) }
 }

@@ -1,6 +1,7 @@
 // The routes by which a signed contract is ended early, or part of it is taken back.
 import json { Json }
 import server/http { Created, Reply, Request, Response, SignedIn }
+import server/saved_state { Tx }
 import server/verbs { Verbs }
 import ./access { Action, Reader }
 import ./catalog
@@ -9,7 +10,7 @@ import ./holdings { Holding }
 import ./names { SponsorId }
 import ./release { Approvals, Kind, Reason, Refusal, Release, Stage, Step, Wanted }
 import ./scope { Scope, Season }
-import ./state { database, Role, State }
+import ./state { database, State }
 import ./terms { Stamp }
 
 pub fn add_routes(edit router: http.Router<Text>) {
@@ -114,63 +115,57 @@ fn enter(caller: SignedIn<Text>, request: Request, new: NewRelease) -> Response 
 }
 
 fn consent(caller: SignedIn<Text>, request: Request, id: Str) -> Response {
-  answer(caller, request, id, (release, stamp) => release.give_consent(stamp))
+  database.write(request, caller, (state, tx) => {
+    delegate = access.acting_delegate(state, tx)
+    stamp = delegate.stamp(tx.now)
+    take_step(edit state, edit tx, :sponsor(delegate), id, release => release.give_consent(stamp))
+  })
 }
 
 fn refuse(caller: SignedIn<Text>, request: Request, id: Str) -> Response {
-  answer(caller, request, id, (release, stamp) => release.refuse(stamp))
+  database.write(request, caller, (state, tx) => {
+    delegate = access.acting_delegate(state, tx)
+    stamp = delegate.stamp(tx.now)
+    take_step(edit state, edit tx, :sponsor(delegate), id, release => release.refuse(stamp))
+  })
 }
 
 fn approve(caller: SignedIn<Text>, request: Request, id: Str) -> Response {
-  act(caller, request, id, :decide, (release, role, stamp) => {
-    match role {
+  database.write(request, caller, (state, tx) => {
+    employee = access.acting_employee(state, tx, :decide)
+    stamp = employee.stamp(tx.now)
+    take_step(edit state, edit tx, :club(employee), id, release => match employee.role {
       :lawyer => release.approve_as_lawyer(stamp)
       :board => release.approve_as_board(stamp)
       else => panic("only the lawyer and the board may decide")
-    }
+    })
   })
 }
 
 fn reject(caller: SignedIn<Text>, request: Request, id: Str) -> Response {
-  act(caller, request, id, :decide, (release, _, stamp) => release.reject(stamp))
+  database.write(request, caller, (state, tx) => {
+    employee = access.acting_employee(state, tx, :decide)
+    stamp = employee.stamp(tx.now)
+    take_step(edit state, edit tx, :club(employee), id, release => release.reject(stamp))
+  })
 }
 
 fn withdraw(caller: SignedIn<Text>, request: Request, id: Str) -> Response {
-  act(caller, request, id, :sell, (release, _, stamp) => release.withdraw(stamp))
-}
-
-// Takes the sponsor's step on a release, and responds with the release as it then is.
-fn answer(
-  caller: SignedIn<Text>,
-  request: Request,
-  id: Str,
-  step: pure fn(edit Release, Stamp) fails Refusal,
-) -> Response {
   database.write(request, caller, (state, tx) => {
-    delegate = access.acting_delegate(state, tx)
-    (reader, stamp) = (Reader.sponsor(delegate), delegate.stamp(tx.now))
-    state.book.change_release(reader, edit tx, id, release => step(edit release, stamp))
-    http.json_of(200, view(state, reader, id))
+    employee = access.acting_employee(state, tx, :sell)
+    stamp = employee.stamp(tx.now)
+    take_step(edit state, edit tx, :club(employee), id, release => release.withdraw(stamp))
   })
 }
 
-// The same, for one of the club's steps.
-inline fn act(
-  caller: SignedIn<Text>,
-  request: Request,
+// Responds with the release as it is after the step.
+fn take_step(
+  edit state: State,
+  edit tx: Tx,
+  reader: Reader,
   id: Str,
-  action: Action,
-  step: pure fn(edit Release, Role, Stamp) fails Refusal,
+  step: fn(edit Release) fails Refusal,
 ) -> Response {
-  database.write(request, caller, (state, tx) => {
-    employee = access.acting_employee(state, tx, action)
-    (reader, stamp) = (Reader.club(employee), employee.stamp(tx.now))
-    state.book.change_release(
-      reader,
-      edit tx,
-      id,
-      release => step(edit release, employee.role, stamp),
-    )
-    http.json_of(200, view(state, reader, id))
-  })
+  state.book.change_release(reader, edit tx, id, step)
+  http.json_of(200, view(state, reader, id))
 }
