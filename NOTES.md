@@ -111,6 +111,7 @@
 - The admin is trusted. It can use an invitation's code itself, and so act as anyone.
 - A request may have 256 KiB, 50 items and 500 scopes, so a proposal with more scopes has to be
   simplified by hand. A deal for everything gets two to four for each contract in its way. A write whose
-  overlaps take over about a second to work out gets 422, and saves nothing.
+  overlaps take over about a second to work out gets 422, and saves nothing. That includes the board's
+  approval of an agreed release that's too detailed, which can be dropped and entered again in parts.
 - A sponsor may give one deal 100 waivers. One that leaves something to waive is refused if that
   sponsor's waivers and what's left would take over 5,000 scopes and exceptions to write down.

@@ -7,6 +7,7 @@ Sales enters a deal, and is shown its exact overlaps and a version that avoids t
 submitted, sponsors with a right to match answer in priority order, and sponsors whose rights it
 overlaps may waive. The lawyer and then the board approve what survives, and sales signs it. A match
 binds the club, and a place ahead of an older right to match is sold only if both approvals say so.
+A release ends a contract early, or takes part of it back.
 
 ## Running it
 
@@ -84,6 +85,12 @@ Paths come from the catalog, and `/` is everything. For an exception to an excep
 | Sales | `POST /deals`, `PUT /deals/:id` | `sponsor` and `items`; `version` and `items` |
 | Sales | `POST /deals/:id/submit`, `/sign`, `/withdraw` | |
 | Lawyer, board | `POST /deals/:id/approve`, `/reject` | The `version` that they read. An approval may have `ahead_of`, a list of contract ids |
+| Sales, lawyer | `POST /releases` | `contract`, `reason` and `kind`: `agreed` with `scopes` and `match_scopes`, or for the lawyer alone `for_cause` with `from_season` |
+| Sales, lawyer, board, sponsor | `GET /releases?stage=&from=&limit=`, `GET /releases/:id` | A sponsor sees only its own |
+| Lawyer, board | `POST /releases/:id/approve`, `/reject` | |
+| Sales | `POST /releases/:id/withdraw` | |
+| Sponsor | `POST /releases/:id/consent`, `/refuse` | |
+| Sponsor | `GET /contracts` | The `id`, `items` and `holds` of each of its own |
 | Sponsor | `GET /offers`, `POST /offers/:id/match`, `/decline` | An offer has `items` and a `deadline` |
 | Sponsor | `GET /waiver-requests`, `POST /waiver-requests/:id/waive` | `scopes`, which may be part of the request's `overlap` |
 
@@ -93,7 +100,7 @@ gives its `clearance`:
 
 | Field | What it has |
 |-|-|
-| `conflicts` | Its overlaps with signed contracts |
+| `conflicts` | Its overlaps with what signed contracts still hold |
 | `proposal` | Its items without those, which can be sent back as its `items` unless it's a match or an existing contract |
 | `to_be_asked` | The sponsors that have yet to be asked to match it |
 | `splits` | How to divide each item that lies only partly within a right to match |
@@ -109,10 +116,30 @@ withdrawing an existing contract gets 409 `signed_on_paper`. The lawyer or the b
 price one at R$0 for the sponsor ahead, and leave the sponsor that matched with the rest at the whole
 price. So the lawyer and the board should read each part's price.
 
+## Releases
+A release takes rights out of one signed contract for good. An `agreed` one takes `scopes` from the
+contract's items and `match_scopes` from its rights to match, and either may be empty or left out. One
+`for_cause` takes everything from a season on, without the sponsor's consent. Entering one may get 400
+`unknown_contract`, or 409 `not_signed`, `release_open` or `nothing_to_release`, in that order.
+
+| Field | What it has |
+|-|-|
+| `scopes`, `match_scopes` | Exactly what it takes of what the contract still held |
+| `stage` | `open`, `effective`, `refused`, `rejected` or `withdrawn` |
+| `waiting_for` | While it's open: `sponsor` if it's agreed, then `lawyer`, then `board`, whose approval puts it into effect. A step out of turn gets 409 |
+| `entered`, `consent`, `approvals.lawyer`, `approvals.board`, `closed` | Who took that step, and when. `closed` is the step that ended it |
+| `open_deals` | While it's open, and for the club alone: other sponsors' open deals with an item that overlaps anything it takes |
+
+The sponsor reads the `reason`, so don't name a rival in it.
+
+A signed deal keeps its `items` as signed. Its `releases` has the ids of those in effect, and its `holds`
+has each item's remaining `scopes` and `match_scopes`. Open deals go by those at once.
+
 ## What's proved, and what isn't
-**Proved of the saved deals,** for every route and job, including any that's added later:
-- No two signed deals of different sponsors share anything that either has exclusively, unless one of
-  the sponsors waived it.
+**Proved of the saved deals,** for every route and job, including any that's added later. A contract's
+rights here are those that it still holds.
+- No two signed deals of different sponsors still hold the same thing, where either has it exclusively,
+  unless one of the sponsors waived it.
 - A deal is signed only with both approvals, with every overlap waived by its holder, and once each
   sponsor with a right to match has passed on those terms, at that price or less. The exceptions are a
   sponsor behind the buyer's own right, and an existing contract, which only the lawyer can record.
@@ -133,12 +160,23 @@ price. So the lawyer and the board should read each part's price.
 - Approvals come from the lawyer and then the board, and new items clear both. A waiver comes from the
   sponsor itself, and so does a pass, or else from its deadline. A new deal has passes only if it's a
   match, and then only those that were given.
-- A deal keeps its buyer, a closed one never changes, and none is removed.
+- A deal keeps its buyer, and none is removed. A closed one never changes, except in what a contract
+  still holds.
 
 The first and the fourth are proved by starting from an empty store, and nothing checks them as the
 server runs. So they say nothing of deals that an earlier version saved. The rest, apart from the
 order of the approvals, are also checked on every write. A match that an earlier version saved has no
 `matched_from`, and doesn't count as one.
+
+**Proved of the releases,** also for every route and job:
+- What a contract holds changes only as a release that names it takes effect. That takes the lawyer's
+  approval and then the board's, and its own sponsor's consent unless the lawyer entered it for cause.
+- The contract then loses exactly the scopes that the release shows, or for cause, everything from its
+  season on. The rest keeps its exclusivity, priority, days to answer and date.
+- Only the sponsor refuses a release, only the lawyer or the board rejects one, and only sales withdraws
+  one. One for cause is never refused or withdrawn. None is edited, opened again or removed.
+
+All of that is also checked on every write, apart from what exactly is lost and kept.
 
 **Proved of the functions that decide:**
 - One path lies below another just when it begins with the same whole steps, and paths form a tree.
@@ -148,8 +186,12 @@ order of the approvals, are also checked on every write. A match that an earlier
   given, and a deal that comes to outrank another needs the lawyer again, and then the board.
 - The matches ahead of a deal are exactly those that hold it up, and an exact division of a match that
   waits for a split is accepted.
-- Deals are checked against exactly the signed contracts, each with the date that it ranks by. No two
-  contracts are level in priority.
+- Deals are checked against exactly what the signed contracts still hold, each with the date that it ranks
+  by. No two contracts are level in priority.
+- A new release shows exactly what it takes of what the contract holds, unless that's nothing, and then
+  it's refused. Its `open_deals` are exactly the other sponsors' open deals that overlap that.
+- A sponsor can read its own releases and no others, and another's gets the same refusal as one that
+  never existed. The contracts that it's shown are its own.
 - A match gives the sponsor the turn's items and their passes, and leaves the bidder all the rest. No
   other sponsor is then left to be asked about those items, except perhaps the bidder.
 - A waiver covers just what was both offered and asked for at the time, and no contract that its sponsor
@@ -171,5 +213,7 @@ sponsor more; that a waiver request's wording depends on the overlap alone; how 
 counted, and that a partial waiver of an ordinary size is accepted; the checks on a request's items and
 names, which keep the parts of a division from being empty or overlapping; whether a deal is said to wait
 for the round, waivers or earlier deals; which 409 a refusal to the club gets; that the job runs at
-each deadline; that ids sort in the order of entry, so that the earlier match has the lower one; and
-races, crashes and disk faults.
+each deadline; that ids sort in the order of entry, so that the earlier match has the lower one; that
+a contract has one open release at most, which the store's unique index also checks; that a release leaves
+passes, waivers and approvals alone; that the lists of releases and of a sponsor's contracts leave none
+out; how `holds` is shown; and races, crashes and disk faults.
