@@ -30,7 +30,8 @@ type Outcome =
   | offer(turn: Text, price: Price)
   | no_offer
 
-// The rules of NOTES.md for that one deal. It calls nothing of the code's.
+// The rules of NOTES.md for that one deal, and for cola's turn on the brewer's match of it. It
+// calls nothing of the code's.
 data Model {
   price: Price = 1000,
   version: Int = 1,
@@ -39,7 +40,8 @@ data Model {
   is_released: Bool = false,
   approvals: Int = 0,
   closed_as: Text? = none,
-  turn: Text? = none,  // The open turn's id, once its sponsor has seen it.
+  skipped_cola: Bool = false,  // The brewer has matched, and cola has yet to answer that match.
+  turn: Text? = none,          // The open turn's id, once its sponsor has seen it.
   seen_turns: List<Text> = [],
 }
 
@@ -60,6 +62,7 @@ fn Model.state(self) -> Text {
 }
 
 fn Model.is_turn_of(self, matcher: Matcher) -> Bool {
+  if @skipped_cola { return @is_released and matcher is :cola }
   @closed_as is none and @done_with() == Int(matcher)
 }
 
@@ -124,6 +127,7 @@ fn Model.release(edit self) -> Int {
 fn Model.answer(edit self, matcher: Matcher, turn: Str, matches: Bool) -> Int {
   if not @is_turn_of(matcher) or @turn != turn { return 404 }
   @turn = none
+  @skipped_cola = matches and matcher is :brewer
   if matches { @closed_as = "matched" } else { @passes = Int(matcher) + 1 }
   204
 }
