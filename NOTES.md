@@ -1,9 +1,12 @@
 # Notes
 
 ## Open questions about the spec
-- **Does a deal belong in a release's `open_deals` if only the right to match that it grants overlaps what's
-  taken?** No: an item overlaps by its own scopes, as it does everywhere else. So the approvers aren't
-  shown a deal whose only gain is that it stops outranking the contract. The alternative is to list it too.
+- **Does a sold offer show the whole deal?** No: rule 5 comes first, so it has only the items that the
+  sponsor passed on, and `price` adds up only those. So the sponsor can't check what the rest was sold for.
+  The alternative is to make an exception to rule 5.
+- **Does a sponsor still see a sold offer once it has lost its right to match it?** No: rules 5 and 10 come
+  first, even if the deal was signed before the release. So a sponsor that's ended for cause can't check
+  sales for the seasons that it lost. The alternative is to keep what was signed while it had the right.
 
 ## Rules that must always hold
 1. Nobody is signed over my exclusive right unless I have waived the whole overlap.
@@ -24,6 +27,8 @@
    approved, and which I consented to unless the lawyer entered it for cause.
 10. What I still hold is protected by all of these rules. What I've lost blocks nobody, and shows me no
     offer.
+11. A price in my list of sold offers is the price that was really signed, and nothing is there before
+    it's signed.
 
 ## Other rules
 - A category, territory or team is more than its listed children, so it includes those added later.
@@ -97,6 +102,8 @@
 - A sponsor sees its release from the moment that it's entered, with the reason as it was written, and the
   names of those who took each step.
 - `open_deals` has drafts and unconfirmed existing contracts too, whether or not anything is exclusive.
+  An item overlaps by its own scopes, and not by the right to match that it grants. So it leaves out a
+  deal whose only gain is that it stops outranking the contract.
 - Conflicts, proposals, waiver requests, splits, turns and `outranks` go by what a contract still holds.
   Its priority and date stay. A contract that an earlier version saved holds all that it signed.
 - Open deals follow a release at once. A turn that loses its items closes without a pass, and one that's
@@ -104,6 +111,12 @@
 - If a buyer loses the right that put it ahead, the sponsors behind are asked about its open deals, even
   matched or approved ones. Its matches still bind the club, even after a release for cause, so they hold
   up other deals until they're signed, matched away or rejected.
+- A sponsor's sold offers are the other sponsors' signed deals that it passed on, by declining or by silence.
+  A pass outlasts a rise in price and follows its item into a match, but one that a revision cancelled
+  doesn't count. If a match took only some of a deal's items, each of the two deals has its own entry.
+- A sold offer has each item that the sponsor passed on, while one of its rights to match still takes in
+  that item whole. A deal with no such item isn't listed. A release of the buyer's contract changes nothing.
+- `passed_at` is the sponsor's last pass on any item that the deal was signed with.
 - One approval from anyone in the role counts for the lawyer, or for the board.
 - Once someone has joined, their role is for good. The admin's own account sees no deals. An invitation
   lasts a week, and a second one for the same name replaces its code and its role. For a forgotten
