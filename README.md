@@ -92,6 +92,7 @@ Paths come from the catalog, and `/` is everything. For an exception to an excep
 | Sponsor | `POST /releases/:id/consent`, `/refuse` | |
 | Sponsor | `GET /contracts` | The `id`, `items` and `holds` of each of its own |
 | Sponsor | `GET /offers`, `POST /offers/:id/match`, `/decline` | An offer has `items` and a `deadline` |
+| Sponsor | `GET /sold-offers` | In `sold`, the other sponsors' signed deals that it passed on, latest signed first. Each has the `items` that it passed on, at their signed prices, their total `price`, `passed_at` and `signed_at` |
 | Sponsor | `GET /waiver-requests`, `POST /waiver-requests/:id/waive` | `scopes`, which may be part of the request's `overlap` |
 
 An open deal's `waiting_for` is `submission`, `split`, `match_round`, `waivers`, `lawyer`, `board`,

@@ -52,6 +52,7 @@ test "each route is for just the roles that README.md names" with scenarios {
       ("GET /offers", "", "sponsor"),
       ("POST /offers/none/match", "", "sponsor"),
       ("POST /offers/none/decline", "", "sponsor"),
+      ("GET /sold-offers", "", "sponsor"),
       ("GET /waiver-requests", "", "sponsor"),
       ("POST /waiver-requests/none/waive", `{"scopes":[]}`, "sponsor"),
     ] {

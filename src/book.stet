@@ -13,6 +13,7 @@ import ./holdings { Holding }
 import ./release as release_life { Reason, Release, Wanted }
 import ./rounds { Right, Turn }
 import ./scope { Scope, Spot, reaches }
+import ./sold { SoldOffer }
 import ./state { Person }
 import ./terms { Contract, Item }
 
@@ -233,6 +234,13 @@ fn Book.with_turn(self, delegate: Delegate, turn_id: Str) -> (Text, Deal) {
   (id, deal) = error.found(@deals.find(it => it.turn_id, turn_id))
   if deal.round.turn?.sponsor != delegate.sponsor { fail error.not_found() }
   (id, deal)
+}
+
+// Lists the latest signed first.
+pub fn Book.sold_offers(self, delegate: Delegate) -> List<SoldOffer> {
+  @in_stage(:signed)
+    .filter_map(((_, deal)) => sold.offer_of(deal, delegate.sponsor))
+    .sorted_by(offer => -offer.signed_at.micros())
 }
 
 // All that a sponsor learns of a deal that runs into its rights.

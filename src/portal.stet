@@ -7,6 +7,7 @@ import ./access
 import ./book { Offer, OwnContract, WaiverRequest }
 import ./catalog
 import ./scope { Scope }
+import ./sold { SoldOffer }
 import ./state { database }
 
 pub fn add_routes(edit router: http.Router<Text>) {
@@ -14,6 +15,7 @@ pub fn add_routes(edit router: http.Router<Text>) {
   router.read("GET /offers", list_offers)
   router.write("POST /offers/:id/match", match_offer)
   router.write("POST /offers/:id/decline", decline)
+  router.read("GET /sold-offers", list_sold_offers)
   router.read("GET /waiver-requests", list_waiver_requests)
   router.write("POST /waiver-requests/:id/waive", waive)
   router.background(() => {
@@ -52,6 +54,14 @@ fn decline(caller: SignedIn<Text>, request: Request, id: Str) -> Response {
   database.write(request, caller, (state, tx) => {
     state.book.decline(access.acting_delegate(state, tx), edit tx, id)
     http.empty(204)
+  })
+}
+
+data SoldOffers is Json { sold: List<SoldOffer> }
+
+fn list_sold_offers(caller: SignedIn<Text>, request: Request) -> SoldOffers {
+  database.read(request, state => {
+    SoldOffers { sold: state.book.sold_offers(access.delegate(state, caller)) }
   })
 }
 

@@ -1,0 +1,156 @@
+import server/scenarios { TestClient, becomes_true, day, kill, move_clock, start, wait }
+import ./club { Club, answer, has_turn, matched_deal, new_sponsor, open_club, with_server }
+import ./release_scenes { drinks, end_for_cause, granting, put_into_effect }
+import ./samples { item_of, scope_of }
+import ./scope { Season }
+import ./terms { Days, Price, Priority }
+
+fn beer(price: Price = 1000, season: Season = 2028) -> Item {
+  item_of(drinks("/beer", season, season), price)
+}
+
+fn water(price: Price = 400) -> Item { item_of(drinks("/water", 2028, 2028), price) }
+fn banks(price: Price = 5000) -> Item { item_of(scope_of("/banks"), price) }
+
+// Adds a sponsor whose contract for `category` lets it match drinks in 2027-2033.
+fn add_matcher(club: Club, id: Str, category: Str, priority: Priority, days: Days) -> TestClient {
+  entry = json.object().put("kind", "category").put("path", category).put("name", category)
+  _ = club.lawyer.post("/catalog", entry.finish())
+  sponsor = new_sponsor(club.admin, id)
+  club.sign(club.submit(id, [granting(scope_of(category), drinks(""), priority, days)]))
+  sponsor
+}
+
+fn add_cola(club: Club) -> TestClient { add_matcher(club, "cola", "/caps", 2, 30) }
+
+// The scene gets the brewer and the rival.
+fn with_brewer(scene: fn(Club, TestClient, TestClient)) {
+  with_server(() => {
+    club = open_club()
+    scene(club, add_matcher(club, "brewer", "/pens", 1, 10), new_sponsor(club.admin, "rival"))
+  })
+}
+
+// This also refuses a field that an entry shouldn't have.
+fn sold_to_others(sponsor: TestClient) -> List<SoldOffer> {
+  json.decode_strict<List<SoldOffer>>(sponsor.get("/sold-offers").json_at("sold"))
+}
+
+fn time_in(club: Club, deal: Str, field: Str) -> Moment {
+  json.decode<Moment>(club.sales.get(deal).json_at(field))
+}
+
+// Declines the sponsor's turn on `deal`, and returns the time that the club has for that.
+fn decline(club: Club, sponsor: TestClient, deal: Str) -> Moment {
+  wait(1s)
+  expect answer(sponsor, "decline").status() == 204
+  time_in(club, deal, "round.passes.{club.sales.get(deal).int_at("round.passes.size") - 1}.at")
+}
+
+// Returns the time of the signing.
+fn sign(club: Club, deal: Str) -> Moment {
+  wait(1s)
+  club.sign(deal)
+  time_in(club, deal, "closed.at")
+}
+
+test "a declined deal is listed once it's signed, without its buyer" with scenarios {
+  with_brewer((club, brewer, _) => {
+    deal = club.submit("rival", [beer()])
+    expect brewer.get("/sold-offers").body == `{"sold":[]}`
+    offered = brewer.get("/offers").json_at("offers.0.items")
+    passed_at = decline(club, brewer, deal)
+    club.approve_fully(deal)
+    expect sold_to_others(brewer).is_empty()
+
+    wait(1s)
+    _ = club.sales.post("{deal}/sign", "")
+    signed_at = time_in(club, deal, "closed.at")
+    expect sold_to_others(brewer)
+      == [SoldOffer { items: [beer()], price: 1000, passed_at, signed_at }]
+    reply = brewer.get("/sold-offers")
+    expect reply.json_at("sold.0.items") == offered and not reply.contains("rival")
+  })
+}
+
+test "a deal that was raised after the pass shows its final price" with scenarios {
+  with_brewer((club, brewer, _) => {
+    deal = club.submit("rival", [beer(1000)])
+    passed_at = decline(club, brewer, deal)
+    _ = club.revise(deal, [beer(1200)])
+    signed_at = sign(club, deal)
+    expect sold_to_others(brewer)
+      == [SoldOffer { items: [beer(1200)], price: 1200, passed_at, signed_at }]
+  })
+}
+
+test "a deal that was lowered is listed once, with the second pass" with scenarios {
+  with_brewer((club, brewer, _) => {
+    deal = club.submit("rival", [beer(1000)])
+    _ = decline(club, brewer, deal)
+    _ = club.revise(deal, [beer(800)])
+    passed_at = decline(club, brewer, deal)
+    signed_at = sign(club, deal)
+    expect sold_to_others(brewer)
+      == [SoldOffer { items: [beer(800)], price: 800, passed_at, signed_at }]
+  })
+}
+
+test "silence is a pass at the deadline, and the price adds up the items" with scenarios {
+  with_brewer((club, brewer, _) => {
+    items: List<Item> = [beer(600.50), water(400)]
+    deal = club.submit("rival", items)
+    passed_at = time_in(club, deal, "round.turn.deadline")
+    move_clock(day * 11)
+    expect becomes_true(10s, () => not has_turn(brewer))
+    signed_at = sign(club, deal)
+    expect sold_to_others(brewer) == [SoldOffer { items, price: 1000.50, passed_at, signed_at }]
+    expect brewer.get("/sold-offers").json_at("sold.0.price") == "1000.50"
+  })
+}
+
+test "a match by a sponsor behind is listed once it's signed" with scenarios {
+  with_brewer((club, brewer, rival) => {
+    cola = add_cola(club)
+    bid = club.submit("rival", [beer()])
+    passed_at = decline(club, brewer, bid)
+    _ = answer(cola, "match")
+    expect sold_to_others(brewer).is_empty()
+
+    signed_at = sign(club, matched_deal(club, bid))
+    expect sold_to_others(brewer)
+      == [SoldOffer { items: [beer()], price: 1000, passed_at, signed_at }]
+    expect not brewer.get("/sold-offers").contains("cola")
+    expect sold_to_others(cola).is_empty() and sold_to_others(rival).is_empty()
+  })
+}
+
+test "the latest signed is first, and the list outlasts the buyer's release and a restart"
+    with scenarios {
+  with_brewer((club, brewer, rival) => {
+    deals =
+      [Season(2028), 2029, 2030, 2031].map(season => club.submit("rival", [beer(1000, season)]))
+    for deal in deals { _ = decline(club, brewer, deal) }
+    expect club.sales.post("{deals[0]}/withdraw", "").status() == 200
+    expect club.board.post("{deals[1]}/reject", `{"version":1}`).status() == 200
+    for deal in [deals[3], deals[2]] { _ = sign(club, deal) }
+    listed = sold_to_others(brewer)
+    expect listed.map(offer => copy offer.items) == [[beer(1000, 2030)], [beer(1000, 2031)]]
+
+    put_into_effect(club, rival, end_for_cause(club.lawyer, deals[3], 2027))
+    expect sold_to_others(brewer) == listed
+    kill()
+    start([])
+    expect sold_to_others(brewer) == listed
+  })
+}
+
+test "an item that the sponsor can't match is in neither the items nor the price" with scenarios {
+  with_brewer((club, brewer, _) => {
+    deal = club.submit("rival", [banks(), beer(), beer(7000, 2034)])
+    passed_at = decline(club, brewer, deal)
+    signed_at = sign(club, deal)
+    expect sold_to_others(brewer)
+      == [SoldOffer { items: [beer()], price: 1000, passed_at, signed_at }]
+  })
+}
