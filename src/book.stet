@@ -238,8 +238,9 @@ fn Book.with_turn(self, delegate: Delegate, turn_id: Str) -> (Text, Deal) {
 
 // Lists the latest signed first.
 pub fn Book.sold_offers(self, delegate: Delegate) -> List<SoldOffer> {
+  rights = @rights()
   @in_stage(:signed)
-    .filter_map(((_, deal)) => sold.offer_of(deal, delegate.sponsor))
+    .filter_map(((_, deal)) => sold.offer_of(deal, delegate.sponsor, rights))
     .sorted_by(offer => -offer.signed_at.micros())
 }
 

@@ -1,7 +1,7 @@
 import server/scenarios { TestClient, becomes_true, day, kill, move_clock, start, wait }
 import ./club { Club, answer, has_turn, matched_deal, new_sponsor, open_club, with_server }
-import ./release_scenes { drinks, end_for_cause, granting, put_into_effect }
-import ./samples { item_of, scope_of }
+import ./release_scenes { agree, drinks, end_for_cause, granting, put_into_effect }
+import ./samples { item_of, matchable, scope_of }
 import ./scope { Season }
 import ./terms { Days, Price, Priority }
 
@@ -34,6 +34,11 @@ fn with_brewer(scene: fn(Club, TestClient, TestClient)) {
 // This also refuses a field that an entry shouldn't have.
 fn sold_to_others(sponsor: TestClient) -> List<SoldOffer> {
   json.decode_strict<List<SoldOffer>>(sponsor.get("/sold-offers").json_at("sold"))
+}
+
+// Returns the items of each entry.
+fn items_shown(sponsor: TestClient) -> List<List<Item>> {
+  sold_to_others(sponsor).map(offer => copy offer.items)
 }
 
 fn time_in(club: Club, deal: Str, field: Str) -> Moment {
@@ -135,7 +140,7 @@ test "the latest signed is first, and the list outlasts the buyer's release and 
     expect club.board.post("{deals[1]}/reject", `{"version":1}`).status() == 200
     for deal in [deals[3], deals[2]] { _ = sign(club, deal) }
     listed = sold_to_others(brewer)
-    expect listed.map(offer => copy offer.items) == [[beer(1000, 2030)], [beer(1000, 2031)]]
+    expect items_shown(brewer) == [[beer(1000, 2030)], [beer(1000, 2031)]]
 
     put_into_effect(club, rival, end_for_cause(club.lawyer, deals[3], 2027))
     expect sold_to_others(brewer) == listed
@@ -152,5 +157,38 @@ test "an item that the sponsor can't match is in neither the items nor the price
     signed_at = sign(club, deal)
     expect sold_to_others(brewer)
       == [SoldOffer { items: [beer()], price: 1000, passed_at, signed_at }]
+  })
+}
+
+fn first_contract(sponsor: TestClient) -> Text {
+  sponsor.get("/contracts").text_at("contracts.0.id")
+}
+
+test "a sponsor that lost its right after it passed doesn't learn the final price" with scenarios {
+  with_brewer((club, brewer, _) => {
+    cola = add_cola(club)
+    deal = club.submit("rival", [beer(1000)])
+    for sponsor in [brewer, cola] { _ = decline(club, sponsor, deal) }
+    put_into_effect(club, brewer, end_for_cause(club.lawyer, first_contract(brewer), 2028))
+    _ = club.revise(deal, [beer(1200)])
+    _ = sign(club, deal)
+    expect items_shown(brewer).is_empty() and items_shown(cola) == [[beer(1200)]]
+  })
+}
+
+test "an item is shown only while one of the sponsor's rights takes it in whole" with scenarios {
+  with_brewer((club, brewer, _) => {
+    deal = club.submit("rival", [beer(1000), water(400)])
+    passed_at = decline(club, brewer, deal)
+    signed_at = sign(club, deal)
+    lost = each(drinks("/water"), scope_of("/drinks/water", "/br/sp"))
+    release = agree(club.sales, first_contract(brewer), [], [lost])
+    expect items_shown(brewer) == [[beer(), water()]]
+
+    put_into_effect(club, brewer, release)
+    expect sold_to_others(brewer)
+      == [SoldOffer { items: [beer()], price: 1000, passed_at, signed_at }]
+    club.sign(club.submit("brewer", [matchable(drinks("/water"), 3)]))
+    expect items_shown(brewer) == [[beer(), water()]]
   })
 }
