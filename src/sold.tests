@@ -192,3 +192,95 @@ test "an item is shown only while one of the sponsor's rights takes it in whole"
     expect items_shown(brewer) == [[beer(), water()]]
   })
 }
+
+test "a pass that a revision cancelled doesn't count" with scenarios {
+  with_brewer((club, brewer, _) => {
+    cola = add_cola(club)
+    (moved, lowered) = (club.submit("rival", [water()]), club.submit("rival", [beer(1000)]))
+    for deal in [moved, lowered] {
+      for sponsor in [brewer, cola] { _ = decline(club, sponsor, deal) }
+    }
+
+    _ = club.revise(moved, [banks()])
+    _ = club.revise(lowered, [beer(800)])
+    _ = answer(brewer, "match")
+    for deal in [moved, matched_deal(club, lowered)] { _ = sign(club, deal) }
+    expect items_shown(brewer).is_empty() and items_shown(cola).is_empty()
+  })
+}
+
+test "with two turns on a deal, the later pass counts, and follows its item into a match"
+    with scenarios {
+  with_server(() => {
+    club = open_club()
+    _ = new_sponsor(club.admin, "rival")
+    brewer = club.new_matcher("brewer", drinks("/beer"), 1)
+    club.sign(club.submit("brewer", [matchable(drinks("/water"), 2)]))
+    cola = club.new_matcher("cola", drinks("/water"), 3)
+    bid = club.submit("rival", [beer(), water()])
+    (on_beer, on_water) = (decline(club, brewer, bid), decline(club, brewer, bid))
+    verb = each("decline", "match")
+    _ = answer(cola, verb)
+    signed_at = sign(club, bid)
+    if verb == "decline" {
+      expect sold_to_others(brewer)
+        == [SoldOffer { items: [beer(), water()], price: 1400, passed_at: on_water, signed_at }]
+      expect items_shown(cola) == [[water()]]
+    } else {
+      rest = SoldOffer { items: [beer()], price: 1000, passed_at: on_beer, signed_at }
+      expect sold_to_others(brewer) == [rest]
+      matched_at = sign(club, matched_deal(club, bid))
+      matched = SoldOffer {
+        items: [water()],
+        price: 400,
+        passed_at: on_water,
+        signed_at: matched_at,
+      }
+
+      expect sold_to_others(brewer) == [matched, rest] and items_shown(cola).is_empty()
+    }
+  })
+}
+
+test "a deal isn't listed if a match took all that the sponsor passed on" with scenarios {
+  with_brewer((club, brewer, _) => {
+    cola = add_cola(club)
+    bid = club.submit("rival", [beer(), banks()])
+    _ = decline(club, brewer, bid)
+    _ = answer(cola, "match")
+    _ = sign(club, bid)
+    expect items_shown(brewer).is_empty()
+    _ = sign(club, matched_deal(club, bid))
+    expect items_shown(brewer) == [[beer()]]
+  })
+}
+
+test "an item that the sponsor wasn't asked about isn't shown, even within its right"
+    with scenarios {
+  with_server(() => {
+    club = open_club()
+    _ = club.new_matcher("rival", drinks("/water"), 1)
+    brewer = club.new_matcher("brewer", drinks(""), 2)
+    deal = club.submit("rival", [beer(), water(), banks()])
+    _ = decline(club, brewer, deal)
+    _ = sign(club, deal)
+    club.sign(club.submit("brewer", [matchable(scope_of("/banks"), 1)]))
+    expect items_shown(brewer) == [[beer()]]
+  })
+}
+
+test "an item shows the whole right to match that it was signed with, as its offer did"
+    with scenarios {
+  with_brewer((club, brewer, rival) => {
+    item = granting(drinks("/beer", 2028, 2028), scope_of("/"), 2)
+    deal = club.submit("rival", [item])
+    _ = decline(club, brewer, deal)
+    _ = sign(club, deal)
+    put_into_effect(
+      club,
+      rival,
+      agree(club.sales, deal, [scope_of("/", "/br")], [scope_of("/banks")]),
+    )
+    expect items_shown(brewer) == [[item]]
+  })
+}
