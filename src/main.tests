@@ -18,8 +18,8 @@ fn with_club(scene: fn()) {
   })
 }
 
-// Each customer is a sponsor with a category of its own. It has answered one deal in each way, and
-// another is waiting for it.
+// Each customer is a sponsor with a category of its own. It has answered one deal in each way, one
+// that it passed on is sold, and another is waiting for it.
 fn set_up_sponsor(name: Str) -> Customer {
   club = Club {
     admin: logged_in("admin"),
@@ -33,7 +33,10 @@ fn set_up_sponsor(name: Str) -> Customer {
   entry = json.object().put("kind", "category").put("path", "/{name}").put("name", name)
   _ = club.lawyer.post("/catalog", entry.finish())
   own = scope_of("/{name}")
-  sponsor = club.new_matcher(name, own, 1)
+  sponsor = club.new_matcher(name, scope_of("/{name}", last: 2030), 1)
+  sold = club.submit("bidder", [item_of(scope_of("/{name}", first: 2030, last: 2030))])
+  _ = answer(sponsor, "decline")
+  club.sign(sold)
   held = club.submit(name, [item_of(own)])
   club.sign(held)
   last_season: List<Scope> = [scope_of("/{name}", first: 2029)]

@@ -187,3 +187,32 @@ test "a sponsor can't tell who would gain by its release, or that another has on
     try_the_clubs_writes(club, contracts[1], [brewer, bidder], others)
   })
 }
+
+test "a sponsor can't tell who bought what it passed on, or what else went with it" with scenarios {
+  set_time_limit(5m)
+  two_worlds.run(with_server, worlds => {
+    club = open_club()
+    for id in ["bidder", "other"] { _ = new_sponsor(club.admin, id) }
+    brewer = club.new_matcher("brewer", scope_of("/drinks/beer"), 1)
+    cola = club.new_matcher("cola", scope_of("/drinks/water"), 1)
+    beer = item_of(scope_of("/drinks/beer"))
+    entered = worlds.secretly_either(
+      owner: club.sales,
+      outsiders: [brewer, cola, anonymous()],
+      () => club.sales.post("/deals", deal_json("bidder", [beer])),
+      () => club.sales.post("/deals", deal_json("other", [item_of(scope_of("/banks")), beer])),
+    )
+
+    deal = "/deals/{entered.text_at("id")}"
+    _ = club.sales.post("{deal}/submit", "")
+    _ = answer(brewer, "decline")
+    club.sign(deal)
+    expect brewer.get("/sold-offers").int_at("sold.size") == 1
+    for outsider in [brewer, cola] {
+      expect send_waiver(outsider, deal, [scope_of("/")]).status() == 404
+      expect outsider.post("/offers/{entered.text_at("id")}/match", "").status() == 404
+    }
+
+    try_the_clubs_writes(club, deal, [brewer, cola, anonymous()])
+  })
+}

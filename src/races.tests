@@ -6,7 +6,8 @@ import server/scenarios { TestClient }
 import ./club { Club, new_sponsor, open_club, send_waiver, with_server }
 import ./release_scenes { end_for_cause, path_of }
 import ./samples { item_of, scope_of }
-import ./terms { Item, Price }
+import ./sold { SoldOffer }
+import ./terms { Item, Price, Reais }
 
 // The bidder wants beer. The brewer and then cola may match it, and the brewer has to waive. A
 // release of the brewer's right to match waits for the board.
@@ -21,6 +22,7 @@ type Request =
   | waive
   | release
   | look(Matcher)
+  | check_sold(Matcher)
   | answer(Matcher, turn: Text, matches: Bool)
 
 // `state` is what a deal waits for, or else its stage.
@@ -29,6 +31,7 @@ type Outcome =
   | deal(version: Int, state: Text)
   | offer(turn: Text, price: Price)
   | no_offer
+  | sold(prices: List<Reais>)
 
 // The rules of NOTES.md for that one deal, and for cola's turn on the brewer's match of it. It
 // calls nothing of the code's.
@@ -66,11 +69,18 @@ fn Model.is_turn_of(self, matcher: Matcher) -> Bool {
   @closed_as is none and @done_with() == Int(matcher)
 }
 
+// Nothing is signed until each matcher that still has its right has passed.
+fn Model.sold_prices(self, matcher: Matcher) -> List<Reais> {
+  has_right = matcher is :cola or not @is_released
+  if @closed_as == "signed" and has_right { [@price] } else { [] }
+}
+
 // Takes the step, and returns whether the server's outcome was the right one.
 fn Model.fits(edit self, request: Request, outcome: Outcome) -> Bool {
   match request {
     :read => outcome == :deal(@version, @state())
     :look(matcher) => if @is_turn_of(matcher) { @sees(outcome) } else { outcome is :no_offer }
+    :check_sold(matcher) => outcome == :sold(@sold_prices(matcher))
     :revise(version, price) => outcome == :status(@revise(version, price))
     :approve(approver, version) => outcome == :status(@approve(approver, version))
     :sign => outcome == :status(@sign())
@@ -152,6 +162,7 @@ fn Scene.send(self, request: Request) -> Outcome {
   reply = match request {
     :read => return @read()
     :look(matcher) => return @look(matcher)
+    :check_sold(matcher) => return @check_sold(matcher)
     :revise(version, price) => @club.sales.put(
       @deal,
       json.object().put("version", version).put("items", beer(price)).finish(),
@@ -187,16 +198,21 @@ fn Scene.look(self, matcher: Matcher) -> Outcome {
   )
 }
 
+fn Scene.check_sold(self, matcher: Matcher) -> Outcome {
+  reply = @matchers[Int(matcher)].get("/sold-offers")
+  :sold(json.decode<List<SoldOffer>>(reply.json_at("sold")).map(offer => offer.price))
+}
+
 // Each caller looks, and then acts on what it saw. Most of its rolls move the deal on, so that many
 // runs get as far as a signature.
 type Roll = Int where 0 <= it < 8
 const callers = 4
 const moves = 6
 
-fn next_request(seen: Outcome, matcher: Matcher, roll: Roll) -> Request? {
+fn next_request(seen: Outcome, matcher: Matcher, roll: Roll) -> Request {
   match seen {
     :offer(turn, _) => :answer(matcher, turn, roll == 7)
-    :no_offer => if matcher is :brewer and roll < 4 { :waive } else { none }
+    :no_offer => if matcher is :brewer and roll < 4 { :waive } else { :check_sold(matcher) }
     :deal(version, _) if roll == 7 => :revise(version, if version % 2 == 0 { 1000 } else { 900 })
     :deal(version, _) if roll == 6 => :revise(version, 1000)
     :deal(_, "match_round" | "waivers") if roll == 5 => :release
@@ -215,7 +231,7 @@ fn Scene.play(self, caller: Int, rolls: [Roll]) -> List<Call<Request, Outcome>> 
     look = concurrency_check.call(first, pace, request => @send(request))
     next = next_request(look.result else panic("nobody gives up"), matcher, roll)
     calls.push(look)
-    calls.push(concurrency_check.call(next else continue, pace, request => @send(request)))
+    calls.push(concurrency_check.call(next, pace, request => @send(request)))
   }
 
   calls
