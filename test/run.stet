@@ -5,6 +5,8 @@ import json { Json }
 import settings
 import web
 
+type Reais = Decimal(2)
+
 data Session is Json { token: Text }
 data Invitation is Json { code: Text }
 data WaiverRequest is Json { overlap: List<json.RawJson> }
@@ -13,6 +15,10 @@ data Outranked { contract: Text }
 data Clearance { conflicts: List<Conflict>, outranks: List<Outranked> }
 data Holding { scopes: List<json.RawJson>, match_scopes: List<json.RawJson> }
 data Release is Json { id: Text, open_deals: List<Text> }
+data Offer { id: Text }
+data Offers is Json { offers: List<Offer> }
+data SoldOffer { items: List<json.RawJson>, price: Reais }
+data SoldOffers is Json { sold: List<SoldOffer> }
 
 data Deal is Json {
   id: Text,
@@ -83,8 +89,12 @@ data Staff { sales: web.Client, lawyer: web.Client, board: web.Client }
 
 // Takes a draft that nobody has to waive or be asked about all the way to its signature.
 fn Staff.sign(self, id: Str, ahead_of: List<Text> = []) {
-  approval = json.object().put("version", 1).put("ahead_of", ahead_of).finish()
   _ = send(@sales, "/deals/{id}/submit")
+  @sign_submitted(id, ahead_of)
+}
+
+fn Staff.sign_submitted(self, id: Str, ahead_of: List<Text> = []) {
+  approval = json.object().put("version", 1).put("ahead_of", ahead_of).finish()
   _ = send(@lawyer, "/deals/{id}/approve", approval)
   _ = send(@board, "/deals/{id}/approve", approval)
   _ = send(@sales, "/deals/{id}/sign")
@@ -134,6 +144,26 @@ fn release_largest(staff: Staff, buyer: web.Client, contract: Str) {
   holds = staff.sales.get_json<Deal>("/deals/{contract}").holds
   if holds.count(it => it.scopes.is_empty() and it.match_scopes.is_empty()) != max_items {
     panic("an ended contract still holds something")
+  }
+}
+
+// The holder passes on the largest deal at the highest prices, with a turn for each item. These
+// lie within the last of its rights to match.
+fn sell_largest(staff: Staff, holder: web.Client) {
+  items = List.filled_by(max_items, n => {
+    item(List.filled_by(scopes_per_item, k => scope("/c{contracts - 1 - n}", 2040 + k, 2040 + k)))
+  })
+
+  id = enter(staff.sales, "bidder", items).id
+  _ = send(staff.sales, "/deals/{id}/submit")
+  for _ in items {
+    _ = send(holder, "/offers/{holder.get_json<Offers>("/offers").offers[0].id}/decline")
+  }
+
+  staff.sign_submitted(id)
+  [sold] = holder.get_json<SoldOffers>("/sold-offers").sold else panic("one deal was passed on")
+  if sold.items.size != max_items or sold.price != 5_000_000_000_000 {
+    panic("a sold item is missing")
   }
 }
 
@@ -209,6 +239,7 @@ fn main() {
   }
 
   release_largest(staff, hire(url, admin, "sponsor", "bidder"), outrank_everyone(staff))
+  sell_largest(staff, holder)
 
   if exec.stop(server, :term, 10s) is not :exited(0) { panic("the server didn't stop cleanly") }
 }
