@@ -238,6 +238,42 @@ fn Book.with_turn(self, delegate: Delegate, turn_id: Str) -> (Text, Deal) {
 
 // Lists the latest signed first.
 pub fn Book.sold_offers(self, delegate: Delegate) -> List<SoldOffer> {
+  spec held = @rights()
+  claim every offer in result {
+    any id: Text {
+      @deals.row(id) is some(deal) and offer.is_about(deal, delegate.sponsor, held)
+    }
+  }
+
+  claim every id: Text {
+    if @deals.row(id) is some(deal)
+        and (any item in deal.bid.items { sold.may_see(deal, item, delegate.sponsor, held) }) {
+      any offer in result { offer.is_about(deal, delegate.sponsor, held) }
+    }
+  }
+
+  claim every i in 0..result.size {
+    every j in i..result.size { result[i].signed_at >= result[j].signed_at }
+  }
+
+  // Each price that I'm shown is one that was really signed, for terms that my contract still lets
+  // me match.
+  claim every offer in result {
+    any id: Text {
+      @deals.row(id) is some(deal)
+        and deal.stage is :signed
+        and every item in offer.items { deal.bid.items.has(item) }
+    }
+  }
+
+  claim every offer in result {
+    every item in offer.items {
+      any right: Right {
+        @has_right(right) and right.sponsor == delegate.sponsor and right.takes_in(item)
+      }
+    }
+  }
+
   rights = @rights()
   @in_stage(:signed)
     .filter_map(((_, deal)) => sold.offer_of(deal, delegate.sponsor, rights))
