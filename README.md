@@ -7,7 +7,8 @@ Sales enters a deal, and is shown its exact overlaps and a version that avoids t
 submitted, sponsors with a right to match answer in priority order, and sponsors whose rights it
 overlaps may waive. The lawyer and then the board approve what survives, and sales signs it. A match
 binds the club, and a place ahead of an older right to match is sold only if both approvals say so.
-A release ends a contract early, or takes part of it back.
+A release ends a contract early, or takes part of it back. A sponsor that passed on an offer can see
+what it was sold for.
 
 ## Running it
 
@@ -92,7 +93,7 @@ Paths come from the catalog, and `/` is everything. For an exception to an excep
 | Sponsor | `POST /releases/:id/consent`, `/refuse` | |
 | Sponsor | `GET /contracts` | The `id`, `items` and `holds` of each of its own |
 | Sponsor | `GET /offers`, `POST /offers/:id/match`, `/decline` | An offer has `items` and a `deadline` |
-| Sponsor | `GET /sold-offers` | In `sold`, the other sponsors' signed deals that it passed on, latest signed first. Each has the `items` that it passed on, at their signed prices, their total `price`, `passed_at` and `signed_at` |
+| Sponsor | `GET /sold-offers` | In `sold`, the other sponsors' signed deals that it passed on, latest signed first. It isn't paged |
 | Sponsor | `GET /waiver-requests`, `POST /waiver-requests/:id/waive` | `scopes`, which may be part of the request's `overlap` |
 
 An open deal's `waiting_for` is `submission`, `split`, `match_round`, `waivers`, `lawyer`, `board`,
@@ -135,6 +136,19 @@ The sponsor reads the `reason`, so don't name a rival in it.
 
 A signed deal keeps its `items` as signed. Its `releases` has the ids of those in effect, and its `holds`
 has each item's remaining `scopes` and `match_scopes`. Open deals go by those at once.
+
+## Sold offers
+An entry of `GET /sold-offers` is one signed deal, and doesn't name the buyer.
+
+| Field | What it has |
+|-|-|
+| `items` | The items that the sponsor passed on and still has a right to match, as they were signed. The deal may have others |
+| `price` | The total of just those items |
+| `passed_at` | When the sponsor last passed on the deal. For silence, that's the turn's deadline |
+| `signed_at` | When the deal was signed |
+
+A release of the buyer's contract changes no entry. A release of the sponsor's own right to match takes
+out each item that none of its rights still takes in whole, and a deal with none left isn't listed.
 
 ## What's proved, and what isn't
 **Proved of the saved deals,** for every route and job, including any that's added later. A contract's
@@ -200,6 +214,9 @@ All of that is also checked on every write, apart from what exactly is lost and 
 - A sponsor is shown all of its own open turns and no others, and exactly the overlaps with its own
   rights that it has yet to waive. If it answers another's turn, or waives a deal that asks nothing of
   it, it gets the same refusal as for one that never existed.
+- A sponsor's sold offers come only from other sponsors' signed deals, latest signed first. Each has just
+  the items that the sponsor passed on and still has a right to match, at the prices that were signed,
+  with their total and the times of its last pass and of the signing. No deal with such an item is left out.
 - An answer in time is accepted, and so is a waiver of all that's asked for, up to the limit of 100. A
   waiver of a part may also be refused as too detailed, a limit that's checked on every call. A deal
   with nothing in its way can be approved and signed.
@@ -217,4 +234,4 @@ for the round, waivers or earlier deals; which 409 a refusal to the club gets; t
 each deadline; that ids sort in the order of entry, so that the earlier match has the lower one; that
 a contract has one open release at most, which the store's unique index also checks; that a release leaves
 passes, waivers and approvals alone; that the lists of releases and of a sponsor's contracts leave none
-out; how `holds` is shown; and races, crashes and disk faults.
+out; how `holds` is shown; that no sold offer is listed twice; and races, crashes and disk faults.
