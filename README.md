@@ -152,7 +152,7 @@ out each item that none of its rights still takes in whole, and a deal with none
 
 ## What's proved, and what isn't
 **Proved of the saved deals,** for every route and job, including any that's added later. A contract's
-rights here are those that it still holds.
+rights here are those that it still holds. A sponsor *passes* by declining, or by silence.
 - No two signed deals of different sponsors still hold the same thing, where either has it exclusively,
   unless one of the sponsors waived it.
 - A deal is signed only with both approvals, with every overlap waived by its holder, and once each
@@ -169,19 +169,20 @@ rights here are those that it still holds.
   them, or by a division while it waits for a split: each part lies in an item and has its terms, and
   the parts that lie in an item cover it and add up to its price.
 - While a match is open, no other sponsor's deal that overlaps it, where either is exclusive, is signed,
-  except an existing contract or a match with a lower id.
+  except an existing contract or an earlier match.
 - A match or an existing contract is never withdrawn, and only the lawyer or the board rejects a deal.
-- No pass outlasts a lower price for any item of its deal, so those sponsors are asked again.
+- A lower price for any item cancels every pass on its deal. Those sponsors are asked again, unless the
+  buyer's own right is now ahead of theirs, they've lost their right, or someone ahead matches first.
 - Approvals come from the lawyer and then the board, and new items clear both. A waiver comes from the
   sponsor itself, and so does a pass, or else from its deadline. A new deal has passes only if it's a
   match, and then only those that were given.
 - A deal keeps its buyer, and none is removed. A closed one never changes, except in what a contract
   still holds.
 
-The first and the fourth are proved by starting from an empty store, and nothing checks them as the
-server runs. So they say nothing of deals that an earlier version saved. The rest, apart from the
-order of the approvals, are also checked on every write. A match that an earlier version saved has no
-`matched_from`, and doesn't count as one.
+Two of these say nothing of deals that an earlier version saved, and aren't checked as the server
+runs: that no two signed deals hold the same thing, and that each deal has the turn that's due. The rest,
+apart from the order of the approvals, are also checked on every write. A match that an earlier version
+saved has no `matched_from`, and doesn't count as one.
 
 **Proved of the releases,** also for every route and job:
 - What a contract holds changes only as a release that names it takes effect. That takes the lawyer's
@@ -194,7 +195,7 @@ order of the approvals, are also checked on every write. A match that an earlier
 All of that is also checked on every write, apart from what exactly is lost and kept.
 
 **Proved of the functions that decide:**
-- One path lies below another just when it begins with the same whole steps, and paths form a tree.
+- Paths nest by whole steps, so `/drinks/beer` is in `/drinks`, and `/drinks` isn't in `/drink`.
 - The conflicts are exactly the overlaps. The proposal is each item less what's blocked, with its
   price, exclusivity and right to match. The splits cut each item that needs one at the right's edge.
 - What a bid outranks is found exactly. An approval keeps just the contracts that are outranked when it's
@@ -202,7 +203,7 @@ All of that is also checked on every write, apart from what exactly is lost and 
 - The matches ahead of a deal are exactly those that hold it up, and an exact division of a match that
   waits for a split is accepted.
 - Deals are checked against exactly what the signed contracts still hold, each with the date that it ranks
-  by. No two contracts are level in priority.
+  by. Of any two contracts' rights to match, one goes first, even at the same priority.
 - A new release shows exactly what it takes of what the contract holds, unless that's nothing, and then
   it's refused. Its `open_deals` are exactly the other sponsors' open deals that overlap that.
 - A sponsor can read its own releases and no others, and another's gets the same refusal as one that
@@ -216,22 +217,30 @@ All of that is also checked on every write, apart from what exactly is lost and 
   it, it gets the same refusal as for one that never existed.
 - A sponsor's sold offers come only from other sponsors' signed deals, latest signed first. Each has just
   the items that the sponsor passed on and still has a right to match, at the prices that were signed,
-  with their total and the times of its last pass and of the signing. No deal with such an item is left out.
+  with their total. The list goes by the passes and times that are saved with each deal, and misses none
+  of those deals. That a deal keeps its passes when it's signed is only tested.
 - An answer in time is accepted, and so is a waiver of all that's asked for, up to the limit of 100. A
   waiver of a part may also be refused as too detailed, a limit that's checked on every call. A deal
   with nothing in its way can be approved and signed.
 
 **Where the proofs stop.** They take the store's word for its tables and indexes, and the library's for
-who is signed in. They cover calls that return, so a request may still run out of CPU time. They say
-what a list of scopes reaches, and not how it's divided or ordered, or what an id gives away (NOTES.md).
+who is signed in. They say what a list of scopes reaches, and not how it's divided or ordered, or what an
+id gives away (NOTES.md). They say nothing of time. So with hundreds of scopes that cross each other, even
+a waiver of all that's asked for can get 422, and a sponsor's waiver requests can get 504 (REVIEWS.md).
 
-**Only tested:** that each handler passes on what it was sent, such as the version that an approver
-read, and sends back what those functions return; who may call each route; that no whole reply shows a
-sponsor more; that a waiver request's wording depends on the overlap alone; how a waiver's detail is
-counted, and that a partial waiver of an ordinary size is accepted; the checks on a request's items and
-names, which keep the parts of a division from being empty or overlapping; whether a deal is said to wait
-for the round, waivers or earlier deals; which 409 a refusal to the club gets; that the job runs at
-each deadline; that ids sort in the order of entry, so that the earlier match has the lower one; that
-a contract has one open release at most, which the store's unique index also checks; that a release leaves
-passes, waivers and approvals alone; that the lists of releases and of a sponsor's contracts leave none
-out; how `holds` is shown; that no sold offer is listed twice; and races, crashes and disk faults.
+**Only tested:**
+- Who may call each route, and that no reply shows a sponsor more than is said above.
+- That each route calls the right function with what it was sent, such as the version that an approver
+  read, and then saves and sends back the answer, with the right time.
+- The checks on a request's items and names, which keep the parts of a division from being empty or
+  overlapping.
+- Whether a deal is said to wait for the round, waivers or earlier deals, and which 409 the club gets.
+- That a turn is closed when its deadline comes.
+- That ids sort in the order of entry, which is how the earlier of two matches is told.
+- That a waiver request's wording depends on the overlap alone, how a waiver's detail is counted, and that
+  a partial waiver of an ordinary size is accepted.
+- That a contract has one open release at most, and that a release leaves passes, waivers and approvals
+  alone.
+- That the lists of releases and of a sponsor's contracts leave none out, how `holds` is shown, and that no
+  sold offer is listed twice.
+- Races, crashes and disk faults.
