@@ -55,3 +55,61 @@ I saw each of these. They follow README.md or NOTES.md, but could hurt someone.
 
 A small thing: if two items of a contract grant the same right to match, as the parts of a split do,
 `to_be_asked` names that sponsor twice, and `splits` has the same entry twice.
+
+## 2027-01-09, at 385b259
+A second review, of what the first left out. Two bugs: one in the accounts, and one that takes far more data
+than a club is likely to have. The code is unchanged, so the first review's findings still stand.
+
+### What I tried
+All of this was fine, apart from what's listed below.
+- Accounts: a second admin, names that differ in case or in how an accent is encoded, guessed passwords, joining
+  while being invited to another role, logging in while being removed, and in a simulation, expired invitations.
+- One idempotency key from eight callers at once, from another person, and after a restart or a removal.
+- 25 kills under six writers, with the data behind a link. No answered write was lost, and no match was half
+  saved. Writes are refused if the files can't grow, or if their folder is replaced while in use.
+- An upgrade from 512b1c8 with an open turn, match, waiver and approvals. Going back after a release is refused.
+- Rights that leave out up to 853 towns, or list up to 499, through splits, waivers and releases. No request
+  took 0.1 s.
+- A sponsor that sends slow waivers on 60 connections. Another sponsor's match waited about a second.
+- Repeated JSON fields, contracts dated from the year 0, hundreds of open deals, and a long history of signed ones.
+
+### Bug 1: an admin can never be shut out
+- **Input:** The admin leaves the club, or its password leaks. The operator restarts the server with
+  `ADMIN_NAME=admin2` and a new password, and admin2 calls `DELETE /people/:id` for the first admin.
+- **Right answer:** 204, and the old password and token stop working, or else some other way to end them.
+  README.md gives the admin that route with no exception, and NOTES.md's only way to replace a password is to
+  remove the person. It trusts the admin, but no owner would trust a former one for good.
+- **What it did:** 403 `outranked`. An admin that removes itself gets the same. No route changes a password,
+  inviting the name again gets 409, and a restart with a new `ADMIN_PASSWORD` leaves the old password and token
+  working, with no warning. The first admin then logged in, and invited itself as sales, lawyer, board and
+  Brewer's delegate. It read the deals, waived Brewer's exclusive beer, signed that to Rival for R$1, and removed
+  the real lawyer.
+
+### Bug 2: once the signed deals are large enough in all, small requests fail for good
+- **Input:** Ten sponsors may match everything, and each declines every deal. Rival signs 194 deals of 50 items
+  and 500 scopes, each for its own season. The next gets 413, so it signs smaller ones until they do too, which
+  takes 44 more. Then a deal with one scope is declined, approved and sent to `/sign`.
+- **Right answer:** It's signed. Each request is within the limits, the deal overlaps no other, and neither
+  README.md nor NOTES.md limits how many contracts there may be.
+- **What it did:** 413 `over_memory`, "ask for less at once". The board's approval of a release for cause gets
+  the same, so ending contracts is no way out, and `GET /sold-offers` gets 507. A restart doesn't help. A deal
+  that nobody had a right to match could still be signed.
+- **Smaller sizes:** With 800 signed deals of 81 scopes, each declined by three sponsors, signing takes 0.15 s.
+
+### For the owner to decide
+I saw each of these. They follow README.md or NOTES.md, but could hurt someone. The numbers go on from above.
+
+10. **A sponsor can pay twice for one right.** Rival bids R$1,000 for beer in 2028, and Cola bids R$1,100. Brewer
+    gets both offers, and matches both. Both bind the club, and both are signed, with no conflict or warning in
+    either clearance. No route shows Brewer its open matches, or that one was rejected.
+11. **A contract that's recorded late depends on the newer sponsor.** Rival signs banks for 2030. The lawyer then
+    records Cola's contract of 2020, for banks and caps in 2025–2030. It's Rival that's asked to waive, and until
+    it does, none of the record can be confirmed. Cola is shown neither the clash nor its contract.
+12. **A match can be too large to divide.** Brewer matches 50 items, and a new right ahead of it takes in part of
+    one. The match waits for `split`, but the exact division has 51 items, and gets 400. So the club can't sign what
+    Brewer matched. README.md says that an exact division is accepted, and doesn't name this limit there.
+13. **Other open deals can stop a small write.** There are 40 contracts, each with three items that list 27 states
+    and grant a right to match. With 400 submitted deals of that size, signing an unrelated deal that grants a
+    one-scope right gets 422. With 800, so does approving a release for cause. With 200, each takes 0.8 s.
+
+A small thing: two deals that are signed in the same millisecond can be in the wrong order in the sold offers.
