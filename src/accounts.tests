@@ -1,4 +1,4 @@
-import server/scenarios
+import server/scenarios { TestClient, anonymous, start }
 import ./club { accept, logged_in, new_employee, with_server }
 
 test "an invitation works once, and a removed person is shut out" with scenarios {
@@ -36,5 +36,48 @@ test "a sponsor's person needs a real sponsor, and nobody else has one" with sce
     ] {
       expect admin.post("/people", invitation).status() == 400
     }
+  })
+}
+
+fn restart_as(name: Str) {
+  start(["ADMIN_NAME={name}", "ADMIN_PASSWORD={name} password"])
+}
+
+fn login_status(name: Str) -> Int {
+  anonymous().post("/login", "name={name}&password={name}+password", :form).status()
+}
+
+// Returns the path of the person with this name, if the admin's list has one.
+fn path_of(admin: TestClient, name: Str) -> Text? {
+  people = json.try_decode<People>(admin.get("/people").body) else panic("that's no list")
+  "/people/{(try people.people.first_where(person => person.name == name)).id}"
+}
+
+fn listed_path(admin: TestClient, name: Str) -> Text {
+  path_of(admin, name) else panic("nobody has that name")
+}
+
+test "a new admin removes an earlier one for good, and the others stay" with scenarios {
+  with_server(() => {
+    first = logged_in("admin")
+    sales = new_employee(first, "sara", "sales")
+    restart_as("admin2")
+    second = logged_in("admin2")
+    (first_path, second_path) = (listed_path(first, "admin"), listed_path(first, "admin2"))
+    for (admin, path) in [(first, second_path), (first, first_path), (second, second_path)] {
+      expect admin.delete(path).status() == 403
+    }
+
+    expect second.delete(first_path).status() == 204
+    for restarts in [false, true] {
+      if restarts { restart_as("admin") }
+      expect first.get("/people").status() == 401 and login_status("admin") == 401
+      expect path_of(second, "admin") is none
+    }
+
+    expect new_employee(second, "lia", "lawyer").get("/deals").status() == 200
+    expect sales.get("/deals").status() == 200
+    restart_as("admin3")
+    expect logged_in("admin3").delete(second_path).status() == 204
   })
 }
