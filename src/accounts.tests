@@ -81,3 +81,51 @@ test "a new admin removes an earlier one for good, and the others stay" with sce
     expect logged_in("admin3").delete(second_path).status() == 204
   })
 }
+
+const admin_names: List<Text> = ["admin", "ana", "bento", "caio"]
+
+type Admin = Int where 0 <= it < 4
+
+// The server is restarted with one name, and then every admin tries to remove the same one.
+data Turnover { started_as: Admin, target: Admin? }
+
+// An admin as the test knows it. One that was removed keeps its token, to try it again.
+data Known { name: Text, client: TestClient, path: Text, is_removed: Bool = false }
+
+fn known_as(name: Str) -> Known {
+  client = logged_in(name)
+  Known { name, client, path: listed_path(client, name) }
+}
+
+// `admins` are in the order that they were added.
+fn removal_status(admins: [Known], caller: Int, target: Int) -> Int {
+  if admins[caller].is_removed { return 401 }
+  if admins[target].is_removed { return 404 }
+  if caller > target { 204 } else { 403 }
+}
+
+test "whoever comes and goes, only a later admin removes one, and it never gets back in" (
+  steps: [Turnover; 5],
+) with scenarios {
+  set_time_limit(2m)
+  with_server(() => {
+    var admins: List<Known> = [known_as("admin")]
+    for step in steps {
+      name = admin_names[step.started_as]
+      restart_as(name)
+      if not admins.any(admin => admin.name == name) { admins.push(known_as(name)) }
+      target = (step.target else continue) % admins.size
+      for caller in 0..admins.size {
+        expected = removal_status(admins, caller, target)
+        expect admins[caller].client.delete(admins[target].path).status() == expected
+        if expected == 204 { admins[target].is_removed = true }
+      }
+    }
+
+    for admin in admins {
+      expected = if admin.is_removed { 401 } else { 200 }
+      expect admin.client.get("/people").status() == expected
+      expect login_status(admin.name) == expected
+    }
+  })
+}
