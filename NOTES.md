@@ -29,6 +29,7 @@
     offer.
 11. A price in my list of sold offers is the price that was really signed, and nothing is there before
     it's signed.
+12. A removed admin can't get back in.
 
 ## Other rules
 - A category, territory or team is more than its listed children, so it includes those added later.
@@ -121,7 +122,8 @@
 - Once someone has joined, their role is for good. The admin's own account sees no deals. An invitation
   lasts a week, and a second one for the same name replaces its code and its role. For a forgotten
   password, remove the person and invite them again.
-- The admin is trusted. It can use an invitation's code itself, and so act as anyone.
+- An admin is trusted until a later one removes it. It can use an invitation's code itself, and so act as
+  anyone. The people that it invited stay when it's removed, so the new admin has to check them (README.md).
 - A request may have 256 KiB, 50 items and 500 scopes, so a proposal with more scopes has to be
   simplified by hand. A deal for everything gets two to four for each contract in its way. A write whose
   overlaps take over about a second to work out gets 422, and saves nothing. That includes the board's

@@ -48,6 +48,21 @@ api "$sales" "$deal/sign"
 enter cola /drinks | jq .clearance
 ```
 
+### Replacing an admin
+**Changing `ADMIN_PASSWORD` alone does nothing,** since it's only read for a new name. If an admin leaves,
+or its password is lost or leaks:
+
+1. Restart with a new `ADMIN_PASSWORD`, and an `ADMIN_NAME` that no admin has ever had and nobody else has
+   now. If the name can't be used, nobody is added.
+2. Log in as the new admin, find the old one in `GET /people`, and send `DELETE /people/:id`. That ends its
+   password and tokens, and no restart brings it back.
+3. **Check the list of people.** The old admin could have invited itself in any role, or kept someone's
+   code, and those accounts and codes still work. Remove anyone whom you can't vouch for, and invite them
+   again if they're real. Invite again anyone who has yet to join, which ends their old code.
+
+An admin may remove any earlier admin, and gets 403 for itself or a later one. Admins that an earlier
+version added can't remove each other, so add a new one.
+
 ## Terms
 A deal is a sponsor and a list of *items*, which mustn't overlap each other. An item has a price in
 reais, and *scopes*. It may also grant a right to match later offers:
@@ -229,6 +244,7 @@ id gives away (NOTES.md). They say nothing of time. So with hundreds of scopes t
 a waiver of all that's asked for can get 422, and a sponsor's waiver requests can get 504 (REVIEWS.md).
 
 **Only tested:**
+- Which admin may remove which, and that a removed one stays out.
 - Who may call each route, and that no reply shows a sponsor more than is said above.
 - That each route calls the right function with what it was sent, such as the version that an approver
   read, and then saves and sends back the answer, with the right time.

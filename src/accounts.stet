@@ -23,11 +23,15 @@ pub fn add_routes(edit router: http.Router<Text>) {
   })
 }
 
+// The library lets staff remove only those with a lower role, so each new admin gets the highest.
+// It never adds a name twice, even after a removal.
 pub fn add_admin() {
+  highest = database.members().list().items.map(member => member.role).max() else 0
   members.add_admin_from_env_with(
     "ADMIN_NAME",
     "ADMIN_PASSWORD",
     database,
+    role: highest + 1,
     on_added: (draft, admin) => {
       draft.state.people.insert(admin.id, Person { name: admin.name, role: :admin })
     },

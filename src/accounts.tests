@@ -129,3 +129,17 @@ test "whoever comes and goes, only a later admin removes one, and it never gets 
     }
   })
 }
+
+test "the new admin can end a code that the removed one kept" with scenarios {
+  with_server(() => {
+    sales = `{"name":"sara","role":"sales"}`
+    kept = logged_in("admin").post("/people", sales)
+    restart_as("admin2")
+    second = logged_in("admin2")
+    expect second.post("/people", `{"name":"admin","role":"sales"}`).status() == 409
+    expect second.delete(listed_path(second, "admin")).status() == 204
+
+    fresh = second.post("/people", sales)
+    expect accept(kept, "admin").status() == 403 and accept(fresh, "sara").status() == 204
+  })
+}
