@@ -1,45 +1,11 @@
 import server/scenarios { TestClient, becomes_true, day, kill, move_clock, start, wait }
 import ./club { Club, answer, has_turn, matched_deal, new_sponsor, open_club, with_server }
+import ./offer_scenes {
+  add_cola, banks, beer, first_contract, items_shown, sold_to_others, water, with_brewer,
+}
 import ./release_scenes { agree, drinks, end_for_cause, granting, put_into_effect }
 import ./samples { item_of, matchable, scope_of }
 import ./scope { Season }
-import ./terms { Days, Price, Priority }
-
-fn beer(price: Price = 1000, season: Season = 2028) -> Item {
-  item_of(drinks("/beer", season, season), price)
-}
-
-fn water(price: Price = 400) -> Item { item_of(drinks("/water", 2028, 2028), price) }
-fn banks(price: Price = 5000) -> Item { item_of(scope_of("/banks"), price) }
-
-// Adds a sponsor whose contract for `category` lets it match drinks in 2027-2033.
-fn add_matcher(club: Club, id: Str, category: Str, priority: Priority, days: Days) -> TestClient {
-  entry = json.object().put("kind", "category").put("path", category).put("name", category)
-  _ = club.lawyer.post("/catalog", entry.finish())
-  sponsor = new_sponsor(club.admin, id)
-  club.sign(club.submit(id, [granting(scope_of(category), drinks(""), priority, days)]))
-  sponsor
-}
-
-fn add_cola(club: Club) -> TestClient { add_matcher(club, "cola", "/caps", 2, 30) }
-
-// The scene gets the brewer and the rival.
-fn with_brewer(scene: fn(Club, TestClient, TestClient)) {
-  with_server(() => {
-    club = open_club()
-    scene(club, add_matcher(club, "brewer", "/pens", 1, 10), new_sponsor(club.admin, "rival"))
-  })
-}
-
-// This also refuses a field that an entry shouldn't have.
-fn sold_to_others(sponsor: TestClient) -> List<SoldOffer> {
-  json.decode_strict<List<SoldOffer>>(sponsor.get("/sold-offers").json_at("sold"))
-}
-
-// Returns the items of each entry.
-fn items_shown(sponsor: TestClient) -> List<List<Item>> {
-  sold_to_others(sponsor).map(offer => copy offer.items)
-}
 
 fn time_in(club: Club, deal: Str, field: Str) -> Moment {
   json.decode<Moment>(club.sales.get(deal).json_at(field))
@@ -158,10 +124,6 @@ test "an item that the sponsor can't match is in neither the items nor the price
     expect sold_to_others(brewer)
       == [SoldOffer { items: [beer()], price: 1000, passed_at, signed_at }]
   })
-}
-
-fn first_contract(sponsor: TestClient) -> Text {
-  sponsor.get("/contracts").text_at("contracts.0.id")
 }
 
 test "a sponsor that lost its right after it passed doesn't learn the final price" with scenarios {
