@@ -2,11 +2,12 @@
 import json
 import server/scenarios { TestClient }
 import ./club { Club, answer, has_turn, id_of, matched_deal, refusal }
+import ./deal { Deal }
 import ./offer_scenes { add_category, add_cola, beer, first_contract, items_shown, with_brewer }
 import ./release_scenes { drinks, granting }
-import ./rounds { Turn }
-import ./samples { scope_of }
-import ./terms { Item }
+import ./rounds { Right, Turn }
+import ./samples { contract_of, item_of, matchable, scope_of, stamp_of }
+import ./terms { Item, Price, Priority, Stamp }
 
 // The rival buys the right to match beer, behind the brewer and ahead of cola.
 fn buy_priority(club: Club, cola: TestClient) {
@@ -61,4 +62,105 @@ test "if that sponsor matches, the bidder gets a turn on its match, and that's t
     expect club.waiting_for(survivor) == "lawyer"
     expect [brewer, cola, rival].all(sponsor => not has_turn(sponsor))
   })
+}
+
+// The items that a drawn deal may have. Only drinks overlap the others.
+table Goods | category: Str {
+  beer      | "/drinks/beer"
+  water     | "/drinks/water"
+  drinks    | "/drinks"
+}
+
+fn Goods.overlaps(self, other: Goods) -> Bool {
+  self == other or self is :drinks or other is :drinks
+}
+
+table Terms      | goods: List<Goods> {
+  beer           | [:beer]
+  water          | [:water]
+  beer_and_water | [:beer, :water]
+  drinks         | [:drinks]
+}
+
+table Matcher | priority: Priority {
+  brewer      | 2
+  cola        | 4
+}
+
+type Hundreds = Int where 1 <= it <= 3
+type Place = Int where 1 <= it <= 5
+type Answer = declines | is_silent | is_silent_before_the_job | has_yet_to_answer
+
+// The sponsor whose turn it is answers, and sales revises the deal. The buyer's right then has this
+// priority, and one matcher may be without its own.
+data Chapter { answer: Answer, terms: Terms, price: Hundreds, buyer: Place?, lost: Matcher? }
+
+// What the matchers remember, in the ticket's words. It calls nothing of the code's.
+data Memory {
+  terms: Terms = :beer,
+  price: Hundreds = 2,
+  ever_passed: List<(Matcher, Goods)> = [],
+  standing: List<(Matcher, Goods)> = [],
+  buyer: Place? = none,
+  lost: Matcher? = none,
+}
+
+// Returns who has yet to be asked about what, in order. The matchers' contracts are the older.
+fn Memory.waiting(self) -> List<(Matcher, Goods)> {
+  Matcher.all.flat_map(matcher => @terms.goods.filter_map(goods => {
+    is_behind = @buyer is some(place) and place < matcher.priority
+    has_passed = @ever_passed.any(((who, what)) => who == matcher and what.overlaps(goods))
+    is_due = @lost != matcher and not @standing.has((matcher, goods))
+    if is_due and (has_passed or not is_behind) { (matcher, goods) } else { none }
+  }))
+}
+
+fn Memory.follow(edit self, chapter: Chapter) {
+  waiting = @waiting()
+  if chapter.answer is not :has_yet_to_answer and waiting.first() is some((first, _)) {
+    turn = waiting.filter(((matcher, _)) => matcher == first)
+    @standing.extend(turn)
+    @ever_passed.extend(turn)
+  }
+
+  if chapter.terms != @terms or chapter.price < @price { @standing.clear() }
+  (@terms, @price) = (chapter.terms, chapter.price)
+  (@buyer, @lost) = (chapter.buyer, chapter.lost)
+}
+
+fn Memory.item(self, goods: Goods) -> Item {
+  item_of(scope_of(goods.category), Price(100) * @price)
+}
+
+fn Memory.items(self) -> List<Item> { @terms.goods.map(goods => @item(goods)) }
+
+fn Memory.rights(self) -> List<Right> {
+  var places = Matcher.all.filter(it => @lost != it).map(it => (it.name, it.priority))
+  if @buyer is some(place) { places.push(("rival", place)) }
+  rounds.rights_in(places.map(((sponsor, place)) => {
+    contract_of(sponsor, [matchable(scope_of("/drinks"), place)])
+  }))
+}
+
+test "whoever has passed is asked about any new terms that overlap, wherever the buyer ranks" (
+  chapters: [Chapter; 6],
+) {
+  var memory = Memory {}, now = Moment.epoch()
+  var deal = Deal("rival", memory.items(), stamp_of("sara"))
+  deal.submit([])
+  deal.advance(memory.rights(), now, "first")
+  for number, chapter in chapters {
+    if deal.round.turn is some(turn) {
+      if chapter.answer is :is_silent | :is_silent_before_the_job { now = turn.deadline }
+      if chapter.answer is :is_silent { deal.lapse(now) }
+      if chapter.answer is :declines { deal.decline(Stamp { by: "someone", at: now }) }
+    }
+
+    memory.follow(chapter)
+    deal.revise(deal.version, memory.items(), [], now)
+    deal.advance(memory.rights(), now, "{number}")
+    queue = deal.round.queue(deal.bid, memory.rights())
+    expect queue.flat_map(due => due.items.map(item => ("{due.right.sponsor}", copy item)))
+      == memory.waiting().map(((matcher, goods)) => ("{matcher.name}", memory.item(goods)))
+  }
 }
