@@ -13,8 +13,10 @@
 2. The overlaps that I'm shown are exact, and the version that's proposed to me avoids them and gives
    up nothing else.
 3. Nothing that I have a right to match is signed before I've had my turn, unless it goes to a sponsor
-   ahead of me, and nobody behind me in priority goes first.
-4. If the price is lowered after I decline, I get a new turn.
+   ahead of me, and nobody behind me in priority goes first. Once a revision has cancelled my pass, the
+   buyer's place ahead excuses no item of that deal that overlaps what I passed on.
+4. If the price is lowered after I decline, I get a new turn, unless I've lost my right or someone ahead
+   matches first.
 5. As a sponsor, I see only the terms that I'm entitled to match, and where a deal runs into my
    own rights.
 6. Nothing is signed unless the lawyer and then the board approved those very terms, and the items and prices
@@ -60,7 +62,11 @@
   then the board. An approval that an earlier version saved accepted none.
 - A sponsor may match only what its right covers, so the round waits until sales has split any item that
   lies partly inside a right. The service doesn't guess what a part is worth, or judge its price.
-- A sponsor isn't asked about an item that the buyer's own right takes in whole, if that right is ahead.
+- A sponsor isn't asked about an item that the buyer's own right takes in whole, if that right is ahead,
+  unless the item overlaps a pass of its own that a revision of this deal cancelled. A pass that an earlier
+  version cancelled doesn't count, and no cancelled pass follows an item into a match.
+- If a sponsor that's asked only for its cancelled pass matches, the bidder gets a turn on that match. So
+  does anyone between the two, whom the bidder's place had kept from being asked.
 - An offer doesn't name the buyer. It shows the whole right to match that an item grants, even where
   that reaches beyond the sponsor's own, and the sponsor gets that right if it matches.
 - A turn lasts the longest `days_to_answer` among its sponsor's rights that take in any of its items

@@ -172,7 +172,8 @@ rights here are those that it still holds. A sponsor *passes* by declining, or b
   unless one of the sponsors waived it.
 - A deal is signed only with both approvals, with every overlap waived by its holder, and once each
   sponsor with a right to match has passed on those terms, at that price or less. The exceptions are a
-  sponsor behind the buyer's own right, and an existing contract, which only the lawyer can record.
+  sponsor behind the buyer's own right, unless the item overlaps a pass of its own that was cancelled, and
+  an existing contract, which only the lawyer can record.
 - No new deal is signed while it runs into, or would outrank, an existing contract that's recorded but
   still open.
 - Each submitted deal has the turn that's due, unless an item needs a split. That turn has just the
@@ -186,8 +187,9 @@ rights here are those that it still holds. A sponsor *passes* by declining, or b
 - While a match is open, no other sponsor's deal that overlaps it, where either is exclusive, is signed,
   except an existing contract or an earlier match.
 - A match or an existing contract is never withdrawn, and only the lawyer or the board rejects a deal.
-- A lower price for any item cancels every pass on its deal. Those sponsors are asked again, unless the
-  buyer's own right is now ahead of theirs, they've lost their right, or someone ahead matches first.
+- A lower price for any item cancels every pass on its deal, and a deal remembers each saved pass that's
+  cancelled. Those sponsors are asked again about any item that overlaps what they passed on, wherever the
+  buyer ranks, unless they've lost their right or someone ahead matches first.
 - Approvals come from the lawyer and then the board, and new items clear both. A waiver comes from the
   sponsor itself, and so does a pass, or else from its deadline. A new deal has passes only if it's a
   match, and then only those that were given.
@@ -224,7 +226,8 @@ All of that is also checked on every write, apart from what exactly is lost and 
 - A sponsor can read its own releases and no others, and another's gets the same refusal as one that
   never existed. The contracts that it's shown are its own.
 - A match gives the sponsor the turn's items and their passes, and leaves the bidder all the rest. No
-  other sponsor is then left to be asked about those items, except perhaps the bidder.
+  other sponsor is then left to be asked about those items, except perhaps the bidder, or if the sponsor
+  had a cancelled pass, one that's behind the bidder.
 - A waiver covers just what was both offered and asked for at the time, and no contract that its sponsor
   signs later.
 - A sponsor is shown all of its own open turns and no others, and exactly the overlaps with its own

@@ -189,6 +189,20 @@ test "no pass outlasts a lower price, even for another item" {
     == "no pass outlasts a lower price"
 }
 
+test "a deal remembers each pass that's cancelled" {
+  var cheaper = declined()
+  cheaper.revise(1, declined(beer_price: 1).bid.items, [], Moment.epoch())
+  var forgetful = Deal("brewer", cheaper.bid.items, stamp_of("sara"))
+  forgetful.submit([])
+  for version in 1..3 {
+    forgetful.revise(version, cheaper.bid.items, [], Moment.epoch())
+  }
+
+  for was in [declined(), cheaper] {
+    expect broken_rule(none, [was], [forgetful]) == "a deal remembers each pass that's cancelled"
+  }
+}
+
 // Returns what's left of a deal for beer, and the deal that "first" made by matching it.
 fn after_match(source_id: Str = "0") -> (Deal, Deal) {
   var source = advanced(beer_deal("brewer"))

@@ -130,6 +130,17 @@ pub inline fn Book.guard_rules(self, before: Book, author: Person?, edit tx: Tx)
   kept_asked = tx.keeps_rule("no pass outlasts a lower price", are_asked_again)
   proved require kept_asked
 
+  are_remembered = @deals.all_changes(before.deals, (_, was, now) => {
+    round = now?.round else return true
+    earlier = was?.round else return round.cancelled.is_empty()
+    earlier.cancelled.all(pass => round.cancelled.has(pass)) and earlier.passes.all(pass => {
+      round.passes.has(pass) or round.cancelled.has(pass.as_cancelled())
+    })
+  })
+
+  kept_remembered = tx.keeps_rule("a deal remembers each pass that's cancelled", are_remembered)
+  proved require kept_remembered
+
   are_marked = @deals.all_changes(before.deals, (id, was, now) => {
     deal = now else return true
     if was is some(earlier) { return deal.matched_from == earlier.matched_from }

@@ -1,10 +1,10 @@
 // A sponsor whose pass was cancelled is asked again, even if the buyer has moved ahead of it.
 import json
-import server/scenarios { TestClient }
+import server/scenarios { TestClient, kill, start }
 import ./club { Club, answer, has_turn, id_of, matched_deal, refusal }
 import ./deal { Deal }
 import ./offer_scenes { add_category, add_cola, beer, first_contract, items_shown, with_brewer }
-import ./release_scenes { drinks, granting }
+import ./release_scenes { drinks, end_for_cause, granting, put_into_effect }
 import ./rounds { Right, Turn }
 import ./samples { contract_of, item_of, matchable, scope_of, stamp_of }
 import ./terms { Item, Price, Priority, Stamp }
@@ -61,6 +61,43 @@ test "if that sponsor matches, the bidder gets a turn on its match, and that's t
     survivor = if verb == "match" { matched_deal(club, matched) } else { copy matched }
     expect club.waiting_for(survivor) == "lawyer"
     expect [brewer, cola, rival].all(sponsor => not has_turn(sponsor))
+  })
+}
+
+test "a sponsor isn't asked again if it has lost its right, or one ahead matches first"
+    with scenarios {
+  after_price_cut((club, brewer, cola, _, deal) => {
+    survivor = if each(true, false) {
+      put_into_effect(club, cola, end_for_cause(club.lawyer, first_contract(cola), 2028))
+      copy deal
+    } else {
+      _ = club.revise(deal, [beer(50)])
+      _ = answer(brewer, "match")
+      matched_deal(club, deal)
+    }
+
+    expect not has_turn(cola)
+    club.sign(survivor)
+    expect items_shown(cola).is_empty()
+  })
+}
+
+test "a sponsor that the bidder's place kept out gets its turn on a match from behind it"
+    with scenarios {
+  after_price_cut((club, _, cola, rival, deal) => {
+    between = club.new_matcher("between", drinks("/beer"), 1)
+    expect not has_turn(between) and answer(cola, "match").status() == 204
+    for sponsor in [rival, between] { expect answer(sponsor, "decline").status() == 204 }
+    club.sign(matched_deal(club, deal))
+  })
+}
+
+test "a cancelled pass outlasts a kill" with scenarios {
+  after_price_cut((club, brewer, cola, _, deal) => {
+    kill()
+    start([])
+    _ = club.revise(deal, [beer(50)])
+    expect answer(brewer, "decline").status() == 204 and has_turn(cola)
   })
 }
 

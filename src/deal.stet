@@ -302,11 +302,9 @@ pub fn Deal.revise(edit self, version: Int, items: [Item], contracts: [Contract]
     fail Refusal.binding_match
   }
 
-  if not is_only_dearer(items, @bid.items) {
-    @round.passes.clear()
-    if @round.has_run_out(now) { @round.turn = none }
-  }
-
+  // A turn may have run out just now, before the job could save that as a pass.
+  @lapse(now)
+  if not is_only_dearer(items, @bid.items) { @round.cancel_passes() }
   @replace_items(items)
 }
 
@@ -338,7 +336,7 @@ pub fn Deal.advance(edit self, rights: [Right], now: Moment, new_id: Str) {
 }
 
 pub spec fn Deal.differs_only_in_turn(self, earlier: Deal) -> Bool {
-  @round.passes == earlier.round.passes
+  (@round.passes, @round.cancelled) == (earlier.round.passes, earlier.round.cancelled)
     and (@bid, @stage, @version) == (earlier.bid, earlier.stage, earlier.version)
     and (@entered, @signed_on, @closed) == (earlier.entered, earlier.signed_on, earlier.closed)
     and (@matched_from, @matched_deals) == (earlier.matched_from, earlier.matched_deals)
@@ -363,6 +361,7 @@ pub spec fn Deal.can_be_answered(self, now: Moment) -> Bool {
 pub spec fn Deal.has_passed_on(self, earlier: Deal, by: Text?, at: Moment) -> Bool {
   earlier.round.turn is some(turn)
     and @round.turn is none
+    and @round.cancelled == earlier.round.cancelled
     and @round.passes
       == earlier.round.passes + turn.items.map(item => Pass { sponsor: turn.sponsor, item, by, at })
     and self == Deal { ..earlier, round: @round }
@@ -399,7 +398,8 @@ pub fn Deal.take_by_match(edit self, own_id: Str, new_id: Str, stamp: Stamp) -> 
     }
   }
 
-  claim @round.passes == old @round.passes and @bid.waivers == old @bid.waivers
+  claim @round.passes == old @round.passes and @round.cancelled == old @round.cancelled
+  claim @bid.waivers == old @bid.waivers
   claim if succeeds { @matched_deals == old @matched_deals + [new_id] } else { self == old self }
 
   turn = @open_turn(stamp.at)
@@ -631,6 +631,19 @@ pub fn Deal.sign(edit self, contracts: [Contract], stamp: Stamp) {
     every right in rounds.rights_in(contracts) {
       every item in @bid.items {
         not (old @round).owes(right, item, @bid.sponsor, rounds.rights_in(contracts))
+      }
+    }
+  }
+
+  // If my pass was cancelled and I still have my right, I've passed on the new terms too.
+  claim if succeeds and @signed_on is none {
+    every right in rounds.rights_in(contracts) {
+      every item in @bid.items {
+        if right.sponsor != @bid.sponsor
+            and @round.had_passed_on(right.sponsor, item)
+            and right.takes_in(item) {
+          any pass in @round.passes { pass.sponsor == right.sponsor and pass.answers(item) }
+        }
       }
     }
   }

@@ -1,8 +1,9 @@
 // The round in which sponsors with a right to match answer an offer, one at a time.
 //
-// A round stores only who has passed and the open turn. Who is still to be asked is worked out
-// afresh from the contracts, so a right that's signed in the middle of a round counts too.
+// A round stores only the passes, standing or cancelled, and the open turn. Who is still to be
+// asked is worked out afresh from the contracts, so a right that's signed in mid-round counts too.
 import json { Json }
+import server/store
 import ./conflicts { Bid }
 import ./names { SponsorId }
 import ./scope { Scope, Spot, reaches }
@@ -17,10 +18,33 @@ pub data Pass is Json { sponsor: SponsorId, item: Item, by: Text?, at: Moment }
 // A turn's terms never change. Other terms make a turn with another id.
 pub data Turn is Json { id: Text, sponsor: SponsorId, items: List<Item>, deadline: Moment }
 
-pub data Round is Json { passes: List<Pass> = [], turn: Turn? = none }
+// What a sponsor had passed on, before a revision cancelled that pass.
+pub data CancelledPass { sponsor: SponsorId, scopes: List<Scope> }
+
+pub data Round { passes: List<Pass> = [], turn: Turn? = none, cancelled: List<CancelledPass> = [] }
+pub Round is Json { skip cancelled }
+pub Round is store.Row
 
 // A turn that has run out is as good as a pass, even before the job has saved that.
-pub fn Round.has_run_out(self, now: Moment) -> Bool { @turn is some(turn) and now >= turn.deadline }
+pub spec fn Round.has_run_out(self, now: Moment) -> Bool {
+  @turn is some(turn) and now >= turn.deadline
+}
+
+pub fn Pass.as_cancelled(self) -> CancelledPass {
+  CancelledPass { sponsor: @sponsor, scopes: @item.scopes }
+}
+
+pub fn Round.cancel_passes(edit self) {
+  claim @passes.is_empty() and @turn == old @turn
+  claim every earlier: CancelledPass {
+    @cancelled.has(earlier)
+      == ((old @cancelled).has(earlier)
+        or any pass in old @passes { pass.as_cancelled() == earlier })
+  }
+
+  for pass in @passes { @cancelled.push_unique(pass.as_cancelled()) }
+  @passes.clear()
+}
 
 // The items that a right's holder has yet to be asked about.
 pub data Due { right: Right, items: List<Item> }
@@ -82,17 +106,30 @@ spec fn Right.bears_on(self, sponsor: Str, items: [Item]) -> Bool {
 }
 
 // Whether the holder of `right` has yet to be asked about `item`. It needn't be if the buyer's own
-// right comes first, since the buyer would be the one to match.
+// right comes first, since the buyer would be the one to match. But a sponsor whose pass was
+// cancelled is owed a new turn, wherever the buyer has come to rank.
 pub spec fn Round.owes(self, right: Right, item: Item, buyer: Str, rights: [Right]) -> Bool {
   opaque
   right.sponsor != buyer
     and (any spot: Spot {
       reaches(right.terms.scopes, spot) and reaches(item.scopes, spot)
     })
-    and not (any own in rights {
-      own.sponsor == buyer and own.is_ahead_of(right) and own.takes_in(item)
-    })
+    and (not right.is_behind(buyer, item, rights) or @had_passed_on(right.sponsor, item))
     and not any pass in @passes { pass.sponsor == right.sponsor and pass.answers(item) }
+}
+
+spec fn Right.is_behind(self, buyer: Str, item: Item, rights: [Right]) -> Bool {
+  any own in rights {
+    own.sponsor == buyer and own.is_ahead_of(self) and own.takes_in(item)
+  }
+}
+
+// Whether a revision has cancelled a pass by `sponsor` on anything that `item` overlaps.
+pub spec fn Round.had_passed_on(self, sponsor: Str, item: Item) -> Bool {
+  any earlier in @cancelled {
+    earlier.sponsor == sponsor
+      and any spot: Spot { reaches(earlier.scopes, spot) and reaches(item.scopes, spot) }
+  }
 }
 
 // Whether the sponsor passed on these very terms, at this price or less.
@@ -111,10 +148,14 @@ fn Round.must_ask(self, right: Right, item: Item, buyer: Str, rights: [Right]) -
     return false
   }
 
-  not rights.any(own => {
+  is_behind = rights.any(own => {
     own.sponsor == buyer
       and own.rank() < right.rank()
       and scope.covers(own.terms.scopes, item.scopes)
+  })
+
+  not is_behind or @cancelled.any(earlier => {
+    earlier.sponsor == right.sponsor and scope.meet(earlier.scopes, item.scopes)
   })
 }
 
@@ -299,15 +340,16 @@ pub spec fn Round.is_turn_of(self, right: Right, turn: Turn, bid: Bid, rights: [
     }
 }
 
-// Whether `heir` has just those passes of this round that were given for `items`.
+// Whether `heir` has just those standing passes of this round that were given for `items`.
 pub spec fn Round.hands_on(self, heir: Round, items: [Item]) -> Bool {
-  every pass: Pass {
+  heir.cancelled.is_empty() and every pass: Pass {
     heir.passes.has(pass) == (@passes.has(pass) and any item in items { pass.answers(item) })
   }
 }
 
 // What a sponsor has matched can't be matched away from it, except by the bidder, whose own right
-// may be ahead for a part of an item.
+// may be ahead. If the sponsor was asked only for its cancelled pass, then so may those whom the
+// bidder's place had kept from being asked.
 pub proof fn a_match_is_final(round: Round, heir: Round, turn: Turn, bid: Bid, rights: [Right]) {
   require round.calls_for(turn, bid, rights), round.hands_on(heir, turn.items)
   require every one in rights {
@@ -318,7 +360,11 @@ pub proof fn a_match_is_final(round: Round, heir: Round, turn: Turn, bid: Bid, r
 
   claim every right in rights {
     every item in turn.items {
-      if heir.owes(right, item, turn.sponsor, rights) { right.sponsor == bid.sponsor }
+      if heir.owes(right, item, turn.sponsor, rights) {
+        right.sponsor == bid.sponsor
+          or (round.had_passed_on(turn.sponsor, item)
+            and right.is_behind(bid.sponsor, item, rights))
+      }
     }
   }
 }
