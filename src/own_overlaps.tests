@@ -3,8 +3,9 @@ import json
 import server/scenarios { TestClient }
 import ./club { Club, answer, matched_deal }
 import ./offer_scenes { add_cola, beer, water, with_brewer }
-import ./release_scenes { agree, drinks, put_into_effect }
+import ./release_scenes { agree, drinks, end_for_cause, put_into_effect }
 import ./samples { item_of }
+import ./terms { Item, RightToMatch }
 
 // Returns each offer's `already_yours`.
 fn already_yours(sponsor: TestClient) -> List<List<Int>> {
@@ -59,5 +60,74 @@ test "the warnings go by what a signed contract still holds" with scenarios {
 
     put_into_effect(club, brewer, agree(club.sales, contract, beer().scopes))
     expect already_yours(brewer) == [[], []] and own_overlaps(club, draft) == [contract]
+  })
+}
+
+type Drink = beer | water
+type Season = Int where 2028 <= it <= 2029
+type Fate = draft | submitted | signed | ended_from_2029 | matched | match_signed | match_rejected
+
+// A deal for the brewer, and what became of it.
+data Purchase { drink: Drink, season: Season, exclusive: Bool, fate: Fate }
+
+fn Purchase.is_held(self) -> Bool {
+  match @fate {
+    :signed | :matched | :match_signed => true
+    :ended_from_2029 => @season < 2029
+    :draft | :submitted | :match_rejected => false
+  }
+}
+
+fn item_for(drink: Drink, season: Season, exclusive: Bool) -> Item {
+  item_of(drinks("/{drink.name}", season, season), exclusive: exclusive)
+}
+
+// Returns the deal's path. Its right to match has every drink, and never counts as an overlap.
+fn Purchase.make(self, club: Club, brewer: TestClient) -> Text {
+  item = Item {
+    ..item_for(@drink, @season, @exclusive),
+    right_to_match: RightToMatch { scopes: [drinks("")], priority: 2, days_to_answer: 10 },
+  }
+
+  if @fate is :draft { return club.enter("brewer", [item]) }
+  is_match = @fate is :matched | :match_signed | :match_rejected
+  var deal = club.submit(if is_match { "rival" } else { "brewer" }, [item])
+  if is_match {
+    _ = answer(brewer, "match")
+    deal = matched_deal(club, deal)
+  }
+
+  if @fate is :signed | :ended_from_2029 | :match_signed { club.sign(deal) }
+  if @fate is :match_rejected { _ = club.board.post("{deal}/reject", `{"version":1}`) }
+  if @fate is :ended_from_2029 {
+    put_into_effect(club, brewer, end_for_cause(club.lawyer, deal, 2029))
+  }
+
+  deal
+}
+
+test "whatever a sponsor has bought, the warnings name just what it still has" (
+  purchases: [Purchase; 4],
+  exclusive: Bool,
+) with scenarios {
+  set_time_limit(2m)
+  with_brewer((club, brewer, _) => {
+    deals = purchases.map(purchase => (copy purchase, purchase.make(club, brewer)))
+    held = deals.filter(((purchase, _)) => purchase.is_held())
+    goods = Drink.all.flat_map(drink => [Season(2028), 2029].map(season => (drink, season)))
+    items = goods.map(((drink, season)) => item_for(drink, season, exclusive))
+    _ = club.submit("rival", items)
+
+    var positions = List<Int>()
+    for position, wanted in goods {
+      owned = held.filter(((purchase, _)) => (purchase.drink, purchase.season) == wanted)
+      if not owned.is_empty() { positions.push(position) }
+      expect own_overlaps(club, club.enter("brewer", [items[position]]))
+        == owned.map(((_, deal)) => copy deal)
+    }
+
+    expect already_yours(brewer) == [positions]
+    expect own_overlaps(club, club.enter("brewer", items)) == held.map(((_, deal)) => copy deal)
+    expect own_overlaps(club, club.enter("rival", items)).is_empty()
   })
 }
