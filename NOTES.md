@@ -48,7 +48,8 @@
   would outrank one. That contract has to be signed or rejected first.
 - A deal that's ready but for such a contract, or for a match ahead of it, waits for `earlier_deals`.
   With both, signing gets `unconfirmed_contract`.
-- A sponsor never conflicts with itself.
+- A sponsor never conflicts with itself, so an overlap with its own rights only gets a warning. In
+  `own_overlaps`, the oldest is the one that was entered or matched first, whenever it was signed.
 - The proposal keeps each item's price and right to match, and drops an item that has nothing left.
 - No sponsor hears of a draft.
 - A right to match covers any offer for the seasons that it names, whenever that's made, even after the

@@ -107,7 +107,7 @@ Paths come from the catalog, and `/` is everything. For an exception to an excep
 | Sales | `POST /releases/:id/withdraw` | |
 | Sponsor | `POST /releases/:id/consent`, `/refuse` | |
 | Sponsor | `GET /contracts` | The `id`, `items` and `holds` of each of its own |
-| Sponsor | `GET /offers`, `POST /offers/:id/match`, `/decline` | An offer has `items` and a `deadline` |
+| Sponsor | `GET /offers`, `POST /offers/:id/match`, `/decline` | An offer has `items`, a `deadline` and `already_yours` |
 | Sponsor | `GET /sold-offers` | In `sold`, the other sponsors' signed deals that it passed on, latest signed first. It isn't paged |
 | Sponsor | `GET /waiver-requests`, `POST /waiver-requests/:id/waive` | `scopes`, which may be part of the request's `overlap` |
 
@@ -124,6 +124,11 @@ gives its `clearance`:
 | `outranks` | An `item`, `contract`, `sponsor` and `overlap` wherever it grants a right to match ahead of another sponsor's. An approval gets 409 `outranks` unless its `ahead_of` names each of these contracts, and `approvals.lawyer.ahead_of` and `approvals.board.ahead_of` then show them |
 | `unconfirmed_contracts` | The recorded, open contracts that it runs into or would outrank. Signing gets 409 `unconfirmed_contract` |
 | `matches_ahead` | The open matches that hold it up. Signing gets 409 `held_by_match` |
+| `own_overlaps` | The buyer's own signed contracts and other open matches that it overlaps, oldest entry first |
+
+**A sponsor may pay twice for one right,** and is only warned. An offer's `already_yours` has the positions,
+from 0, of the items that overlap what its contracts still hold or its open matches have, and `own_overlaps`
+tells the club the same. Both go by the items' own scopes, exclusive or not, and are always current.
 
 A deal that a sponsor made by matching has `matched_from`. Revising or withdrawing it gets 409
 `binding_match`, except that sales may divide its items while it waits for `split`. Revising or
@@ -233,6 +238,8 @@ All of that is also checked on every write, apart from what exactly is lost and 
 - A sponsor is shown all of its own open turns and no others, and exactly the overlaps with its own
   rights that it has yet to waive. If it answers another's turn, or waives a deal that asks nothing of
   it, it gets the same refusal as for one that never existed.
+- `already_yours` and `own_overlaps` name exactly what overlaps the sponsor's own signed contracts and open
+  matches. That they're in order and repeat nothing is only tested.
 - A sponsor's sold offers come only from other sponsors' signed deals, latest signed first. Each has just
   the items that the sponsor passed on and still has a right to match, at the prices that were signed,
   with their total. The list goes by the passes and times that are saved with each deal, and misses none

@@ -1,6 +1,6 @@
 // All of the club's deals and releases. The tables are private, so the only ways to a row are the
 // methods here, and each that shows one asks for someone whom access.stet has let in.
-part book_releases, book_rules, book_invariants, book_privacy
+part book_owned, book_releases, book_rules, book_invariants, book_privacy
 
 import error
 import json { Json }
@@ -23,12 +23,15 @@ data DealIndexes {
   turn_sponsor: store.Index<Text>,
   deadline: store.Due,
   open_match: store.Index<Text>,
+  owner: store.Index<Text>,
 }
 
 DealIndexes is store.Indexes<Text, Deal> {
   fn add_keys(edit self, id: Text, deal: Deal) {
     @stage.add(deal.stage.name)
-    if deal.matched_from is not none and deal.stage.is_open { @open_match.add(id) }
+    is_open_match = deal.matched_from is not none and deal.stage.is_open
+    if is_open_match { @open_match.add(id) }
+    if is_open_match or deal.stage is :signed { @owner.add(deal.bid.sponsor) }
     if deal.round.turn is some(turn) {
       @turn_id.add_unique(turn.id)
       @turn_sponsor.add(turn.sponsor)
@@ -162,8 +165,9 @@ pub fn Book.own_contracts(self, delegate: Delegate) -> List<OwnContract> {
     .map(((id, deal)) => OwnContract { id, items: deal.bid.items, holds: deal.holds() })
 }
 
-// All that a sponsor learns of a deal that it may match. The id is the turn's.
-pub data Offer is Json { id: Text, items: List<Item>, deadline: Moment }
+// All that a sponsor learns of a deal that it may match. The id is the turn's, and
+// `already_yours` has positions in `items`.
+pub data Offer is Json { id: Text, items: List<Item>, deadline: Moment, already_yours: List<Int> }
 
 pub fn Book.offers(self, delegate: Delegate) -> List<Offer> {
   claim every offer in result {
@@ -177,9 +181,20 @@ pub fn Book.offers(self, delegate: Delegate) -> List<Offer> {
     }
   }
 
+  // I'm warned of each item that I already have any of, and of no other.
+  claim every offer in result {
+    every position: Int {
+      offer.already_yours.has(position)
+        == (offer.items.get(position) is some(item)
+          and any id: Text { @already_has(delegate.sponsor, id, item) })
+    }
+  }
+
+  owned = @owned_by(delegate.sponsor)
   @deals.all_with_key(it => it.turn_sponsor, delegate.sponsor).values().map(deal => {
     turn = deal.round.turn else panic("only a deal with a turn is in this index")
-    Offer { id: turn.id, items: turn.items, deadline: turn.deadline }
+    already_yours = already_owned(turn.items, owned)
+    Offer { id: turn.id, items: turn.items, deadline: turn.deadline, already_yours }
   })
 }
 
@@ -187,7 +202,12 @@ pub fn Book.offers(self, delegate: Delegate) -> List<Offer> {
 spec fn Book.shows_turn(self, offer: Offer, id: Str, sponsor: Str) -> Bool {
   @deals.row(id)?.round.turn is some(turn)
     and turn.sponsor == sponsor
-    and offer == Offer { id: turn.id, items: turn.items, deadline: turn.deadline }
+    and offer == Offer {
+      id: turn.id,
+      items: turn.items,
+      deadline: turn.deadline,
+      already_yours: offer.already_yours,
+    }
 }
 
 // Whether `sponsor` has an open turn with this id, and time left to answer it.

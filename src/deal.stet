@@ -111,6 +111,14 @@ pub fn Deal.on_paper(
 // Returns its items, without what releases have taken.
 pub fn Deal.held_items(self) -> read List<Item> { @remaining else @bid.items }
 
+pub fn Deal.held_scopes(self) -> List<Scope> {
+  claim every spot: Spot {
+    reaches(result, spot) == any item in @held_items() { reaches(item.scopes, spot) }
+  }
+
+  @held_items().flat_map(item => copy item.scopes)
+}
+
 pub fn Deal.holds(self) -> List<Holding> { @held_items().map(item => holdings.of_item(item)) }
 
 // Takes `cut` out of what this contract holds, for good.

@@ -37,6 +37,7 @@ data Clearance {
   outranks: List<Outranked>,
   unconfirmed_contracts: List<Text>,
   matches_ahead: List<Text>,
+  own_overlaps: List<Text>,
 }
 
 // A closed deal has no `waiting_for` or `clearance`, and only a signed one has `releases` and
@@ -96,6 +97,7 @@ fn view_with_clearance(state: State, employee: Employee, id: Str) -> DealView {
     outranks: deal.outranked(contracts),
     unconfirmed_contracts: state.book.unconfirmed_contracts(employee, deal),
     matches_ahead: state.book.matches_ahead(employee, id, deal),
+    own_overlaps: state.book.own_overlaps(employee, id, deal),
   }
 
   DealView { ..view(state, employee, id), clearance }

@@ -84,7 +84,7 @@ fn without_one(take scopes: List<Scope>, cut: Scope) -> List<Scope> {
 pub fn meet(left: [Scope], right: [Scope]) -> Bool {
   claim result == any spot: Spot { reaches(left, spot) and reaches(right, spot) }
 
-  not is_nothing(overlap(left, right))
+  left.any(one => right.any(other => one.meets(other)))
 }
 
 // Whether `outer` reaches all that `inner` does.
@@ -116,7 +116,16 @@ spec fn Scope.corner(self) -> Spot {
 }
 
 fn Scope.meets(self, other: Scope) -> Bool {
-  claim result == (@overlap(other) is not none)
+  claim result == any spot: Spot { @has(spot) and other.has(spot) }
+
+  spec corner = Spot {
+    category: @category.lower_top(other.category),
+    territory: @territory.lower_top(other.territory),
+    team: @team.lower_top(other.team),
+    season: max(@seasons.first, other.seasons.first),
+  }
+
+  claim result == (@has(corner) and other.has(corner))
 
   @seasons.overlap(other.seasons) is not none
     and @territory.meets(other.territory)

@@ -69,9 +69,17 @@ pub spec fn Branch.has(self, node: Node) -> Bool {
 
 // Whether anything is in both. It's quicker than finding out what.
 pub fn Branch.meets(self, other: Branch) -> Bool {
-  claim result == (@overlap(other) is not none)
+  claim result == (@has(@lower_top(other)) and other.has(@lower_top(other)))
+  claim every node: Node {
+    if @has(node) and other.has(node) { result }
+  }
 
   @has_top_of(other) or other.has_top_of(self)
+}
+
+// If two branches share any node, they share this one.
+pub spec fn Branch.lower_top(self, other: Branch) -> Node {
+  if lies_in(other.within, @within) { other.within } else { @within }
 }
 
 fn Branch.has_top_of(self, other: Branch) -> Bool {
