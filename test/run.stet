@@ -4,71 +4,19 @@ import exec
 import json { Json }
 import settings
 import web
+import ./driver { Deal, Staff, enter, hire, item, log_in, send, start, waive }
 
 type Reais = Decimal(2)
 
-data Session is Json { token: Text }
-data Invitation is Json { code: Text }
-data WaiverRequest is Json { overlap: List<json.RawJson> }
-data Conflict { sponsor: Text }
-data Outranked { contract: Text }
-data Clearance { conflicts: List<Conflict>, outranks: List<Outranked> }
-data Holding { scopes: List<json.RawJson>, match_scopes: List<json.RawJson> }
 data Release is Json { id: Text, open_deals: List<Text> }
 data Offer { id: Text }
 data Offers is Json { offers: List<Offer> }
 data SoldOffer { items: List<json.RawJson>, price: Reais }
 data SoldOffers is Json { sold: List<SoldOffer> }
 
-data Deal is Json {
-  id: Text,
-  stage: Text,
-  waiting_for: Text?,
-  clearance: Clearance?,
-  holds: List<Holding> = [],
-}
-
 const contracts = 500
 const max_items = 50
 const scopes_per_item = 10
-
-// Starts the server, and waits until it says that it's ready.
-fn start() -> exec.Child {
-  program = settings.program("PROGRAM") else panic("PROGRAM isn't set")
-  options = exec.Start {
-    output: :pipe,
-    overrides: exec.any_environment(),
-    settings: [
-      exec.EnvVar { name: "ADMIN_NAME", value: "admin" },
-      exec.EnvVar { name: "ADMIN_PASSWORD", value: "admin password" },
-    ],
-  }
-
-  :started(server) = exec.start(program, options) else panic("the server didn't start")
-  if Exec.stream(server, :output)?.next() is none { panic("the server didn't start") }
-  server
-}
-
-// The largest clearance here takes 37 MB.
-fn send(client: web.Client, path: Url, body: Str = "\{}") -> web.Response {
-  client.request(path, web.Request { method: "POST", body: :json(copy body), max_body: 64 << 20 })
-}
-
-fn log_in(url: Url, name: Str) -> web.Client {
-  guest = web.Client { site: web.site(url) }
-  login = json.object().put("name", name).put("password", "{name} password").finish()
-  token = send(guest, "/login", login).parse_json<Session>().token
-  web.Client { ..guest, auth: web.bearer_from_secret(copy token, url) }
-}
-
-fn hire(url: Url, admin: web.Client, role: Str, sponsor: Text? = none) -> web.Client {
-  name = sponsor else role
-  person = json.object().put("name", name).put("role", role).put("sponsor", sponsor).finish()
-  code = send(admin, "/people", person).parse_json<Invitation>().code
-  form = json.object().put("code", code).put("password", "{name} password").finish()
-  _ = send(web.Client { site: web.site(url) }, "/join", form)
-  log_in(url, name)
-}
 
 fn scope(category: Str, first: Int, last: Int) -> Text {
   everywhere = `"territory":{"within":"/"},"team":{"within":"/"}`
@@ -76,28 +24,9 @@ fn scope(category: Str, first: Int, last: Int) -> Text {
   "\{\"category\":\{\"within\":\"{category}\"},{everywhere},\"seasons\":{seasons}}"
 }
 
-fn item(scopes: [Text]) -> Text {
-  "\{\"scopes\":[{scopes.join(",")}],\"exclusive\":true,\"price\":100000000000}"
-}
-
 fn item_with_right(own: Str, rights: [Text], priority: Int) -> Text {
   right = "\{\"scopes\":[{rights.join(",")}],\"priority\":{priority},\"days_to_answer\":365}"
   "\{\"scopes\":[{own}],\"exclusive\":true,\"price\":1,\"right_to_match\":{right}}"
-}
-
-data Staff { sales: web.Client, lawyer: web.Client, board: web.Client }
-
-// Takes a draft that nobody has to waive or be asked about all the way to its signature.
-fn Staff.sign(self, id: Str, ahead_of: List<Text> = []) {
-  _ = send(@sales, "/deals/{id}/submit")
-  @sign_submitted(id, ahead_of)
-}
-
-fn Staff.sign_submitted(self, id: Str, ahead_of: List<Text> = []) {
-  approval = json.object().put("version", 1).put("ahead_of", ahead_of).finish()
-  _ = send(@lawyer, "/deals/{id}/approve", approval)
-  _ = send(@board, "/deals/{id}/approve", approval)
-  _ = send(@sales, "/deals/{id}/sign")
 }
 
 // Each item of the largest deal goes ahead of each of the holder's rights to match. Returns
@@ -124,12 +53,12 @@ fn outrank_everyone(staff: Staff) -> Text {
 fn release_largest(staff: Staff, buyer: web.Client, contract: Str) {
   deal = enter(staff.sales, "holder", [item([scope("/c0", 2040, 2040)])]).id
   _ = send(staff.sales, "/deals/{deal}/submit")
-  start = "\{\"contract\":\"{contract}\",\"reason\":\"{"x".repeat(1000)}\""
+  opening = "\{\"contract\":\"{contract}\",\"reason\":\"{"x".repeat(1000)}\""
   cuts = List.filled_by(contracts, n => scope("/c{n}", 2040 + n % 9, 2040 + n % 9)).join(",")
   agreed = send(
     staff.sales,
     "/releases",
-    "{start},\"kind\":\"agreed\",\"match_scopes\":[{cuts}]}",
+    "{opening},\"kind\":\"agreed\",\"match_scopes\":[{cuts}]}",
   ).parse_json<Release>()
   if agreed.open_deals != [deal] { panic("the deal that gains isn't shown") }
   _ = send(buyer, "/releases/{agreed.id}/consent")
@@ -139,7 +68,7 @@ fn release_largest(staff: Staff, buyer: web.Client, contract: Str) {
   }
 
   for_cause =
-    send(staff.lawyer, "/releases", "{start},\"kind\":\"for_cause\",\"from_season\":1900}")
+    send(staff.lawyer, "/releases", "{opening},\"kind\":\"for_cause\",\"from_season\":1900}")
   staff.approve_release(for_cause.parse_json<Release>().id)
   holds = staff.sales.get_json<Deal>("/deals/{contract}").holds
   if holds.count(it => it.scopes.is_empty() and it.match_scopes.is_empty()) != max_items {
@@ -165,27 +94,6 @@ fn sell_largest(staff: Staff, holder: web.Client) {
   if sold.items.size != max_items or sold.price != 5_000_000_000_000 {
     panic("a sold item is missing")
   }
-}
-
-fn Staff.approve_release(self, id: Str) {
-  for approver in [@lawyer, @board] { _ = send(approver, "/releases/{id}/approve") }
-}
-
-fn enter(sales: web.Client, sponsor: Str, items: [Text]) -> Deal {
-  send(
-    sales,
-    "/deals",
-    "\{\"sponsor\":\"{sponsor}\",\"items\":[{items.join(",")}]}",
-  ).parse_json<Deal>()
-}
-
-// Returns what's left to waive.
-fn waive(holder: web.Client, id: Str, scopes: [Text]) -> List<json.RawJson> {
-  send(
-    holder,
-    "/waiver-requests/{id}/waive",
-    "\{\"scopes\":[{scopes.join(",")}]}",
-  ).parse_json<WaiverRequest>().overlap
 }
 
 fn main() {
