@@ -42,6 +42,10 @@ pub fn send(client: web.Client, path: Url, body: Str = "\{}") -> web.Response {
   client.request(path, web.Request { method: "POST", body: :json(copy body), max_body: 64 << 20 })
 }
 
+pub fn fetch(client: web.Client, path: Url) -> web.Response {
+  client.request(path, web.Request { max_body: 64 << 20 })
+}
+
 pub fn log_in(url: Url, name: Str) -> web.Client {
   guest = web.Client { site: web.site(url) }
   login = json.object().put("name", name).put("password", "{name} password").finish()

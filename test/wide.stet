@@ -1,9 +1,10 @@
 // Runs the built server with overlaps that would take far too much to write out.
 import exec
 import json { Json }
+import random
 import settings
 import web
-import ./driver { Deal, Staff, enter, hire, item, log_in, send, start, waive }
+import ./driver { Deal, Staff, enter, fetch, hire, item, log_in, send, start, waive }
 
 data Branch { within: Text, except: List<Text> = [] }
 data Seasons { first: Int, last: Int }
@@ -11,8 +12,8 @@ data Scope is Json { category: Branch, territory: Branch, team: Branch, seasons:
 data Request { id: Text, overlap: List<Scope>, too_detailed: Bool = false }
 data Requests is Json { requests: List<Request> }
 
-// There are this many categories, territories and teams, and a scope for each fills a request.
-const paths = 166
+// There are this many categories, territories and teams.
+const paths = 500
 
 fn scope(category: Str, territory: Str, team: Str, first: Int, last: Int) -> Scope {
   Scope {
@@ -25,19 +26,35 @@ fn scope(category: Str, territory: Str, team: Str, first: Int, last: Int) -> Sco
 
 fn everything(first: Int, last: Int) -> Scope { scope("/", "/", "/", first, last) }
 
-// Returns a scope for each path, with `/` for the other two. Path n's seasons start n % `starts`
-// after `year`.
-fn crossing(year: Int, starts: Int, length: Int) -> List<Scope> {
+// Returns a scope for each of the first so many categories, territories and teams, with `/` for the
+// other two. Path n's seasons start n % `starts` after `year`.
+fn crossing(counts: [Int; 3], year: Int, starts: Int, length: Int) -> List<Scope> {
   var scopes = List<Scope>()
-  for n in 0..paths {
-    (path, first) = ("/p{n}", year + n % starts)
-    last = first + length - 1
-    scopes.push(scope(path, "/", "/", first, last))
-    scopes.push(scope("/", path, "/", first, last))
-    scopes.push(scope("/", "/", path, first, last))
+  for axis, count in counts {
+    for n in 0..count {
+      var within: [Text; 3] = ["/", "/", "/"]
+      within[axis] = "/p{n}"
+      first = year + n % starts
+      scopes.push(scope(within[0], within[1], within[2], first, first + length - 1))
+    }
   }
 
   scopes
+}
+
+const shapes: List<[Int; 3]> = [
+  [166, 166, 166],
+  [60, 60, 60],
+  [250, 250, 0],
+  [0, 250, 250],
+  [500, 0, 0],
+  [0, 500, 0],
+  [0, 0, 500],
+  [1, 1, 1],
+]
+
+fn drawn(edit rng: random.Rng, year: Int) -> List<Scope> {
+  crossing(shapes[rng.below(shapes.size)], year, starts: 1 + 9 * rng.below(2), length: 4)
 }
 
 fn written(scopes: [Scope]) -> List<Text> { scopes.map(it => json.encode(it)) }
@@ -48,36 +65,53 @@ fn submit(staff: Staff, sponsor: Str, scopes: [Scope]) -> Text {
   id
 }
 
-fn requests_of(holder: web.Client) -> List<Request> {
+fn requests_of(holder: web.Client, limit: Duration = 5s) -> List<Request> {
   began = Clock.monotonic()
-  requests = holder.get_json<Requests>("/waiver-requests").requests
-  if Clock.monotonic() - began > 5s { panic("the list took over five seconds") }
+  requests = fetch(holder, "/waiver-requests").parse_json<Requests>().requests
+  if Clock.monotonic() - began > limit { panic("the list took too long") }
   requests
 }
 
-// The holder signs `held`. Cola then wants one spot of it, and the rival wants `wide`.
-fn waive_and_sign(staff: Staff, holder: web.Client, held: [Scope], wide: Scope) {
-  staff.sign_submitted(submit(staff, "holder", held))
-  spot = scope("/p0", "/p0", "/p0", wide.seasons.first, wide.seasons.first)
+// Cola wants one spot of what the holder has from `year` on, and the rival's deal `id` wants far
+// more.
+fn waive_and_sign(
+  staff: Staff,
+  holder: web.Client,
+  id: Str,
+  year: Int,
+  last_year: Int,
+  limit: Duration = 5s,
+) {
+  spot = scope("/p0", "/p0", "/p0", year, year)
   small = Request { id: submit(staff, "cola", [spot]), overlap: [spot] }
-  id = submit(staff, "rival", [wide])
-
-  [first, second] = requests_of(holder) else panic("a request is missing")
-  if first != small { panic("the small request isn't exact") }
-  if second.id != id or second.too_detailed != second.overlap.is_empty() {
+  [wide, other] = requests_of(holder, limit) else panic("a request is missing")
+  if other != small { panic("the small request isn't exact") }
+  if wide.id != id or wide.too_detailed != wide.overlap.is_empty() {
     panic("the wide request is neither written out nor marked")
   }
 
-  if not waive(holder, id, written([wide])).is_empty() or requests_of(holder) != [small] {
+  left = waive(holder, id, written([everything(year, last_year)]))
+  if not left.is_empty() or requests_of(holder) != [small] {
     panic("the wide request is still there")
   }
 
-  if staff.sales.get_json<Deal>("/deals/{id}").waiting_for != "lawyer" {
+  if fetch(staff.sales, "/deals/{id}").parse_json<Deal>().waiting_for != "lawyer" {
     panic("the deal is still held up")
   }
 
   staff.sign_submitted(id)
   _ = send(staff.sales, "/deals/{small.id}/withdraw")
+}
+
+// However many wide deals come first, an overlap that takes a good part of a second is written out.
+fn hide_nothing(staff: Staff, holder: web.Client, year: Int) {
+  staff.sign_submitted(submit(staff, "holder", crossing([166; 3], year, starts: 10, length: 4)))
+  staff.sign_submitted(submit(staff, "holder", crossing([50; 3], year + 20, starts: 1, length: 1)))
+  wide = List.filled_by(30, _ => submit(staff, "rival", [everything(year, year + 12)]))
+  last = submit(staff, "cola", [everything(year + 20, year + 20)])
+  requests = requests_of(holder)
+  if requests.map(it => copy it.id) != wide + [last] { panic("a request is missing") }
+  if requests.last()?.overlap.size != 150 { panic("an overlap that's within reach isn't shown") }
 }
 
 fn main() {
@@ -103,8 +137,24 @@ fn main() {
 
   // Each part has seasons of its own, so that it starts afresh.
   holder = hire(url, admin, "sponsor", "holder")
-  waive_and_sign(staff, holder, crossing(2028, starts: 1, length: 1), everything(2028, 2028))
-  waive_and_sign(staff, holder, crossing(2128, starts: 10, length: 4), everything(2128, 2140))
+  for (year, starts, length) in [(2028, 1, 1), (2128, 10, 4)] {
+    last_year = year + starts + length - 2
+    staff.sign_submitted(submit(staff, "holder", crossing([166; 3], year, starts, length)))
+    id = submit(staff, "rival", [everything(year, last_year)])
+    waive_and_sign(staff, holder, id, year, last_year)
+  }
+
+  // The deal comes before the contract, since the club couldn't be shown every such clearance.
+  var rng = random.new(1)
+  for year in 2200..2360 by 20 {
+    id = submit(staff, "rival", drawn(edit rng, year))
+    staff.sign_submitted(submit(staff, "holder", drawn(edit rng, year)))
+
+    // The slowest takes under 2 s, but three times that in the build of a plain `stet test`.
+    waive_and_sign(staff, holder, id, year, year + 12, limit: 10s)
+  }
+
+  hide_nothing(staff, holder, 2500)
 
   if exec.stop(server, :term, 10s) is not :exited(0) { panic("the server didn't stop cleanly") }
 }
