@@ -137,3 +137,5 @@
   approval of an agreed release that's too detailed, which can be dropped and entered again in parts.
 - A sponsor may give one deal 100 waivers. One that leaves something to waive is refused if that
   sponsor's waivers and what's left would take over 5,000 scopes and exceptions to write down.
+- Whether a waiver request is `too_detailed` goes by the work that it takes. So near the limit, it can
+  depend on how the deal is divided, and on the sponsor's other requests.

@@ -109,7 +109,7 @@ Paths come from the catalog, and `/` is everything. For an exception to an excep
 | Sponsor | `GET /contracts` | The `id`, `items` and `holds` of each of its own |
 | Sponsor | `GET /offers`, `POST /offers/:id/match`, `/decline` | An offer has `items`, a `deadline` and `already_yours` |
 | Sponsor | `GET /sold-offers` | In `sold`, the other sponsors' signed deals that it passed on, latest signed first. It isn't paged |
-| Sponsor | `GET /waiver-requests`, `POST /waiver-requests/:id/waive` | `scopes`, which may be part of the request's `overlap` |
+| Sponsor | `GET /waiver-requests`, `POST /waiver-requests/:id/waive` | `scopes`, which may be part of the request's `overlap`, or more than it |
 
 An open deal's `waiting_for` is `submission`, `split`, `match_round`, `waivers`, `lawyer`, `board`,
 `earlier_deals` or `signature`, and a step out of turn gets 409. Entering, revising or reading one also
@@ -137,6 +137,20 @@ withdrawing an existing contract gets 409 `signed_on_paper`. The lawyer or the b
 **Only the approvals check the prices of a divided match.** The parts have to add up, but sales may
 price one at R$0 for the sponsor ahead, and leave the sponsor that matched with the rest at the whole
 price. So the lawyer and the board should read each part's price.
+
+## Overlaps that are too detailed
+The work of writing out a waiver request's `overlap` multiplies across categories, territories and teams.
+**The limit is 750 million steps for a request, and 950 million for a sponsor's whole list,** where a step is
+about one comparison of two paths. That's about two seconds. No list along the way may be longer than 300,000
+scopes, with five exceptions counting as one. So a deal for everything is written out over a contract that
+has a scope for each of 60 categories, 60 territories and 60 teams, but not 100 of each.
+
+A request past a limit has `too_detailed: true` and an empty `overlap`, and no other has that field. The
+simplest requests are written out first. The club can still read the overlap in the deal's `conflicts`.
+
+A waiver of all that's asked is accepted either way, and a scope for everything in 1900–2999 will do. If
+it takes over 50 million steps to write out, the deal's `waivers` show the deal's own scopes for it, which
+count only within the contracts that it names. A waiver of a part gets 409 `too_detailed` past 200 million.
 
 ## Releases
 A release takes rights out of one signed contract for good. An `agreed` one takes `scopes` from the
@@ -233,10 +247,10 @@ All of that is also checked on every write, apart from what exactly is lost and 
 - A match gives the sponsor the turn's items and their passes, and leaves the bidder all the rest. No
   other sponsor is then left to be asked about those items, except perhaps the bidder, or if the sponsor
   had a cancelled pass, one that's behind the bidder.
-- A waiver covers just what was both offered and asked for at the time, and no contract that its sponsor
-  signs later.
-- A sponsor is shown all of its own open turns and no others, and exactly the overlaps with its own
-  rights that it has yet to waive. If it answers another's turn, or waives a deal that asks nothing of
+- Of what its sponsor holds, a waiver covers just what was both offered and asked for at the time. It
+  covers no contract that its sponsor signs later.
+- A sponsor is shown all of its own open turns and no others, and a waiver request for just the deals that
+  wait for its waiver. Each has exactly what's left to waive, or says that it's too detailed. If it answers another's turn, or waives a deal that asks nothing of
   it, it gets the same refusal as for one that never existed.
 - `already_yours` and `own_overlaps` name exactly what overlaps the sponsor's own signed contracts and open
   matches. That they're in order and repeat nothing is only tested.
@@ -250,8 +264,7 @@ All of that is also checked on every write, apart from what exactly is lost and 
 
 **Where the proofs stop.** They take the store's word for its tables and indexes, and the library's for
 who is signed in. They say what a list of scopes reaches, and not how it's divided or ordered, or what an
-id gives away (NOTES.md). They say nothing of time. So with hundreds of scopes that cross each other, even
-a waiver of all that's asked for can get 422, and a sponsor's waiver requests can get 504 (REVIEWS.md).
+id gives away (NOTES.md). They say nothing of time or memory, so any write can still get 422 or 413.
 
 **Only tested:**
 - Which admin may remove which, and that a removed one stays out.
@@ -264,7 +277,8 @@ a waiver of all that's asked for can get 422, and a sponsor's waiver requests ca
 - That a turn is closed when its deadline comes.
 - That ids sort in the order of entry, which is how the earlier of two matches is told.
 - That a waiver request's wording depends on the overlap alone, how a waiver's detail is counted, and that
-  a partial waiver of an ordinary size is accepted.
+  an overlap of an ordinary size is written out and can be waived in part.
+- That the waiver requests come in time, and that a waiver of all that's asked is saved in time.
 - That a contract has one open release at most, and that a release leaves passes, waivers and approvals
   alone.
 - That the lists of releases and of a sponsor's contracts leave none out, how `holds` is shown, and that no

@@ -60,7 +60,8 @@ fn Book.owned_by(self, sponsor: Str) -> List<Owned> {
   }
 
   @deals.all_with_key(it => it.owner, sponsor).keys().map(id => {
-    scopes = @deals.read(id, deal => deal.held_scopes()) else panic("it has just been seen")
+    scopes = @deals.read(id, deal => terms.scopes_of(deal.held_items()))
+      else panic("it has just been seen")
     Owned { deal: id, scopes }
   })
 }

@@ -1,35 +1,62 @@
 // Writes a list of scopes in a form that depends only on what they reach. So the form shows nothing
 // of where they came from, and repeats nothing.
+import ./effort { Effort }
 import ./scope { Scope, Seasons, Spot, reaches }
-import ./tree { Branch }
+import ./tree { Branch, Node }
 
 type Axis = category | territory | team | seasons
 
 pub fn form(scopes: [Scope]) -> List<Scope> {
   claim every spot: Spot { reaches(result, spot) == reaches(scopes, spot) }
 
-  form_along(scopes, Axis.all)
+  var effort = Effort.unlimited()
+  form_within(scopes, edit effort) catch _ { panic("there's no limit") }
+}
+
+// Fails if the form would take more than `effort`.
+pub fn form_within(scopes: [Scope], edit effort: Effort) -> List<Scope> {
+  claim if succeeds {
+    every spot: Spot { reaches(result, spot) == reaches(scopes, spot) }
+  }
+
+  form_along(scopes, Axis.all, edit effort)
+}
+
+// A rough measure of how much work a form within these scopes may take, for telling which of two to
+// try first.
+pub fn intricacy(scopes: [Scope]) -> i128 {
+  var product = i128(scopes.size) * scopes.size
+  for axis in Axis.all { product *= named_along(scopes, axis).size + 1 }
+  product
 }
 
 // Cuts the scopes into layers along the first axis, finds each layer's form, and joins the layers
 // wherever they agree.
-fn form_along(scopes: [Scope], axes: [Axis]) -> List<Scope> {
-  claim every spot: Spot { reaches(result, spot) == reaches(scopes, spot) }
+fn form_along(scopes: [Scope], axes: [Axis], edit effort: Effort) -> List<Scope> {
+  claim if succeeds {
+    every spot: Spot { reaches(result, spot) == reaches(scopes, spot) }
+  }
+
   decreases axes.size
 
   if scopes.is_empty() or axes.is_empty() { return copy scopes }
-  var pieces = List<Scope>()
-  cuts = layers(scopes, axes[0])
+  var pieces = List<Scope>(), bulk_so_far = 0
+  cuts = layers(scopes, axes[0], edit effort)
   for done, layer in cuts {
     invariant every spot: Spot {
       reaches(pieces, spot) == (reaches(cuts[..done], spot) and reaches(scopes, spot))
     }
 
+    inside = scope.overlap_within([layer], scopes, edit effort)
+
     // allow(deep-input): there are four axes.
-    pieces.append(form_along(scope.overlap([layer], scopes), axes[1..]))
+    parts = form_along(inside, axes[1..], edit effort)
+    bulk_so_far += scope.bulk(parts)
+    effort.check_bulk(bulk_so_far)
+    pieces.append(parts)
   }
 
-  joined(pieces, axes[0])
+  joined(pieces, axes[0], edit effort)
 }
 
 const whole_tree = Branch { within: tree.root }
@@ -43,22 +70,35 @@ const everything = Scope {
 }
 
 // Divides everything at each node that the scopes name. Seasons are joined without being cut first.
-fn layers(scopes: [Scope], axis: Axis) -> List<Scope> {
-  claim every spot: Spot { reaches(result, spot) }
+fn layers(scopes: [Scope], axis: Axis, edit effort: Effort) -> List<Scope> {
+  claim if succeeds {
+    every spot: Spot { reaches(result, spot) }
+  }
 
+  tops = named_along(scopes, axis)
+  effort.spend(2 * tops.size * tops.size)
   match axis {
-    :category => tree.cells(scopes.map(it => copy it.category))
-      .map(category => Scope { ..everything, category })
-    :territory => tree.cells(scopes.map(it => copy it.territory))
-      .map(territory => Scope { ..everything, territory })
-    :team => tree.cells(scopes.map(it => copy it.team)).map(team => Scope { ..everything, team })
+    :category => tree.cells(tops).map(category => Scope { ..everything, category })
+    :territory => tree.cells(tops).map(territory => Scope { ..everything, territory })
+    :team => tree.cells(tops).map(team => Scope { ..everything, team })
     :seasons => [everything]
   }
 }
 
+fn named_along(scopes: [Scope], axis: Axis) -> List<Node> {
+  match axis {
+    :category => tree.named_in(scopes.map(it => copy it.category))
+    :territory => tree.named_in(scopes.map(it => copy it.territory))
+    :team => tree.named_in(scopes.map(it => copy it.team))
+    :seasons => []
+  }
+}
+
 // Joins the pieces that differ only along `axis`.
-fn joined(pieces: [Scope], axis: Axis) -> List<Scope> {
-  claim every spot: Spot { reaches(result, spot) == reaches(pieces, spot) }
+fn joined(pieces: [Scope], axis: Axis, edit effort: Effort) -> List<Scope> {
+  claim if succeeds {
+    every spot: Spot { reaches(result, spot) == reaches(pieces, spot) }
+  }
 
   rows = pieces.group_by(piece => widened(piece, axis)).entry_list()
   prove every piece in pieces {
@@ -69,18 +109,30 @@ fn joined(pieces: [Scope], axis: Axis) -> List<Scope> {
     every piece in row.value { pieces.has(piece) }
   }
 
-  rows.flat_map(row => joined_in(row.key, row.value))
+  var found = List<Scope>()
+  for done, row in rows {
+    invariant every spot: Spot {
+      reaches(found, spot)
+        == any earlier in rows[..done] { earlier.key.has(spot) and reaches(earlier.value, spot) }
+    }
+
+    found.append(joined_in(row.key, row.value, edit effort))
+  }
+
+  found
 }
 
 // What's left of a row once its gaps are taken out comes in the fewest parts, however the pieces
 // were cut.
-fn joined_in(row: Scope, pieces: [Scope]) -> List<Scope> {
-  claim every spot: Spot {
-    reaches(result, spot) == (row.has(spot) and reaches(pieces, spot))
+fn joined_in(row: Scope, pieces: [Scope], edit effort: Effort) -> List<Scope> {
+  claim if succeeds {
+    every spot: Spot {
+      reaches(result, spot) == (row.has(spot) and reaches(pieces, spot))
+    }
   }
 
-  gaps = rest_of(row, pieces)
-  rest_of(row, gaps)
+  gaps = rest_of(row, pieces, edit effort)
+  rest_of(row, gaps, edit effort)
 }
 
 fn widened(piece: Scope, axis: Axis) -> Scope {
@@ -96,12 +148,14 @@ fn widened(piece: Scope, axis: Axis) -> Scope {
   }
 }
 
-fn rest_of(row: Scope, cuts: [Scope]) -> List<Scope> {
-  claim every spot: Spot {
-    reaches(result, spot) == (row.has(spot) and not reaches(cuts, spot))
+fn rest_of(row: Scope, cuts: [Scope], edit effort: Effort) -> List<Scope> {
+  claim if succeeds {
+    every spot: Spot {
+      reaches(result, spot) == (row.has(spot) and not reaches(cuts, spot))
+    }
   }
 
-  scope.without([row], cuts).sorted_by(part => {
+  scope.without_within([row], cuts, edit effort).sorted_by(part => {
     (part.category.within[..], part.territory.within[..], part.team.within[..])
   })
 }

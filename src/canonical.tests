@@ -20,3 +20,10 @@ test "no two scopes of a form overlap, and a form is its own form" (drawn: [Draw
   for at, part in parts { expect not scope.meet(parts[..at], [part]) }
   expect form(parts.reversed()) == parts
 }
+
+test "a limit on the work never changes a form" (drawn: [DrawnScope; 4], steps: u16) {
+  scopes = drawn.map(it => it.scope())
+  var effort = Effort(steps)
+  limited = form_within(scopes, edit effort) catch _ { form(scopes) }
+  expect limited == form(scopes) and effort.spent <= steps
+}

@@ -4,6 +4,7 @@ import time
 import server/store
 import ./canonical
 import ./conflicts { Bid, Waiver }
+import ./effort { Effort, TooDetailed }
 import ./holdings { Holding }
 import ./names { SponsorId }
 import ./ranks { Outranked }
@@ -45,6 +46,11 @@ pub type Refusal =
 
 const max_waivers_per_sponsor = 100
 const max_waived_length = 5000
+
+// A write has about a second. A waiver of everything gets less, since it can do without its exact
+// scopes, and the deal's later steps have to subtract them again.
+const partial_waiver_steps = 200_000_000
+const whole_waiver_steps = 50_000_000
 
 // `ahead_of` has the ids of the contracts that the deal outranked, which its approver accepted.
 pub data Approval is Json { by: Text, at: Moment, ahead_of: List<Text> = [] }
@@ -110,14 +116,6 @@ pub fn Deal.on_paper(
 
 // Returns its items, without what releases have taken.
 pub fn Deal.held_items(self) -> read List<Item> { @remaining else @bid.items }
-
-pub fn Deal.held_scopes(self) -> List<Scope> {
-  claim every spot: Spot {
-    reaches(result, spot) == any item in @held_items() { reaches(item.scopes, spot) }
-  }
-
-  @held_items().flat_map(item => copy item.scopes)
-}
 
 pub fn Deal.holds(self) -> List<Holding> { @held_items().map(item => holdings.of_item(item)) }
 
@@ -451,25 +449,25 @@ pub spec fn Deal.asks_waiver(self, holder: Str, contracts: [Contract], spot: Spo
 pub fn Deal.asks_any_waiver(self, holder: Str, contracts: [Contract]) -> Bool {
   claim result == any spot: Spot { @asks_waiver(holder, contracts, spot) }
 
-  not scope.is_nothing(@unwaived(holder, contracts))
+  @stage is :submitted and @bid.needs_any_waiver(holder, contracts)
 }
 
 // Returns what `holder` is being asked to waive, in a form that doesn't show how the deal is
 // divided.
-pub fn Deal.waiver_needed(self, holder: Str, contracts: [Contract]) -> List<Scope> {
-  claim every spot: Spot {
-    reaches(result, spot) == @asks_waiver(holder, contracts, spot)
+pub fn Deal.waiver_needed(
+  self,
+  holder: Str,
+  contracts: [Contract],
+  edit effort: Effort,
+) -> List<Scope> {
+  claim if succeeds {
+    every spot: Spot {
+      reaches(result, spot) == @asks_waiver(holder, contracts, spot)
+    }
   }
 
-  canonical.form(@unwaived(holder, contracts))
-}
-
-fn Deal.unwaived(self, holder: Str, contracts: [Contract]) -> List<Scope> {
-  claim every spot: Spot {
-    reaches(result, spot) == @asks_waiver(holder, contracts, spot)
-  }
-
-  if @stage is :submitted { @bid.waiver_needed(holder, contracts) } else { [] }
+  if @stage is not :submitted { return [] }
+  canonical.form_within(@bid.waiver_needed(holder, contracts, edit effort), edit effort)
 }
 
 // Keeps only what's being asked for now, so that a loosely worded waiver doesn't also cover a wider
@@ -483,12 +481,14 @@ pub fn Deal.waive(
 ) -> List<Scope> {
   claim every contract in contracts {
     every spot: Spot {
-      @bid.is_waived(contract, spot)
-        == ((old @bid).is_waived(contract, spot)
-          or (succeeds
-            and contract.sponsor == holder
-            and reaches(offered, spot)
-            and (old self).asks_waiver(holder, contracts, spot)))
+      if contract.holds(spot) {
+        @bid.is_waived(contract, spot)
+          == ((old @bid).is_waived(contract, spot)
+            or (succeeds
+              and contract.sponsor == holder
+              and reaches(offered, spot)
+              and (old self).asks_waiver(holder, contracts, spot)))
+      }
     }
   }
 
@@ -526,34 +526,60 @@ pub fn Deal.waive(
   }
 
   claim self == Deal { ..old self, bid: Bid { ..old @bid, waivers: @bid.waivers } }
+  claim if succeeds { @bid.adds_waiver_to(old @bid, holder) } else { self == old self }
 
   @check_open()
-  scopes = canonical.form(scope.overlap(@unwaived(holder, contracts), offered))
-  if scope.is_nothing(scopes) { fail Refusal.nothing_to_waive }
+  if not @asks_any_waiver(holder, contracts) { fail Refusal.nothing_to_waive }
+  leaves_some =
+    @bid.with_waiver(holder, offered, contracts, stamp).needs_any_waiver(holder, contracts)
+  var effort = Effort(if leaves_some { partial_waiver_steps } else { whole_waiver_steps })
+  (bid, left) = with_exact_waiver(
+    @bid,
+    holder,
+    offered,
+    contracts,
+    stamp,
+    edit effort,
+  ) catch TooDetailed(_) {
+    if leaves_some { fail Refusal.too_detailed }
+    (@bid.with_waiver(holder, @bid.whole_waiver(holder, contracts), contracts, stamp), [])
+  }
+
   if @bid.waivers.count(waiver => waiver.sponsor == holder) >= max_waivers_per_sponsor {
     fail Refusal.too_many_waivers
   }
 
-  bid = @bid.with_waiver(holder, scopes, contracts, stamp)
-  prove every contract in contracts {
-    every spot: Spot {
-      if contract.sponsor == holder {
-        bid.needs_waiver(contract, spot)
-          == (@bid.needs_waiver(contract, spot) and not reaches(offered, spot))
-      }
-    }
-  }
-
-  left = canonical.form(bid.waiver_needed(holder, contracts))
-
-  // What's left counts too, since the waiver that finishes will store it.
-  if not scope.is_nothing(left)
-      and bid.waived_length(holder) + scope.length(left) > max_waived_length {
+  // What's left counts too, since the waiver that finishes may store it.
+  if leaves_some and bid.waived_length(holder) + scope.length(left) > max_waived_length {
     fail Refusal.too_detailed
   }
 
   @bid = bid
   left
+}
+
+// Returns the bid with a waiver of just what's both offered and asked for, and what that leaves.
+fn with_exact_waiver(
+  bid: Bid,
+  holder: SponsorId,
+  offered: [Scope],
+  contracts: [Contract],
+  stamp: Stamp,
+  edit effort: Effort,
+) -> (Bid, List<Scope>) {
+  claim if succeeds { result.0.adds_waiver_to(bid, holder) }
+  claim if succeeds {
+    every spot: Spot {
+      reaches(result.1, spot) == result.0.needs_waiver_from(holder, contracts, spot)
+    }
+  }
+
+  asked = bid.waiver_needed(holder, contracts, edit effort)
+  scopes = canonical.form_within(scope.overlap_within(asked, offered, edit effort), edit effort)
+  if scope.is_nothing(scopes) { fail Refusal.nothing_to_waive }
+  waived = bid.with_waiver(holder, scopes, contracts, stamp)
+  left = canonical.form_within(waived.waiver_needed(holder, contracts, edit effort), edit effort)
+  (waived, left)
 }
 
 // If the lawyer has to approve again, then so does the board.

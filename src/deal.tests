@@ -106,7 +106,12 @@ fn asked_of_rival(items: [List<Scope>], held: [Scope]) -> List<Scope> {
     stamp_of("sara"),
   )
   deal.submit([])
-  deal.waiver_needed("rival", [contract_of("rival", held.map(right => item_of(right)))])
+  var effort = Effort.unlimited()
+  deal.waiver_needed(
+    "rival",
+    [contract_of("rival", held.map(right => item_of(right)))],
+    edit effort,
+  )
 }
 
 test "deals with the same overlap ask for a waiver in the same words" (
@@ -131,4 +136,46 @@ test "a contract that gives something up keeps its terms as signed, and its date
   left = item_of(scope_of("/drinks/beer", first: 2028, last: 2028))
   expect deal.contract("c") == Contract { ..whole, items: [left] }
   expect deal.bid.items == beer() and deal.releases == ["first", "second"]
+}
+
+// Returns a scope for each of 60 categories, territories and teams, with `/` for the other two.
+fn crossing() -> List<Scope> {
+  List
+    .filled_by(60, n => "/p{n}")
+    .flat_map(path => [scope_of(path), scope_of("/", path), scope_of("/", "/", path)])
+}
+
+fn submitted_for(item: Item) -> Deal {
+  var deal = Deal("brewer", [item], stamp_of("sara"))
+  deal.submit([])
+  deal
+}
+
+test "an overlap that's too detailed can be waived whole, and that covers nothing more" {
+  detailed = Item { scopes: crossing(), exclusive: true, price: 1 }
+  contracts = [contract_of("rival", [detailed, item_of(scope_of("/", first: 2030, last: 2030))])]
+  var deal = submitted_for(item_of(scope_of("/"), exclusive: each(true, false)))
+  expect deal.waive("rival", [scope_of("/p0")], contracts, stamp_of("rui")) fails :too_detailed
+
+  offered: List<Scope> = each(crossing(), [scope_of("/", first: 1900, last: 2999)])
+  expect deal.waive("rival", offered, contracts, stamp_of("rui")).is_empty()
+  expect deal.next_step(contracts) == :lawyer
+  expect deal.next_step([Contract { ..contracts[0], id: "a renewal" }]) == :waivers
+
+  deal.revise(1, [item_of(scope_of("/", last: 2030))], contracts, Moment.epoch())
+  var effort = Effort(10_000)
+  expect deal.waiver_needed("rival", contracts, edit effort) == contracts[0].items[1].scopes
+}
+
+test "a whole waiver for a shared deal doesn't cover a shared right, however detailed it is" {
+  shared_right = item_of(scope_of("/banks", "/br", "/men"), exclusive: false)
+  detailed = Item { scopes: crossing(), exclusive: true, price: 1 }
+  contracts = [contract_of("rival", [detailed, shared_right])]
+  var deal = submitted_for(item_of(scope_of("/"), exclusive: false))
+  expect deal.waive("rival", [scope_of("/")], contracts, stamp_of("rui")).is_empty()
+  expect deal.next_step(contracts) == :lawyer
+
+  deal.revise(1, [item_of(scope_of("/"))], contracts, Moment.epoch())
+  var effort = Effort.unlimited()
+  expect deal.waiver_needed("rival", contracts, edit effort) == shared_right.scopes
 }

@@ -1,5 +1,6 @@
 // What a sponsor's rights reach, and the exact overlap and difference of two such reaches.
 import json { Json }
+import ./effort { Effort }
 import ./tree { Branch, Node }
 
 // A Brazilian season is a calendar year.
@@ -39,7 +40,7 @@ pub fn all_from(first: Season) -> List<Scope> {
 pub fn length(scopes: [Scope]) -> Int {
   claim result >= 0
 
-  scopes.sum(it => 1 + it.category.except.size + it.territory.except.size + it.team.except.size)
+  scopes.sum(it => it.length())
 }
 
 // Returns what both `left` and `right` reach.
@@ -57,9 +58,30 @@ pub fn without(scopes: [Scope], cuts: [Scope]) -> List<Scope> {
     reaches(result, spot) == (reaches(scopes, spot) and not reaches(cuts, spot))
   }
 
-  var left = copy scopes
+  var left = not_inside_one(scopes, cuts)
   for cut in cuts { left = without_one(left, cut) }
   left
+}
+
+// Drops each scope that lies in a single cut, before the other cuts can break it into countless
+// pieces. The two lists are often in the same order, so each search starts at the last hit.
+fn not_inside_one(scopes: [Scope], cuts: [Scope]) -> List<Scope> {
+  claim every spot: Spot {
+    if reaches(result, spot) or not reaches(cuts, spot) {
+      reaches(result, spot) == reaches(scopes, spot)
+    }
+  }
+
+  var kept = List<Scope>(), last_hit = 0
+  for scope in scopes {
+    if cuts[last_hit..].find_where(cut => cut.contains(scope)) is some(skipped) {
+      last_hit += skipped
+    } else if not cuts[..last_hit].any(cut => cut.contains(scope)) {
+      kept.push(scope)
+    }
+  }
+
+  kept
 }
 
 // Most scopes miss a given cut, so those are moved and not copied.
@@ -87,6 +109,28 @@ pub fn meet(left: [Scope], right: [Scope]) -> Bool {
   left.any(one => right.any(other => one.meets(other)))
 }
 
+// Whether there's anything that both reach and `cuts` don't. It never holds their whole overlap.
+pub fn meet_outside(left: [Scope], right: [Scope], cuts: [Scope]) -> Bool {
+  claim result == any spot: Spot {
+    reaches(left, spot) and reaches(right, spot) and not reaches(cuts, spot)
+  }
+
+  ones = not_inside_one(meeting(left, right), cuts)
+  others = not_inside_one(meeting(right, ones), cuts)
+  ones.any(one => not covers(cuts, overlap([one], others)))
+}
+
+// Returns those of `scopes` that meet any of `others`, whole.
+pub fn meeting(scopes: [Scope], others: [Scope]) -> List<Scope> {
+  claim every spot: Spot {
+    if reaches(result, spot) or reaches(others, spot) {
+      reaches(result, spot) == reaches(scopes, spot)
+    }
+  }
+
+  scopes.filter(scope => others.any(other => scope.meets(other)))
+}
+
 // Whether `outer` reaches all that `inner` does.
 pub fn covers(outer: [Scope], inner: [Scope]) -> Bool {
   claim result == every spot: Spot {
@@ -102,6 +146,127 @@ pub fn is_nothing(scopes: [Scope]) -> Bool {
   prove if scopes.first() is some(first) { reaches(scopes, first.corner()) }
   scopes.is_empty()
 }
+
+// ## With a limit on the work
+
+// How much memory these take, counting one for an exception.
+pub fn bulk(scopes: [Scope]) -> Int { scopes.sum(it => it.bulk()) }
+
+// Returns what both `left` and `right` reach and `cuts` don't.
+pub fn overlap_outside(
+  left: [Scope],
+  right: [Scope],
+  cuts: [Scope],
+  edit effort: Effort,
+) -> List<Scope> {
+  claim if succeeds {
+    every spot: Spot {
+      reaches(result, spot)
+        == (reaches(left, spot) and reaches(right, spot) and not reaches(cuts, spot))
+    }
+  }
+
+  (ones, others) = (meeting(left, right), meeting(right, left))
+  effort.spend(steps_to_compare * (ones.size + others.size) * cuts.size)
+  both = overlap_within(not_inside_one(ones, cuts), not_inside_one(others, cuts), edit effort)
+  without_within(both, cuts, edit effort)
+}
+
+pub fn overlap_within(left: [Scope], right: [Scope], edit effort: Effort) -> List<Scope> {
+  claim if succeeds {
+    every spot: Spot {
+      reaches(result, spot) == (reaches(left, spot) and reaches(right, spot))
+    }
+  }
+
+  var both = List<Scope>(), bulk_so_far = 0
+  for one in left {
+    for other in right {
+      if not one.meets_within(other, edit effort) { continue }
+      piece = one.overlap(other) else panic("they meet")
+      bulk_so_far += piece.bulk()
+      effort.check_bulk(bulk_so_far)
+      both.push(piece)
+    }
+  }
+
+  both
+}
+
+pub fn without_within(take scopes: List<Scope>, cuts: [Scope], edit effort: Effort) -> List<Scope> {
+  claim if succeeds {
+    every spot: Spot {
+      reaches(result, spot) == (reaches(old scopes, spot) and not reaches(cuts, spot))
+    }
+  }
+
+  for cut in cuts {
+    if scopes.is_empty() { break }
+    scopes = without_one_within(scopes, cut, edit effort)
+  }
+
+  scopes
+}
+
+fn without_one_within(take scopes: List<Scope>, cut: Scope, edit effort: Effort) -> List<Scope> {
+  claim if succeeds {
+    every spot: Spot {
+      reaches(result, spot) == (reaches(old scopes, spot) and not cut.has(spot))
+    }
+  }
+
+  var left = List<Scope>(), bulk_so_far = 0
+  left.reserve(scopes.size)
+  for at, scope in take scopes {
+    invariant every spot: Spot {
+      reaches(left, spot) == (reaches((old scopes)[..at], spot) and not cut.has(spot))
+    }
+
+    if scope.meets_within(cut, edit effort) {
+      parts = scope.without(cut)
+      bulk_so_far += bulk(parts)
+      left.append(parts)
+    } else {
+      bulk_so_far += scope.bulk()
+      left.push(scope)
+    }
+
+    effort.check_bulk(bulk_so_far)
+  }
+
+  left
+}
+
+// These were fitted to timings of overlaps in many shapes.
+const steps_to_compare = 4
+const steps_to_build = 100
+const steps_to_copy_exception = 4
+
+// If they meet, this also pays for finding their overlap or their difference.
+fn Scope.meets_within(self, other: Scope, edit effort: Effort) -> Bool {
+  claim if succeeds { result == @meets(other) }
+
+  exceptions = @length() + other.length() - 2
+  effort.spend(steps_to_compare + exceptions / 3)
+  if not @meets(other) { return false }
+  effort.spend(
+    steps_to_build
+      + steps_to_copy_exception * exceptions
+      + @category.comparisons(other.category)
+      + @territory.comparisons(other.territory)
+      + @team.comparisons(other.team)
+  )
+
+  true
+}
+
+// ## One scope
+
+fn Scope.length(self) -> Int {
+  1 + @category.except.size + @territory.except.size + @team.except.size
+}
+
+fn Scope.bulk(self) -> Int { @length() + 4 }
 
 // No scope is empty, since it has this spot.
 spec fn Scope.corner(self) -> Spot {
@@ -131,6 +296,18 @@ fn Scope.meets(self, other: Scope) -> Bool {
     and @territory.meets(other.territory)
     and @team.meets(other.team)
     and @category.meets(other.category)
+}
+
+fn Scope.contains(self, other: Scope) -> Bool {
+  claim every spot: Spot {
+    if result and other.has(spot) { @has(spot) }
+  }
+
+  @seasons.first <= other.seasons.first
+    and other.seasons.last <= @seasons.last
+    and @category.contains(other.category)
+    and @territory.contains(other.territory)
+    and @team.contains(other.team)
 }
 
 fn Scope.overlap(self, other: Scope) -> Scope? {

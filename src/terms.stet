@@ -27,6 +27,14 @@ pub fn Item.is_no_better_than(self, other: Item) -> Bool {
   @price >= other.price and self == Item { ..other, price: @price }
 }
 
+pub fn scopes_of(items: [Item]) -> List<Scope> {
+  claim every spot: Spot {
+    reaches(result, spot) == any item in items { reaches(item.scopes, spot) }
+  }
+
+  items.flat_map(item => copy item.scopes)
+}
+
 // Whether `parts` are just `wholes`, cut up and priced in parts. It relies on the checks that every
 // request's items get: none is empty, and no two overlap.
 pub fn divides(parts: [Item], wholes: [Item]) -> Bool {
@@ -87,6 +95,10 @@ spec fn Item.lies_in(self, whole: Item) -> Bool {
 
 // A deal that has been signed. Its `items` have just what it still holds, which may be nothing.
 pub data Contract { id: Text, sponsor: SponsorId, items: List<Item>, signed_at: Moment }
+
+pub spec fn Contract.holds(self, spot: Spot) -> Bool {
+  any item in @items { reaches(item.scopes, spot) }
+}
 
 // Who did something, and when.
 pub data Stamp is Json { by: Text, at: Moment }

@@ -74,7 +74,7 @@ pub fn Branch.meets(self, other: Branch) -> Bool {
     if @has(node) and other.has(node) { result }
   }
 
-  @has_top_of(other) or other.has_top_of(self)
+  @holds(other.within) or other.holds(@within)
 }
 
 // If two branches share any node, they share this one.
@@ -82,8 +82,18 @@ pub spec fn Branch.lower_top(self, other: Branch) -> Node {
   if lies_in(other.within, @within) { other.within } else { @within }
 }
 
-fn Branch.has_top_of(self, other: Branch) -> Bool {
-  lies_in(other.within, @within) and not @except.any(exception => lies_in(other.within, exception))
+pub fn Branch.contains(self, other: Branch) -> Bool {
+  claim every node: Node {
+    if result and other.has(node) { @has(node) }
+  }
+
+  self == other or (@holds(other.within) and not @except.any(exception => other.holds(exception)))
+}
+
+fn Branch.holds(self, node: Node) -> Bool {
+  claim result == @has(node)
+
+  lies_in(node, @within) and not @except.any(exception => lies_in(node, exception))
 }
 
 // Returns what's in both, or none if nothing is.
@@ -99,26 +109,51 @@ pub fn Branch.overlap(self, other: Branch) -> Branch? {
   none
 }
 
+// About how many pairs of exceptions `overlap` compares.
+pub fn Branch.comparisons(self, other: Branch) -> Int {
+  if self == other or (@except.is_empty() and lies_in(other.within, @within)) { return 0 }
+  if lies_in(@within, other.within) {
+    @comparisons_with(other.except)
+  } else {
+    other.comparisons_with(@except)
+  }
+}
+
+fn Branch.comparisons_with(self, cuts: [Node]) -> Int {
+  added = cuts.count(cut => lies_in(cut, @within))
+  added * (@except.size + added)
+}
+
 // Returns branches that together have what's in this one and not in `other`.
 pub fn Branch.without(self, other: Branch) -> List<Branch> {
   claim every node: Node {
     (any part in result { part.has(node) }) == (@has(node) and not other.has(node))
   }
 
+  if self == other { return [] }
   var parts = other.except.filter_map(exception => @overlap(Branch { within: exception }))
   if @excepting([other.within]) is some(outside) { parts.insert(0, outside) }
   parts
 }
 
-// Divides the whole tree at each node that `branches` name, and returns the cells from the top
+// Returns each node that `branches` name, in order.
+pub fn named_in(branches: [Branch]) -> List<Node> {
+  var named = Set<Node>()
+  for branch in branches {
+    named.add(branch.within)
+    named.extend(branch.except)
+  }
+
+  named.keys().sorted()
+}
+
+// Divides the whole tree at each of `tops`, which are in order, and returns the cells from the top
 // down.
-pub fn cells(branches: [Branch]) -> List<Branch> {
+pub fn cells(tops: [Node]) -> List<Branch> {
   claim every node: Node {
     any cell in result { cell.has(node) }
   }
 
-  var tops = branches.flat_map(branch => branch.except + [branch.within]).sorted()
-  tops.dedup()
   var found = List<Branch>(), rest = Branch { within: root }
   for top in reverse tops {
     invariant every node: Node {
