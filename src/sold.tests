@@ -155,6 +155,40 @@ test "an item is shown only while one of the sponsor's rights takes it in whole"
   })
 }
 
+test "an entry outlasts the loss of one season, of all of them, and a restart" with scenarios {
+  with_brewer((club, brewer, _) => {
+    items: List<Item> = [item_of(drinks("/beer", 2028, 2033))]
+    deal = club.submit("rival", items)
+    passed_at = decline(club, brewer, deal)
+    listed = [SoldOffer { items, price: 1000, passed_at, signed_at: sign(club, deal) }]
+    for season in [2033, 2027] {
+      put_into_effect(club, brewer, end_for_cause(club.lawyer, first_contract(brewer), season))
+      expect sold_to_others(brewer) == listed
+    }
+
+    kill()
+    start([])
+    expect sold_to_others(brewer) == listed
+  })
+}
+
+test "an item that was signed after the right was lost stays hidden, even with a new right"
+    with scenarios {
+  with_brewer((club, brewer, _) => {
+    deal = club.submit("rival", [beer(1000), water(1000)])
+    passed_at = decline(club, brewer, deal)
+    put_into_effect(club, brewer, agree(club.sales, first_contract(brewer), [], [drinks("/beer")]))
+    _ = club.revise(deal, [beer(5555), water(1000)])
+    listed = [
+      SoldOffer { items: [water(1000)], price: 1000, passed_at, signed_at: sign(club, deal) },
+    ]
+    expect sold_to_others(brewer) == listed
+
+    club.sign(club.submit("brewer", [matchable(drinks("/beer"), 1)]))
+    expect sold_to_others(brewer) == listed
+  })
+}
+
 test "a pass that a revision cancelled doesn't count" with scenarios {
   with_brewer((club, brewer, _) => {
     cola = add_cola(club)
