@@ -199,6 +199,45 @@ proof fn named_contracts_are_respected(book: Book, deal: Deal, contracts: [Contr
   }
 }
 
+// Who sees the sale of an item is settled by the rights that were held just before it was signed.
+// No later rights, and no later change, make any difference.
+spec fn Book.shows_sales_as_signed(self, before: Book) -> Bool {
+  every id: Text {
+    if @deals.row(id) is some(deal) and deal.stage is :signed {
+      if before.deals.row(id) is some(was) and was.stage is :signed {
+        is_shown_like(deal, was)
+      } else {
+        before.settles_who_sees(deal)
+      }
+    }
+  }
+}
+
+spec fn is_shown_like(deal: Deal, was: Deal) -> Bool {
+  every item in deal.bid.items {
+    every sponsor: Text {
+      every later: List<Right> {
+        sold.may_see(deal, item, sponsor, later) == sold.may_see(was, item, sponsor, later)
+      }
+    }
+  }
+}
+
+spec fn Book.settles_who_sees(self, deal: Deal) -> Bool {
+  every item in deal.bid.items {
+    every sponsor: Text {
+      every later: List<Right> {
+        sold.may_see(deal, item, sponsor, later)
+          == (sponsor != deal.bid.sponsor
+            and (any pass in deal.round.passes { pass.sponsor == sponsor and pass.answers(item) })
+            and any right: Right {
+              @has_right(right) and right.sponsor == sponsor and right.takes_in(item)
+            })
+      }
+    }
+  }
+}
+
 spec fn Book.turn_of(self, id: Str) -> Turn? { @deals.row(id)?.round.turn }
 
 spec fn Book.are_the_rights(self, rights: [Right]) -> Bool {

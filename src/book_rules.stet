@@ -172,6 +172,7 @@ pub inline fn Book.guard_rules(self, before: Book, author: Person?, edit tx: Tx)
     proved require if before.are_rounds_up_to_date() { @are_rounds_up_to_date() }
     proved require @gives_full_time(before, tx.now)
     proved require @puts_behind_knowingly(before)
+    proved require @shows_sales_as_signed(before)
     proved require @loses_only_by_release(before)
     proved require @loses_all_that_is_released(before)
   }
