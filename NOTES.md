@@ -1,12 +1,12 @@
 # Notes
 
 ## Open questions about the spec
-- **Does a sold offer show the whole deal?** No: rule 5 comes first, so it has only the items that the
-  sponsor passed on, and `price` adds up only those. So the sponsor can't check what the rest was sold for.
-  The alternative is to make an exception to rule 5.
-- **Does a sponsor still see a sold offer once it has lost its right to match it?** No: rules 5 and 10 come
-  first, even if the deal was signed before the release. So a sponsor that's ended for cause can't check
-  sales for the seasons that it lost. The alternative is to keep what was signed while it had the right.
+- **Should removing an admin end the invitations that it made?** They stay, as do the people who joined by
+  them, since most are real and the ticket has the new admin check the list. So rule 12 needs that check:
+  until then, a removed admin can use a code or an account that it kept. The alternative is to end every
+  open invitation, which still leaves the accounts.
+- **Which of `own_overlaps` is the oldest?** The one that was entered or matched first, whenever it was
+  signed. The alternative is to go by the date of signing, which an open match doesn't have.
 
 ## Rules that must always hold
 1. Nobody is signed over my exclusive right unless I have waived the whole overlap.
@@ -28,9 +28,10 @@
 9. My contract loses a right only by a release that names it, which the lawyer and then the board
    approved, and which I consented to unless the lawyer entered it for cause.
 10. What I still hold is protected by all of these rules. What I've lost blocks nobody, and shows me no
-    offer.
+    offer, except a sale that was signed while I had it.
 11. A price in my list of sold offers is the price that was really signed, and nothing is there before
-    it's signed.
+    it's signed. A newly signed sale stays in my list, and I'm never shown one that was signed after I lost
+    the right.
 12. A removed admin can't get back in.
 
 ## Other rules
@@ -48,8 +49,7 @@
   would outrank one. That contract has to be signed or rejected first.
 - A deal that's ready but for such a contract, or for a match ahead of it, waits for `earlier_deals`.
   With both, signing gets `unconfirmed_contract`.
-- A sponsor never conflicts with itself, so an overlap with its own rights only gets a warning. In
-  `own_overlaps`, the oldest is the one that was entered or matched first, whenever it was signed.
+- A sponsor never conflicts with itself, so an overlap with its own rights only gets a warning.
 - The proposal keeps each item's price and right to match, and drops an item that has nothing left.
 - No sponsor hears of a draft.
 - A right to match covers any offer for the seasons that it names, whenever that's made, even after the
@@ -122,8 +122,10 @@
 - A sponsor's sold offers are the other sponsors' signed deals that it passed on, by declining or by silence.
   A pass outlasts a rise in price and follows its item into a match, but one that a revision cancelled
   doesn't count. If a match took only some of a deal's items, each of the two deals has its own entry.
-- A sold offer has each item that the sponsor passed on, while one of its rights to match still takes in
-  that item whole. A deal with no such item isn't listed. A release of the buyer's contract changes nothing.
+- A sold offer doesn't show the whole deal. It has only the items that the sponsor passed on, and `price`
+  adds up only those, so the sponsor can't check what the rest was sold for.
+- Such an item is listed just if one of the sponsor's rights to match took it in whole when the deal was
+  signed, and a deal with none isn't listed. A deal that an earlier version signed goes by today's rights.
 - `passed_at` is the sponsor's last pass on any item that the deal was signed with.
 - One approval from anyone in the role counts for the lawyer, or for the board.
 - Once someone has joined, their role is for good. The admin's own account sees no deals. An invitation

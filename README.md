@@ -176,13 +176,13 @@ An entry of `GET /sold-offers` is one signed deal, and doesn't name the buyer.
 
 | Field | What it has |
 |-|-|
-| `items` | The items that the sponsor passed on and still has a right to match, as they were signed. The deal may have others |
+| `items` | The items that the sponsor passed on, and that one of its rights to match took in whole at the signing. They're as signed, and the deal may have others |
 | `price` | The total of just those items |
 | `passed_at` | When the sponsor last passed on the deal. For silence, that's the turn's deadline |
 | `signed_at` | When the deal was signed |
 
-A release of the buyer's contract changes no entry. A release of the sponsor's own right to match takes
-out each item that none of its rights still takes in whole, and a deal with none left isn't listed.
+Nothing that the sponsor or the buyer loses or gains later changes an entry. But a deal that an earlier
+version signed shows an item only while one of the sponsor's rights to match takes it in whole.
 
 ## What's proved, and what isn't
 **Proved of the saved deals,** for every route and job, including any that's added later. A contract's
@@ -212,12 +212,14 @@ rights here are those that it still holds. A sponsor *passes* by declining, or b
 - Approvals come from the lawyer and then the board, and new items clear both. A waiver comes from the
   sponsor itself, and so does a pass, or else from its deadline. A new deal has passes only if it's a
   match, and then only those that were given.
+- A newly signed item may be seen by just the other sponsors that passed on it and had a right that took it
+  in whole as it was signed. No later change, and no later right, alters that.
 - A deal keeps its buyer, and none is removed. A closed one never changes, except in what a contract
   still holds.
 
 Two of these say nothing of deals that an earlier version saved, and aren't checked as the server
 runs: that no two signed deals hold the same thing, and that each deal has the turn that's due. The rest,
-apart from the order of the approvals, are also checked on every write. A match that an earlier version
+apart from the order of the approvals and who may see a newly signed item, are also checked on every write. A match that an earlier version
 saved has no `matched_from`, and doesn't count as one.
 
 **Proved of the releases,** also for every route and job:
@@ -255,7 +257,7 @@ All of that is also checked on every write, apart from what exactly is lost and 
 - `already_yours` and `own_overlaps` name exactly what overlaps the sponsor's own signed contracts and open
   matches. That they're in order and repeat nothing is only tested.
 - A sponsor's sold offers come only from other sponsors' signed deals, latest signed first. Each has just
-  the items that the sponsor passed on and still has a right to match, at the prices that were signed,
+  the items that the sponsor passed on and may see, as is said above, at the prices that were signed,
   with their total. The list goes by the passes and times that are saved with each deal, and misses none
   of those deals. That a deal keeps its passes when it's signed is only tested.
 - An answer in time is accepted, and so is a waiver of all that's asked for, up to the limit of 100. A

@@ -132,8 +132,15 @@ pub fn Book.change(
 
   proof a_clear_bid_can_coexist(self, id, deal.bid, contracts)
   proof named_contracts_are_respected(self, deal, contracts)
+  proof onlookers_settle_who_sees(self, deal, contracts)
   spec ready = deal
   @save(edit tx, id, deal)
+  prove if @deals.row(id) is some(saved) and (old self).settles_who_sees(ready) {
+    (old self).settles_who_sees(saved)
+  } by {
+    if @deals.row(id) is some(saved) { a_turn_changes_no_sale(old self, saved, ready) }
+  }
+
   prove @signed_bid(id) == if ready.stage is :signed { some(held_bid(ready)) } else { none }
   prove if (old self).keeps_exclusive_rights()
       and ready.stage is :signed
@@ -278,20 +285,15 @@ pub fn Book.sold_offers(self, delegate: Delegate) -> List<SoldOffer> {
     every j in i..result.size { result[i].signed_at >= result[j].signed_at }
   }
 
-  // Each price that I'm shown is one that was really signed, for terms that my contract still lets
-  // me match.
+  // Each price that I'm shown is one that was really signed. If an earlier version signed it, it's
+  // for terms that my contract still lets me match.
   claim every offer in result {
     any id: Text {
-      @deals.row(id) is some(deal)
-        and deal.stage is :signed
-        and every item in offer.items { deal.bid.items.has(item) }
-    }
-  }
-
-  claim every offer in result {
-    every item in offer.items {
-      any right: Right {
-        @has_right(right) and right.sponsor == delegate.sponsor and right.takes_in(item)
+      @deals.row(id) is some(deal) and deal.stage is :signed and every item in offer.items {
+        deal.bid.items.has(item)
+          and (deal.onlookers is not none or any right: Right {
+            @has_right(right) and right.sponsor == delegate.sponsor and right.takes_in(item)
+          })
       }
     }
   }

@@ -224,18 +224,41 @@ spec fn is_shown_like(deal: Deal, was: Deal) -> Bool {
 }
 
 spec fn Book.settles_who_sees(self, deal: Deal) -> Bool {
+  opaque
   every item in deal.bid.items {
     every sponsor: Text {
       every later: List<Right> {
         sold.may_see(deal, item, sponsor, later)
           == (sponsor != deal.bid.sponsor
             and (any pass in deal.round.passes { pass.sponsor == sponsor and pass.answers(item) })
-            and any right: Right {
-              @has_right(right) and right.sponsor == sponsor and right.takes_in(item)
+            and any contract: Contract {
+              @has_contract(contract) and rounds.may_match_by(contract, sponsor, item)
             })
       }
     }
   }
+}
+
+proof fn onlookers_settle_who_sees(book: Book, deal: Deal, contracts: [Contract]) {
+  require every contract: Contract { contracts.has(contract) == book.has_contract(contract) }
+  claim if deal.stage is :signed and deal.knows_onlookers(contracts) { book.settles_who_sees(deal) }
+
+  if deal.onlookers is some(onlookers) and deal.knows_onlookers(contracts) {
+    prove every position, item in deal.bid.items {
+      every pass in deal.round.passes {
+        every contract in contracts {
+          if pass.answers(item) and rounds.may_match_by(contract, pass.sponsor, item) {
+            onlookers.has(rounds.Onlooker { sponsor: pass.sponsor, item: position })
+          }
+        }
+      }
+    }
+  }
+}
+
+proof fn a_turn_changes_no_sale(book: Book, deal: Deal, was: Deal) {
+  require deal.differs_only_in_turn(was)
+  claim if book.settles_who_sees(was) { book.settles_who_sees(deal) }
 }
 
 spec fn Book.turn_of(self, id: Str) -> Turn? { @deals.row(id)?.round.turn }

@@ -8,7 +8,7 @@ import ./effort { Effort, TooDetailed }
 import ./holdings { Holding }
 import ./names { SponsorId }
 import ./ranks { Outranked }
-import ./rounds { Pass, Right, Round, Turn }
+import ./rounds { Onlooker, Pass, Right, Round, Turn }
 import ./scope { Scope, Spot, reaches }
 import ./terms { Contract, Item, Stamp }
 
@@ -63,6 +63,7 @@ pub data Approvals is Json { lawyer: Approval? = none, board: Approval? = none }
 // - `matched_deals` has the ids of the deals that sponsors made by matching parts of this one.
 // - `releases` has the ids of those that took rights out of it once it was signed, and `remaining`
 //   has what they left of its items.
+// - `onlookers` is settled as it's signed, and is none if an earlier version signed it.
 pub type Deal {
   pub readonly bid: Bid,
   pub readonly entered: Stamp,
@@ -76,6 +77,7 @@ pub type Deal {
   pub readonly matched_from: Text? = none,
   pub readonly releases: List<Text> = [],
   pub readonly remaining: List<Item>? = none,
+  pub readonly onlookers: List<Onlooker>? = none,
 }
   claim @stage.is_open == (@closed is none)
   claim if @round.turn is not none { @stage is :submitted and @signed_on is none }
@@ -133,7 +135,7 @@ pub fn Deal.differs_only_in_holdings(self, earlier: Deal) -> Bool {
   (@bid, @stage, @version, @round) == (earlier.bid, earlier.stage, earlier.version, earlier.round)
     and (@entered, @signed_on, @closed) == (earlier.entered, earlier.signed_on, earlier.closed)
     and (@matched_from, @matched_deals) == (earlier.matched_from, earlier.matched_deals)
-    and @approvals == earlier.approvals
+    and (@approvals, @onlookers) == (earlier.approvals, earlier.onlookers)
 }
 
 // Whether `contract` is what this deal became, with the date that it ranks by.
@@ -347,7 +349,7 @@ pub spec fn Deal.differs_only_in_turn(self, earlier: Deal) -> Bool {
     and (@entered, @signed_on, @closed) == (earlier.entered, earlier.signed_on, earlier.closed)
     and (@matched_from, @matched_deals) == (earlier.matched_from, earlier.matched_deals)
     and (@releases, @remaining) == (earlier.releases, earlier.remaining)
-    and @approvals == earlier.approvals
+    and (@approvals, @onlookers) == (earlier.approvals, earlier.onlookers)
 }
 
 // Whether the turn that should be open is open, and no other.
@@ -683,11 +685,19 @@ pub fn Deal.sign(edit self, contracts: [Contract], stamp: Stamp) {
   }
 
   claim if succeeds {
-    self == Deal { ..old self, stage: :signed, closed: stamp, round: @round } and @remaining is none
+    self == Deal { ..old self, stage: :signed, closed: stamp, round: @round, onlookers: @onlookers }
+      and @remaining is none
   }
 
+  claim if succeeds { @knows_onlookers(contracts) }
+
   @check_step(:signature, contracts)
+  @onlookers = @round.onlookers(@bid.items, contracts)
   @close(:signed, stamp)
+}
+
+pub spec fn Deal.knows_onlookers(self, contracts: [Contract]) -> Bool {
+  @onlookers is some(onlookers) and @round.are_onlookers(onlookers, @bid.items, contracts)
 }
 
 pub fn Deal.reject(edit self, version: Int, stamp: Stamp) {

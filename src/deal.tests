@@ -1,5 +1,6 @@
 import ./drawn { DrawnScope }
 import ./samples { contract_of, item_of, matchable, scope_of, stamp_of }
+import ./sold
 
 fn beer() -> List<Item> { [item_of(scope_of("/drinks/beer"))] }
 
@@ -178,4 +179,20 @@ test "a whole waiver for a shared deal doesn't cover a shared right, however det
   deal.revise(1, [item_of(scope_of("/"))], contracts, Moment.epoch())
   var effort = Effort.unlimited()
   expect deal.waiver_needed("rival", contracts, edit effort) == shared_right.scopes
+}
+
+test "a deal that an earlier version signed is shown by today's rights" {
+  contracts = [contract_of("rival", [matchable(scope_of("/drinks"), 1)])]
+  (rights, stamp) = (rounds.rights_in(contracts), stamp_of("someone"))
+  var deal = submitted()
+  deal.advance(rights, stamp.at, "turn")
+  deal.decline(stamp)
+  deal.approve_as_lawyer(1, contracts, stamp)
+  deal.approve_as_board(1, contracts, stamp)
+  deal.sign(contracts, stamp)
+  expect sold.offer_of(deal, "rival", [])?.items == beer()
+
+  earlier = Deal { ..deal, onlookers: none }
+  expect sold.offer_of(earlier, "rival", rights)?.items == beer()
+  expect sold.offer_of(earlier, "rival", []) is none
 }

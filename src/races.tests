@@ -41,6 +41,7 @@ data Model {
   passes: Int = 0,
   is_waived: Bool = false,
   is_released: Bool = false,
+  was_released_first: Bool = false,  // The release came before the signature.
   approvals: Int = 0,
   closed_as: Text? = none,
   skipped_cola: Bool = false,  // The brewer has matched, and cola has yet to answer that match.
@@ -69,10 +70,10 @@ fn Model.is_turn_of(self, matcher: Matcher) -> Bool {
   @closed_as is none and @done_with() == Int(matcher)
 }
 
-// Nothing is signed until each matcher that still has its right has passed.
+// Nothing is signed until each matcher that still has its right has passed, and those see the sale.
 fn Model.sold_prices(self, matcher: Matcher) -> List<Reais> {
-  has_right = matcher is :cola or not @is_released
-  if @closed_as == "signed" and has_right { [@price] } else { [] }
+  had_right = matcher is :cola or not @was_released_first
+  if @closed_as == "signed" and had_right { [@price] } else { [] }
 }
 
 // Takes the step, and returns whether the server's outcome was the right one.
@@ -118,6 +119,7 @@ fn Model.approve(edit self, approver: Approver, version: Int) -> Int {
 fn Model.sign(edit self) -> Int {
   if @state() != "signature" { return 409 }
   @closed_as = "signed"
+  @was_released_first = @is_released
   200
 }
 

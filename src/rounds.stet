@@ -340,6 +340,78 @@ pub spec fn Round.is_turn_of(self, right: Right, turn: Turn, bid: Bid, rights: [
     }
 }
 
+// A sponsor that may see what the item at this position was sold for.
+pub data Onlooker { sponsor: SponsorId, item: Int }
+
+// Returns each sponsor that passed on one of `items`, and has a right that takes it in whole.
+pub fn Round.onlookers(self, items: [Item], contracts: [Contract]) -> List<Onlooker> {
+  claim @are_onlookers(result, items, contracts)
+
+  var found = List<Onlooker>()
+  for position, item in items {
+    invariant every onlooker: Onlooker {
+      found.has(onlooker) == (onlooker.item < position and @is_onlooker(onlooker, items, contracts))
+    }
+
+    for done, pass in @passes {
+      invariant every onlooker: Onlooker {
+        found.has(onlooker)
+          == (@is_onlooker(onlooker, items, contracts)
+            and (onlooker.item < position
+              or (onlooker.item == position and any earlier in @passes[..done] {
+                earlier.sponsor == onlooker.sponsor and earlier.answers(item)
+              })))
+      }
+
+      if item.is_no_better_than(pass.item)
+          and contracts.any(contract => lets_match(contract, pass.sponsor, item)) {
+        found.push_unique(Onlooker { sponsor: pass.sponsor, item: position })
+      }
+    }
+  }
+
+  found
+}
+
+pub spec fn Round.are_onlookers(
+  self,
+  onlookers: [Onlooker],
+  items: [Item],
+  contracts: [Contract],
+) -> Bool {
+  every onlooker: Onlooker {
+    onlookers.has(onlooker) == @is_onlooker(onlooker, items, contracts)
+  }
+}
+
+spec fn Round.is_onlooker(self, onlooker: Onlooker, items: [Item], contracts: [Contract]) -> Bool {
+  items.get(onlooker.item) is some(item)
+    and @has_pass(onlooker.sponsor, item)
+    and any contract in contracts { may_match_by(contract, onlooker.sponsor, item) }
+}
+
+pub spec fn Round.has_pass(self, sponsor: Str, item: Item) -> Bool {
+  any pass in @passes { pass.sponsor == sponsor and pass.answers(item) }
+}
+
+// Whether `contract` is this sponsor's, and holds a right to match that takes in `item` whole.
+pub spec fn may_match_by(contract: Contract, sponsor: Str, item: Item) -> Bool {
+  opaque
+  contract.sponsor == sponsor and any held in contract.items {
+    held.right_to_match is some(right) and every spot: Spot {
+      if reaches(item.scopes, spot) { reaches(right.scopes, spot) }
+    }
+  }
+}
+
+fn lets_match(contract: Contract, sponsor: Str, item: Item) -> Bool {
+  claim result == may_match_by(contract, sponsor, item)
+
+  contract.sponsor == sponsor and contract.items.any(held => {
+    held.right_to_match is some(right) and scope.covers(right.scopes, item.scopes)
+  })
+}
+
 // Whether `heir` has just those standing passes of this round that were given for `items`.
 pub spec fn Round.hands_on(self, heir: Round, items: [Item]) -> Bool {
   heir.cancelled.is_empty() and every pass: Pass {

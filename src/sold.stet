@@ -10,7 +10,7 @@ import ./terms { Item, Reais }
 pub data SoldOffer is Json { items: List<Item>, price: Reais, passed_at: Moment, signed_at: Moment }
 
 // Returns none if `sponsor` is to see nothing of this deal. `rights` are the rights to match that
-// are still held, since one that's been released shows no offer.
+// are held now, which only count for a deal that an earlier version signed.
 pub fn offer_of(deal: Deal, sponsor: Str, rights: [Right]) -> SoldOffer? {
   claim (result is not none) == any item in deal.bid.items { may_see(deal, item, sponsor, rights) }
   claim if result is some(offer) { offer.is_about(deal, sponsor, rights) }
@@ -35,18 +35,28 @@ fn is_shown(deal: Deal, item: Item, sponsor: Str, rights: [Right]) -> Bool {
   deal.stage is :signed
     and deal.bid.sponsor != sponsor
     and deal.round.passes.any(pass => pass.sponsor == sponsor and item.is_no_better_than(pass.item))
-    and rights.any(
-      right => right.sponsor == sponsor and scope.covers(right.terms.scopes, item.scopes)
-    )
+    and if deal.onlookers is some(onlookers) {
+      onlookers.any(it => it.sponsor == sponsor and deal.bid.items.get(it.item) == item)
+    } else {
+      rights.any(
+        right => right.sponsor == sponsor and scope.covers(right.terms.scopes, item.scopes)
+      )
+    }
 }
 
-// Whether another sponsor has signed for `item`, which this one passed on and still has a right
-// to match.
+// Whether another sponsor has signed for `item`, which this one passed on and had a right to
+// match. If the deal doesn't say who had, it goes by who has.
 pub spec fn may_see(deal: Deal, item: Item, sponsor: Str, rights: [Right]) -> Bool {
   deal.stage is :signed
     and deal.bid.sponsor != sponsor
-    and (any pass in deal.round.passes { pass.sponsor == sponsor and pass.answers(item) })
-    and any right in rights { right.sponsor == sponsor and right.takes_in(item) }
+    and deal.round.has_pass(sponsor, item)
+    and if deal.onlookers is some(onlookers) {
+      any onlooker in onlookers {
+        onlooker.sponsor == sponsor and deal.bid.items.get(onlooker.item) == item
+      }
+    } else {
+      any right in rights { right.sponsor == sponsor and right.takes_in(item) }
+    }
 }
 
 // Whether it has just the items of `deal` that `sponsor` may see, with their total and the

@@ -5,6 +5,7 @@ import ./offer_scenes {
 }
 import ./release_scenes { agree, drinks, end_for_cause, granting, put_into_effect }
 import ./samples { item_of, matchable, scope_of }
+import ./terms { Reais }
 import ./scope { Season }
 
 fn time_in(club: Club, deal: Str, field: Str) -> Moment {
@@ -138,20 +139,28 @@ test "a sponsor that lost its right after it passed doesn't learn the final pric
   })
 }
 
-test "an item is shown only while one of the sponsor's rights takes it in whole" with scenarios {
+test "an item is shown just if one of the sponsor's rights took it in whole when it was signed"
+    with scenarios {
   with_brewer((club, brewer, _) => {
     deal = club.submit("rival", [beer(1000), water(400)])
     passed_at = decline(club, brewer, deal)
-    signed_at = sign(club, deal)
     lost = each(drinks("/water"), scope_of("/drinks/water", "/br/sp"))
     release = agree(club.sales, first_contract(brewer), [], [lost])
-    expect items_shown(brewer) == [[beer(), water()]]
+    is_lost_first = each(true, false)
+    if is_lost_first { put_into_effect(club, brewer, release) }
+    signed_at = sign(club, deal)
+    (items, price): (List<Item>, Reais) = if is_lost_first {
+      ([beer()], 1000)
+    } else {
+      ([beer(), water()], 1400)
+    }
 
-    put_into_effect(club, brewer, release)
-    expect sold_to_others(brewer)
-      == [SoldOffer { items: [beer()], price: 1000, passed_at, signed_at }]
+    listed = [SoldOffer { items, price, passed_at, signed_at }]
+    expect sold_to_others(brewer) == listed
+    if not is_lost_first { put_into_effect(club, brewer, release) }
+    expect sold_to_others(brewer) == listed
     club.sign(club.submit("brewer", [matchable(drinks("/water"), 3)]))
-    expect items_shown(brewer) == [[beer(), water()]]
+    expect sold_to_others(brewer) == listed
   })
 }
 
