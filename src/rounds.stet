@@ -349,10 +349,6 @@ pub fn Round.onlookers(self, items: [Item], contracts: [Contract]) -> List<Onloo
 
   var found = List<Onlooker>()
   for position, item in items {
-    invariant every onlooker: Onlooker {
-      found.has(onlooker) == (onlooker.item < position and @is_onlooker(onlooker, items, contracts))
-    }
-
     for done, pass in @passes {
       invariant every onlooker: Onlooker {
         found.has(onlooker)

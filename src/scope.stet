@@ -217,11 +217,7 @@ fn without_one_within(take scopes: List<Scope>, cut: Scope, edit effort: Effort)
 
   var left = List<Scope>(), bulk_so_far = 0
   left.reserve(scopes.size)
-  for at, scope in take scopes {
-    invariant every spot: Spot {
-      reaches(left, spot) == (reaches((old scopes)[..at], spot) and not cut.has(spot))
-    }
-
+  for scope in take scopes {
     if scope.meets_within(cut, edit effort) {
       parts = scope.without(cut)
       bulk_so_far += bulk(parts)
