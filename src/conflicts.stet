@@ -302,11 +302,13 @@ fn Bid.whole_waiver_of(self, item: Item, own: [Contract], held: ByExclusivity) -
     }
   }
 
-  if item.exclusive or not scope.meet(item.scopes, held.shared) {
-    scope.meeting(item.scopes, held.exclusive + held.shared)
-  } else {
-    @blocked(item, own)
+  if item.exclusive {
+    return scope.meeting(item.scopes, held.exclusive + held.shared)
   }
+
+  in_shared_rights = Item { ..item, scopes: scope.overlap(item.scopes, held.shared) }
+  scope.meeting(scope.without(item.scopes, held.shared), held.exclusive)
+    + @blocked(in_shared_rights, own)
 }
 
 data ByExclusivity { exclusive: List<Scope>, shared: List<Scope> }

@@ -114,6 +114,21 @@ fn hide_nothing(staff: Staff, holder: web.Client, year: Int) {
   if requests.last()?.overlap.size != 150 { panic("an overlap that's within reach isn't shown") }
 }
 
+// A shared deal runs into the holder's exclusive rights, and takes in one of its shared rights too.
+fn waive_around_shared_right(staff: Staff, holder: web.Client, year: Int) {
+  wanted = shared_item(crossing([0, paths, 0], year, starts: 1, length: 1))
+  id = enter(staff.sales, "rival", [wanted]).id
+  _ = send(staff.sales, "/deals/{id}/submit")
+  staff.sign(enter(staff.sales, "holder", [shared_item([scope("/p0", "/", "/p0", year, year)])]).id)
+  held = crossing([paths, 0, 0], year, starts: 1, length: 1)
+  staff.sign_submitted(submit(staff, "holder", held))
+  waive_and_sign(staff, holder, id, year, year, limit: 10s)
+}
+
+fn shared_item(scopes: [Scope]) -> Text {
+  item(written(scopes)).replace(`"exclusive":true`, `"exclusive":false`)
+}
+
 fn main() {
   url = settings.url("URL") else panic("URL isn't set")
   server = start()
@@ -154,6 +169,7 @@ fn main() {
     waive_and_sign(staff, holder, id, year, year + 12, limit: 10s)
   }
 
+  waive_around_shared_right(staff, holder, 2400)
   hide_nothing(staff, holder, 2500)
 
   if exec.stop(server, :term, 10s) is not :exited(0) { panic("the server didn't stop cleanly") }
