@@ -13,7 +13,14 @@ pub fn Book.own_overlaps(self, _: Employee, id: Str, deal: Deal) -> List<Text> {
         and any item in deal.bid.items { @already_has(deal.bid.sponsor, other_id, item) })
   }
 
-  @owned_by(deal.bid.sponsor)
+  owned = @owned_by(deal.bid.sponsor)
+  prove every own in owned {
+    every spot: Spot {
+      if reaches(own.scopes, spot) { @owns(deal.bid.sponsor, own.deal, spot) }
+    }
+  }
+
+  owned
     .filter(
       own => own.deal != id and deal.bid.items.any(item => scope.meet(item.scopes, own.scopes))
     )

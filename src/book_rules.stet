@@ -133,9 +133,10 @@ pub inline fn Book.guard_rules(self, before: Book, author: Person?, edit tx: Tx)
   are_remembered = @deals.all_changes(before.deals, (_, was, now) => {
     round = now?.round else return true
     earlier = was?.round else return round.cancelled.is_empty()
-    earlier.cancelled.all(pass => round.cancelled.has(pass)) and earlier.passes.all(pass => {
-      round.passes.has(pass) or round.cancelled.has(pass.as_cancelled())
-    })
+    round.cancelled.first_items(earlier.cancelled.size) == earlier.cancelled
+      and earlier.passes.all(pass => {
+        round.passes.has(pass) or round.cancelled.has(pass.as_cancelled())
+      })
   })
 
   kept_remembered = tx.keeps_rule("a deal remembers each pass that's cancelled", are_remembered)

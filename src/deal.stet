@@ -551,6 +551,8 @@ pub fn Deal.waive(
     fail Refusal.too_many_waivers
   }
 
+  prove leaves_some == any spot: Spot { bid.needs_waiver_from(holder, contracts, spot) }
+
   // What's left counts too, since the waiver that finishes may store it.
   if leaves_some and bid.waived_length(holder) + scope.length(left) > max_waived_length {
     fail Refusal.too_detailed

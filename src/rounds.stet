@@ -36,6 +36,7 @@ pub fn Pass.as_cancelled(self) -> CancelledPass {
 
 pub fn Round.cancel_passes(edit self) {
   claim @passes.is_empty() and @turn == old @turn
+  claim @cancelled.first_items((old @cancelled).size) == old @cancelled
   claim every earlier: CancelledPass {
     @cancelled.has(earlier)
       == ((old @cancelled).has(earlier)
