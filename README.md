@@ -208,7 +208,7 @@ rights here are those that it still holds. A sponsor *passes* by declining, or b
 - A match or an existing contract is never withdrawn, and only the lawyer or the board rejects a deal.
 - A lower price for any item cancels every pass on its deal, and a deal remembers each saved pass that's
   cancelled. Those sponsors are asked again about any item that overlaps what they passed on, wherever the
-  buyer ranks, unless they've lost their right or someone ahead matches first.
+  buyer ranks, unless they have no right to match it or someone ahead matches first.
 - Approvals come from the lawyer and then the board, and new items clear both. A waiver comes from the
   sponsor itself, and so does a pass, or else from its deadline. A new deal has passes only if it's a
   match, and then only those that were given.
@@ -219,8 +219,8 @@ rights here are those that it still holds. A sponsor *passes* by declining, or b
 
 Two of these say nothing of deals that an earlier version saved, and aren't checked as the server
 runs: that no two signed deals hold the same thing, and that each deal has the turn that's due. The rest,
-apart from the order of the approvals and who may see a newly signed item, are also checked on every write. A match that an earlier version
-saved has no `matched_from`, and doesn't count as one.
+apart from the order of the approvals and who may see a newly signed item, are also checked on every write.
+A match that an earlier version saved has no `matched_from`, and doesn't count as one.
 
 **Proved of the releases,** also for every route and job:
 - What a contract holds changes only as a release that names it takes effect. That takes the lawyer's
@@ -252,8 +252,9 @@ All of that is also checked on every write, apart from what exactly is lost and 
 - Of what its sponsor holds, a waiver covers just what was both offered and asked for at the time. It
   covers no contract that its sponsor signs later.
 - A sponsor is shown all of its own open turns and no others, and a waiver request for just the deals that
-  wait for its waiver. Each has exactly what's left to waive, or says that it's too detailed. If it answers another's turn, or waives a deal that asks nothing of
-  it, it gets the same refusal as for one that never existed.
+  wait for its waiver. Each has exactly what's left to waive, or says that it's too detailed. If it answers
+  another's turn, or waives a deal that asks nothing of it, it gets the same refusal as for one that never
+  existed.
 - `already_yours` and `own_overlaps` name exactly what overlaps the sponsor's own signed contracts and open
   matches. That they're in order and repeat nothing is only tested.
 - A sponsor's sold offers come only from other sponsors' signed deals, latest signed first. Each has just
@@ -276,7 +277,8 @@ id gives away (NOTES.md). They say nothing of time or memory, so any write can s
 - The checks on a request's items and names, which keep the parts of a division from being empty or
   overlapping.
 - Whether a deal is said to wait for the round, waivers or earlier deals, and which 409 the club gets.
-- That a turn is closed when its deadline comes.
+- That a turn is closed when its deadline comes, and that one which runs out just before a revision is
+  remembered as a pass.
 - That ids sort in the order of entry, which is how the earlier of two matches is told.
 - That a waiver request's wording depends on the overlap alone, how a waiver's detail is counted, and that
   an overlap of an ordinary size is written out and can be waived in part.
