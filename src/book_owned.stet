@@ -14,17 +14,23 @@ pub fn Book.own_overlaps(self, _: Employee, id: Str, deal: Deal) -> List<Text> {
   }
 
   owned = @owned_by(deal.bid.sponsor)
-  prove every own in owned {
-    every spot: Spot {
-      if reaches(own.scopes, spot) { @owns(deal.bid.sponsor, own.deal, spot) }
+  var ids = List<Text>()
+  for done, own in owned {
+    invariant every other_id: Text {
+      ids.has(other_id)
+        == (other_id != id and any earlier in owned[..done] {
+          earlier.deal == other_id and any item in deal.bid.items {
+            any spot: Spot { reaches(item.scopes, spot) and reaches(earlier.scopes, spot) }
+          }
+        })
+    }
+
+    if own.deal != id and deal.bid.items.any(item => scope.meet(item.scopes, own.scopes)) {
+      ids.push(own.deal)
     }
   }
 
-  owned
-    .filter(
-      own => own.deal != id and deal.bid.items.any(item => scope.meet(item.scopes, own.scopes))
-    )
-    .map(own => copy own.deal)
+  ids
 }
 
 // Returns the positions of the items that overlap anything in `owned`.

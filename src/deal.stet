@@ -532,8 +532,7 @@ pub fn Deal.waive(
 
   @check_open()
   if not @asks_any_waiver(holder, contracts) { fail Refusal.nothing_to_waive }
-  leaves_some =
-    @bid.with_waiver(holder, offered, contracts, stamp).needs_any_waiver(holder, contracts)
+  leaves_some = would_leave_some(@bid, holder, offered, contracts, stamp)
   var effort = Effort(if leaves_some { partial_waiver_steps } else { whole_waiver_steps })
   (bid, left) = with_exact_waiver(
     @bid,
@@ -562,6 +561,22 @@ pub fn Deal.waive(
   left
 }
 
+fn would_leave_some(
+  bid: Bid,
+  holder: SponsorId,
+  offered: [Scope],
+  contracts: [Contract],
+  stamp: Stamp,
+) -> Bool {
+  claim result == any contract in contracts {
+    contract.sponsor == holder and any spot: Spot {
+      bid.needs_waiver(contract, spot) and not reaches(offered, spot)
+    }
+  }
+
+  bid.with_waiver(holder, offered, contracts, stamp).needs_any_waiver(holder, contracts)
+}
+
 // Returns the bid with a waiver of just what's both offered and asked for, and what that leaves.
 fn with_exact_waiver(
   bid: Bid,
@@ -571,7 +586,28 @@ fn with_exact_waiver(
   stamp: Stamp,
   edit effort: Effort,
 ) -> (Bid, List<Scope>) {
+  claim if not (fails TooDetailed {}) {
+    if any spot: Spot {
+      reaches(offered, spot) and bid.needs_waiver_from(holder, contracts, spot)
+    } {
+      succeeds
+    } else {
+      fails Refusal.nothing_to_waive
+    }
+  }
+
   claim if succeeds { result.0.adds_waiver_to(bid, holder) }
+  claim if succeeds {
+    every contract in contracts {
+      every spot: Spot {
+        if contract.sponsor == holder {
+          result.0.needs_waiver(contract, spot)
+            == (bid.needs_waiver(contract, spot) and not reaches(offered, spot))
+        }
+      }
+    }
+  }
+
   claim if succeeds {
     every spot: Spot {
       reaches(result.1, spot) == result.0.needs_waiver_from(holder, contracts, spot)
