@@ -1,12 +1,7 @@
 # Notes
 
 ## Open questions about the spec
-- **Should removing an admin end the invitations that it made?** They stay, as do the people who joined by
-  them, since most are real and the ticket has the new admin check the list. So rule 12 needs that check:
-  until then, a removed admin can use a code or an account that it kept. The alternative is to end every
-  open invitation, which still leaves the accounts.
-- **Which of `own_overlaps` is the oldest?** The one that was entered or matched first, whenever it was
-  signed. The alternative is to go by the date of signing, which an open match doesn't have.
+None.
 
 ## Rules that must always hold
 1. Nobody is signed over my exclusive right unless I have waived the whole overlap.
@@ -32,7 +27,8 @@
 11. A price in my list of sold offers is the price that was really signed, and nothing is there before
     it's signed. A newly signed sale stays in my list, and I'm never shown one that was signed after I lost
     the right.
-12. A removed admin can't get back in.
+12. A removed admin's password and tokens never work again. Its invitations and the accounts that it made
+    stay, so keeping it out also takes the new admin's check of the list of people.
 
 ## Other rules
 - A category, territory or team is more than its listed children, so it includes those added later.
@@ -50,6 +46,7 @@
 - A deal that's ready but for such a contract, or for a match ahead of it, waits for `earlier_deals`.
   With both, signing gets `unconfirmed_contract`.
 - A sponsor never conflicts with itself, so an overlap with its own rights only gets a warning.
+  `own_overlaps` goes by the order of entry, whenever each was signed.
 - The proposal keeps each item's price and right to match, and drops an item that has nothing left.
 - No sponsor hears of a draft.
 - A right to match covers any offer for the seasons that it names, whenever that's made, even after the
