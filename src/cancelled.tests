@@ -1,12 +1,12 @@
 // A sponsor whose pass was cancelled is asked again, even if the buyer has moved ahead of it.
 import json
 import server/scenarios { TestClient, kill, start }
-import ./club { Club, answer, has_turn, id_of, matched_deal, refusal }
+import ./club { Club, answer, has_turn, matched_deal, refusal }
 import ./deal { Deal }
-import ./offer_scenes { add_category, add_cola, beer, first_contract, items_shown, with_brewer }
-import ./release_scenes { drinks, end_for_cause, granting, put_into_effect }
+import ./offer_scenes { add_category, add_cola, first_contract, items_shown, with_brewer }
+import ./release_scenes { end_for_cause, put_into_effect }
 import ./rounds { Right, Turn }
-import ./samples { contract_of, item_of, matchable, scope_of, stamp_of }
+import ./samples { beer_in, contract_of, drinks, granting, item_of, matchable, scope_of, stamp_of }
 import ./terms { Item, Price, Priority, Stamp }
 
 // The rival buys the right to match beer, behind the brewer and ahead of cola.
@@ -24,10 +24,10 @@ fn buy_priority(club: Club, cola: TestClient) {
 fn after_price_cut(scene: fn(Club, TestClient, TestClient, TestClient, Str)) {
   with_brewer((club, brewer, rival) => {
     cola = add_cola(club)
-    deal = club.submit("rival", [beer(1000)])
+    deal = club.submit("rival", [beer_in(2028, 1000)])
     for sponsor in [brewer, cola] { _ = answer(sponsor, "decline") }
     buy_priority(club, cola)
-    expect club.revise(deal, [beer(100)]).status() == 200
+    expect club.revise(deal, [beer_in(2028, 100)]).status() == 200
     expect not has_turn(cola) and answer(brewer, "decline").status() == 204
     scene(club, brewer, cola, rival, deal)
   })
@@ -37,14 +37,14 @@ test "a lower price gives a new turn, though the buyer has since moved ahead" wi
   after_price_cut((club, _, cola, _, deal) => {
     expect club.waiting_for(deal) == "match_round"
     turn = json.decode<Turn>(club.sales.get(deal).json_at("round.turn"))
-    expect turn.sponsor == "cola" and turn.items == [beer(100)]
+    expect turn.sponsor == "cola" and turn.items == [beer_in(2028, 100)]
     expect 720h - 1m < turn.deadline - Clock.now() <= 720h
     expect refusal(club.approve(club.lawyer, deal)) == "waiting_for_match_round"
 
     expect answer(cola, "decline").status() == 204
     club.sign(deal)
-    expect items_shown(cola) == [[beer(100)]]
-    expect club.sales.get(club.enter("rival", [beer(1000, 2029)])).json_at("clearance.to_be_asked")
+    expect items_shown(cola) == [[beer_in(2028, 100)]]
+    expect club.sales.get(club.enter("rival", [beer_in(2029)])).json_at("clearance.to_be_asked")
       == `["brewer"]`
   })
 }
@@ -71,7 +71,7 @@ test "a sponsor isn't asked again if it has lost its right, or one ahead matches
       put_into_effect(club, cola, end_for_cause(club.lawyer, first_contract(cola), 2028))
       copy deal
     } else {
-      _ = club.revise(deal, [beer(50)])
+      _ = club.revise(deal, [beer_in(2028, 50)])
       _ = answer(brewer, "match")
       matched_deal(club, deal)
     }
@@ -96,7 +96,7 @@ test "a cancelled pass outlasts a kill" with scenarios {
   after_price_cut((club, brewer, cola, _, deal) => {
     kill()
     start([])
-    _ = club.revise(deal, [beer(50)])
+    _ = club.revise(deal, [beer_in(2028, 50)])
     expect answer(brewer, "decline").status() == 204 and has_turn(cola)
   })
 }

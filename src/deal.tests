@@ -1,11 +1,9 @@
 import ./drawn { DrawnScope }
-import ./samples { contract_of, item_of, matchable, scope_of, stamp_of }
+import ./samples { beer, contract_of, item_of, matchable, scope_of, stamp_of }
 import ./sold
 
-fn beer() -> List<Item> { [item_of(scope_of("/drinks/beer"))] }
-
 fn submitted() -> Deal {
-  var deal = Deal("brewer", beer(), stamp_of("sara"))
+  var deal = Deal("brewer", [beer()], stamp_of("sara"))
   deal.submit([])
   deal
 }
@@ -18,7 +16,7 @@ fn approved() -> Deal {
 }
 
 test "the lawyer approves, then the board, and then it's signed" {
-  var deal = Deal("brewer", beer(), stamp_of("sara"))
+  var deal = Deal("brewer", [beer()], stamp_of("sara"))
   expect deal.approve_as_lawyer(1, [], stamp_of("lia")) fails :waiting_for(:submission)
   deal.submit([])
   expect deal.approve_as_board(1, [], stamp_of("beto")) fails :waiting_for(:lawyer)
@@ -27,7 +25,7 @@ test "the lawyer approves, then the board, and then it's signed" {
   deal.approve_as_board(1, [], stamp_of("beto"))
   deal.sign([], stamp_of("sara"))
   expect deal.stage == :signed
-  expect deal.revise(1, beer(), [], Moment.epoch()) fails :closed
+  expect deal.revise(1, [beer()], [], Moment.epoch()) fails :closed
   expect deal.withdraw(stamp_of("sara")) fails :closed
   expect deal.reject(1, stamp_of("beto")) fails :closed
 }
@@ -37,13 +35,13 @@ test "new terms need new approvals, from people who have seen them" {
   deal.revise(1, [item_of(scope_of("/drinks"))], [], Moment.epoch())
   expect deal.sign([], stamp_of("sara")) fails :waiting_for(:lawyer)
   expect deal.approve_as_lawyer(1, [], stamp_of("lia")) fails :stale_version
-  expect deal.revise(1, beer(), [], Moment.epoch()) fails :stale_version
+  expect deal.revise(1, [beer()], [], Moment.epoch()) fails :stale_version
   deal.approve_as_lawyer(2, [], stamp_of("lia"))
   expect deal.approve_as_board(1, [], stamp_of("beto")) fails :stale_version
 }
 
 test "a conflict stops an approval, and stops a signature even after the approvals" {
-  rival = contract_of("rival", beer())
+  rival = contract_of("rival", [beer()])
   var waiting = submitted(), ready = approved()
   expect waiting.approve_as_lawyer(1, [rival], stamp_of("lia")) fails :waiting_for(:waivers)
   expect ready.sign([rival], stamp_of("sara")) fails :waiting_for(:waivers)
@@ -136,7 +134,7 @@ test "a contract that gives something up keeps its terms as signed, and its date
 
   left = item_of(scope_of("/drinks/beer", first: 2028, last: 2028))
   expect deal.contract("c") == Contract { ..whole, items: [left] }
-  expect deal.bid.items == beer() and deal.releases == ["first", "second"]
+  expect deal.bid.items == [beer()] and deal.releases == ["first", "second"]
 }
 
 // Returns a scope for each of 60 categories, territories and teams, with `/` for the other two.
@@ -190,9 +188,9 @@ test "a deal that an earlier version signed is shown by today's rights" {
   deal.approve_as_lawyer(1, contracts, stamp)
   deal.approve_as_board(1, contracts, stamp)
   deal.sign(contracts, stamp)
-  expect sold.offer_of(deal, "rival", [])?.items == beer()
+  expect sold.offer_of(deal, "rival", [])?.items == [beer()]
 
   earlier = Deal { ..deal, onlookers: none }
-  expect sold.offer_of(earlier, "rival", rights)?.items == beer()
+  expect sold.offer_of(earlier, "rival", rights)?.items == [beer()]
   expect sold.offer_of(earlier, "rival", []) is none
 }

@@ -4,8 +4,7 @@ import server/access_test { Customer }
 import server/request_search
 import server/scenarios { anonymous }
 import ./club {
-  Club, answer, deal_json, logged_in, new_employee, new_sponsor, open_club, send_waiver,
-  with_server,
+  Club, answer, logged_in, new_employee, new_sponsor, open_club, send_waiver, with_server,
 }
 import ./release_scenes { agree, end_for_cause, path_of, put_into_effect }
 import ./samples { item_of, matchable, scope_of }

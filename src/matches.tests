@@ -6,10 +6,8 @@ import ./club {
   Club, after, answer, each_delay, id_of, matched_deal, new_sponsor, open_club, record, refusal,
   turn_of, with_server,
 }
-import ./samples { item_of, scope_of }
+import ./samples { beer, item_of, scope_of }
 import ./terms { Item, Price }
-
-fn beer(price: Price = 1000) -> Item { item_of(scope_of("/drinks/beer"), price) }
 
 // Runs a scene in which the brewer may match beer, at priority 2.
 fn with_brewer(scene: fn(Club, TestClient)) {

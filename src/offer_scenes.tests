@@ -2,18 +2,9 @@
 import json
 import server/scenarios { TestClient }
 import ./club { Club, new_sponsor, open_club, with_server }
-import ./release_scenes { drinks, granting }
-import ./samples { item_of, scope_of }
-import ./scope { Season }
+import ./samples { drinks, granting, scope_of }
 import ./sold { SoldOffer }
-import ./terms { Days, Item, Price, Priority }
-
-pub fn beer(price: Price = 1000, season: Season = 2028) -> Item {
-  item_of(drinks("/beer", season, season), price)
-}
-
-pub fn water(price: Price = 400) -> Item { item_of(drinks("/water", 2028, 2028), price) }
-pub fn banks(price: Price = 5000) -> Item { item_of(scope_of("/banks"), price) }
+import ./terms { Days, Item, Priority }
 
 pub fn add_category(club: Club, path: Str) {
   entry = json.object().put("kind", "category").put("path", path).put("name", path)

@@ -11,7 +11,7 @@ import ./terms { Item, Priority }
 import ./scope { Scope }
 
 // Returns an item for R$1 in `category`, which grants a right to match within `right`.
-fn granting(category: Str, right: Str, priority: Priority) -> Item {
+fn one_real_item(category: Str, right: Str, priority: Priority) -> Item {
   Item {
     ..item_of(scope_of(category, first: 2026, last: 2026), 1),
     right_to_match: matchable(scope_of(right), priority).right_to_match,
@@ -23,7 +23,7 @@ fn with_brewer(scene: fn(Club, Str)) {
   with_server(() => {
     club = open_club()
     for id in ["brewer", "rival", "bank"] { _ = new_sponsor(club.admin, id) }
-    contract = club.submit("brewer", [granting("/drinks/beer", "/drinks/beer", 2)])
+    contract = club.submit("brewer", [one_real_item("/drinks/beer", "/drinks/beer", 2)])
     club.sign(contract)
     scene(club, contract)
   })
@@ -31,12 +31,12 @@ fn with_brewer(scene: fn(Club, Str)) {
 
 test "a clearance shows who would be put behind, and where" with scenarios {
   with_brewer((club, contract) => {
-    deal = club.enter("rival", [granting("/drinks/water", "/", 1)])
+    deal = club.enter("rival", [one_real_item("/drinks/water", "/", 1)])
     overlap: List<Scope> = [scope_of("/drinks/beer")]
     expect club.outranked_by(deal)
       == [Outranked { item: 0, contract: id_of(contract), sponsor: "brewer", overlap }]
 
-    level = club.submit("rival", [granting("/drinks/water", "/", 2)])
+    level = club.submit("rival", [one_real_item("/drinks/water", "/", 2)])
     expect club.outranked_by(level).is_empty()
     for approver in [club.lawyer, club.board] {
       expect club.approve(approver, level).status() == 200
@@ -48,7 +48,7 @@ test "a clearance shows who would be put behind, and where" with scenarios {
 
 test "an existing contract outranks none" with scenarios {
   with_brewer((club, _) => {
-    recorded = record(club.lawyer, "bank", granting("/banks", "/", 1), "2020-01-15")
+    recorded = record(club.lawyer, "bank", one_real_item("/banks", "/", 1), "2020-01-15")
     expect recorded.json_at("clearance.outranks") == "[]"
     contract = "/deals/{recorded.text_at("id")}"
     for approver in [club.lawyer, club.board] {
@@ -61,9 +61,10 @@ test "an existing contract outranks none" with scenarios {
 
 test "no deal is signed ahead of a contract that's recorded but not yet confirmed" with scenarios {
   with_brewer((club, _) => {
-    deal = club.submit("rival", [granting("/drinks/water", "/banks", 1)])
+    deal = club.submit("rival", [one_real_item("/drinks/water", "/banks", 1)])
     club.approve_fully(deal)
-    id = record(club.lawyer, "bank", granting("/banks", "/banks", 3), "2020-01-15").text_at("id")
+    id = record(club.lawyer, "bank", one_real_item("/banks", "/banks", 3), "2020-01-15")
+      .text_at("id")
 
     expect club.sales.get(deal).json_at("clearance.unconfirmed_contracts") == json.encode([id])
     expect club.outranked_by(deal).is_empty() and club.waiting_for(deal) == "earlier_deals"
@@ -76,7 +77,7 @@ test "no deal is signed ahead of a contract that's recorded but not yet confirme
 
 test "the lawyer and the board each have to name the contract that's put behind" with scenarios {
   with_brewer((club, contract) => {
-    (deal, id) = (club.submit("rival", [granting("/drinks/water", "/", 1)]), id_of(contract))
+    (deal, id) = (club.submit("rival", [one_real_item("/drinks/water", "/", 1)]), id_of(contract))
     for (role, approver) in [("lawyer", club.lawyer), ("board", club.board)] {
       expect refusal(club.approve(approver, deal)) == "outranks"
       expect refusal(club.approve_ahead_of(approver, deal, [id_of(deal)])) == "outranks"
@@ -90,8 +91,8 @@ test "the lawyer and the board each have to name the contract that's put behind"
 
 test "a deal that comes to outrank another contract needs both approvals again" with scenarios {
   with_brewer((club, contract) => {
-    deal = club.submit("rival", [granting("/drinks/water", "/", 1)])
-    loans = club.submit("bank", [granting("/banks", "/banks", 3)])
+    deal = club.submit("rival", [one_real_item("/drinks/water", "/", 1)])
+    loans = club.submit("bank", [one_real_item("/banks", "/banks", 3)])
     both: List<Text> = [id_of(contract), id_of(loans)]
     expect club.approve_ahead_of(club.lawyer, deal, both).status() == 200
     if each(true, false) {
@@ -118,8 +119,8 @@ test "a deal that's signed along with one that it outranks goes first, or is app
     with scenarios {
   with_brewer((club, _) => {
     deals = [
-      club.submit("bank", [granting("/banks", "/banks", 3)]),
-      club.submit("rival", [granting("/drinks/water", "/banks", 1)]),
+      club.submit("bank", [one_real_item("/banks", "/banks", 3)]),
+      club.submit("rival", [one_real_item("/drinks/water", "/banks", 1)]),
     ]
 
     for deal in deals { club.approve_fully(deal) }

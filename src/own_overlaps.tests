@@ -2,9 +2,9 @@
 import json
 import server/scenarios { TestClient }
 import ./club { Club, answer, matched_deal }
-import ./offer_scenes { add_cola, beer, water, with_brewer }
-import ./release_scenes { agree, drinks, end_for_cause, put_into_effect }
-import ./samples { item_of }
+import ./offer_scenes { add_cola, with_brewer }
+import ./release_scenes { agree, end_for_cause, put_into_effect }
+import ./samples { beer_in, drinks, item_of, water_in }
 import ./terms { Item, RightToMatch }
 
 // Returns each offer's `already_yours`.
@@ -26,7 +26,10 @@ fn own_overlaps(club: Club, deal: Str) -> List<Text> {
 // the second.
 fn match_twice(club: Club, brewer: TestClient) -> Text {
   _ = add_cola(club)
-  bids = [club.submit("rival", [beer(1000)]), club.submit("cola", [water(400), beer(1100)])]
+  bids = [
+    club.submit("rival", [beer_in(2028, 1000)]),
+    club.submit("cola", [water_in(2028, 400), beer_in(2028, 1100)]),
+  ]
   expect already_yours(brewer) == [[], []]
   before = brewer.get("/offers")
   expect answer(brewer, "match").status() == 204
@@ -52,13 +55,13 @@ test "the warnings go by what a signed contract still holds" with scenarios {
   with_brewer((club, brewer, _) => {
     contract = match_twice(club, brewer)
     club.sign(contract)
-    for item in [beer(), beer(1000, 2029)] { _ = club.submit("rival", [item]) }
+    for item in [beer_in(2028), beer_in(2029)] { _ = club.submit("rival", [item]) }
     expect already_yours(brewer) == [[0], []]
     draft = club.enter("brewer", [item_of(drinks("", 2028, 2028))])
     expect own_overlaps(club, draft) == [contract]
     expect club.sales.get(draft).json_at("clearance.conflicts") == "[]"
 
-    put_into_effect(club, brewer, agree(club.sales, contract, beer().scopes))
+    put_into_effect(club, brewer, agree(club.sales, contract, beer_in(2028).scopes))
     expect already_yours(brewer) == [[], []] and own_overlaps(club, draft) == [contract]
   })
 }

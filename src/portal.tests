@@ -5,8 +5,8 @@ import ./club {
   Club, after, answer, each_delay, has_turn, id_of, matched_deal, new_sponsor, open_club, record,
   send_waiver, turn_of, with_server,
 }
-import ./samples { item_of, matchable, scope_of }
-import ./terms { Item, Price }
+import ./samples { banks, beer, item_of, matchable, scope_of, water }
+import ./terms { Item }
 import ./holdings { Holding }
 
 // Runs a scene in which the brewer may match beer first, and cola may then match any drink.
@@ -18,10 +18,6 @@ fn with_matchers(scene: fn(Club, TestClient, TestClient)) {
     scene(club, club.new_matcher("brewer", scope_of("/drinks/beer"), 1), cola)
   })
 }
-
-fn beer(price: Price = 1000) -> Item { item_of(scope_of("/drinks/beer"), price) }
-fn water(price: Price = 300) -> Item { item_of(scope_of("/drinks/water"), price) }
-fn banks(price: Price = 5000) -> Item { item_of(scope_of("/banks"), price) }
 
 fn shown_to(sponsor: TestClient) -> List<Item> {
   json.decode<List<Item>>(sponsor.get("/offers").json_at("offers.0.items"))

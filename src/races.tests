@@ -5,7 +5,7 @@ import tasks
 import server/scenarios { TestClient }
 import ./club { Club, new_sponsor, open_club, send_waiver, with_server }
 import ./release_scenes { end_for_cause, path_of }
-import ./samples { item_of, scope_of }
+import ./samples { beer, scope_of }
 import ./sold { SoldOffer }
 import ./terms { Item, Price, Reais }
 
@@ -146,18 +146,16 @@ fn Model.answer(edit self, matcher: Matcher, turn: Str, matches: Bool) -> Int {
 
 data Scene { club: Club, matchers: [TestClient; 2], deal: Text, release: Text }
 
-fn beer(price: Price) -> List<Item> { [item_of(scope_of("/drinks/beer"), price)] }
-
 fn set_up() -> Scene {
   club = open_club()
   _ = new_sponsor(club.admin, "bidder")
   brewer = club.new_matcher("brewer", scope_of("/drinks"), 1)
-  club.sign(club.submit("brewer", beer(1)))
+  club.sign(club.submit("brewer", [beer(1)]))
   cola = club.new_matcher("cola", scope_of("/drinks"), 2)
   release =
     path_of(end_for_cause(club.lawyer, brewer.get("/contracts").text_at("contracts.0.id"), 2027))
   _ = club.lawyer.post("{release}/approve", "")
-  Scene { club, matchers: [brewer, cola], deal: club.submit("bidder", beer(1000)), release }
+  Scene { club, matchers: [brewer, cola], deal: club.submit("bidder", [beer(1000)]), release }
 }
 
 fn Scene.send(self, request: Request) -> Outcome {
@@ -167,7 +165,7 @@ fn Scene.send(self, request: Request) -> Outcome {
     :check_sold(matcher) => return @check_sold(matcher)
     :revise(version, price) => @club.sales.put(
       @deal,
-      json.object().put("version", version).put("items", beer(price)).finish(),
+      json.object().put("version", version).put("items", [beer(price)]).finish(),
     )
     :approve(approver, version) => {
       client = if approver is :lawyer { @club.lawyer } else { @club.board }

@@ -3,22 +3,9 @@ import json
 import server/scenarios { Reply, TestClient }
 import ./club { Club, id_of, new_sponsor, open_club, with_server }
 import ./holdings { Holding }
-import ./samples { item_of, scope_of }
-import ./scope { Scope, Season }
-import ./terms { Days, Item, Priority, RightToMatch }
-
-// `below` is "" for all drinks, or a path below them such as "/beer".
-pub fn drinks(below: Str, first: Season = 2027, last: Season = 2033) -> Scope {
-  scope_of("/drinks{below}", first: first, last: last)
-}
-
-// Returns an item for `own` that grants a right to match within `right`.
-pub fn granting(own: Scope, right: Scope, priority: Priority, days: Days = 10) -> Item {
-  Item {
-    ..item_of(own),
-    right_to_match: RightToMatch { scopes: [right], priority, days_to_answer: days },
-  }
-}
+import ./samples { drinks, granting, scope_of }
+import ./scope { Scope }
+import ./terms { Priority }
 
 // Runs a scene in which the brewer has drinks in 2027-2030, and may match them until 2033. It gets
 // the brewer and its contract.

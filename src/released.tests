@@ -7,10 +7,9 @@ import ./club {
 }
 import ./holdings { Holding }
 import ./release_scenes {
-  add_cola, agree, drinks, end_for_cause, granting, holds_of, path_of, put_into_effect, taken_by,
-  with_brewer,
+  add_cola, agree, end_for_cause, holds_of, path_of, put_into_effect, taken_by, with_brewer,
 }
-import ./samples { item_of, scope_of }
+import ./samples { drinks, granting, item_of, scope_of }
 import ./terms { Item }
 import ./scope { Scope, Season }
 

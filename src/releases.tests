@@ -2,13 +2,12 @@
 import json
 import tasks
 import server/scenarios { TestClient, day, move_clock, wait }
-import ./club { Club, after, each_delay, id_of, logged_in, record, refusal }
+import ./club { after, each_delay, id_of, logged_in, record, refusal }
 import ./release_scenes {
-  add_cola, agree, drinks, end_for_cause, granting, holds_of, path_of, put_into_effect, taken_by,
-  with_brewer,
+  add_cola, agree, end_for_cause, holds_of, path_of, put_into_effect, taken_by, with_brewer,
 }
 import ./terms { Stamp }
-import ./samples { item_of, scope_of }
+import ./samples { drinks, granting, item_of, scope_of }
 
 test "a release shows just what it takes of what the contract holds" with scenarios {
   with_brewer((club, _, contract) => {

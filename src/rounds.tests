@@ -1,12 +1,10 @@
-import ./samples { contract_of, item_of, matchable, scope_of }
+import ./samples { beer, contract_of, item_of, matchable, scope_of }
 import ./terms { Priority }
 
 fn right_of(sponsor: SponsorId, category: Str, priority: Priority, since: Duration = 0s) -> Right {
   terms = RightToMatch { scopes: [scope_of(category)], priority, days_to_answer: 10 }
   Right { sponsor, terms, since: Moment.epoch() + since, contract: "with {sponsor}" }
 }
-
-fn beer(price: terms.Price = 1000) -> Item { item_of(scope_of("/drinks/beer"), price) }
 
 fn order(round: Round, bid: Bid, rights: [Right]) -> List<SponsorId> {
   round.queue(bid, rights).map(due => copy due.right.sponsor)

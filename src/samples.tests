@@ -25,8 +25,34 @@ pub fn scope_of(
   }
 }
 
+// `below` is "" for all drinks, or a path below them such as "/beer".
+pub fn drinks(below: Str, first: Season = 2027, last: Season = 2033) -> Scope {
+  scope_of("/drinks{below}", first: first, last: last)
+}
+
 pub fn item_of(scope: Scope, price: Price = 1000, exclusive: Bool = true) -> Item {
   Item { scopes: [scope], exclusive, price }
+}
+
+// These are for 2027-2029, as `scope_of` has it.
+pub fn beer(price: Price = 1000) -> Item { item_of(scope_of("/drinks/beer"), price) }
+pub fn water(price: Price = 400) -> Item { item_of(scope_of("/drinks/water"), price) }
+pub fn banks(price: Price = 5000) -> Item { item_of(scope_of("/banks"), price) }
+
+pub fn beer_in(season: Season, price: Price = 1000) -> Item {
+  item_of(drinks("/beer", season, season), price)
+}
+
+pub fn water_in(season: Season, price: Price = 400) -> Item {
+  item_of(drinks("/water", season, season), price)
+}
+
+// Returns an item for `own` that grants a right to match within `right`.
+pub fn granting(own: Scope, right: Scope, priority: Priority, days: Days = 10) -> Item {
+  Item {
+    ..item_of(own),
+    right_to_match: RightToMatch { scopes: [right], priority, days_to_answer: days },
+  }
 }
 
 // Returns an item for 2026 that brings a right to match within `scope`.

@@ -1,10 +1,8 @@
 import server/scenarios { TestClient, becomes_true, day, kill, move_clock, start, wait }
 import ./club { Club, answer, has_turn, matched_deal, new_sponsor, open_club, with_server }
-import ./offer_scenes {
-  add_cola, banks, beer, first_contract, items_shown, sold_to_others, water, with_brewer,
-}
-import ./release_scenes { agree, drinks, end_for_cause, granting, put_into_effect }
-import ./samples { item_of, matchable, scope_of }
+import ./offer_scenes { add_cola, first_contract, items_shown, sold_to_others, with_brewer }
+import ./release_scenes { agree, end_for_cause, put_into_effect }
+import ./samples { banks, beer_in, drinks, granting, item_of, matchable, scope_of, water_in }
 import ./terms { Reais }
 import ./scope { Season }
 
@@ -28,7 +26,7 @@ fn sign(club: Club, deal: Str) -> Moment {
 
 test "a declined deal is listed once it's signed, without its buyer" with scenarios {
   with_brewer((club, brewer, _) => {
-    deal = club.submit("rival", [beer()])
+    deal = club.submit("rival", [beer_in(2028)])
     expect brewer.get("/sold-offers").body == `{"sold":[]}`
     offered = brewer.get("/offers").json_at("offers.0.items")
     passed_at = decline(club, brewer, deal)
@@ -39,7 +37,7 @@ test "a declined deal is listed once it's signed, without its buyer" with scenar
     _ = club.sales.post("{deal}/sign", "")
     signed_at = time_in(club, deal, "closed.at")
     expect sold_to_others(brewer)
-      == [SoldOffer { items: [beer()], price: 1000, passed_at, signed_at }]
+      == [SoldOffer { items: [beer_in(2028)], price: 1000, passed_at, signed_at }]
     reply = brewer.get("/sold-offers")
     expect reply.json_at("sold.0.items") == offered and not reply.contains("rival")
   })
@@ -47,30 +45,30 @@ test "a declined deal is listed once it's signed, without its buyer" with scenar
 
 test "a deal that was raised after the pass shows its final price" with scenarios {
   with_brewer((club, brewer, _) => {
-    deal = club.submit("rival", [beer(1000)])
+    deal = club.submit("rival", [beer_in(2028, 1000)])
     passed_at = decline(club, brewer, deal)
-    _ = club.revise(deal, [beer(1200)])
+    _ = club.revise(deal, [beer_in(2028, 1200)])
     signed_at = sign(club, deal)
     expect sold_to_others(brewer)
-      == [SoldOffer { items: [beer(1200)], price: 1200, passed_at, signed_at }]
+      == [SoldOffer { items: [beer_in(2028, 1200)], price: 1200, passed_at, signed_at }]
   })
 }
 
 test "a deal that was lowered is listed once, with the second pass" with scenarios {
   with_brewer((club, brewer, _) => {
-    deal = club.submit("rival", [beer(1000)])
+    deal = club.submit("rival", [beer_in(2028, 1000)])
     _ = decline(club, brewer, deal)
-    _ = club.revise(deal, [beer(800)])
+    _ = club.revise(deal, [beer_in(2028, 800)])
     passed_at = decline(club, brewer, deal)
     signed_at = sign(club, deal)
     expect sold_to_others(brewer)
-      == [SoldOffer { items: [beer(800)], price: 800, passed_at, signed_at }]
+      == [SoldOffer { items: [beer_in(2028, 800)], price: 800, passed_at, signed_at }]
   })
 }
 
 test "silence is a pass at the deadline, and the price adds up the items" with scenarios {
   with_brewer((club, brewer, _) => {
-    items: List<Item> = [beer(600.50), water(400)]
+    items: List<Item> = [beer_in(2028, 600.50), water_in(2028, 400)]
     deal = club.submit("rival", items)
     passed_at = time_in(club, deal, "round.turn.deadline")
     move_clock(day * 11)
@@ -84,14 +82,14 @@ test "silence is a pass at the deadline, and the price adds up the items" with s
 test "a match by a sponsor behind is listed once it's signed" with scenarios {
   with_brewer((club, brewer, rival) => {
     cola = add_cola(club)
-    bid = club.submit("rival", [beer()])
+    bid = club.submit("rival", [beer_in(2028)])
     passed_at = decline(club, brewer, bid)
     _ = answer(cola, "match")
     expect sold_to_others(brewer).is_empty()
 
     signed_at = sign(club, matched_deal(club, bid))
     expect sold_to_others(brewer)
-      == [SoldOffer { items: [beer()], price: 1000, passed_at, signed_at }]
+      == [SoldOffer { items: [beer_in(2028)], price: 1000, passed_at, signed_at }]
     expect not brewer.get("/sold-offers").contains("cola")
     expect sold_to_others(cola).is_empty() and sold_to_others(rival).is_empty()
   })
@@ -100,14 +98,13 @@ test "a match by a sponsor behind is listed once it's signed" with scenarios {
 test "the latest signed is first, and the list outlasts the buyer's release and a restart"
     with scenarios {
   with_brewer((club, brewer, rival) => {
-    deals =
-      [Season(2028), 2029, 2030, 2031].map(season => club.submit("rival", [beer(1000, season)]))
+    deals = [Season(2028), 2029, 2030, 2031].map(season => club.submit("rival", [beer_in(season)]))
     for deal in deals { _ = decline(club, brewer, deal) }
     expect club.sales.post("{deals[0]}/withdraw", "").status() == 200
     expect club.board.post("{deals[1]}/reject", `{"version":1}`).status() == 200
     for deal in [deals[3], deals[2]] { _ = sign(club, deal) }
     listed = sold_to_others(brewer)
-    expect items_shown(brewer) == [[beer(1000, 2030)], [beer(1000, 2031)]]
+    expect items_shown(brewer) == [[beer_in(2030)], [beer_in(2031)]]
 
     put_into_effect(club, rival, end_for_cause(club.lawyer, deals[3], 2027))
     expect sold_to_others(brewer) == listed
@@ -119,30 +116,30 @@ test "the latest signed is first, and the list outlasts the buyer's release and 
 
 test "an item that the sponsor can't match is in neither the items nor the price" with scenarios {
   with_brewer((club, brewer, _) => {
-    deal = club.submit("rival", [banks(), beer(), beer(7000, 2034)])
+    deal = club.submit("rival", [banks(), beer_in(2028), beer_in(2034, 7000)])
     passed_at = decline(club, brewer, deal)
     signed_at = sign(club, deal)
     expect sold_to_others(brewer)
-      == [SoldOffer { items: [beer()], price: 1000, passed_at, signed_at }]
+      == [SoldOffer { items: [beer_in(2028)], price: 1000, passed_at, signed_at }]
   })
 }
 
 test "a sponsor that lost its right after it passed doesn't learn the final price" with scenarios {
   with_brewer((club, brewer, _) => {
     cola = add_cola(club)
-    deal = club.submit("rival", [beer(1000)])
+    deal = club.submit("rival", [beer_in(2028, 1000)])
     for sponsor in [brewer, cola] { _ = decline(club, sponsor, deal) }
     put_into_effect(club, brewer, end_for_cause(club.lawyer, first_contract(brewer), 2028))
-    _ = club.revise(deal, [beer(1200)])
+    _ = club.revise(deal, [beer_in(2028, 1200)])
     _ = sign(club, deal)
-    expect items_shown(brewer).is_empty() and items_shown(cola) == [[beer(1200)]]
+    expect items_shown(brewer).is_empty() and items_shown(cola) == [[beer_in(2028, 1200)]]
   })
 }
 
 test "an item is shown just if one of the sponsor's rights took it in whole when it was signed"
     with scenarios {
   with_brewer((club, brewer, _) => {
-    deal = club.submit("rival", [beer(1000), water(400)])
+    deal = club.submit("rival", [beer_in(2028, 1000), water_in(2028, 400)])
     passed_at = decline(club, brewer, deal)
     lost = each(drinks("/water"), scope_of("/drinks/water", "/br/sp"))
     release = agree(club.sales, first_contract(brewer), [], [lost])
@@ -150,9 +147,9 @@ test "an item is shown just if one of the sponsor's rights took it in whole when
     if is_lost_first { put_into_effect(club, brewer, release) }
     signed_at = sign(club, deal)
     (items, price): (List<Item>, Reais) = if is_lost_first {
-      ([beer()], 1000)
+      ([beer_in(2028)], 1000)
     } else {
-      ([beer(), water()], 1400)
+      ([beer_in(2028), water_in(2028)], 1400)
     }
 
     listed = [SoldOffer { items, price, passed_at, signed_at }]
@@ -184,12 +181,17 @@ test "an entry outlasts the loss of one season, of all of them, and a restart" w
 test "an item that was signed after the right was lost stays hidden, even with a new right"
     with scenarios {
   with_brewer((club, brewer, _) => {
-    deal = club.submit("rival", [beer(1000), water(1000)])
+    deal = club.submit("rival", [beer_in(2028, 1000), water_in(2028, 1000)])
     passed_at = decline(club, brewer, deal)
     put_into_effect(club, brewer, agree(club.sales, first_contract(brewer), [], [drinks("/beer")]))
-    _ = club.revise(deal, [beer(5555), water(1000)])
+    _ = club.revise(deal, [beer_in(2028, 5555), water_in(2028, 1000)])
     listed = [
-      SoldOffer { items: [water(1000)], price: 1000, passed_at, signed_at: sign(club, deal) },
+      SoldOffer {
+        items: [water_in(2028, 1000)],
+        price: 1000,
+        passed_at,
+        signed_at: sign(club, deal),
+      },
     ]
     expect sold_to_others(brewer) == listed
 
@@ -201,13 +203,14 @@ test "an item that was signed after the right was lost stays hidden, even with a
 test "a pass that a revision cancelled doesn't count" with scenarios {
   with_brewer((club, brewer, _) => {
     cola = add_cola(club)
-    (moved, lowered) = (club.submit("rival", [water()]), club.submit("rival", [beer(1000)]))
+    (moved, lowered) =
+      (club.submit("rival", [water_in(2028)]), club.submit("rival", [beer_in(2028, 1000)]))
     for deal in [moved, lowered] {
       for sponsor in [brewer, cola] { _ = decline(club, sponsor, deal) }
     }
 
     _ = club.revise(moved, [banks()])
-    _ = club.revise(lowered, [beer(800)])
+    _ = club.revise(lowered, [beer_in(2028, 800)])
     _ = answer(brewer, "match")
     for deal in [moved, matched_deal(club, lowered)] { _ = sign(club, deal) }
     expect items_shown(brewer).is_empty() and items_shown(cola).is_empty()
@@ -222,21 +225,27 @@ test "with two turns on a deal, the later pass counts, and follows its item into
     brewer = club.new_matcher("brewer", drinks("/beer"), 1)
     club.sign(club.submit("brewer", [matchable(drinks("/water"), 2)]))
     cola = club.new_matcher("cola", drinks("/water"), 3)
-    bid = club.submit("rival", [beer(), water()])
+    bid = club.submit("rival", [beer_in(2028), water_in(2028)])
     (on_beer, on_water) = (decline(club, brewer, bid), decline(club, brewer, bid))
     verb = each("decline", "match")
     _ = answer(cola, verb)
     signed_at = sign(club, bid)
     if verb == "decline" {
-      expect sold_to_others(brewer)
-        == [SoldOffer { items: [beer(), water()], price: 1400, passed_at: on_water, signed_at }]
-      expect items_shown(cola) == [[water()]]
+      expect sold_to_others(brewer) == [
+        SoldOffer {
+          items: [beer_in(2028), water_in(2028)],
+          price: 1400,
+          passed_at: on_water,
+          signed_at,
+        },
+      ]
+      expect items_shown(cola) == [[water_in(2028)]]
     } else {
-      rest = SoldOffer { items: [beer()], price: 1000, passed_at: on_beer, signed_at }
+      rest = SoldOffer { items: [beer_in(2028)], price: 1000, passed_at: on_beer, signed_at }
       expect sold_to_others(brewer) == [rest]
       matched_at = sign(club, matched_deal(club, bid))
       matched = SoldOffer {
-        items: [water()],
+        items: [water_in(2028)],
         price: 400,
         passed_at: on_water,
         signed_at: matched_at,
@@ -250,13 +259,13 @@ test "with two turns on a deal, the later pass counts, and follows its item into
 test "a deal isn't listed if a match took all that the sponsor passed on" with scenarios {
   with_brewer((club, brewer, _) => {
     cola = add_cola(club)
-    bid = club.submit("rival", [beer(), banks()])
+    bid = club.submit("rival", [beer_in(2028), banks()])
     _ = decline(club, brewer, bid)
     _ = answer(cola, "match")
     _ = sign(club, bid)
     expect items_shown(brewer).is_empty()
     _ = sign(club, matched_deal(club, bid))
-    expect items_shown(brewer) == [[beer()]]
+    expect items_shown(brewer) == [[beer_in(2028)]]
   })
 }
 
@@ -266,11 +275,11 @@ test "an item that the sponsor wasn't asked about isn't shown, even within its r
     club = open_club()
     _ = club.new_matcher("rival", drinks("/water"), 1)
     brewer = club.new_matcher("brewer", drinks(""), 2)
-    deal = club.submit("rival", [beer(), water(), banks()])
+    deal = club.submit("rival", [beer_in(2028), water_in(2028), banks()])
     _ = decline(club, brewer, deal)
     _ = sign(club, deal)
     club.sign(club.submit("brewer", [matchable(scope_of("/banks"), 1)]))
-    expect items_shown(brewer) == [[beer()]]
+    expect items_shown(brewer) == [[beer_in(2028)]]
   })
 }
 

@@ -1,4 +1,4 @@
-fn branch(within: Node, except: List<Node> = []) -> Branch { Branch { within, except } }
+import ./samples { branch }
 
 test "a path has one spelling" {
   expect Node.of(each("/", "/drinks", "/drinks/soft-drinks")) is not none
@@ -16,16 +16,16 @@ test "an exception has to be below its branch" {
 }
 
 test "an overlap keeps the exceptions of both sides that matter" {
-  drinks = branch("/drinks", ["/drinks/water", "/drinks/alcoholic/wine/red"])
-  alcoholic = branch("/drinks/alcoholic", ["/drinks/alcoholic/wine"])
+  drinks = branch("/drinks -/drinks/water -/drinks/alcoholic/wine/red")
+  alcoholic = branch("/drinks/alcoholic -/drinks/alcoholic/wine")
   expect drinks.overlap(alcoholic) == alcoholic
   expect drinks.overlap(branch("/drinks/water/sparkling")) is none
   expect drinks.overlap(branch("/banks")) is none
 }
 
 test "what the other side excepts is left over" {
-  alcoholic = branch("/drinks/alcoholic", ["/drinks/alcoholic/wine"])
+  alcoholic = branch("/drinks/alcoholic -/drinks/alcoholic/wine")
   expect branch("/drinks").without(alcoholic)
-    == [branch("/drinks", ["/drinks/alcoholic"]), branch("/drinks/alcoholic/wine")]
+    == [branch("/drinks -/drinks/alcoholic"), branch("/drinks/alcoholic/wine")]
   expect alcoholic.without(branch("/drinks")).is_empty()
 }
