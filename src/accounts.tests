@@ -48,13 +48,13 @@ fn login_status(name: Str) -> Int {
 }
 
 // Returns the path of the person with this name, if the admin's list has one.
-fn path_of(admin: TestClient, name: Str) -> Text? {
+fn find_person(admin: TestClient, name: Str) -> Text? {
   people = json.try_decode<People>(admin.get("/people").body) else panic("that's no list")
   "/people/{(try people.people.first_where(person => person.name == name)).id}"
 }
 
-fn listed_path(admin: TestClient, name: Str) -> Text {
-  path_of(admin, name) else panic("nobody has that name")
+fn person_path(admin: TestClient, name: Str) -> Text {
+  find_person(admin, name) else panic("nobody has that name")
 }
 
 test "a new admin removes an earlier one for good, and the others stay" with scenarios {
@@ -63,7 +63,7 @@ test "a new admin removes an earlier one for good, and the others stay" with sce
     sales = new_employee(first, "sara", "sales")
     restart_as("admin2")
     second = logged_in("admin2")
-    (first_path, second_path) = (listed_path(first, "admin"), listed_path(first, "admin2"))
+    (first_path, second_path) = (person_path(first, "admin"), person_path(first, "admin2"))
     for (admin, path) in [(first, second_path), (first, first_path), (second, second_path)] {
       expect admin.delete(path).status() == 403
     }
@@ -72,7 +72,7 @@ test "a new admin removes an earlier one for good, and the others stay" with sce
     for restarts in [false, true] {
       if restarts { restart_as("admin") }
       expect first.get("/people").status() == 401 and login_status("admin") == 401
-      expect path_of(second, "admin") is none
+      expect find_person(second, "admin") is none
     }
 
     expect new_employee(second, "lia", "lawyer").get("/deals").status() == 200
@@ -94,7 +94,7 @@ data Known { name: Text, client: TestClient, path: Text, is_removed: Bool = fals
 
 fn known_as(name: Str) -> Known {
   client = logged_in(name)
-  Known { name, client, path: listed_path(client, name) }
+  Known { name, client, path: person_path(client, name) }
 }
 
 // `admins` are in the order that they were added.
@@ -137,7 +137,7 @@ test "the new admin can end a code that the removed one kept" with scenarios {
     restart_as("admin2")
     second = logged_in("admin2")
     expect second.post("/people", `{"name":"admin","role":"sales"}`).status() == 409
-    expect second.delete(listed_path(second, "admin")).status() == 204
+    expect second.delete(person_path(second, "admin")).status() == 204
 
     fresh = second.post("/people", sales)
     expect accept(kept, "admin").status() == 403 and accept(fresh, "sara").status() == 204

@@ -1,22 +1,12 @@
 // The routes never break the book's rules, so these tests break each one on purpose.
 import time
 import server/saved_state
-import ./samples { contract_of, item_of, matchable, scope_of, stamp_of }
+import ./samples { approved, beer, contract_of, item_of, matchable, scope_of, stamp_of, submitted }
 import ./names { SponsorId }
 import ./state { Role }
 import ./terms { Price }
 
-fn beer_deal(sponsor: Text) -> Deal {
-  var deal = Deal(sponsor, [item_of(scope_of("/drinks/beer"))], stamp_of("sara"))
-  deal.submit([])
-  deal
-}
-
-fn approved(take deal: Deal) -> Deal {
-  deal.approve_as_lawyer(1, [], stamp_of("lia"))
-  deal.approve_as_board(1, [], stamp_of("beto"))
-  deal
-}
+fn beer_deal(sponsor: SponsorId) -> Deal { submitted(sponsor, [beer()]) }
 
 // Signs it without looking at any contracts, as a faulty route might.
 fn signed(take deal: Deal) -> Deal {
@@ -30,14 +20,15 @@ fn book_of(deals: [Deal]) -> Book {
   book
 }
 
-fn broken_rule(author: Person?, before: [Deal], after: [Deal], now: Duration = 0s) -> Text? {
+// Returns the first rule that the change from `before` to `after` breaks.
+fn broken_rule(author: Person?, before: Book, after: Book, now: Duration = 0s) -> Text? {
   var tx = saved_state.fake_tx("someone", Moment.epoch() + now)
-  book_of(after).guard_rules(book_of(before), author, edit tx)
+  after.guard_rules(before, author, edit tx)
   tx.broken_rule.map(rule => "{rule}")
 }
 
 fn is_allowed(role: Role, before: [Deal], after: [Deal]) -> Bool {
-  broken_rule(Person { name: "someone", role }, before, after) is none
+  broken_rule(Person { name: "someone", role }, book_of(before), book_of(after)) is none
 }
 
 fn speaker_for(sponsor: SponsorId) -> Person { Person { name: "someone", role: :sponsor, sponsor } }
@@ -56,7 +47,7 @@ test "a deal isn't signed over a contract, or in place of the one that was appro
 
 test "two deals for the same right aren't signed in one change" {
   (ours, theirs) = (approved(beer_deal("brewer")), approved(beer_deal("rival")))
-  expect broken_rule(none, [ours, theirs], [signed(ours), signed(theirs)])
+  expect broken_rule(none, book_of([ours, theirs]), book_of([signed(ours), signed(theirs)]))
     == "deals are signed one at a time"
 }
 
@@ -69,8 +60,11 @@ test "only the lawyer records a contract, and no other terms can be slipped into
   role = each(Role.sales, Role.lawyer, Role.board)
   expect is_allowed(role, [], [recorded("/drinks/beer")]) == (role == :lawyer)
   for was in [beer_deal("brewer"), recorded("/banks")] {
-    expect broken_rule(Person { name: "someone", role }, [was], [recorded("/drinks/beer")])
-      == "only the lawyer records a contract, and it stays so"
+    expect broken_rule(
+      Person { name: "someone", role },
+      book_of([was]),
+      book_of([recorded("/drinks/beer")]),
+    ) == "only the lawyer records a contract, and it stays so"
   }
 }
 
@@ -92,7 +86,7 @@ test "approvals don't carry over to another buyer or to other terms" {
   var wider = Deal("brewer", [item_of(scope_of("/drinks"))], stamp_of("sara"))
   wider.submit([])
   for swapped in [approved(beer_deal("rival")), approved(wider)] {
-    expect broken_rule(none, [approved(beer_deal("brewer"))], [swapped])
+    expect broken_rule(none, book_of([approved(beer_deal("brewer"))]), book_of([swapped]))
       == "a deal keeps its buyer, and new terms need approval"
   }
 }
@@ -106,7 +100,7 @@ test "only the lawyer and the board give their approvals" {
 }
 
 test "only a sponsor's own people waive its rights" {
-  var waived = beer_deal("brewer"), tx = saved_state.fake_tx("someone", Moment.epoch())
+  var waived = beer_deal("brewer")
   _ = waived.waive(
     "rival",
     [scope_of("/")],
@@ -116,8 +110,8 @@ test "only a sponsor's own people waive its rights" {
   expect not is_allowed(:lawyer, [beer_deal("brewer")], [waived])
 
   author = Person { name: "rui", role: :sponsor, sponsor: each("rival", "brewer") }
-  book_of([waived]).guard_rules(book_of([beer_deal("brewer")]), author, edit tx)
-  expect (tx.broken_rule is none) == (author.sponsor == "rival")
+  expect (broken_rule(author, book_of([beer_deal("brewer")]), book_of([waived])) is none)
+    == (author.sponsor == "rival")
 }
 
 test "a sponsor passes only by its own answer, or by its deadline" {
@@ -161,21 +155,23 @@ test "a new deal has passes only if it's a match, and then only those that were 
   var left = declined(), other = declined(beer_price: 1)
   (matched, cheap) =
     (left.take_by_match("0", "1", stamp_of("rui")), other.take_by_match("0", "1", stamp_of("rui")))
-  expect broken_rule(speaker_for("second"), [declined()], [left, matched]) is none
+  expect broken_rule(speaker_for("second"), book_of([declined()]), book_of([left, matched])) is none
 
   rule = "a sponsor passes only by its own answer, or by its deadline"
-  expect broken_rule(speaker_for("first"), [declined()], [left, matched]) == rule
-  expect broken_rule(speaker_for("second"), [declined()], [declined(), matched]) == rule
-  expect broken_rule(speaker_for("second"), [declined()], [left, cheap]) == rule
-  expect broken_rule(speaker_for("second"), [], [matched]) == rule
+  expect broken_rule(speaker_for("first"), book_of([declined()]), book_of([left, matched])) == rule
+  expect broken_rule(speaker_for("second"), book_of([declined()]), book_of([declined(), matched]))
+    == rule
+  expect broken_rule(speaker_for("second"), book_of([declined()]), book_of([left, cheap])) == rule
+  expect broken_rule(speaker_for("second"), book_of([]), book_of([matched])) == rule
 }
 
 test "a turn that has run out doesn't outlast a lower price" {
   was = advanced(beer_deal("brewer"))
   var cheaper = copy was
   cheaper.revise(1, [item_of(scope_of("/drinks/beer"), 999)], [], Moment.epoch())
-  expect broken_rule(none, [was], [cheaper], 240h - 1ms) is none
-  expect broken_rule(none, [was], [cheaper], 240h) == "no pass outlasts a lower price"
+  expect broken_rule(none, book_of([was]), book_of([cheaper]), 240h - 1ms) is none
+  expect broken_rule(none, book_of([was]), book_of([cheaper]), 240h)
+    == "no pass outlasts a lower price"
 }
 
 test "no pass outlasts a lower price, even for another item" {
@@ -185,7 +181,7 @@ test "no pass outlasts a lower price, even for another item" {
 
   cheaper.revise(1, declined(banks_price: 999.99).bid.items, [], Moment.epoch())
   expect is_allowed(:sales, [declined()], [cheaper])
-  expect broken_rule(none, [declined()], [declined_by_first(cheaper)])
+  expect broken_rule(none, book_of([declined()]), book_of([declined_by_first(cheaper)]))
     == "no pass outlasts a lower price"
 }
 
@@ -199,7 +195,8 @@ test "a deal remembers each pass that's cancelled" {
   }
 
   for was in [declined(), cheaper] {
-    expect broken_rule(none, [was], [forgetful]) == "a deal remembers each pass that's cancelled"
+    expect broken_rule(none, book_of([was]), book_of([forgetful]))
+      == "a deal remembers each pass that's cancelled"
   }
 }
 
@@ -212,15 +209,15 @@ fn after_match(source_id: Str = "0") -> (Deal, Deal) {
 
 test "a match, and nothing else, names its source for good" {
   (asked, (left, matched)) = (advanced(beer_deal("brewer")), after_match())
-  expect broken_rule(speaker_for("first"), [asked], [left, matched]) is none
+  expect broken_rule(speaker_for("first"), book_of([asked]), book_of([left, matched])) is none
 
   rule = "a match, and nothing else, names its source for good"
   for wrong in [beer_deal("first"), after_match(source_id: "7").1] {
-    expect broken_rule(speaker_for("first"), [asked], [left, wrong]) == rule
+    expect broken_rule(speaker_for("first"), book_of([asked]), book_of([left, wrong])) == rule
   }
 
-  expect broken_rule(none, [asked], [left, matched]) == rule
-  expect broken_rule(none, [matched], [beer_deal("first")]) == rule
+  expect broken_rule(none, book_of([asked]), book_of([left, matched])) == rule
+  expect broken_rule(none, book_of([matched]), book_of([beer_deal("first")])) == rule
 }
 
 test "a match keeps its terms, unless the sponsor whose turn it is takes them" {
@@ -231,9 +228,9 @@ test "a match keeps its terms, unless the sponsor whose turn it is takes them" {
   var taken = copy asked
   _ = taken.take_by_match("0", "1", stamp_of("ana"))
 
-  expect broken_rule(speaker_for("ahead"), [asked], [taken]) is none
-  expect broken_rule(speaker_for("first"), [asked], [taken]) == rule
-  expect broken_rule(speaker_for("ahead"), [matched], [taken]) == rule
+  expect broken_rule(speaker_for("ahead"), book_of([asked]), book_of([taken])) is none
+  expect broken_rule(speaker_for("first"), book_of([asked]), book_of([taken])) == rule
+  expect broken_rule(speaker_for("ahead"), book_of([matched]), book_of([taken])) == rule
 }
 
 test "a match is divided only while it needs a split" {
@@ -245,17 +242,17 @@ test "a match is divided only while it needs a split" {
   var divided = copy matched
   parts = ["/br", "/ -/br"].map(territory => item_of(scope_of("/drinks/beer", territory), 500))
   divided.revise(1, parts, [holder.contract("0")], Moment.epoch())
-  expect broken_rule(none, [holder, matched], [holder, divided]) is none
-  expect broken_rule(none, [matched], [divided]) == "a match keeps its terms"
+  expect broken_rule(none, book_of([holder, matched]), book_of([holder, divided])) is none
+  expect broken_rule(none, book_of([matched]), book_of([divided])) == "a match keeps its terms"
 }
 
 test "a deal isn't signed over a match that's ahead of it" {
   (matched, ready) = (after_match().1, approved(beer_deal("rival")))
-  expect broken_rule(none, [ready, matched], [signed(ready), matched])
+  expect broken_rule(none, book_of([ready, matched]), book_of([signed(ready), matched]))
     == "no deal is signed over a match that's ahead of it"
 
   for free in [approved(beer_deal("first")), approved(recorded("/drinks"))] {
-    expect broken_rule(none, [matched, free], [matched, signed(free)]) is none
+    expect broken_rule(none, book_of([matched, free]), book_of([matched, signed(free)])) is none
   }
 }
 
@@ -265,12 +262,12 @@ test "a deal isn't signed ahead of a contract that its approvals didn't name" {
   holder.submit([])
   buyer.submit([])
   (held, unaware) = (signed(approved(holder)), approved(buyer))
-  expect broken_rule(none, [held, unaware], [held, signed(unaware)])
+  expect broken_rule(none, book_of([held, unaware]), book_of([held, signed(unaware)]))
     == "a deal is signed only when nothing else is waited for"
 
   buyer.approve_as_lawyer(1, [held.contract("0")], stamp_of("lia"), ["0"])
   buyer.approve_as_board(1, [held.contract("0")], stamp_of("beto"), ["0"])
-  expect broken_rule(none, [held, buyer], [held, signed(buyer)]) is none
+  expect broken_rule(none, book_of([held, buyer]), book_of([held, signed(buyer)])) is none
 }
 
 // Returns a book with the brewer's contract for beer as "0", and with this release as "r".
@@ -283,12 +280,6 @@ fn book_with(release: Release?, is_cut: Bool = false) -> Book {
   var book = book_of([contract])
   if release is some(entered) { book.releases.insert("r", entered) }
   book
-}
-
-fn rule_broken_by(author: Person, before: Book, after: Book) -> Text? {
-  var tx = saved_state.fake_tx("someone", Moment.epoch())
-  after.guard_rules(before, author, edit tx)
-  tx.broken_rule.map(rule => "{rule}")
 }
 
 fn each_author() -> Person {
@@ -343,11 +334,10 @@ test "each step of a release is its own author's, and none is skipped" {
 
   for (was, now, authors) in changes {
     after = book_with(now, is_cut: now.stage is :effective)
-    expect (rule_broken_by(author, book_with(was), after) is none)
-      == authors.words().has(author.name)
+    expect (broken_rule(author, book_with(was), after) is none) == authors.words().has(author.name)
   }
 
-  expect rule_broken_by(author, book_with(agreed(0)), book_with(none))
+  expect broken_rule(author, book_with(agreed(0)), book_with(none))
     == "no release is removed, edited or opened again"
 }
 
@@ -361,12 +351,12 @@ test "a contract loses a right only as its own release takes effect, and then it
   ]
 
   for (was, now) in changes {
-    expect rule_broken_by(board, book_with(was), book_with(now, is_cut: true))
+    expect broken_rule(board, book_with(was), book_with(now, is_cut: true))
       == "only its own release changes what a contract holds"
   }
 
-  expect rule_broken_by(board, book_with(agreed(3), is_cut: true), book_with(agreed(3)))
+  expect broken_rule(board, book_with(agreed(3), is_cut: true), book_with(agreed(3)))
     == "only its own release changes what a contract holds"
-  expect rule_broken_by(board, book_with(agreed(2)), book_with(agreed(3)))
+  expect broken_rule(board, book_with(agreed(2)), book_with(agreed(3)))
     == "a release takes effect with the board's approval"
 }

@@ -1,9 +1,9 @@
 // A sponsor whose pass was cancelled is asked again, even if the buyer has moved ahead of it.
 import json
 import server/scenarios { TestClient, kill, start }
-import ./club { Club, answer, has_turn, matched_deal, refusal }
+import ./club { Club, add_category, answer, first_contract, has_turn, matched_deal, refusal }
 import ./deal { Deal }
-import ./offer_scenes { add_category, add_cola, first_contract, items_shown, with_brewer }
+import ./offer_scenes { add_cola_with_caps, items_shown, with_drinks_matcher }
 import ./release_scenes { end_for_cause, put_into_effect }
 import ./rounds { Right, Turn }
 import ./samples { beer_in, contract_of, drinks, granting, item_of, matchable, scope_of, stamp_of }
@@ -22,8 +22,8 @@ fn buy_priority(club: Club, cola: TestClient) {
 // cola, and the brewer has declined a lower price. It gets the brewer, cola, the rival and the
 // deal.
 fn after_price_cut(scene: fn(Club, TestClient, TestClient, TestClient, Str)) {
-  with_brewer((club, brewer, rival) => {
-    cola = add_cola(club)
+  with_drinks_matcher((club, brewer, rival) => {
+    cola = add_cola_with_caps(club)
     deal = club.submit("rival", [beer_in(2028, 1000)])
     for sponsor in [brewer, cola] { _ = answer(sponsor, "decline") }
     buy_priority(club, cola)
@@ -132,7 +132,7 @@ type Answer = declines | is_silent | is_silent_before_the_job | has_yet_to_answe
 // priority, and one matcher may be without its own.
 data Chapter { answer: Answer, terms: Terms, price: Hundreds, buyer: Place?, lost: Matcher? }
 
-// What the matchers remember, in the ticket's words. It calls nothing of the code's.
+// What the matchers remember, by rules 3 and 4 of NOTES.md. It calls nothing of the code's.
 data Memory {
   terms: Terms = :beer,
   price: Hundreds = 2,

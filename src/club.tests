@@ -62,6 +62,11 @@ pub fn open_club() -> Club {
   }
 }
 
+pub fn add_category(club: Club, path: Str) {
+  entry = json.object().put("kind", "category").put("path", path).put("name", path)
+  _ = club.lawyer.post("/catalog", entry.finish())
+}
+
 pub fn deal_json(sponsor: Str, items: List<Item>) -> Text {
   json.object().put("sponsor", sponsor).put("items", items).finish()
 }
@@ -126,6 +131,11 @@ pub fn Club.new_matcher(self, id: Str, scope: Scope, priority: Priority) -> Test
   sponsor = new_sponsor(@admin, id)
   @sign(@submit(id, [matchable(scope, priority)]))
   sponsor
+}
+
+// Returns the id of the sponsor's oldest contract.
+pub fn first_contract(sponsor: TestClient) -> Text {
+  sponsor.get("/contracts").text_at("contracts.0.id")
 }
 
 pub fn has_turn(sponsor: TestClient) -> Bool { sponsor.get("/offers").int_at("offers.size") > 0 }

@@ -1,19 +1,6 @@
 import ./drawn { DrawnScope }
-import ./samples { beer, contract_of, item_of, matchable, scope_of, stamp_of }
+import ./samples { approved, beer, contract_of, item_of, matchable, scope_of, stamp_of, submitted }
 import ./sold
-
-fn submitted() -> Deal {
-  var deal = Deal("brewer", [beer()], stamp_of("sara"))
-  deal.submit([])
-  deal
-}
-
-fn approved() -> Deal {
-  var deal = submitted()
-  deal.approve_as_lawyer(1, [], stamp_of("lia"))
-  deal.approve_as_board(1, [], stamp_of("beto"))
-  deal
-}
 
 test "the lawyer approves, then the board, and then it's signed" {
   var deal = Deal("brewer", [beer()], stamp_of("sara"))
@@ -31,7 +18,7 @@ test "the lawyer approves, then the board, and then it's signed" {
 }
 
 test "new terms need new approvals, from people who have seen them" {
-  var deal = approved()
+  var deal = approved(submitted("brewer", [beer()]))
   deal.revise(1, [item_of(scope_of("/drinks"))], [], Moment.epoch())
   expect deal.sign([], stamp_of("sara")) fails :waiting_for(:lawyer)
   expect deal.approve_as_lawyer(1, [], stamp_of("lia")) fails :stale_version
@@ -42,15 +29,14 @@ test "new terms need new approvals, from people who have seen them" {
 
 test "a conflict stops an approval, and stops a signature even after the approvals" {
   rival = contract_of("rival", [beer()])
-  var waiting = submitted(), ready = approved()
+  var waiting = submitted("brewer", [beer()]), ready = approved(submitted("brewer", [beer()]))
   expect waiting.approve_as_lawyer(1, [rival], stamp_of("lia")) fails :waiting_for(:waivers)
   expect ready.sign([rival], stamp_of("sara")) fails :waiting_for(:waivers)
 }
 
 test "a sponsor can't store waivers without end" {
   long: List<Item> = [item_of(scope_of("/drinks", first: 2000, last: 2200))]
-  var deal = Deal("brewer", long, stamp_of("sara"))
-  deal.submit([])
+  var deal = submitted("brewer", long)
   for season in 2000..2100 {
     _ = deal.waive(
       "rival",
@@ -78,8 +64,7 @@ fn full_of_holes(categories: Int) -> List<Scope> {
 test "a waiver can't divide the overlap too finely, and what one leaves can be waived" {
   all: List<Item> = [item_of(scope_of("/"))]
   contracts = [contract_of("rival", all)]
-  var deal = Deal("brewer", all, stamp_of("sara"))
-  deal.submit([])
+  var deal = submitted("brewer", all)
   expect deal.waive("rival", full_of_holes(50), contracts, stamp_of("rui")) fails :too_detailed
   expect deal.bid.waivers.is_empty()
 
@@ -89,7 +74,7 @@ test "a waiver can't divide the overlap too finely, and what one leaves can be w
 
 test "a turn can be answered until its deadline, and lapses only then" {
   rights = rounds.rights_in([contract_of("rival", [matchable(scope_of("/drinks"), 1)])])
-  var deal = submitted()
+  var deal = submitted("brewer", [beer()])
   deal.advance(rights, Moment.epoch(), "turn")
   deadline = Moment.epoch() + 240h
   deal.lapse(deadline - 1ms)
@@ -99,12 +84,7 @@ test "a turn can be answered until its deadline, and lapses only then" {
 }
 
 fn asked_of_rival(items: [List<Scope>], held: [Scope]) -> List<Scope> {
-  var deal = Deal(
-    "brewer",
-    items.map(scopes => Item { scopes, exclusive: true, price: 1 }),
-    stamp_of("sara"),
-  )
-  deal.submit([])
+  deal = submitted("brewer", items.map(scopes => Item { scopes, exclusive: true, price: 1 }))
   var effort = Effort.unlimited()
   deal.waiver_needed(
     "rival",
@@ -126,7 +106,7 @@ test "deals with the same overlap ask for a waiver in the same words" (
 }
 
 test "a contract that gives something up keeps its terms as signed, and its date" {
-  var deal = approved()
+  var deal = approved(submitted("brewer", [beer()]))
   deal.sign([], stamp_of("sara"))
   whole = deal.contract("c")
   deal.give_up(Holding { scopes: [scope_of("/", first: 2029)], match_scopes: [] }, "first")
@@ -144,16 +124,10 @@ fn crossing() -> List<Scope> {
     .flat_map(path => [scope_of(path), scope_of("/", path), scope_of("/", "/", path)])
 }
 
-fn submitted_for(item: Item) -> Deal {
-  var deal = Deal("brewer", [item], stamp_of("sara"))
-  deal.submit([])
-  deal
-}
-
 test "an overlap that's too detailed can be waived whole, and that covers nothing more" {
   detailed = Item { scopes: crossing(), exclusive: true, price: 1 }
   contracts = [contract_of("rival", [detailed, item_of(scope_of("/", first: 2030, last: 2030))])]
-  var deal = submitted_for(item_of(scope_of("/"), exclusive: each(true, false)))
+  var deal = submitted("brewer", [item_of(scope_of("/"), exclusive: each(true, false))])
   expect deal.waive("rival", [scope_of("/p0")], contracts, stamp_of("rui")) fails :too_detailed
 
   offered: List<Scope> = each(crossing(), [scope_of("/", first: 1900, last: 2999)])
@@ -170,7 +144,7 @@ test "a whole waiver for a shared deal doesn't cover a shared right, however det
   shared_right = item_of(scope_of("/banks", "/br", "/men"), exclusive: false)
   detailed = Item { scopes: crossing(), exclusive: true, price: 1 }
   contracts = [contract_of("rival", [detailed, shared_right])]
-  var deal = submitted_for(item_of(scope_of("/"), exclusive: false))
+  var deal = submitted("brewer", [item_of(scope_of("/"), exclusive: false)])
   expect deal.waive("rival", [scope_of("/")], contracts, stamp_of("rui")).is_empty()
   expect deal.next_step(contracts) == :lawyer
 
@@ -182,7 +156,7 @@ test "a whole waiver for a shared deal doesn't cover a shared right, however det
 test "a deal that an earlier version signed is shown by today's rights" {
   contracts = [contract_of("rival", [matchable(scope_of("/drinks"), 1)])]
   (rights, stamp) = (rounds.rights_in(contracts), stamp_of("someone"))
-  var deal = submitted()
+  var deal = submitted("brewer", [beer()])
   deal.advance(rights, stamp.at, "turn")
   deal.decline(stamp)
   deal.approve_as_lawyer(1, contracts, stamp)

@@ -6,7 +6,7 @@ import server/scenarios { anonymous }
 import ./club {
   Club, answer, logged_in, new_employee, new_sponsor, open_club, send_waiver, with_server,
 }
-import ./release_scenes { agree, end_for_cause, path_of, put_into_effect }
+import ./release_scenes { agree, end_for_cause, release_path, put_into_effect }
 import ./samples { item_of, matchable, scope_of }
 import ./scope { Scope }
 
@@ -39,9 +39,9 @@ fn set_up_sponsor(name: Str) -> Customer {
   held = club.submit(name, [item_of(own)])
   club.sign(held)
   last_season: List<Scope> = [scope_of("/{name}", first: 2029)]
-  _ = sponsor.post("{path_of(agree(club.sales, held, last_season))}/refuse", "")
-  _ = club.board.post("{path_of(end_for_cause(club.lawyer, held, 2029))}/reject", "")
-  consented = path_of(agree(club.sales, held, last_season))
+  _ = sponsor.post("{release_path(agree(club.sales, held, last_season))}/refuse", "")
+  _ = club.board.post("{release_path(end_for_cause(club.lawyer, held, 2029))}/reject", "")
+  consented = release_path(agree(club.sales, held, last_season))
   _ = sponsor.post("{consented}/consent", "")
   _ = club.sales.post("{consented}/withdraw", "")
   put_into_effect(club, sponsor, agree(club.sales, held, last_season))

@@ -10,7 +10,7 @@ import ./samples { beer, item_of, scope_of }
 import ./terms { Item, Price }
 
 // Runs a scene in which the brewer may match beer, at priority 2.
-fn with_brewer(scene: fn(Club, TestClient)) {
+fn with_beer_matcher(scene: fn(Club, TestClient)) {
   with_server(() => {
     club = open_club()
     _ = new_sponsor(club.admin, "rival")
@@ -28,7 +28,7 @@ fn bid_and_match(club: Club, matcher: TestClient, items: List<Item>) -> Text {
 }
 
 test "sales can't reprice or withdraw a match" with scenarios {
-  with_brewer((club, brewer) => {
+  with_beer_matcher((club, brewer) => {
     matched = bid_and_match(club, brewer, [beer(1000)])
     for price in [Price(9000), 900, 1000] {
       expect refusal(club.revise(matched, [beer(price)])) == "binding_match"
@@ -43,7 +43,7 @@ test "sales can't reprice or withdraw a match" with scenarios {
 }
 
 test "the bidder's side of a match isn't bound, and a match can be rejected" with scenarios {
-  with_brewer((club, brewer) => {
+  with_beer_matcher((club, brewer) => {
     matched = bid_and_match(club, brewer, [beer(), item_of(scope_of("/banks"))])
     rest = "/deals/{club.sales.get(matched).text_at("matched_from")}"
     expect club.revise(rest, [item_of(scope_of("/banks"), 5)]).status() == 200
@@ -53,7 +53,7 @@ test "the bidder's side of a match isn't bound, and a match can be rejected" wit
 }
 
 test "a sponsor ahead may still match a match, and its own then binds" with scenarios {
-  with_brewer((club, brewer) => {
+  with_beer_matcher((club, brewer) => {
     matched = bid_and_match(club, brewer, [beer()])
     ahead = club.new_matcher("ahead", scope_of("/drinks"), 1)
     expect answer(ahead, "match").status() == 204
@@ -99,7 +99,7 @@ fn matches_ahead(club: Club, deal: Str) -> List<Text> {
 }
 
 test "an open match holds up a second bid for the same right" with scenarios {
-  with_brewer((club, brewer) => {
+  with_beer_matcher((club, brewer) => {
     matched = bid_and_match(club, brewer, [beer(1000)])
     second = club.submit("rival", [beer(2000)])
     _ = answer(brewer, "decline")
@@ -118,7 +118,7 @@ test "an open match holds up a second bid for the same right" with scenarios {
 }
 
 test "of two matches, only the earlier holds up the later" with scenarios {
-  with_brewer((club, brewer) => {
+  with_beer_matcher((club, brewer) => {
     cola = club.new_matcher("cola", scope_of("/drinks/beer"), 3)
 
     // It's the order of the matches that counts, and not that of the bids.
@@ -139,7 +139,7 @@ test "of two matches, only the earlier holds up the later" with scenarios {
 
 test "a match doesn't hold up an existing contract, which is named first when both are in the way"
     with scenarios {
-  with_brewer((club, brewer) => {
+  with_beer_matcher((club, brewer) => {
     matched = bid_and_match(club, brewer, [beer()])
     second = club.submit("rival", [beer(2000)])
     _ = answer(brewer, "decline")
@@ -158,7 +158,7 @@ test "a match doesn't hold up an existing contract, which is named first when bo
 
 test "when a match and a rival's signature come together, the match holds or comes too late"
     with scenarios {
-  with_brewer((club, brewer) => {
+  with_beer_matcher((club, brewer) => {
     ready = club.submit("rival", [beer(2000)])
     _ = answer(brewer, "decline")
     club.approve_fully(ready)

@@ -1,15 +1,10 @@
-// Helpers for the scenes in which the brewer, and perhaps cola, may match the rival's offers.
+// Helpers for the scenes in which the brewer, and perhaps cola, may match another's offers.
 import json
 import server/scenarios { TestClient }
-import ./club { Club, new_sponsor, open_club, with_server }
+import ./club { Club, add_category, new_sponsor, open_club, with_server }
 import ./samples { drinks, granting, scope_of }
 import ./sold { SoldOffer }
 import ./terms { Days, Item, Priority }
-
-pub fn add_category(club: Club, path: Str) {
-  entry = json.object().put("kind", "category").put("path", path).put("name", path)
-  _ = club.lawyer.post("/catalog", entry.finish())
-}
 
 // Adds a sponsor whose contract for `category` lets it match drinks in 2027-2033.
 fn add_matcher(club: Club, id: Str, category: Str, priority: Priority, days: Days) -> TestClient {
@@ -19,13 +14,25 @@ fn add_matcher(club: Club, id: Str, category: Str, priority: Priority, days: Day
   sponsor
 }
 
-pub fn add_cola(club: Club) -> TestClient { add_matcher(club, "cola", "/caps", 2, 30) }
+// Adds cola, whose contract for caps lets it match drinks after the brewer, with 30 days.
+pub fn add_cola_with_caps(club: Club) -> TestClient { add_matcher(club, "cola", "/caps", 2, 30) }
 
-// The scene gets the brewer and the rival.
-pub fn with_brewer(scene: fn(Club, TestClient, TestClient)) {
+// Runs a scene in which the brewer has pens, and may match drinks in 2027-2033 at priority 1. It
+// gets the brewer and the rival.
+pub fn with_drinks_matcher(scene: fn(Club, TestClient, TestClient)) {
   with_server(() => {
     club = open_club()
     scene(club, add_matcher(club, "brewer", "/pens", 1, 10), new_sponsor(club.admin, "rival"))
+  })
+}
+
+// Runs a scene in which the brewer may match beer first, and cola may then match any drink.
+pub fn with_two_matchers(scene: fn(Club, TestClient, TestClient)) {
+  with_server(() => {
+    club = open_club()
+    _ = new_sponsor(club.admin, "bidder")
+    cola = club.new_matcher("cola", scope_of("/drinks"), 2)
+    scene(club, club.new_matcher("brewer", scope_of("/drinks/beer"), 1), cola)
   })
 }
 
@@ -37,8 +44,4 @@ pub fn sold_to_others(sponsor: TestClient) -> List<SoldOffer> {
 // Returns the items of each entry.
 pub fn items_shown(sponsor: TestClient) -> List<List<Item>> {
   sold_to_others(sponsor).map(offer => copy offer.items)
-}
-
-pub fn first_contract(sponsor: TestClient) -> Text {
-  sponsor.get("/contracts").text_at("contracts.0.id")
 }

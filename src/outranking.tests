@@ -19,7 +19,7 @@ fn one_real_item(category: Str, right: Str, priority: Priority) -> Item {
 }
 
 // Runs a scene in which the brewer may match beer, at priority 2. It gets the brewer's contract.
-fn with_brewer(scene: fn(Club, Str)) {
+fn with_right_to_outrank(scene: fn(Club, Str)) {
   with_server(() => {
     club = open_club()
     for id in ["brewer", "rival", "bank"] { _ = new_sponsor(club.admin, id) }
@@ -30,7 +30,7 @@ fn with_brewer(scene: fn(Club, Str)) {
 }
 
 test "a clearance shows who would be put behind, and where" with scenarios {
-  with_brewer((club, contract) => {
+  with_right_to_outrank((club, contract) => {
     deal = club.enter("rival", [one_real_item("/drinks/water", "/", 1)])
     overlap: List<Scope> = [scope_of("/drinks/beer")]
     expect club.outranked_by(deal)
@@ -47,7 +47,7 @@ test "a clearance shows who would be put behind, and where" with scenarios {
 }
 
 test "an existing contract outranks none" with scenarios {
-  with_brewer((club, _) => {
+  with_right_to_outrank((club, _) => {
     recorded = record(club.lawyer, "bank", one_real_item("/banks", "/", 1), "2020-01-15")
     expect recorded.json_at("clearance.outranks") == "[]"
     contract = "/deals/{recorded.text_at("id")}"
@@ -60,7 +60,7 @@ test "an existing contract outranks none" with scenarios {
 }
 
 test "no deal is signed ahead of a contract that's recorded but not yet confirmed" with scenarios {
-  with_brewer((club, _) => {
+  with_right_to_outrank((club, _) => {
     deal = club.submit("rival", [one_real_item("/drinks/water", "/banks", 1)])
     club.approve_fully(deal)
     id = record(club.lawyer, "bank", one_real_item("/banks", "/banks", 3), "2020-01-15")
@@ -76,7 +76,7 @@ test "no deal is signed ahead of a contract that's recorded but not yet confirme
 }
 
 test "the lawyer and the board each have to name the contract that's put behind" with scenarios {
-  with_brewer((club, contract) => {
+  with_right_to_outrank((club, contract) => {
     (deal, id) = (club.submit("rival", [one_real_item("/drinks/water", "/", 1)]), id_of(contract))
     for (role, approver) in [("lawyer", club.lawyer), ("board", club.board)] {
       expect refusal(club.approve(approver, deal)) == "outranks"
@@ -90,7 +90,7 @@ test "the lawyer and the board each have to name the contract that's put behind"
 }
 
 test "a deal that comes to outrank another contract needs both approvals again" with scenarios {
-  with_brewer((club, contract) => {
+  with_right_to_outrank((club, contract) => {
     deal = club.submit("rival", [one_real_item("/drinks/water", "/", 1)])
     loans = club.submit("bank", [one_real_item("/banks", "/banks", 3)])
     both: List<Text> = [id_of(contract), id_of(loans)]
@@ -117,7 +117,7 @@ test "a deal that comes to outrank another contract needs both approvals again" 
 
 test "a deal that's signed along with one that it outranks goes first, or is approved again"
     with scenarios {
-  with_brewer((club, _) => {
+  with_right_to_outrank((club, _) => {
     deals = [
       club.submit("bank", [one_real_item("/banks", "/banks", 3)]),
       club.submit("rival", [one_real_item("/drinks/water", "/banks", 1)]),

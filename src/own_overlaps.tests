@@ -2,7 +2,7 @@
 import json
 import server/scenarios { TestClient }
 import ./club { Club, answer, matched_deal }
-import ./offer_scenes { add_cola, with_brewer }
+import ./offer_scenes { add_cola_with_caps, with_drinks_matcher }
 import ./release_scenes { agree, end_for_cause, put_into_effect }
 import ./samples { beer_in, drinks, item_of, water_in }
 import ./terms { Item, RightToMatch }
@@ -25,7 +25,7 @@ fn own_overlaps(club: Club, deal: Str) -> List<Text> {
 // The brewer matches two offers that both have beer, and the board rejects the first match. Returns
 // the second.
 fn match_twice(club: Club, brewer: TestClient) -> Text {
-  _ = add_cola(club)
+  _ = add_cola_with_caps(club)
   bids = [
     club.submit("rival", [beer_in(2028, 1000)]),
     club.submit("cola", [water_in(2028, 400), beer_in(2028, 1100)]),
@@ -48,11 +48,11 @@ fn match_twice(club: Club, brewer: TestClient) -> Text {
 }
 
 test "a second match of one right is accepted, with a warning to both sides" with scenarios {
-  with_brewer((club, brewer, _) => { _ = match_twice(club, brewer) })
+  with_drinks_matcher((club, brewer, _) => { _ = match_twice(club, brewer) })
 }
 
 test "the warnings go by what a signed contract still holds" with scenarios {
-  with_brewer((club, brewer, _) => {
+  with_drinks_matcher((club, brewer, _) => {
     contract = match_twice(club, brewer)
     club.sign(contract)
     for item in [beer_in(2028), beer_in(2029)] { _ = club.submit("rival", [item]) }
@@ -114,7 +114,7 @@ test "whatever a sponsor has bought, the warnings name just what it still has" (
   exclusive: Bool,
 ) with scenarios {
   set_time_limit(2m)
-  with_brewer((club, brewer, _) => {
+  with_drinks_matcher((club, brewer, _) => {
     deals = purchases.map(purchase => (copy purchase, purchase.make(club, brewer)))
     held = deals.filter(((purchase, _)) => purchase.is_held())
     goods = Drink.all.flat_map(drink => [Season(2028), 2029].map(season => (drink, season)))

@@ -2,29 +2,20 @@ import json
 import tasks
 import server/scenarios { TestClient, becomes_true, day, kill, move_clock, start, wait }
 import ./club {
-  Club, after, answer, each_delay, has_turn, id_of, matched_deal, new_sponsor, open_club, record,
+  after, answer, each_delay, has_turn, id_of, matched_deal, new_sponsor, open_club, record,
   send_waiver, turn_of, with_server,
 }
+import ./offer_scenes { with_two_matchers }
 import ./samples { banks, beer, item_of, matchable, scope_of, water }
 import ./terms { Item }
 import ./holdings { Holding }
-
-// Runs a scene in which the brewer may match beer first, and cola may then match any drink.
-fn with_matchers(scene: fn(Club, TestClient, TestClient)) {
-  with_server(() => {
-    club = open_club()
-    _ = new_sponsor(club.admin, "bidder")
-    cola = club.new_matcher("cola", scope_of("/drinks"), 2)
-    scene(club, club.new_matcher("brewer", scope_of("/drinks/beer"), 1), cola)
-  })
-}
 
 fn shown_to(sponsor: TestClient) -> List<Item> {
   json.decode<List<Item>>(sponsor.get("/offers").json_at("offers.0.items"))
 }
 
 test "sponsors are asked in priority order, each about what it may match" with scenarios {
-  with_matchers((club, brewer, cola) => {
+  with_two_matchers((club, brewer, cola) => {
     deal = club.enter("bidder", [beer(), water(), banks()])
     expect club.sales.get(deal).json_at("clearance.to_be_asked") == `["brewer","cola"]`
     expect not has_turn(brewer)
@@ -44,7 +35,7 @@ test "sponsors are asked in priority order, each about what it may match" with s
 
 test "a lower price gives new turns, even after the approvals, and a higher one doesn't"
     with scenarios {
-  with_matchers((club, brewer, cola) => {
+  with_two_matchers((club, brewer, cola) => {
     deal = club.submit("bidder", [beer(1000), banks(5000)])
     for sponsor in [brewer, cola] { _ = answer(sponsor, "decline") }
     expect club.revise(deal, [beer(1500), banks(5000)]).text_at("waiting_for") == "lawyer"
@@ -64,7 +55,7 @@ test "a lower price gives new turns, even after the approvals, and a higher one 
 }
 
 test "an answer to terms that have since changed doesn't count" with scenarios {
-  with_matchers((club, brewer, _) => {
+  with_two_matchers((club, brewer, _) => {
     deal = club.submit("bidder", [beer(1000)])
     seen = turn_of(brewer)
     _ = club.revise(deal, [beer(10)])
@@ -76,7 +67,7 @@ test "an answer to terms that have since changed doesn't count" with scenarios {
 }
 
 test "silence passes the turn on, even across a restart" with scenarios {
-  with_matchers((club, brewer, cola) => {
+  with_two_matchers((club, brewer, cola) => {
     deal = club.submit("bidder", [beer()])
     move_clock(day * 10 - 1m)
     wait(10s)
@@ -116,7 +107,7 @@ test "a sponsor with several rights gets the longest time, as they stand when it
 
 test "a price cut just after a deadline gives a new turn, even before the job has run"
     with scenarios {
-  with_matchers((club, brewer, cola) => {
+  with_two_matchers((club, brewer, cola) => {
     deal = club.submit("bidder", [beer(), banks(5000)])
     move_clock(day * 10 + 1s)
     expect club.revise(deal, [beer(), banks(4000)]).status() == 200
@@ -126,7 +117,7 @@ test "a price cut just after a deadline gives a new turn, even before the job ha
 }
 
 test "an item that's partly matchable is shown to nobody until it's split" with scenarios {
-  with_matchers((club, brewer, cola) => {
+  with_two_matchers((club, brewer, cola) => {
     deal = club.submit("bidder", [item_of(scope_of("/drinks"))])
     expect club.waiting_for(deal) == "split" and not has_turn(brewer) and not has_turn(cola)
 
@@ -141,7 +132,7 @@ test "an item that's partly matchable is shown to nobody until it's split" with 
 }
 
 test "a right that's signed after a deal was approved still gets its turn" with scenarios {
-  with_matchers((club, _, _) => {
+  with_two_matchers((club, _, _) => {
     deal = club.submit("bidder", [banks()])
     club.approve_fully(deal)
     bank = club.new_matcher("bank", scope_of("/banks"), 1)
@@ -152,7 +143,7 @@ test "a right that's signed after a deal was approved still gets its turn" with 
 }
 
 test "declining to match doesn't give up an exclusive right" with scenarios {
-  with_matchers((club, brewer, cola) => {
+  with_two_matchers((club, brewer, cola) => {
     club.sign(club.submit("brewer", [beer()]))
     deal = club.submit("bidder", [beer()])
     for sponsor in [brewer, cola] { _ = answer(sponsor, "decline") }
@@ -163,7 +154,7 @@ test "declining to match doesn't give up an exclusive right" with scenarios {
 }
 
 test "the first sponsor to match takes the deal, and those behind it aren't asked" with scenarios {
-  with_matchers((club, brewer, cola) => {
+  with_two_matchers((club, brewer, cola) => {
     deal = club.submit("bidder", [beer()])
     expect answer(brewer, "match").status() == 204
     expect club.sales.get(deal).text_at("stage") == "matched" and not has_turn(cola)
@@ -176,7 +167,7 @@ test "the first sponsor to match takes the deal, and those behind it aren't aske
 }
 
 test "each sponsor takes what it matched, and the bidder keeps the rest" with scenarios {
-  with_matchers((club, brewer, cola) => {
+  with_two_matchers((club, brewer, cola) => {
     deal = club.submit("bidder", [beer(), water(), banks()])
     _ = answer(brewer, "match")
     expect shown_to(cola) == [water()]
@@ -189,7 +180,7 @@ test "each sponsor takes what it matched, and the bidder keeps the rest" with sc
 }
 
 test "the price for a sponsor that matched can't be lowered behind the one ahead" with scenarios {
-  with_matchers((club, brewer, cola) => {
+  with_two_matchers((club, brewer, cola) => {
     deal = club.submit("bidder", [beer()])
     _ = answer(brewer, "decline")
     _ = answer(cola, "match")
@@ -202,7 +193,7 @@ test "the price for a sponsor that matched can't be lowered behind the one ahead
 }
 
 test "a waiver for the bidder isn't one for the sponsor that matches" with scenarios {
-  with_matchers((club, brewer, cola) => {
+  with_two_matchers((club, brewer, cola) => {
     club.sign(club.submit("brewer", [beer()]))
     deal = club.submit("bidder", [beer()])
     _ = send_waiver(brewer, deal, beer().scopes)
@@ -214,7 +205,7 @@ test "a waiver for the bidder isn't one for the sponsor that matches" with scena
 
 test "when a match, a decline and a price cut come together, no stale answer counts"
     with scenarios {
-  with_matchers((club, brewer, _) => {
+  with_two_matchers((club, brewer, _) => {
     deal = club.submit("bidder", [beer(1000)])
     (turn, cut) =
       (turn_of(brewer), json.object().put("version", 1).put("items", [beer(10)]).finish())
@@ -239,7 +230,7 @@ test "when a match, a decline and a price cut come together, no stale answer cou
 
 test "a match at the deadline either takes the deal or passes it on, and never both"
     with scenarios {
-  with_matchers((club, brewer, cola) => {
+  with_two_matchers((club, brewer, cola) => {
     deal = club.submit("bidder", [beer()])
     turn = turn_of(brewer)
     move_clock(day * 10 - 5s)
@@ -265,7 +256,7 @@ test "a match at the deadline either takes the deal or passes it on, and never b
 
 test "a deal that's signed along with a right to match it goes first, or waits for its turn"
     with scenarios {
-  with_matchers((club, _, _) => {
+  with_two_matchers((club, _, _) => {
     bank = new_sponsor(club.admin, "bank")
     deals = [
       club.submit("bank", [matchable(scope_of("/banks"), 1)]),
@@ -289,7 +280,7 @@ test "a deal that's signed along with a right to match it goes first, or waits f
 }
 
 test "whatever fails, a match makes one deal and takes its items from the bidder" with scenarios {
-  with_matchers((club, brewer, _) => {
+  with_two_matchers((club, brewer, _) => {
     deal = club.submit("bidder", [beer(), banks()])
     (retrying, path) = (brewer.with_header("idempotency-key", "k"), "{turn_of(brewer)}/match")
     first_try = simulate(() => retrying.post(path, ""))
@@ -302,7 +293,7 @@ test "whatever fails, a match makes one deal and takes its items from the bidder
 }
 
 test "a contract from before the service has no round, and ranks by its own date" with scenarios {
-  with_matchers((club, brewer, _) => {
+  with_two_matchers((club, brewer, _) => {
     veteran = new_sponsor(club.admin, "veteran")
     item = Item {
       ..beer(),
@@ -326,7 +317,7 @@ test "a contract from before the service has no round, and ranks by its own date
 }
 
 test "a contract from before the service can't be recorded over an exclusive right" with scenarios {
-  with_matchers((club, _, _) => {
+  with_two_matchers((club, _, _) => {
     club.sign(club.submit("brewer", [beer()]))
     expect record(club.lawyer, "bidder", beer(), "2020-01-15").text_at("waiting_for") == "waivers"
   })

@@ -3,7 +3,7 @@ import json
 import server/scenarios { TestClient, anonymous }
 import server/two_worlds
 import ./club { Club, answer, deal_json, new_sponsor, open_club, send_waiver, with_server }
-import ./release_scenes { agree, path_of }
+import ./release_scenes { agree, release_path }
 import ./samples { item_of, matchable, scope_of }
 import ./terms { Item }
 
@@ -160,7 +160,7 @@ test "a sponsor can't tell who would gain by its release, or that another has on
     (beer, water) = (item_of(scope_of("/drinks/beer")), item_of(scope_of("/drinks/water")))
     contracts = [club.submit("brewer", [beer]), club.submit("cola", [water])]
     for contract in contracts { club.sign(contract) }
-    own = path_of(agree(club.sales, contracts[0], beer.scopes))
+    own = release_path(agree(club.sales, contracts[0], beer.scopes))
 
     draft = worlds.secretly(
       owner: club.sales,
@@ -168,7 +168,7 @@ test "a sponsor can't tell who would gain by its release, or that another has on
       () => club.sales.post("/deals", deal_json("bidder", [beer])),
     )
 
-    others = path_of(
+    others = release_path(
       worlds.secretly(
         owner: club.sales,
         outsiders: [brewer, bidder],

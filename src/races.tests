@@ -4,7 +4,7 @@ import json
 import tasks
 import server/scenarios { TestClient }
 import ./club { Club, new_sponsor, open_club, send_waiver, with_server }
-import ./release_scenes { end_for_cause, path_of }
+import ./release_scenes { end_for_cause, release_path }
 import ./samples { beer, scope_of }
 import ./sold { SoldOffer }
 import ./terms { Item, Price, Reais }
@@ -152,8 +152,9 @@ fn set_up() -> Scene {
   brewer = club.new_matcher("brewer", scope_of("/drinks"), 1)
   club.sign(club.submit("brewer", [beer(1)]))
   cola = club.new_matcher("cola", scope_of("/drinks"), 2)
-  release =
-    path_of(end_for_cause(club.lawyer, brewer.get("/contracts").text_at("contracts.0.id"), 2027))
+  release = release_path(
+    end_for_cause(club.lawyer, brewer.get("/contracts").text_at("contracts.0.id"), 2027)
+  )
   _ = club.lawyer.post("{release}/approve", "")
   Scene { club, matchers: [brewer, cola], deal: club.submit("bidder", [beer(1000)]), release }
 }

@@ -9,7 +9,7 @@ import ./terms { Priority }
 
 // Runs a scene in which the brewer has drinks in 2027-2030, and may match them until 2033. It gets
 // the brewer and its contract.
-pub fn with_brewer(priority: Priority = 1, scene: fn(Club, TestClient, Str)) {
+pub fn with_drinks_contract(priority: Priority = 1, scene: fn(Club, TestClient, Str)) {
   with_server(() => {
     club = open_club()
     (brewer, _) = (new_sponsor(club.admin, "brewer"), new_sponsor(club.admin, "rival"))
@@ -41,19 +41,19 @@ pub fn taken_by(release: Reply) -> Holding {
   json.try_decode<Holding>(release.body) else panic("that's no release")
 }
 
-// Adds Cola, whose contract for banks lets it match drinks after the brewer, with 30 days.
-pub fn add_cola(club: Club) -> TestClient {
+// Adds cola, whose contract for banks lets it match drinks after the brewer, with 30 days.
+pub fn add_cola_with_banks(club: Club) -> TestClient {
   cola = new_sponsor(club.admin, "cola")
   club.sign(club.submit("cola", [granting(scope_of("/banks"), drinks(""), 2, days: 30)]))
   cola
 }
 
 // Returns the path of a release that was just entered.
-pub fn path_of(entered: Reply) -> Text { "/releases/{entered.text_at("id")}" }
+pub fn release_path(entered: Reply) -> Text { "/releases/{entered.text_at("id")}" }
 
 // Takes a release that was just entered through all of its steps.
 pub fn put_into_effect(club: Club, sponsor: TestClient, entered: Reply) {
-  release = path_of(entered)
+  release = release_path(entered)
   if entered.text_at("kind") == "agreed" {
     expect sponsor.post("{release}/consent", "").status() == 200
   }

@@ -7,7 +7,8 @@ import ./club {
 }
 import ./holdings { Holding }
 import ./release_scenes {
-  add_cola, agree, end_for_cause, holds_of, path_of, put_into_effect, taken_by, with_brewer,
+  add_cola_with_banks, agree, end_for_cause, holds_of, release_path, put_into_effect, taken_by,
+  with_drinks_contract,
 }
 import ./samples { drinks, granting, item_of, scope_of }
 import ./terms { Item }
@@ -16,13 +17,13 @@ import ./scope { Scope, Season }
 fn one_season(below: Str, season: Season) -> List<Item> { [item_of(drinks(below, season, season))] }
 
 test "an agreed release frees a deal once the board has approved it, and no sooner" with scenarios {
-  with_brewer((club, brewer, contract) => {
+  with_drinks_contract((club, brewer, contract) => {
     (deal, signed) = (club.submit("rival", one_season("/water", 2028)), club.sales.get(contract))
     _ = answer(brewer, "decline")
     entered = agree(club.sales, contract, [drinks("/water", last: 2040)])
     expect entered.json_at("open_deals") == json.encode([id_of(deal)])
 
-    release = path_of(entered)
+    release = release_path(entered)
     expect refusal(club.lawyer.post("{release}/approve", "")) == "waiting_for_sponsor"
     _ = brewer.post("{release}/consent", "")
     expect refusal(club.board.post("{release}/approve", "")) == "waiting_for_lawyer"
@@ -51,8 +52,8 @@ fn days_left(sponsor: TestClient) -> Int {
 }
 
 test "a sponsor that's ended for cause loses its turn without a pass" with scenarios {
-  with_brewer((club, brewer, contract) => {
-    cola = add_cola(club)
+  with_drinks_contract((club, brewer, contract) => {
+    cola = add_cola_with_banks(club)
     deal = club.submit("rival", one_season("/beer", 2028))
     lost_turn = turn_of(brewer)
     put_into_effect(club, brewer, end_for_cause(club.lawyer, contract, 2028))
@@ -70,7 +71,7 @@ test "a sponsor that's ended for cause loses its turn without a pass" with scena
 
 test "a smaller right to match may need a split, and leaves a turn that's still due"
     with scenarios {
-  with_brewer((club, brewer, contract) => {
+  with_drinks_contract((club, brewer, contract) => {
     wide = club.submit("rival", one_season("", 2031))
     narrow = club.submit("rival", one_season("/beer", 2032))
     turn = club.sales.get(narrow).json_at("round.turn")
@@ -94,7 +95,7 @@ test "a smaller right to match may need a split, and leaves a turn that's still 
 }
 
 test "a turn that loses one of its items opens again with the rest" with scenarios {
-  with_brewer((club, brewer, contract) => {
+  with_drinks_contract((club, brewer, contract) => {
     deal = club.submit("rival", one_season("/beer", 2031) + one_season("/water", 2031))
     lost_turn = turn_of(brewer)
     put_into_effect(club, brewer, agree(club.sales, contract, [], [drinks("/water")]))
@@ -107,7 +108,7 @@ test "a turn that loses one of its items opens again with the rest" with scenari
 
 test "a right that's gone gives a new turn no more time, and takes none from an open one"
     with scenarios {
-  with_brewer((club, brewer, _) => {
+  with_drinks_contract((club, brewer, _) => {
     longer = club.submit("brewer", [granting(scope_of("/banks"), drinks(""), 3, days: 30)])
     club.sign(longer)
     _ = club.submit("rival", one_season("/beer", 2031))
@@ -121,8 +122,8 @@ test "a right that's gone gives a new turn no more time, and takes none from an 
 }
 
 test "a match that loses its place ahead goes to those behind, and still binds" with scenarios {
-  with_brewer((club, brewer, contract) => {
-    cola = add_cola(club)
+  with_drinks_contract((club, brewer, contract) => {
+    cola = add_cola_with_banks(club)
     deal = club.submit("rival", one_season("/beer", 2031))
     _ = answer(brewer, "match")
     matched = matched_deal(club, deal)
@@ -145,7 +146,7 @@ test "a match that loses its place ahead goes to those behind, and still binds" 
 }
 
 test "passes, waivers and approvals outlast a release" with scenarios {
-  with_brewer((club, brewer, contract) => {
+  with_drinks_contract((club, brewer, contract) => {
     deal = club.submit("rival", one_season("", 2028))
     _ = answer(brewer, "decline")
     _ = send_waiver(brewer, deal, [drinks("")])
@@ -161,7 +162,7 @@ test "passes, waivers and approvals outlast a release" with scenarios {
 }
 
 test "a deal outranks only what's left of a right to match" with scenarios {
-  with_brewer(priority: 2, (club, brewer, contract) => {
+  with_drinks_contract(priority: 2, (club, brewer, contract) => {
     deal = club.submit("rival", [granting(scope_of("/banks"), drinks("", 2031, 2031), 1)])
     expect club.outranked_by(deal).flat_map(it => copy it.overlap) == [drinks("", 2031, 2031)]
 
@@ -180,7 +181,7 @@ test "a deal outranks only what's left of a right to match" with scenarios {
 }
 
 test "ending one contract leaves the sponsor's others, and outlasts a restart" with scenarios {
-  with_brewer((club, brewer, contract) => {
+  with_drinks_contract((club, brewer, contract) => {
     renewal = club.submit("brewer", [item_of(drinks("/beer", 2031, 2032))])
     club.sign(renewal)
     (signed, entered) = (club.sales.get(contract), end_for_cause(club.lawyer, contract, 2027))
@@ -206,8 +207,8 @@ test "ending one contract leaves the sponsor's others, and outlasts a restart" w
 }
 
 test "nothing that would stop a signature stops a release" with scenarios {
-  with_brewer((club, brewer, contract) => {
-    cola = add_cola(club)
+  with_drinks_contract((club, brewer, contract) => {
+    cola = add_cola_with_banks(club)
     waived = club.submit("rival", one_season("/beer", 2028))
     _ = answer(brewer, "decline")
     _ = answer(cola, "decline")
@@ -223,9 +224,9 @@ test "nothing that would stop a signature stops a release" with scenarios {
 }
 
 test "a match that's sent with the board's approval goes first, or finds no offer" with scenarios {
-  with_brewer((club, brewer, contract) => {
+  with_drinks_contract((club, brewer, contract) => {
     deal = club.submit("rival", one_season("/beer", 2031))
-    (turn, release) = (turn_of(brewer), path_of(end_for_cause(club.lawyer, contract, 2027)))
+    (turn, release) = (turn_of(brewer), release_path(end_for_cause(club.lawyer, contract, 2027)))
     _ = club.lawyer.post("{release}/approve", "")
     delays = [each_delay(), each_delay()]
     (matched, approved) = simulate(
@@ -248,9 +249,9 @@ test "a match that's sent with the board's approval goes first, or finds no offe
 }
 
 test "whatever fails, a release and its effects are saved together" with scenarios {
-  with_brewer((club, brewer, contract) => {
+  with_drinks_contract((club, brewer, contract) => {
     _ = club.submit("rival", one_season("/beer", 2031))
-    release = path_of(end_for_cause(club.lawyer, contract, 2027))
+    release = release_path(end_for_cause(club.lawyer, contract, 2027))
     _ = club.lawyer.post("{release}/approve", "")
     retrying = club.board.with_header("idempotency-key", "k")
     first_try = simulate(() => retrying.post("{release}/approve", ""))

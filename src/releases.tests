@@ -4,13 +4,14 @@ import tasks
 import server/scenarios { TestClient, day, move_clock, wait }
 import ./club { after, each_delay, id_of, logged_in, record, refusal }
 import ./release_scenes {
-  add_cola, agree, end_for_cause, holds_of, path_of, put_into_effect, taken_by, with_brewer,
+  add_cola_with_banks, agree, end_for_cause, holds_of, release_path, put_into_effect, taken_by,
+  with_drinks_contract,
 }
 import ./terms { Stamp }
 import ./samples { drinks, granting, item_of, scope_of }
 
 test "a release shows just what it takes of what the contract holds" with scenarios {
-  with_brewer((club, _, contract) => {
+  with_drinks_contract((club, _, contract) => {
     author = if each(true, false) { club.sales } else { club.lawyer }
     entered = agree(author, contract, [drinks("/water", 2027, 2028), drinks("/water", 2028, 2040)])
     expect entered.status() == 201
@@ -22,7 +23,7 @@ test "a release shows just what it takes of what the contract holds" with scenar
 
 test "only the lawyer ends a contract for cause, which takes everything from a season on"
     with scenarios {
-  with_brewer((club, _, contract) => {
+  with_drinks_contract((club, _, contract) => {
     expect end_for_cause(club.sales, contract, 2028).status() == 403
     (first, scopes): (Season, List<Scope>) = each((2028, [drinks("", 2028, 2030)]), (2033, []))
     entered = end_for_cause(club.lawyer, contract, first)
@@ -33,7 +34,7 @@ test "only the lawyer ends a contract for cause, which takes everything from a s
 
 test "a release needs something to take, from a signed contract that has no open release"
     with scenarios {
-  with_brewer((club, _, contract) => {
+  with_drinks_contract((club, _, contract) => {
     for reply in [
       agree(club.sales, contract, [scope_of("/banks")], [scope_of("/banks")]),
       agree(club.sales, contract, [drinks("", 2031, 2033)]),
@@ -56,7 +57,7 @@ test "a release needs something to take, from a signed contract that has no open
 
 test "a release has a reason of 1 to 1,000 characters, and just the fields of its kind"
     with scenarios {
-  with_brewer((club, _, contract) => {
+  with_drinks_contract((club, _, contract) => {
     scopes = json.encode([drinks("/water")])
     for (reason, fields, status) in [
       ("", `"kind":"for_cause","from_season":2027`, 400),
@@ -73,7 +74,7 @@ test "a release has a reason of 1 to 1,000 characters, and just the fields of it
 }
 
 test "the club sees who would gain, in the order of entry" with scenarios {
-  with_brewer((club, _, contract) => {
+  with_drinks_contract((club, _, contract) => {
     water = item_of(drinks("/water", 2028, 2028), exclusive: false)
     gainers = [
       club.submit("rival", [item_of(scope_of("/banks")), water]),
@@ -95,10 +96,10 @@ test "the club sees who would gain, in the order of entry" with scenarios {
 
 test "a sponsor sees its own release with no trace of who gains, and nothing of another's"
     with scenarios {
-  with_brewer((club, brewer, contract) => {
-    cola = add_cola(club)
+  with_drinks_contract((club, brewer, contract) => {
+    cola = add_cola_with_banks(club)
     draft = club.enter("rival", [item_of(drinks("/water", 2028, 2028))])
-    release = path_of(agree(club.sales, contract, [drinks("/water")]))
+    release = release_path(agree(club.sales, contract, [drinks("/water")]))
     expect club.lawyer.get(release).json_at("open_deals") == json.encode([id_of(draft)])
     for seen in [brewer.get(release), brewer.get("/releases"), brewer.get("/releases?stage=open")] {
       expect seen.contains("Sold its springs")
@@ -126,7 +127,7 @@ test "a sponsor sees its own release with no trace of who gains, and nothing of 
 }
 
 test "releases are listed newest first, in pages" with scenarios {
-  with_brewer((club, brewer, _) => {
+  with_drinks_contract((club, brewer, _) => {
     ids = ["brewer", "rival", "brewer"].map(sponsor => {
       contract = club.submit(sponsor, [item_of(scope_of("/banks"), exclusive: false)])
       club.sign(contract)
@@ -151,8 +152,8 @@ test "releases are listed newest first, in pages" with scenarios {
 }
 
 test "only the sponsor's own answer is consent, and it answers once" with scenarios {
-  with_brewer((club, brewer, contract) => {
-    release = path_of(agree(club.sales, contract, [drinks("/water")]))
+  with_drinks_contract((club, brewer, contract) => {
+    release = release_path(agree(club.sales, contract, [drinks("/water")]))
     move_clock(day * 6)
     wait(10s)
     expect club.sales.get(release).text_at("waiting_for") == "sponsor"
@@ -168,7 +169,7 @@ test "only the sponsor's own answer is consent, and it answers once" with scenar
 }
 
 test "a release that's dropped is closed for good, and makes way for another" with scenarios {
-  with_brewer((club, brewer, contract) => {
+  with_drinks_contract((club, brewer, contract) => {
     steps = [
       (brewer, "refuse", "refused", "brewer"),
       (club.lawyer, "reject", "rejected", "lia"),
@@ -178,7 +179,7 @@ test "a release that's dropped is closed for good, and makes way for another" wi
 
     holds = club.sales.get(contract).json_at("holds")
     for (person, step, stage, name) in steps {
-      release = path_of(agree(club.lawyer, contract, [drinks("/water")]))
+      release = release_path(agree(club.lawyer, contract, [drinks("/water")]))
       closed = person.post("{release}/{step}", "")
       expect (closed.text_at("stage"), closed.text_at("closed.by")) == (stage, name)
       expect not closed.contains("waiting_for") and not closed.contains("open_deals")
@@ -195,8 +196,8 @@ test "a release that's dropped is closed for good, and makes way for another" wi
 }
 
 test "neither the sponsor nor sales has a say in a release for cause" with scenarios {
-  with_brewer((club, brewer, contract) => {
-    release = path_of(end_for_cause(club.lawyer, contract, 2028))
+  with_drinks_contract((club, brewer, contract) => {
+    release = release_path(end_for_cause(club.lawyer, contract, 2028))
     expect brewer.get(release).text_at("reason") == "Stopped paying"
     for step in ["consent", "refuse"] {
       expect refusal(brewer.post("{release}/{step}", "")) == "waiting_for_lawyer"
@@ -208,10 +209,10 @@ test "neither the sponsor nor sales has a say in a release for cause" with scena
 }
 
 test "a release that only lacks the board's approval takes nothing if it's dropped" with scenarios {
-  with_brewer((club, brewer, contract) => {
+  with_drinks_contract((club, brewer, contract) => {
     holds = holds_of(club, contract)
     for (person, step) in [(club.board, "reject"), (club.sales, "withdraw")] {
-      release = path_of(agree(club.sales, contract, [drinks("/beer")]))
+      release = release_path(agree(club.sales, contract, [drinks("/beer")]))
       _ = brewer.post("{release}/consent", "")
       expect club.lawyer.post("{release}/approve", "").text_at("waiting_for") == "board"
       expect refusal(club.lawyer.post("{release}/approve", "")) == "waiting_for_board"
@@ -225,10 +226,10 @@ test "a release that only lacks the board's approval takes nothing if it's dropp
 }
 
 test "a release that's in effect shows who took each step, and can't be undone" with scenarios {
-  with_brewer((club, brewer, contract) => {
+  with_drinks_contract((club, brewer, contract) => {
     entered = agree(club.sales, contract, [drinks("/beer")])
     put_into_effect(club, brewer, entered)
-    release = path_of(entered)
+    release = release_path(entered)
     steps = ["entered", "consent", "approvals.lawyer", "approvals.board"]
     stamps = steps.map(step => json.decode<Stamp>(brewer.get(release).json_at(step)))
     expect stamps.map(stamp => copy stamp.by) == ["sara", "brewer", "lia", "beto"]
@@ -246,7 +247,7 @@ test "a release that's in effect shows who took each step, and can't be undone" 
 }
 
 test "of two releases that are entered together, one is refused" with scenarios {
-  with_brewer((club, _, contract) => {
+  with_drinks_contract((club, _, contract) => {
     delays = [each_delay(), each_delay()]
     (agreed, for_cause) = simulate(
       only: [],
@@ -263,8 +264,8 @@ test "of two releases that are entered together, one is refused" with scenarios 
 
 test "when the last approval, a rejection and a withdrawal come together, just one counts"
     with scenarios {
-  with_brewer((club, brewer, contract) => {
-    release = path_of(agree(club.sales, contract, [drinks("")]))
+  with_drinks_contract((club, brewer, contract) => {
+    release = release_path(agree(club.sales, contract, [drinks("")]))
     _ = brewer.post("{release}/consent", "")
     _ = club.lawyer.post("{release}/approve", "")
     steps = [(club.board, "approve"), (club.lawyer, "reject"), (club.sales, "withdraw")]

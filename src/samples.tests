@@ -1,4 +1,5 @@
 // Short ways to write terms in tests.
+import ./deal { Deal }
 import ./names { SponsorId }
 import ./scope { Scope, Season, Seasons }
 import ./terms { Contract, Days, Item, Price, Priority, RightToMatch, Stamp }
@@ -68,3 +69,17 @@ pub fn contract_of(sponsor: SponsorId, items: List<Item>) -> Contract {
 }
 
 pub fn stamp_of(by: Str) -> Stamp { Stamp { by, at: Moment.epoch() } }
+
+// Sara has entered and submitted it.
+pub fn submitted(sponsor: SponsorId, items: List<Item>) -> Deal {
+  var deal = Deal(sponsor, items, stamp_of("sara"))
+  deal.submit([])
+  deal
+}
+
+// Gives its first version both approvals, without looking at any contracts.
+pub fn approved(take deal: Deal) -> Deal {
+  deal.approve_as_lawyer(1, [], stamp_of("lia"))
+  deal.approve_as_board(1, [], stamp_of("beto"))
+  deal
+}

@@ -1,6 +1,8 @@
 import server/scenarios { TestClient, becomes_true, day, kill, move_clock, start, wait }
-import ./club { Club, answer, has_turn, matched_deal, new_sponsor, open_club, with_server }
-import ./offer_scenes { add_cola, first_contract, items_shown, sold_to_others, with_brewer }
+import ./club {
+  Club, answer, first_contract, has_turn, matched_deal, new_sponsor, open_club, with_server,
+}
+import ./offer_scenes { add_cola_with_caps, items_shown, sold_to_others, with_drinks_matcher }
 import ./release_scenes { agree, end_for_cause, put_into_effect }
 import ./samples { banks, beer_in, drinks, granting, item_of, matchable, scope_of, water_in }
 import ./terms { Reais }
@@ -25,7 +27,7 @@ fn sign(club: Club, deal: Str) -> Moment {
 }
 
 test "a declined deal is listed once it's signed, without its buyer" with scenarios {
-  with_brewer((club, brewer, _) => {
+  with_drinks_matcher((club, brewer, _) => {
     deal = club.submit("rival", [beer_in(2028)])
     expect brewer.get("/sold-offers").body == `{"sold":[]}`
     offered = brewer.get("/offers").json_at("offers.0.items")
@@ -44,7 +46,7 @@ test "a declined deal is listed once it's signed, without its buyer" with scenar
 }
 
 test "a deal that was raised after the pass shows its final price" with scenarios {
-  with_brewer((club, brewer, _) => {
+  with_drinks_matcher((club, brewer, _) => {
     deal = club.submit("rival", [beer_in(2028, 1000)])
     passed_at = decline(club, brewer, deal)
     _ = club.revise(deal, [beer_in(2028, 1200)])
@@ -55,7 +57,7 @@ test "a deal that was raised after the pass shows its final price" with scenario
 }
 
 test "a deal that was lowered is listed once, with the second pass" with scenarios {
-  with_brewer((club, brewer, _) => {
+  with_drinks_matcher((club, brewer, _) => {
     deal = club.submit("rival", [beer_in(2028, 1000)])
     _ = decline(club, brewer, deal)
     _ = club.revise(deal, [beer_in(2028, 800)])
@@ -67,7 +69,7 @@ test "a deal that was lowered is listed once, with the second pass" with scenari
 }
 
 test "silence is a pass at the deadline, and the price adds up the items" with scenarios {
-  with_brewer((club, brewer, _) => {
+  with_drinks_matcher((club, brewer, _) => {
     items: List<Item> = [beer_in(2028, 600.50), water_in(2028, 400)]
     deal = club.submit("rival", items)
     passed_at = time_in(club, deal, "round.turn.deadline")
@@ -80,8 +82,8 @@ test "silence is a pass at the deadline, and the price adds up the items" with s
 }
 
 test "a match by a sponsor behind is listed once it's signed" with scenarios {
-  with_brewer((club, brewer, rival) => {
-    cola = add_cola(club)
+  with_drinks_matcher((club, brewer, rival) => {
+    cola = add_cola_with_caps(club)
     bid = club.submit("rival", [beer_in(2028)])
     passed_at = decline(club, brewer, bid)
     _ = answer(cola, "match")
@@ -97,7 +99,7 @@ test "a match by a sponsor behind is listed once it's signed" with scenarios {
 
 test "the latest signed is first, and the list outlasts the buyer's release and a restart"
     with scenarios {
-  with_brewer((club, brewer, rival) => {
+  with_drinks_matcher((club, brewer, rival) => {
     deals = [Season(2028), 2029, 2030, 2031].map(season => club.submit("rival", [beer_in(season)]))
     for deal in deals { _ = decline(club, brewer, deal) }
     expect club.sales.post("{deals[0]}/withdraw", "").status() == 200
@@ -115,7 +117,7 @@ test "the latest signed is first, and the list outlasts the buyer's release and 
 }
 
 test "an item that the sponsor can't match is in neither the items nor the price" with scenarios {
-  with_brewer((club, brewer, _) => {
+  with_drinks_matcher((club, brewer, _) => {
     deal = club.submit("rival", [banks(), beer_in(2028), beer_in(2034, 7000)])
     passed_at = decline(club, brewer, deal)
     signed_at = sign(club, deal)
@@ -125,8 +127,8 @@ test "an item that the sponsor can't match is in neither the items nor the price
 }
 
 test "a sponsor that lost its right after it passed doesn't learn the final price" with scenarios {
-  with_brewer((club, brewer, _) => {
-    cola = add_cola(club)
+  with_drinks_matcher((club, brewer, _) => {
+    cola = add_cola_with_caps(club)
     deal = club.submit("rival", [beer_in(2028, 1000)])
     for sponsor in [brewer, cola] { _ = decline(club, sponsor, deal) }
     put_into_effect(club, brewer, end_for_cause(club.lawyer, first_contract(brewer), 2028))
@@ -138,7 +140,7 @@ test "a sponsor that lost its right after it passed doesn't learn the final pric
 
 test "an item is shown just if one of the sponsor's rights took it in whole when it was signed"
     with scenarios {
-  with_brewer((club, brewer, _) => {
+  with_drinks_matcher((club, brewer, _) => {
     deal = club.submit("rival", [beer_in(2028, 1000), water_in(2028, 400)])
     passed_at = decline(club, brewer, deal)
     lost = each(drinks("/water"), scope_of("/drinks/water", "/br/sp"))
@@ -162,7 +164,7 @@ test "an item is shown just if one of the sponsor's rights took it in whole when
 }
 
 test "an entry outlasts the loss of one season, of all of them, and a restart" with scenarios {
-  with_brewer((club, brewer, _) => {
+  with_drinks_matcher((club, brewer, _) => {
     items: List<Item> = [item_of(drinks("/beer", 2028, 2033))]
     deal = club.submit("rival", items)
     passed_at = decline(club, brewer, deal)
@@ -180,7 +182,7 @@ test "an entry outlasts the loss of one season, of all of them, and a restart" w
 
 test "an item that was signed after the right was lost stays hidden, even with a new right"
     with scenarios {
-  with_brewer((club, brewer, _) => {
+  with_drinks_matcher((club, brewer, _) => {
     deal = club.submit("rival", [beer_in(2028, 1000), water_in(2028, 1000)])
     passed_at = decline(club, brewer, deal)
     put_into_effect(club, brewer, agree(club.sales, first_contract(brewer), [], [drinks("/beer")]))
@@ -201,8 +203,8 @@ test "an item that was signed after the right was lost stays hidden, even with a
 }
 
 test "a pass that a revision cancelled doesn't count" with scenarios {
-  with_brewer((club, brewer, _) => {
-    cola = add_cola(club)
+  with_drinks_matcher((club, brewer, _) => {
+    cola = add_cola_with_caps(club)
     (moved, lowered) =
       (club.submit("rival", [water_in(2028)]), club.submit("rival", [beer_in(2028, 1000)]))
     for deal in [moved, lowered] {
@@ -257,8 +259,8 @@ test "with two turns on a deal, the later pass counts, and follows its item into
 }
 
 test "a deal isn't listed if a match took all that the sponsor passed on" with scenarios {
-  with_brewer((club, brewer, _) => {
-    cola = add_cola(club)
+  with_drinks_matcher((club, brewer, _) => {
+    cola = add_cola_with_caps(club)
     bid = club.submit("rival", [beer_in(2028), banks()])
     _ = decline(club, brewer, bid)
     _ = answer(cola, "match")
@@ -285,7 +287,7 @@ test "an item that the sponsor wasn't asked about isn't shown, even within its r
 
 test "an item shows the whole right to match that it was signed with, as its offer did"
     with scenarios {
-  with_brewer((club, brewer, rival) => {
+  with_drinks_matcher((club, brewer, rival) => {
     item = granting(drinks("/beer", 2028, 2028), scope_of("/"), 2)
     deal = club.submit("rival", [item])
     _ = decline(club, brewer, deal)

@@ -6,7 +6,7 @@ import ./scope { Scope }
 import ./terms { Item }
 
 // Runs a scene in which the brewer holds beer in Brazil. It gets the club, the brewer and cola.
-fn with_brewer(scene: fn(Club, TestClient, TestClient)) {
+fn with_beer_sold_in_brazil(scene: fn(Club, TestClient, TestClient)) {
   with_server(() => {
     club = open_club()
     (brewer, cola) = (new_sponsor(club.admin, "brewer"), new_sponsor(club.admin, "cola"))
@@ -16,7 +16,7 @@ fn with_brewer(scene: fn(Club, TestClient, TestClient)) {
 }
 
 test "a deal goes ahead only once the whole overlap is waived" with scenarios {
-  with_brewer((club, brewer, _) => {
+  with_beer_sold_in_brazil((club, brewer, _) => {
     deal = club.submit("cola", [item_of(scope_of("/drinks"))])
     expect brewer.get("/waiver-requests").json_at("requests.0.overlap")
       == json.encode([scope_of("/drinks/beer", "/br")])
@@ -36,7 +36,7 @@ test "a deal goes ahead only once the whole overlap is waived" with scenarios {
 }
 
 test "a waiver covers neither a wider version nor another deal" with scenarios {
-  with_brewer((club, brewer, _) => {
+  with_beer_sold_in_brazil((club, brewer, _) => {
     deal = club.submit("cola", [item_of(scope_of("/drinks", team: "/women"))])
     other = club.submit("cola", [item_of(scope_of("/drinks", team: "/women"))])
     _ = send_waiver(brewer, deal, [scope_of("/")])
@@ -49,7 +49,7 @@ test "a waiver covers neither a wider version nor another deal" with scenarios {
 }
 
 test "after a waiver both sponsors hold the right, so a third needs both" with scenarios {
-  with_brewer((club, brewer, cola) => {
+  with_beer_sold_in_brazil((club, brewer, cola) => {
     shared_deal = club.submit("cola", [item_of(scope_of("/drinks"))])
     _ = send_waiver(brewer, shared_deal, [scope_of("/")])
     club.sign(shared_deal)
@@ -64,7 +64,7 @@ test "after a waiver both sponsors hold the right, so a third needs both" with s
 }
 
 test "nobody else can waive, and a draft isn't shown" with scenarios {
-  with_brewer((club, brewer, cola) => {
+  with_beer_sold_in_brazil((club, brewer, cola) => {
     deal = club.enter("cola", [item_of(scope_of("/drinks"))])
     expect brewer.get("/waiver-requests").int_at("requests.size") == 0
     expect send_waiver(brewer, deal, [scope_of("/")]).status() == 404
@@ -78,7 +78,7 @@ test "nobody else can waive, and a draft isn't shown" with scenarios {
 }
 
 test "a waiver doesn't cover an exclusive right that its sponsor buys afterward" with scenarios {
-  with_brewer((club, brewer, _) => {
+  with_beer_sold_in_brazil((club, brewer, _) => {
     water = scope_of("/drinks/water")
     club.sign(club.submit("brewer", [item_of(water, exclusive: false)]))
     deal = club.submit("cola", [item_of(water)])
@@ -94,7 +94,7 @@ test "a waiver doesn't cover an exclusive right that its sponsor buys afterward"
 }
 
 test "a waiver request doesn't show the edges of a rival's right to match" with scenarios {
-  with_brewer((club, brewer, _) => {
+  with_beer_sold_in_brazil((club, brewer, _) => {
     edge = scope_of("/drinks/beer", "/br/sp", "/women", last: 2028)
     _ = club.new_matcher("rival", edge, 1)
     beer = scope_of("/drinks/beer", "/br")
@@ -110,7 +110,7 @@ test "a waiver request doesn't show the edges of a rival's right to match" with 
 }
 
 test "two short waivers can't blow a deal up" with scenarios {
-  with_brewer((club, brewer, _) => {
+  with_beer_sold_in_brazil((club, brewer, _) => {
     deal = club.submit("cola", [item_of(scope_of("/drinks"))])
     repetitive = scope_of("/drinks/beer", "/br" + " -/br/sp".repeat(50))
     expect send_waiver(brewer, deal, [repetitive]).status() == 200
