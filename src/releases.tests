@@ -1,4 +1,5 @@
-// Entering, deciding and seeing a release. What one does to the deals is in released.tests.
+// Entering, deciding and seeing a release. What one does to the deals is in
+// release_effects.tests.
 import json
 import tasks
 import server/scenarios { TestClient, day, move_clock, wait }
