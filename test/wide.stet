@@ -1,30 +1,14 @@
 // Runs the built server with overlaps that would take far too much to write out.
-import exec
 import json { Json }
 import random
-import settings
 import web
-import ./driver { Deal, Staff, enter, fetch, hire, item, log_in, send, start, waive }
+import ./driver { Club, Deal, WaiverRequest, fetch, open_club, send, start, stop, waive }
+import ./sample_terms { Item, Scope, everything, scope }
 
-data Branch { within: Text, except: List<Text> = [] }
-data Seasons { first: Int, last: Int }
-data Scope is Json { category: Branch, territory: Branch, team: Branch, seasons: Seasons }
-data Request { id: Text, overlap: List<Scope>, too_detailed: Bool = false }
-data Requests is Json { requests: List<Request> }
+data Requests is Json { requests: List<WaiverRequest> }
 
 // There are this many categories, territories and teams.
 const paths = 500
-
-fn scope(category: Str, territory: Str, team: Str, first: Int, last: Int) -> Scope {
-  Scope {
-    category: Branch { within: category },
-    territory: Branch { within: territory },
-    team: Branch { within: team },
-    seasons: Seasons { first, last },
-  }
-}
-
-fn everything(first: Int, last: Int) -> Scope { scope("/", "/", "/", first, last) }
 
 // Returns a scope for each of the first so many categories, territories and teams, with `/` for the
 // other two. Path n's seasons start n % `starts` after `year`.
@@ -57,15 +41,9 @@ fn drawn(edit rng: random.Rng, year: Int) -> List<Scope> {
   crossing(shapes[rng.below(shapes.size)], year, starts: 1 + 9 * rng.below(2), length: 4)
 }
 
-fn written(scopes: [Scope]) -> List<Text> { scopes.map(it => json.encode(it)) }
+fn exclusively(scopes: List<Scope>) -> List<Item> { [Item { scopes }] }
 
-fn submit(staff: Staff, sponsor: Str, scopes: [Scope]) -> Text {
-  id = enter(staff.sales, sponsor, [item(written(scopes))]).id
-  _ = send(staff.sales, "/deals/{id}/submit")
-  id
-}
-
-fn requests_of(holder: web.Client, limit: Duration = 5s) -> List<Request> {
+fn requests_of(holder: web.Client, limit: Duration = 5s) -> List<WaiverRequest> {
   began = Clock.monotonic()
   requests = fetch(holder, "/waiver-requests").parse_json<Requests>().requests
   if Clock.monotonic() - began > limit { panic("the list took too long") }
@@ -75,7 +53,7 @@ fn requests_of(holder: web.Client, limit: Duration = 5s) -> List<Request> {
 // Cola wants one spot of what the holder has from `year` on, and the rival's deal `id` wants far
 // more.
 fn waive_and_sign(
-  staff: Staff,
+  club: Club,
   holder: web.Client,
   id: Str,
   year: Int,
@@ -83,94 +61,77 @@ fn waive_and_sign(
   limit: Duration = 5s,
 ) {
   spot = scope("/p0", "/p0", "/p0", year, year)
-  small = Request { id: submit(staff, "cola", [spot]), overlap: [spot] }
+  small = WaiverRequest { id: club.submit("cola", exclusively([spot])), overlap: [spot] }
   [wide, other] = requests_of(holder, limit) else panic("a request is missing")
   if other != small { panic("the small request isn't exact") }
   if wide.id != id or wide.too_detailed != wide.overlap.is_empty() {
     panic("the wide request is neither written out nor marked")
   }
 
-  left = waive(holder, id, written([everything(year, last_year)]))
+  left = waive(holder, id, [everything(year, last_year)])
   if not left.is_empty() or requests_of(holder) != [small] {
     panic("the wide request is still there")
   }
 
-  if fetch(staff.sales, "/deals/{id}").parse_json<Deal>().waiting_for != "lawyer" {
+  if fetch(club.sales, "/deals/{id}").parse_json<Deal>().waiting_for != "lawyer" {
     panic("the deal is still held up")
   }
 
-  staff.sign_submitted(id)
-  _ = send(staff.sales, "/deals/{small.id}/withdraw")
+  club.sign(id)
+  _ = send(club.sales, "/deals/{small.id}/withdraw")
 }
 
 // However many wide deals come first, an overlap that takes a good part of a second is written out.
-fn hide_nothing(staff: Staff, holder: web.Client, year: Int) {
-  staff.sign_submitted(submit(staff, "holder", crossing([166; 3], year, starts: 10, length: 4)))
-  staff.sign_submitted(submit(staff, "holder", crossing([50; 3], year + 20, starts: 1, length: 1)))
-  wide = List.filled_by(30, _ => submit(staff, "rival", [everything(year, year + 12)]))
-  last = submit(staff, "cola", [everything(year + 20, year + 20)])
+fn hide_nothing(club: Club, holder: web.Client, year: Int) {
+  club.sign(club.submit("holder", exclusively(crossing([166; 3], year, starts: 10, length: 4))))
+  club.sign(club.submit("holder", exclusively(crossing([50; 3], year + 20, starts: 1, length: 1))))
+  wide = List.filled_by(30, _ => club.submit("rival", exclusively([everything(year, year + 12)])))
+  last = club.submit("cola", exclusively([everything(year + 20, year + 20)]))
   requests = requests_of(holder)
   if requests.map(it => copy it.id) != wide + [last] { panic("a request is missing") }
   if requests.last()?.overlap.size != 150 { panic("an overlap that's within reach isn't shown") }
 }
 
 // A shared deal runs into the holder's exclusive rights, and takes in one of its shared rights too.
-fn waive_around_shared_right(staff: Staff, holder: web.Client, year: Int) {
-  wanted = shared_item(crossing([0, paths, 0], year, starts: 1, length: 1))
-  id = enter(staff.sales, "rival", [wanted]).id
-  _ = send(staff.sales, "/deals/{id}/submit")
-  staff.sign(enter(staff.sales, "holder", [shared_item([scope("/p0", "/", "/p0", year, year)])]).id)
+fn waive_around_shared_right(club: Club, holder: web.Client, year: Int) {
+  wanted = Item { scopes: crossing([0, paths, 0], year, starts: 1, length: 1), exclusive: false }
+  id = club.submit("rival", [wanted])
+  shared_right = Item { scopes: [scope("/p0", "/", "/p0", year, year)], exclusive: false }
+  club.sign(club.submit("holder", [shared_right]))
   held = crossing([paths, 0, 0], year, starts: 1, length: 1)
-  staff.sign_submitted(submit(staff, "holder", held))
-  waive_and_sign(staff, holder, id, year, year, limit: 10s)
-}
-
-fn shared_item(scopes: [Scope]) -> Text {
-  item(written(scopes)).replace(`"exclusive":true`, `"exclusive":false`)
+  club.sign(club.submit("holder", exclusively(held)))
+  waive_and_sign(club, holder, id, year, year, limit: 10s)
 }
 
 fn main() {
-  url = settings.url("URL") else panic("URL isn't set")
   server = start()
-  admin = log_in(url, "admin")
-  staff = Staff {
-    sales: hire(url, admin, "sales"),
-    lawyer: hire(url, admin, "lawyer"),
-    board: hire(url, admin, "board"),
-  }
-
-  for id in ["holder", "cola", "rival"] {
-    _ = send(staff.sales, "/sponsors", json.object().put("id", id).put("name", id).finish())
-  }
-
+  club = open_club()
+  holder = club.new_sponsor("holder")
+  for id in ["cola", "rival"] { _ = club.new_sponsor(id) }
   for kind in ["category", "territory", "team"] {
-    for n in 0..paths {
-      entry = json.object().put("kind", kind).put("path", "/p{n}").put("name", "Path")
-      _ = send(staff.lawyer, "/catalog", entry.finish())
-    }
+    for n in 0..paths { club.add_path(kind, "/p{n}") }
   }
 
   // Each part has seasons of its own, so that it starts afresh.
-  holder = hire(url, admin, "sponsor", "holder")
   for (year, starts, length) in [(2028, 1, 1), (2128, 10, 4)] {
     last_year = year + starts + length - 2
-    staff.sign_submitted(submit(staff, "holder", crossing([166; 3], year, starts, length)))
-    id = submit(staff, "rival", [everything(year, last_year)])
-    waive_and_sign(staff, holder, id, year, last_year)
+    club.sign(club.submit("holder", exclusively(crossing([166; 3], year, starts, length))))
+    id = club.submit("rival", exclusively([everything(year, last_year)]))
+    waive_and_sign(club, holder, id, year, last_year)
   }
 
   // The deal comes before the contract, since the club couldn't be shown every such clearance.
   var rng = random.new(1)
   for year in 2200..2360 by 20 {
-    id = submit(staff, "rival", drawn(edit rng, year))
-    staff.sign_submitted(submit(staff, "holder", drawn(edit rng, year)))
+    id = club.submit("rival", exclusively(drawn(edit rng, year)))
+    club.sign(club.submit("holder", exclusively(drawn(edit rng, year))))
 
     // The slowest takes under 2 s, but three times that in the build of a plain `stet test`.
-    waive_and_sign(staff, holder, id, year, year + 12, limit: 10s)
+    waive_and_sign(club, holder, id, year, year + 12, limit: 10s)
   }
 
-  waive_around_shared_right(staff, holder, 2400)
-  hide_nothing(staff, holder, 2500)
+  waive_around_shared_right(club, holder, 2400)
+  hide_nothing(club, holder, 2500)
 
-  if exec.stop(server, :term, 10s) is not :exited(0) { panic("the server didn't stop cleanly") }
+  stop(server)
 }
