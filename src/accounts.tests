@@ -143,3 +143,22 @@ test "the new admin can end a code that the removed one kept" with scenarios {
     expect accept(kept, "admin").status() == 403 and accept(fresh, "sara").status() == 204
   })
 }
+
+test "a removed admin's latest invitation still works, with its role" with scenarios {
+  with_server(() => {
+    first = logged_in("admin")
+    as_sales = first.post("/people", `{"name":"ana","role":"sales"}`)
+    as_board = first.post("/people", `{"name":"ana","role":"board"}`)
+    restart_as("admin2")
+    second = logged_in("admin2")
+    expect second.delete(person_path(second, "admin")).status() == 204
+
+    expect accept(as_sales, "ana").status() == 403 and accept(as_board, "ana").status() == 204
+    people = json.decode<People>(second.get("/people").body).people
+    expect people.filter(person => person.name == "ana").map(person => person.role) == [:board]
+    ana = logged_in("ana")
+    expect ana.get("/deals").status() == 200
+    expect ana.post("/logout", "").status() == 204
+    expect ana.get("/deals").status() == 401
+  })
+}

@@ -1,22 +1,13 @@
 // A sponsor whose pass was cancelled is asked again, even if the buyer has moved ahead of it.
 import json
 import server/scenarios { TestClient, kill, start }
-import ./club { Club, add_category, answer, first_contract, has_turn, matched_deal, refusal }
+import ./club { Club, answer, first_contract, has_turn, matched_deal, refusal }
 import ./deal { Deal }
-import ./offer_scenes { add_cola_with_caps, items_shown, with_drinks_matcher }
+import ./offer_scenes { add_cola_with_caps, buy_priority, items_shown, with_drinks_matcher }
 import ./release_scenes { end_for_cause, put_into_effect }
 import ./rounds { Right, Turn }
-import ./samples { beer_in, contract_of, drinks, granting, item_of, matchable, scope_of, stamp_of }
+import ./samples { beer_in, contract_of, drinks, item_of, matchable, scope_of, stamp_of }
 import ./terms { Item, Price, Priority, Stamp }
-
-// The rival buys the right to match beer, behind the brewer and ahead of cola.
-fn buy_priority(club: Club, cola: TestClient) {
-  add_category(club, "/cars")
-  cars =
-    club.submit("rival", [Item { ..granting(scope_of("/cars"), drinks("/beer"), 1), price: 1 }])
-  expect club.outranked_by(cars).map(entry => copy entry.contract) == [first_contract(cola)]
-  club.sign(cars)
-}
 
 // Runs a scene in which the brewer and cola declined the rival's beer, the rival moved ahead of
 // cola, and the brewer has declined a lower price. It gets the brewer, cola, the rival and the
@@ -89,6 +80,20 @@ test "a sponsor that the bidder's place kept out gets its turn on a match from b
     expect not has_turn(between) and answer(cola, "match").status() == 204
     for sponsor in [rival, between] { expect answer(sponsor, "decline").status() == 204 }
     club.sign(matched_deal(club, deal))
+  })
+}
+
+test "a sponsor behind the buyer is asked again only about what overlaps its cancelled pass"
+    with scenarios {
+  with_drinks_matcher((club, brewer, _) => {
+    cola = add_cola_with_caps(club)
+    deal = club.submit("rival", [beer_in(2028)])
+    for sponsor in [brewer, cola] { _ = answer(sponsor, "decline") }
+    buy_priority(club, cola)
+    expect club.revise(deal, [beer_in(2029)]).json_at("clearance.to_be_asked") == `["brewer"]`
+    expect club.revise(deal, [item_of(drinks("/beer", 2028, 2029))])
+        .json_at("clearance.to_be_asked")
+      == `["brewer","cola"]`
   })
 }
 

@@ -168,3 +168,16 @@ test "a deal that an earlier version signed is shown by today's rights" {
   expect sold.offer_of(earlier, "rival", rights)?.items == [beer()]
   expect sold.offer_of(earlier, "rival", []) is none
 }
+
+// The steps decide which overlaps are too detailed, so a change in them is a change of behavior.
+test "writing out an overlap takes a fixed number of steps" {
+  held = Item { scopes: crossing()[..30] + full_of_holes(3), exclusive: true, price: 1 }
+  contracts = [contract_of("rival", [held])]
+  wanted: List<Scope> = [scope_of("/ -/p1 -/c0/a", "/ -/p2 -/t1-1"), scope_of("/c0/a", last: 2028)]
+  var deal = submitted("brewer", [Item { scopes: wanted, exclusive: true, price: 1 }])
+  var first = Effort(1_000_000_000), second = Effort(1_000_000_000)
+  _ = deal.waiver_needed("rival", contracts, edit first)
+  _ = deal.waive("rival", [scope_of("/c2"), scope_of("/p3", "/ -/p4")], contracts, stamp_of("rui"))
+  _ = deal.waiver_needed("rival", contracts, edit second)
+  expect (first.spent, second.spent) == (5_077_528, 4_884_582)
+}

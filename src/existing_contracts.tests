@@ -1,8 +1,9 @@
 // The contracts from before the service, which the lawyer records.
+import time
 import server/scenarios
 import ./club { answer, has_turn, matched_deal, new_sponsor, open_club, record, with_server }
-import ./offer_scenes { with_two_matchers }
-import ./samples { banks, beer, matchable, scope_of, water }
+import ./offer_scenes { sold_to_others, with_drinks_matcher, with_two_matchers }
+import ./samples { banks, beer, beer_in, matchable, scope_of, water }
 import ./terms { Item }
 
 test "a contract from before the service has no round, and ranks by its own date" with scenarios {
@@ -26,6 +27,16 @@ test "a contract from before the service has no round, and ranks by its own date
 
     _ = club.submit("bidder", [beer()])
     expect has_turn(veteran) and not has_turn(brewer)
+  })
+}
+
+test "an existing contract that's dated today has no round, and is no sold offer" with scenarios {
+  with_drinks_matcher((club, brewer, _) => {
+    today = "{time.date(Clock.now())}"
+    contract = "/deals/{record(club.lawyer, "rival", beer_in(2028), today).text_at("id")}"
+    expect not has_turn(brewer)
+    club.sign(contract)
+    expect sold_to_others(brewer).is_empty()
   })
 }
 

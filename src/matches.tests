@@ -6,7 +6,8 @@ import ./club {
   Club, after, answer, each_delay, id_of, matched_deal, new_sponsor, open_club, record, refusal,
   turn_of, with_server,
 }
-import ./samples { beer, item_of, scope_of }
+import ./offer_scenes { add_cola_with_caps, buy_priority, with_drinks_matcher }
+import ./samples { beer, beer_in, drinks, item_of, scope_of }
 import ./terms { Item, Price }
 
 // Runs a scene in which the brewer may match beer, at priority 2.
@@ -90,6 +91,25 @@ test "a match may be divided while it waits for a split, but not repriced" with 
     expect club.sales.get(matched).json_at("items") == json.encode([rest])
     expect refusal(club.sales.post("{matched}/withdraw", "")) == "binding_match"
     for deal in [matched_deal(club, matched), matched] { club.sign(deal) }
+  })
+}
+
+test "a part of a divided match may be free, and the sponsor ahead is asked about both parts"
+    with scenarios {
+  with_drinks_matcher((club, brewer, _) => {
+    cola = add_cola_with_caps(club)
+    bid = club.submit("rival", [item_of(drinks("", 2028, 2028))])
+    _ = answer(brewer, "decline")
+    _ = answer(cola, "match")
+    buy_priority(club, cola)
+    matched = matched_deal(club, bid)
+    expect club.waiting_for(matched) == "split"
+
+    parts: List<Item> = [beer_in(2028, 0), item_of(drinks(" -/drinks/beer", 2028, 2028))]
+    expect club.revise(matched, parts).status() == 200
+    offers = brewer.get("/offers")
+    expect offers.int_at("offers.size") == 1
+      and offers.json_at("offers.0.items") == json.encode(parts)
   })
 }
 

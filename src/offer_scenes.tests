@@ -1,7 +1,7 @@
 // Helpers for the scenes in which the brewer, and perhaps cola, may match another's offers.
 import json
 import server/scenarios { TestClient }
-import ./club { Club, add_category, new_sponsor, open_club, with_server }
+import ./club { Club, add_category, first_contract, new_sponsor, open_club, with_server }
 import ./samples { drinks, granting, scope_of }
 import ./sold { SoldOffer }
 import ./terms { Days, Item, Priority }
@@ -24,6 +24,15 @@ pub fn with_drinks_matcher(scene: fn(Club, TestClient, TestClient)) {
     club = open_club()
     scene(club, add_matcher(club, "brewer", "/pens", 1, 10), new_sponsor(club.admin, "rival"))
   })
+}
+
+// The rival buys the right to match beer, behind the brewer and ahead of cola.
+pub fn buy_priority(club: Club, cola: TestClient) {
+  add_category(club, "/cars")
+  cars =
+    club.submit("rival", [Item { ..granting(scope_of("/cars"), drinks("/beer"), 1), price: 1 }])
+  expect club.outranked_by(cars).map(entry => copy entry.contract) == [first_contract(cola)]
+  club.sign(cars)
 }
 
 // Runs a scene in which the brewer may match beer first, and cola may then match any drink.

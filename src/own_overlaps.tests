@@ -1,10 +1,10 @@
 // A sponsor and the club are warned when a deal has something that its buyer already has.
 import json
 import server/scenarios { TestClient }
-import ./club { Club, answer, matched_deal }
+import ./club { Club, add_category, answer, matched_deal }
 import ./offer_scenes { add_cola_with_caps, with_drinks_matcher }
 import ./release_scenes { agree, end_for_cause, put_into_effect }
-import ./samples { beer_in, drinks, item_of, water_in }
+import ./samples { beer_in, drinks, item_of, scope_of, water_in }
 import ./terms { Item, RightToMatch }
 
 // Returns each offer's `already_yours`.
@@ -63,6 +63,17 @@ test "the warnings go by what a signed contract still holds" with scenarios {
 
     put_into_effect(club, brewer, agree(club.sales, contract, beer_in(2028).scopes))
     expect already_yours(brewer) == [[], []] and own_overlaps(club, draft) == [contract]
+  })
+}
+
+test "own_overlaps goes by the order of entry, and not of signing" with scenarios {
+  with_drinks_matcher((club, _, _) => {
+    add_category(club, "/cars")
+    first = club.submit("rival", [item_of(scope_of("/cars", first: 2028, last: 2028))])
+    second = club.submit("rival", [item_of(scope_of("/cars", first: 2029, last: 2029))])
+    for deal in [second, first] { club.sign(deal) }
+    draft = club.enter("rival", [item_of(scope_of("/cars", last: 2033))])
+    expect own_overlaps(club, draft) == [first, second]
   })
 }
 

@@ -3,14 +3,16 @@ import json
 import tasks
 import server/scenarios { TestClient, day, kill, start, wait }
 import ./club {
-  after, answer, each_delay, has_turn, id_of, matched_deal, record, refusal, send_waiver, turn_of,
+  after, answer, each_delay, first_contract, has_turn, id_of, matched_deal, new_sponsor, record,
+  refusal, send_waiver, turn_of,
 }
 import ./holdings { Holding }
+import ./offer_scenes { with_drinks_matcher }
 import ./release_scenes {
   add_cola_with_banks, agree, end_for_cause, holds_of, release_path, put_into_effect, taken_by,
   with_drinks_contract,
 }
-import ./samples { drinks, granting, item_of, scope_of }
+import ./samples { beer_in, drinks, granting, item_of, scope_of }
 import ./terms { Item }
 import ./scope { Scope, Season }
 
@@ -142,6 +144,21 @@ test "a match that loses its place ahead goes to those behind, and still binds" 
       expect not has_turn(brewer)
       club.sign(matched_deal(club, matched))
     }
+  })
+}
+
+test "a match holds up other deals even after its sponsor is ended for cause" with scenarios {
+  with_drinks_matcher((club, brewer, _) => {
+    bid = club.submit("rival", [beer_in(2028)])
+    _ = answer(brewer, "match")
+    put_into_effect(club, brewer, end_for_cause(club.lawyer, first_contract(brewer), 2027))
+    _ = new_sponsor(club.admin, "cola")
+    deal = club.submit("cola", [beer_in(2028)])
+    club.approve_fully(deal)
+    expect refusal(club.sales.post("{deal}/sign", "")) == "held_by_match"
+
+    expect club.board.post("{matched_deal(club, bid)}/reject", `{"version":1}`).status() == 200
+    expect club.sales.post("{deal}/sign", "").text_at("stage") == "signed"
   })
 }
 

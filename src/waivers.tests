@@ -1,6 +1,7 @@
 import json
 import server/scenarios { TestClient }
 import ./club { Club, new_sponsor, open_club, send_waiver, with_server }
+import ./offer_scenes { with_drinks_matcher }
 import ./samples { item_of, scope_of }
 import ./scope { Scope }
 import ./terms { Item }
@@ -45,6 +46,17 @@ test "a waiver covers neither a wider version nor another deal" with scenarios {
     expect club.revise(deal, [item_of(scope_of("/drinks"))])
         .json_at("clearance.conflicts.0.unwaived")
       == json.encode([scope_of("/drinks/beer", "/br", "/ -/women")])
+  })
+}
+
+test "a waiver outlasts a revision that makes the deal exclusive" with scenarios {
+  with_drinks_matcher((club, brewer, _) => {
+    pens = scope_of("/pens", first: 2028, last: 2028)
+    deal = club.submit("rival", [item_of(pens, exclusive: false)])
+    expect send_waiver(brewer, deal, [pens]).status() == 200
+    expect club.revise(deal, [item_of(pens)]).text_at("waiting_for") == "lawyer"
+    expect brewer.get("/waiver-requests").int_at("requests.size") == 0
+    club.sign(deal)
   })
 }
 
