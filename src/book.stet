@@ -18,6 +18,7 @@ import ./scope { Scope, Spot, reaches }
 import ./sold { SoldOffer }
 import ./state { Person }
 import ./terms { Contract, Item }
+import ./waivers
 
 data DealIndexes {
   stage: store.Index<Text>,
@@ -471,13 +472,6 @@ fn explained(refusal: Refusal) -> error.Error {
     :closed => error.conflict("The deal is closed.", code: "closed")
     :stale_version =>
       error.conflict("The deal has changed since that version.", code: "stale_version")
-    :nothing_to_waive => error.conflict("Those scopes miss the overlap.", code: "nothing_to_waive")
-    :too_many_waivers =>
-      error.conflict("The deal has too many of your waivers.", code: "too_many_waivers")
-    :too_detailed => error.conflict(
-      "That divides the overlap too finely. Waive wider parts.",
-      code: "too_detailed",
-    )
     :too_late => error.conflict("The time to answer has run out.", code: "too_late")
     :signed_on_paper => error.conflict(
       "This is an existing contract. If the record is mistaken, the lawyer or the board rejects it.",

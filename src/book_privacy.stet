@@ -39,10 +39,11 @@ pub fn hides_other_deals(
 ) -> ProofOnly<Bool> fails nothing {
   claim result
 
-  spec is_asked = any spot: Spot { book.asks_waiver(id, delegate.sponsor, spot) }
+  spec is_asked = any spot: Spot { book.asks_waiver_at(id, delegate.sponsor, spot) }
   refusal = refusal_of(() => { _ = book.waive(delegate, id, scopes, now) })
-  (not_found, missed) = (error.not_found(), explained(:nothing_to_waive))
-  (too_many, too_detailed) = (explained(:too_many_waivers), explained(:too_detailed))
+  (not_found, missed) = (error.not_found(), explained_for_waiver(:nothing_to_waive))
+  (too_many, too_detailed) =
+    (explained_for_waiver(:too_many_waivers), explained_for_waiver(:too_detailed))
   proof_only(
     if is_asked {
       refusal is none

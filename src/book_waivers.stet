@@ -4,16 +4,12 @@ part of book
 // All that a sponsor learns of a deal that runs into its rights. `too_detailed` is true or absent.
 pub data WaiverRequest is Json { id: Text, overlap: List<Scope>, too_detailed: Bool? = none }
 
-// About one and a half seconds for a request, and two for a sponsor's whole list.
-const request_steps = 750_000_000
-const list_steps = 950_000_000
-
 pub fn Book.waiver_requests(self, delegate: Delegate) -> List<WaiverRequest> {
   claim every request in result { @is_request_to(request, delegate.sponsor) }
 
   claim every id: Text {
     every spot: Spot {
-      if @asks_waiver(id, delegate.sponsor, spot) {
+      if @asks_waiver_at(id, delegate.sponsor, spot) {
         any request in result { request.id == id }
       }
     }
@@ -23,15 +19,15 @@ pub fn Book.waiver_requests(self, delegate: Delegate) -> List<WaiverRequest> {
 
   // The simplest go first, so that a wide deal takes no steps from them.
   asking = @simplest_first(@asking_waiver_of(delegate.sponsor, contracts), contracts)
-  var requests = List<WaiverRequest>(), steps_left = list_steps
+  var requests = List<WaiverRequest>(), spent = 0
   for done, id in asking {
     invariant requests.size == done and every position, request in requests {
       request.id == asking[position] and @is_request_to(request, delegate.sponsor)
     }
 
-    var effort = Effort(min(request_steps, steps_left))
+    var effort = waivers.effort_for_request(spent)
     requests.push(@request_for(id, delegate.sponsor, contracts, edit effort))
-    steps_left -= effort.spent
+    spent += effort.spent
   }
 
   requests.sorted_by(request => request.id[..])
@@ -45,14 +41,18 @@ pub fn Book.waive(
   scopes: [Scope],
   now: Moment,
 ) -> WaiverRequest {
-  claim if not (any spot: Spot { (old self).asks_waiver(id, delegate.sponsor, spot) }) { fails }
+  claim if not (any spot: Spot { (old self).asks_waiver_at(id, delegate.sponsor, spot) }) { fails }
   claim if succeeds { result.id == id and @shows_overlap(result, delegate.sponsor) }
 
   var deal = error.found(@deals.get(id))
   contracts = @signed_contracts()
-  if not deal.asks_any_waiver(delegate.sponsor, contracts) { fail error.not_found() }
+  if deal.stage is not :submitted
+      or not waivers.is_anything_asked(deal.bid, delegate.sponsor, contracts) {
+    fail error.not_found()
+  }
+
   left = deal.waive(delegate.sponsor, scopes, contracts, delegate.stamp(now)) catch refusal {
-    fail explained(refusal)
+    fail explained_for_waiver(refusal)
   }
 
   @deals.put(id, deal)
@@ -60,7 +60,7 @@ pub fn Book.waive(
   proof rounds_stay_up_to_date(old self, self)
   prove every contract: Contract { contracts.has(contract) == @has_contract(contract) }
   prove every spot: Spot {
-    reaches(left, spot) == @asks_waiver(id, delegate.sponsor, spot)
+    reaches(left, spot) == @asks_waiver_at(id, delegate.sponsor, spot)
   }
 
   WaiverRequest { id, overlap: left }
@@ -72,13 +72,15 @@ pub fn Book.waive(
 fn Book.asking_waiver_of(self, holder: Str, contracts: [Contract]) -> List<Text> {
   proved require @are_contracts_of(contracts, holder)
   claim every id: Text {
-    result.has(id) == any spot: Spot { @asks_waiver(id, holder, spot) }
+    result.has(id) == any spot: Spot { @asks_waiver_at(id, holder, spot) }
   }
 
   prove every id: Text {
     every spot: Spot {
-      @asks_waiver(id, holder, spot)
-        == (@deals.row(id) is some(deal) and deal.asks_waiver(holder, contracts, spot))
+      @asks_waiver_at(id, holder, spot)
+        == (@deals.row(id) is some(deal)
+          and deal.stage is :submitted
+          and waivers.is_asked_at(deal.bid, holder, contracts, spot))
     }
   }
 
@@ -88,10 +90,10 @@ fn Book.asking_waiver_of(self, holder: Str, contracts: [Contract]) -> List<Text>
     invariant every other: Text {
       ids.has(other)
         == ((any row in submitted[..done] { row.0 == other })
-          and any spot: Spot { @asks_waiver(other, holder, spot) })
+          and any spot: Spot { @asks_waiver_at(other, holder, spot) })
     }
 
-    if deal.asks_any_waiver(holder, contracts) { ids.push(id) }
+    if waivers.is_anything_asked(deal.bid, holder, contracts) { ids.push(id) }
   }
 
   ids
@@ -119,10 +121,10 @@ fn Book.request_for(
 ) -> WaiverRequest {
   proved require @are_contracts_of(contracts, holder)
   claim result.id == id
-  claim if any spot: Spot { @asks_waiver(id, holder, spot) } { @is_request_to(result, holder) }
+  claim if any spot: Spot { @asks_waiver_at(id, holder, spot) } { @is_request_to(result, holder) }
 
   deal = @deals.get(id) else panic("it has just been seen")
-  overlap = deal.waiver_needed(holder, contracts, edit effort) catch _ {
+  overlap = waivers.request_to_show(deal.bid, holder, contracts, edit effort) catch _ {
     return WaiverRequest { id, overlap: [], too_detailed: true }
   }
 
@@ -136,21 +138,35 @@ spec fn Book.are_contracts_of(self, contracts: [Contract], holder: Str) -> Bool 
 }
 
 // Whether deal `id` runs into a signed right of `holder` at this spot, which it has yet to waive.
-spec fn Book.asks_waiver(self, id: Str, holder: Str, spot: Spot) -> Bool {
+spec fn Book.asks_waiver_at(self, id: Str, holder: Str, spot: Spot) -> Bool {
   @deals.row(id) is some(deal) and deal.stage is :submitted and any contract: Contract {
-    @has_contract(contract) and contract.sponsor == holder and deal.bid.needs_waiver(contract, spot)
+    @has_contract(contract)
+      and contract.sponsor == holder
+      and deal.bid.clashes_unwaived(contract, spot)
   }
 }
 
 // Whether its deal asks something of `holder`, and it has just that or says that it's too detailed.
 spec fn Book.is_request_to(self, request: WaiverRequest, holder: Str) -> Bool {
-  (any spot: Spot { @asks_waiver(request.id, holder, spot) })
+  (any spot: Spot { @asks_waiver_at(request.id, holder, spot) })
     and (@shows_overlap(request, holder)
       or request == WaiverRequest { id: request.id, overlap: [], too_detailed: true })
 }
 
 spec fn Book.shows_overlap(self, request: WaiverRequest, holder: Str) -> Bool {
   request == WaiverRequest { id: request.id, overlap: request.overlap } and every spot: Spot {
-    reaches(request.overlap, spot) == @asks_waiver(request.id, holder, spot)
+    reaches(request.overlap, spot) == @asks_waiver_at(request.id, holder, spot)
+  }
+}
+
+fn explained_for_waiver(refusal: waivers.Refusal) -> error.Error {
+  match refusal {
+    :nothing_to_waive => error.conflict("Those scopes miss the overlap.", code: "nothing_to_waive")
+    :too_many_waivers =>
+      error.conflict("The deal has too many of your waivers.", code: "too_many_waivers")
+    :too_detailed => error.conflict(
+      "That divides the overlap too finely. Waive wider parts.",
+      code: "too_detailed",
+    )
   }
 }

@@ -2,15 +2,14 @@
 import json { Json }
 import time
 import server/store
-import ./canonical
-import ./conflicts { Bid, Waiver }
-import ./effort { Effort, TooDetailed }
+import ./conflicts { Bid }
 import ./holdings { Holding }
 import ./names { SponsorId }
 import ./ranks { Outranked }
 import ./rounds { Onlooker, Pass, Right, Round, Turn }
-import ./scope { Scope, Spot, reaches }
+import ./scope { Scope, Spot }
 import ./terms { Contract, Item, Stamp }
+import ./waivers
 
 pub table Stage | is_open: Bool {
   draft         | true
@@ -36,21 +35,10 @@ pub type Refusal =
   | closed
   | stale_version
   | waiting_for(Step)
-  | nothing_to_waive
-  | too_many_waivers
-  | too_detailed
   | too_late
   | signed_on_paper
   | binding_match
   | outranks
-
-const max_waivers_per_sponsor = 100
-const max_waived_length = 5000
-
-// A write has about a second. A waiver of everything gets less, since it can do without its exact
-// scopes, and the deal's later steps have to subtract them again.
-const partial_waiver_steps = 200_000_000
-const whole_waiver_steps = 50_000_000
 
 // `ahead_of` has the ids of the contracts that the deal outranked, which its approver accepted.
 pub data Approval is Json { by: Text, at: Moment, ahead_of: List<Text> = [] }
@@ -441,39 +429,7 @@ pub fn Deal.lapse(edit self, now: Moment) {
   if @round.turn is some(turn) and now >= turn.deadline { @pass(turn, none, turn.deadline) }
 }
 
-// Whether the deal runs into a right of `holder` at this spot, which it has yet to waive.
-pub spec fn Deal.asks_waiver(self, holder: Str, contracts: [Contract], spot: Spot) -> Bool {
-  @stage is :submitted and any contract in contracts {
-    contract.sponsor == holder and @bid.needs_waiver(contract, spot)
-  }
-}
-
-pub fn Deal.asks_any_waiver(self, holder: Str, contracts: [Contract]) -> Bool {
-  claim result == any spot: Spot { @asks_waiver(holder, contracts, spot) }
-
-  @stage is :submitted and @bid.needs_any_waiver(holder, contracts)
-}
-
-// Returns what `holder` is being asked to waive, in a form that doesn't show how the deal is
-// divided.
-pub fn Deal.waiver_needed(
-  self,
-  holder: Str,
-  contracts: [Contract],
-  edit effort: Effort,
-) -> List<Scope> {
-  claim if succeeds {
-    every spot: Spot {
-      reaches(result, spot) == @asks_waiver(holder, contracts, spot)
-    }
-  }
-
-  if @stage is not :submitted { return [] }
-  canonical.form_within(@bid.waiver_needed(holder, contracts, edit effort), edit effort)
-}
-
-// Keeps only what's being asked for now, so that a loosely worded waiver doesn't also cover a wider
-// deal later, or a right that its sponsor buys later. Returns what's still asked for.
+// Returns what's still asked of `holder`. Only a submitted deal asks anything.
 pub fn Deal.waive(
   edit self,
   holder: SponsorId,
@@ -481,145 +437,15 @@ pub fn Deal.waive(
   contracts: [Contract],
   stamp: Stamp,
 ) -> List<Scope> {
-  claim every contract in contracts {
-    every spot: Spot {
-      if contract.holds(spot) {
-        @bid.is_waived(contract, spot)
-          == ((old @bid).is_waived(contract, spot)
-            or (succeeds
-              and contract.sponsor == holder
-              and reaches(offered, spot)
-              and (old self).asks_waiver(holder, contracts, spot)))
-      }
-    }
-  }
-
-  // Nobody gives up a right that they don't have yet.
-  claim every later: Contract {
-    if not contracts.any(contract => contract.id == later.id) {
-      every item in @bid.items {
-        every spot: Spot {
-          @bid.is_blocked(item, [later], spot) == (old @bid).is_blocked(item, [later], spot)
-        }
-      }
-    }
-  }
-
-  spec is_wanted = (old @bid.waivers).count(waiver => waiver.sponsor == holder) < 100
-    and any spot: Spot {
-      reaches(offered, spot) and (old self).asks_waiver(holder, contracts, spot)
-    }
-
-  spec is_whole = every spot: Spot {
-    if (old self).asks_waiver(holder, contracts, spot) { reaches(offered, spot) }
-  }
-
-  // A waiver of all that's asked for is never too detailed.
-  claim if is_wanted { succeeds or (fails :too_detailed and not is_whole) } else { fails }
-  claim if succeeds {
-    every spot: Spot {
-      reaches(result, spot) == @asks_waiver(holder, contracts, spot)
-    }
-  }
-
-  // Until a sponsor has waived everything, there's a limit to what it can make the club store.
-  claim if succeeds and (any spot: Spot { @asks_waiver(holder, contracts, spot) }) {
-    @bid.waived_length(holder) <= 5000
-  }
-
   claim self == Deal { ..old self, bid: Bid { ..old @bid, waivers: @bid.waivers } }
-  claim if succeeds { @bid.adds_waiver_to(old @bid, holder) } else { self == old self }
-
-  @check_open()
-  if not @asks_any_waiver(holder, contracts) { fail Refusal.nothing_to_waive }
-  leaves_some = would_leave_some(@bid, holder, offered, contracts, stamp)
-  var effort = Effort(if leaves_some { partial_waiver_steps } else { whole_waiver_steps })
-  (bid, left) = with_exact_waiver(
-    @bid,
-    holder,
-    offered,
-    contracts,
-    stamp,
-    edit effort,
-  ) catch TooDetailed(_) {
-    if leaves_some { fail Refusal.too_detailed }
-    (@bid.with_waiver(holder, @bid.whole_waiver(holder, contracts), contracts, stamp), [])
-  }
-
-  if @bid.waivers.count(waiver => waiver.sponsor == holder) >= max_waivers_per_sponsor {
-    fail Refusal.too_many_waivers
-  }
-
-  prove leaves_some == any spot: Spot { bid.needs_waiver_from(holder, contracts, spot) }
-
-  // What's left counts too, since the waiver that finishes may store it.
-  if leaves_some and bid.waived_length(holder) + scope.length(left) > max_waived_length {
-    fail Refusal.too_detailed
-  }
-
-  @bid = bid
-  left
-}
-
-fn would_leave_some(
-  bid: Bid,
-  holder: SponsorId,
-  offered: [Scope],
-  contracts: [Contract],
-  stamp: Stamp,
-) -> Bool {
-  claim result == any contract in contracts {
-    contract.sponsor == holder and any spot: Spot {
-      bid.needs_waiver(contract, spot) and not reaches(offered, spot)
-    }
-  }
-
-  bid.with_waiver(holder, offered, contracts, stamp).needs_any_waiver(holder, contracts)
-}
-
-// Returns the bid with a waiver of just what's both offered and asked for, and what that leaves.
-fn with_exact_waiver(
-  bid: Bid,
-  holder: SponsorId,
-  offered: [Scope],
-  contracts: [Contract],
-  stamp: Stamp,
-  edit effort: Effort,
-) -> (Bid, List<Scope>) {
-  claim if not (fails TooDetailed {}) {
-    if any spot: Spot {
-      reaches(offered, spot) and bid.needs_waiver_from(holder, contracts, spot)
-    } {
-      succeeds
-    } else {
-      fails Refusal.nothing_to_waive
-    }
-  }
-
-  claim if succeeds { result.0.adds_waiver_to(bid, holder) }
   claim if succeeds {
-    every contract in contracts {
-      every spot: Spot {
-        if contract.sponsor == holder {
-          result.0.needs_waiver(contract, spot)
-            == (bid.needs_waiver(contract, spot) and not reaches(offered, spot))
-        }
-      }
-    }
+    @stage is :submitted and waivers.adds_waiver_to(@bid, old @bid, holder)
+  } else {
+    self == old self
   }
 
-  claim if succeeds {
-    every spot: Spot {
-      reaches(result.1, spot) == result.0.needs_waiver_from(holder, contracts, spot)
-    }
-  }
-
-  asked = bid.waiver_needed(holder, contracts, edit effort)
-  scopes = canonical.form_within(scope.overlap_within(asked, offered, edit effort), edit effort)
-  if scope.is_nothing(scopes) { fail Refusal.nothing_to_waive }
-  waived = bid.with_waiver(holder, scopes, contracts, stamp)
-  left = canonical.form_within(waived.waiver_needed(holder, contracts, edit effort), edit effort)
-  (waived, left)
+  if @stage is not :submitted { fail waivers.Refusal.nothing_to_waive }
+  waivers.give(edit @bid, holder, offered, contracts, stamp)
 }
 
 // If the lawyer has to approve again, then so does the board.

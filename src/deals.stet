@@ -6,7 +6,7 @@ import server/http { Created, Reply, Request, Response, SignedIn }
 import server/verbs { Verbs }
 import ./access { Action, Employee }
 import ./catalog
-import ./conflicts { Conflict, Waiver }
+import ./conflicts { Conflict }
 import ./deal { Approvals, Deal, Refusal, Stage, Step }
 import ./holdings { Holding }
 import ./names { SponsorId }
@@ -15,6 +15,7 @@ import ./rounds { Round, Split }
 import ./scope
 import ./state { database, Role, State }
 import ./terms { Contract, Item, Reais, Stamp }
+import ./waivers { Waiver }
 
 pub fn add_routes(edit router: http.Router<Text>) {
   router.read("GET /deals", list)

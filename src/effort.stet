@@ -8,7 +8,7 @@ pub data TooDetailed {}
 // list of scopes, as `scope.bulk` counts it.
 pub type Effort { pub readonly spent: Int = 0, max_steps: Int, max_bulk: Int }
 
-pub fn Effort.new(max_steps: Int) -> Effort { Effort { max_steps, max_bulk: 1_500_000 } }
+pub fn Effort.new(max_steps: Int, max_bulk: Int) -> Effort { Effort { max_steps, max_bulk } }
 
 pub fn Effort.unlimited() -> Effort {
   Effort { max_steps: Int.max_value(), max_bulk: Int.max_value() }

@@ -17,7 +17,7 @@ pub fn add_routes(edit router: http.Router<Text>) {
   router.write("POST /offers/:id/decline", decline)
   router.read("GET /sold-offers", list_sold_offers)
 
-  // Writing out an overlap holds several lists at once, each as long as effort.stet allows.
+  // Writing out an overlap holds several lists at once, each as long as waivers.stet allows.
   router.with(http.Options { memory: 512 << 20 }, group => {
     group.read("GET /waiver-requests", list_waiver_requests)
     group.write("POST /waiver-requests/:id/waive", waive)

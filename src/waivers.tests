@@ -1,135 +1,112 @@
-import json
-import server/scenarios { TestClient }
-import ./club { Club, new_sponsor, open_club, send_waiver, with_server }
-import ./offer_scenes { with_drinks_matcher }
-import ./samples { item_of, scope_of }
-import ./scope { Scope }
-import ./terms { Item }
+import ./drawn { DrawnScope }
+import ./samples { contract_of, item_of, scope_of, stamp_of, submitted }
 
-// Runs a scene in which the brewer holds beer in Brazil. It gets the club, the brewer and cola.
-fn with_beer_sold_in_brazil(scene: fn(Club, TestClient, TestClient)) {
-  with_server(() => {
-    club = open_club()
-    (brewer, cola) = (new_sponsor(club.admin, "brewer"), new_sponsor(club.admin, "cola"))
-    club.sign(club.submit("brewer", [item_of(scope_of("/drinks/beer", "/br"))]))
-    scene(club, brewer, cola)
+test "a sponsor can't store waivers without end" {
+  long: List<Item> = [item_of(scope_of("/drinks", first: 2000, last: 2200))]
+  var deal = submitted("brewer", long)
+  for season in 2000..2100 {
+    _ = deal.waive(
+      "rival",
+      [scope_of("/", first: season, last: season)],
+      [contract_of("rival", long)],
+      stamp_of("rui"),
+    )
+  }
+
+  expect deal.waive(
+    "rival",
+    long[0].scopes,
+    [contract_of("rival", long)],
+    stamp_of("rui"),
+  ) fails :too_many_waivers
+}
+
+// Returns a scope for each of `categories`, with 49 exceptions of its own.
+fn full_of_holes(categories: Int) -> List<Scope> {
+  List.filled_by(categories, n => {
+    scope_of("/c{n}", "/" + List.filled_by(49, k => " -/t{n}-{k}").join(""))
   })
 }
 
-test "a deal goes ahead only once the whole overlap is waived" with scenarios {
-  with_beer_sold_in_brazil((club, brewer, _) => {
-    deal = club.submit("cola", [item_of(scope_of("/drinks"))])
-    expect brewer.get("/waiver-requests").json_at("requests.0.overlap")
-      == json.encode([scope_of("/drinks/beer", "/br")])
+test "a waiver can't divide the overlap too finely, and what one leaves can be waived" {
+  all: List<Item> = [item_of(scope_of("/"))]
+  contracts = [contract_of("rival", all)]
+  var deal = submitted("brewer", all)
+  expect deal.waive("rival", full_of_holes(50), contracts, stamp_of("rui")) fails :too_detailed
+  expect deal.bid.waivers.is_empty()
 
-    expect send_waiver(brewer, deal, [scope_of("/banks")]).text_at("error") == "nothing_to_waive"
-    misspelled = scope_of("/drinks", "/ -/br/pp")
-    expect send_waiver(brewer, deal, [misspelled]).text_at("error") == "not_in_catalog"
-    rest = send_waiver(brewer, deal, [scope_of("/", "/br -/br/sp")]).json_at("overlap")
-    expect rest == json.encode([scope_of("/drinks/beer", "/br/sp")])
-    expect club.approve(club.lawyer, deal).text_at("error") == "waiting_for_waivers"
-
-    expect send_waiver(brewer, deal, [scope_of("/drinks/beer", "/br/sp")]).int_at("overlap.size")
-      == 0
-    expect brewer.get("/waiver-requests").int_at("requests.size") == 0
-    club.sign(deal)
-  })
+  expect not deal.waive("rival", full_of_holes(49), contracts, stamp_of("rui")).is_empty()
+  expect deal.waive("rival", all[0].scopes, contracts, stamp_of("rui")).is_empty()
 }
 
-test "a waiver covers neither a wider version nor another deal" with scenarios {
-  with_beer_sold_in_brazil((club, brewer, _) => {
-    deal = club.submit("cola", [item_of(scope_of("/drinks", team: "/women"))])
-    other = club.submit("cola", [item_of(scope_of("/drinks", team: "/women"))])
-    _ = send_waiver(brewer, deal, [scope_of("/")])
-    expect club.waiting_for(deal) == "lawyer" and club.waiting_for(other) == "waivers"
-
-    expect club.revise(deal, [item_of(scope_of("/drinks"))])
-        .json_at("clearance.conflicts.0.unwaived")
-      == json.encode([scope_of("/drinks/beer", "/br", "/ -/women")])
-  })
+fn asked_of_rival(items: [List<Scope>], held: [Scope]) -> List<Scope> {
+  deal = submitted("brewer", items.map(scopes => Item { scopes, exclusive: true, price: 1 }))
+  var effort = effort_for_request(spent: 0)
+  request_to_show(
+    deal.bid,
+    "rival",
+    [contract_of("rival", held.map(right => item_of(right)))],
+    edit effort,
+  )
 }
 
-test "a waiver outlasts a revision that makes the deal exclusive" with scenarios {
-  with_drinks_matcher((club, brewer, _) => {
-    pens = scope_of("/pens", first: 2028, last: 2028)
-    deal = club.submit("rival", [item_of(pens, exclusive: false)])
-    expect send_waiver(brewer, deal, [pens]).status() == 200
-    expect club.revise(deal, [item_of(pens)]).text_at("waiting_for") == "lawyer"
-    expect brewer.get("/waiver-requests").int_at("requests.size") == 0
-    club.sign(deal)
-  })
+test "deals with the same overlap ask for a waiver in the same words" (
+  wanted: [DrawnScope; 3],
+  edges: [DrawnScope; 2],
+  rights: [DrawnScope; 2],
+) {
+  (whole, edge) = (wanted.map(drawn => drawn.scope()), edges.map(drawn => drawn.scope()))
+  held = each(rights.map(drawn => drawn.scope()), [scope_of("/", first: 2025, last: 2030)])
+  asked = asked_of_rival([whole], held)
+  expect asked_of_rival([scope.without(whole, edge), scope.overlap(edge, whole)], held) == asked
+  expect asked_of_rival([scope.overlap(held, whole.reversed())], held) == asked
 }
 
-test "after a waiver both sponsors hold the right, so a third needs both" with scenarios {
-  with_beer_sold_in_brazil((club, brewer, cola) => {
-    shared_deal = club.submit("cola", [item_of(scope_of("/drinks"))])
-    _ = send_waiver(brewer, shared_deal, [scope_of("/")])
-    club.sign(shared_deal)
-
-    _ = new_sponsor(club.admin, "third")
-    deal = club.submit("third", [item_of(scope_of("/drinks/beer", "/br"))])
-    _ = send_waiver(cola, deal, [scope_of("/")])
-    expect club.waiting_for(deal) == "waivers"
-    _ = send_waiver(brewer, deal, [scope_of("/")])
-    club.sign(deal)
-  })
+// Returns a scope for each of 60 categories, territories and teams, with `/` for the other two.
+fn crossing() -> List<Scope> {
+  List
+    .filled_by(60, n => "/p{n}")
+    .flat_map(path => [scope_of(path), scope_of("/", path), scope_of("/", "/", path)])
 }
 
-test "nobody else can waive, and a draft isn't shown" with scenarios {
-  with_beer_sold_in_brazil((club, brewer, cola) => {
-    deal = club.enter("cola", [item_of(scope_of("/drinks"))])
-    expect brewer.get("/waiver-requests").int_at("requests.size") == 0
-    expect send_waiver(brewer, deal, [scope_of("/")]).status() == 404
+test "an overlap that's too detailed can be waived whole, and that covers nothing more" {
+  detailed = Item { scopes: crossing(), exclusive: true, price: 1 }
+  contracts = [contract_of("rival", [detailed, item_of(scope_of("/", first: 2030, last: 2030))])]
+  var deal = submitted("brewer", [item_of(scope_of("/"), exclusive: each(true, false))])
+  expect deal.waive("rival", [scope_of("/p0")], contracts, stamp_of("rui")) fails :too_detailed
 
-    _ = club.sales.post("{deal}/submit", "")
-    expect send_waiver(club.lawyer, deal, [scope_of("/")]).status() == 403
-    expect send_waiver(cola, deal, [scope_of("/")]).body
-      == send_waiver(cola, "/deals/none", [scope_of("/")]).body
-    expect club.waiting_for(deal) == "waivers"
-  })
+  offered: List<Scope> = each(crossing(), [scope_of("/", first: 1900, last: 2999)])
+  expect deal.waive("rival", offered, contracts, stamp_of("rui")).is_empty()
+  expect deal.next_step(contracts) == :lawyer
+  expect deal.next_step([Contract { ..contracts[0], id: "a renewal" }]) == :waivers
+
+  deal.revise(1, [item_of(scope_of("/", last: 2030))], contracts, Moment.epoch())
+  var effort = Effort(10_000, max_bulk)
+  expect request_to_show(deal.bid, "rival", contracts, edit effort) == contracts[0].items[1].scopes
 }
 
-test "a waiver doesn't cover an exclusive right that its sponsor buys afterward" with scenarios {
-  with_beer_sold_in_brazil((club, brewer, _) => {
-    water = scope_of("/drinks/water")
-    club.sign(club.submit("brewer", [item_of(water, exclusive: false)]))
-    deal = club.submit("cola", [item_of(water)])
-    _ = send_waiver(brewer, deal, [water])
-    club.approve_fully(deal)
+test "a whole waiver for a shared deal doesn't cover a shared right, however detailed it is" {
+  shared_right = item_of(scope_of("/banks", "/br", "/men"), exclusive: false)
+  detailed = Item { scopes: crossing(), exclusive: true, price: 1 }
+  contracts = [contract_of("rival", [detailed, shared_right])]
+  var deal = submitted("brewer", [item_of(scope_of("/"), exclusive: false)])
+  expect deal.waive("rival", [scope_of("/")], contracts, stamp_of("rui")).is_empty()
+  expect deal.next_step(contracts) == :lawyer
 
-    club.sign(club.submit("brewer", [item_of(water, 9000)]))
-    expect club.sales.post("{deal}/sign", "").status() == 409
-    expect brewer.get("/waiver-requests").json_at("requests.0.overlap") == json.encode([water])
-    _ = send_waiver(brewer, deal, [water])
-    expect club.sales.post("{deal}/sign", "").status() == 200
-  })
+  deal.revise(1, [item_of(scope_of("/"))], contracts, Moment.epoch())
+  var effort = effort_for_request(spent: 0)
+  expect request_to_show(deal.bid, "rival", contracts, edit effort) == shared_right.scopes
 }
 
-test "a waiver request doesn't show the edges of a rival's right to match" with scenarios {
-  with_beer_sold_in_brazil((club, brewer, _) => {
-    edge = scope_of("/drinks/beer", "/br/sp", "/women", last: 2028)
-    _ = club.new_matcher("rival", edge, 1)
-    beer = scope_of("/drinks/beer", "/br")
-    deal = club.submit("cola", [item_of(beer)])
-    parts = ["inside", "outside"].map(part => {
-      scopes = json.decode<List<Scope>>(club.sales.get(deal).json_at("clearance.splits.0.{part}"))
-      Item { scopes, exclusive: true, price: 500 }
-    })
-
-    expect club.revise(deal, parts).status() == 200
-    expect brewer.get("/waiver-requests").json_at("requests.0.overlap") == json.encode([beer])
-  })
-}
-
-test "two short waivers can't blow a deal up" with scenarios {
-  with_beer_sold_in_brazil((club, brewer, _) => {
-    deal = club.submit("cola", [item_of(scope_of("/drinks"))])
-    repetitive = scope_of("/drinks/beer", "/br" + " -/br/sp".repeat(50))
-    expect send_waiver(brewer, deal, [repetitive]).status() == 200
-    expect send_waiver(brewer, deal, List.filled(50, scope_of("/", team: "/men"))).status() == 200
-
-    seen = club.sales.get(deal)
-    expect seen.int_at("waivers.1.scopes.size") == 1
-    expect seen.int_at("clearance.conflicts.0.unwaived.size") == 1
-  })
+// The steps decide which overlaps are too detailed, so a change in them is a change of behavior.
+test "writing out an overlap takes a fixed number of steps" {
+  held = Item { scopes: crossing()[..30] + full_of_holes(3), exclusive: true, price: 1 }
+  contracts = [contract_of("rival", [held])]
+  wanted: List<Scope> = [scope_of("/ -/p1 -/c0/a", "/ -/p2 -/t1-1"), scope_of("/c0/a", last: 2028)]
+  var deal = submitted("brewer", [Item { scopes: wanted, exclusive: true, price: 1 }])
+  var first = effort_for_request(spent: 0), second = effort_for_request(spent: 0)
+  _ = request_to_show(deal.bid, "rival", contracts, edit first)
+  _ = deal.waive("rival", [scope_of("/c2"), scope_of("/p3", "/ -/p4")], contracts, stamp_of("rui"))
+  _ = request_to_show(deal.bid, "rival", contracts, edit second)
+  expect (first.spent, second.spent) == (5_077_528, 4_884_582)
 }
