@@ -1,6 +1,6 @@
 // Writes a list of scopes in a form that depends only on what they reach. So the form shows nothing
 // of where they came from, and repeats nothing.
-import ./effort { Effort }
+import ./effort { Meter, Unlimited }
 import ./scope { Scope, Seasons, Spot, reaches }
 import ./tree { Branch, Node }
 
@@ -9,17 +9,16 @@ type Axis = category | territory | team | seasons
 pub fn form(scopes: [Scope]) -> List<Scope> {
   claim every spot: Spot { reaches(result, spot) == reaches(scopes, spot) }
 
-  var effort = Effort.unlimited()
-  form_within(scopes, edit effort) catch _ { panic("there's no limit") }
+  var meter = Unlimited {}
+  metered_form(scopes, edit meter)
 }
 
-// Fails if the form would take more than `effort`.
-pub fn form_within(scopes: [Scope], edit effort: Effort) -> List<Scope> {
+pub fn metered_form(scopes: [Scope], edit meter: any Meter) -> List<Scope> {
   claim if succeeds {
     every spot: Spot { reaches(result, spot) == reaches(scopes, spot) }
   }
 
-  form_along(scopes, Axis.all, edit effort)
+  form_along(scopes, Axis.all, edit meter)
 }
 
 // A rough measure of how much work a form within these scopes may take, for telling which of two to
@@ -32,7 +31,7 @@ pub fn intricacy(scopes: [Scope]) -> i128 {
 
 // Cuts the scopes into layers along the first axis, finds each layer's form, and joins the layers
 // wherever they agree.
-fn form_along(scopes: [Scope], axes: [Axis], edit effort: Effort) -> List<Scope> {
+fn form_along(scopes: [Scope], axes: [Axis], edit meter: any Meter) -> List<Scope> {
   claim if succeeds {
     every spot: Spot { reaches(result, spot) == reaches(scopes, spot) }
   }
@@ -41,22 +40,22 @@ fn form_along(scopes: [Scope], axes: [Axis], edit effort: Effort) -> List<Scope>
 
   if scopes.is_empty() or axes.is_empty() { return copy scopes }
   var pieces = List<Scope>(), bulk_so_far = 0
-  cuts = layers(scopes, axes[0], edit effort)
+  cuts = layers(scopes, axes[0], edit meter)
   for done, layer in cuts {
     invariant every spot: Spot {
       reaches(pieces, spot) == (reaches(cuts[..done], spot) and reaches(scopes, spot))
     }
 
-    inside = scope.overlap_within([layer], scopes, edit effort)
+    inside = scope.metered_overlap([layer], scopes, edit meter)
 
     // allow(deep-input): there are four axes.
-    parts = form_along(inside, axes[1..], edit effort)
+    parts = form_along(inside, axes[1..], edit meter)
     bulk_so_far += scope.bulk(parts)
-    effort.check_bulk(bulk_so_far)
+    meter.check_bulk(bulk_so_far)
     pieces.append(parts)
   }
 
-  joined(pieces, axes[0], edit effort)
+  joined(pieces, axes[0], edit meter)
 }
 
 const whole_tree = Branch { within: tree.root }
@@ -70,13 +69,13 @@ const everything = Scope {
 }
 
 // Divides everything at each node that the scopes name. Seasons are joined without being cut first.
-fn layers(scopes: [Scope], axis: Axis, edit effort: Effort) -> List<Scope> {
+fn layers(scopes: [Scope], axis: Axis, edit meter: any Meter) -> List<Scope> {
   claim if succeeds {
     every spot: Spot { reaches(result, spot) }
   }
 
   tops = named_along(scopes, axis)
-  effort.spend(2 * tops.size * tops.size)
+  meter.spend(2 * tops.size * tops.size)
   match axis {
     :category => tree.cells(tops).map(category => Scope { ..everything, category })
     :territory => tree.cells(tops).map(territory => Scope { ..everything, territory })
@@ -95,7 +94,7 @@ fn named_along(scopes: [Scope], axis: Axis) -> List<Node> {
 }
 
 // Joins the pieces that differ only along `axis`.
-fn joined(pieces: [Scope], axis: Axis, edit effort: Effort) -> List<Scope> {
+fn joined(pieces: [Scope], axis: Axis, edit meter: any Meter) -> List<Scope> {
   claim if succeeds {
     every spot: Spot { reaches(result, spot) == reaches(pieces, spot) }
   }
@@ -116,7 +115,7 @@ fn joined(pieces: [Scope], axis: Axis, edit effort: Effort) -> List<Scope> {
         == any earlier in rows[..done] { earlier.key.has(spot) and reaches(earlier.value, spot) }
     }
 
-    found.append(joined_in(row.key, row.value, edit effort))
+    found.append(joined_in(row.key, row.value, edit meter))
   }
 
   found
@@ -124,15 +123,15 @@ fn joined(pieces: [Scope], axis: Axis, edit effort: Effort) -> List<Scope> {
 
 // What's left of a row once its gaps are taken out comes in the fewest parts, however the pieces
 // were cut.
-fn joined_in(row: Scope, pieces: [Scope], edit effort: Effort) -> List<Scope> {
+fn joined_in(row: Scope, pieces: [Scope], edit meter: any Meter) -> List<Scope> {
   claim if succeeds {
     every spot: Spot {
       reaches(result, spot) == (row.has(spot) and reaches(pieces, spot))
     }
   }
 
-  gaps = rest_of(row, pieces, edit effort)
-  rest_of(row, gaps, edit effort)
+  gaps = rest_of(row, pieces, edit meter)
+  rest_of(row, gaps, edit meter)
 }
 
 fn widened(piece: Scope, axis: Axis) -> Scope {
@@ -148,14 +147,14 @@ fn widened(piece: Scope, axis: Axis) -> Scope {
   }
 }
 
-fn rest_of(row: Scope, cuts: [Scope], edit effort: Effort) -> List<Scope> {
+fn rest_of(row: Scope, cuts: [Scope], edit meter: any Meter) -> List<Scope> {
   claim if succeeds {
     every spot: Spot {
       reaches(result, spot) == (row.has(spot) and not reaches(cuts, spot))
     }
   }
 
-  scope.without_within([row], cuts, edit effort).sorted_by(part => {
+  scope.metered_without([row], cuts, edit meter).sorted_by(part => {
     (part.category.within[..], part.territory.within[..], part.team.within[..])
   })
 }

@@ -1,4 +1,5 @@
 import ./drawn { DrawnScope }
+import ./effort { Effort }
 import ./samples { scope_of }
 
 test "parts are joined, and repeats are dropped" {
@@ -24,6 +25,6 @@ test "no two scopes of a form overlap, and a form is its own form" (drawn: [Draw
 test "a limit on the work never changes a form" (drawn: [DrawnScope; 4], steps: u16) {
   scopes = drawn.map(it => it.scope())
   var effort = Effort(steps, max_bulk: 1_500_000)
-  limited = form_within(scopes, edit effort) catch _ { form(scopes) }
+  limited = metered_form(scopes, edit effort) catch _ { form(scopes) }
   expect limited == form(scopes) and effort.spent <= steps
 }

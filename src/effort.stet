@@ -2,24 +2,43 @@
 // categories, territories and teams. It counts steps and not time, so that every machine gives the
 // same answer.
 
+// The arithmetic on scopes reports its work to one of these. It can fail only if its meter can.
+pub trait Meter {
+  type Failure
+
+  // If this is false, there's no need to work out what anything costs.
+  const is_limited: Bool
+
+  // Call this before doing the work. A step is about one comparison of two paths.
+  spend(edit self, steps: Int) fails Self.Failure
+
+  // `bulk` is the memory of one list of scopes, as `scope.bulk` counts it.
+  check_bulk(self, bulk: Int) fails Self.Failure
+}
+
+pub data Unlimited {}
+
+pub Unlimited is Meter {
+  is_limited = false
+  fn spend(edit self, _steps: Int) {}
+  fn check_bulk(self, _bulk: Int) {}
+}
+
 pub data TooDetailed {}
 
-// A step is about one comparison of two paths, or 2 ns. `max_bulk` limits the memory of any one
-// list of scopes, as `scope.bulk` counts it.
 pub type Effort { pub readonly spent: Int = 0, max_steps: Int, max_bulk: Int }
 
 pub fn Effort.new(max_steps: Int, max_bulk: Int) -> Effort { Effort { max_steps, max_bulk } }
 
-pub fn Effort.unlimited() -> Effort {
-  Effort { max_steps: Int.max_value(), max_bulk: Int.max_value() }
-}
+pub Effort is Meter {
+  is_limited = true
 
-// Call this before doing the work.
-pub fn Effort.spend(edit self, steps: Int) {
-  if steps > @max_steps - @spent { fail TooDetailed {} }
-  @spent += steps
-}
+  fn spend(edit self, steps: Int) fails TooDetailed {
+    if steps > @max_steps - @spent { fail TooDetailed {} }
+    @spent += steps
+  }
 
-pub fn Effort.check_bulk(self, bulk: Int) {
-  if bulk > @max_bulk { fail TooDetailed {} }
+  fn check_bulk(self, bulk: Int) fails TooDetailed {
+    if bulk > @max_bulk { fail TooDetailed {} }
+  }
 }

@@ -1,6 +1,6 @@
 // What a sponsor's rights reach, and the exact overlap and difference of two such reaches.
 import json { Json }
-import ./effort { Effort }
+import ./effort { Meter, Unlimited }
 import ./tree { Branch, Node }
 
 // A Brazilian season is a calendar year.
@@ -40,7 +40,7 @@ pub fn all_from(first: Season) -> List<Scope> {
 pub fn length(scopes: [Scope]) -> Int {
   claim result >= 0
 
-  scopes.sum(it => it.length())
+  scopes.sum(it => 1 + it.exception_count())
 }
 
 // Returns what both `left` and `right` reach.
@@ -49,7 +49,8 @@ pub fn overlap(left: [Scope], right: [Scope]) -> List<Scope> {
     reaches(result, spot) == (reaches(left, spot) and reaches(right, spot))
   }
 
-  left.flat_map(one => right.filter_map(other => one.overlap(other)))
+  var meter = Unlimited {}
+  metered_overlap(left, right, edit meter)
 }
 
 // Returns what `scopes` reach and `cuts` don't.
@@ -58,9 +59,8 @@ pub fn without(scopes: [Scope], cuts: [Scope]) -> List<Scope> {
     reaches(result, spot) == (reaches(scopes, spot) and not reaches(cuts, spot))
   }
 
-  var left = not_inside_one(scopes, cuts)
-  for cut in cuts { left = without_one(left, cut) }
-  left
+  var meter = Unlimited {}
+  metered_without(not_inside_one(scopes, cuts), cuts, edit meter)
 }
 
 // Drops each scope that lies in a single cut, before the other cuts can break it into countless
@@ -82,24 +82,6 @@ fn not_inside_one(scopes: [Scope], cuts: [Scope]) -> List<Scope> {
   }
 
   kept
-}
-
-// Most scopes miss a given cut, so those are moved and not copied.
-fn without_one(take scopes: List<Scope>, cut: Scope) -> List<Scope> {
-  claim every spot: Spot {
-    reaches(result, spot) == (reaches(old scopes, spot) and not cut.has(spot))
-  }
-
-  var left = List<Scope>()
-  for at, scope in take scopes {
-    invariant every spot: Spot {
-      reaches(left, spot) == (reaches((old scopes)[..at], spot) and not cut.has(spot))
-    }
-
-    if scope.meets(cut) { left.append(scope.without(cut)) } else { left.push(scope) }
-  }
-
-  left
 }
 
 // Whether there's anything that both reach.
@@ -147,7 +129,9 @@ pub fn is_nothing(scopes: [Scope]) -> Bool {
   scopes.is_empty()
 }
 
-// ## With a limit on the work
+// ## The arithmetic itself
+// What these spend decides which overlaps are too detailed, so a user would notice any change in
+// it.
 
 // How much memory these take, counting one for an exception.
 pub fn bulk(scopes: [Scope]) -> Int { scopes.sum(it => it.bulk()) }
@@ -157,7 +141,7 @@ pub fn overlap_outside(
   left: [Scope],
   right: [Scope],
   cuts: [Scope],
-  edit effort: Effort,
+  edit meter: any Meter,
 ) -> List<Scope> {
   claim if succeeds {
     every spot: Spot {
@@ -167,12 +151,12 @@ pub fn overlap_outside(
   }
 
   (ones, others) = (meeting(left, right), meeting(right, left))
-  effort.spend(steps_to_compare * (ones.size + others.size) * cuts.size)
-  both = overlap_within(not_inside_one(ones, cuts), not_inside_one(others, cuts), edit effort)
-  without_within(both, cuts, edit effort)
+  meter.spend(steps_to_compare * (ones.size + others.size) * cuts.size)
+  both = metered_overlap(not_inside_one(ones, cuts), not_inside_one(others, cuts), edit meter)
+  metered_without(both, cuts, edit meter)
 }
 
-pub fn overlap_within(left: [Scope], right: [Scope], edit effort: Effort) -> List<Scope> {
+pub fn metered_overlap(left: [Scope], right: [Scope], edit meter: any Meter) -> List<Scope> {
   claim if succeeds {
     every spot: Spot {
       reaches(result, spot) == (reaches(left, spot) and reaches(right, spot))
@@ -180,12 +164,22 @@ pub fn overlap_within(left: [Scope], right: [Scope], edit effort: Effort) -> Lis
   }
 
   var both = List<Scope>(), bulk_so_far = 0
-  for one in left {
-    for other in right {
-      if not one.meets_within(other, edit effort) { continue }
+  for done, one in left {
+    invariant every spot: Spot {
+      reaches(both, spot) == (reaches(left[..done], spot) and reaches(right, spot))
+    }
+
+    for tried, other in right {
+      invariant every spot: Spot {
+        reaches(both, spot)
+          == ((reaches(left[..done], spot) and reaches(right, spot))
+            or (one.has(spot) and reaches(right[..tried], spot)))
+      }
+
+      if not one.metered_meets(other, edit meter) { continue }
       piece = one.overlap(other) else panic("they meet")
       bulk_so_far += piece.bulk()
-      effort.check_bulk(bulk_so_far)
+      meter.check_bulk(bulk_so_far)
       both.push(piece)
     }
   }
@@ -193,7 +187,13 @@ pub fn overlap_within(left: [Scope], right: [Scope], edit effort: Effort) -> Lis
   both
 }
 
-pub fn without_within(take scopes: List<Scope>, cuts: [Scope], edit effort: Effort) -> List<Scope> {
+// This leaves `not_inside_one` to its callers, since only they know if it's worth its steps.
+// `overlap_outside` does it earlier, on far shorter lists, and canonical.stet has just one scope.
+pub fn metered_without(
+  take scopes: List<Scope>,
+  cuts: [Scope],
+  edit meter: any Meter,
+) -> List<Scope> {
   claim if succeeds {
     every spot: Spot {
       reaches(result, spot) == (reaches(old scopes, spot) and not reaches(cuts, spot))
@@ -202,13 +202,14 @@ pub fn without_within(take scopes: List<Scope>, cuts: [Scope], edit effort: Effo
 
   for cut in cuts {
     if scopes.is_empty() { break }
-    scopes = without_one_within(scopes, cut, edit effort)
+    scopes = without_cut(scopes, cut, edit meter)
   }
 
   scopes
 }
 
-fn without_one_within(take scopes: List<Scope>, cut: Scope, edit effort: Effort) -> List<Scope> {
+// Most scopes miss a given cut, so those are moved and not copied.
+fn without_cut(take scopes: List<Scope>, cut: Scope, edit meter: any Meter) -> List<Scope> {
   claim if succeeds {
     every spot: Spot {
       reaches(result, spot) == (reaches(old scopes, spot) and not cut.has(spot))
@@ -218,7 +219,7 @@ fn without_one_within(take scopes: List<Scope>, cut: Scope, edit effort: Effort)
   var left = List<Scope>(), bulk_so_far = 0
   left.reserve(scopes.size)
   for scope in take scopes {
-    if scope.meets_within(cut, edit effort) {
+    if scope.metered_meets(cut, edit meter) {
       parts = scope.without(cut)
       bulk_so_far += bulk(parts)
       left.append(parts)
@@ -227,7 +228,7 @@ fn without_one_within(take scopes: List<Scope>, cut: Scope, edit effort: Effort)
       left.push(scope)
     }
 
-    effort.check_bulk(bulk_so_far)
+    meter.check_bulk(bulk_so_far)
   }
 
   left
@@ -235,17 +236,19 @@ fn without_one_within(take scopes: List<Scope>, cut: Scope, edit effort: Effort)
 
 // These were fitted to timings of overlaps in many shapes.
 const steps_to_compare = 4
+const exceptions_per_step = 3  // Most comparisons end before they reach the exceptions.
 const steps_to_build = 100
 const steps_to_copy_exception = 4
 
 // If they meet, this also pays for finding their overlap or their difference.
-fn Scope.meets_within(self, other: Scope, edit effort: Effort) -> Bool {
+fn Scope.metered_meets<M: Meter>(self, other: Scope, edit meter: M) -> Bool {
   claim if succeeds { result == @meets(other) }
 
-  exceptions = @length() + other.length() - 2
-  effort.spend(steps_to_compare + exceptions / 3)
+  if not M.is_limited { return @meets(other) }
+  exceptions = @exception_count() + other.exception_count()
+  meter.spend(steps_to_compare + exceptions / exceptions_per_step)
   if not @meets(other) { return false }
-  effort.spend(
+  meter.spend(
     steps_to_build
       + steps_to_copy_exception * exceptions
       + @category.comparisons(other.category)
@@ -258,11 +261,14 @@ fn Scope.meets_within(self, other: Scope, edit effort: Effort) -> Bool {
 
 // ## One scope
 
-fn Scope.length(self) -> Int {
-  1 + @category.except.size + @territory.except.size + @team.except.size
+fn Scope.exception_count(self) -> Int {
+  @category.except.size + @territory.except.size + @team.except.size
 }
 
-fn Scope.bulk(self) -> Int { @length() + 4 }
+// A scope's own fields and its three paths take about as much memory as five exceptions.
+const bulk_of_scope = 5
+
+fn Scope.bulk(self) -> Int { bulk_of_scope + @exception_count() }
 
 // No scope is empty, since it has this spot.
 spec fn Scope.corner(self) -> Spot {

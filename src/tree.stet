@@ -102,26 +102,34 @@ pub fn Branch.overlap(self, other: Branch) -> Branch? {
     (result is some(both) and both.has(node)) == (@has(node) and other.has(node))
   }
 
-  // Comparing two long lists of exceptions is slow, and there's often no need.
-  if self == other or (@except.is_empty() and lies_in(other.within, @within)) { return other }
-  if lies_in(@within, other.within) { return @excepting(other.except) }
-  if lies_in(other.within, @within) { return other.excepting(@except) }
-  none
+  match @way_to_overlap(other) {
+    :other_as_is => other
+    :cut_self => @excepting(other.except)
+    :cut_other => other.excepting(@except)
+    :apart => none
+  }
 }
 
 // About how many pairs of exceptions `overlap` compares.
 pub fn Branch.comparisons(self, other: Branch) -> Int {
-  if self == other or (@except.is_empty() and lies_in(other.within, @within)) { return 0 }
-  if lies_in(@within, other.within) {
-    @comparisons_with(other.except)
-  } else {
-    other.comparisons_with(@except)
+  match @way_to_overlap(other) {
+    :other_as_is | :apart => 0
+    :cut_self => @comparisons_to_except(other.except)
+    :cut_other => other.comparisons_to_except(@except)
   }
 }
 
-fn Branch.comparisons_with(self, cuts: [Node]) -> Int {
-  added = cuts.count(cut => lies_in(cut, @within))
-  added * (@except.size + added)
+// `overlap` and `comparisons` both go by this, so that the count follows the work.
+type WayToOverlap = other_as_is | cut_self | cut_other | apart
+
+fn Branch.way_to_overlap(self, other: Branch) -> WayToOverlap {
+  // Comparing two long lists of exceptions is slow, and there's often no need.
+  if self == other or (@except.is_empty() and lies_in(other.within, @within)) {
+    return :other_as_is
+  }
+
+  if lies_in(@within, other.within) { return :cut_self }
+  if lies_in(other.within, @within) { :cut_other } else { :apart }
 }
 
 // Returns branches that together have what's in this one and not in `other`.
@@ -130,6 +138,8 @@ pub fn Branch.without(self, other: Branch) -> List<Branch> {
     (any part in result { part.has(node) }) == (@has(node) and not other.has(node))
   }
 
+  // The lines below would give the same, but only by comparing every pair of exceptions, and
+  // `comparisons` counts none for equal branches.
   if self == other { return [] }
   var parts = other.except.filter_map(exception => @overlap(Branch { within: exception }))
   if @excepting([other.within]) is some(outside) { parts.insert(0, outside) }
@@ -170,6 +180,7 @@ pub fn cells(tops: [Node]) -> List<Branch> {
 }
 
 // Returns what's left once `cuts` are taken out, adding only the exceptions that matter.
+// `comparisons_to_except` has to count what its loop does.
 fn Branch.excepting(self, cuts: [Node]) -> Branch? {
   claim every node: Node {
     (result is some(left) and left.has(node))
@@ -185,4 +196,10 @@ fn Branch.excepting(self, cuts: [Node]) -> Branch? {
   }
 
   Branch { within: @within, except }
+}
+
+// About how many pairs `excepting` compares.
+fn Branch.comparisons_to_except(self, cuts: [Node]) -> Int {
+  added = cuts.count(cut => lies_in(cut, @within))
+  added * (@except.size + added)
 }

@@ -77,7 +77,7 @@ pub fn request_to_show(
     }
   }
 
-  canonical.form_within(raw_request(bid, holder, contracts, edit effort), edit effort)
+  canonical.metered_form(raw_request(bid, holder, contracts, edit effort), edit effort)
 }
 
 // Returns what's asked of `holder`, in pieces that may show how the deal is divided.
@@ -294,7 +294,7 @@ fn waive_exactly(
   var effort = Effort(max_steps, max_bulk)
   {
     asked = raw_request(bid, holder, contracts, edit effort)
-    scopes = canonical.form_within(scope.overlap_within(asked, offered, edit effort), edit effort)
+    scopes = canonical.metered_form(scope.metered_overlap(asked, offered, edit effort), edit effort)
     if scope.is_nothing(scopes) { fail Refusal.nothing_to_waive }
     waived = with_waiver(bid, holder, scopes, contracts, stamp)
     left = request_to_show(waived, holder, contracts, edit effort)
