@@ -224,7 +224,11 @@ fn reject(caller: SignedIn<Text>, request: Request, id: Str, rejection: Rejectio
 }
 
 fn sign(caller: SignedIn<Text>, request: Request, id: Str) -> Response {
-  act(caller, request, id, :sell, (deal, contracts, _, stamp) => deal.sign(contracts, stamp))
+  database.write(request, caller, (state, tx) => {
+    employee = access.acting_employee(state, tx, :sell)
+    state.book.sign(employee, edit tx, id)
+    http.json_of(200, view(state, employee, id))
+  })
 }
 
 fn withdraw(caller: SignedIn<Text>, request: Request, id: Str) -> Response {
