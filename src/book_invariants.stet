@@ -232,7 +232,7 @@ spec fn Book.settles_who_sees(self, deal: Deal) -> Bool {
           == (sponsor != deal.bid.sponsor
             and (any pass in deal.round.passes { pass.sponsor == sponsor and pass.answers(item) })
             and any contract: Contract {
-              @has_contract(contract) and rounds.may_match_by(contract, sponsor, item)
+              @has_contract(contract) and sold.may_match_by(contract, sponsor, item)
             })
       }
     }
@@ -247,8 +247,8 @@ proof fn onlookers_settle_who_sees(book: Book, deal: Deal, contracts: [Contract]
     prove every position, item in deal.bid.items {
       every pass in deal.round.passes {
         every contract in contracts {
-          if pass.answers(item) and rounds.may_match_by(contract, pass.sponsor, item) {
-            onlookers.has(rounds.Onlooker { sponsor: pass.sponsor, item: position })
+          if pass.answers(item) and sold.may_match_by(contract, pass.sponsor, item) {
+            onlookers.has(sold.Onlooker { sponsor: pass.sponsor, item: position })
           }
         }
       }

@@ -6,8 +6,9 @@ import ./conflicts { Bid }
 import ./holdings { Holding }
 import ./names { SponsorId }
 import ./ranks { Outranked }
-import ./rounds { Onlooker, Pass, Right, Round, Turn }
+import ./rounds { Pass, Right, Round, Turn }
 import ./scope { Scope, Spot }
+import ./sold { Onlooker }
 import ./terms { Contract, Item, Stamp }
 import ./waivers
 
@@ -120,10 +121,27 @@ pub fn Deal.give_up(edit self, cut: Holding, release_id: Str) {
 }
 
 pub fn Deal.differs_only_in_holdings(self, earlier: Deal) -> Bool {
-  (@bid, @stage, @version, @round) == (earlier.bid, earlier.stage, earlier.version, earlier.round)
-    and (@entered, @signed_on, @closed) == (earlier.entered, earlier.signed_on, earlier.closed)
-    and (@matched_from, @matched_deals) == (earlier.matched_from, earlier.matched_deals)
-    and (@approvals, @onlookers) == (earlier.approvals, earlier.onlookers)
+  // A new field won't compile until it's listed here. `Deal { ..earlier }` would copy the deal.
+  Deal {
+    bid,
+    entered,
+    signed_on,
+    stage,
+    version,
+    round,
+    matched_deals,
+    approvals,
+    closed,
+    matched_from,
+    onlookers,
+    releases: _,
+    remaining: _,
+  } = earlier
+
+  (@bid, @stage, @version, @round) == (bid, stage, version, round)
+    and (@entered, @signed_on, @closed) == (entered, signed_on, closed)
+    and (@matched_from, @matched_deals) == (matched_from, matched_deals)
+    and (@approvals, @onlookers) == (approvals, onlookers)
 }
 
 // Whether `contract` is what this deal became, with the date that it ranks by.
@@ -332,12 +350,8 @@ pub fn Deal.advance(edit self, rights: [Right], now: Moment, new_id: Str) {
 }
 
 pub spec fn Deal.differs_only_in_turn(self, earlier: Deal) -> Bool {
-  (@round.passes, @round.cancelled) == (earlier.round.passes, earlier.round.cancelled)
-    and (@bid, @stage, @version) == (earlier.bid, earlier.stage, earlier.version)
-    and (@entered, @signed_on, @closed) == (earlier.entered, earlier.signed_on, earlier.closed)
-    and (@matched_from, @matched_deals) == (earlier.matched_from, earlier.matched_deals)
-    and (@releases, @remaining) == (earlier.releases, earlier.remaining)
-    and (@approvals, @onlookers) == (earlier.approvals, earlier.onlookers)
+  @round == Round { ..earlier.round, turn: @round.turn }
+    and self == Deal { ..earlier, round: @round }
 }
 
 // Whether the turn that should be open is open, and no other.
@@ -354,7 +368,7 @@ pub spec fn Deal.can_be_answered(self, now: Moment) -> Bool {
 }
 
 // Whether it's `earlier` with a pass for each item of the open turn, and that turn closed.
-pub spec fn Deal.has_passed_on(self, earlier: Deal, by: Text?, at: Moment) -> Bool {
+pub spec fn Deal.is_after_passing(self, earlier: Deal, by: Text?, at: Moment) -> Bool {
   earlier.round.turn is some(turn)
     and @round.turn is none
     and @round.cancelled == earlier.round.cancelled
@@ -365,7 +379,7 @@ pub spec fn Deal.has_passed_on(self, earlier: Deal, by: Text?, at: Moment) -> Bo
 
 pub fn Deal.decline(edit self, stamp: Stamp) {
   claim succeeds == (old self).can_be_answered(stamp.at)
-  claim if succeeds { @has_passed_on(old self, stamp.by, stamp.at) } else { self == old self }
+  claim if succeeds { @is_after_passing(old self, stamp.by, stamp.at) } else { self == old self }
 
   turn = @open_turn(stamp.at)
   @pass(turn, stamp.by, stamp.at)
@@ -404,11 +418,7 @@ pub fn Deal.take_by_match(edit self, own_id: Str, new_id: Str, stamp: Stamp) -> 
     entered: stamp,
     matched_from: own_id,
     stage: :submitted,
-    round: Round {
-      passes: @round.passes.filter(
-        pass => turn.items.any(item => item.is_no_better_than(pass.item))
-      ),
-    },
+    round: Round { passes: @round.passes.filter(pass => pass.counts_for_any(turn.items)) },
   }
 
   @round.turn = none
@@ -421,7 +431,7 @@ pub fn Deal.take_by_match(edit self, own_id: Str, new_id: Str, stamp: Stamp) -> 
 // Silence counts as declining.
 pub fn Deal.lapse(edit self, now: Moment) {
   claim if (old @round.turn) is some(turn) and now >= turn.deadline {
-    @has_passed_on(old self, none, turn.deadline)
+    @is_after_passing(old self, none, turn.deadline)
   } else {
     self == old self
   }
@@ -540,7 +550,7 @@ pub fn Deal.sign(edit self, contracts: [Contract], stamp: Stamp) {
     every right in rounds.rights_in(contracts) {
       every item in @bid.items {
         if right.sponsor != @bid.sponsor
-            and @round.had_passed_on(right.sponsor, item)
+            and @round.has_cancelled_pass(right.sponsor, item)
             and right.takes_in(item) {
           any pass in @round.passes { pass.sponsor == right.sponsor and pass.answers(item) }
         }
@@ -556,12 +566,12 @@ pub fn Deal.sign(edit self, contracts: [Contract], stamp: Stamp) {
   claim if succeeds { @knows_onlookers(contracts) }
 
   @check_step(:signature, contracts)
-  @onlookers = @round.onlookers(@bid.items, contracts)
+  @onlookers = sold.onlookers_of(@round, @bid.items, contracts)
   @close(:signed, stamp)
 }
 
 pub spec fn Deal.knows_onlookers(self, contracts: [Contract]) -> Bool {
-  @onlookers is some(onlookers) and @round.are_onlookers(onlookers, @bid.items, contracts)
+  @onlookers is some(onlookers) and sold.are_onlookers(@round, onlookers, @bid.items, contracts)
 }
 
 pub fn Deal.reject(edit self, version: Int, stamp: Stamp) {

@@ -1,5 +1,4 @@
 import ./samples { approved, beer, contract_of, item_of, matchable, scope_of, stamp_of, submitted }
-import ./sold
 
 test "the lawyer approves, then the board, and then it's signed" {
   var deal = Deal("brewer", [beer()], stamp_of("sara"))

@@ -115,8 +115,8 @@ pub spec fn Round.owes(self, right: Right, item: Item, buyer: Str, rights: [Righ
     and (any spot: Spot {
       reaches(right.terms.scopes, spot) and reaches(item.scopes, spot)
     })
-    and (not right.is_behind(buyer, item, rights) or @had_passed_on(right.sponsor, item))
-    and not any pass in @passes { pass.sponsor == right.sponsor and pass.answers(item) }
+    and (not right.is_behind(buyer, item, rights) or @has_cancelled_pass(right.sponsor, item))
+    and not @has_standing_pass(right.sponsor, item)
 }
 
 spec fn Right.is_behind(self, buyer: Str, item: Item, rights: [Right]) -> Bool {
@@ -125,8 +125,13 @@ spec fn Right.is_behind(self, buyer: Str, item: Item, rights: [Right]) -> Bool {
   }
 }
 
+// Whether `sponsor` has a pass that answers `item`, and that no revision has cancelled.
+pub spec fn Round.has_standing_pass(self, sponsor: Str, item: Item) -> Bool {
+  any pass in @passes { pass.sponsor == sponsor and pass.answers(item) }
+}
+
 // Whether a revision has cancelled a pass by `sponsor` on anything that `item` overlaps.
-pub spec fn Round.had_passed_on(self, sponsor: Str, item: Item) -> Bool {
+pub spec fn Round.has_cancelled_pass(self, sponsor: Str, item: Item) -> Bool {
   any earlier in @cancelled {
     earlier.sponsor == sponsor
       and any spot: Spot { reaches(earlier.scopes, spot) and reaches(item.scopes, spot) }
@@ -141,14 +146,26 @@ pub spec fn Pass.answers(self, item: Item) -> Bool {
     and @item.right_to_match == item.right_to_match
 }
 
+// The running code asks this, and only claims ask `answers`, so that one slip can't change both.
+pub fn Pass.counts_for(self, item: Item) -> Bool {
+  claim result == @answers(item)
+
+  item.is_no_better_than(@item)
+}
+
+pub fn Pass.counts_for_any(self, items: [Item]) -> Bool { items.any(item => @counts_for(item)) }
+
+pub fn Round.is_answered_by(self, sponsor: Str, item: Item) -> Bool {
+  claim result == @has_standing_pass(sponsor, item)
+
+  @passes.any(pass => pass.sponsor == sponsor and pass.counts_for(item))
+}
+
 fn Round.must_ask(self, right: Right, item: Item, buyer: Str, rights: [Right]) -> Bool {
   claim result == @owes(right, item, buyer, rights)
 
   if right.sponsor == buyer or not scope.meet(right.terms.scopes, item.scopes) { return false }
-  if @passes.any(pass => pass.sponsor == right.sponsor and item.is_no_better_than(pass.item)) {
-    return false
-  }
-
+  if @is_answered_by(right.sponsor, item) { return false }
   is_behind = rights.any(own => {
     own.sponsor == buyer
       and own.rank() < right.rank()
@@ -341,74 +358,6 @@ pub spec fn Round.is_turn_of(self, right: Right, turn: Turn, bid: Bid, rights: [
     }
 }
 
-// A sponsor that may see what the item at this position was sold for.
-pub data Onlooker { sponsor: SponsorId, item: Int }
-
-// Returns each sponsor that passed on one of `items`, and has a right that takes it in whole.
-pub fn Round.onlookers(self, items: [Item], contracts: [Contract]) -> List<Onlooker> {
-  claim @are_onlookers(result, items, contracts)
-
-  var found = List<Onlooker>()
-  for position, item in items {
-    for done, pass in @passes {
-      invariant every onlooker: Onlooker {
-        found.has(onlooker)
-          == (@is_onlooker(onlooker, items, contracts)
-            and (onlooker.item < position
-              or (onlooker.item == position and any earlier in @passes[..done] {
-                earlier.sponsor == onlooker.sponsor and earlier.answers(item)
-              })))
-      }
-
-      if item.is_no_better_than(pass.item)
-          and contracts.any(contract => lets_match(contract, pass.sponsor, item)) {
-        found.push_unique(Onlooker { sponsor: pass.sponsor, item: position })
-      }
-    }
-  }
-
-  found
-}
-
-pub spec fn Round.are_onlookers(
-  self,
-  onlookers: [Onlooker],
-  items: [Item],
-  contracts: [Contract],
-) -> Bool {
-  every onlooker: Onlooker {
-    onlookers.has(onlooker) == @is_onlooker(onlooker, items, contracts)
-  }
-}
-
-spec fn Round.is_onlooker(self, onlooker: Onlooker, items: [Item], contracts: [Contract]) -> Bool {
-  items.get(onlooker.item) is some(item)
-    and @has_pass(onlooker.sponsor, item)
-    and any contract in contracts { may_match_by(contract, onlooker.sponsor, item) }
-}
-
-pub spec fn Round.has_pass(self, sponsor: Str, item: Item) -> Bool {
-  any pass in @passes { pass.sponsor == sponsor and pass.answers(item) }
-}
-
-// Whether `contract` is this sponsor's, and holds a right to match that takes in `item` whole.
-pub spec fn may_match_by(contract: Contract, sponsor: Str, item: Item) -> Bool {
-  opaque
-  contract.sponsor == sponsor and any held in contract.items {
-    held.right_to_match is some(right) and every spot: Spot {
-      if reaches(item.scopes, spot) { reaches(right.scopes, spot) }
-    }
-  }
-}
-
-fn lets_match(contract: Contract, sponsor: Str, item: Item) -> Bool {
-  claim result == may_match_by(contract, sponsor, item)
-
-  contract.sponsor == sponsor and contract.items.any(held => {
-    held.right_to_match is some(right) and scope.covers(right.scopes, item.scopes)
-  })
-}
-
 // Whether `heir` has just those standing passes of this round that were given for `items`.
 pub spec fn Round.hands_on(self, heir: Round, items: [Item]) -> Bool {
   heir.cancelled.is_empty() and every pass: Pass {
@@ -431,7 +380,7 @@ pub proof fn a_match_is_final(round: Round, heir: Round, turn: Turn, bid: Bid, r
     every item in turn.items {
       if heir.owes(right, item, turn.sponsor, rights) {
         right.sponsor == bid.sponsor
-          or (round.had_passed_on(turn.sponsor, item)
+          or (round.has_cancelled_pass(turn.sponsor, item)
             and right.is_behind(bid.sponsor, item, rights))
       }
     }

@@ -1,12 +1,86 @@
-// What a sponsor is shown of the deals that it passed on, once they're signed.
+// Who may see what a deal was sold for, and what they're shown.
 import json { Json }
 import ./deal { Deal }
-import ./rounds { Pass, Right }
-import ./scope
-import ./terms { Item, Reais }
+import ./names { SponsorId }
+import ./rounds { Pass, Right, Round }
+import ./scope { Spot, reaches }
+import ./terms { Contract, Item, Reais }
 
-// All that a sponsor learns of such a deal. `price` adds up just these items, since the deal's own
-// total would give away the rest.
+// ## Who sees a sale, which is settled as it's signed
+
+// A sponsor that may see what the item at this position was sold for.
+pub data Onlooker { sponsor: SponsorId, item: Int }
+
+// Returns each sponsor that passed on one of `items`, and has a right that takes it in whole.
+pub fn onlookers_of(round: Round, items: [Item], contracts: [Contract]) -> List<Onlooker> {
+  claim are_onlookers(round, result, items, contracts)
+
+  var found = List<Onlooker>()
+  for position, item in items {
+    for done, pass in round.passes {
+      invariant every onlooker: Onlooker {
+        found.has(onlooker)
+          == (is_onlooker(round, onlooker, items, contracts)
+            and (onlooker.item < position
+              or (onlooker.item == position and any earlier in round.passes[..done] {
+                earlier.sponsor == onlooker.sponsor and earlier.answers(item)
+              })))
+      }
+
+      if pass.counts_for(item)
+          and contracts.any(contract => lets_match(contract, pass.sponsor, item)) {
+        found.push_unique(Onlooker { sponsor: pass.sponsor, item: position })
+      }
+    }
+  }
+
+  found
+}
+
+pub spec fn are_onlookers(
+  round: Round,
+  onlookers: [Onlooker],
+  items: [Item],
+  contracts: [Contract],
+) -> Bool {
+  every onlooker: Onlooker {
+    onlookers.has(onlooker) == is_onlooker(round, onlooker, items, contracts)
+  }
+}
+
+spec fn is_onlooker(
+  round: Round,
+  onlooker: Onlooker,
+  items: [Item],
+  contracts: [Contract],
+) -> Bool {
+  items.get(onlooker.item) is some(item)
+    and round.has_standing_pass(onlooker.sponsor, item)
+    and any contract in contracts { may_match_by(contract, onlooker.sponsor, item) }
+}
+
+// Whether `contract` is this sponsor's, and holds a right to match that takes in `item` whole.
+pub spec fn may_match_by(contract: Contract, sponsor: Str, item: Item) -> Bool {
+  opaque
+  contract.sponsor == sponsor and any held in contract.items {
+    held.right_to_match is some(right) and every spot: Spot {
+      if reaches(item.scopes, spot) { reaches(right.scopes, spot) }
+    }
+  }
+}
+
+fn lets_match(contract: Contract, sponsor: Str, item: Item) -> Bool {
+  claim result == may_match_by(contract, sponsor, item)
+
+  contract.sponsor == sponsor and contract.items.any(held => {
+    held.right_to_match is some(right) and scope.covers(right.scopes, item.scopes)
+  })
+}
+
+// ## What a sponsor is shown
+
+// All that a sponsor learns of a signed deal that it passed on. `price` adds up just these items,
+// since the deal's own total would give away the rest.
 pub data SoldOffer is Json { items: List<Item>, price: Reais, passed_at: Moment, signed_at: Moment }
 
 // Returns none if `sponsor` is to see nothing of this deal. `rights` are the rights to match that
@@ -20,7 +94,7 @@ pub fn offer_of(deal: Deal, sponsor: Str, rights: [Right]) -> SoldOffer? {
 
   // A deal keeps the passes on items that a match took from it, and those don't count here.
   passes = deal.round.passes.filter(pass => {
-    pass.sponsor == sponsor and deal.bid.items.any(item => item.is_no_better_than(pass.item))
+    pass.sponsor == sponsor and pass.counts_for_any(deal.bid.items)
   })
 
   last_pass = passes.max_by(pass => pass.at) else panic("an item that's shown has a pass")
@@ -34,7 +108,7 @@ fn is_shown(deal: Deal, item: Item, sponsor: Str, rights: [Right]) -> Bool {
 
   deal.stage is :signed
     and deal.bid.sponsor != sponsor
-    and deal.round.passes.any(pass => pass.sponsor == sponsor and item.is_no_better_than(pass.item))
+    and deal.round.is_answered_by(sponsor, item)
     and if deal.onlookers is some(onlookers) {
       onlookers.any(it => it.sponsor == sponsor and deal.bid.items.get(it.item) == item)
     } else {
@@ -49,7 +123,7 @@ fn is_shown(deal: Deal, item: Item, sponsor: Str, rights: [Right]) -> Bool {
 pub spec fn may_see(deal: Deal, item: Item, sponsor: Str, rights: [Right]) -> Bool {
   deal.stage is :signed
     and deal.bid.sponsor != sponsor
-    and deal.round.has_pass(sponsor, item)
+    and deal.round.has_standing_pass(sponsor, item)
     and if deal.onlookers is some(onlookers) {
       any onlooker in onlookers {
         onlooker.sponsor == sponsor and deal.bid.items.get(onlooker.item) == item
