@@ -85,7 +85,8 @@ fn Book.unconfirmed_in_way_of(self, deal: Deal) -> List<Text> {
 }
 
 // Returns the ids of the open matches that hold up deal `id`. Ids sort in the order of entry, so of
-// two matches, the earlier has the lower one.
+// two matches, the earlier has the lower one. No waiver counts, since one is only given for a
+// signed contract.
 fn Book.matches_ahead_of(self, id: Str, deal: Deal) -> List<Text> {
   claim every other_id: Text {
     result.has(other_id)
@@ -94,12 +95,16 @@ fn Book.matches_ahead_of(self, id: Str, deal: Deal) -> List<Text> {
         and other.matched_from is not none
         and other.stage.is_open
         and (deal.matched_from is none or other_id < id)
-        and deal.bid.competes_with(other.bid))
+        and deal.bid.competes_with(other.bid.sponsor, other.bid.items))
   }
 
   if deal.signed_on is not none { return [] }
   @deals.all_by(it => it.open_match).to_list().filter_map(((other_id, other)) => {
     is_earlier = deal.matched_from is none or other_id < id
-    if is_earlier and deal.bid.competes_with(other.bid) { copy other_id } else { none }
+    if is_earlier and deal.bid.competes_with(other.bid.sponsor, other.bid.items) {
+      copy other_id
+    } else {
+      none
+    }
   })
 }

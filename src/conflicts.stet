@@ -116,25 +116,26 @@ pub fn Bid.is_clear(self, contracts: [Contract]) -> Bool {
 pub fn Bid.has_unwaived_clash(self, contract: Contract) -> Bool {
   claim result == any spot: Spot { @clashes_unwaived(contract, spot) }
 
-  if not @meets(contract) { return false }
+  if not @competes_with(contract.sponsor, contract.items) { return false }
   waived = @waived(contract)
   @items.any(item => contract.items.any(held => {
     (held.exclusive or item.exclusive) and scope.meet_outside(item.scopes, held.scopes, waived)
   }))
 }
 
-// Whether the two would conflict if either were signed. No waiver counts, since one is only given
-// for a signed contract.
-pub fn Bid.competes_with(self, other: Bid) -> Bool {
+// Whether it clashes anywhere with these items of `sponsor`'s, whatever has been waived.
+pub fn Bid.competes_with(self, sponsor: Str, items: [Item]) -> Bool {
   claim result
-    == (@sponsor != other.sponsor and any ours in @items {
-      any theirs in other.items {
+    == (@sponsor != sponsor and any ours in @items {
+      any theirs in items {
         (ours.exclusive or theirs.exclusive)
           and any spot: Spot { reaches(ours.scopes, spot) and reaches(theirs.scopes, spot) }
       }
     })
 
-  @sponsor != other.sponsor and any_clash(@items, other.items)
+  @sponsor != sponsor and @items.any(ours => items.any(theirs => {
+    (ours.exclusive or theirs.exclusive) and scope.meet(ours.scopes, theirs.scopes)
+  }))
 }
 
 // Returns the items without what blocks them. Their prices stay, for the salesperson to rethink.
@@ -186,17 +187,6 @@ pub fn Bid.blocked(self, item: Item, contracts: [Contract]) -> List<Scope> {
   claim every spot: Spot { reaches(result, spot) == @is_blocked(item, contracts, spot) }
 
   contracts.flat_map(contract => @unwaived(contract, @overlap(item, contract)))
-}
-
-// Whether the two conflict anywhere, waived or not.
-pub fn Bid.meets(self, contract: Contract) -> Bool {
-  @sponsor != contract.sponsor and any_clash(@items, contract.items)
-}
-
-fn any_clash(items: [Item], others: [Item]) -> Bool {
-  items.any(ours => others.any(theirs => {
-    (ours.exclusive or theirs.exclusive) and scope.meet(ours.scopes, theirs.scopes)
-  }))
 }
 
 pub fn Bid.waived(self, contract: Contract) -> List<Scope> {

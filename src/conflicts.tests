@@ -68,7 +68,7 @@ test "two bids compete where either is exclusive, whatever has been waived" {
     items: [item_of(scope_of("/cars")), item_of(scope_of("/drinks"), exclusive: is_ours_exclusive)],
   }
 
-  theirs = Bid { sponsor, items: [item_of(scope_of(category), exclusive: is_theirs_exclusive)] }
-  expect ours.competes_with(theirs)
+  theirs = item_of(scope_of(category), exclusive: is_theirs_exclusive)
+  expect ours.competes_with(sponsor, [theirs])
     == ((is_ours_exclusive or is_theirs_exclusive) and sponsor == "brewer" and category != "/banks")
 }

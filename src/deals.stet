@@ -10,6 +10,7 @@ import ./conflicts { Conflict }
 import ./deal { Approvals, Deal, Refusal, Stage, Step }
 import ./holdings { Holding }
 import ./names { SponsorId }
+import ./paging { PageSize }
 import ./ranks { Outranked }
 import ./rounds { Round, Split }
 import ./scope
@@ -111,15 +112,14 @@ fn show(caller: SignedIn<Text>, request: Request, id: Str) -> DealView {
   )
 }
 
-pub type PageSize = Int where 1 <= it <= 200
-data Wanted is http.Query { stage: Stage?, from: Text = "", limit: PageSize = 50 }
+data Filter is http.Query { stage: Stage?, from: Text = "", limit: PageSize = 50 }
 data Summary { id: Text, sponsor: SponsorId, stage: Stage, price: Reais }
 data Summaries is Json { deals: List<Summary>, next: Text? }
 
-fn list(caller: SignedIn<Text>, request: Request, wanted: Wanted) -> Summaries {
+fn list(caller: SignedIn<Text>, request: Request, filter: Filter) -> Summaries {
   database.read(request, state => {
     employee = access.employee(state, caller, :see_deals)
-    page = state.book.page(employee, wanted.stage, wanted.from, wanted.limit)
+    page = state.book.page(employee, filter.stage, filter.from, filter.limit)
     deals = page.items.map(((id, deal)) => {
       price = deal.bid.items.sum(item => item.price)
       Summary { id, sponsor: deal.bid.sponsor, stage: deal.stage, price }

@@ -22,16 +22,11 @@ pub fn of_all(items: [Item]) -> Holding {
   }
 
   granted = items.flat_map(item => of_item(item).match_scopes)
-  scopes = items.flat_map(item => copy item.scopes)
-  prove every spot: Spot {
-    reaches(scopes, spot) == any item in items { reaches(item.scopes, spot) }
-  }
-
   prove every spot: Spot {
     reaches(granted, spot) == any item in items { may_match(item, spot) }
   }
 
-  Holding { scopes, match_scopes: distinct(granted) }
+  Holding { scopes: terms.scopes_of(items), match_scopes: distinct(granted) }
 }
 
 fn distinct(scopes: [Scope]) -> List<Scope> {

@@ -5,9 +5,9 @@ import server/saved_state { Tx }
 import server/verbs { Verbs }
 import ./access { Action, Reader }
 import ./catalog
-import ./deals { PageSize }
 import ./holdings { Holding }
 import ./names { SponsorId }
+import ./paging { PageSize }
 import ./release { Approvals, Kind, Reason, Refusal, Release, Stage, Step, Wanted }
 import ./scope { Scope, Season }
 import ./state { database, State }

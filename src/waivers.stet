@@ -94,7 +94,7 @@ fn raw_request(bid: Bid, holder: Str, contracts: [Contract], edit effort: Effort
       reaches(needed, spot) == is_asked_at(bid, holder, contracts[..done], spot)
     }
 
-    if contract.sponsor != holder or not bid.meets(contract) { continue }
+    if contract.sponsor != holder or not bid.competes_with(holder, contract.items) { continue }
     part = unwaived_overlap(bid, contract, edit effort)
     bulk_so_far += scope.bulk(part)
     effort.check_bulk(bulk_so_far)
