@@ -59,10 +59,7 @@ pub fn Book.waive(
   prove @has_rights_of(old self)
   proof rounds_stay_up_to_date(old self, self)
   prove every contract: Contract { contracts.has(contract) == @has_contract(contract) }
-  prove every spot: Spot {
-    reaches(left, spot) == @asks_waiver_at(id, delegate.sponsor, spot)
-  }
-
+  proof contracts_decide_what_is_asked(self, delegate.sponsor, contracts)
   WaiverRequest { id, overlap: left }
 }
 
@@ -75,15 +72,7 @@ fn Book.asking_waiver_of(self, holder: Str, contracts: [Contract]) -> List<Text>
     result.has(id) == any spot: Spot { @asks_waiver_at(id, holder, spot) }
   }
 
-  prove every id: Text {
-    every spot: Spot {
-      @asks_waiver_at(id, holder, spot)
-        == (@deals.row(id) is some(deal)
-          and deal.stage is :submitted
-          and waivers.is_asked_at(deal.bid, holder, contracts, spot))
-    }
-  }
-
+  proof contracts_decide_what_is_asked(self, holder, contracts)
   submitted = @in_stage(:submitted)
   var ids = List<Text>()
   for done, (id, deal) in submitted {
@@ -143,6 +132,21 @@ spec fn Book.asks_waiver_at(self, id: Str, holder: Str, spot: Spot) -> Bool {
     @has_contract(contract)
       and contract.sponsor == holder
       and deal.bid.clashes_unwaived(contract, spot)
+  }
+}
+
+proof fn contracts_decide_what_is_asked(book: Book, holder: Str, contracts: [Contract]) {
+  require every contract: Contract {
+    if contract.sponsor == holder { contracts.has(contract) == book.has_contract(contract) }
+  }
+
+  claim every id: Text {
+    every spot: Spot {
+      book.asks_waiver_at(id, holder, spot)
+        == (book.deals.row(id) is some(deal)
+          and deal.stage is :submitted
+          and waivers.is_asked_at(deal.bid, holder, contracts, spot))
+    }
   }
 }
 

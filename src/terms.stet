@@ -48,11 +48,8 @@ fn Item.is_made_up_by(self, parts: [Item]) -> Bool {
   claim result == @is_whole_in(parts)
 
   own = parts.filter(part => part.is_part_of(self))
-  covered = own.flat_map(part => copy part.scopes)
-  prove every spot: Spot {
-    reaches(covered, spot) == any part in own { reaches(part.scopes, spot) }
-  }
-
+  covered = scopes_of(own)
+  prove own == parts.filter(part => part.lies_in(self))
   prove every spot: Spot {
     reaches(covered, spot)
       == any part in parts { part.lies_in(self) and reaches(part.scopes, spot) }
