@@ -448,8 +448,16 @@ pub fn Deal.waive(
   stamp: Stamp,
 ) -> List<Scope> {
   claim self == Deal { ..old self, bid: Bid { ..old @bid, waivers: @bid.waivers } }
+  claim if @stage is :submitted and waivers.is_wanted(old @bid, holder, offered, contracts) {
+    succeeds or (fails :too_detailed and not waivers.is_whole(old @bid, holder, offered, contracts))
+  } else {
+    fails
+  }
+
   claim if succeeds {
-    @stage is :submitted and waivers.adds_waiver_to(@bid, old @bid, holder)
+    waivers.adds_waiver_to(@bid, old @bid, holder)
+      and waivers.frees_just(@bid, old @bid, holder, offered, contracts)
+      and waivers.leaves(@bid, holder, contracts, result)
   } else {
     self == old self
   }

@@ -147,59 +147,26 @@ pub fn give(
   contracts: [Contract],
   stamp: Stamp,
 ) -> List<Scope> {
-  claim every contract in contracts {
-    every spot: Spot {
-      if contract.holds(spot) {
-        bid.is_waived(contract, spot)
-          == ((old bid).is_waived(contract, spot)
-            or (succeeds
-              and contract.sponsor == holder
-              and reaches(offered, spot)
-              and is_asked_at(old bid, holder, contracts, spot)))
-      }
-    }
-  }
-
-  // Nobody gives up a right that they don't have yet.
-  claim every later: Contract {
-    if not contracts.any(contract => contract.id == later.id) {
-      every item in bid.items {
-        every spot: Spot {
-          bid.is_blocked(item, [later], spot) == (old bid).is_blocked(item, [later], spot)
-        }
-      }
-    }
-  }
-
-  spec is_wanted = (old bid.waivers).count(waiver => waiver.sponsor == holder) < 100
-    and any spot: Spot {
-      reaches(offered, spot) and is_asked_at(old bid, holder, contracts, spot)
-    }
-
-  spec is_whole = every spot: Spot {
-    if is_asked_at(old bid, holder, contracts, spot) { reaches(offered, spot) }
-  }
-
   // A waiver of all that's asked for is never too detailed.
-  claim if is_wanted { succeeds or (fails :too_detailed and not is_whole) } else { fails }
-  claim if succeeds {
-    every spot: Spot {
-      reaches(result, spot) == is_asked_at(bid, holder, contracts, spot)
-    }
-  }
-
-  // Until a sponsor has waived everything, there's a limit to what it can make the club store.
-  claim if succeeds and (any spot: Spot { is_asked_at(bid, holder, contracts, spot) }) {
-    waived_length(bid, holder) <= 5000
+  claim if is_wanted(old bid, holder, offered, contracts) {
+    succeeds or (fails :too_detailed and not is_whole(old bid, holder, offered, contracts))
+  } else {
+    fails
   }
 
   claim bid.sponsor == old bid.sponsor and bid.items == old bid.items
-  claim if succeeds { adds_waiver_to(bid, old bid, holder) } else { bid == old bid }
+  claim if succeeds {
+    adds_waiver_to(bid, old bid, holder)
+      and frees_just(bid, old bid, holder, offered, contracts)
+      and leaves(bid, holder, contracts, result)
+  } else {
+    bid == old bid
+  }
 
   if not is_anything_asked(bid, holder, contracts) { fail Refusal.nothing_to_waive }
   is_partial =
     is_anything_asked(with_waiver(bid, holder, offered, contracts, stamp), holder, contracts)
-  prove is_partial == not is_whole
+  prove is_partial == not is_whole(bid, holder, offered, contracts)
 
   outcome = if is_partial {
     waive_part(bid, holder, offered, contracts, stamp)
@@ -408,6 +375,25 @@ fn with_waiver(
   }
 }
 
+fn waived_length(bid: Bid, holder: Str) -> Int {
+  bid.waivers.filter(waiver => waiver.sponsor == holder).sum(waiver => scope.length(waiver.scopes))
+}
+
+// ## What's proved of a waiver
+
+// Whether `holder` has waivers left to give, and offers something that's asked for.
+pub spec fn is_wanted(bid: Bid, holder: Str, offered: [Scope], contracts: [Contract]) -> Bool {
+  bid.waivers.count(waiver => waiver.sponsor == holder) < 100 and any spot: Spot {
+    reaches(offered, spot) and is_asked_at(bid, holder, contracts, spot)
+  }
+}
+
+pub spec fn is_whole(bid: Bid, holder: Str, offered: [Scope], contracts: [Contract]) -> Bool {
+  every spot: Spot {
+    if is_asked_at(bid, holder, contracts, spot) { reaches(offered, spot) }
+  }
+}
+
 // Whether `bid` has the waivers of `earlier`, and then one by `holder` that names its contracts.
 pub spec fn adds_waiver_to(bid: Bid, earlier: Bid, holder: Str) -> Bool {
   bid.waivers.last() is some(added)
@@ -416,6 +402,44 @@ pub spec fn adds_waiver_to(bid: Bid, earlier: Bid, holder: Str) -> Bool {
     and added.contracts is not none
 }
 
-fn waived_length(bid: Bid, holder: Str) -> Int {
-  bid.waivers.filter(waiver => waiver.sponsor == holder).sum(waiver => scope.length(waiver.scopes))
+// Whether all that's newly waived since `earlier` is what was both offered and asked for. Nobody
+// gives up a right that they don't have yet.
+pub spec fn frees_just(
+  bid: Bid,
+  earlier: Bid,
+  holder: Str,
+  offered: [Scope],
+  contracts: [Contract],
+) -> Bool {
+  (every contract in contracts {
+    every spot: Spot {
+      if contract.holds(spot) {
+        bid.is_waived(contract, spot)
+          == (earlier.is_waived(contract, spot)
+            or (contract.sponsor == holder
+              and reaches(offered, spot)
+              and is_asked_at(earlier, holder, contracts, spot)))
+      }
+    }
+  })
+    and every later: Contract {
+      if not contracts.any(contract => contract.id == later.id) {
+        every item in bid.items {
+          every spot: Spot {
+            bid.is_blocked(item, [later], spot) == earlier.is_blocked(item, [later], spot)
+          }
+        }
+      }
+    }
+}
+
+// Whether `left` is just what's still asked of `holder`. Until that's nothing, there's a limit to
+// what a sponsor can make the club store.
+pub spec fn leaves(bid: Bid, holder: Str, contracts: [Contract], left: [Scope]) -> Bool {
+  (every spot: Spot {
+    reaches(left, spot) == is_asked_at(bid, holder, contracts, spot)
+  })
+    and if any spot: Spot { is_asked_at(bid, holder, contracts, spot) } {
+      waived_length(bid, holder) <= 5000
+    }
 }
