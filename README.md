@@ -1,71 +1,126 @@
 # Sponsorship conflict clearance
 
-An HTTP service that checks a football club's proposed sponsorships against the exclusive rights that
-it has already sold, and runs the rounds in which current sponsors may match an offer.
+This is an HTTP service for a football club that sells sponsorships. The club has promised its sponsors
+exclusive rights by product category, territory, team and season, and has promised some of them the chance
+to match any rival's offer. The service checks each new deal against those promises, asks the sponsors who
+have a say, and doesn't let the deal be signed until nothing stands in its way.
 
-Sales enters a deal, and is shown its exact overlaps and a version that avoids them. Once it's
-submitted, sponsors with a right to match answer in priority order, and sponsors whose rights it
-overlaps may waive. The lawyer and then the board approve what survives, and sales signs it. A match
-binds the club, and a place ahead of an older right to match is sold only if both approvals say so.
-A release ends a contract early, or takes part of it back. A sponsor that passed on an offer can see
-what it was sold for.
+## How a deal goes through
+A *deal* is what one sponsor, its *buyer*, wants to buy. It has one or more *items*, each with a price and
+with *scopes* that say which categories, territories, teams and seasons it covers. An item may be exclusive,
+and it may grant a *right to match* later offers. A deal that has been signed is a *contract*.
+
+1. **Sales enters the deal,** and is shown its *clearance*. That has each *conflict*, which is an overlap
+   with another sponsor's contract where either side is exclusive, and a *proposal* that avoids them all.
+2. **Sales submits it, and the *round* begins.** Each sponsor with a right to match gets a *turn*, in order
+   of priority, in which it's shown just the items that it may match. If an item lies only partly within a
+   right, sales first has to *split* it into parts that have their own prices.
+3. **The sponsor whose turn it is matches or passes.** A *match* moves all the items of that turn to a new
+   deal for that sponsor, and binds the club to those terms. A sponsor *passes* by declining, or by staying
+   silent until its deadline. Any revision but a rise in price *cancels* the passes, and the round starts again.
+4. **Each sponsor that the deal conflicts with is asked for a *waiver*,** which is its consent to that one
+   deal. The deal waits until the whole overlap is waived, or until sales revises it to stay out.
+5. **The lawyer and then the board approve the deal, and sales signs it.** A sponsor that passed can then
+   see what the items were sold for.
+
+The lawyer records the *existing contracts* from before the service, which go through the same steps but
+have no round. A *release* ends a contract early, or takes part of it back.
 
 ## Running it
 
     stet build
     ADMIN_NAME=admin ADMIN_PASSWORD='a long password' tmp/main
 
-It listens on 127.0.0.1:8080 (`HOST`, `PORT`), and keeps its data in data/ (`DATA`). This session
-needs curl and jq:
+The service listens on 127.0.0.1:8080, and keeps its data in data/. Set `HOST`, `PORT` or `DATA` to change
+those. Run this example in a second terminal, on a service that has no data yet. It needs bash, curl and jq.
 
 ```sh
-api() { curl -s "127.0.0.1:8080$2" -H "Authorization: Bearer $1" --json "${3:-null}"; }
+get() { curl -s "127.0.0.1:8080$2" -H "Authorization: Bearer $1"; }
+post() { curl -s "127.0.0.1:8080$2" -H "Authorization: Bearer $1" --json "${3:-null}"; }
 log_in() { curl -s 127.0.0.1:8080/login -d "name=$1&password=a+long+password" | jq -r .token; }
-invite() {
-  code=$(api "$admin" /people "{\"name\": \"$1\", \"role\": \"$1\"}" | jq -r .code)
-  curl -s 127.0.0.1:8080/join --json "{\"code\": \"$code\", \"password\": \"a long password\"}"
+invite() {  # Takes a name, a role, and a sponsor's id in quotes.
+  code=$(post "$admin" /people '{"name": "'$1'", "role": "'$2'", "sponsor": '${3:-null}'}' | jq .code)
+  curl -s 127.0.0.1:8080/join --json '{"code": '$code', "password": "a long password"}'
   log_in "$1"
 }
-admin=$(log_in admin); sales=$(invite sales); lawyer=$(invite lawyer); board=$(invite board)
-
-api "$lawyer" /catalog '{"kind": "category", "path": "/drinks", "name": "Bebidas"}'
-api "$lawyer" /catalog '{"kind": "category", "path": "/drinks/beer", "name": "Cerveja"}'
-api "$sales" /sponsors '{"id": "brewer", "name": "Cervejaria São Jorge"}'
-api "$sales" /sponsors '{"id": "cola", "name": "Refrescos do Sul"}'
-
-enter() {
-  api "$sales" /deals '{"sponsor": "'$1'", "items": [{"exclusive": true, "price": 2500000, "scopes": [{
-    "category": {"within": "'$2'"}, "territory": {"within": "/"}, "team": {"within": "/"},
-    "seasons": {"first": 2027, "last": 2029}}]}]}'
+scope() {
+  echo '{"category": '"$1"', "territory": {"within": "/"}, "team": {"within": "/"},
+    "seasons": {"first": 2027, "last": 2029}}'
 }
-deal=/deals/$(enter brewer /drinks/beer | jq -r .id)
-api "$sales" "$deal/submit"
-api "$lawyer" "$deal/approve" '{"version": 1}'
-api "$board" "$deal/approve" '{"version": 1}'
-api "$sales" "$deal/sign"
+enter() { post "$sales" /deals '{"sponsor": "'$1'", "items": ['"$2"']}' | jq -r '"/deals/" + .id'; }
+sign() {
+  version=$(get "$sales" "$1" | jq '{version}')
+  post "$lawyer" "$1/approve" "$version" > /dev/null
+  post "$board" "$1/approve" "$version" > /dev/null
+  post "$sales" "$1/sign" | jq -c '{sponsor, stage, categories: [.items[].scopes[].category]}'
+}
 
-# This shows a conflict over beer, and proposes drinks except beer.
-enter cola /drinks | jq .clearance
+# Set up the people, the catalog and two sponsors.
+admin=$(log_in admin)
+sales=$(invite sara sales); lawyer=$(invite lia lawyer); board=$(invite beto board)
+for path in /drinks /drinks/beer /drinks/water; do
+  post "$lawyer" /catalog '{"kind": "category", "path": "'$path'", "name": "'$path'"}' > /dev/null
+done
+post "$sales" /sponsors '{"id": "brewer", "name": "Cervejaria São Jorge"}' > /dev/null
+post "$sales" /sponsors '{"id": "cola", "name": "Refrescos do Sul"}' > /dev/null
+brewer=$(invite bia sponsor '"brewer"')
+beer=$(scope '{"within": "/drinks/beer"}')
+water=$(scope '{"within": "/drinks/water"}')
+other_drinks=$(scope '{"within": "/drinks", "except": ["/drinks/water"]}')
+
+echo "1. The brewer signs for beer, with a right to match water."
+contract=$(enter brewer '{"scopes": ['"$beer"'], "exclusive": true, "price": 2500000,
+  "right_to_match": {"scopes": ['"$water"'], "priority": 1, "days_to_answer": 10}}')
+post "$sales" "$contract/submit" > /dev/null
+sign "$contract"
+
+echo "2. Cola wants water and all other drinks, and sales reads the clearance."
+deal=$(enter cola '{"scopes": ['"$water"'], "exclusive": true, "price": 400000},
+  {"scopes": ['"$other_drinks"'], "exclusive": true, "price": 3000000}')
+get "$sales" "$deal" | jq -c '.clearance | {conflict: .conflicts[].overlap[].category},
+  {proposal: [.proposal[].scopes[].category]}, {to_be_asked}'
+
+echo "3. Sales submits the deal, and the brewer matches the offer for water."
+post "$sales" "$deal/submit" | jq -c '{waiting_for}'
+offer=$(get "$brewer" /offers | jq '.offers[0]')
+echo "$offer" | jq -c '.items[] | {category: .scopes[].category, price: (.price + 0)}'
+post "$brewer" "/offers/$(echo "$offer" | jq -r .id)/match"
+
+echo "4. The rest of Cola's deal takes in beer, and the brewer waives that."
+get "$sales" "$deal" | jq -c '{waiting_for}'
+request=$(get "$brewer" /waiver-requests | jq '.requests[0]')
+echo "$request" | jq -c '{asked: [.overlap[].category]}'
+post "$brewer" "/waiver-requests/$(echo "$request" | jq -r .id)/waive" \
+  "$(echo "$request" | jq '{scopes: .overlap}')" | jq -c '{left: .overlap}'
+
+echo "5. The club signs Cola's deal and the brewer's match."
+sign "$deal"
+sign "/deals/$(get "$sales" "$deal" | jq -r '.matched_deals[0]')"
 ```
 
-### Replacing an admin
-**Changing `ADMIN_PASSWORD` alone does nothing,** since it's only read for a new name. If an admin leaves,
-or its password is lost or leaks:
+It prints this:
 
-1. Restart with a new `ADMIN_PASSWORD`, and an `ADMIN_NAME` that no admin has ever had and nobody else has
-   now. If the name can't be used, nobody is added.
-2. Log in as the new admin, find the old one in `GET /people`, and send `DELETE /people/:id`. That ends its
-   password and tokens, and no restart brings it back.
-3. **Check the list of people.** The old admin could have invited itself in any role, or kept someone's
-   code, and those accounts and codes still work. Remove anyone whom you can't vouch for, and invite them
-   again if they're real. Invite again anyone who has yet to join, which ends their old code.
+```text
+1. The brewer signs for beer, with a right to match water.
+{"sponsor":"brewer","stage":"signed","categories":[{"within":"/drinks/beer","except":[]}]}
+2. Cola wants water and all other drinks, and sales reads the clearance.
+{"conflict":{"within":"/drinks/beer","except":[]}}
+{"proposal":[{"within":"/drinks/water","except":[]},{"within":"/drinks","except":["/drinks/water","/drinks/beer"]}]}
+{"to_be_asked":["brewer"]}
+3. Sales submits the deal, and the brewer matches the offer for water.
+{"waiting_for":"match_round"}
+{"category":{"within":"/drinks/water","except":[]},"price":400000}
+4. The rest of Cola's deal takes in beer, and the brewer waives that.
+{"waiting_for":"waivers"}
+{"asked":[{"within":"/drinks/beer","except":[]}]}
+{"left":[]}
+5. The club signs Cola's deal and the brewer's match.
+{"sponsor":"cola","stage":"signed","categories":[{"within":"/drinks","except":["/drinks/water"]}]}
+{"sponsor":"brewer","stage":"signed","categories":[{"within":"/drinks/water","except":[]}]}
+```
 
-An admin may remove any earlier admin, and gets 403 for itself or a later one. Admins that an earlier
-version added can't remove each other, so add a new one.
-
-## Terms
-A deal is a sponsor and a list of *items*, which mustn't overlap each other. An item has a price in
-reais, and *scopes*. It may also grant a right to match later offers:
+## Writing an item
+A deal's items mustn't overlap each other. A price is in reais, and `right_to_match` may be left out.
 
 ```json
 {
@@ -86,9 +141,12 @@ reais, and *scopes*. It may also grant a right to match later offers:
 }
 ```
 
-Paths come from the catalog, and `/` is everything. For an exception to an exception, add a scope.
+Paths come from the catalog, and `/` is everything. For an exception to an exception, add a scope. A season
+is a calendar year, and priority 1 is asked first.
 
 ## Routes
+Logging in gives a `token`, which the other routes take as `Authorization: Bearer`.
+
 | Who | Route | Body, or what it gives |
 |-|-|-|
 | Anyone | `POST /join`, `POST /login` | `code` and `password`; `name` and `password` |
@@ -111,6 +169,7 @@ Paths come from the catalog, and `/` is everything. For an exception to an excep
 | Sponsor | `GET /sold-offers` | In `sold`, the other sponsors' signed deals that it passed on, latest signed first. It isn't paged |
 | Sponsor | `GET /waiver-requests`, `POST /waiver-requests/:id/waive` | `scopes`, which may be part of the request's `overlap`, or more than it |
 
+## A deal's clearance
 An open deal's `waiting_for` is `submission`, `split`, `match_round`, `waivers`, `lawyer`, `board`,
 `earlier_deals` or `signature`, and a step out of turn gets 409. Entering, revising or reading one also
 gives its `clearance`:
@@ -124,7 +183,7 @@ gives its `clearance`:
 | `outranks` | An `item`, `contract`, `sponsor` and `overlap` wherever it grants a right to match ahead of another sponsor's. An approval gets 409 `outranks` unless its `ahead_of` names each of these contracts, and `approvals.lawyer.ahead_of` and `approvals.board.ahead_of` then show them |
 | `unconfirmed_contracts` | The recorded, open contracts that it runs into or would outrank. Signing gets 409 `unconfirmed_contract` |
 | `matches_ahead` | The open matches that hold it up. Signing gets 409 `held_by_match` |
-| `own_overlaps` | The buyer's own signed contracts and other open matches that it overlaps, oldest entry first |
+| `own_overlaps` | The buyer's own signed contracts and other open matches that it overlaps, in the order of entry, whenever each was signed |
 
 **A sponsor may pay twice for one right,** and is only warned. An offer's `already_yours` has the positions,
 from 0, of the items that overlap what its contracts still hold or its open matches have, and `own_overlaps`
@@ -134,23 +193,14 @@ A deal that a sponsor made by matching has `matched_from`. Revising or withdrawi
 `binding_match`, except that sales may divide its items while it waits for `split`. Revising or
 withdrawing an existing contract gets 409 `signed_on_paper`. The lawyer or the board may reject either.
 
-**Only the approvals check the prices of a divided match.** The parts have to add up, but sales may
-price one at R$0 for the sponsor ahead, and leave the sponsor that matched with the rest at the whole
-price. So the lawyer and the board should read each part's price.
+## Waiver requests
+A request has the deal's `id`, and in `overlap`, the part of the sponsor's own rights that it has yet to
+waive. It doesn't show the buyer or the price. A *whole* waiver covers all that's asked, and a scope for
+everything in 1900–2999 will do. A *partial* one is answered with what's left.
 
-## Overlaps that are too detailed
-The work of writing out a waiver request's `overlap` multiplies across categories, territories and teams.
-**The limit is 750 million steps for a request, and 950 million for a sponsor's whole list,** where a step is
-about one comparison of two paths. That's about two seconds. No list along the way may be longer than 300,000
-scopes, with five exceptions counting as one. So a deal for everything is written out over a contract that
-has a scope for each of 60 categories, 60 territories and 60 teams, but not 100 of each.
-
-A request past a limit has `too_detailed: true` and an empty `overlap`, and no other has that field. The
-simplest requests are written out first. The club can still read the overlap in the deal's `conflicts`.
-
-A waiver of all that's asked is accepted either way, and a scope for everything in 1900–2999 will do. If
-it takes over 50 million steps to write out, the deal's `waivers` show the deal's own scopes for it, which
-count only within the contracts that it names. A waiver of a part gets 409 `too_detailed` past 200 million.
+An overlap that's too much work to write out (see Limits) has `too_detailed: true` and an empty `overlap`,
+and no other request has that field. The sponsor can still waive it whole, and the club can read it in the
+deal's `conflicts`.
 
 ## Releases
 A release takes rights out of one signed contract for good. An `agreed` one takes `scopes` from the
@@ -178,15 +228,78 @@ An entry of `GET /sold-offers` is one signed deal, and doesn't name the buyer.
 |-|-|
 | `items` | The items that the sponsor passed on, and that one of its rights to match took in whole at the signing. They're as signed, and the deal may have others |
 | `price` | The total of just those items |
-| `passed_at` | When the sponsor last passed on the deal. For silence, that's the turn's deadline |
+| `passed_at` | When the sponsor last passed on any item that the deal was signed with. For silence, that's the turn's deadline |
 | `signed_at` | When the deal was signed |
 
 Nothing that the sponsor or the buyer loses or gains later changes an entry. But a deal that an earlier
 version signed shows an item only while one of the sponsor's rights to match takes it in whole.
 
-## What's proved, and what isn't
+## Replacing an admin
+**Changing `ADMIN_PASSWORD` alone does nothing,** since it's only read for a new name. If an admin leaves,
+or its password is lost or leaks:
+
+1. Restart with a new `ADMIN_PASSWORD`, and an `ADMIN_NAME` that no admin has ever had and nobody else has
+   now. If the name can't be used, nobody is added.
+2. Log in as the new admin, find the old one in `GET /people`, and send `DELETE /people/:id`. That ends its
+   password and tokens, and no restart brings it back.
+3. **Check the list of people.** The old admin could have invited itself in any role, or kept someone's
+   code, and those accounts and codes still work. Remove anyone whom you can't vouch for, and invite them
+   again if they're real. Invite again anyone who has yet to join, which ends their old code.
+
+An admin may remove any earlier admin, and gets 403 for itself or a later one. Admins that an earlier
+version added can't remove each other, so add a new one.
+
+## Limits
+Times here depend on the machine.
+
+**The size of a request**
+- A request may have 256 KiB, 50 items and 500 scopes. A proposal with more scopes has to be simplified by
+  hand, and a deal for everything gets two to four for each contract in its way.
+- A match can be too large to divide. If it has 50 items and one needs a split, the exact division has 51
+  and gets 400, so the club can't sign what was matched.
+
+**Time and memory**
+- A write whose overlaps take over about a second to work out gets 422, and saves nothing. If that's the
+  board's approval of an agreed release, drop the release and enter it again in parts.
+- Other open deals can stop a small write, since a new right to match or a release moves on every round.
+  With 40 contracts and 400 submitted deals, each of three items that list 27 states and grant a right to
+  match, signing an unrelated deal that grants a right got 422. With 800, so did approving a release for cause.
+- Once the signed deals are large enough in all, small requests fail for good. That took 194 deals of 50
+  items and 500 scopes and 44 smaller ones, each declined by ten sponsors. Signing a small deal that they
+  had passed on then got 413, as did the board's approval of a release, and `GET /sold-offers` got 507.
+  A restart doesn't help. With 800 signed deals of 81 scopes, each declined by three, signing took 0.15 s.
+- A clearance has no limit on its size. With a deal for 500 territories over a contract for 500 categories,
+  the club's read of that deal is 81 MB.
+
+**Waivers**
+- Writing out a request's `overlap` may take 750 million steps, and a sponsor's whole list 950 million, where
+  a step is about one comparison of two paths. Such a list has taken from two to five seconds. No list along
+  the way may be longer than 300,000 scopes, with five exceptions counting as one. So a deal for everything
+  is written out over a contract that has a scope for each of 60 categories, 60 territories and 60 teams,
+  but not 100 of each.
+- A request past one of those limits is `too_detailed`. The simplest requests are written out first, so near
+  a limit, that can depend on how the deal is divided and on the sponsor's other requests.
+- A whole waiver is accepted however detailed it is. If it takes over 50 million steps to write out, the
+  deal's `waivers` show the deal's own scopes for it, which count only within the contracts that it names.
+- A partial waiver gets 409 `too_detailed` past 200 million steps, or if that sponsor's waivers and what's left
+  would take over 5,000 scopes and exceptions to write down. It may run out of time first: with a deal for
+  500 territories over a contract for 500 categories, it gets 422, not 409.
+- A sponsor may give one deal 100 waivers.
+
+**Prices that only the approvals check.** The lawyer and the board should read each item's price.
+- A sold price can hide a discount. If a deal has beer at R$1,000,000 and banks at R$0, a sponsor that may
+  match only drinks is offered the beer at that price, and is shown it as sold at that price.
+- The parts of a divided match have to add up, but sales may price one at R$0 for the sponsor ahead, and
+  leave the sponsor that matched with the rest at the whole price.
+
+**Other limits**
+- If two items of a contract grant the same right to match, as the parts of a split do, `to_be_asked` names
+  that sponsor twice, and `splits` has the same entry twice.
+- Going back to an earlier version takes a backup, since it may refuse data that a later one has saved.
+
+## What's proved, and what's only tested
 **Proved of the saved deals,** for every route and job, including any that's added later. A contract's
-rights here are those that it still holds. A sponsor *passes* by declining, or by silence.
+rights here are those that it still holds.
 - No two signed deals of different sponsors still hold the same thing, where either has it exclusively,
   unless one of the sponsors waived it.
 - A deal is signed only with both approvals, with every overlap waived by its holder, and once each
