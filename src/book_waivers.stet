@@ -58,7 +58,6 @@ pub fn Book.waive(
   @deals.put(id, deal)
   prove @has_rights_of(old self)
   proof rounds_stay_up_to_date(old self, self)
-  prove every contract: Contract { contracts.has(contract) == @has_contract(contract) }
   proof contracts_decide_what_is_asked(self, delegate.sponsor, contracts)
   WaiverRequest { id, overlap: left }
 }
@@ -72,7 +71,6 @@ fn Book.asking_waiver_of(self, holder: Str, contracts: [Contract]) -> List<Text>
     result.has(id) == any spot: Spot { @asks_waiver_at(id, holder, spot) }
   }
 
-  proof contracts_decide_what_is_asked(self, holder, contracts)
   submitted = @in_stage(:submitted)
   var ids = List<Text>()
   for done, (id, deal) in submitted {

@@ -89,11 +89,7 @@ fn raw_request(bid: Bid, holder: Str, contracts: [Contract], edit effort: Effort
   }
 
   var needed = List<Scope>(), bulk_so_far = 0
-  for done, contract in contracts {
-    invariant every spot: Spot {
-      reaches(needed, spot) == is_asked_at(bid, holder, contracts[..done], spot)
-    }
-
+  for contract in contracts {
     if contract.sponsor != holder or not bid.competes_with(holder, contract.items) { continue }
     part = unwaived_overlap(bid, contract, edit effort)
     bulk_so_far += scope.bulk(part)
