@@ -6,9 +6,11 @@ to match any rival's offer. The service checks each new deal against those promi
 have a say, and doesn't let the deal be signed until nothing stands in its way.
 
 ## How a deal goes through
-A *deal* is what one sponsor, its *buyer*, wants to buy. It has one or more *items*, each with a price and
-with *scopes* that say which categories, territories, teams and seasons it covers. An item may be exclusive,
-and it may grant a *right to match* later offers. A deal that has been signed is a *contract*.
+The club's lawyer keeps a *catalog* of categories, territories and teams, each named by a path such as
+`/drinks/beer`. A *deal* is what one sponsor, its *buyer* or *bidder*, wants to buy. It has one or more
+*items*, each with a price and with *scopes* that say which of those it covers, in which seasons. An item may
+be exclusive, and it may grant a *right to match* later offers. If that right would be asked ahead of another
+sponsor's, the deal *outranks* that sponsor. A deal that has been signed is a *contract*.
 
 1. **Sales enters the deal,** and is shown its *clearance*. That has each *conflict*, which is an overlap
    with another sponsor's contract where either side is exclusive, and a *proposal* that avoids them all.
@@ -23,8 +25,9 @@ and it may grant a *right to match* later offers. A deal that has been signed is
 5. **The lawyer and then the board approve the deal, and sales signs it.** A sponsor that passed can then
    see what the items were sold for.
 
-The lawyer records the *existing contracts* from before the service, which go through the same steps but
-have no round. A *release* ends a contract early, or takes part of it back.
+The lawyer records the *existing contracts* from before the service. They go through the same steps, but
+have no round, and are *unconfirmed* until they're signed here. A *release* ends a contract early, or takes
+part of it back.
 
 ## Running it
 
