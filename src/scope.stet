@@ -156,7 +156,7 @@ pub fn overlap_outside(
   metered_without(both, cuts, edit meter)
 }
 
-pub fn metered_overlap(left: [Scope], right: [Scope], edit meter: any Meter) -> List<Scope> {
+pub fn metered_overlap<M: Meter>(left: [Scope], right: [Scope], edit meter: M) -> List<Scope> {
   claim if succeeds {
     every spot: Spot {
       reaches(result, spot) == (reaches(left, spot) and reaches(right, spot))
@@ -176,8 +176,9 @@ pub fn metered_overlap(left: [Scope], right: [Scope], edit meter: any Meter) -> 
             or (one.has(spot) and reaches(right[..tried], spot)))
       }
 
-      if not one.metered_meets(other, edit meter) { continue }
-      piece = one.overlap(other) else panic("they meet")
+      // With nothing to pay first, it's quicker just to try for the overlap.
+      if M.is_limited and not one.metered_meets(other, edit meter) { continue }
+      piece = one.overlap(other) else continue
       bulk_so_far += piece.bulk()
       meter.check_bulk(bulk_so_far)
       both.push(piece)
