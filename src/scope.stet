@@ -130,8 +130,7 @@ pub fn is_nothing(scopes: [Scope]) -> Bool {
 }
 
 // ## The arithmetic itself
-// What these spend decides which overlaps are too detailed, so a user would notice any change in
-// it.
+// What these spend decides which overlaps are too detailed, so a user would notice a change.
 
 // How much memory these take, counting one for an exception.
 pub fn bulk(scopes: [Scope]) -> Int { scopes.sum(it => it.bulk()) }

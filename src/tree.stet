@@ -122,7 +122,7 @@ pub fn Branch.comparisons(self, other: Branch) -> Int {
 // `overlap` and `comparisons` both go by this, so that the count follows the work.
 type WayToOverlap = other_as_is | cut_self | cut_other | apart
 
-fn Branch.way_to_overlap(self, other: Branch) -> WayToOverlap {
+inline fn Branch.way_to_overlap(self, other: Branch) -> WayToOverlap {
   // Comparing two long lists of exceptions is slow, and there's often no need.
   if self == other or (@except.is_empty() and lies_in(other.within, @within)) {
     return :other_as_is
